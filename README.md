@@ -1,0 +1,2 @@
+# lookout
+Draws the full-circle view from a fire lookout, and turns any pixel of it into a map position.
