@@ -1,0 +1,28 @@
+// Ties the grid to the map, whose coordinates are meters east and north.
+import ./terrain { Coordinate, Point, Side, one_cell }
+
+pub type CellSize = F64 where 0.1 <= it <= 1000.0, "has to be from 0.1 to 1000 meters"
+pub type Meters = F64 where -1e9 <= it <= 1e9, "has to be within a billion meters of 0"
+
+pub data Position { east: F64, north: F64 }
+
+// west and south are the grid's outer edges.
+pub data Placement { columns: Side, rows: Side, west: Meters, south: Meters, cell_size: CellSize }
+
+// Returns none for a position that's off the grid.
+pub fn Placement.point(self, position: Position) -> Point? {
+  x = try to_coordinate((position.east - @west) / @cell_size, @columns)
+  y = try to_coordinate(F64(@rows) - (position.north - @south) / @cell_size, @rows)
+  Point { x, y }
+}
+
+pub fn Placement.position(self, point: Point) -> Position {
+  Position {
+    east: @west + F64(point.x) / F64(one_cell) * @cell_size,
+    north: @south + (F64(@rows) - F64(point.y) / F64(one_cell)) * @cell_size,
+  }
+}
+
+fn to_coordinate(cells: F64, side: Side) -> Coordinate? {
+  try (cells * F64(one_cell)).floor().to_int(0, side * one_cell - 1)
+}

@@ -1,0 +1,81 @@
+// The height grid, and the smooth ground that runs through the centers of its cells.
+//
+// Everything here is in fixed point. The limits keep each sum of the march inside 64 bits.
+
+pub const max_side = 1 << 15
+pub const max_height = 1_200_000  // This is 12 km, in centimeters.
+
+// Marks a cell that has no height. It's above all real ground, so that a search for high ground
+// finds holes too.
+pub const hole = max_height + 1
+
+pub const cell_bits = 32
+pub const one_cell = 1 << cell_bits
+
+const weight_bits = 12
+const full_weight = 1 << weight_bits
+
+// The units of an Altitude that make a centimeter.
+pub const centimeter = full_weight * full_weight
+
+pub type Side = Int where 1 <= it <= max_side
+pub type Index = Int where 0 <= it < max_side
+pub type Coordinate = Int where 0 <= it < max_side * one_cell
+pub type Height = i32 where -max_height <= it <= hole
+pub type Altitude = Int where -max_height * centimeter <= it <= max_height * centimeter
+
+// Both count from 0, at the north-west corner.
+pub data Cell { column: Index, row: Index }
+
+// How far east and south of the grid's north-west corner a point is.
+pub data Point { x: Coordinate, y: Coordinate }
+
+pub fn Point.cell(self) -> Cell { Cell { column: @x / one_cell, row: @y / one_cell } }
+
+// The heights go row by row, from the north.
+pub data Terrain { columns: Side, rows: Side, heights: List<Height> }
+  where heights.size == columns * rows
+
+pub fn Terrain.has(self, point: Point) -> Bool {
+  point.x < @columns * one_cell and point.y < @rows * one_cell
+}
+
+pub fn Terrain.height(self, column: Index, row: Index) -> Height {
+  require column < @columns, row < @rows
+
+  @heights[row * @columns + column]
+}
+
+// Blends the four cells whose centers surround the point. Returns none if one of them is a hole.
+pub inline fn Terrain.ground(self, point: Point) -> Altitude? {
+  require @has(point)
+
+  (west, east) = neighbors(point.x, @columns)
+  (north, south) = neighbors(point.y, @rows)
+  (north_west, north_east) = (@height(west, north), @height(east, north))
+  (south_west, south_east) = (@height(west, south), @height(east, south))
+  if max(max(north_west, north_east), max(south_west, south_east)) == hole { return none }
+
+  northern = blend(north_west, north_east, weight(point.x))
+  southern = blend(south_west, south_east, weight(point.x))
+  blend(northern, southern, weight(point.y))
+}
+
+// Returns the cells whose centers are on either side of a coordinate. In the outer half of a cell
+// at the edge, both are that cell, so the ground runs level to the edge.
+pub fn neighbors(coordinate: Coordinate, side: Side) -> (Index, Index) {
+  require coordinate < side * one_cell
+
+  after = (coordinate + one_cell / 2) / one_cell
+  (max(after - 1, 0), min(after, side - 1))
+}
+
+type Weight = Int where 0 <= it < full_weight
+
+// How far a coordinate is past the center of its first neighbor.
+fn weight(coordinate: Coordinate) -> Weight {
+  (coordinate + one_cell / 2) % one_cell / (one_cell / full_weight)
+}
+
+// The result isn't scaled back down, so nothing is lost to rounding.
+fn blend(from: Int, to: Int, toward: Weight) -> Int { from * full_weight + (to - from) * toward }
