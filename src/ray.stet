@@ -1,0 +1,55 @@
+// The two halves of a line of sight: a Ray is its track across the grid, and a Sight its altitude.
+// Both are measured in steps from the lookout.
+import ./terrain { Point, Side, centimeter, max_height, one_cell }
+
+pub const steps_per_cell = 4
+const step_length = one_cell / steps_per_cell
+
+// This is more than the diagonal of the largest grid.
+pub const max_steps = 1 << 18
+
+pub type Step = Int where 0 <= it <= max_steps
+type Stride = Int where -step_length <= it <= step_length
+
+// Each step moves the ray by x and y.
+pub data Ray { origin: Point, x: Stride, y: Stride }
+
+// The bearing is in radians, clockwise from north.
+pub fn Ray.toward(origin: Point, bearing: F64) -> Ray {
+  Ray { origin, x: to_stride(bearing.sin()), y: to_stride(-bearing.cos()) }
+}
+
+fn to_stride(share: F64) -> Stride {
+  (share * F64(step_length)).round().to_int(-step_length, step_length)
+    else panic("a bearing is finite")
+}
+
+pub fn Ray.x_at(self, step: Step) -> Int { @origin.x + @x * step }
+pub fn Ray.y_at(self, step: Step) -> Int { @origin.y + @y * step }
+pub fn Ray.point(self, step: Step) -> Point { Point { x: @x_at(step), y: @y_at(step) } }
+
+// Returns the first step that's off a grid of this size.
+pub fn Ray.exit(self, columns: Side, rows: Side) -> Step {
+  min(steps_within(@origin.x, @x, columns * one_cell), steps_within(@origin.y, @y, rows * one_cell))
+}
+
+fn steps_within(start: Size, stride: Stride, limit: Size) -> Step {
+  if start >= limit { return 0 }
+  if stride == 0 { return max_steps }
+  room = if stride > 0 { limit - 1 - start } else { start }
+  min(room / stride.abs() + 1, max_steps)
+}
+
+// An eye or a landmark may be as far above the ground as the ground is above the sea.
+pub type Eye = Int where -max_height * centimeter <= it <= 2 * max_height * centimeter
+
+// These allow a slope of over 60 degrees, and the Earth's curve, on the largest cells.
+pub const max_slope = 1 << 40
+pub const max_bend = 1 << 23
+pub type Slope = Int where -max_slope <= it <= max_slope
+pub type Bend = Int where 0 <= it <= max_bend
+
+// The grid is flat, so the Earth's curve shows as a line of sight that bends upward.
+pub data Sight { eye: Eye, slope: Slope, bend: Bend }
+
+pub fn Sight.altitude(self, step: Step) -> Int { @eye + @slope * step + @bend * (step * step) }
