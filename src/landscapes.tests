@@ -1,5 +1,6 @@
 // Terrain for the tests to look at.
 import random
+import ./placement { Placement }
 import ./terrain { Height, Point, Terrain, hole, one_cell }
 
 pub fn terrain_of(columns: Int, rows: Int, centimeters: fn(Int, Int) -> Int) -> Terrain {
@@ -36,3 +37,32 @@ pub fn random_point(edit rng: random.Rng, terrain: Terrain) -> Point {
 fn random_coordinate(edit rng: random.Rng, side: Int) -> Int {
   if rng.below(2) == 0 { rng.below(2 * side) * one_cell / 2 } else { rng.below(side * one_cell) }
 }
+
+// Puts the grid's south-west corner at (1000, 2000).
+pub fn placement_of(terrain: Terrain, cell_size: F64) -> Placement {
+  Placement { columns: terrain.columns, rows: terrain.rows, west: 1000.0, south: 2000.0, cell_size }
+}
+
+// The ground in meters, worked out in floats and in the map's own terms. It's none off the map, or
+// beside a hole.
+pub fn model_ground(terrain: Terrain, placement: Placement, east: F64, north: F64) -> F64? {
+  x = (east - placement.west) / placement.cell_size
+  y = F64(terrain.rows) - (north - placement.south) / placement.cell_size
+  if not (0.0 <= x < F64(terrain.columns) and 0.0 <= y < F64(terrain.rows)) { return none }
+
+  (left, top) = (try (x - 0.5).floor().to_int(), try (y - 0.5).floor().to_int())
+  var meters = 0.0
+  for row in top..=top + 1 {
+    for column in left..=left + 1 {
+      at = row.clamp(0, terrain.rows - 1) * terrain.columns + column.clamp(0, terrain.columns - 1)
+      if terrain.heights[at] == hole { return none }
+      share = (1.0 - (x - 0.5 - F64(column)).abs()) * (1.0 - (y - 0.5 - F64(row)).abs())
+      meters += share * F64(terrain.heights[at]) / 100.0
+    }
+  }
+
+  meters
+}
+
+// How far the Earth falls away over a distance, allowing for refraction.
+pub fn model_drop(meters: F64) -> F64 { 0.87 * meters * meters / (2.0 * 6_371_000.0) }

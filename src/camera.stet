@@ -1,0 +1,69 @@
+// Gives each pixel its line of sight. The picture is a cylinder around the lookout, unrolled from
+// north, with square pixels. This is where meters and degrees become the march's fixed point.
+import math { tau }
+import ./placement { Placement, Position }
+import ./ray { Bend, Eye, Ray, Sight, steps_per_cell }
+import ./terrain { Point, Terrain, centimeter }
+
+const earth_radius = 6_371_000.0
+
+// Air bends light downward, which undoes this share of the Earth's curve. It's the usual figure in
+// surveying.
+const refraction = 0.13
+
+const meter = 100 * centimeter
+
+pub type Width = Int where 360 <= it <= 36_000, "has to be from 360 to 36000"
+pub type Tilt = F64 where 1.0 <= it <= 45.0, "has to be from 1 to 45 degrees"
+pub type Clearance = F64 where 0.0 <= it <= 12_000.0, "has to be from 0 to 12000 meters"
+
+// eye is the height above the ground. up and down are how far the picture reaches from level.
+pub data Setup { position: Position, eye: Clearance, width: Width, up: Tilt, down: Tilt }
+
+pub type Misplaced = off_map | on_hole
+
+// half_pitch is the slope that half a pixel makes.
+pub type Camera {
+  pub readonly origin: Point,
+  pub readonly width: Width,
+  pub readonly rows_up: Size,
+  pub readonly rows_down: Size,
+  eye: Eye,
+  bend: Bend,
+  half_pitch: Size,
+}
+
+pub fn Camera.new(terrain: Terrain, placement: Placement, setup: Setup) -> Camera fails Misplaced {
+  origin = placement.point(setup.position) else fail :off_map
+  ground = terrain.ground(origin) else fail :on_hole
+  step_meters = placement.cell_size / F64(steps_per_cell)
+  radius = F64(setup.width) / tau
+
+  Camera {
+    origin,
+    width: setup.width,
+    rows_up: nearest(radius * setup.up.to_radians().tan()),
+    rows_down: nearest(radius * setup.down.to_radians().tan()),
+    eye: ground + to_altitude(setup.eye),
+    bend: to_altitude(step_meters * step_meters * (1.0 - refraction) / (2.0 * earth_radius)),
+    half_pitch: to_altitude(step_meters / radius / 2.0),
+  }
+}
+
+pub fn Camera.rows(self) -> Size { @rows_up + @rows_down }
+
+// The middle of column 0 is due north.
+pub fn Camera.ray(self, x: Int) -> Ray { Ray.toward(@origin, tau * F64(x) / F64(@width)) }
+
+// Returns the line of sight through the middle of each row, from the bottom up.
+pub fn Camera.sights(self) -> List<Sight> {
+  List.filled_by(@rows(), row => Sight {
+    eye: @eye,
+    slope: (2 * (row - @rows_down) + 1) * @half_pitch,
+    bend: @bend,
+  })
+}
+
+fn to_altitude(meters: F64) -> Int { nearest(meters * F64(meter)) }
+
+fn nearest(number: F64) -> Int { number.round().to_int() else panic("the setup has limits") }

@@ -1,0 +1,42 @@
+// The whole circle, as a record of which ground each pixel shows.
+import parallel
+import ./camera { Camera }
+import ./march { Column, march }
+import ./placement { Placement }
+import ./ray { steps_per_cell }
+import ./terrain { Point, Terrain }
+
+pub data View { placement: Placement, height: Size, columns: List<Column> }
+
+// A piece of ground, and how many meters it is from the lookout on the map.
+pub data Spot { point: Point, distance: F64 }
+
+pub fn View.survey(terrain: Terrain, placement: Placement, camera: Camera) -> View {
+  sights = camera.sights()
+  columns = parallel.filled_by(camera.width, x => march(terrain, camera.ray(x), sights))
+  View { placement, height: camera.rows(), columns }
+}
+
+pub fn View.width(self) -> Size { @columns.size }
+
+// Returns the ground that a pixel shows, or none for sky. Painting and locating both ask this, so
+// they can't disagree. y counts down from the top.
+pub fn View.spot(self, x: Size, y: Size) -> Spot? {
+  require x < @width(), y < @height
+
+  column = @columns[x]
+  step = try column.steps.get(@height - 1 - y)
+  distance = F64(step) * @placement.cell_size / F64(steps_per_cell)
+  Spot { point: column.ray.point(step), distance }
+}
+
+// Returns the top ground pixel of a column, or none if it's all sky.
+pub fn View.skyline(self, x: Size) -> Size? {
+  require x < @width()
+
+  ground_pixels = @columns[x].steps.size
+  if ground_pixels == 0 { none } else { @height - ground_pixels }
+}
+
+// In degrees, clockwise from the grid's north.
+pub fn View.bearing(self, x: Size) -> F64 { 360.0 * F64(x) / F64(@width()) }
