@@ -1,5 +1,7 @@
 // Slow readers for what the program writes, taken from the standards.
+import cursor
 import cursor/low_bits
+import ./picture { Picture }
 
 // RFC 1951, section 3.2.5.
 const length_bases = [
@@ -36,4 +38,27 @@ fn read_symbol(edit reader: low_bits.Reader) -> Int {
   if code < 192 { return code - 48 }
   if code < 200 { return 280 + code - 192 }
   144 + 2 * code + reader.unsigned(1) - 400
+}
+
+// Reads an RGB PNG whose rows all use the filter that subtracts the pixel to the left.
+pub fn decode_png(file: [u8]) -> Picture {
+  var input = cursor.new(file[8..]), compressed = List<u8>()
+  while not input.is_at_end() {
+    size = input.be32()
+    name = input.bytes(4)
+    contents = input.bytes(size)
+    _ = input.be32()
+    if name == "IDAT" { compressed.extend(contents) }
+  }
+
+  (width, height) = (Int(file.load_be32(16)), Int(file.load_be32(20)))
+  var rgb = List<u8>()
+  for line in inflate(compressed).chunks(1 + 3 * width) {
+    if line[0] != 1 { panic("the filter isn't 1") }
+    for at, byte in line[1..] {
+      rgb.push(if at < 3 { byte } else { byte +% rgb[rgb.size - 3] })
+    }
+  }
+
+  Picture { width, height, rgb }
 }

@@ -1,7 +1,27 @@
+import parallel
+
 pub data Color { red: u8, green: u8, blue: u8 }
 
 // Three bytes for each pixel, row by row from the top.
 pub data Picture { width: Size, height: Size, rgb: List<u8> } where rgb.size == 3 * width * height
+
+// Works out each pixel once, on all cores.
+pub inline fn Picture.filled_by(
+  width: Size,
+  height: Size,
+  color_at: pure fn(Size, Size) -> Color,
+) -> Picture {
+  var rgb = List.filled(3 * width * height, u8(0))
+  parallel.each_index(height, y => {
+    edit row = rgb.chunk(y, 3 * width)
+    for x in 0..width {
+      color = color_at(x, y)
+      row[3 * x..3 * x + 3].copy_from([color.red, color.green, color.blue])
+    }
+  })
+
+  Picture { width, height, rgb }
+}
 
 pub fn Picture.get(self, x: Size, y: Size) -> Color {
   require x < @width, y < @height

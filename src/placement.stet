@@ -23,6 +23,13 @@ pub fn Placement.position(self, point: Point) -> Position {
   }
 }
 
+// Describes the area that the grid covers, for a message.
+pub fn Placement.extent(self) -> Text {
+  east = @west + F64(@columns) * @cell_size
+  north = @south + F64(@rows) * @cell_size
+  "{@west.to_fixed(1)} to {east.to_fixed(1)} east, and {@south.to_fixed(1)} to {north.to_fixed(1)} north"
+}
+
 fn to_coordinate(cells: F64, side: Side) -> Coordinate? {
   try (cells * F64(one_cell)).floor().to_int(0, side * one_cell - 1)
 }

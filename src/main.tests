@@ -1,0 +1,88 @@
+// These tests run the real main on a simulated machine.
+import server/scenarios { CommandResult, read_file, read_file_bytes, run_command, write_file }
+import ./decoding { decode_png }
+import ./picture { Color }
+
+// A plain of 100 m cells, with a 60 m hill to the east of its middle.
+const heights = """
+  ncols 7
+  nrows 3
+  xllcorner 5000
+  yllcorner 8000
+  cellsize 100
+  0 0 0 0 0 0 0
+  0 0 0 0 60 0 0
+  0 0 0 0 0 0 0
+  """
+
+// Each cell's red is its column, and its green is its row.
+const colors: List<u8> =
+  concat(["P6 7 3 255\n", List.filled_by(63, at => u8([at / 3 % 7, at / 21, 99][at % 3]))])
+
+// The picture has 10 rows above level and 21 below.
+const draw_command = "draw h.asc c.ppm --at 5150 8150 --eye 10 --width 360 -o v.png"
+
+fn with_tool(scene: fn()) {
+  scenarios.run(main, autostart: false, files: [("h.asc", heights), ("c.ppm", colors)], scene)
+}
+
+fn refused(message: Str) -> CommandResult {
+  CommandResult { exit_code: 1, stderr: "lookout: {message}\n" }
+}
+
+fn drawn_picture() -> Picture {
+  decode_png(read_file_bytes("v.png") else panic("it was drawn"))
+}
+
+test "draw paints each cell's color" with scenarios {
+  with_tool(() => {
+    expect run_command(draw_command) == CommandResult {}
+    picture = drawn_picture()
+    expect picture.width == 360 and picture.height == 31
+    expect picture.get(90, 0) == Color { red: 4, green: 1, blue: 99 }
+    expect picture.get(0, 15) == Color { red: 1, green: 0, blue: 99 }
+    expect picture.get(270, 0) == Color { red: 204, green: 220, blue: 235 }
+  })
+}
+
+test "draw says when holes cut the view short" with scenarios {
+  with_tool(() => {
+    // A ray's 17th step is the first that's near enough, and only within 13.6 degrees of east.
+    write_file("h.asc", heights.replace("60 0 0", "0 0 -9999"))
+    expect run_command(draw_command) == CommandResult {
+      stderr: "lookout: in 27 of 360 columns, the view ends at cells with no height\n",
+    }
+
+    expect run_command("{draw_command} --at 5650 8150")
+      == refused("--at is in or beside a cell with no height")
+  })
+}
+
+test "draw never overwrites an input" with scenarios {
+  with_tool(() => {
+    input = each("h.asc", "c.ppm")
+    before = read_file_bytes(input)
+    expect run_command("{draw_command} -o ./{input}")
+      == refused("{input}: it's an input, so it can't be the output too")
+    expect read_file_bytes(input) == before
+  })
+}
+
+test "draw refuses bad input, and writes nothing" with scenarios {
+  with_tool(() => {
+    expect run_command("{draw_command} --at 4999 8150") == refused(
+      "--at is off the map, which covers 5000.0 to 5700.0 east, and 8000.0 to 8300.0 north"
+    )
+    expect run_command(draw_command.replace("c.ppm", "x")) == refused("x: no such file or folder")
+    expect run_command("{draw_command} --width 359").exit_code == 2
+    expect run_command("{draw_command} --up 46").exit_code == 2
+
+    write_file("c.ppm", "P6 1 1 255 abc")
+    expect run_command(draw_command) == refused("c.ppm: it's 1 by 1, but the grid is 7 by 3")
+    write_file("c.ppm", "GIF89a")
+    expect run_command(draw_command) == refused("c.ppm: it isn't a binary PPM (P6)")
+    write_file("h.asc", "{heights} 0")
+    expect run_command(draw_command) == refused("h.asc: it should have 21 heights, but has 22")
+    expect read_file("v.png") is none
+  })
+}
