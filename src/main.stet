@@ -5,6 +5,7 @@ import system
 import ./ascii_grid
 import ./camera { Camera, Clearance, Setup, Tilt, Width }
 import ./paint { paint }
+import ./panorama { Panorama }
 import ./picture { Picture }
 import ./placement { Placement, Position }
 import ./png
@@ -14,6 +15,7 @@ import ./view { View }
 // Draws the view from a fire lookout, and finds the ground that any pixel of it shows.
 type Command =
   | draw(heights: cli.File, colors: cli.File, Draw)  // draw from an ESRI ASCII grid and a PPM
+  | locate(picture: cli.File, x: Int, y: Int)  // find the ground at a pixel of a drawn picture
 
 data Draw {
   at: (F64, F64),         // where the lookout is, in the grid's meters
@@ -55,6 +57,7 @@ fn main() -> u8 {
 fn run(command: Command) {
   match command {
     :draw(heights, colors, options) => draw(heights, colors, options)
+    :locate(picture, x, y) => locate(picture, x, y)
   }
 }
 
@@ -72,12 +75,13 @@ fn draw(heights_file: cli.File, colors_file: cli.File, options: Draw) {
   camera = set_up_camera(grid, options)
   colors = read_colors(colors_file, grid.placement)
   view = View.survey(grid.terrain, grid.placement, camera)
-  io.save(options.out.path(), png.encode(paint(view, colors)))
-
   cut_short = view.columns.count(column => column.ends_at_hole)
+  picture = paint(view, colors)
+  io.save(options.out.path(), Panorama { view }.encode(picture))
+
   if cut_short > 0 {
     Log.line(
-      "lookout: in {cut_short} of {view.width()} columns, the view ends at cells with no height"
+      "lookout: in {cut_short} of {options.width} columns, the view ends at cells with no height"
     )
   }
 }
@@ -112,6 +116,12 @@ fn read_colors(file: cli.File, placement: Placement) -> Picture {
   }
 
   colors
+}
+
+fn locate(file: cli.File, x: Int, y: Int) {
+  drawn = Panorama.decode(io.read(file.path())) catch png.Unreadable(e) { fail refuse(file, "{e}") }
+  answer = drawn.describe(x, y) else fail refuse(file, "pixel {x} {y} isn't in {drawn.extent()}")
+  io.write_stdout(answer)
 }
 
 fn refuse(file: cli.File, reason: Str) -> Refusal { Refusal { message: "{file.text()}: {reason}" } }

@@ -86,3 +86,43 @@ test "draw refuses bad input, and writes nothing" with scenarios {
     expect read_file("v.png") is none
   })
 }
+
+test "locate names the ground at a pixel, with only the picture to go on" with scenarios {
+  with_tool(() => {
+    _ = run_command(draw_command)
+    write_file("h.asc", "")
+    expect run_command("locate v.png 90 0") == CommandResult {
+      stdout: "cell      column 4, row 1\nbearing   90.00 degrees\ndistance  300.0 m\n"
+        + "position  5450.0 east, 8150.0 north\n",
+    }
+
+    expect run_command("locate v.png 180 15") == CommandResult {
+      stdout: "cell      column 1, row 2\nbearing   180.00 degrees\ndistance  125.0 m\n"
+        + "position  5150.0 east, 8025.0 north\n",
+    }
+  })
+}
+
+test "locate names no cell for sky, and points to the skyline" with scenarios {
+  with_tool(() => {
+    _ = run_command(draw_command)
+    expect run_command("locate v.png 270 13") == CommandResult {
+      stdout: "cell      none (sky)\nbearing   270.00 degrees\nskyline   pixel 270 14\n",
+    }
+
+    // From the map's west edge, there's no ground at all to the west.
+    _ = run_command("{draw_command} --at 5000 8150")
+    expect run_command("locate v.png 270 30")
+      == CommandResult { stdout: "cell      none (sky)\nbearing   270.00 degrees\n" }
+  })
+}
+
+test "locate refuses a pixel outside the view, or another file" with scenarios {
+  with_tool(() => {
+    _ = run_command(draw_command)
+    pixel = each("360 0", "-1 0", "0 31", "0 -1")
+    expect run_command("locate v.png {pixel}")
+      == refused("v.png: pixel {pixel} isn't in the view, where x is 0 to 359 and y is 0 to 30")
+    expect run_command("locate c.ppm 0 0") == refused("c.ppm: it isn't a PNG")
+  })
+}

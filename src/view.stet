@@ -6,7 +6,14 @@ import ./placement { Placement }
 import ./ray { steps_per_cell }
 import ./terrain { Point, Terrain }
 
+// A view is also read from files, so this checks that it only names ground that's on the map.
 pub data View { placement: Placement, height: Size, columns: List<Column> }
+  where columns.all(column => fits(column, placement, height))
+
+fn fits(column: Column, placement: Placement, height: Size) -> Bool {
+  exit = column.ray.exit(placement.columns, placement.rows)
+  column.steps.size <= height and column.steps.all(step => step < exit)
+}
 
 // A piece of ground, and how many meters it is from the lookout on the map.
 pub data Spot { point: Point, distance: F64 }

@@ -1,0 +1,43 @@
+// A drawn picture carries its view inside it. So a pixel is looked up in what was really painted,
+// and can't be located with the wrong grid or options.
+import bytes { Bytes }
+import ./picture { Picture }
+import ./png
+import ./view { View }
+
+pub data Panorama { view: View }
+
+Panorama is Bytes { is_saved = true }
+
+pub fn Panorama.encode(self, picture: Picture) -> List<u8> {
+  png.encode(picture, bytes.encode(self))
+}
+
+pub fn Panorama.decode(file: [u8]) -> Panorama fails png.Unreadable {
+  bytes.try_decode<Panorama>(png.read_note(file)) else fail :damaged
+}
+
+// Says which pixels can be located, for a message.
+pub fn Panorama.extent(self) -> Text {
+  "the view, where x is 0 to {@view.width() - 1} and y is 0 to {@view.height - 1}"
+}
+
+// Says what a pixel shows, in lines of a name and a value. Returns none if it's outside the view.
+pub fn Panorama.describe(self, x: Int, y: Int) -> Text? {
+  if not (0 <= x < @view.width() and 0 <= y < @view.height) { return none }
+  bearing = "bearing   {@view.bearing(x).to_fixed(2)} degrees\n"
+  spot = @view.spot(x, y) else return "cell      none (sky)\n{bearing}{@describe_skyline(x)}"
+
+  cell = spot.point.cell()
+  position = @view.placement.position(spot.point)
+  "cell      column {cell.column}, row {cell.row}\n"
+    + bearing
+    + "distance  {spot.distance.to_fixed(1)} m\n"
+    + "position  {position.east.to_fixed(1)} east, {position.north.to_fixed(1)} north\n"
+}
+
+// Smoke against the sky is rising behind the skyline, so that's the pixel to ask about next.
+fn Panorama.describe_skyline(self, x: Size) -> Text {
+  y = @view.skyline(x) else return ""
+  "skyline   pixel {x} {y}\n"
+}
