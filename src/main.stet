@@ -6,6 +6,7 @@ import ./ascii_grid
 import ./camera { Camera, Clearance, Setup, Tilt, Width }
 import ./paint { paint }
 import ./panorama { Panorama }
+import ./peaks { Peaks }
 import ./picture { Picture }
 import ./placement { Placement, Position }
 import ./png
@@ -74,7 +75,7 @@ fn draw(heights_file: cli.File, colors_file: cli.File, options: Draw) {
 
   camera = set_up_camera(grid, options)
   colors = read_colors(colors_file, grid.placement)
-  view = View.survey(grid.terrain, grid.placement, camera)
+  view = View.survey(Peaks(take grid.terrain), grid.placement, camera)
   cut_short = view.columns.count(column => column.ends_at_hole)
   picture = paint(view, colors)
   io.save(options.out.path(), Panorama { view }.encode(picture))

@@ -1,11 +1,51 @@
 // Marches outward along a ray, to find where lines of sight meet the ground.
-import ./ray { Ray, Sight, Step }
-import ./terrain { Terrain }
+import ./peaks { Level, Peaks, block_size, level_count }
+import ./ray { Ray, Sight, Step, steps_per_cell }
+import ./terrain { Terrain, centimeter, hole, neighbors }
 
 // Returns the first step from start, and before end, at which the line of sight is stopped.
-pub fn first_stop(terrain: Terrain, ray: Ray, sight: Sight, start: Step, end: Step) -> Step? {
+//
+// It goes a stretch at a time, skipping each one whose blocks are all below the line. After a skip
+// it tries a longer stretch, and after a miss a shorter one, until it's down to single steps.
+pub fn first_stop(peaks: Peaks, ray: Ray, sight: Sight, start: Step, end: Step) -> Step? {
+  var step = start, level: Level = 0
+  while step < end {
+    stretch_end = min(step + steps_per_cell * (block_size(level) - 1), end)
+    if is_clear(peaks, level, ray, sight, step, stretch_end - 1) {
+      step = stretch_end
+      level = min(level + 1, level_count - 1)
+    } else if level > 0 {
+      level -= 1
+    } else {
+      if plain_first_stop(peaks, ray, sight, step, stretch_end) is some(stop) { return stop }
+      step = stretch_end
+    }
+  }
+
+  none
+}
+
+// Whether the blocks under the steps from first to last show that none of them can stop the line.
+inline fn is_clear(
+  peaks: Peaks,
+  level: Level,
+  ray: Ray,
+  sight: Sight,
+  first: Step,
+  last: Step,
+) -> Bool {
+  (near, far) = (ray.point(first), ray.point(last))
+  (west, _) = neighbors(min(near.x, far.x), peaks.terrain.columns)
+  (_, east) = neighbors(max(near.x, far.x), peaks.terrain.columns)
+  (north, _) = neighbors(min(near.y, far.y), peaks.terrain.rows)
+  (_, south) = neighbors(max(near.y, far.y), peaks.terrain.rows)
+  ceiling = peaks.ceiling(level, west, east, north, south)
+  ceiling != hole and Int(ceiling) * centimeter < sight.floor(first, last)
+}
+
+inline fn plain_first_stop(peaks: Peaks, ray: Ray, sight: Sight, start: Step, end: Step) -> Step? {
   for step in start..end {
-    if stops(terrain, ray, sight, step) { return step }
+    if stops(peaks.terrain, ray, sight, step) { return step }
   }
 
   none
@@ -24,11 +64,12 @@ pub data Column { ray: Ray, steps: List<u32>, ends_at_hole: Bool }
 // sights has each pixel's line of sight, from the bottom up. Each line is above the one before, so
 // it clears all that that one cleared, and the march never has to go back. A step is therefore
 // given only the pixels that it rises into above everything nearer, and each pixel is written once.
-pub fn march(terrain: Terrain, ray: Ray, sights: [Sight]) -> Column {
+pub fn march(peaks: Peaks, ray: Ray, sights: [Sight]) -> Column {
+  terrain = peaks.terrain
   end = ray.exit(terrain.columns, terrain.rows)
   var steps = List<u32>(), step: Step = 1
   for sight in sights {
-    step = first_stop(terrain, ray, sight, step, end) else break
+    step = first_stop(peaks, ray, sight, step, end) else break
     if terrain.ground(ray.point(step)) is none { return Column { ray, steps, ends_at_hole: true } }
     steps.push(u32(step))
   }

@@ -53,3 +53,8 @@ pub type Bend = Int where 0 <= it <= max_bend
 pub data Sight { eye: Eye, slope: Slope, bend: Bend }
 
 pub fn Sight.altitude(self, step: Step) -> Int { @eye + @slope * step + @bend * (step * step) }
+
+// Returns an altitude that the line doesn't go below, from the first step to the last.
+pub fn Sight.floor(self, first: Step, last: Step) -> Int {
+  @eye + min(@slope * first, @slope * last) + @bend * (first * first)
+}

@@ -2,9 +2,10 @@
 import parallel
 import ./camera { Camera }
 import ./march { Column, march }
+import ./peaks { Peaks }
 import ./placement { Placement }
 import ./ray { steps_per_cell }
-import ./terrain { Point, Terrain }
+import ./terrain { Point }
 
 // A view is also read from files, so this checks that it only names ground that's on the map.
 pub data View { placement: Placement, height: Size, columns: List<Column> }
@@ -18,9 +19,9 @@ fn fits(column: Column, placement: Placement, height: Size) -> Bool {
 // A piece of ground, and how many meters it is from the lookout on the map.
 pub data Spot { point: Point, distance: F64 }
 
-pub fn View.survey(terrain: Terrain, placement: Placement, camera: Camera) -> View {
+pub fn View.survey(peaks: Peaks, placement: Placement, camera: Camera) -> View {
   sights = camera.sights()
-  columns = parallel.filled_by(camera.width, x => march(terrain, camera.ray(x), sights))
+  columns = parallel.filled_by(camera.width, x => march(peaks, camera.ray(x), sights))
   View { placement, height: camera.rows(), columns }
 }
 

@@ -3,7 +3,7 @@ import random
 import ./camera { Setup }
 import ./landscapes { model_drop, model_ground, placement_of, random_terrain, terrain_of }
 import ./placement { Position }
-import ./terrain { Cell, hole, max_height }
+import ./terrain { Cell, Terrain, hole, max_height }
 
 fn setup_at(east: F64, north: F64) -> Setup {
   Setup { position: Position { east, north }, eye: 10.0, width: 360, up: 10.0, down: 20.0 }
@@ -11,7 +11,7 @@ fn setup_at(east: F64, north: F64) -> Setup {
 
 fn view_of(terrain: Terrain, cell_size: F64, setup: Setup) -> View {
   placement = placement_of(terrain, cell_size)
-  View.survey(terrain, placement, Camera(terrain, placement, setup))
+  View.survey(Peaks(terrain), placement, Camera(terrain, placement, setup))
 }
 
 test "a hill shows at its bearing, and its top names its cell" {
