@@ -168,12 +168,55 @@ simd fn count_words(text: [u8]) -> Int {
 fn parse_heights(text: [u8], no_data: F64, edit heights: [Height]) -> Size? {
   var rest = text
   for index, edit height in heights {
-    (word, after) = first_word(rest)
-    height = to_height(word, no_data) else return index
-    rest = after
+    if plain_decimal(rest) is some((centimeters, size)) and is_ordinary(centimeters, no_data) {
+      height = i32(centimeters)
+      rest = rest[size..]
+    } else {
+      (word, after) = first_word(rest)
+      height = to_height(word, no_data) else return index
+      rest = after
+    }
   }
 
   none
+}
+
+// Reads a first word such as -812.375, which nearly every height is, in one pass with no floats.
+// Returns its centimeters and where it ends, or none for a word of any other shape.
+inline fn plain_decimal(text: [u8]) -> (Int, Size)? {
+  var at: Size = 0
+  while at < text.size and is_space(text[at]) { at += 1 }
+  is_negative = at < text.size and text[at] == '-'
+  at += Int(is_negative)
+
+  var millimeters = 0
+  start = at
+  while at < text.size and text[at].is_digit() and at - start < 5 {
+    millimeters = 10 * millimeters + 1000 * Int(text[at] - '0')
+    at += 1
+  }
+
+  if at == start { return none }
+  if at < text.size and text[at] == '.' {
+    at += 1
+    for place in [100, 10, 1] {
+      if not (at < text.size and text[at].is_digit()) { break }
+      millimeters += place * Int(text[at] - '0')
+      at += 1
+    }
+
+    while at < text.size and text[at].is_digit() { at += 1 }
+  }
+
+  if at < text.size and not is_space(text[at]) { return none }
+  centimeters = (millimeters + 5) / 10
+  (if is_negative { -centimeters } else { centimeters }, at)
+}
+
+// Whether a height is in range, and too far from no_data to be taken for it.
+fn is_ordinary(centimeters: Int, no_data: F64) -> Bool {
+  -max_height <= centimeters <= max_height
+    and not ((F64(centimeters) - 100.0 * no_data).abs() < 1.0)
 }
 
 fn to_height(word: [u8], no_data: F64) -> Height? {

@@ -54,3 +54,16 @@ test "heights read back, however the text is cut up" (centimeters: List<Centimet
   heights = parse(text, piece_size: Int(piece) + 1).terrain.heights
   expect heights[1..].map(height => Int(height)) == centimeters
 }
+
+test "the quick way to read a height agrees with the general one" (whole: i16, fraction: u32) {
+  digits = "{fraction}".first_bytes(each(0..9))
+
+  // A float can fall on either side of an exact half centimeter.
+  if digits.size > 2 and digits[2..].trim_end_chars("0") == "5" { return }
+  word = "{whole}.{digits}"
+  var heights = List<Height>.filled(1, 0)
+  bad = parse_heights(word, -9999.0, edit heights)
+  expect (if bad is none { some(heights[0]) } else { none }) == to_height(word, -9999.0)
+}
+
+expect heights_of("1.005 -1.005 0000012 +3") == [101, -101, 1200, 300]
