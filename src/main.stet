@@ -4,7 +4,7 @@ import io
 import system
 import ./ascii_grid
 import ./camera { Camera, Clearance, Setup, Tilt, Width }
-import ./paint { paint }
+import ./paint { paint_flat, paint_shaded }
 import ./panorama { Panorama }
 import ./peaks { Peaks }
 import ./picture { Picture }
@@ -25,6 +25,7 @@ data Draw {
   width: Width = 3600,    // pixels in the full circle
   up: Tilt = 10.0,        // how far above level the picture reaches
   down: Tilt = 20.0,      // how far below level it reaches
+  flat: Bool,             // paint exactly the cells' colors, with no light or haze
 }
 
 Command is cli.Cli
@@ -75,9 +76,15 @@ fn draw(heights_file: cli.File, colors_file: cli.File, options: Draw) {
 
   camera = set_up_camera(grid, options)
   colors = read_colors(colors_file, grid.placement)
-  view = View.survey(Peaks(take grid.terrain), grid.placement, camera)
+  peaks = Peaks(take grid.terrain)
+  view = View.survey(peaks, grid.placement, camera)
   cut_short = view.columns.count(column => column.ends_at_hole)
-  picture = paint(view, colors)
+  picture = if options.flat {
+    paint_flat(view, colors)
+  } else {
+    paint_shaded(view, colors, peaks.terrain)
+  }
+
   io.save(options.out.path(), Panorama { view }.encode(picture))
 
   if cut_short > 0 {

@@ -34,9 +34,9 @@ fn drawn_picture() -> Picture {
   decode_png(read_file_bytes("v.png") else panic("it was drawn"))
 }
 
-test "draw paints each cell's color" with scenarios {
+test "draw --flat paints each cell's color" with scenarios {
   with_tool(() => {
-    expect run_command(draw_command) == CommandResult {}
+    expect run_command("{draw_command} --flat") == CommandResult {}
     picture = drawn_picture()
     expect picture.width == 360 and picture.height == 31
     expect picture.get(90, 0) == Color { red: 4, green: 1, blue: 99 }

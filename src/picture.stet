@@ -2,6 +2,21 @@ import parallel
 
 pub data Color { red: u8, green: u8, blue: u8 }
 
+pub fn Color.scaled(self, factor: F64) -> Color { @combined(factor, self, 0.0) }
+
+// share is how much of the other color there is, from 0 to 1.
+pub fn Color.mixed(self, other: Color, share: F64) -> Color { @combined(1.0 - share, other, share) }
+
+inline fn Color.combined(self, weight: F64, other: Color, other_weight: F64) -> Color {
+  Color {
+    red: to_channel(F64(@red) * weight + F64(other.red) * other_weight),
+    green: to_channel(F64(@green) * weight + F64(other.green) * other_weight),
+    blue: to_channel(F64(@blue) * weight + F64(other.blue) * other_weight),
+  }
+}
+
+fn to_channel(value: F64) -> u8 { u8((value + 0.5).to_int_clamped(0, 255)) }
+
 // Three bytes for each pixel, row by row from the top.
 pub data Picture { width: Size, height: Size, rgb: List<u8> } where rgb.size == 3 * width * height
 

@@ -1,0 +1,57 @@
+import random
+import ./camera { Camera, Setup }
+import ./landscapes { placement_of, random_terrain, terrain_of }
+import ./peaks { Peaks }
+import ./placement { Position }
+
+// Looks from 30 m above the north-west cell. Cells are 20 m wide.
+fn view_of(terrain: Terrain) -> View {
+  placement = placement_of(terrain, 20.0)
+  position = Position { east: 1010.0, north: 1990.0 + 20.0 * F64(terrain.rows) }
+  setup = Setup { position, eye: 30.0, width: 360, up: 10.0, down: 20.0 }
+  View.survey(Peaks(terrain), placement, Camera(terrain, placement, setup))
+}
+
+test "each ground pixel has the color of the cell that it names" (seed: u64) {
+  var rng = random.new(seed)
+  terrain = random_terrain(edit rng, 30)
+  colors = Picture.filled_by(terrain.columns, terrain.rows, (x, y) => Color {
+    red: u8(x),
+    green: u8(y),
+    blue: 0,
+  })
+
+  view = view_of(terrain)
+  flat = paint_flat(view, colors)
+  for x in 85..185 {
+    for y in 0..view.height {
+      color = flat.get(x, y)
+      match view.spot(x, y).map(spot => spot.point.cell()) {
+        some(cell) =>
+          expect (color.red, color.green, color.blue) == (u8(cell.column), u8(cell.row), 0)
+        none => expect color == low_sky
+      }
+    }
+  }
+}
+
+test "shading keeps ground and sky apart, and darkens a crest" {
+  terrain = terrain_of(20, 1, (_, _) => 0)
+  view = view_of(terrain)
+  shaded = paint_shaded(
+    view,
+    Picture.filled_by(20, 1, (_, _) => Color { red: 200, green: 0, blue: 0 }),
+    terrain,
+  )
+  top = view.skyline(90) else panic("there's ground to the east")
+  expect shaded.get(90, top - 1).blue > 220 and shaded.get(90, top).blue < 10
+  expect shaded.get(90, top).red < 130 and shaded.get(90, 30).red > 190
+}
+
+test "slopes that face south or west are the brighter ones" {
+  (x, y) = each((1, 0), (0, -1))
+  middle = Point { x: 2 * one_cell, y: 2 * one_cell }
+  toward = terrain_of(4, 4, (column, row) => 500 * (x * column + y * row))
+  away = terrain_of(4, 4, (column, row) => -500 * (x * column + y * row))
+  expect sunlight(away, 10.0, middle) < 1.0 < sunlight(toward, 10.0, middle)
+}
