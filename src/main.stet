@@ -4,6 +4,7 @@ import io
 import system
 import ./ascii_grid
 import ./camera { Camera, Clearance, Setup, Tilt, Width }
+import ./compass { compass }
 import ./paint { paint_flat, paint_shaded }
 import ./panorama { Panorama }
 import ./peaks { Peaks }
@@ -79,12 +80,13 @@ fn draw(heights_file: cli.File, colors_file: cli.File, options: Draw) {
   peaks = Peaks(take grid.terrain)
   view = View.survey(peaks, grid.placement, camera)
   cut_short = view.columns.count(column => column.ends_at_hole)
-  picture = if options.flat {
+  var picture = if options.flat {
     paint_flat(view, colors)
   } else {
     paint_shaded(view, colors, peaks.terrain)
   }
 
+  picture.add_below(compass(view.width()))
   io.save(options.out.path(), Panorama { view }.encode(picture))
 
   if cut_short > 0 {

@@ -38,7 +38,7 @@ test "draw --flat paints each cell's color" with scenarios {
   with_tool(() => {
     expect run_command("{draw_command} --flat") == CommandResult {}
     picture = drawn_picture()
-    expect picture.width == 360 and picture.height == 31
+    expect picture.width == 360 and picture.height == 31 + 29  // The compass is below the view.
     expect picture.get(90, 0) == Color { red: 4, green: 1, blue: 99 }
     expect picture.get(0, 15) == Color { red: 1, green: 0, blue: 99 }
     expect picture.get(270, 0) == Color { red: 204, green: 220, blue: 235 }

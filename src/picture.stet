@@ -44,3 +44,26 @@ pub fn Picture.get(self, x: Size, y: Size) -> Color {
   at = 3 * (y * @width + x)
   Color { red: @rgb[at], green: @rgb[at + 1], blue: @rgb[at + 2] }
 }
+
+pub fn Picture.blank(width: Size, height: Size, color: Color) -> Picture {
+  Picture.filled_by(width, height, (_, _) => color)
+}
+
+// Fills a rectangle. The picture is a full circle, so what passes one side comes in at the other.
+pub fn Picture.fill(edit self, left: Int, top: Size, width: Size, height: Size, color: Color) {
+  require @width > 0, top + height <= @height
+
+  for y in top..top + height {
+    for x in left..left + width {
+      at = 3 * (y * @width + x.floor_mod(@width))
+      @rgb[at..at + 3].copy_from([color.red, color.green, color.blue])
+    }
+  }
+}
+
+pub fn Picture.add_below(edit self, lower: Picture) {
+  require lower.width == @width
+
+  @rgb.extend(lower.rgb)
+  @height += lower.height
+}
