@@ -2,7 +2,7 @@
 // north, with square pixels. This is where meters and degrees become the march's fixed point.
 import math { tau }
 import ./placement { Placement, Position }
-import ./ray { Bend, Eye, Ray, Sight, steps_per_cell }
+import ./ray { Bend, Eye, Ray, Sight, Step, step_length, steps_per_cell }
 import ./terrain { Point, Terrain, centimeter }
 
 const earth_radius = 6_371_000.0
@@ -28,6 +28,7 @@ pub type Camera {
   pub readonly width: Width,
   pub readonly rows_up: Size,
   pub readonly rows_down: Size,
+  step_meters: F64,
   eye: Eye,
   bend: Bend,
   half_pitch: Size,
@@ -44,6 +45,7 @@ pub fn Camera.new(terrain: Terrain, placement: Placement, setup: Setup) -> Camer
     width: setup.width,
     rows_up: nearest(radius * setup.up.to_radians().tan()),
     rows_down: nearest(radius * setup.down.to_radians().tan()),
+    step_meters,
     eye: ground + to_altitude(setup.eye),
     bend: to_altitude(step_meters * step_meters * (1.0 - refraction) / (2.0 * earth_radius)),
     half_pitch: to_altitude(step_meters / radius / 2.0),
@@ -64,6 +66,32 @@ pub fn Camera.sights(self) -> List<Sight> {
   })
 }
 
-fn to_altitude(meters: F64) -> Int { nearest(meters * F64(meter)) }
+// The line of sight to a target, and the pixel that the target is in. The steps before nearest_step
+// are those that are at least half a step nearer than the target. distance is in meters.
+pub data Aim { ray: Ray, sight: Sight, nearest_step: Step, x: Size, y: Size, distance: F64 }
+
+// Returns none for a target that's above or below the picture, as one at the lookout itself is.
+pub fn Camera.aim(self, target: Point, altitude: Int) -> Aim? {
+  (east, south) = (F64(target.x - @origin.x), F64(target.y - @origin.y))
+  steps = (east * east + south * south).sqrt() / F64(step_length)
+  if steps < 0.5 { return none }
+
+  slope = nearest((F64(altitude - @eye) / steps - F64(@bend) * steps).floor())
+  row = @rows_down + slope.floor_div(2 * @half_pitch)
+  if not (0 <= row < @rows()) { return none }
+
+  // The strides are rounded toward zero, so the ray can't pass the target and leave the grid.
+  (x, y) = (nearest((east / steps).trunc()), nearest((south / steps).trunc()))
+  Aim {
+    ray: Ray { origin: @origin, x, y },
+    sight: Sight { eye: @eye, slope, bend: @bend },
+    nearest_step: nearest(steps),
+    x: nearest(east.atan2(-south) / tau * F64(@width)).floor_mod(@width),
+    y: @rows() - 1 - row,
+    distance: steps * @step_meters,
+  }
+}
+
+pub fn to_altitude(meters: F64) -> Int { nearest(meters * F64(meter)) }
 
 fn nearest(number: F64) -> Int { number.round().to_int() else panic("the setup has limits") }

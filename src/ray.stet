@@ -3,7 +3,7 @@
 import ./terrain { Point, Side, centimeter, max_height, one_cell }
 
 pub const steps_per_cell = 4
-const step_length = one_cell / steps_per_cell
+pub const step_length = one_cell / steps_per_cell
 
 // This is more than the diagonal of the largest grid.
 pub const max_steps = 1 << 18

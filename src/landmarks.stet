@@ -1,0 +1,39 @@
+// Reads a list of landmarks, and decides which of them the lookout can see.
+import csv
+import ./camera { Aim, Camera, Clearance, to_altitude }
+import ./march { first_stop }
+import ./peaks { Peaks }
+import ./placement { Meters, Placement, Position }
+
+// height is that of the landmark's top, above the ground.
+pub data Landmark { name: Name, east: Meters, north: Meters, height: Clearance? }
+
+type Name = Text where not it.is_blank(), "can't be blank"
+
+Landmark is csv.Csv
+
+pub fn parse(text: Str) -> List<Landmark> {
+  csv.decode<Landmark>(text, ',', csv.RecordOptions { allow_missing: ["height"], trim_cells: true })
+}
+
+pub type Verdict = seen(Aim) | unseen(Reason)
+
+pub table Reason | text: Str {
+  hidden         | "hidden by nearer ground"
+  behind_hole    | "behind cells with no height"
+  on_hole        | "in or beside a cell with no height"
+  off_map        | "off the map"
+  out_of_frame   | "above or below the picture"
+}
+
+// A landmark gets a line of sight of its own, so the answer doesn't depend on where pixels fall.
+pub fn judge(peaks: Peaks, placement: Placement, camera: Camera, landmark: Landmark) -> Verdict {
+  position = Position { east: landmark.east, north: landmark.north }
+  point = placement.point(position) else return :unseen(:off_map)
+  ground = peaks.terrain.ground(point) else return :unseen(:on_hole)
+  top = ground + to_altitude(landmark.height else 0.0)
+  aim = camera.aim(point, top) else return :unseen(:out_of_frame)
+
+  stop = first_stop(peaks, aim.ray, aim.sight, 1, aim.nearest_step) else return :seen(aim)
+  :unseen(if peaks.terrain.ground(aim.ray.point(stop)) is none { :behind_hole } else { :hidden })
+}

@@ -1,0 +1,93 @@
+import math { tau }
+import random
+import ./camera { Setup }
+import ./landscapes { model_drop, model_ground, placement_of, random_terrain, terrain_of }
+import ./terrain { Terrain, hole }
+
+fn judge_from(terrain: Terrain, cell_size: F64, position: Position, landmark: Landmark) -> Verdict {
+  placement = placement_of(terrain, cell_size)
+  setup = Setup { position, eye: 10.0, width: 360, up: 20.0, down: 20.0 }
+  judge(Peaks(terrain), placement, Camera(terrain, placement, setup), landmark)
+}
+
+// Looks east along a row of 100 m cells, from 10 m above the center of the first. Returns why a
+// landmark that's this far away isn't seen, or none if it is.
+fn reason_at(centimeters: [Int], distance: F64, height: F64) -> Reason? {
+  terrain = terrain_of(centimeters.size, 1, (column, _) => centimeters[column])
+  landmark = Landmark { name: "mast", east: 1050.0 + distance, north: 2050.0, height }
+  match judge_from(terrain, 100.0, Position { east: 1050.0, north: 2050.0 }, landmark) {
+    :seen(_) => none
+    :unseen(reason) => reason
+  }
+}
+
+test reason_at {
+  // Over a ridge that's 20 m above the eye, the line of sight is 50 m up at twice the distance.
+  [0, 0, 3000, 0, 0], 400.0, 49.9  => :hidden
+  [0, 0, 3000, 0, 0], 400.0, 50.1  => none
+  [0, 0, 3000, 0, 0], 200.0, 0.0   => none
+  [0, 0, 3000, 0, 0], 230.0, 0.0   => :hidden
+  [0, 0, 0, 0, 9000], 200.0, 0.0   => none
+  [0, 0, hole, 0, 0], 400.0, 100.0 => :behind_hole
+  [0, 0, hole, 0, 0], 200.0, 0.0   => :on_hole
+  [0, 0, 0], 250.0, 0.0            => :off_map
+  [0, 0, 0], 100.0, 50.0           => :out_of_frame
+  [0, 0, 0], 20.0, 0.0             => :out_of_frame
+  [0, 0, 0], 0.0, 10.0             => :out_of_frame
+}
+
+test "the Earth's curve hides a low landmark on a plain" {
+  // The horizon is 12.1 km away, and hides 21.9 m at 30 km.
+  plain = List.filled(400, 0)
+  expect reason_at(plain, 30_000.0, 21.5) == :hidden and reason_at(plain, 30_000.0, 22.3) is none
+}
+
+test "a landmark is seen just when it clears the nearer ground, in floats" (seed: u64) {
+  var rng = random.new(seed)
+  terrain = random_terrain(edit rng, 60)
+  placement = placement_of(terrain, 30.0)
+  (across, down) = (30.0 * F64(terrain.columns), 30.0 * F64(terrain.rows))
+  from = Position { east: 1000.0 + rng.float() * across, north: 2000.0 + rng.float() * down }
+  eye = 10.0 + (model_ground(terrain, placement, from.east, from.north) else return)
+  for _ in 0..12 {
+    (east, north) = (1000.0 + rng.float() * across, 2000.0 + rng.float() * down)
+    height = F64(rng.below(2) * rng.below(40))
+    top = height + (model_ground(terrain, placement, east, north) else continue)
+    (to_east, to_north) = (east - from.east, north - from.north)
+    distance = (to_east * to_east + to_north * to_north).sqrt()
+    rise = (top - model_drop(distance) - eye) / distance
+
+    // This is the most that nearer ground stands above the line of sight. A hole is endlessly high.
+    var worst = -F64.infinity(), along = 7.5
+    while along <= distance - 3.75 {
+      share = along / distance
+      ground =
+        model_ground(terrain, placement, from.east + share * to_east, from.north + share * to_north)
+      worst = max(worst, (ground else F64.infinity()) - model_drop(along) - (eye + rise * along))
+      along += 7.5
+    }
+
+    // The slack is for the blend's rounding, as in the view's tests.
+    match judge_from(terrain, 30.0, from, Landmark { name: "mast", east, north, height }) {
+      :seen(aim) => {
+        expect worst < 0.26 and (aim.distance - distance).abs() < 0.001
+        bearing = F64(aim.x).to_radians()
+        expect (bearing.sin() * to_east + bearing.cos() * to_north) / distance
+          >= (0.501).to_radians().cos()
+        expect ((20.5 - F64(aim.y)) * tau / 360.0 - rise).abs() <= tau / 720.0 + 0.26 / distance
+      }
+      :unseen(:hidden | :behind_hole) => expect worst > -0.26
+      :unseen(reason) =>
+        expect reason == :out_of_frame and (rise.abs() > 0.36 - 0.26 / distance or distance < 3.75)
+    }
+  }
+}
+
+test "a list is read by its columns' names, and heights may be left out" {
+  expect parse("north,name,east\n2,\"Knob, Little\", 1.5\n")
+    == [Landmark { name: "Knob, Little", east: 1.5, north: 2.0, height: none }]
+  expect parse("name,east,north,height\nA,1,2,\nB,1,2,30").map(mark => mark.height) == [none, 30.0]
+  expect parse(
+    "name,east,north,height\n{each("A,x,2,", "A,1,2,-1", " ,1,2,", "A,1e99,2,")}"
+  ) fails csv.RecordError { line: 2, .. }
+}
