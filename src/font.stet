@@ -40,8 +40,10 @@ fn spell(text: Str) -> List<Glyph> {
 
 pub fn text_width(text: Str) -> Size { max(spell(text).size * advance - dot_size, 0) }
 
+// Leaves out any letters that would pass the picture's right edge.
 pub fn write(edit picture: Picture, text: Str, left: Int, top: Int, color: Color) {
   for index, glyph in spell(text) {
+    if left + (index + 1) * advance - dot_size > picture.width { return }
     for dot in 0..dots_across * dots_down {
       if (glyph >> dot) & 1 == 0 { continue }
       x = left + index * advance + dot % dots_across * dot_size

@@ -1,5 +1,6 @@
 // Reads a list of landmarks, and decides which of them the lookout can see.
 import csv
+import printf
 import ./camera { Aim, Camera, Clearance, to_altitude }
 import ./march { first_stop }
 import ./peaks { Peaks }
@@ -36,4 +37,14 @@ pub fn judge(peaks: Peaks, placement: Placement, camera: Camera, landmark: Landm
 
   stop = first_stop(peaks, aim.ray, aim.sight, 1, aim.nearest_step) else return :seen(aim)
   :unseen(if peaks.terrain.ground(aim.ray.point(stop)) is none { :behind_hole } else { :hidden })
+}
+
+// Returns a line for the user. top is the picture's row at which the view begins.
+pub fn describe(landmark: Landmark, verdict: Verdict, top: Size) -> Text {
+  outcome = match verdict {
+    :seen(aim) => "labeled at pixel {aim.x} {top + aim.y}"
+    :unseen(reason) => reason.text
+  }
+
+  "{printf.replace_control_chars(landmark.name)}: {outcome}\n"
 }

@@ -4,15 +4,13 @@ import io
 import system
 import ./ascii_grid
 import ./camera { Camera, Clearance, Setup, Tilt, Width }
-import ./compass { compass }
-import ./paint { paint_flat, paint_shaded }
+import ./drawing { Drawing }
+import ./landmarks { Landmark }
 import ./panorama { Panorama }
-import ./peaks { Peaks }
 import ./picture { Picture }
 import ./placement { Placement, Position }
 import ./png
 import ./ppm
-import ./view { View }
 
 // Draws the view from a fire lookout, and finds the ground that any pixel of it shows.
 type Command =
@@ -22,6 +20,7 @@ type Command =
 data Draw {
   at: (F64, F64),         // where the lookout is, in the grid's meters
   out: cli.File,          // the PNG to write
+  landmarks: cli.File?,   // a CSV with name, east, north and, if you like, height
   eye: Clearance = 15.0,  // the eye's height above the ground
   width: Width = 3600,    // pixels in the full circle
   up: Tilt = 10.0,        // how far above level the picture reaches
@@ -34,6 +33,7 @@ Command is cli.Cli
 Draw is cli.Cli {
   at as "--at EAST NORTH"
   out as "-o --out FILE"
+  landmarks as "--landmarks FILE"
   eye as "--eye METERS"
   width as "--width PIXELS"
   up as "--up DEGREES"
@@ -65,35 +65,43 @@ fn run(command: Command) {
 }
 
 fn draw(heights_file: cli.File, colors_file: cli.File, options: Draw) {
-  for input in [heights_file, colors_file] {
-    if io.is_same_file(input.path(), options.out.path()) {
-      fail refuse(input, "it's an input, so it can't be the output too")
-    }
+  refuse_to_overwrite(heights_file, options.out)
+  refuse_to_overwrite(colors_file, options.out)
+  var marks = List<Landmark>()
+  if options.landmarks is some(file) {
+    refuse_to_overwrite(file, options.out)
+    marks = read_landmarks(file)
   }
 
-  grid = ascii_grid.parse(io.read(heights_file.path())) catch ascii_grid.Invalid(e) {
-    fail refuse(heights_file, "{e}")
-  }
-
+  grid = read_grid(heights_file)
   camera = set_up_camera(grid, options)
   colors = read_colors(colors_file, grid.placement)
-  peaks = Peaks(take grid.terrain)
-  view = View.survey(peaks, grid.placement, camera)
-  cut_short = view.columns.count(column => column.ends_at_hole)
-  var picture = if options.flat {
-    paint_flat(view, colors)
-  } else {
-    paint_shaded(view, colors, peaks.terrain)
-  }
 
-  picture.add_below(compass(view.width()))
-  io.save(options.out.path(), Panorama { view }.encode(picture))
+  drawing = Drawing(grid, colors, camera, marks, options.flat)
+  io.save(options.out.path(), drawing.panorama.encode(drawing.picture))
+  io.write_stdout(drawing.report)
 
+  cut_short = drawing.panorama.view.columns.count(column => column.ends_at_hole)
   if cut_short > 0 {
     Log.line(
       "lookout: in {cut_short} of {options.width} columns, the view ends at cells with no height"
     )
   }
+}
+
+fn refuse_to_overwrite(input: cli.File, output: cli.File) {
+  if io.is_same_file(input.path(), output.path()) {
+    fail refuse(input, "it's an input, so it can't be the output too")
+  }
+}
+
+fn read_grid(file: cli.File) -> ascii_grid.Grid {
+  ascii_grid.parse(io.read(file.path())) catch ascii_grid.Invalid(e) { fail refuse(file, "{e}") }
+}
+
+fn read_landmarks(file: cli.File) -> List<Landmark> {
+  text = io.read_text(file.path())
+  landmarks.parse(text) catch e { fail refuse(file, "{e}") }
 }
 
 fn set_up_camera(grid: ascii_grid.Grid, options: Draw) -> Camera {

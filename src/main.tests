@@ -19,11 +19,24 @@ const heights = """
 const colors: List<u8> =
   concat(["P6 7 3 255\n", List.filled_by(63, at => u8([at / 3 % 7, at / 21, 99][at % 3]))])
 
+const marks = """
+  name,east,north,height
+  Barn,5650,8150,8
+  Knob,5450,8150,
+  Town,9000,8150,
+
+  """
+
 // The picture has 10 rows above level and 21 below.
 const draw_command = "draw h.asc c.ppm --at 5150 8150 --eye 10 --width 360 -o v.png"
 
 fn with_tool(scene: fn()) {
-  scenarios.run(main, autostart: false, files: [("h.asc", heights), ("c.ppm", colors)], scene)
+  scenarios.run(
+    main,
+    autostart: false,
+    files: [("h.asc", heights), ("c.ppm", colors), ("l.csv", marks)],
+    scene,
+  )
 }
 
 fn refused(message: Str) -> CommandResult {
@@ -60,9 +73,9 @@ test "draw says when holes cut the view short" with scenarios {
 
 test "draw never overwrites an input" with scenarios {
   with_tool(() => {
-    input = each("h.asc", "c.ppm")
+    input = each("h.asc", "c.ppm", "l.csv")
     before = read_file_bytes(input)
-    expect run_command("{draw_command} -o ./{input}")
+    expect run_command("{draw_command} --landmarks l.csv -o ./{input}")
       == refused("{input}: it's an input, so it can't be the output too")
     expect read_file_bytes(input) == before
   })
@@ -77,6 +90,9 @@ test "draw refuses bad input, and writes nothing" with scenarios {
     expect run_command("{draw_command} --width 359").exit_code == 2
     expect run_command("{draw_command} --up 46").exit_code == 2
 
+    write_file("l.csv", "name,east,north\nKnob,5450,up\n")
+    expect run_command("{draw_command} --landmarks l.csv")
+      == refused("l.csv: north: must be a number, on line 2")
     write_file("c.ppm", "P6 1 1 255 abc")
     expect run_command(draw_command) == refused("c.ppm: it's 1 by 1, but the grid is 7 by 3")
     write_file("c.ppm", "GIF89a")
@@ -124,5 +140,25 @@ test "locate refuses a pixel outside the view, or another file" with scenarios {
     expect run_command("locate v.png {pixel}")
       == refused("v.png: pixel {pixel} isn't in the view, where x is 0 to 359 and y is 0 to 30")
     expect run_command("locate c.ppm 0 0") == refused("c.ppm: it isn't a PNG")
+  })
+}
+
+test "only the landmark that's seen is labeled, and locate allows for the labels" with scenarios {
+  with_tool(() => {
+    expect run_command("{draw_command} --flat --up 15 --landmarks l.csv") == CommandResult {
+      stdout: "Barn: hidden by nearer ground\nKnob: labeled at pixel 90 27\nTown: off the map\n",
+    }
+
+    picture = drawn_picture()
+    expect picture.get(90, 26) == Color { red: 200, green: 30, blue: 30 }
+    expect picture.get(90, 27) == Color { red: 4, green: 1, blue: 99 }
+    expect run_command("locate v.png 90 27").stdout.starts_with("cell      column 4, row 1\n")
+    expect run_command("locate v.png 90 26").stdout.ends_with("skyline   pixel 90 27\n")
+    expect run_command("locate v.png 90 21")
+      == refused("v.png: pixel 90 21 isn't in the view, where x is 0 to 359 and y is 22 to 57")
+
+    write_file("l.csv", "name,east,north\nKnob,5450,8150")
+    _ = run_command("{draw_command} --flat --up 15 --landmarks l.csv")
+    expect drawn_picture() == picture
   })
 }

@@ -49,13 +49,13 @@ pub fn Picture.blank(width: Size, height: Size, color: Color) -> Picture {
   Picture.filled_by(width, height, (_, _) => color)
 }
 
-// Fills a rectangle. The picture is a full circle, so what passes one side comes in at the other.
-pub fn Picture.fill(edit self, left: Int, top: Size, width: Size, height: Size, color: Color) {
-  require @width > 0, top + height <= @height
+// Fills a rectangle.
+pub fn Picture.fill(edit self, left: Size, top: Size, width: Size, height: Size, color: Color) {
+  require left + width <= @width, top + height <= @height
 
   for y in top..top + height {
     for x in left..left + width {
-      at = 3 * (y * @width + x.floor_mod(@width))
+      at = 3 * (y * @width + x)
       @rgb[at..at + 3].copy_from([color.red, color.green, color.blue])
     }
   }

@@ -1,0 +1,60 @@
+// Names the landmarks that are seen. Each name is a flag in a band above the view, on a pole that
+// stands on its landmark, so no name covers any ground.
+import ./camera { Aim }
+import ./compass { ink, paper }
+import ./font { text_height, text_width }
+import ./picture { Color, Picture }
+
+const pole_color = Color { red: 200, green: 30, blue: 30 }
+const padding = 4
+const lane_height = text_height + 2 * padding
+
+// x and y are the landmark's pixel in the view.
+pub data Label { text: Text, x: Size, y: Size }
+
+pub fn Label.new(name: Str, aim: Aim) -> Label {
+  Label { text: "{name} {(aim.distance / 1000.0).to_fixed(1)} km", x: aim.x, y: aim.y }
+}
+
+// Lanes count up from the view.
+data Flag { label: Label, left: Size, width: Size, lane: Size }
+
+// Returns the view with the band above it, which has as many lanes as the names need.
+pub fn add_labels(view: Picture, labels: [Label]) -> Picture {
+  flags = arrange(labels, view.width)
+  band_height = lane_height * (flags.map(flag => flag.lane + 1).max() else 0)
+  var picture = Picture.blank(view.width, band_height, paper)
+  picture.add_below(view)
+
+  for flag in flags {
+    top = band_height - lane_height * (flag.lane + 1) + padding
+    picture.fill(flag.label.x, top, 1, band_height + flag.label.y - top, pole_color)
+  }
+
+  // The names go on last, in front of any pole that passes through their lane.
+  for flag in flags {
+    top = band_height - lane_height * (flag.lane + 1) + padding
+    picture.fill(flag.left, top - 1, flag.width, text_height + 2, paper)
+    font.write(edit picture, flag.label.text, flag.left, top, ink)
+  }
+
+  picture
+}
+
+// Puts each flag in the lowest lane that has room. Going from right to left, a flag that's in the
+// way of a pole is one that's placed later, and so is usually above that pole's top.
+fn arrange(labels: [Label], picture_width: Size) -> List<Flag> {
+  var flags = List<Flag>(), taken_from = List<Int>()
+  for label in labels.sorted_by(label => -label.x) {
+    width = min(text_width(label.text), picture_width)
+    fits_on_right = label.x + padding + width <= picture_width
+    left = if fits_on_right { label.x + padding } else { max(label.x - padding - width, 0) }
+
+    lane = taken_from.find_where(edge => left + width + 4 * padding <= edge) else taken_from.size
+    taken_from.grow_to(lane + 1, 0)
+    taken_from[lane] = left
+    flags.push(Flag { label, left, width, lane })
+  }
+
+  flags
+}
