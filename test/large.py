@@ -1,0 +1,92 @@
+#!/usr/bin/env python3
+"""Draws large grids with the built program. Each cell has a color of its own, so the picture, as
+another decoder reads it, can be compared with what locate says."""
+import itertools
+import math
+import os
+import random
+import re
+import struct
+import subprocess
+import zlib
+
+CELL = 10
+SKY = (204, 220, 235)
+
+
+def run(*arguments):
+    command = [os.environ["PROGRAM"], *map(str, arguments)]
+    return subprocess.run(command, check=True, stdout=subprocess.PIPE, text=True).stdout
+
+
+def write_grid(columns, rows):
+    """Writes diagonal ridges, and gives each cell its own number as a color."""
+    wave = [
+        f"{900 + 300 * math.sin(at / 170) + 40 * math.sin(at / 23):.2f}"
+        for at in range(columns + rows)
+    ]
+    with open("h.asc", "w") as heights, open("c.ppm", "wb") as colors:
+        heights.write(f"ncols {columns} nrows {rows} xllcorner 0 yllcorner 0 cellsize {CELL}\n")
+        colors.write(f"P6 {columns} {rows} 255\n".encode())
+        for row in range(rows):
+            heights.write(" ".join(wave[row:row + columns]) + "\n")
+            numbers = range(row * columns, (row + 1) * columns)
+            line = bytearray(struct.pack(f">{columns}I", *numbers))
+            del line[::4]
+            colors.write(line)
+
+
+def read_png(path):
+    """Returns a function that gives the colors of one row."""
+    data, at, chunks = open(path, "rb").read(), 8, {}
+    while at < len(data):
+        (size,) = struct.unpack_from(">I", data, at)
+        chunk = data[at + 4:at + 8 + size]
+        assert struct.unpack_from(">I", data, at + 8 + size) == (zlib.crc32(chunk),)
+        chunks.setdefault(chunk[:4], []).append(chunk[4:])
+        at += 12 + size
+
+    width, height = struct.unpack_from(">II", chunks[b"IHDR"][0])
+    lines = zlib.decompress(b"".join(chunks[b"IDAT"]))
+    stride = 1 + 3 * width
+    assert len(lines) == stride * height
+
+    def row(y):
+        line = lines[y * stride:(y + 1) * stride]
+        assert line[0] == 1
+        sums = (itertools.accumulate(line[1 + channel::3]) for channel in range(3))
+        return [tuple(total % 256 for total in pixel) for pixel in zip(*sums)]
+
+    return row
+
+
+def check(columns, rows, east, north, width, tilt, eye):
+    write_grid(columns, rows)
+    run("draw", "h.asc", "c.ppm", "--at", east, north, "--eye", eye, "--width", width,
+        "--up", tilt, "--down", tilt, "--flat", "-o", "v.png")
+    row_at = read_png("v.png")
+    height = 2 * round(width / math.tau * math.tan(math.radians(tilt)))
+    rng, kinds = random.Random(1), set()
+    for y in range(0, height, height // 20):
+        colors = row_at(y)
+        for x in (width // 4, rng.randrange(width)):
+            answer = run("locate", "v.png", x, y)
+            kinds.add("sky" in answer)
+            if "sky" in answer:
+                assert colors[x] == SKY, (x, y, answer)
+                continue
+
+            column, row, bearing, distance, there_east, there_north = map(
+                float, re.findall(r"[\d.]+", answer))
+            assert int.from_bytes(bytes(colors[x]), "big") == row * columns + column, (x, y, answer)
+            assert abs(bearing - 360 * x / width) < 0.006, answer
+            assert abs(there_east - (column + 0.5) * CELL) < CELL / 2 + 0.06, answer
+            assert abs(there_north - (rows - row - 0.5) * CELL) < CELL / 2 + 0.06, answer
+            assert abs(east + distance * math.sin(math.tau * x / width) - there_east) < 0.06, answer
+            assert abs(north + distance * math.cos(math.tau * x / width) - there_north) < 0.06, answer
+
+    assert kinds == {True, False}
+
+
+check(4096, 3072, east=20_000, north=15_000, width=3600, tilt=10, eye=400)
+check(32_768, 40, east=1, north=200, width=36_000, tilt=3, eye=2000)
