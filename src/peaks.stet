@@ -13,10 +13,34 @@ pub type Level = Int where 0 <= it < level_count
 // A level is a smaller grid, with a cell for each block.
 pub type Peaks { pub readonly terrain: Terrain, levels: List<Terrain> }
   where levels.size == level_count
+  claim every level in 0..level_count { covers(@levels[level], @terrain, level_bits * (level + 1)) }
+
+// Whether each cell has a block of 2^bits cells each way, and is no higher than it.
+spec fn covers(blocks: Terrain, cells: Terrain, bits: Int) -> Bool {
+  bits >= 0 and every column in 0..cells.columns {
+    every row in 0..cells.rows {
+      column >> bits < blocks.columns
+        and row >> bits < blocks.rows
+        and cells.at(column, row) <= blocks.at(column >> bits, row >> bits)
+    }
+  }
+}
+
+proof fn covering_chains(coarse: Terrain, fine: Terrain, cells: Terrain, level: Level) {
+  require covers(fine, cells, level_bits * level), covers(coarse, fine, level_bits)
+  claim covers(coarse, cells, level_bits * (level + 1)) by { cases level }
+}
 
 pub fn Peaks.new(take terrain: Terrain) -> Peaks {
   var levels: List<Terrain> = [coarsen(terrain)]
-  for level in 1..level_count { levels.push(coarsen(levels[level - 1])) }
+  for level in 1..level_count {
+    invariant levels.size == level
+    invariant every done in 0..level { covers(levels[done], terrain, level_bits * (done + 1)) }
+
+    levels.push(coarsen(levels[level - 1]))
+    proof covering_chains(levels[level], levels[level - 1], terrain, level)
+  }
+
   Peaks { terrain, levels }
 }
 
@@ -34,6 +58,12 @@ pub inline fn Peaks.ceiling(
   south: Index,
 ) -> Height {
   require east - west <= block_size(level), south - north <= block_size(level)
+  proved require east < @terrain.columns, south < @terrain.rows
+  claim every column in west..=east {
+    every row in north..=south { @terrain.at(column, row) <= result }
+  } by {
+    cases level
+  }
 
   (blocks, bits) = (@levels[level], level_bits * (level + 1))
   max(
@@ -43,21 +73,51 @@ pub inline fn Peaks.ceiling(
 }
 
 fn coarsen(fine: Terrain) -> Terrain {
+  claim covers(result, fine, level_bits)
+
   (columns, rows) = (fine.columns.ceil_div(growth), fine.rows.ceil_div(growth))
   var heights = List<Height>.filled(columns * rows, -max_height)
   parallel.each_index(rows, row => {
-    edit blocks = heights.chunk(row, columns)
-    for fine_row in row * growth..min((row + 1) * growth, fine.rows) {
-      raise(edit blocks, fine.heights.chunk(fine_row, fine.columns))
+    invariant every x in 0..fine.columns {
+      every y in 0..min(row * growth, fine.rows) {
+        fine.at(x, y) <= heights[y / growth * columns + x / growth]
+      }
     }
+
+    raise_row(edit heights.chunk(row, columns), fine, row)
   })
 
   Terrain { columns, rows, heights }
 }
 
+// Raises each block in one row of blocks to the highest of its cells.
+inline fn raise_row(edit blocks: [Height], fine: Terrain, row: Index) {
+  require fine.columns <= blocks.size * growth
+  claim every x in 0..fine.columns {
+    every y in row * growth..min((row + 1) * growth, fine.rows) {
+      fine.at(x, y) <= blocks[x / growth]
+    }
+  }
+
+  for fine_row in row * growth..min((row + 1) * growth, fine.rows) {
+    invariant every x in 0..fine.columns {
+      every y in row * growth..fine_row { fine.at(x, y) <= blocks[x / growth] }
+    }
+
+    raise(edit blocks, fine.heights.chunk(fine_row, fine.columns))
+  }
+}
+
 // Raises each block to the highest of its cells in one row.
 fn raise(edit blocks: [Height], cells: [Height]) {
+  require cells.size <= blocks.size * growth
+  claim every x in 0..cells.size { cells[x] <= blocks[x / growth] }
+  claim every k in 0..blocks.size { (old blocks)[k] <= blocks[k] }
+
   for column, height in cells {
+    invariant every x in 0..column { cells[x] <= blocks[x / growth] }
+    invariant every k in 0..blocks.size { (old blocks)[k] <= blocks[k] }
+
     blocks[column / growth] = max(blocks[column / growth], height)
   }
 }

@@ -40,8 +40,14 @@ pub fn Terrain.has(self, point: Point) -> Bool {
   point.x < @columns * one_cell and point.y < @rows * one_cell
 }
 
+// A cell's height, for claims.
+pub spec fn Terrain.at(self, column: Int, row: Int) -> Int {
+  @heights.get(row * @columns + column) else hole
+}
+
 pub fn Terrain.height(self, column: Index, row: Index) -> Height {
   require column < @columns, row < @rows
+  claim result == @at(column, row)
 
   @heights[row * @columns + column]
 }
