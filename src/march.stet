@@ -1,15 +1,31 @@
 // Marches outward along a ray, to find where lines of sight meet the ground.
 import ./peaks { Level, Peaks, block_size, level_count }
 import ./ray { Ray, Sight, Step, steps_per_cell }
-import ./terrain { Terrain, centimeter, hole, neighbors }
+import ./terrain { Terrain, centimeter, hole, neighbors, surface_is_under }
+
+// Whether the line of sight passes over known ground at this step, without touching it.
+pub spec fn passes(terrain: Terrain, ray: Ray, sight: Sight, step: Int) -> Bool {
+  (x, y) = (ray.origin.x + ray.x * step, ray.origin.y + ray.y * step)
+  terrain.surface(x, y) is some(ground)
+    and ground < sight.eye + sight.slope * step + sight.bend * (step * step)
+}
 
 // Returns the first step from start, and before end, at which the line of sight is stopped.
 //
 // It goes a stretch at a time, skipping each one whose blocks are all below the line. After a skip
 // it tries a longer stretch, and after a miss a shorter one, until it's down to single steps.
 pub fn first_stop(peaks: Peaks, ray: Ray, sight: Sight, start: Step, end: Step) -> Step? {
+  // The answer is what trying every step would give, so skipping changes nothing.
+  claim every step in start..(result else end) { passes(peaks.terrain, ray, sight, step) }
+  claim if result is some(stop) {
+    start <= stop < end and not passes(peaks.terrain, ray, sight, stop)
+  }
+
   var step = start, level: Level = 0
   while step < end {
+    invariant start <= step
+      and every done in start..step { passes(peaks.terrain, ray, sight, done) }
+
     stretch_end = min(step + steps_per_cell * (block_size(level) - 1), end)
     if is_clear(peaks, level, ray, sight, step, stretch_end - 1) {
       step = stretch_end
@@ -34,16 +50,42 @@ inline fn is_clear(
   first: Step,
   last: Step,
 ) -> Bool {
+  claim if result {
+    every step in first..=last { passes(peaks.terrain, ray, sight, step) }
+  }
+
   (near, far) = (ray.point(first), ray.point(last))
   (west, _) = neighbors(min(near.x, far.x), peaks.terrain.columns)
   (_, east) = neighbors(max(near.x, far.x), peaks.terrain.columns)
   (north, _) = neighbors(min(near.y, far.y), peaks.terrain.rows)
   (_, south) = neighbors(max(near.y, far.y), peaks.terrain.rows)
   ceiling = peaks.ceiling(level, west, east, north, south)
+  prove every step in first..=last {
+    if ceiling != hole {
+      peaks.terrain.surface(ray.origin.x + ray.x * step, ray.origin.y + ray.y * step)
+          is some(ground)
+        and ground <= ceiling * centimeter
+    }
+  } by {
+    prove min(near.x, far.x) <= ray.origin.x + ray.x * step <= max(near.x, far.x)
+    prove min(near.y, far.y) <= ray.origin.y + ray.y * step <= max(near.y, far.y)
+    surface_is_under(
+      peaks.terrain,
+      ray.origin.x + ray.x * step,
+      ray.origin.y + ray.y * step,
+      ceiling,
+    )
+  }
+
   ceiling != hole and Int(ceiling) * centimeter < sight.floor(first, last)
 }
 
 inline fn plain_first_stop(peaks: Peaks, ray: Ray, sight: Sight, start: Step, end: Step) -> Step? {
+  claim every step in start..(result else end) { passes(peaks.terrain, ray, sight, step) }
+  claim if result is some(stop) {
+    start <= stop < end and not passes(peaks.terrain, ray, sight, stop)
+  }
+
   for step in start..end {
     if stops(peaks.terrain, ray, sight, step) { return step }
   }
@@ -53,6 +95,8 @@ inline fn plain_first_stop(peaks: Peaks, ray: Ray, sight: Sight, start: Step, en
 
 // Ground that reaches a line of sight stops it. So does a hole, since anything could be there.
 inline fn stops(terrain: Terrain, ray: Ray, sight: Sight, step: Step) -> Bool {
+  claim result == not passes(terrain, ray, sight, step)
+
   ground = terrain.ground(ray.point(step)) else return true
   ground >= sight.altitude(step)
 }

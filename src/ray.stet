@@ -56,5 +56,7 @@ pub fn Sight.altitude(self, step: Step) -> Int { @eye + @slope * step + @bend * 
 
 // Returns an altitude that the line doesn't go below, from the first step to the last.
 pub fn Sight.floor(self, first: Step, last: Step) -> Int {
+  claim every step in first..=last { result <= @eye + @slope * step + @bend * (step * step) }
+
   @eye + min(@slope * first, @slope * last) + @bend * (first * first)
 }

@@ -52,9 +52,56 @@ pub fn Terrain.height(self, column: Index, row: Index) -> Height {
   @heights[row * @columns + column]
 }
 
+// The ground at any point, for claims. It's none off the grid, and next to a hole.
+pub spec fn Terrain.surface(self, x: Int, y: Int) -> Int? {
+  opaque
+  if not (0 <= x < @columns * one_cell and 0 <= y < @rows * one_cell) { return none }
+  (west, east) = (center_before(x), center_after(x, @columns))
+  (north, south) = (center_before(y), center_after(y, @rows))
+  if @at(west, north) == hole or @at(east, north) == hole { return none }
+  if @at(west, south) == hole or @at(east, south) == hole { return none }
+  between(
+    between(@at(west, north), @at(east, north), x),
+    between(@at(west, south), @at(east, south), x),
+    y,
+  )
+}
+
+pub spec fn center_before(coordinate: Int) -> Int {
+  max((coordinate + one_cell / 2) / one_cell - 1, 0)
+}
+
+pub spec fn center_after(coordinate: Int, side: Int) -> Int {
+  min((coordinate + one_cell / 2) / one_cell, side - 1)
+}
+
+spec fn between(before: Int, after: Int, coordinate: Int) -> Int {
+  claim if coordinate >= 0 {
+    min(before, after) * full_weight <= result <= max(before, after) * full_weight
+  }
+
+  share = (coordinate + one_cell / 2) % one_cell / (one_cell / full_weight)
+  before * (full_weight - share) + after * share
+}
+
+// Blending never lifts the ground above the cells that it comes from.
+pub proof fn surface_is_under(terrain: Terrain, x: Int, y: Int, ceiling: Int) {
+  require 0 <= x < terrain.columns * one_cell, 0 <= y < terrain.rows * one_cell
+  require every column in center_before(x)..=center_after(x, terrain.columns) {
+    every row in center_before(y)..=center_after(y, terrain.rows) {
+      terrain.at(column, row) <= ceiling
+    }
+  }
+
+  claim if ceiling < hole {
+    terrain.surface(x, y) is some(ground) and ground <= ceiling * centimeter
+  }
+}
+
 // Blends the four cells whose centers surround the point. Returns none if one of them is a hole.
 pub inline fn Terrain.ground(self, point: Point) -> Altitude? {
   require @has(point)
+  claim result == @surface(point.x, point.y)
 
   (west, east) = neighbors(point.x, @columns)
   (north, south) = neighbors(point.y, @rows)
