@@ -2,7 +2,7 @@
 // north, with square pixels. This is where meters and degrees become the march's fixed point.
 import math { tau }
 import ./placement { Placement, Position }
-import ./ray { Bend, Eye, Ray, Sight, Step, step_length, steps_per_cell }
+import ./ray { Bend, Eye, Ray, Sight, Step, are_rising, step_length, steps_per_cell }
 import ./terrain { Point, Terrain, centimeter }
 
 const earth_radius = 6_371_000.0
@@ -59,6 +59,8 @@ pub fn Camera.ray(self, x: Int) -> Ray { Ray.toward(@origin, tau * F64(x) / F64(
 
 // Returns the line of sight through the middle of each row, from the bottom up.
 pub fn Camera.sights(self) -> List<Sight> {
+  claim result.size == @rows() and are_rising(result)
+
   List.filled_by(@rows(), row => Sight {
     eye: @eye,
     slope: (2 * (row - @rows_down) + 1) * @half_pitch,

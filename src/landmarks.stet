@@ -2,7 +2,7 @@
 import csv
 import printf
 import ./camera { Aim, Camera, Clearance, to_altitude }
-import ./march { first_stop }
+import ./march { first_stop, passes }
 import ./peaks { Peaks }
 import ./placement { Meters, Placement, Position }
 
@@ -29,6 +29,10 @@ pub table Reason | text: Str {
 
 // A landmark gets a line of sight of its own, so the answer doesn't depend on where pixels fall.
 pub fn judge(peaks: Peaks, placement: Placement, camera: Camera, landmark: Landmark) -> Verdict {
+  claim if result is :seen(aim) {
+    every step in 1..aim.nearest_step { passes(peaks.terrain, aim.ray, aim.sight, step) }
+  }
+
   position = Position { east: landmark.east, north: landmark.north }
   point = placement.point(position) else return :unseen(:off_map)
   ground = peaks.terrain.ground(point) else return :unseen(:on_hole)

@@ -1,6 +1,6 @@
 // Marches outward along a ray, to find where lines of sight meet the ground.
 import ./peaks { Level, Peaks, block_size, level_count }
-import ./ray { Ray, Sight, Step, steps_per_cell }
+import ./ray { Ray, Sight, Step, are_rising, max_steps, steps_per_cell }
 import ./terrain { Terrain, centimeter, hole, neighbors, surface_is_under }
 
 // Whether the line of sight passes over known ground at this step, without touching it.
@@ -105,15 +105,55 @@ inline fn stops(terrain: Terrain, ray: Ray, sight: Sight, step: Step) -> Bool {
 // picture up, and the pixels above those are sky.
 pub data Column { ray: Ray, steps: List<u32>, ends_at_hole: Bool }
 
+// Whether this step is the first at which the line of sight meets the ground.
+spec fn meets(terrain: Terrain, ray: Ray, sight: Sight, step: Int) -> Bool {
+  step >= 1
+    and terrain.surface(ray.origin.x + ray.x * step, ray.origin.y + ray.y * step) is not none
+    and not passes(terrain, ray, sight, step)
+    and every nearer in 1..step { passes(terrain, ray, sight, nearer) }
+}
+
+// Whether each ground pixel has the step where its own line of sight meets the ground, and no sky
+// pixel's line does.
+pub spec fn is_true_column(column: Column, terrain: Terrain, sights: [Sight]) -> Bool {
+  column.steps.size <= sights.size
+    and every row in 0..column.steps.size {
+      meets(terrain, column.ray, sights[row], column.steps[row])
+    }
+    and every row in column.steps.size..sights.size {
+      every step in 1..max_steps { not meets(terrain, column.ray, sights[row], step) }
+    }
+}
+
+proof fn higher_lines_pass_too(terrain: Terrain, ray: Ray, sights: [Sight], row: Int, end: Int) {
+  require are_rising(sights), 0 <= row < sights.size
+  require every step in 1..end { passes(terrain, ray, sights[row], step) }
+  claim every higher in row..sights.size {
+    every step in 1..end { passes(terrain, ray, sights[higher], step) }
+  }
+}
+
 // sights has each pixel's line of sight, from the bottom up. Each line is above the one before, so
 // it clears all that that one cleared, and the march never has to go back. A step is therefore
 // given only the pixels that it rises into above everything nearer, and each pixel is written once.
 pub fn march(peaks: Peaks, ray: Ray, sights: [Sight]) -> Column {
+  require peaks.terrain.has(ray.origin)
+  proved require are_rising(sights)
+  claim result.ray == ray and is_true_column(result, peaks.terrain, sights)
+
   terrain = peaks.terrain
   end = ray.exit(terrain.columns, terrain.rows)
   var steps = List<u32>(), step: Step = 1
-  for sight in sights {
-    step = first_stop(peaks, ray, sight, step, end) else break
+  for row, sight in sights {
+    invariant steps.size == row and step >= 1
+    invariant every lower in 0..row { meets(terrain, ray, sights[lower], steps[lower]) }
+    invariant every higher in row..sights.size {
+      every nearer in 1..step { passes(terrain, ray, sights[higher], nearer) }
+    }
+
+    stop = first_stop(peaks, ray, sight, step, end)
+    proof higher_lines_pass_too(terrain, ray, sights, row, stop else end)
+    step = stop else break
     if terrain.ground(ray.point(step)) is none { return Column { ray, steps, ends_at_hole: true } }
     steps.push(u32(step))
   }

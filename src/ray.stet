@@ -30,6 +30,13 @@ pub fn Ray.point(self, step: Step) -> Point { Point { x: @x_at(step), y: @y_at(s
 
 // Returns the first step that's off a grid of this size.
 pub fn Ray.exit(self, columns: Side, rows: Side) -> Step {
+  claim if @origin.x < columns * one_cell and @origin.y < rows * one_cell {
+    every step in result..max_steps {
+      not (0 <= @origin.x + @x * step < columns * one_cell
+        and 0 <= @origin.y + @y * step < rows * one_cell)
+    }
+  }
+
   min(steps_within(@origin.x, @x, columns * one_cell), steps_within(@origin.y, @y, rows * one_cell))
 }
 
@@ -59,4 +66,15 @@ pub fn Sight.floor(self, first: Step, last: Step) -> Int {
   claim every step in first..=last { result <= @eye + @slope * step + @bend * (step * step) }
 
   @eye + min(@slope * first, @slope * last) + @bend * (first * first)
+}
+
+// Whether the lines all start from one eye, and each is at least as steep as those before it.
+pub spec fn are_rising(sights: [Sight]) -> Bool {
+  every high in 0..sights.size {
+    every low in 0..high {
+      sights[low].eye == sights[high].eye
+        and sights[low].bend == sights[high].bend
+        and sights[low].slope <= sights[high].slope
+    }
+  }
 }

@@ -1,7 +1,7 @@
 // The whole circle, as a record of which ground each pixel shows.
 import parallel
 import ./camera { Camera }
-import ./march { Column, march }
+import ./march { Column, is_true_column, march }
 import ./peaks { Peaks }
 import ./placement { Placement }
 import ./ray { steps_per_cell }
@@ -20,6 +20,11 @@ fn fits(column: Column, placement: Placement, height: Size) -> Bool {
 pub data Spot { point: Point, distance: F64 }
 
 pub fn View.survey(peaks: Peaks, placement: Placement, camera: Camera) -> View {
+  claim result.columns.size == camera.width and result.height == camera.rows()
+  claim every x, column in result.columns {
+    column.ray == camera.ray(x) and is_true_column(column, peaks.terrain, camera.sights())
+  }
+
   sights = camera.sights()
   columns = parallel.filled_by(camera.width, x => march(peaks, camera.ray(x), sights))
   View { placement, height: camera.rows(), columns }
@@ -31,6 +36,10 @@ pub fn View.width(self) -> Size { @columns.size }
 // they can't disagree. y counts down from the top.
 pub fn View.spot(self, x: Size, y: Size) -> Spot? {
   require x < @width(), y < @height
+  claim (result is none) == (y < @height - @columns[x].steps.size)
+  claim if result is some(spot) {
+    spot.point == @columns[x].ray.point(@columns[x].steps[@height - 1 - y])
+  }
 
   column = @columns[x]
   step = try column.steps.get(@height - 1 - y)
