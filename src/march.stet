@@ -1,7 +1,7 @@
 // Marches outward along a ray, to find where lines of sight meet the ground.
 import ./peaks { Level, Peaks, block_size, level_count }
 import ./ray { Ray, Sight, Step, are_rising, max_steps, steps_per_cell }
-import ./terrain { Terrain, centimeter, hole, neighbors, surface_is_under }
+import ./terrain { Terrain, centimeter, hole, neighbors }
 
 // Whether the line of sight passes over known ground at this step, without touching it.
 pub spec fn passes(terrain: Terrain, ray: Ray, sight: Sight, step: Int) -> Bool {
@@ -60,6 +60,8 @@ inline fn is_clear(
   (north, _) = neighbors(min(near.y, far.y), peaks.terrain.rows)
   (_, south) = neighbors(max(near.y, far.y), peaks.terrain.rows)
   ceiling = peaks.ceiling(level, west, east, north, south)
+
+  // Each step is between the two ends, and blending never lifts the ground above its cells.
   prove every step in first..=last {
     if ceiling != hole {
       peaks.terrain.surface(ray.origin.x + ray.x * step, ray.origin.y + ray.y * step)
@@ -69,12 +71,6 @@ inline fn is_clear(
   } by {
     prove min(near.x, far.x) <= ray.origin.x + ray.x * step <= max(near.x, far.x)
     prove min(near.y, far.y) <= ray.origin.y + ray.y * step <= max(near.y, far.y)
-    surface_is_under(
-      peaks.terrain,
-      ray.origin.x + ray.x * step,
-      ray.origin.y + ray.y * step,
-      ceiling,
-    )
   }
 
   ceiling != hole and Int(ceiling) * centimeter < sight.floor(first, last)

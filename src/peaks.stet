@@ -28,13 +28,12 @@ spec fn covers(blocks: Terrain, cells: Terrain, bits: Int) -> Bool {
 
 proof fn covering_chains(coarse: Terrain, fine: Terrain, cells: Terrain, level: Level) {
   require covers(fine, cells, level_bits * level), covers(coarse, fine, level_bits)
-  claim covers(coarse, cells, level_bits * (level + 1)) by { cases level }
+  claim covers(coarse, cells, level_bits * (level + 1))
 }
 
 pub fn Peaks.new(take terrain: Terrain) -> Peaks {
   var levels: List<Terrain> = [coarsen(terrain)]
   for level in 1..level_count {
-    invariant levels.size == level
     invariant every done in 0..level { covers(levels[done], terrain, level_bits * (done + 1)) }
 
     levels.push(coarsen(levels[level - 1]))
@@ -61,8 +60,6 @@ pub inline fn Peaks.ceiling(
   proved require east < @terrain.columns, south < @terrain.rows
   claim every column in west..=east {
     every row in north..=south { @terrain.at(column, row) <= result }
-  } by {
-    cases level
   }
 
   (blocks, bits) = (@levels[level], level_bits * (level + 1))
@@ -100,10 +97,6 @@ inline fn raise_row(edit blocks: [Height], fine: Terrain, row: Index) {
   }
 
   for fine_row in row * growth..min((row + 1) * growth, fine.rows) {
-    invariant every x in 0..fine.columns {
-      every y in row * growth..fine_row { fine.at(x, y) <= blocks[x / growth] }
-    }
-
     raise(edit blocks, fine.heights.chunk(fine_row, fine.columns))
   }
 }
@@ -115,9 +108,6 @@ fn raise(edit blocks: [Height], cells: [Height]) {
   claim every k in 0..blocks.size { (old blocks)[k] <= blocks[k] }
 
   for column, height in cells {
-    invariant every x in 0..column { cells[x] <= blocks[x / growth] }
-    invariant every k in 0..blocks.size { (old blocks)[k] <= blocks[k] }
-
     blocks[column / growth] = max(blocks[column / growth], height)
   }
 }

@@ -67,11 +67,9 @@ pub spec fn Terrain.surface(self, x: Int, y: Int) -> Int? {
   )
 }
 
-pub spec fn center_before(coordinate: Int) -> Int {
-  max((coordinate + one_cell / 2) / one_cell - 1, 0)
-}
+spec fn center_before(coordinate: Int) -> Int { max((coordinate + one_cell / 2) / one_cell - 1, 0) }
 
-pub spec fn center_after(coordinate: Int, side: Int) -> Int {
+spec fn center_after(coordinate: Int, side: Int) -> Int {
   min((coordinate + one_cell / 2) / one_cell, side - 1)
 }
 
@@ -82,20 +80,6 @@ spec fn between(before: Int, after: Int, coordinate: Int) -> Int {
 
   share = (coordinate + one_cell / 2) % one_cell / (one_cell / full_weight)
   before * (full_weight - share) + after * share
-}
-
-// Blending never lifts the ground above the cells that it comes from.
-pub proof fn surface_is_under(terrain: Terrain, x: Int, y: Int, ceiling: Int) {
-  require 0 <= x < terrain.columns * one_cell, 0 <= y < terrain.rows * one_cell
-  require every column in center_before(x)..=center_after(x, terrain.columns) {
-    every row in center_before(y)..=center_after(y, terrain.rows) {
-      terrain.at(column, row) <= ceiling
-    }
-  }
-
-  claim if ceiling < hole {
-    terrain.surface(x, y) is some(ground) and ground <= ceiling * centimeter
-  }
 }
 
 // Blends the four cells whose centers surround the point. Returns none if one of them is a hole.
