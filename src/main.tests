@@ -1,5 +1,8 @@
 // These tests run the real main on a simulated machine.
-import server/scenarios { CommandResult, read_file, read_file_bytes, run_command, write_file }
+import server/scenarios {
+  CommandResult, check_all_or_nothing, check_concurrent, read_file, read_file_bytes, run_command,
+  write_file,
+}
 import ./decoding { decode_png }
 import ./picture { Color }
 
@@ -160,5 +163,19 @@ test "only the landmark that's seen is labeled, and locate allows for the labels
     write_file("l.csv", "name,east,north\nKnob,5450,8150")
     _ = run_command("{draw_command} --flat --up 15 --landmarks l.csv")
     expect drawn_picture() == picture
+  })
+}
+
+test "whatever fails while it's redrawn, the picture is the old one or the new one" with scenarios {
+  with_tool(() => {
+    _ = run_command("{draw_command} --flat --up 1 --down 1")
+    check_all_or_nothing("{draw_command} --flat --up 2 --down 1", reads: ["locate v.png 90 2"])
+  })
+}
+
+test "a picture can be located while it's being redrawn" with scenarios {
+  with_tool(() => {
+    _ = run_command("{draw_command} --flat --up 1 --down 1")
+    check_concurrent("{draw_command} --flat --up 2 --down 1", "locate v.png 90 2")
   })
 }
