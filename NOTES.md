@@ -11,6 +11,15 @@
 3. The position, distance and bearing that I'm given for a pixel are those of the ground that I see there.
 4. A landmark is labeled only if it clears the nearer terrain.
 5. Skipping blocks of low ground never changes the picture.
-6. A damaged file is refused, and never gives a wrong position. Drawing never overwrites an input.
+6. A picture that's been damaged or edited never gives me a wrong position.
+7. Drawing never overwrites an input.
 
 ## Other rules
+- Bearings are clockwise from the grid's north, and the middle of column 0 is due north. Distances are across the map. Cells count from 0 at the north-west corner.
+- A pixel's position is the first step that reaches its line of sight, so it can be up to a quarter of a cell beyond where the line really lands. Ground that only touches a line stops it.
+- A hole is a cell with the grid's `NODATA_value`, which is -9999 if it gives none, or `nan`. The ground is unknown as far as the centers of the cells around it. What's beyond a hole or the map's edge is sky, and `draw` says how many columns a hole cut short.
+- Heights are rounded to a centimeter, and have to be within 12 km of 0.
+- The Earth's curve is rounded to the march's fixed point, and is lost on cells of about 0.25 m or less.
+- A landmark has to clear all ground that's at least an eighth of a cell nearer. It isn't labeled if it's off the map, on or behind a hole, or above or below the picture.
+- Labels go in a band above the view, which moves the view down, and the compass goes below it. `locate` takes the picture's own pixels, and refuses one in either band. Under a label's pole, it names the ground that the pole covers.
+- Labels are in capitals without accents. A character that the font lacks is a question mark, and a name that's wider than the picture is cut off.
