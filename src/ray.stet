@@ -68,11 +68,11 @@ pub fn Sight.floor(self, first: Step, last: Step) -> Int {
   @eye + min(@slope * first, @slope * last) + @bend * (first * first)
 }
 
-// Whether the lines all start from one eye, and each is at least as steep as those before it.
+// Whether each line starts at least as high as those before it, and is at least as steep.
 pub spec fn are_rising(sights: [Sight]) -> Bool {
   every high in 0..sights.size {
     every low in 0..high {
-      sights[low].eye == sights[high].eye
+      sights[low].eye <= sights[high].eye
         and sights[low].bend == sights[high].bend
         and sights[low].slope <= sights[high].slope
     }
