@@ -9,9 +9,11 @@
 //   NODATA_value -9999
 //   812 815.5 820
 //   809 -9999 818.25
-import parallel
+import cores
+import ./heights_text { Parsed, first_word, is_space, margin_after, margin_before, to_number }
 import ./placement { CellSize, Meters, Placement }
-import ./terrain { Height, Side, Terrain, hole, max_height }
+import ./source { Source }
+import ./terrain { Height, Side, Terrain }
 
 pub data Grid { terrain: Terrain, placement: Placement }
 
@@ -48,11 +50,11 @@ pub table Key  | allowed: Str {
 
 const default_no_data = -9999.0
 
-// Parses the heights on all cores, in pieces of about piece_size bytes.
-pub fn parse(file: [u8], piece_size: Size = 1 << 20) -> Grid fails Invalid {
-  require piece_size > 0
+// Each core takes a piece of the file at a time, and reads it through a window that fits its cache.
+pub data Pace { piece: Size = 1 << 19, window: Size = 1 << 16 } where piece > 0, window > 0
 
-  (header, body) = split_header(file)
+pub fn parse(source: Source, pace: Pace = Pace {}) -> Grid {
+  (header, body_start) = read_header(source, pace.window)
   placement = header.placement()
   no_data = if header.values.has(:nodata_value) {
     header.number(:nodata_value)
@@ -60,30 +62,84 @@ pub fn parse(file: [u8], piece_size: Size = 1 << 20) -> Grid fails Invalid {
     default_no_data
   }
 
+  // Memory is only set aside for heights that the file has room for.
   (columns, rows) = (placement.columns, placement.rows)
+  var empty = Tally { wanted: if columns * rows <= source.size() / 2 { columns * rows } else { 0 } }
+  empty.heights.reserve(empty.wanted)
 
-  // Counting first tells each piece where its heights go, and checks the header's size before any
-  // memory is set aside for it.
-  pieces = split_at_spaces(body, piece_size)
-  var starts: List<Int> = [0], found = 0
-  for count in parallel.map(pieces, count_words) {
-    found += count
-    starts.push(found)
+  pieces = (source.size() - body_start).ceil_div(pace.piece)
+  tally = cores.fold(
+    List.filled_by(pieces, k => body_start + k * pace.piece),
+    :in_order,
+    empty,
+    start => parse_piece(source, start, no_data, pace),
+    (edit tally, take parsed) => tally.add(parsed),
+  )
+
+  source.fail_if_changed()
+  if tally.found != columns * rows { fail Invalid.wrong_count(columns * rows, tally.found) }
+  if tally.first_bad is some(bad) { fail Invalid.bad_height(bad % columns, bad / columns) }
+  Grid { terrain: Terrain { columns, rows, heights: take tally.heights }, placement }
+}
+
+// The pieces so far. Past the heights that are wanted, words are only counted.
+type Tally { wanted: Size, found: Size = 0, first_bad: Size? = none, heights: List<Height> = [] }
+
+fn Tally.add(edit self, parsed: Parsed) {
+  if @first_bad is none and parsed.first_bad is some(bad) { @first_bad = @found + bad }
+  @found += parsed.heights.size
+  if @found <= @wanted { @heights.extend(parsed.heights) }
+}
+
+// A piece runs from its first space to the first space after it, so no word is cut in two.
+fn parse_piece(source: Source, start: Size, no_data: F64, pace: Pace) -> Parsed {
+  limit = min(start + pace.piece, source.size())
+  var at = next_space(source, start, limit), parsed = Parsed {}
+  if at == limit { return parsed }
+
+  end = next_space(source, limit, source.size())
+  parsed.heights.reserve((end - at) / 6)
+  var window = min(pace.window, end - at), text = List<u8>()
+  while at < end {
+    size = min(window, end - at)
+    text.grow_to(margin_before + size + margin_after, ' ')
+    edit words = text[margin_before..margin_before + size]
+    source.read_into(at, edit words)
+
+    // A word that may go on is left for the next window, which widens if it holds nothing else.
+    whole = if at + size == end { size } else { words.find_last_where(is_space) else 0 }
+    if whole == 0 { window *= 2 }
+    text[margin_before + whole..margin_before + whole + margin_after].fill(' ')
+    parsed.add_words(text[..margin_before + whole + margin_after], no_data)
+    at += whole
   }
 
-  if found != columns * rows { fail :wrong_count(columns * rows, found) }
+  parsed
+}
 
-  var heights = List<Height>.filled(found, 0)
-  parallel.parts(edit heights, starts, (k, edit part) => {
-    if parse_heights(pieces[k], no_data, edit part) is some(bad) {
-      fail Invalid.bad_height((starts[k] + bad) % columns, (starts[k] + bad) / columns)
-    }
-  })
+// Returns the offset of the first space from start, or limit if none comes before that.
+fn next_space(source: Source, start: Size, limit: Size) -> Size {
+  for at in start..limit by 256 {
+    if source.read(at, min(256, limit - at)).find_where(is_space) is some(k) { return at + k }
+  }
 
-  Grid { terrain: Terrain { columns, rows, heights }, placement }
+  limit
 }
 
 type Header { values: Map<Key, List<u8>> }
+
+// Returns the header and its size. It reads more of the file until it has a word of the body too.
+fn read_header(source: Source, first_try: Size) -> (Header, Size) {
+  var size = first_try
+  loop {
+    text = source.read(0, size)
+    is_all = text.size == source.size()
+    words = if is_all { text[..] } else { text[..text.find_last_where(is_space) else 0] }
+    (header, body) = split_header(words)
+    if is_all or not first_word(body).0.is_empty() { return (header, words.size - body.size) }
+    size *= 2
+  }
+}
 
 fn split_header(file: [u8]) -> (Header, [u8]) {
   var values = Map<Key, List<u8>>(), rest = file
@@ -127,103 +183,4 @@ fn Header.edge(self, corner: Key, center: Key, cell_size: CellSize) -> Meters {
 fn Header.number(self, key: Key) -> F64 {
   word = @values.get(key) else fail Invalid.missing(key)
   to_number(word) else fail Invalid.bad_value(key)
-}
-
-fn to_number(word: [u8]) -> F64? { word.to_float() else word.to_inf_or_nan() }
-
-// Control characters count as spaces too, which makes this one comparison.
-fn is_space(byte: u8) -> Bool { byte <= ' ' }
-
-// Returns the first word, which is empty if there's none, and all that follows it.
-inline fn first_word(text: [u8]) -> ([u8], [u8]) {
-  var start: Size = 0
-  while start < text.size and is_space(text[start]) { start += 1 }
-  var end: Size = start
-  while end < text.size and not is_space(text[end]) { end += 1 }
-  (text[start..end], text[end..])
-}
-
-fn split_at_spaces(text: [u8], piece_size: Size) -> List<[u8]> {
-  var pieces = List<[u8]>(), start: Size = 0
-  while start < text.size {
-    var end: Size = min(start + piece_size, text.size)
-    while end < text.size and not is_space(text[end]) { end += 1 }
-    pieces.push(text[start..end])
-    start = end
-  }
-
-  pieces
-}
-
-simd fn count_words(text: [u8]) -> Int {
-  var count = Int(text.size > 0 and not is_space(text[0]))
-  for at in 1..text.size {
-    count += Int(is_space(text[at - 1]) & (not is_space(text[at])))
-  }
-
-  count
-}
-
-// Parses a word for each height. Returns the index of the first that's invalid, if any is.
-fn parse_heights(text: [u8], no_data: F64, edit heights: [Height]) -> Size? {
-  var rest = text
-  for index, edit height in heights {
-    if plain_decimal(rest) is some((centimeters, size)) and is_ordinary(centimeters, no_data) {
-      height = i32(centimeters)
-      rest = rest[size..]
-    } else {
-      (word, after) = first_word(rest)
-      height = to_height(word, no_data) else return index
-      rest = after
-    }
-  }
-
-  none
-}
-
-// Reads a first word such as -812.375, which nearly every height is, in one pass with no floats.
-// Returns its centimeters and where it ends, or none for a word of any other shape.
-inline fn plain_decimal(text: [u8]) -> (Int, Size)? {
-  var at: Size = 0
-  while at < text.size and is_space(text[at]) { at += 1 }
-  is_negative = at < text.size and text[at] == '-'
-  at += Int(is_negative)
-
-  var millimeters = 0
-  start = at
-  while at < text.size and text[at].is_digit() and at - start < 5 {
-    millimeters = 10 * millimeters + 1000 * Int(text[at] - '0')
-    at += 1
-  }
-
-  if at == start { return none }
-  if at < text.size and text[at] == '.' {
-    at += 1
-    for place in [100, 10, 1] {
-      if not (at < text.size and text[at].is_digit()) { break }
-      millimeters += place * Int(text[at] - '0')
-      at += 1
-    }
-
-    while at < text.size and text[at].is_digit() { at += 1 }
-  }
-
-  if at < text.size and not is_space(text[at]) { return none }
-  centimeters = (millimeters + 5) / 10
-  (if is_negative { -centimeters } else { centimeters }, at)
-}
-
-// Whether a height is in range, and too far from no_data to be taken for it.
-fn is_ordinary(centimeters: Int, no_data: F64) -> Bool {
-  -max_height <= centimeters <= max_height
-    and not ((F64(centimeters) - 100.0 * no_data).abs() < 1.0)
-}
-
-fn to_height(word: [u8], no_data: F64) -> Height? {
-  meters = try to_number(word)
-
-  // Exporters write the header's value and the cells' to different numbers of digits, so the two
-  // only agree as 32-bit floats.
-  if meters.is_nan() or F32(meters) == F32(no_data) { return hole }
-  i32(try (meters * 100.0).round().to_int(-max_height, max_height))
 }

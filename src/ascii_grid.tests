@@ -1,9 +1,15 @@
+import ./terrain { hole, max_height }
+
 const corner = "xllcorner 500 yllcorner 7000 cellsize 30\n"
 
-fn heights_of(rest: Str) -> List<Height> { parse("ncols 2 nrows 2 {corner}{rest}").terrain.heights }
+fn parse_text(text: Str, pace: Pace = Pace {}) -> Grid { parse(Source.of(text), pace) }
+
+fn heights_of(rest: Str) -> List<Height> {
+  parse_text("ncols 2 nrows 2 {corner}{rest}").terrain.heights
+}
 
 test "a grid as a GIS writes it" {
-  grid = parse(
+  grid = parse_text(
     "NCOLS 3\r\nNROWS 2\r\nxllcorner 500000.5\r\nyllcorner -44\r\ncellsize 28.5\r\n"
       + "NODATA_value -1\r\n 812 815.5 -20.126\r\n 8.09e2 -1.000 0\r\n"
   )
@@ -13,7 +19,7 @@ test "a grid as a GIS writes it" {
 }
 
 test "the header may place the center of the first cell" {
-  placement = parse("ncols 1 nrows 1 xllcenter 15 yllcenter 115 cellsize 30 7").placement
+  placement = parse_text("ncols 1 nrows 1 xllcenter 15 yllcenter 115 cellsize 30 7").placement
   expect placement.west == 0.0 and placement.south == 100.0
 }
 
@@ -34,36 +40,37 @@ test "heights are limited to 12 km either way" {
 test "a grid that's cut short or too long is refused" {
   expect heights_of("1 2 3") fails :wrong_count(4, 3)
   expect heights_of("1 2 3 4 5") fails :wrong_count(4, 5)
-  expect parse("ncols 32768 nrows 32768 {corner}") fails :wrong_count(1_073_741_824, 0)
+  expect parse_text("ncols 32768 nrows 32768 {corner}") fails :wrong_count(1_073_741_824, 0)
 }
 
 test "a bad header is refused" {
-  expect parse("") fails :missing(:ncols)
-  expect parse("ncols 1 nrows 1 cellsize 1 xllcorner 0 5") fails :missing(:yllcorner)
-  expect parse("ncols 1 ncols 1") fails :repeated(:ncols)
-  expect parse("ncols 1 nrows {each("0", "32769", "1.5")} {corner}5") fails :bad_value(:nrows)
-  expect parse("ncols 1 nrows 1 cellsize {each("0.00027", "nan")}") fails :bad_value(:cellsize)
-  expect parse("ncols 1 nrows 1 xllcenter 0 {corner}5") fails :bad_value(:xllcenter)
+  expect parse_text("") fails :missing(:ncols)
+  expect parse_text("ncols 1 nrows 1 cellsize 1 xllcorner 0 5") fails :missing(:yllcorner)
+  expect parse_text("ncols 1 ncols 1") fails :repeated(:ncols)
+  expect parse_text("ncols 1 nrows {each("0", "32769", "1.5")} {corner}5") fails :bad_value(:nrows)
+  expect parse_text("ncols 1 nrows 1 cellsize {each("0.00027", "nan")}") fails :bad_value(:cellsize)
+  expect parse_text("ncols 1 nrows 1 xllcenter 0 {corner}5") fails :bad_value(:xllcenter)
 }
 
 type Centimeters = Int where -999_899 <= it <= max_height
 
-test "heights read back, however the text is cut up" (centimeters: List<Centimeters>, piece: u8) {
+test "heights read back, however the text is cut up" (
+  centimeters: List<Centimeters>,
+  piece: u8,
+  window: u8,
+) {
   var text = "ncols {centimeters.size + 1} nrows 1 {corner}0"
   for height in centimeters { text.add(" \n{(F64(height) / 100.0).to_fixed(2)}") }
-  heights = parse(text, piece_size: Int(piece) + 1).terrain.heights
+  heights =
+    parse_text(text, Pace { piece: Int(piece) + 1, window: Int(window) + 1 }).terrain.heights
   expect heights[1..].map(height => Int(height)) == centimeters
 }
 
-test "the quick way to read a height agrees with the general one" (whole: i16, fraction: u32) {
-  digits = "{fraction}".first_bytes(each(0..9))
-
-  // A float can fall on either side of an exact half centimeter.
-  if digits.size > 2 and digits[2..].trim_end_chars("0") == "5" { return }
-  word = "{whole}.{digits}"
-  var heights = List<Height>.filled(1, 0)
-  bad = parse_heights(word, -9999.0, edit heights)
-  expect (if bad is none { some(heights[0]) } else { none }) == to_height(word, -9999.0)
-}
-
 expect heights_of("1.005 -1.005 0000012 +3") == [101, -101, 1200, 300]
+
+test "the first bad height is named, and a wrong count comes before it, however it's cut up" {
+  pace = Pace { piece: each(1, 5, 16, 1000), window: each(1, 7, 1000) }
+  text = "ncols 3 nrows 2 {corner}1 0000000000000000000002.5 3\n4 x y"
+  expect parse_text(text, pace) fails :bad_height(1, 1)
+  expect parse_text("{text} z", pace) fails :wrong_count(6, 7)
+}

@@ -11,6 +11,7 @@ import ./picture { Picture }
 import ./placement { Placement, Position }
 import ./png
 import ./ppm
+import ./source { Source }
 
 // Draws the view from a fire lookout, and finds the ground that any pixel of it shows.
 type Command =
@@ -96,7 +97,9 @@ fn refuse_to_overwrite(input: cli.File, output: cli.File) {
 }
 
 fn read_grid(file: cli.File) -> ascii_grid.Grid {
-  ascii_grid.parse(io.read(file.path())) catch ascii_grid.Invalid(e) { fail refuse(file, "{e}") }
+  ascii_grid.parse(Source.open(file.path())) catch ascii_grid.Invalid(e) {
+    fail refuse(file, "{e}")
+  }
 }
 
 fn read_landmarks(file: cli.File) -> List<Landmark> {

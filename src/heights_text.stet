@@ -1,0 +1,221 @@
+// Turns the words of a grid's body into heights.
+//
+// Nearly every word has up to four digits and up to two decimals, and those are read 16 at a time.
+// A block of text that has any other word is read a word at a time.
+import masks
+import cpu/simd512
+import ./terrain { Height, hole, max_height }
+
+const block_size = 2048
+const lanes = 16
+
+// A word's tail is the eight bytes that end with it.
+const tail_size = 8
+
+// The spaces that add_words needs on each side of the words.
+pub const margin_before = tail_size
+pub const margin_after = block_size
+
+// first_bad is the index of the first word that isn't a height. The words from there on are only
+// counted.
+pub data Parsed { heights: List<Height> = [], first_bad: Size? = none }
+
+// Control characters count as spaces too, which makes this one comparison.
+pub fn is_space(byte: u8) -> Bool { byte <= ' ' }
+
+pub fn to_number(word: [u8]) -> F64? { word.to_float() else word.to_inf_or_nan() }
+
+// Returns the first word, which is empty if there's none, and all that follows it.
+pub inline fn first_word(text: [u8]) -> ([u8], [u8]) {
+  var start: Size = 0
+  while start < text.size and is_space(text[start]) { start += 1 }
+  var end: Size = start
+  while end < text.size and not is_space(text[end]) { end += 1 }
+  (text[start..end], text[end..])
+}
+
+// There's room for a block of the shortest words, and for the writes that go past the last.
+type Tails = [u8; tail_size * (block_size / 2 + 64)]
+
+// Adds a height for each word of the text, which has both margins.
+pub simd fn Parsed.add_words(edit self, text: [u8], no_data: F64) {
+  simd512.enable()
+
+  // These centimeters and the next are the ones that could be no_data.
+  suspect = u32.wrap((100.0 * no_data).floor().to_int(-max_height, max_height) else -2)
+  var tails: Tails = [0; tail_size * (block_size / 2 + 64)]
+  for at in margin_before..text.size - block_size + 1 by block_size {
+    count = collect_tails(text[at - tail_size..at + block_size], edit tails)
+    start = @heights.size
+    if add_tails(edit tails, count, suspect, edit @heights) {
+      @heights.truncate(start + count)
+    } else {
+      @heights.truncate(start)
+      @add_slowly(text[word_start(text, at)..], count, no_data)
+    }
+  }
+}
+
+// Finds the words whose next byte is in the block, which comes after tail_size other bytes. Returns
+// how many there are.
+inline fn collect_tails(text: [u8], edit tails: Tails) -> Size {
+  require text.size == tail_size + block_size
+
+  var count: Size = 0
+  for at in 0..block_size by 64 {
+    window = text[at..at + tail_size + 64]
+    var ends = masks.bitmask_x64(k => is_space(window[tail_size + k]))
+      & ~masks.bitmask_x64(k => is_space(window[tail_size + k - 1]))
+    edit found = tails[tail_size * count..][..tail_size * 64]
+    count += ends.count_ones()
+
+    // Copying as many as there usually are, whether or not they're there, needs no branch.
+    for k in 0..10 { copy_next_tail(window, edit ends, edit found, k) }
+    var k: Size = 10
+    while ends != 0 {
+      copy_next_tail(window, edit ends, edit found, k)
+      k += 1
+    }
+  }
+
+  count
+}
+
+inline fn copy_next_tail(window: [u8], edit ends: u64, edit found: [u8], k: Size) {
+  found.store_le64(tail_size * k, window.load_le64(ends.trailing_zeros()))
+  ends &= ends -% 1
+}
+
+// Adds whole groups of lanes, so there may be extra heights at the end. Returns false if any word
+// was unusual.
+inline fn add_tails(
+  edit tails: Tails,
+  count: Size,
+  suspect: u32,
+  edit heights: List<Height>,
+) -> Bool {
+  if count == 0 { return true }
+  for k in 0..lanes {
+    tails.store_le64(tail_size * (count + k), tails.load_le64(0))
+  }
+
+  var flaws = [u32(0); lanes]
+  for first in 0..count by lanes {
+    group = tails[tail_size * first..tail_size * (first + lanes)]
+    var found: [Height; lanes] = [0; lanes]
+    for k in 0..lanes {
+      (centimeters, flaw) = read_tail(group.load_le64(tail_size * k))
+      flaws[k] |= if centimeters -% suspect <= 1 { 0xff } else { flaw }
+      found[k] = i32(centimeters & 0xf_ffff)
+    }
+
+    heights.extend(found)
+  }
+
+  masks.bitmask_x16(k => flaws[k] != 0) == 0
+}
+
+// Returns the centimeters of a word such as 812, 812.5 or 1812.25, and 0. For a word of any other
+// shape, the second number isn't 0.
+inline fn read_tail(tail: u64) -> (u32, u32) {
+  // Line the word up as if it had two decimals, which splits " 1812.25" into " 181" and "2.25".
+  (early, late) = (u32.wrap(tail), u32.wrap(tail >> 32))
+  has_two_decimals = late & 0xff00 == u32('.') << 8
+  has_one_decimal = late & 0xff_0000 == u32('.') << 16
+  shift: u32 = if has_two_decimals { 0 } else if has_one_decimal { 8 } else { 24 }
+  front = (early >> shift) | ((late <<% 8) <<% (24 - shift))
+  back = ((late ^ zeros) >> shift) & 0xffff_00ff
+
+  // The digits in front go back as far as a space, which has to be among those four bytes.
+  digit_bits = (not_digits(front ^ zeros) | 1).leading_zeros() & 24
+  is_too_long = front <<% digit_bits >= u32('!') << 24
+  digits = (front ^ zeros) & ~(u32.max_value() >> digit_bits)
+
+  tens_of_meters = 100 * byte(digits, 1) + 10 * byte(digits, 2) + byte(digits, 3)
+  rest = 100 * byte(back, 0) + 10 * byte(back, 2) + byte(back, 3)
+  (1000 * tens_of_meters + rest, if is_too_long { 1 } else { not_digits(back) })
+}
+
+const zeros = u32(0x3030_3030)
+
+// Has a bit in each byte that's above 9, and perhaps in the byte above one of those.
+inline fn not_digits(bytes: u32) -> u32 { (bytes | (bytes +% 0x0606_0606)) & 0xf0f0_f0f0 }
+
+inline fn byte(bytes: u32, k: Int) -> u32 { (bytes >> (8 * k)) & 0xff }
+
+// Returns where the word that reaches this offset begins, or the offset if none does.
+fn word_start(text: [u8], at: Size) -> Size {
+  (text[..at].find_last_where(is_space) else panic("there's a margin")) + 1
+}
+
+fn Parsed.add_slowly(edit self, text: [u8], count: Size, no_data: F64) {
+  start = @heights.size
+  @heights.grow_by(count, 0)
+  if @first_bad is none and parse_heights(text, no_data, edit @heights[start..]) is some(bad) {
+    @first_bad = start + bad
+  }
+}
+
+// Parses a word for each height. Returns the index of the first that's invalid, if any is.
+fn parse_heights(text: [u8], no_data: F64, edit heights: [Height]) -> Size? {
+  var rest = text
+  for index, edit height in heights {
+    if plain_decimal(rest) is some((centimeters, size)) and is_ordinary(centimeters, no_data) {
+      height = i32(centimeters)
+      rest = rest[size..]
+    } else {
+      (word, after) = first_word(rest)
+      height = to_height(word, no_data) else return index
+      rest = after
+    }
+  }
+
+  none
+}
+
+// Reads a first word such as -812.375, which nearly every height is, in one pass with no floats.
+// Returns its centimeters and where it ends, or none for a word of any other shape.
+inline fn plain_decimal(text: [u8]) -> (Int, Size)? {
+  var at: Size = 0
+  while at < text.size and is_space(text[at]) { at += 1 }
+  is_negative = at < text.size and text[at] == '-'
+  at += Int(is_negative)
+
+  var millimeters = 0
+  start = at
+  while at < text.size and text[at].is_digit() and at - start < 5 {
+    millimeters = 10 * millimeters + 1000 * Int(text[at] - '0')
+    at += 1
+  }
+
+  if at == start { return none }
+  if at < text.size and text[at] == '.' {
+    at += 1
+    for place in [100, 10, 1] {
+      if not (at < text.size and text[at].is_digit()) { break }
+      millimeters += place * Int(text[at] - '0')
+      at += 1
+    }
+
+    while at < text.size and text[at].is_digit() { at += 1 }
+  }
+
+  if at < text.size and not is_space(text[at]) { return none }
+  centimeters = (millimeters + 5) / 10
+  (if is_negative { -centimeters } else { centimeters }, at)
+}
+
+// Whether a height is in range, and too far from no_data to be taken for it.
+fn is_ordinary(centimeters: Int, no_data: F64) -> Bool {
+  -max_height <= centimeters <= max_height
+    and not ((F64(centimeters) - 100.0 * no_data).abs() < 1.0)
+}
+
+fn to_height(word: [u8], no_data: F64) -> Height? {
+  meters = try to_number(word)
+
+  // Exporters write the header's value and the cells' to different numbers of digits, so the two
+  // only agree as 32-bit floats.
+  if meters.is_nan() or F32(meters) == F32(no_data) { return hole }
+  i32(try (meters * 100.0).round().to_int(-max_height, max_height))
+}

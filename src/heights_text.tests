@@ -1,0 +1,75 @@
+import random
+
+fn parse_text(text: Str, no_data: F64) -> Parsed {
+  var parsed = Parsed {}
+  parsed.add_words(" ".repeat(margin_before) + text + " ".repeat(margin_after), no_data)
+  parsed
+}
+
+// Reads every word by itself.
+fn plain_parse(text: Str, no_data: F64) -> Parsed {
+  var parsed = Parsed {}
+  parsed.add_slowly(text, text.words().count(), no_data)
+  parsed
+}
+
+test "the quick way to read a height agrees with the general one" (whole: i16, fraction: u32) {
+  digits = "{fraction}".first_bytes(each(0..9))
+
+  // A float can fall on either side of an exact half centimeter.
+  if digits.size > 2 and digits[2..].trim_end_chars("0") == "5" { return }
+  word = "{whole}.{digits}"
+  var heights = List<Height>.filled(1, 0)
+  bad = parse_heights(word, -9999.0, edit heights)
+  expect (if bad is none { some(heights[0]) } else { none }) == to_height(word, -9999.0)
+}
+
+fn tail_of(text: Str) -> (u32, u32) {
+  read_tail(text.pad_start(8).bytes.last_items(8).load_le64(0))
+}
+
+test tail_of {
+  "7"          => (700, 0)
+  "12.25 812"  => (81_200, 0)
+  "9\n812.5"   => (81_250, 0)
+  "1 0.07"     => (7, 0)
+  "1\t9999.99" => (999_999, 0)
+}
+
+test "a tail is only accepted with the height that its word has" (seed: u64) {
+  var rng = random.new(seed)
+  alphabet = concat(["0123456789012345 .. -/:!\n", [0xb5, 0xfa, 0xff]])
+  for _ in 0..300 {
+    tail = List.filled_by(8, _ => alphabet[rng.below(alphabet.size)])
+    (centimeters, flaw) = read_tail(tail.load_le64(0))
+    if is_space(tail[7]) or flaw != 0 { continue }
+    expect to_height(tail[word_start(tail, 8)..], -9999.0) == i32(centimeters)
+  }
+}
+
+test "blocks of words give what single words do" (seed: u64) {
+  var rng = random.new(seed), text = ""
+  no_data = [-9999.0, 0.0, 7.0, 7.004, F64.nan(), 1e30][rng.below(6)]
+  scale = [9, 999, 9999][rng.below(3)]
+  for _ in 0..rng.below(1500) {
+    odd = ["-3.5", "11000", "1.005", "7.", "nan", "1e2", "x", "7", "7.00"]
+    text.add(match rng.below(1200) {
+      0 => "{odd[rng.below(odd.size)]}"
+      else =>
+        (F64(rng.below(100 * scale)) / 100.0).to_fixed(if scale == 9 { 0 } else { rng.below(3) })
+    })
+
+    text.add(if rng.below(40) == 0 { " \r\n" } else { " " })
+  }
+
+  (fast, plain) = (parse_text(text, no_data), plain_parse(text, no_data))
+  expect fast.first_bad == plain.first_bad and fast.heights.size == plain.heights.size
+  good = plain.first_bad else plain.heights.size
+  expect fast.heights[..good] == plain.heights[..good]
+}
+
+test "a word may end on either side of a block's edge" {
+  word = each("12.5", "-12.5")
+  text = " ".repeat(block_size - each(0..8)) + word
+  expect parse_text(text, -9999.0) == plain_parse(text, -9999.0)
+}
