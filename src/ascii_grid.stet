@@ -11,9 +11,10 @@
 //   809 -9999 818.25
 import cores
 import ./heights_text { Parsed, first_word, is_space, margin_after, margin_before, to_number }
+import ./packing { Packed }
 import ./placement { CellSize, Meters, Placement }
 import ./source { Source }
-import ./terrain { Height, Side, Terrain }
+import ./terrain { Side, Terrain }
 
 pub data Grid { terrain: Terrain, placement: Placement }
 
@@ -64,14 +65,13 @@ pub fn parse(source: Source, pace: Pace = Pace {}) -> Grid {
 
   // Memory is only set aside for heights that the file has room for.
   (columns, rows) = (placement.columns, placement.rows)
-  var empty = Tally { wanted: if columns * rows <= source.size() / 2 { columns * rows } else { 0 } }
-  empty.heights.reserve(empty.wanted)
+  wanted = if columns * rows <= source.size() / 2 { columns * rows } else { 0 }
 
   pieces = (source.size() - body_start).ceil_div(pace.piece)
   tally = cores.fold(
     List.filled_by(pieces, k => body_start + k * pace.piece),
     :in_order,
-    empty,
+    Tally { wanted, heights: Packed.with_room(wanted) },
     start => parse_piece(source, start, no_data, pace),
     (edit tally, take parsed) => tally.add(parsed),
   )
@@ -79,26 +79,26 @@ pub fn parse(source: Source, pace: Pace = Pace {}) -> Grid {
   source.fail_if_changed()
   if tally.found != columns * rows { fail Invalid.wrong_count(columns * rows, tally.found) }
   if tally.first_bad is some(bad) { fail Invalid.bad_height(bad % columns, bad / columns) }
-  Grid { terrain: Terrain { columns, rows, heights: take tally.heights }, placement }
+  Grid { terrain: (take tally.heights).into_terrain(columns, rows), placement }
 }
 
 // The pieces so far. Past the heights that are wanted, words are only counted.
-type Tally { wanted: Size, found: Size = 0, first_bad: Size? = none, heights: List<Height> = [] }
+type Tally { wanted: Size, found: Size = 0, first_bad: Size? = none, heights: Packed }
 
 fn Tally.add(edit self, parsed: Parsed) {
   if @first_bad is none and parsed.first_bad is some(bad) { @first_bad = @found + bad }
-  @found += parsed.heights.size
-  if @found <= @wanted { @heights.extend(parsed.heights) }
+  @found += parsed.heights.size()
+  if @found <= @wanted { @heights.append(parsed.heights) }
 }
 
 // A piece runs from its first space to the first space after it, so no word is cut in two.
 fn parse_piece(source: Source, start: Size, no_data: F64, pace: Pace) -> Parsed {
   limit = min(start + pace.piece, source.size())
-  var at = next_space(source, start, limit), parsed = Parsed {}
-  if at == limit { return parsed }
+  var at = next_space(source, start, limit)
+  if at == limit { return Parsed { heights: Packed.with_room(0) } }
 
   end = next_space(source, limit, source.size())
-  parsed.heights.reserve((end - at) / 6)
+  var parsed = Parsed { heights: Packed.with_room(pace.piece / 6) }
   var window = min(pace.window, end - at), text = List<u8>()
   while at < end {
     size = min(window, end - at)

@@ -1,11 +1,12 @@
-import ./terrain { hole, max_height }
+import ./landscapes { all_heights }
+import ./terrain { Height, hole, max_height }
 
 const corner = "xllcorner 500 yllcorner 7000 cellsize 30\n"
 
 fn parse_text(text: Str, pace: Pace = Pace {}) -> Grid { parse(Source.of(text), pace) }
 
 fn heights_of(rest: Str) -> List<Height> {
-  parse_text("ncols 2 nrows 2 {corner}{rest}").terrain.heights
+  all_heights(parse_text("ncols 2 nrows 2 {corner}{rest}").terrain)
 }
 
 test "a grid as a GIS writes it" {
@@ -15,7 +16,7 @@ test "a grid as a GIS writes it" {
   )
   expect grid.placement
     == Placement { columns: 3, rows: 2, west: 500000.5, south: -44.0, cell_size: 28.5 }
-  expect grid.terrain.heights == [81200, 81550, -2013, 80900, hole, 0]
+  expect all_heights(grid.terrain) == [81200, 81550, -2013, 80900, hole, 0]
 }
 
 test "the header may place the center of the first cell" {
@@ -62,7 +63,7 @@ test "heights read back, however the text is cut up" (
   var text = "ncols {centimeters.size + 1} nrows 1 {corner}0"
   for height in centimeters { text.add(" \n{(F64(height) / 100.0).to_fixed(2)}") }
   heights =
-    parse_text(text, Pace { piece: Int(piece) + 1, window: Int(window) + 1 }).terrain.heights
+    all_heights(parse_text(text, Pace { piece: Int(piece) + 1, window: Int(window) + 1 }).terrain)
   expect heights[1..].map(height => Int(height)) == centimeters
 }
 

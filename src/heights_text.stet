@@ -4,6 +4,7 @@
 // A block of text that has any other word is read a word at a time.
 import masks
 import cpu/simd512
+import ./packing { Packed }
 import ./terrain { Height, hole, max_height }
 
 const block_size = 2048
@@ -18,7 +19,7 @@ pub const margin_after = block_size
 
 // first_bad is the index of the first word that isn't a height. The words from there on are only
 // counted.
-pub data Parsed { heights: List<Height> = [], first_bad: Size? = none }
+pub data Parsed { heights: Packed, first_bad: Size? = none }
 
 // Control characters count as spaces too, which makes this one comparison.
 pub fn is_space(byte: u8) -> Bool { byte <= ' ' }
@@ -35,7 +36,9 @@ pub inline fn first_word(text: [u8]) -> ([u8], [u8]) {
 }
 
 // There's room for a block of the shortest words, and for the writes that go past the last.
-type Tails = [u8; tail_size * (block_size / 2 + 64)]
+const room = block_size / 2 + 64
+type Tails = [u8; tail_size * room]
+type Heights = [Height; room]
 
 // Adds a height for each word of the text, which has both margins.
 pub simd fn Parsed.add_words(edit self, text: [u8], no_data: F64) {
@@ -43,16 +46,17 @@ pub simd fn Parsed.add_words(edit self, text: [u8], no_data: F64) {
 
   // These centimeters and the next are the ones that could be no_data.
   suspect = u32.wrap((100.0 * no_data).floor().to_int(-max_height, max_height) else -2)
-  var tails: Tails = [0; tail_size * (block_size / 2 + 64)]
+  var tails: Tails = [0; tail_size * room], heights: Heights = [0; room]
   for at in margin_before..text.size - block_size + 1 by block_size {
     count = collect_tails(text[at - tail_size..at + block_size], edit tails)
-    start = @heights.size
-    if add_tails(edit tails, count, suspect, edit @heights) {
-      @heights.truncate(start + count)
-    } else {
-      @heights.truncate(start)
-      @add_slowly(text[word_start(text, at)..], count, no_data)
+    if not read_tails(edit tails, count, suspect, edit heights)
+        and @first_bad is none
+        and parse_heights(text[word_start(text, at)..], no_data, edit heights[..count])
+          is some(bad) {
+      @first_bad = @heights.size() + bad
     }
+
+    @heights.add(heights[..count])
   }
 }
 
@@ -86,14 +90,8 @@ inline fn copy_next_tail(window: [u8], edit ends: u64, edit found: [u8], k: Size
   ends &= ends -% 1
 }
 
-// Adds whole groups of lanes, so there may be extra heights at the end. Returns false if any word
-// was unusual.
-inline fn add_tails(
-  edit tails: Tails,
-  count: Size,
-  suspect: u32,
-  edit heights: List<Height>,
-) -> Bool {
+// Returns false if any word is unusual.
+inline fn read_tails(edit tails: Tails, count: Size, suspect: u32, edit heights: Heights) -> Bool {
   if count == 0 { return true }
   for k in 0..lanes {
     tails.store_le64(tail_size * (count + k), tails.load_le64(0))
@@ -102,14 +100,12 @@ inline fn add_tails(
   var flaws = [u32(0); lanes]
   for first in 0..count by lanes {
     group = tails[tail_size * first..tail_size * (first + lanes)]
-    var found: [Height; lanes] = [0; lanes]
+    edit found = heights[first..first + lanes]
     for k in 0..lanes {
       (centimeters, flaw) = read_tail(group.load_le64(tail_size * k))
       flaws[k] |= if centimeters -% suspect <= 1 { 0xff } else { flaw }
       found[k] = i32(centimeters & 0xf_ffff)
     }
-
-    heights.extend(found)
   }
 
   masks.bitmask_x16(k => flaws[k] != 0) == 0
@@ -146,14 +142,6 @@ inline fn byte(bytes: u32, k: Int) -> u32 { (bytes >> (8 * k)) & 0xff }
 // Returns where the word that reaches this offset begins, or the offset if none does.
 fn word_start(text: [u8], at: Size) -> Size {
   (text[..at].find_last_where(is_space) else panic("there's a margin")) + 1
-}
-
-fn Parsed.add_slowly(edit self, text: [u8], count: Size, no_data: F64) {
-  start = @heights.size
-  @heights.grow_by(count, 0)
-  if @first_bad is none and parse_heights(text, no_data, edit @heights[start..]) is some(bad) {
-    @first_bad = start + bad
-  }
 }
 
 // Parses a word for each height. Returns the index of the first that's invalid, if any is.

@@ -1,16 +1,24 @@
 import random
+import ./landscapes { all_heights }
 
-fn parse_text(text: Str, no_data: F64) -> Parsed {
-  var parsed = Parsed {}
+// Returns the heights before the first bad word, and the number of words.
+fn parse_text(text: Str, no_data: F64) -> (List<Height>, Size) {
+  var parsed = Parsed { heights: Packed.with_room(0) }
   parsed.add_words(" ".repeat(margin_before) + text + " ".repeat(margin_after), no_data)
-  parsed
+  count = parsed.heights.size()
+  if count == 0 { return ([], 0) }
+  var heights = all_heights((copy parsed.heights).into_terrain(count, 1))
+  heights.truncate(parsed.first_bad else count)
+  (heights, count)
 }
 
 // Reads every word by itself.
-fn plain_parse(text: Str, no_data: F64) -> Parsed {
-  var parsed = Parsed {}
-  parsed.add_slowly(text, text.words().count(), no_data)
-  parsed
+fn plain_parse(text: Str, no_data: F64) -> (List<Height>, Size) {
+  count = text.words().count()
+  var heights = List<Height>.filled(count, 0)
+  bad = parse_heights(text, no_data, edit heights)
+  heights.truncate(bad else count)
+  (heights, count)
 }
 
 test "the quick way to read a height agrees with the general one" (whole: i16, fraction: u32) {
@@ -62,10 +70,7 @@ test "blocks of words give what single words do" (seed: u64) {
     text.add(if rng.below(40) == 0 { " \r\n" } else { " " })
   }
 
-  (fast, plain) = (parse_text(text, no_data), plain_parse(text, no_data))
-  expect fast.first_bad == plain.first_bad and fast.heights.size == plain.heights.size
-  good = plain.first_bad else plain.heights.size
-  expect fast.heights[..good] == plain.heights[..good]
+  expect parse_text(text, no_data) == plain_parse(text, no_data)
 }
 
 test "a word may end on either side of a block's edge" {

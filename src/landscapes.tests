@@ -1,12 +1,21 @@
 // Terrain for the tests to look at.
 import random
+import ./packing { Packed }
 import ./placement { Placement }
 import ./terrain { Height, Point, Terrain, hole, one_cell }
 
 pub fn terrain_of(columns: Int, rows: Int, centimeters: fn(Int, Int) -> Int) -> Terrain {
   heights =
     List<Height>.filled_by(columns * rows, at => i32(centimeters(at % columns, at / columns)))
-  Terrain { columns, rows, heights }
+  var packed = Packed.with_room(heights.size)
+  packed.add(heights)
+  packed.into_terrain(columns, rows)
+}
+
+// Row by row, from the north.
+pub fn all_heights(terrain: Terrain) -> List<Height> {
+  columns = terrain.columns
+  List<Height>.filled_by(columns * terrain.rows, at => terrain.height(at % columns, at / columns))
 }
 
 // Rolling hills, with a few lone spikes and fewer holes, which a careless march would miss. The
@@ -54,10 +63,10 @@ pub fn model_ground(terrain: Terrain, placement: Placement, east: F64, north: F6
   var meters = 0.0
   for row in top..=top + 1 {
     for column in left..=left + 1 {
-      at = row.clamp(0, terrain.rows - 1) * terrain.columns + column.clamp(0, terrain.columns - 1)
-      if terrain.heights[at] == hole { return none }
+      height = terrain.height(column.clamp(0, terrain.columns - 1), row.clamp(0, terrain.rows - 1))
+      if height == hole { return none }
       share = (1.0 - (x - 0.5 - F64(column)).abs()) * (1.0 - (y - 0.5 - F64(row)).abs())
-      meters += share * F64(terrain.heights[at]) / 100.0
+      meters += share * F64(height) / 100.0
     }
   }
 

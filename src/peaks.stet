@@ -1,7 +1,7 @@
 // The highest ground in each square block of cells, for blocks of several sizes. A march uses them
 // to skip what's too low to be seen.
 import parallel
-import ./terrain { Height, Index, Terrain, max_height }
+import ./terrain { Blocks, Height, Index, Terrain, block_bits, max_height }
 
 // Each level's blocks are 2^level_bits times as wide as the last one's.
 const level_bits = 2
@@ -10,13 +10,15 @@ pub const level_count = 4
 
 pub type Level = Int where 0 <= it < level_count
 
-// A level is a smaller grid, with a cell for each block.
-pub type Peaks { pub readonly terrain: Terrain, levels: List<Terrain> }
-  where levels.size == level_count
-  claim every level in 0..level_count { covers(@levels[level], @terrain, level_bits * (level + 1)) }
+// The first level is the terrain's own ceilings, and coarse has the others.
+pub type Peaks { pub readonly terrain: Terrain, coarse: List<Blocks> }
+  where coarse.size == level_count - 1
+  claim every k in 0..level_count - 1 {
+    covers(@coarse[k], @terrain.ceilings, level_bits * (k + 1))
+  }
 
 // Whether each cell has a block of 2^bits cells each way, and is no higher than it.
-spec fn covers(blocks: Terrain, cells: Terrain, bits: Int) -> Bool {
+spec fn covers(blocks: Blocks, cells: Blocks, bits: Int) -> Bool {
   bits >= 0 and every column in 0..cells.columns {
     every row in 0..cells.rows {
       column >> bits < blocks.columns
@@ -26,25 +28,33 @@ spec fn covers(blocks: Terrain, cells: Terrain, bits: Int) -> Bool {
   }
 }
 
-proof fn covering_chains(coarse: Terrain, fine: Terrain, cells: Terrain, level: Level) {
+proof fn covering_chains(coarse: Blocks, fine: Blocks, cells: Blocks, level: Level) {
   require covers(fine, cells, level_bits * level), covers(coarse, fine, level_bits)
   claim covers(coarse, cells, level_bits * (level + 1))
 }
 
 pub fn Peaks.new(take terrain: Terrain) -> Peaks {
-  var levels: List<Terrain> = [coarsen(terrain)]
-  for level in 1..level_count {
-    invariant every done in 0..level { covers(levels[done], terrain, level_bits * (done + 1)) }
+  var coarse: List<Blocks> = [coarsen(terrain.ceilings)]
+  for k in 1..level_count - 1 {
+    invariant every done in 0..k {
+      covers(coarse[done], terrain.ceilings, level_bits * (done + 1))
+    }
 
-    levels.push(coarsen(levels[level - 1]))
-    proof covering_chains(levels[level], levels[level - 1], terrain, level)
+    coarse.push(coarsen(coarse[k - 1]))
+    proof covering_chains(coarse[k], coarse[k - 1], terrain.ceilings, k)
   }
 
-  Peaks { terrain, levels }
+  Peaks { terrain, coarse }
 }
 
+pub inline fn Peaks.blocks(self, level: Level) -> read Blocks {
+  if level == 0 { @terrain.ceilings } else { @coarse[level - 1] }
+}
+
+pub fn size_bits(level: Level) -> Int { block_bits + level_bits * level }
+
 // The width of a level's blocks, in cells.
-pub fn block_size(level: Level) -> Int { 1 << (level_bits * (level + 1)) }
+pub fn block_size(level: Level) -> Int { 1 << size_bits(level) }
 
 // Returns a height that no cell from west to east and from north to south is above. That rectangle
 // is small enough to touch only the blocks that its corners are in.
@@ -62,14 +72,14 @@ pub inline fn Peaks.ceiling(
     every row in north..=south { @terrain.at(column, row) <= result }
   }
 
-  (blocks, bits) = (@levels[level], level_bits * (level + 1))
+  (blocks, bits) = (@blocks(level), size_bits(level))
   max(
     max(blocks.height(west >> bits, north >> bits), blocks.height(east >> bits, north >> bits)),
     max(blocks.height(west >> bits, south >> bits), blocks.height(east >> bits, south >> bits)),
   )
 }
 
-fn coarsen(fine: Terrain) -> Terrain {
+fn coarsen(fine: Blocks) -> Blocks {
   claim covers(result, fine, level_bits)
 
   (columns, rows) = (fine.columns.ceil_div(growth), fine.rows.ceil_div(growth))
@@ -84,11 +94,11 @@ fn coarsen(fine: Terrain) -> Terrain {
     raise_row(edit heights.chunk(row, columns), fine, row)
   })
 
-  Terrain { columns, rows, heights }
+  Blocks { columns, rows, heights }
 }
 
 // Raises each block in one row of blocks to the highest of its cells.
-inline fn raise_row(edit blocks: [Height], fine: Terrain, row: Index) {
+inline fn raise_row(edit blocks: [Height], fine: Blocks, row: Index) {
   require fine.columns <= blocks.size * growth
   claim every x in 0..fine.columns {
     every y in row * growth..min((row + 1) * growth, fine.rows) {

@@ -32,9 +32,43 @@ pub data Point { x: Coordinate, y: Coordinate }
 
 pub fn Point.cell(self) -> Cell { Cell { column: @x / one_cell, row: @y / one_cell } }
 
-// The heights go row by row, from the north.
-pub data Terrain { columns: Side, rows: Side, heights: List<Height> }
+pub const block_bits = 3
+pub const block_side = 1 << block_bits
+
+// The number of heights that 16 bits tell apart.
+pub const span = 1 << 16
+
+// A height for each square block of cells, row by row from the north.
+pub data Blocks { columns: Side, rows: Side, heights: List<Height> }
   where heights.size == columns * rows
+
+// A block's height, for claims.
+pub spec fn Blocks.at(self, column: Int, row: Int) -> Int {
+  @heights.get(row * @columns + column) else hole
+}
+
+pub fn Blocks.height(self, column: Index, row: Index) -> Height {
+  require column < @columns, row < @rows
+  claim result == @at(column, row)
+
+  @heights[row * @columns + column]
+}
+
+// lows has the low 16 bits of each cell's height, row by row from the north, and a spare pair of
+// bytes so that any cell can be read along with the next. floors and ceilings have the lowest and
+// the highest cell of each block, and a cell is usually less than a span below its ceiling. For a
+// row of blocks where that isn't so, drops has how many more spans each cell is below it.
+pub data Terrain {
+  columns: Side,
+  rows: Side,
+  lows: List<u8>,
+  floors: Blocks,
+  ceilings: Blocks,
+  drops: List<List<u8>>,
+}
+  where lows.size == 2 * (columns * rows + 1),
+    columns <= ceilings.columns * block_side,
+    rows <= ceilings.rows * block_side
 
 pub fn Terrain.has(self, point: Point) -> Bool {
   point.x < @columns * one_cell and point.y < @rows * one_cell
@@ -42,14 +76,26 @@ pub fn Terrain.has(self, point: Point) -> Bool {
 
 // A cell's height, for claims.
 pub spec fn Terrain.at(self, column: Int, row: Int) -> Int {
-  @heights.get(row * @columns + column) else hole
+  if not (0 <= column < @columns and 0 <= row < @rows) { return hole }
+  @ceilings.at(column >> block_bits, row >> block_bits) - @depth(column, row)
 }
 
-pub fn Terrain.height(self, column: Index, row: Index) -> Height {
+pub inline fn Terrain.height(self, column: Index, row: Index) -> Height {
   require column < @columns, row < @rows
   claim result == @at(column, row)
 
-  @heights[row * @columns + column]
+  i32(@ceilings.height(column >> block_bits, row >> block_bits) - @depth(column, row))
+}
+
+// How far a cell is below its block's ceiling.
+inline fn Terrain.depth(self, column: Index, row: Index) -> Size {
+  require column < @columns, row < @rows
+
+  ceiling = @ceilings.height(column >> block_bits, row >> block_bits)
+  depth = Int(u16.wrap(ceiling) -% @lows.load_le16(2 * (row * @columns + column)))
+  drops = @drops[row >> block_bits]
+  if drops.is_empty() { return depth }
+  depth + span * Int(drops[row % block_side * @columns + column])
 }
 
 // The ground at any point, for claims. It's none off the grid, and next to a hole.
