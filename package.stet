@@ -5,4 +5,4 @@ limits src/main.stet
   may run nothing
   may read args
   may edit $--out
-  only src/main, src/source may use files
+  only src/main, src/saving, src/source may use files

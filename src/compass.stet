@@ -10,23 +10,26 @@ const short_tick = 4
 const padding = 3
 const points = ["N", "NE", "E", "SE", "S", "SW", "W", "NW"]
 
-pub fn compass(width: Size) -> Picture {
-  var strip = Picture.blank(width, long_tick + text_height + 2 * padding, paper)
+pub const compass_height = long_tick + text_height + 2 * padding
+
+// Draws as much of it as is in the picture's rows.
+pub fn draw_compass(edit picture: Picture, top: Size) {
+  if top >= picture.bottom() { return }
+  width = picture.width
+  picture.fill(0, top, width, compass_height, paper)
   (tick_every, name_every) = spacing(width)
   for degrees in 0..360 by tick_every {
     x = (degrees * width + 180) / 360
     is_named = degrees % name_every == 0
-    strip.fill(x, 0, 1, if is_named { long_tick } else { short_tick }, ink)
+    picture.fill(x, top, 1, if is_named { long_tick } else { short_tick }, ink)
     if is_named {
       name = if degrees % 45 == 0 { "{points[degrees / 45]}" } else { "{degrees}" }
 
       // North is at the very edge, where a centered letter would be cut in two.
       left = max(x - text_width(name) / 2, 0)
-      font.write(edit strip, name, left, long_tick + padding, ink)
+      font.write(edit picture, name, left, top + long_tick + padding, ink)
     }
   }
-
-  strip
 }
 
 // The degrees between ticks and between names, so that neither is crowded.

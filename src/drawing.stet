@@ -1,45 +1,58 @@
 // Puts the picture together: the labels, the view and the compass.
+import parallel
 import ./ascii_grid { Grid }
 import ./camera { Camera }
-import ./compass { compass }
-import ./labels { Label, add_labels }
+import ./compass { compass_height, draw_compass }
+import ./labels { Flags, Label }
 import ./landmarks { Landmark }
-import ./paint { paint_flat, paint_shaded }
+import ./paint { paint }
 import ./panorama { Panorama }
 import ./peaks { Peaks }
 import ./picture { Picture }
+import ./ppm { Colors }
 import ./view { View }
 
-// report has a line for each landmark.
-pub data Drawing { picture: Picture, panorama: Panorama, report: Text }
+// All that's needed to paint any rows. report has a line for each landmark.
+pub type Drawing {
+  pub readonly panorama: Panorama,
+  pub readonly report: Text,
+  peaks: Peaks,
+  colors: Colors,
+  flags: Flags,
+  is_flat: Bool,
+}
 
 pub fn Drawing.new(
   take grid: Grid,
-  colors: Picture,
+  take colors: Colors,
   camera: Camera,
   marks: [Landmark],
   is_flat: Bool,
 ) -> Drawing {
   peaks = Peaks(take grid.terrain)
   view = View.survey(peaks, grid.placement, camera)
-  verdicts = marks.map(mark => landmarks.judge(peaks, grid.placement, camera, mark))
+  verdicts = parallel.map(marks, mark => landmarks.judge(peaks, grid.placement, camera, mark))
 
   var labels = List<Label>()
   for index, verdict in verdicts {
     if verdict is :seen(aim) { labels.push(Label(marks[index].name, aim)) }
   }
 
-  painted = if is_flat {
-    paint_flat(view, colors)
-  } else {
-    paint_shaded(view, colors, peaks.terrain)
-  }
-
-  var picture = add_labels(painted, labels)
-  top = picture.height - view.height
-  picture.add_below(compass(view.width()))
-
+  flags = Flags(labels, view.width())
+  top = flags.band_height
   var report = ""
   for index, mark in marks { report.add(landmarks.describe(mark, verdicts[index], top)) }
-  Drawing { picture, panorama: Panorama { view, top: u32(top) }, report }
+  Drawing { panorama: Panorama { view, top: u32(top) }, report, peaks, colors, flags, is_flat }
+}
+
+pub fn Drawing.width(self) -> Size { @panorama.view.width() }
+
+pub fn Drawing.height(self) -> Size { @flags.band_height + @panorama.view.height + compass_height }
+
+pub fn Drawing.rows(self, top: Size, count: Size) -> Picture {
+  var picture = Picture(@width(), top, count)
+  paint(edit picture, @flags.band_height, @panorama.view, @colors, @peaks.terrain, @is_flat)
+  @flags.draw(edit picture)
+  draw_compass(edit picture, @height() - compass_height)
+  picture
 }

@@ -42,6 +42,7 @@ pub fn text_width(text: Str) -> Size { max(spell(text).size * advance - dot_size
 
 // Leaves out any letters that would pass the picture's right edge.
 pub fn write(edit picture: Picture, text: Str, left: Int, top: Int, color: Color) {
+  if top >= picture.bottom() or top + text_height <= picture.top { return }
   for index, glyph in spell(text) {
     if left + (index + 1) * advance - dot_size > picture.width { return }
     for dot in 0..dots_across * dots_down {

@@ -1,5 +1,5 @@
 test "a letter is drawn as it is on the sheet" {
-  var picture = Picture.blank(12, 14, Color { red: 0, green: 0, blue: 0 })
+  var picture = Picture(12, 0, 14)
   write(edit picture, "l", 0, 0, Color { red: 1, green: 0, blue: 0 })
   rows = List.filled_by(7, y => List.filled_by(6, x => "{picture.get(2 * x, 2 * y).red}").join(""))
   expect rows == ["100000", "100000", "100000", "100000", "100000", "100000", "111110"]

@@ -19,27 +19,30 @@ pub fn Label.new(name: Str, aim: Aim) -> Label {
 // Lanes count up from the view.
 data Flag { label: Label, left: Size, width: Size, lane: Size }
 
-// Returns the view with the band above it, which has as many lanes as the names need.
-pub fn add_labels(view: Picture, labels: [Label]) -> Picture {
-  flags = arrange(labels, view.width)
-  band_height = lane_height * (flags.map(flag => flag.lane + 1).max() else 0)
-  var picture = Picture.blank(view.width, band_height, paper)
-  picture.add_below(view)
+// The band has as many lanes as the names need.
+pub type Flags { flags: List<Flag>, pub readonly band_height: Size }
 
-  for flag in flags {
-    top = band_height - lane_height * (flag.lane + 1) + padding
-    picture.fill(flag.label.x, top, 1, band_height + flag.label.y - top, pole_color)
+pub fn Flags.new(labels: [Label], picture_width: Size) -> Flags {
+  flags = arrange(labels, picture_width)
+  band_height = lane_height * (flags.map(flag => flag.lane + 1).max() else 0)
+  Flags { flags, band_height }
+}
+
+// Draws as much as is in the picture's rows, over a view that's already painted.
+pub fn Flags.draw(self, edit picture: Picture) {
+  picture.fill(0, 0, picture.width, @band_height, paper)
+  for flag in @flags {
+    picture.fill(flag.label.x, @top(flag), 1, @band_height + flag.label.y - @top(flag), pole_color)
   }
 
   // The names go on last, in front of any pole that passes through their lane.
-  for flag in flags {
-    top = band_height - lane_height * (flag.lane + 1) + padding
-    picture.fill(flag.left, top - 1, flag.width, text_height + 2, paper)
-    font.write(edit picture, flag.label.text, flag.left, top, ink)
+  for flag in @flags {
+    picture.fill(flag.left, @top(flag) - 1, flag.width, text_height + 2, paper)
+    font.write(edit picture, flag.label.text, flag.left, @top(flag), ink)
   }
-
-  picture
 }
+
+fn Flags.top(self, flag: Flag) -> Size { @band_height - lane_height * (flag.lane + 1) + padding }
 
 // Puts each flag in the lowest lane that has room. Going from right to left, a flag that's in the
 // way of a pole is one that's placed later, and so is usually above that pole's top.

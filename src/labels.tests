@@ -1,12 +1,22 @@
 const green = Color { red: 0, green: 99, blue: 0 }
 
+// Labels a green view that has this many rows.
+fn labeled(rows: Size, labels: [Label]) -> Picture {
+  flags = Flags(labels, 360)
+  var picture = Picture(360, 0, flags.band_height + rows)
+  picture.fill(0, flags.band_height, 360, rows, green)
+  flags.draw(edit picture)
+  picture
+}
+
 test "with no labels, there's no band" {
-  view = Picture.blank(360, 5, green)
-  expect add_labels(view, []) == view
+  var view = Picture(360, 0, 5)
+  view.fill(0, 0, 360, 5, green)
+  expect labeled(5, []) == view
 }
 
 test "a pole stops just above its landmark, and covers nothing else" {
-  picture = add_labels(Picture.blank(360, 5, green), [Label { text: "A", x: 7, y: 3 }])
+  picture = labeled(5, [Label { text: "A", x: 7, y: 3 }])
   expect picture.height == lane_height + 5
   for y in 0..5 {
     for x in 0..360 {
@@ -33,7 +43,6 @@ test "every name is inside the picture, and none covers another" (marks: List<(u
 }
 
 test "a name that's wider than the picture is cut off" {
-  view = Picture.blank(360, 1, green)
-  expect add_labels(view, [Label { text: "W".repeat(30) + "IIII", x: 9, y: 0 }])
-    == add_labels(view, [Label { text: "W".repeat(30) + "O", x: 9, y: 0 }])
+  expect labeled(1, [Label { text: "W".repeat(30) + "IIII", x: 9, y: 0 }])
+    == labeled(1, [Label { text: "W".repeat(30) + "O", x: 9, y: 0 }])
 }

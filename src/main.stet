@@ -7,10 +7,10 @@ import ./camera { Camera, Clearance, Setup, Tilt, Width }
 import ./drawing { Drawing }
 import ./landmarks { Landmark }
 import ./panorama { Panorama }
-import ./picture { Picture }
 import ./placement { Placement, Position }
 import ./png
-import ./ppm
+import ./ppm { Colors }
+import ./saving
 import ./source { Source }
 
 // Draws the view from a fire lookout, and finds the ground that any pixel of it shows.
@@ -79,7 +79,7 @@ fn draw(heights_file: cli.File, colors_file: cli.File, options: Draw) {
   colors = read_colors(colors_file, grid.placement)
 
   drawing = Drawing(grid, colors, camera, marks, options.flat)
-  io.save(options.out.path(), drawing.panorama.encode(drawing.picture))
+  saving.save(options.out.path(), drawing)
   io.write_stdout(drawing.report)
 
   cut_short = drawing.panorama.view.columns.count(column => column.ends_at_hole)
@@ -127,7 +127,7 @@ fn set_up_camera(grid: ascii_grid.Grid, options: Draw) -> Camera {
   }
 }
 
-fn read_colors(file: cli.File, placement: Placement) -> Picture {
+fn read_colors(file: cli.File, placement: Placement) -> Colors {
   colors = ppm.parse(io.read(file.path())) catch ppm.Invalid(e) { fail refuse(file, "{e}") }
   if (colors.width, colors.height) != (placement.columns, placement.rows) {
     fail refuse(

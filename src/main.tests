@@ -4,7 +4,7 @@ import server/scenarios {
   write_file,
 }
 import ./decoding { decode_png }
-import ./picture { Color }
+import ./picture { Color, Picture }
 
 // A plain of 100 m cells, with a 60 m hill to the east of its middle.
 const heights = """

@@ -1,5 +1,6 @@
 // Turns a view into colors.
 import ./picture { Color, Picture }
+import ./ppm { Colors }
 import ./terrain { Coordinate, Point, Terrain, centimeter, one_cell }
 import ./view { Spot, View }
 
@@ -11,28 +12,40 @@ const haze = Color { red: 176, green: 196, blue: 222 }
 const haze_distance = 14_000.0
 const max_haze = 0.85
 
-// Gives each ground pixel exactly its cell's color. colors has a pixel for each cell of the grid.
-pub fn paint_flat(view: View, colors: Picture) -> Picture {
-  Picture.filled_by(view.width(), view.height, (x, y) => {
-    spot = view.spot(x, y) else return low_sky
-    cell_color(colors, spot)
-  })
+// Paints the rows of the view that are in the picture. The view begins at the picture's row top.
+// Flat painting gives each ground pixel exactly its cell's color.
+pub fn paint(
+  edit picture: Picture,
+  top: Size,
+  view: View,
+  colors: Colors,
+  terrain: Terrain,
+  is_flat: Bool,
+) {
+  for y in max(picture.top - top, 0)..min(picture.bottom() - top, view.height) {
+    for x in 0..view.width() {
+      color = if is_flat { flat(view, colors, x, y) } else { shaded(view, colors, terrain, x, y) }
+      picture.set(x, top + y, color)
+    }
+  }
+}
+
+fn flat(view: View, colors: Colors, x: Size, y: Size) -> Color {
+  cell_color(colors, view.spot(x, y) else return low_sky)
 }
 
 // Adds sunlight, haze and an outline along each crest, which tell one ridge from the next.
-pub fn paint_shaded(view: View, colors: Picture, terrain: Terrain) -> Picture {
-  Picture.filled_by(view.width(), view.height, (x, y) => {
-    spot =
-      view.spot(x, y) else return high_sky.mixed(low_sky, min(2.5 * F64(y) / F64(view.height), 1.0))
-    light = sunlight(terrain, view.placement.cell_size, spot.point)
-    outline = if is_crest(view, x, y, spot) { 0.6 } else { 1.0 }
-    cell_color(colors, spot)
-      .scaled(light * outline)
-      .mixed(haze, max_haze * spot.distance / (spot.distance + haze_distance))
-  })
+fn shaded(view: View, colors: Colors, terrain: Terrain, x: Size, y: Size) -> Color {
+  spot =
+    view.spot(x, y) else return high_sky.mixed(low_sky, min(2.5 * F64(y) / F64(view.height), 1.0))
+  light = sunlight(terrain, view.placement.cell_size, spot.point)
+  outline = if is_crest(view, x, y, spot) { 0.6 } else { 1.0 }
+  cell_color(colors, spot)
+    .scaled(light * outline)
+    .mixed(haze, max_haze * spot.distance / (spot.distance + haze_distance))
 }
 
-fn cell_color(colors: Picture, spot: Spot) -> Color {
+fn cell_color(colors: Colors, spot: Spot) -> Color {
   cell = spot.point.cell()
   colors.get(cell.column, cell.row)
 }

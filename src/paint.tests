@@ -12,17 +12,27 @@ fn view_of(terrain: Terrain) -> View {
   View.survey(Peaks(terrain), placement, Camera(terrain, placement, setup))
 }
 
+fn painted(
+  view: View,
+  terrain: Terrain,
+  is_flat: Bool,
+  color_at: fn(Int, Int) -> [u8; 3],
+) -> Picture {
+  var rgb = List<u8>(), picture = Picture(view.width(), 0, view.height)
+  for at in 0..terrain.columns * terrain.rows {
+    rgb.extend(color_at(at % terrain.columns, at / terrain.columns))
+  }
+
+  colors = Colors { width: terrain.columns, height: terrain.rows, rgb }
+  paint(edit picture, 0, view, colors, terrain, is_flat)
+  picture
+}
+
 test "each ground pixel has the color of the cell that it names" (seed: u64) {
   var rng = random.new(seed)
   terrain = random_terrain(edit rng, 30)
-  colors = Picture.filled_by(terrain.columns, terrain.rows, (x, y) => Color {
-    red: u8(x),
-    green: u8(y),
-    blue: 0,
-  })
-
   view = view_of(terrain)
-  flat = paint_flat(view, colors)
+  flat = painted(view, terrain, true, (x, y) => [u8(x), u8(y), 0])
   for x in 85..185 {
     for y in 0..view.height {
       color = flat.get(x, y)
@@ -38,11 +48,7 @@ test "each ground pixel has the color of the cell that it names" (seed: u64) {
 test "shading keeps ground and sky apart, and darkens a crest" {
   terrain = terrain_of(20, 1, (_, _) => 0)
   view = view_of(terrain)
-  shaded = paint_shaded(
-    view,
-    Picture.filled_by(20, 1, (_, _) => Color { red: 200, green: 0, blue: 0 }),
-    terrain,
-  )
+  shaded = painted(view, terrain, false, (_, _) => [200, 0, 0])
   top = view.skyline(90) else panic("there's ground to the east")
   expect shaded.get(90, top - 1).blue > 220 and shaded.get(90, top).blue < 10
   expect shaded.get(90, top).red < 130 and shaded.get(90, 30).red > 190

@@ -1,7 +1,6 @@
 // A drawn picture carries its view inside it. So a pixel is looked up in what was really painted,
 // and can't be located with the wrong grid or options.
 import bytes { Bytes }
-import ./picture { Picture }
 import ./png
 import ./view { View }
 
@@ -9,10 +8,6 @@ import ./view { View }
 pub data Panorama { view: View, top: u32 }
 
 Panorama is Bytes { is_saved = true }
-
-pub fn Panorama.encode(self, picture: Picture) -> List<u8> {
-  png.encode(picture, bytes.encode(self))
-}
 
 pub fn Panorama.decode(file: [u8]) -> Panorama fails png.Unreadable {
   bytes.try_decode<Panorama>(png.read_note(file)) else fail :damaged

@@ -1,6 +1,6 @@
-import parallel
-
 pub data Color { red: u8, green: u8, blue: u8 }
+
+pub fn Color.channels(self) -> [u8; 3] { [@red, @green, @blue] }
 
 pub fn Color.scaled(self, factor: F64) -> Color { @combined(factor, self, 0.0) }
 
@@ -17,53 +17,55 @@ inline fn Color.combined(self, weight: F64, other: Color, other_weight: F64) -> 
 
 fn to_channel(value: F64) -> u8 { u8((value + 0.5).to_int_clamped(0, 255)) }
 
-// Three bytes for each pixel, row by row from the top.
-pub data Picture { width: Size, height: Size, rgb: List<u8> } where rgb.size == 3 * width * height
+// The zeros before each line, which are what a PNG's filter finds to the left of the first pixel.
+pub const margin = 64
 
-// Works out each pixel once, on all cores.
-pub inline fn Picture.filled_by(
-  width: Size,
-  height: Size,
-  color_at: pure fn(Size, Size) -> Color,
-) -> Picture {
-  var rgb = List.filled(3 * width * height, u8(0))
-  parallel.each_index(height, y => {
-    edit row = rgb.chunk(y, 3 * width)
-    for x in 0..width {
-      color = color_at(x, y)
-      row[3 * x..3 * x + 3].copy_from([color.red, color.green, color.blue])
-    }
-  })
+// A line has room for a whole number of these, so vector code can run past the last pixel.
+pub const line_multiple = 128
 
-  Picture { width, height, rgb }
+// Some whole rows of a larger picture, starting at its row top. Each row is three lines of bytes,
+// for red, green and blue.
+pub type Picture {
+  pub readonly width: Size,
+  pub readonly top: Size,
+  pub readonly height: Size,
+  line_size: Size,
+  bytes: List<u8>,
+}
+
+// It starts out black.
+pub fn Picture.new(width: Size, top: Size, height: Size) -> Picture {
+  line_size = margin + width.round_up(line_multiple)
+  Picture { width, top, height, line_size, bytes: List.filled(3 * line_size * height, u8(0)) }
+}
+
+pub fn Picture.bottom(self) -> Size { @top + @height }
+
+// Here the rows count from this picture's first. The line includes its margin.
+pub inline fn Picture.line(self, row: Size, channel: Size) -> edit [u8] {
+  @bytes.chunk(3 * row + channel, @line_size)
 }
 
 pub fn Picture.get(self, x: Size, y: Size) -> Color {
-  require x < @width, y < @height
+  require x < @width, @top <= y < @bottom()
 
-  at = 3 * (y * @width + x)
-  Color { red: @rgb[at], green: @rgb[at + 1], blue: @rgb[at + 2] }
+  (row, at) = (y - @top, margin + x)
+  Color { red: @line(row, 0)[at], green: @line(row, 1)[at], blue: @line(row, 2)[at] }
 }
 
-pub fn Picture.blank(width: Size, height: Size, color: Color) -> Picture {
-  Picture.filled_by(width, height, (_, _) => color)
+pub fn Picture.set(edit self, x: Size, y: Size, color: Color) {
+  require x < @width, @top <= y < @bottom()
+
+  for channel, value in color.channels() { @line(y - @top, channel)[margin + x] = value }
 }
 
-// Fills a rectangle.
+// Fills as much of a rectangle as is in these rows.
 pub fn Picture.fill(edit self, left: Size, top: Size, width: Size, height: Size, color: Color) {
-  require left + width <= @width, top + height <= @height
+  require left + width <= @width
 
-  for y in top..top + height {
-    for x in left..left + width {
-      at = 3 * (y * @width + x)
-      @rgb[at..at + 3].copy_from([color.red, color.green, color.blue])
+  for y in max(top, @top)..min(top + height, @bottom()) {
+    for channel, value in color.channels() {
+      @line(y - @top, channel)[margin + left..margin + left + width].fill(value)
     }
   }
-}
-
-pub fn Picture.add_below(edit self, lower: Picture) {
-  require lower.width == @width
-
-  @rgb.extend(lower.rgb)
-  @height += lower.height
 }

@@ -1,12 +1,12 @@
 // Writes a picture as a PNG, with a note inside it that viewers ignore, and reads the note back.
 import crc
 import cursor
+import ./checksums { Adler, Crc }
 import ./picture { Picture }
+import ./scanlines
 import ./zlib
 
 const signature: [u8] = [0x89, 'P', 'N', 'G', '\r', '\n', 0x1a, '\n']
-const max_chunk_size = 1 << 20
-const subtract_left = u8(1)
 
 // The letters' cases mark the chunk as optional, as private, and as one that an editor has to drop
 // when it changes the picture.
@@ -22,24 +22,58 @@ Unreadable is Shown {
   fn text(self) -> Text { @message }
 }
 
-// The note ends with a checksum of itself and the pixels, so it can't outlive a change to either.
-pub fn encode(picture: Picture, take note: List<u8>) -> List<u8> {
-  require picture.width > 0, picture.height > 0
+// A band of rows as a whole chunk. Bands can be made in any order, and on any core.
+pub type Band { pub readonly chunk: List<u8>, crc: Crc, adler: Adler }
+
+pub fn Band.new(rows: Picture) -> Band {
+  var chunk = concat([u32(0).be_bytes(), "IDAT"])
+  adler = scanlines.compress(rows, edit chunk)
+  sum = Crc.of(chunk[8..])
+  chunk.store_be32(0, u32(chunk.size - 8))
+  chunk.put_be32(Crc.of("IDAT").then(sum).value)
+  Band { chunk, crc: sum, adler }
+}
+
+// Keeps the checksums as a file is written. Each method returns the file's next bytes.
+pub type Encoder { crc: Crc, adler: Adler }
+
+pub fn Encoder.new() -> Encoder { Encoder { crc: Crc.empty(), adler: Adler.empty() } }
+
+pub fn Encoder.begin(edit self, width: Size, height: Size) -> List<u8> {
+  require width > 0, height > 0
 
   var header = List<u8>()
-  header.put_be32(u32(picture.width))
-  header.put_be32(u32(picture.height))
+  header.put_be32(u32(width))
+  header.put_be32(u32(height))
   header.extend([8, 2, 0, 0, 0])  // 8-bit RGB, which isn't interlaced.
+  concat([signature, @covered_chunk("IHDR", header), @covered_chunk("IDAT", zlib.opening)])
+}
 
-  compressed = zlib.compress(filtered(picture))
-  note.put_be32(crc.crc32(crc.crc32(crc.crc32(0, header), compressed), note))
+// The bands go from the top down.
+pub fn Encoder.add_band(edit self, take band: Band) -> List<u8> {
+  @crc = @crc.then(band.crc)
+  @adler = @adler.then(band.adler)
+  take band.chunk
+}
 
-  var file = copy signature
-  put_chunk(edit file, "IHDR", header)
-  for piece in compressed.chunks(max_chunk_size) { put_chunk(edit file, "IDAT", piece) }
-  for piece in note.chunks(max_chunk_size) { put_chunk(edit file, note_name, piece) }
-  put_chunk(edit file, "IEND", [])
-  file
+pub fn Encoder.end_pixels(edit self) -> List<u8> { @covered_chunk("IDAT", zlib.closing(@adler)) }
+
+pub fn Encoder.add_note(edit self, piece: [u8]) -> List<u8> { @covered_chunk(note_name, piece) }
+
+// The note ends with a checksum of itself and the pixels, so it can't outlive a change to either.
+pub fn Encoder.end(self) -> List<u8> {
+  checksum = @crc.value.be_bytes()
+  framed(note_name, checksum, Crc.of(checksum)) + framed("IEND", [], Crc.empty())
+}
+
+fn Encoder.covered_chunk(edit self, name: [u8], contents: [u8]) -> List<u8> {
+  sum = Crc.of(contents)
+  @crc = @crc.then(sum)
+  framed(name, contents, sum)
+}
+
+fn framed(name: [u8], contents: [u8], sum: Crc) -> List<u8> {
+  concat([u32(contents.size).be_bytes(), name, contents, Crc.of(name).then(sum).value.be_bytes()])
 }
 
 pub fn read_note(file: [u8]) -> List<u8> fails Unreadable {
@@ -66,24 +100,4 @@ fn read_chunk(edit input: cursor.Cursor) -> ([u8], [u8]) {
   contents = input.bytes(size)
   _ = input.be32()
   (name, contents)
-}
-
-// Replaces each pixel with its difference from the one to its left.
-fn filtered(picture: Picture) -> List<u8> {
-  row_size = 3 * picture.width
-  var output = List.filled((1 + row_size) * picture.height, subtract_left)
-  output.parallel_chunks(1 + row_size, (start, edit line) => {
-    row = picture.rgb.chunk(start / (1 + row_size), row_size)
-    line[1..4].copy_from(row[..3])
-    for at in 3..row_size { line[1 + at] = row[at] -% row[at - 3] }
-  })
-
-  output
-}
-
-fn put_chunk(edit file: List<u8>, name: [u8], contents: [u8]) {
-  file.put_be32(u32(contents.size))
-  file.extend(name)
-  file.extend(contents)
-  file.put_be32(crc.crc32(crc.crc32(0, name), contents))
 }

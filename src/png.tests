@@ -1,43 +1,77 @@
+import random
 import ./decoding { decode_png }
+import ./picture { Color }
 
-test "a picture and its note read back" (bytes: List<u8>, columns: u8) {
-  width = 1 + Int(columns) % 4
-  height = 1 + bytes.size / (3 * width)
-  var rgb = copy bytes
-  rgb.grow_to(3 * width * height, 200)
-  picture = Picture { width, height, rgb }
-  expect decode_png(encode(picture, bytes)) == picture
-  expect read_note(encode(picture, bytes)) == bytes
+// Cuts the picture into bands, and the note into pieces.
+fn encode(picture: Picture, note: [u8], band_rows: Size = 3) -> List<u8> {
+  var encoder = Encoder()
+  var file = encoder.begin(picture.width, picture.height)
+  for top in 0..picture.height by band_rows {
+    var band = Picture(picture.width, top, min(band_rows, picture.height - top))
+    for y in top..band.bottom() {
+      for x in 0..picture.width { band.set(x, y, picture.get(x, y)) }
+    }
+
+    file.extend(encoder.add_band(Band(band)))
+  }
+
+  file.extend(encoder.end_pixels())
+  for piece in note.chunks(5) { file.extend(encoder.add_note(piece)) }
+  file + encoder.end()
 }
 
-const dot = Picture { width: 1, height: 1, rgb: [1, 2, 3] }
+// Each row is noise, or has gaps of some typical length, so a band's codes may suit its rows badly.
+test "a picture and its note read back" (seed: u64, note: List<u8>) {
+  var rng = random.new(seed)
+  var picture = Picture(1 + rng.below([4, 130, 400][rng.below(3)]), 0, 1 + rng.below(6))
+  for y in 0..picture.height {
+    gap = [1, 2, 8, 90, 1000][rng.below(5)]
+    var color = Color { red: 0, green: 0, blue: 0 }
+    for x in 0..picture.width {
+      if rng.below(gap) == 0 {
+        color = Color { red: u8(rng.below(256)), green: u8(rng.below(3)), blue: u8(rng.below(256)) }
+      }
+
+      picture.set(x, y, color)
+    }
+  }
+
+  file = encode(picture, note, 1 + rng.below(6))
+  expect decode_png(file) == picture and read_note(file) == note
+}
+
+fn dot(blue: u8 = 3) -> Picture {
+  var picture = Picture(1, 0, 1)
+  picture.set(0, 0, Color { red: 1, green: 2, blue })
+  picture
+}
 
 test "a file starts and ends as every PNG does" {
-  file = encode(dot, [])
+  file = encode(dot(), [])
   expect file[1..4] == "PNG" and file[12..16] == "IHDR"
   expect file.load_be32(29) == 0x9077_53de and file.ends_with([0xae, 0x42, 0x60, 0x82])
 }
 
 test "a note may need several chunks" {
-  note = List.filled_by(max_chunk_size + 5, at => u8(at % 251))
-  expect read_note(encode(dot, note)) == note
+  note = List.filled_by(23, at => u8(at % 251))
+  expect read_note(encode(dot(), note)) == note
 }
 
 test "no flipped bit and no cut gives a different note" {
-  file = encode(dot, [4, 5, 6])
+  file = encode(dot(), [4, 5, 6])
   for at in 0..file.size {
     expect read_note(file[..at]) fails :not_png | :damaged
     for bit in 0..8 {
       var changed = copy file
       changed[at] ^= u8(1) << bit
       note = read_note(changed) catch _ { continue }
-      expect note == [4, 5, 6] and decode_png(changed) == dot
+      expect note == [4, 5, 6] and decode_png(changed) == dot()
     }
   }
 }
 
 test "a note that's kept with other pixels is refused" {
-  (file, other) = (encode(dot, [4]), encode(Picture { ..dot, rgb: [1, 2, 4] }, [4]))
+  (file, other) = (encode(dot(), [4]), encode(dot(blue: 4), [4]))
   at = (file.find_bytes(note_name) else panic("it has a note")) - 4
   expect read_note(other[..at] + file[at..]) fails :damaged
   expect read_note(file[..at] + file[file.size - 12..]) fails :no_note

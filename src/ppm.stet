@@ -1,6 +1,6 @@
 // Reads a binary PPM. Its header is "P6", the width, the height and 255, with spaces or # comments
 // between them. After one more space come the pixels.
-import ./picture { Picture }
+import ./picture { Color }
 
 pub table Invalid | message: Str {
   not_ppm         | "it isn't a binary PPM (P6)"
@@ -14,8 +14,15 @@ Invalid is Shown {
 
 const digits = ascii_set("0123456789")
 
-// The file's memory becomes the picture's.
-pub fn parse(take file: List<u8>) -> Picture fails Invalid {
+// Three bytes for each cell, row by row from the north.
+pub data Colors { width: Size, height: Size, rgb: List<u8> } where rgb.size == 3 * width * height
+
+pub fn Colors.get(self, x: Size, y: Size) -> Color {
+  at = 3 * (y * @width + x)
+  Color { red: @rgb[at], green: @rgb[at + 1], blue: @rgb[at + 2] }
+}
+
+pub fn parse(take file: List<u8>) -> Colors fails Invalid {
   if not file.starts_with("P6") { fail :not_ppm }
   var at: Size = 2
   width = read_number(file, edit at)
@@ -25,7 +32,7 @@ pub fn parse(take file: List<u8>) -> Picture fails Invalid {
 
   file.remove_range(0, at + 1)
   if 3 * i128(width) * i128(height) != i128(file.size) { fail :wrong_size }
-  Picture { width, height, rgb: file }
+  Colors { width, height, rgb: file }
 }
 
 fn read_number(file: [u8], edit at: Size) -> u32 fails Invalid {

@@ -1,6 +1,4 @@
-import ./picture { Color }
-
-fn parse_text(text: Str) -> Picture { parse(copy text.bytes) }
+fn parse_text(text: Str) -> Colors { parse(copy text.bytes) }
 
 test "pixels go row by row" {
   picture = parse_text("P6\n# made by hand\n2 2\n255\nabcdefghijkl")

@@ -1,79 +1,83 @@
-// Compresses bytes in the zlib format (RFC 1950 and 1951), with DEFLATE's fixed codes. It only
-// looks for runs of one byte, which is what sky and flat colors become under PNG's filter.
-import cursor/low_bits
+// The zlib format (RFC 1950 and 1951), written as blocks that are made separately. The only copies
+// are of the byte before, since a filtered picture is mostly runs of zeros.
+import ./checksums { Adler }
+import ./huffman { Code, codes_for }
 
-const min_run = 3
-const max_run = 258
+pub const min_run = 3
+pub const max_run = 258
+pub const symbol_count = 286
 const end_of_block = 256
 
-// The bits are in the order that they're written, lowest first.
-data Code { bits: u32, size: Int where 0 <= it <= 32 }
+// What comes before the first block.
+pub const opening: [u8] = [0x78, 0x01]
 
-const literal_codes: List<Code> = List.filled_by(256, fixed_code)
-const run_codes: List<Code> = List.filled_by(max_run - min_run + 1, run_code)
+// What comes after the last one: an empty block that's marked as the last, and the checksum.
+pub fn closing(checksum: Adler) -> List<u8> { concat([[0x03, 0x00], checksum.value().be_bytes()]) }
 
-pub fn compress(bytes: [u8]) -> List<u8> {
-  var writer = low_bits.Writer.append_to([0x78, 0x01])
-  writer.put(0b011, 3)  // This is the last block, and it uses the fixed codes.
+// Whole bytes go to the output before at, and the rest wait in the low bits of pending.
+pub data Bits { at: Size, pending: u64 = 0, count: Int = 0 } where 0 <= count < 8
 
-  var at: Size = 0
-  while at < bytes.size {
-    run = repeats_at(bytes, at)
-    code = if run >= min_run { run_codes[run - min_run] } else { literal_codes[bytes[at]] }
-    writer.put(code.bits, code.size)
-    at += if run >= min_run { run } else { 1 }
-  }
+pub const max_put = 56
 
-  ending = fixed_code(end_of_block)
-  writer.put(ending.bits, ending.size)
-  var output = writer.finish()
-  output.put_be32(adler32(bytes))
-  output
+// The output needs eight bytes of room.
+pub inline fn Bits.put(edit self, edit output: [u8], bits: u64, size: u32) {
+  all = @pending | (bits <<% @count)
+  total = @count + Int(size)
+  output.store_le64(@at, all)
+  self = Bits { at: @at + total / 8, pending: all >> (total & max_put), count: total % 8 }
 }
 
-// Counts the bytes from start that repeat the one before it.
-fn repeats_at(bytes: [u8], start: Size) -> Size {
-  if start == 0 { return 0 }
-  end = min(start + max_run, bytes.size)
-  var at = start
-  while at < end and bytes[at] == bytes[start - 1] { at += 1 }
-  at - start
+pub inline fn Bits.put_code(edit self, edit output: [u8], code: Code) {
+  @put(edit output, code.bits, code.size)
 }
 
-// This is the table in section 3.2.6 of RFC 1951.
-fn fixed_code(symbol: Int) -> Code {
-  (code, size) = match symbol {
-    0..=143 => (0b0011_0000 + symbol, 8)
-    144..=255 => (0b1_1001_0000 + symbol - 144, 9)
-    256..=279 => (symbol - 256, 7)
-    else => (0b1100_0000 + symbol - 280, 8)
-  }
+// Returns the symbol for a range of lengths, and the extra bits that choose within it.
+pub fn run_symbol(length: Int) -> (Int, Code) {
+  require min_run <= length <= max_run
 
-  Code { bits: u32(code).reverse_bits() >> (32 - size), size }
+  if length == max_run { return (285, Code { bits: 0, size: 0 }) }
+  excess = u32(length - min_run)
+  size = max(excess.bit_width() - 3, 0)
+  (257 + 4 * size + Int(excess >> size), Code { bits: excess % (u32(1) << size), size: u32(size) })
 }
 
-// Returns the code for a copy of min_run + excess bytes: a symbol for a range of lengths, extra
-// bits that choose within it, and five zeros that mean a distance of one.
-fn run_code(excess: Int) -> Code {
-  is_longest = min_run + excess == max_run
-  extra_bits = if is_longest { 0 } else { max(u32(excess).bit_width() - 3, 0) }
-  symbol = fixed_code(if is_longest { 285 } else { 257 + 4 * extra_bits + (excess >> extra_bits) })
-  Code {
-    bits: symbol.bits | (u32(excess % (1 << extra_bits)) << symbol.size),
-    size: symbol.size + extra_bits + 5,
+// The codes of one block.
+pub type Alphabet { codes: List<Code> } where codes.size == symbol_count
+
+pub fn Alphabet.new(counts: [Int; symbol_count]) -> Alphabet {
+  Alphabet { codes: codes_for(counts) }
+}
+
+pub fn Alphabet.literal(self, byte: u8) -> Code { @codes[byte] }
+
+// Repeats the byte before. The one distance that a block has, which is 1, takes a bit.
+pub fn Alphabet.run(self, length: Int) -> Code {
+  (symbol, extra) = run_symbol(length)
+  @codes[symbol].then(extra).then(Code { bits: 0, size: 1 })
+}
+
+// The room that open_block needs, which is also enough for close_block.
+pub const block_overhead = 200
+
+// Section 3.2.7. The size of each code is itself coded, here always in four bits.
+pub fn Alphabet.open_block(self, edit bits: Bits, edit output: [u8]) {
+  bits.put(edit output, 0b100, 3)  // It isn't the last block, and it has its own codes.
+  bits.put(edit output, symbol_count - 257, 5)
+  bits.put(edit output, 2 - 1, 5)  // Some readers need two distances, though only one is used.
+  bits.put(edit output, 19 - 4, 4)
+  for k in 0..19 {
+    bits.put(edit output, if k < 3 { 0 } else { 4 }, 3)
+  }
+
+  for size in @codes.map(code => code.size) + [1, 1] {
+    bits.put(edit output, size.reverse_bits() >> 28, 4)
   }
 }
 
-fn adler32(bytes: [u8]) -> u32 {
-  var low = 1, high = 0
-  for block in bytes.chunks(1 << 16) {
-    for byte in block {
-      low += byte
-      high += low
-    }
-
-    (low, high) = (low % 65_521, high % 65_521)
-  }
-
-  u32(high * 65_536 + low)
+// An empty stored block comes after it, so that the next one starts on a byte.
+pub fn Alphabet.close_block(self, edit bits: Bits, edit output: [u8]) {
+  bits.put_code(edit output, @codes[end_of_block])
+  bits.put(edit output, 0, 3)
+  bits.put(edit output, 0, u32((8 - bits.count) % 8))
+  bits.put(edit output, 0xffff_0000, 32)
 }

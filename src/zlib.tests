@@ -1,16 +1,24 @@
 import ./decoding { inflate }
 
-expect adler32("Wikipedia") == 0x11e6_0398
-expect compress([]) == [0x78, 0x01, 0x03, 0x00, 0, 0, 0, 1]
-expect compress("a") == [0x78, 0x01, 0x4b, 0x04, 0x00, 0, 0x62, 0, 0x62]
+test "every byte and every length of run reads back, from blocks with different codes" {
+  var output = copy opening, expected = List<u8>()
+  for favorite in [0, 270] {
+    var counts = [0; symbol_count], bits = Bits { at: output.size }
+    counts[favorite] = 1_000_000
+    alphabet = Alphabet(counts)
+    output.grow_by(2000, 0)
+    alphabet.open_block(edit bits, edit output)
+    for byte in 0..256 {
+      bits.put_code(edit output, alphabet.literal(u8(byte)))
+      bits.put_code(edit output, alphabet.run(min_run + byte))
+      expected.grow_by(1 + min_run + byte, u8(byte))
+    }
 
-test "every byte and every length of run reads back" {
-  for length in 0..600 {
-    bytes = List.filled(length, u8(length % 256)) + [7]
-    expect inflate(compress(bytes)) == bytes
+    alphabet.close_block(edit bits, edit output)
+    output.truncate(bits.at)
   }
+
+  expect inflate(output + closing(Adler.empty())) == expected
 }
 
-test "any bytes read back" (bytes: List<u8>) { expect inflate(compress(bytes)) == bytes }
-
-test "a long run is small" { expect compress(List.filled(100_000, u8(0))).size < 700 }
+expect opening + closing(Adler.empty()) == [0x78, 0x01, 0x03, 0x00, 0, 0, 0, 1]

@@ -1,7 +1,6 @@
 #!/usr/bin/env python3
 """Draws large grids with the built program. Each cell has a color of its own, so the picture, as
 another decoder reads it, can be compared with what locate says."""
-import itertools
 import math
 import os
 import random
@@ -36,6 +35,12 @@ def write_grid(columns, rows):
             colors.write(line)
 
 
+def paeth(left, up, corner):
+    if up == corner:
+        return left
+    return min((left, up, corner), key=lambda near: abs(left + up - corner - near))
+
+
 def read_png(path):
     """Returns a function that gives the colors of one row."""
     data, at, chunks = open(path, "rb").read(), 8, {}
@@ -52,10 +57,16 @@ def read_png(path):
     assert len(lines) == stride * height
 
     def row(y):
-        line = lines[y * stride:(y + 1) * stride]
-        assert line[0] == 1
-        sums = (itertools.accumulate(line[1 + channel::3]) for channel in range(3))
-        return [tuple(total % 256 for total in pixel) for pixel in zip(*sums)]
+        """Filter 1 needs no row above, so decoding starts from the last row that has it."""
+        first = next(top for top in range(y, -1, -1) if lines[top * stride] == 1)
+        above = bytes(3 + 3 * width)
+        for top in range(first, y + 1):
+            assert top == first or lines[top * stride] == 4
+            pixels = bytearray(3)
+            for at, byte in enumerate(lines[top * stride + 1:(top + 1) * stride]):
+                pixels.append((byte + paeth(pixels[at], above[at + 3], above[at])) % 256)
+            above = pixels
+        return list(zip(above[3::3], above[4::3], above[5::3]))
 
     return row
 
