@@ -54,8 +54,7 @@ pub fn Camera.new(terrain: Terrain, placement: Placement, setup: Setup) -> Camer
 
 pub fn Camera.rows(self) -> Size { @rows_up + @rows_down }
 
-// The middle of column 0 is due north.
-pub fn Camera.ray(self, x: Int) -> Ray { Ray.toward(@origin, tau * F64(x) / F64(@width)) }
+pub fn Camera.ray(self, x: Int) -> Ray { Ray.of_column(@origin, x, @width) }
 
 // Returns the line of sight through the middle of each row, from the bottom up.
 pub fn Camera.sights(self) -> List<Sight> {

@@ -6,7 +6,6 @@ import ./compass { compass_height, draw_compass }
 import ./labels { Flags, Label }
 import ./landmarks { Landmark }
 import ./paint { paint }
-import ./panorama { Panorama }
 import ./peaks { Peaks }
 import ./picture { Picture }
 import ./ppm { Colors }
@@ -14,7 +13,7 @@ import ./view { View }
 
 // All that's needed to paint any rows. report has a line for each landmark.
 pub type Drawing {
-  pub readonly panorama: Panorama,
+  pub readonly view: View,
   pub readonly report: Text,
   peaks: Peaks,
   colors: Colors,
@@ -38,20 +37,21 @@ pub fn Drawing.new(
     if verdict is :seen(aim) { labels.push(Label(marks[index].name, aim)) }
   }
 
-  flags = Flags(labels, view.width())
+  flags = Flags(labels, view.width)
   top = flags.band_height
   var report = ""
   for index, mark in marks { report.add(landmarks.describe(mark, verdicts[index], top)) }
-  Drawing { panorama: Panorama { view, top: u32(top) }, report, peaks, colors, flags, is_flat }
+  Drawing { view, report, peaks, colors, flags, is_flat }
 }
 
-pub fn Drawing.width(self) -> Size { @panorama.view.width() }
+// The picture's row at which the view begins, below the labels.
+pub fn Drawing.view_top(self) -> Size { @flags.band_height }
 
-pub fn Drawing.height(self) -> Size { @flags.band_height + @panorama.view.height + compass_height }
+pub fn Drawing.height(self) -> Size { @view_top() + @view.height + compass_height }
 
 pub fn Drawing.rows(self, top: Size, count: Size) -> Picture {
-  var picture = Picture(@width(), top, count)
-  paint(edit picture, @flags.band_height, @panorama.view, @colors, @peaks.terrain, @is_flat)
+  var picture = Picture(@view.width, top, count)
+  paint(edit picture, @view_top(), @view, @colors, @peaks.terrain, @is_flat)
   @flags.draw(edit picture)
   draw_compass(edit picture, @height() - compass_height)
   picture

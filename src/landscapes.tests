@@ -1,8 +1,11 @@
 // Terrain for the tests to look at.
 import random
 import ./packing { Packed }
+import ./panorama { Frame, Sightings }
 import ./placement { Placement }
 import ./terrain { Height, Point, Terrain, hole, one_cell }
+import ./view { View }
+import ./wedge { read_column, wedge_width }
 
 pub fn terrain_of(columns: Int, rows: Int, centimeters: fn(Int, Int) -> Int) -> Terrain {
   heights =
@@ -45,6 +48,16 @@ pub fn random_point(edit rng: random.Rng, terrain: Terrain) -> Point {
 
 fn random_coordinate(edit rng: random.Rng, side: Int) -> Int {
   if rng.below(2) == 0 { rng.below(2 * side) * one_cell / 2 } else { rng.below(side * one_cell) }
+}
+
+pub fn frame_of(view: View) -> Frame {
+  Frame { placement: view.placement, width: view.width, height: view.height, top: 0 }
+}
+
+// Reads a column of a view as locate does.
+pub fn column_of(view: View, x: Size) -> Sightings {
+  steps = read_column(view.wedges[x / wedge_width].runs(), x % wedge_width) else panic("it's valid")
+  Sightings { ray: view.ray(x), steps }
 }
 
 // Puts the grid's south-west corner at (1000, 2000).

@@ -6,7 +6,7 @@ import ./ascii_grid
 import ./camera { Camera, Clearance, Setup, Tilt, Width }
 import ./drawing { Drawing }
 import ./landmarks { Landmark }
-import ./panorama { Panorama }
+import ./note
 import ./placement { Placement, Position }
 import ./png
 import ./ppm { Colors }
@@ -82,7 +82,7 @@ fn draw(heights_file: cli.File, colors_file: cli.File, options: Draw) {
   saving.save(options.out.path(), drawing)
   io.write_stdout(drawing.report)
 
-  cut_short = drawing.panorama.view.columns.count(column => column.ends_at_hole)
+  cut_short = drawing.view.cut_short
   if cut_short > 0 {
     Log.line(
       "lookout: in {cut_short} of {options.width} columns, the view ends at cells with no height"
@@ -140,9 +140,14 @@ fn read_colors(file: cli.File, placement: Placement) -> Colors {
 }
 
 fn locate(file: cli.File, x: Int, y: Int) {
-  drawn = Panorama.decode(io.read(file.path())) catch png.Unreadable(e) { fail refuse(file, "{e}") }
-  answer = drawn.describe(x, y) else fail refuse(file, "pixel {x} {y} isn't in {drawn.extent()}")
-  io.write_stdout(answer)
+  source = Source.open(file.path())
+  (frame, column) = note.look_up(png.Note.open(source), x) catch png.Unreadable(e) {
+    fail refuse(file, "{e}")
+  }
+
+  source.fail_if_changed()
+  answer = if column is some(seen) { frame.describe(seen, x, y) } else { none }
+  io.write_stdout(answer else fail refuse(file, "pixel {x} {y} isn't in {frame.extent()}"))
 }
 
 fn refuse(file: cli.File, reason: Str) -> Refusal { Refusal { message: "{file.text()}: {reason}" } }

@@ -179,3 +179,19 @@ test "a picture can be located while it's being redrawn" with scenarios {
     check_concurrent("{draw_command} --flat --up 2 --down 1", "locate v.png 90 2")
   })
 }
+
+// The last release to write the first layout drew this, with --flat --up 1 --down 2.
+const first_layout_picture: [u8] = embed "first_layout.png"
+
+test "a picture in the first layout is located as a new one is" with scenarios {
+  with_tool(() => {
+    write_file("old.png", first_layout_picture)
+    _ = run_command("{draw_command} --flat --up 1 --down 2")
+    for pixel in ["90 0", "90 2", "270 1", "100 2", "360 0", "0 3"] {
+      (before, now) = (run_command("locate old.png {pixel}"), run_command("locate v.png {pixel}"))
+      expect before.stdout == now.stdout and before.stderr.replace("old.png", "v.png") == now.stderr
+    }
+
+    expect run_command("locate old.png 90 0").stdout.starts_with("cell      column 3, row 1\n")
+  })
+}

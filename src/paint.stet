@@ -1,8 +1,12 @@
 // Turns a view into colors.
+import ./panorama { Spot }
 import ./picture { Color, Picture }
+import ./placement { Placement }
 import ./ppm { Colors }
+import ./ray { Ray, Step }
 import ./terrain { Coordinate, Point, Terrain, centimeter, one_cell }
-import ./view { Spot, View }
+import ./view { View }
+import ./wedge { Row, wedge_width }
 
 const low_sky = Color { red: 204, green: 220, blue: 235 }
 const high_sky = Color { red: 126, green: 170, blue: 222 }
@@ -22,39 +26,59 @@ pub fn paint(
   terrain: Terrain,
   is_flat: Bool,
 ) {
-  for y in max(picture.top - top, 0)..min(picture.bottom() - top, view.height) {
-    for x in 0..view.width() {
-      color = if is_flat { flat(view, colors, x, y) } else { shaded(view, colors, terrain, x, y) }
-      picture.set(x, top + y, color)
+  (first, end) = (max(picture.top - top, 0), min(picture.bottom() - top, view.height))
+  for y in first..end {
+    picture.fill(0, top + y, view.width, 1, if is_flat { low_sky } else { sky(y, view.height) })
+  }
+
+  var steps: Row = [0; wedge_width + 16], above: Row = [0; wedge_width + 16]
+  for index, wedge in view.wedges {
+    left = index * wedge_width
+    rays = List.filled_by(min(wedge_width, view.width - left), k => view.ray(left + k))
+    for y in max(first, view.height - wedge.rows())..end {
+      wedge.read_row(view.height - 1 - y, edit steps)
+      wedge.read_row(view.height - max(y, 1), edit above)
+      for k, ray in rays {
+        if steps[k] == 0 { continue }
+        spot = Spot(view.placement, ray, steps[k])
+        color = if is_flat {
+          cell_color(colors, spot)
+        } else {
+          shaded(view.placement, colors, terrain, ray, steps[k], above[k])
+        }
+
+        picture.set(left + k, top + y, color)
+      }
     }
   }
 }
 
-fn flat(view: View, colors: Colors, x: Size, y: Size) -> Color {
-  cell_color(colors, view.spot(x, y) else return low_sky)
+fn sky(y: Size, height: Size) -> Color {
+  high_sky.mixed(low_sky, min(2.5 * F64(y) / F64(height), 1.0))
 }
 
-// Adds sunlight, haze and an outline along each crest, which tell one ridge from the next.
-fn shaded(view: View, colors: Colors, terrain: Terrain, x: Size, y: Size) -> Color {
-  spot =
-    view.spot(x, y) else return high_sky.mixed(low_sky, min(2.5 * F64(y) / F64(view.height), 1.0))
-  light = sunlight(terrain, view.placement.cell_size, spot.point)
-  outline = if is_crest(view, x, y, spot) { 0.6 } else { 1.0 }
+// Adds sunlight, haze and an outline along each crest, which tell one ridge from the next. above is
+// the step of the pixel above, which is 0 for sky, and the pixel's own in the top row.
+fn shaded(
+  placement: Placement,
+  colors: Colors,
+  terrain: Terrain,
+  ray: Ray,
+  step: Step,
+  above: Step,
+) -> Color {
+  spot = Spot(placement, ray, step)
+  light = sunlight(terrain, placement.cell_size, spot.point)
+  is_crest = above == 0
+    or Spot(placement, ray, above).distance > 1.1 * spot.distance + 2.0 * placement.cell_size
   cell_color(colors, spot)
-    .scaled(light * outline)
+    .scaled(light * if is_crest { 0.6 } else { 1.0 })
     .mixed(haze, max_haze * spot.distance / (spot.distance + haze_distance))
 }
 
 fn cell_color(colors: Colors, spot: Spot) -> Color {
   cell = spot.point.cell()
   colors.get(cell.column, cell.row)
-}
-
-// Whether the pixel above shows sky, or ground that's well behind this spot.
-fn is_crest(view: View, x: Size, y: Size, spot: Spot) -> Bool {
-  if y == 0 { return false }
-  above = view.spot(x, y - 1) else return true
-  above.distance > 1.1 * spot.distance + 2.0 * view.placement.cell_size
 }
 
 // Returns about 1 for level ground, and more for a slope that faces the sun, in the south-west.

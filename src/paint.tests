@@ -1,6 +1,6 @@
 import random
 import ./camera { Camera, Setup }
-import ./landscapes { placement_of, random_terrain, terrain_of }
+import ./landscapes { column_of, frame_of, placement_of, random_terrain, terrain_of }
 import ./peaks { Peaks }
 import ./placement { Position }
 
@@ -18,7 +18,7 @@ fn painted(
   is_flat: Bool,
   color_at: fn(Int, Int) -> [u8; 3],
 ) -> Picture {
-  var rgb = List<u8>(), picture = Picture(view.width(), 0, view.height)
+  var rgb = List<u8>(), picture = Picture(view.width, 0, view.height)
   for at in 0..terrain.columns * terrain.rows {
     rgb.extend(color_at(at % terrain.columns, at / terrain.columns))
   }
@@ -34,9 +34,10 @@ test "each ground pixel has the color of the cell that it names" (seed: u64) {
   view = view_of(terrain)
   flat = painted(view, terrain, true, (x, y) => [u8(x), u8(y), 0])
   for x in 85..185 {
+    column = column_of(view, x)
     for y in 0..view.height {
       color = flat.get(x, y)
-      match view.spot(x, y).map(spot => spot.point.cell()) {
+      match frame_of(view).spot(column, y).map(spot => spot.point.cell()) {
         some(cell) =>
           expect (color.red, color.green, color.blue) == (u8(cell.column), u8(cell.row), 0)
         none => expect color == low_sky
@@ -49,7 +50,7 @@ test "shading keeps ground and sky apart, and darkens a crest" {
   terrain = terrain_of(20, 1, (_, _) => 0)
   view = view_of(terrain)
   shaded = painted(view, terrain, false, (_, _) => [200, 0, 0])
-  top = view.skyline(90) else panic("there's ground to the east")
+  top = frame_of(view).skyline(column_of(view, 90)) else panic("there's ground to the east")
   expect shaded.get(90, top - 1).blue > 220 and shaded.get(90, top).blue < 10
   expect shaded.get(90, top).red < 130 and shaded.get(90, 30).red > 190
 }

@@ -1,9 +1,9 @@
 // Writes a picture as a PNG, with a note inside it that viewers ignore, and reads the note back.
-import crc
-import cursor
+import cores
 import ./checksums { Adler, Crc }
 import ./picture { Picture }
 import ./scanlines
+import ./source { Source }
 import ./zlib
 
 const signature: [u8] = [0x89, 'P', 'N', 'G', '\r', '\n', 0x1a, '\n']
@@ -62,8 +62,8 @@ pub fn Encoder.add_note(edit self, piece: [u8]) -> List<u8> { @covered_chunk(not
 
 // The note ends with a checksum of itself and the pixels, so it can't outlive a change to either.
 pub fn Encoder.end(self) -> List<u8> {
-  checksum = @crc.value.be_bytes()
-  framed(note_name, checksum, Crc.of(checksum)) + framed("IEND", [], Crc.empty())
+  last = @crc.value.be_bytes()
+  framed(note_name, last, Crc.of(last)) + framed("IEND", [], Crc.empty())
 }
 
 fn Encoder.covered_chunk(edit self, name: [u8], contents: [u8]) -> List<u8> {
@@ -76,28 +76,82 @@ fn framed(name: [u8], contents: [u8], sum: Crc) -> List<u8> {
   concat([u32(contents.size).be_bytes(), name, contents, Crc.of(name).then(sum).value.be_bytes()])
 }
 
-pub fn read_note(file: [u8]) -> List<u8> fails Unreadable {
-  var input = cursor.new(file.strip_prefix(signature) else fail :not_png)
-  var note = List<u8>(), pixels_checksum = u32(0)
-  loop {
-    (name, contents) = read_chunk(edit input) catch _ { fail :damaged }
-    if name == "IEND" { break }
-    if name == "IHDR" or name == "IDAT" { pixels_checksum = crc.crc32(pixels_checksum, contents) }
-    if name == note_name { note.extend(contents) }
+// Where some of a chunk's contents are in the file.
+data Extent { at: Size, size: Size }
+
+// A note whose checksum is right. It's read from the file as it's needed.
+pub type Note { source: read Source, extents: List<Extent>, pub readonly size: Size }
+
+// Checks all of the pixels and all of the note, on all cores.
+pub fn Note.open(source: Source) -> Note {
+  if source.read(0, signature.size) != signature { fail Unreadable.not_png }
+  (pixels, extents) = find_chunks(source)
+  if extents.is_empty() { fail Unreadable.no_note }
+  whole = Note { source, extents, size: extents.sum(extent => extent.size) }
+  size = Size.of(whole.size - 4) else fail Unreadable.damaged
+
+  var found = Crc.empty()
+  covered = pixels + whole.extents_of(0, size)
+  for sum in cores.map(covered.chunks(16).list(), batch => checksum(source, batch)) {
+    found = found.then(sum)
   }
 
-  if note.is_empty() { fail :no_note }
-  checksum = note.be32(note.size - 4) else fail :damaged
-  note.truncate(note.size - 4)
-  if crc.crc32(pixels_checksum, note) != checksum { fail :damaged }
-  note
+  if found.value != whole.read(size, 4).load_be32(0) { fail Unreadable.damaged }
+  Note { ..whole, size }
 }
 
-// Returns its name and contents. Its own checksum is skipped, since the note's covers more.
-fn read_chunk(edit input: cursor.Cursor) -> ([u8], [u8]) {
-  size = input.be32()
-  name = input.bytes(4)
-  contents = input.bytes(size)
-  _ = input.be32()
-  (name, contents)
+pub fn Note.read(self, at: Size, size: Size) -> List<u8> {
+  if size > @size - at { fail Unreadable.damaged }
+  var bytes = List.filled(size, u8(0)), done: Size = 0
+  for extent in @extents_of(at, at + size) {
+    @source.read_into(extent.at, edit bytes[done..done + extent.size])
+    done += extent.size
+  }
+
+  bytes
+}
+
+fn Note.extents_of(self, start: Size, end: Size) -> List<Extent> {
+  var found = List<Extent>(), passed = 0
+  for extent in @extents {
+    (from, to) = (max(start - passed, 0), min(end - passed, extent.size))
+    if from < to { found.push(Extent { at: extent.at + from, size: to - from }) }
+    passed += extent.size
+  }
+
+  found
+}
+
+// This much is read at a time, so that it stays in a core's cache.
+const max_extent = 1 << 16
+
+// Returns the extents of the pixels and of the note. A chunk's own checksum is skipped, since the
+// note's covers more.
+fn find_chunks(source: Source) -> (List<Extent>, List<Extent>) {
+  var pixels = List<Extent>(), note = List<Extent>(), at = signature.size
+  loop {
+    head = source.read(at, 8)
+    size = Int(head.be32(0) else fail Unreadable.damaged)
+    if size + 12 > source.size() - at { fail Unreadable.damaged }
+    name = head[4..]
+    if name == "IEND" { return (pixels, note) }
+    for offset in 0..size by max_extent {
+      extent = Extent { at: at + 8 + offset, size: min(max_extent, size - offset) }
+      if name == "IHDR" or name == "IDAT" { pixels.push(extent) }
+      if name == note_name { note.push(extent) }
+    }
+
+    at += size + 12
+  }
+}
+
+fn checksum(source: Source, extents: [Extent]) -> Crc {
+  var buffer = List.filled(extents.map(extent => extent.size).max() else 0, u8(0))
+  var sum = Crc.empty()
+  for extent in extents {
+    source.read_into(extent.at, edit buffer[..extent.size])
+    sum = sum.then(Crc.of(buffer[..extent.size]))
+  }
+
+  sum
 }

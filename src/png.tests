@@ -3,7 +3,7 @@ import ./decoding { decode_png }
 import ./picture { Color }
 
 // Cuts the picture into bands, and the note into pieces.
-fn encode(picture: Picture, note: [u8], band_rows: Size = 3) -> List<u8> {
+fn encode(picture: Picture, note: [u8], band_rows: Size = 3, piece: Size = 5) -> List<u8> {
   var encoder = Encoder()
   var file = encoder.begin(picture.width, picture.height)
   for top in 0..picture.height by band_rows {
@@ -16,8 +16,14 @@ fn encode(picture: Picture, note: [u8], band_rows: Size = 3) -> List<u8> {
   }
 
   file.extend(encoder.end_pixels())
-  for piece in note.chunks(5) { file.extend(encoder.add_note(piece)) }
+  for part in note.chunks(piece) { file.extend(encoder.add_note(part)) }
   file + encoder.end()
+}
+
+fn read_note(file: [u8]) -> List<u8> {
+  source = Source.of(file)
+  note = Note.open(source)
+  note.read(0, note.size)
 }
 
 // Each row is noise, or has gaps of some typical length, so a band's codes may suit its rows badly.
@@ -60,7 +66,7 @@ test "a note may need several chunks" {
 test "no flipped bit and no cut gives a different note" {
   file = encode(dot(), [4, 5, 6])
   for at in 0..file.size {
-    expect read_note(file[..at]) fails :not_png | :damaged
+    expect read_note(file[..at]) fails Unreadable.not_png | Unreadable.damaged
     for bit in 0..8 {
       var changed = copy file
       changed[at] ^= u8(1) << bit
@@ -73,6 +79,14 @@ test "no flipped bit and no cut gives a different note" {
 test "a note that's kept with other pixels is refused" {
   (file, other) = (encode(dot(), [4]), encode(dot(blue: 4), [4]))
   at = (file.find_bytes(note_name) else panic("it has a note")) - 4
-  expect read_note(other[..at] + file[at..]) fails :damaged
-  expect read_note(file[..at] + file[file.size - 12..]) fails :no_note
+  expect read_note(other[..at] + file[at..]) fails Unreadable.damaged
+  expect read_note(file[..at] + file[file.size - 12..]) fails Unreadable.no_note
+}
+
+test "a chunk may be too large to check at once" {
+  note = List.filled_by(17 * max_extent + 5, at => u8(at % 251))
+  var file = encode(dot(), note, piece: note.size)
+  expect read_note(file) == note
+  file[file.size - 40] ^= 1
+  expect read_note(file) fails Unreadable.damaged
 }

@@ -1,5 +1,6 @@
 // The two halves of a line of sight: a Ray is its track across the grid, and a Sight its altitude.
 // Both are measured in steps from the lookout.
+import math { tau }
 import ./terrain { Point, Side, centimeter, max_height, one_cell }
 
 pub const steps_per_cell = 4
@@ -17,6 +18,11 @@ pub data Ray { origin: Point, x: Stride, y: Stride }
 // The bearing is in radians, clockwise from north.
 pub fn Ray.toward(origin: Point, bearing: F64) -> Ray {
   Ray { origin, x: to_stride(bearing.sin()), y: to_stride(-bearing.cos()) }
+}
+
+// The ray of one column in a picture of the full circle. The middle of column 0 is due north.
+pub fn Ray.of_column(origin: Point, x: Int, width: Int) -> Ray {
+  Ray.toward(origin, tau * F64(x) / F64(width))
 }
 
 fn to_stride(share: F64) -> Stride {

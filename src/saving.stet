@@ -1,9 +1,9 @@
 // Saves a drawing as it's painted, so only a few bands of the picture are ever in memory.
-import bytes
 import cores
 import file_changes { Writer }
 import io
 import ./drawing { Drawing }
+import ./note
 import ./png { Band, Encoder }
 
 const band_rows = 16
@@ -33,7 +33,7 @@ type Output { sink: Sink, encoder: Encoder }
 fn write(drawing: Drawing, take sink: Sink) -> Sink {
   var output = Output { sink, encoder: Encoder() }
   height = drawing.height()
-  output.sink.add(output.encoder.begin(drawing.width(), height))
+  output.sink.add(output.encoder.begin(drawing.view.width, height))
   output = cores.fold(
     List.filled_by(height.ceil_div(band_rows), k => k * band_rows),
     :in_order,
@@ -43,10 +43,8 @@ fn write(drawing: Drawing, take sink: Sink) -> Sink {
   )
 
   output.sink.add(output.encoder.end_pixels())
-  for piece in bytes.encode(drawing.panorama).chunks(1 << 20) {
-    output.sink.add(output.encoder.add_note(piece))
-  }
-
+  output.sink.add(output.encoder.add_note(note.opening(drawing.view, drawing.view_top())))
+  for wedge in drawing.view.wedges { output.sink.add(output.encoder.add_note(wedge.runs())) }
   output.sink.add(output.encoder.end())
   take output.sink
 }

@@ -1,59 +1,49 @@
 // The whole circle, as a record of which ground each pixel shows.
 import parallel
-import ./camera { Camera }
-import ./march { Column, is_true_column, march }
+import ./camera { Camera, Width }
+import ./march { march }
 import ./peaks { Peaks }
 import ./placement { Placement }
-import ./ray { steps_per_cell }
+import ./ray { Ray }
 import ./terrain { Point }
+import ./wedge { Wedge, wedge_width }
 
-// A view is also read from files, so this checks that it only names ground that's on the map.
-pub data View { placement: Placement, height: Size, columns: List<Column> }
-  where columns.all(column => fits(column, placement, height))
-
-fn fits(column: Column, placement: Placement, height: Size) -> Bool {
-  exit = column.ray.exit(placement.columns, placement.rows)
-  column.steps.size <= height and column.steps.all(step => step < exit)
+// cut_short counts the columns in which the view ends at a hole.
+pub data View {
+  placement: Placement,
+  origin: Point,
+  width: Width,
+  height: Size,
+  wedges: List<Wedge>,
+  cut_short: Size,
 }
-
-// A piece of ground, and how many meters it is from the lookout on the map.
-pub data Spot { point: Point, distance: F64 }
 
 pub fn View.survey(peaks: Peaks, placement: Placement, camera: Camera) -> View {
-  claim result.columns.size == camera.width and result.height == camera.rows()
-  claim every x, column in result.columns {
-    column.ray == camera.ray(x) and is_true_column(column, peaks.terrain, camera.sights())
-  }
+  claim result.width == camera.width and result.height == camera.rows()
 
   sights = camera.sights()
-  columns = parallel.filled_by(camera.width, x => march(peaks, camera.ray(x), sights))
-  View { placement, height: camera.rows(), columns }
-}
+  var wedges = List<Wedge>(), cut_short = 0
+  for first in 0..camera.width by wedge_width {
+    count = min(wedge_width, camera.width - first)
+    columns = parallel.filled_by(count, k => march(peaks, camera.ray(first + k), sights))
+    cut_short += columns.count(column => column.ends_at_hole)
+    var wedge = Wedge(), steps = [u32(0); wedge_width]
+    for row in 0..(columns.map(column => column.steps.size).max() else 0) {
+      for k, column in columns { steps[k] = column.steps.get(row) else 0 }
+      wedge.add_row(steps)
+    }
 
-pub fn View.width(self) -> Size { @columns.size }
-
-// Returns the ground that a pixel shows, or none for sky. Painting and locating both ask this, so
-// they can't disagree. y counts down from the top.
-pub fn View.spot(self, x: Size, y: Size) -> Spot? {
-  require x < @width(), y < @height
-  claim (result is none) == (y < @height - @columns[x].steps.size)
-  claim if result is some(spot) {
-    spot.point == @columns[x].ray.point(@columns[x].steps[@height - 1 - y])
+    wedges.push(wedge)
   }
 
-  column = @columns[x]
-  step = try column.steps.get(@height - 1 - y)
-  distance = F64(step) * @placement.cell_size / F64(steps_per_cell)
-  Spot { point: column.ray.point(step), distance }
+  View {
+    placement,
+    origin: camera.origin,
+    width: camera.width,
+    height: camera.rows(),
+    wedges,
+    cut_short,
+  }
 }
 
-// Returns the top ground pixel of a column, or none if it's all sky.
-pub fn View.skyline(self, x: Size) -> Size? {
-  require x < @width()
-
-  ground_pixels = @columns[x].steps.size
-  if ground_pixels == 0 { none } else { @height - ground_pixels }
-}
-
-// In degrees, clockwise from the grid's north.
-pub fn View.bearing(self, x: Size) -> F64 { 360.0 * F64(x) / F64(@width()) }
+pub fn View.ray(self, x: Size) -> Ray { Ray.of_column(@origin, x, @width) }

@@ -1,9 +1,15 @@
 import math { tau }
 import random
 import ./camera { Setup }
-import ./landscapes { model_drop, model_ground, placement_of, random_terrain, terrain_of }
+import ./landscapes {
+  column_of, frame_of, model_drop, model_ground, placement_of, random_terrain, terrain_of,
+}
+import ./panorama { Spot }
 import ./placement { Position }
 import ./terrain { Cell, Terrain, hole, max_height }
+
+fn View.spot(self, x: Size, y: Size) -> Spot? { frame_of(self).spot(column_of(self, x), y) }
+fn View.skyline(self, x: Size) -> Size? { frame_of(self).skyline(column_of(self, x)) }
 
 fn setup_at(east: F64, north: F64) -> Setup {
   Setup { position: Position { east, north }, eye: 10.0, width: 360, up: 10.0, down: 20.0 }
