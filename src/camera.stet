@@ -20,18 +20,22 @@ pub type Clearance = F64 where 0.0 <= it <= 12_000.0, "has to be from 0 to 12000
 // eye is the height above the ground. up and down are how far the picture reaches from level.
 pub data Setup { position: Position, eye: Clearance, width: Width, up: Tilt, down: Tilt }
 
+// This is more than the 5,730 rows that 45 degrees take in the widest picture.
+pub const max_rows_each_way = 1 << 13
+type Rows = Int where 0 <= it <= max_rows_each_way
+
 pub type Misplaced = off_map | on_hole
 
 // half_pitch is the slope that half a pixel makes.
 pub type Camera {
   pub readonly origin: Point,
   pub readonly width: Width,
-  pub readonly rows_up: Size,
-  pub readonly rows_down: Size,
+  pub readonly rows_up: Rows,
+  pub readonly rows_down: Rows,
   step_meters: F64,
-  eye: Eye,
-  bend: Bend,
-  half_pitch: Size,
+  pub readonly eye: Eye,
+  pub readonly bend: Bend,
+  pub readonly half_pitch: Size,
 }
 
 pub fn Camera.new(terrain: Terrain, placement: Placement, setup: Setup) -> Camera fails Misplaced {
@@ -56,15 +60,15 @@ pub fn Camera.rows(self) -> Size { @rows_up + @rows_down }
 
 pub fn Camera.ray(self, x: Int) -> Ray { Ray.of_column(@origin, x, @width) }
 
-// Returns the line of sight through the middle of each row, from the bottom up.
+// Returns the line of sight through the middle of a row. Rows count from the bottom.
+pub fn Camera.sight(self, row: Int) -> Sight {
+  Sight { eye: @eye, slope: (2 * (row - @rows_down) + 1) * @half_pitch, bend: @bend }
+}
+
 pub fn Camera.sights(self) -> List<Sight> {
   claim result.size == @rows() and are_rising(result)
 
-  List.filled_by(@rows(), row => Sight {
-    eye: @eye,
-    slope: (2 * (row - @rows_down) + 1) * @half_pitch,
-    bend: @bend,
-  })
+  List.filled_by(@rows(), row => @sight(row))
 }
 
 // The line of sight to a target, and the pixel that the target is in. The steps before nearest_step

@@ -12,7 +12,7 @@ pub const hole = max_height + 1
 pub const cell_bits = 32
 pub const one_cell = 1 << cell_bits
 
-const weight_bits = 12
+pub const weight_bits = 12
 const full_weight = 1 << weight_bits
 
 // The units of an Altitude that make a centimeter.
@@ -21,6 +21,10 @@ pub const centimeter = full_weight * full_weight
 pub type Side = Int where 1 <= it <= max_side
 pub type Index = Int where 0 <= it < max_side
 pub type Coordinate = Int where 0 <= it < max_side * one_cell
+
+// An Index for vector code.
+pub type Index32 = i32 where 0 <= it < max_side
+
 pub type Height = i32 where -max_height <= it <= hole
 pub type Altitude = Int where -max_height * centimeter <= it <= max_height * centimeter
 

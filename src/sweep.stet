@@ -1,0 +1,391 @@
+// Marches 16 neighboring columns outward side by side, and gives what march.stet gives for each.
+//
+// At each step it works out how many rows the ground reaches, so the cost follows the steps that
+// aren't skipped, and not the pixels.
+import masks
+import cpu/simd
+import cpu/simd512
+import ./camera { Camera, max_rows_each_way }
+import ./march { first_stop }
+import ./peaks { Level, Peaks, block_size, level_count, size_bits }
+import ./ray { Ray, Step, step_length, max_steps, steps_per_cell }
+import ./terrain {
+  Blocks, Coordinate, Height, Index32, Side, Terrain, block_bits, block_side, cell_bits, centimeter,
+  hole, one_cell, span, weight_bits,
+}
+import ./wedge { Wedge, wedge_width }
+
+const lanes = 16
+type Top = i32 where 0 <= it <= 2 * max_rows_each_way
+type End = i32 where 1 <= it <= max_steps
+type Stride32 = i32 where -step_length <= it <= step_length
+type Indexes = [Index32; lanes]
+
+// The steps that are taken at once where nothing can be skipped.
+const stretch = steps_per_cell * (block_side - 1)
+
+// cut_short counts the columns in which the view ends at a hole.
+pub data Swept { wedge: Wedge, cut_short: Size }
+
+// Surveys the wedge that begins at column left.
+pub simd fn sweep(peaks: Peaks, camera: Camera, left: Size) -> Swept {
+  simd512.enable()
+
+  var rises = Rises {}, tops: [Top; wedge_width] = [0; wedge_width], cut_short = 0
+  rises.steps.reserve((camera.rows() + 1) * wedge_width)
+  for first in 0..min(wedge_width, camera.width - left) by lanes {
+    var bundle = Bundle(peaks.terrain, camera, left + first)
+    bundle.march(peaks, camera, edit rises)
+    tops[first..first + lanes].copy_from(bundle.tops)
+    cut_short += bundle.cut_short
+  }
+
+  // A row with no step of its own shows the same step as the row below.
+  var wedge = Wedge(), latest = [u32(0); wedge_width], steps = [u32(0); wedge_width]
+  for row in 0..(tops.max() else 0) {
+    risen = rises.steps.chunk(row, wedge_width)
+    for k in 0..wedge_width {
+      latest[k] = max(latest[k], risen[k])
+      steps[k] = if i32(row) < tops[k] { latest[k] } else { 0 }
+    }
+
+    wedge.add_row(steps)
+  }
+
+  Swept { wedge, cut_short }
+}
+
+// The wedge's pixels, row by row from the bottom. A step that rises into several rows is only
+// written in the lowest of them, and the others keep 0.
+type Rises { steps: List<u32> = [], samples: Samples = Samples {} }
+
+inline fn Rises.reach(edit self, row: Int) { @steps.grow_to((row + 1) * wedge_width, 0) }
+
+// Each lane is a column, starting from column left. tops has its lowest row that's still empty, and
+// ends the first step that it needn't take.
+type Bundle {
+  left: Size,
+  east: [Stride32; lanes] = [0; lanes],
+  south: [Stride32; lanes] = [0; lanes],
+  tops: [Top; lanes] = [0; lanes],
+  ends: [End; lanes] = [1; lanes],
+  cut_short: Size = 0,
+}
+
+fn Bundle.new(terrain: Terrain, camera: Camera, left: Size) -> Bundle {
+  var bundle = Bundle { left }
+  for k in 0..min(lanes, camera.width - left) {
+    ray = camera.ray(left + k)
+    (bundle.east[k], bundle.south[k]) = (i32(ray.x), i32(ray.y))
+    bundle.ends[k] = i32(ray.exit(terrain.columns, terrain.rows))
+  }
+
+  bundle
+}
+
+// As in first_stop, it tries a longer stretch after each skip, and a shorter one after each miss.
+simd fn Bundle.march(edit self, peaks: Peaks, camera: Camera, edit rises: Rises) {
+  simd512.enable()
+  simd.enable_gathers()
+
+  var step: Step = 1, level: Level = 0
+  loop {
+    live = masks.bitmask_x16(k => i32(step) < @ends[k])
+    if live == 0 { return }
+
+    end: Step = step + steps_per_cell * (block_size(level) - 1)
+    area = @area(peaks.terrain, camera, step, end - 1)
+    ceilings = area.corners(peaks.blocks(level), size_bits(level), (a, b) => max(a, b))
+    open = live & @may_meet(camera, ceilings, step, end - 1)
+    if open == 0 {
+      (step, level) = (end, min(level + 1, level_count - 1))
+    } else if level > 0 {
+      level -= 1
+    } else {
+      // The rest are at the map's edge, or near a hole or a cliff.
+      floors = area.corners(peaks.terrain.floors, block_bits, (a, b) => min(a, b))
+      smooth = open
+        & area.inside
+        & masks.bitmask_x16(k => i32(end) <= @ends[k])
+        & masks.bitmask_x16(k => ceilings[k] < min(floors[k] + span, hole))
+      if smooth != 0 {
+        @climb(peaks.terrain, camera, smooth, floors, step, edit rises)
+      }
+
+      for k in 0..lanes * Int(open != smooth) {
+        if has(open & ~smooth, k) { @climb_alone(peaks, camera, k, step, edit rises) }
+      }
+
+      for k in 0..lanes {
+        @ends[k] = if @tops[k] == i32(camera.rows()) { 1 } else { @ends[k] }
+      }
+
+      step = end
+    }
+  }
+}
+
+inline fn has(mask: u16, lane: masks.Lane16) -> Bool { mask & (u16(1) << lane) != 0 }
+
+// The cells that each lane's ground is blended from. inside has the lanes whose ground is all
+// between cells' centers, and not in the level strip along the map's edge.
+data Area { west: Indexes, east: Indexes, north: Indexes, south: Indexes, inside: u16 }
+
+inline fn Bundle.area(self, terrain: Terrain, camera: Camera, first: Step, last: Step) -> Area {
+  (west, east, across) = @extent(camera.origin.x, @east, terrain.columns, first, last)
+  (north, south, down) = @extent(camera.origin.y, @south, terrain.rows, first, last)
+  Area { west, east, north, south, inside: across & down }
+}
+
+// This is terrain.neighbors for the two ends of each lane's stretch, along one axis.
+inline fn Bundle.extent(
+  self,
+  origin: Coordinate,
+  strides: [Stride32; lanes],
+  side: Side,
+  first: Step,
+  last: Step,
+) -> (Indexes, Indexes, u16) {
+  var low: Indexes = [0; lanes], high: Indexes = [0; lanes], inside = u16(0)
+  for k in 0..lanes {
+    final = @ends[k] - 1
+    near = i32((origin + one_cell / 2 + Int(strides[k]) * Int(min(i32(first), final))) >> cell_bits)
+    far = i32((origin + one_cell / 2 + Int(strides[k]) * Int(min(i32(last), final))) >> cell_bits)
+    low[k] = (min(near, far) - 1).clamp(0, i32(side - 1))
+    high[k] = max(near, far).clamp(0, i32(side - 1))
+    inside |= if min(min(near, far) - 1, i32(side - 1) - max(near, far)) >= 0 {
+      u16(1) << k
+    } else {
+      0
+    }
+  }
+
+  (low, high, inside)
+}
+
+// Combines the blocks at each area's corners, which are all that it touches.
+inline fn Area.corners(
+  self,
+  blocks: Blocks,
+  bits: Int,
+  pick: fn(Height, Height) -> Height,
+) -> [Height; lanes] {
+  require 0 <= bits < 16
+
+  var found: [Height; lanes] = [0; lanes]
+  for k in 0..lanes {
+    (west, east) = (@west[k] >> bits, @east[k] >> bits)
+    north = (@north[k] >> bits) * i32(blocks.columns)
+    south = (@south[k] >> bits) * i32(blocks.columns)
+    found[k] = pick(
+      pick(blocks.heights[north + west], blocks.heights[north + east]),
+      pick(blocks.heights[south + west], blocks.heights[south + east]),
+    )
+  }
+
+  found
+}
+
+// Returns the lanes in which a hole, or ground as high as the ceiling, could stop the top row's
+// line. This is Sight.floor in floats, less a centimeter, which is far more than their rounding.
+inline fn Bundle.may_meet(
+  self,
+  camera: Camera,
+  ceilings: [Height; lanes],
+  first: Step,
+  last: Step,
+) -> u16 {
+  level = F64(camera.eye + camera.bend * (first * first) - centimeter) / F64(centimeter)
+  pitch = F64(camera.half_pitch) / F64(centimeter)
+  (near, far) = (pitch * F64(first), pitch * F64(last))
+  masks.bitmask_x16(k => ceilings[k] == hole) | masks.bitmask_x16(k => {
+    halves = F64(2 * (@tops[k] - i32(camera.rows_down)) + 1)
+    F64(ceilings[k]) >= level + halves * if halves < 0.0 { far } else { near }
+  })
+}
+
+// Takes one lane through a stretch, a row at a time.
+fn Bundle.climb_alone(
+  edit self,
+  peaks: Peaks,
+  camera: Camera,
+  k: masks.Lane16,
+  first: Step,
+  edit rises: Rises,
+) {
+  ray = Ray { origin: camera.origin, x: @east[k], y: @south[k] }
+  end = min(first + stretch, @ends[k])
+  var step = first
+  while @tops[k] < camera.rows() {
+    step = first_stop(peaks, ray, camera.sight(@tops[k]), step, end) else return
+    if peaks.terrain.ground(ray.point(step)) is none {
+      @cut_short += 1
+      @ends[k] = 1
+      return
+    }
+
+    rises.reach(@tops[k])
+    rises.steps[@tops[k] * wedge_width + @left % wedge_width + k] = u32(step)
+    @tops[k] += 1
+  }
+}
+
+// Takes the chosen lanes through a stretch. All of their cells are less than a span above floors.
+inline fn Bundle.climb(
+  edit self,
+  terrain: Terrain,
+  camera: Camera,
+  chosen: u16,
+  floors: [Height; lanes],
+  first: Step,
+  edit rises: Rises,
+) {
+  rises.samples.measure(terrain, @course(terrain, camera, chosen, first), floors)
+  var limits: [Top; lanes] = [0; lanes]
+  for k in 0..lanes {
+    limits[k] = if has(chosen, k) { i32(camera.rows()) } else { 0 }
+  }
+
+  tops = rises.samples.find_tops(camera, floors, first, @tops, limits)
+  var risen = u64(masks.bitmask_x16(k => tops[k] > @tops[k]))
+  if risen == 0 { return }
+  @tops = tops
+
+  // Each step is written in the row that was empty before it. If it didn't rise into that row, the
+  // step that does will replace it.
+  rises.reach(tops.max() else 0)
+  while risen != 0 {
+    k = risen.trailing_zeros()
+    risen = masks.clear_first_set_bit(risen)
+    edit column = rises.steps[@left % wedge_width + k..]
+    samples = rises.samples.steps[..stretch]
+    for j in 0..stretch { column[samples[j].empty_row[k]] = u32(first + j) }
+  }
+}
+
+// Where each lane is among the cells' centers, and how it moves. x and y are fractions of a cell,
+// which wrap around as it passes a center. at is the offset in the terrain's lows of the cell to
+// the north-west. A stride that's negative is kept as a whole cell back and a fraction forward, and
+// drift has those whole cells, modulo 2^32.
+data Course { x: Words, y: Words, at: Words, x_stride: Words, y_stride: Words, drift: Words }
+
+type Words = [u32; lanes]
+
+// A lane that isn't chosen stays on the first cell.
+inline fn Bundle.course(self, terrain: Terrain, camera: Camera, chosen: u16, step: Step) -> Course {
+  zeros: Words = [0; lanes]
+  var course = Course {
+    x: zeros,
+    y: zeros,
+    at: zeros,
+    x_stride: zeros,
+    y_stride: zeros,
+    drift: zeros,
+  }
+
+  for k in 0..lanes {
+    x = camera.origin.x - one_cell / 2 + Int(@east[k]) * step
+    y = camera.origin.y - one_cell / 2 + Int(@south[k]) * step
+    at = 2 * ((y >> cell_bits) * terrain.columns + (x >> cell_bits))
+    drift = 2 * ((Int(@south[k]) >> cell_bits) * terrain.columns + (Int(@east[k]) >> cell_bits))
+    (course.x[k], course.y[k], course.at[k]) = (u32.wrap(x), u32.wrap(y), u32.wrap(at))
+    (course.x_stride[k], course.y_stride[k]) = (u32.wrap(@east[k]), u32.wrap(@south[k]))
+    course.drift[k] = u32.wrap(drift)
+  }
+
+  for k in 0..lanes {
+    kept = if has(chosen, k) { u32.max_value() } else { 0 }
+    course.at[k] &= kept
+    course.x_stride[k] &= kept
+    course.y_stride[k] &= kept
+    course.drift[k] &= kept
+  }
+
+  course
+}
+
+// One step of each lane. It has Terrain.ground above the floor, as far as that fits in 32 bits: the
+// northern blend, how much higher the southern is, and the southern's weight. empty_row is where
+// the lane's lowest empty row began among the wedge's pixels, as it came to this step.
+data Sample {
+  northern: [i32; lanes] = [0; lanes],
+  southward: [i32; lanes] = [0; lanes],
+  weight: [i32; lanes] = [0; lanes],
+  empty_row: Words = [0; lanes],
+}
+
+// Each pass over a stretch is a loop of its own, so that many steps are under way at once.
+type Samples { steps: List<Sample> = List.filled(stretch, Sample {}) }
+
+inline fn Samples.measure(edit self, terrain: Terrain, start: Course, floors: [Height; lanes]) {
+  row_size = u32(2 * terrain.columns)
+  (north_lows, south_lows) = (terrain.lows[..], terrain.lows[row_size..])
+  var x = start.x, y = start.y, at = start.at
+  for edit sample in @steps {
+    for k in 0..lanes {
+      north = blend_pair(north_lows.load_le32(at[k]), floors[k], weight(x[k]))
+      south = blend_pair(south_lows.load_le32(at[k]), floors[k], weight(x[k]))
+      (sample.northern[k], sample.southward[k], sample.weight[k]) =
+        (north, south - north, weight(y[k]))
+    }
+
+    for k in 0..lanes {
+      x[k] +%= start.x_stride[k]
+      y[k] +%= start.y_stride[k]
+      at[k] +%= start.drift[k]
+      at[k] = if x[k] < start.x_stride[k] { at[k] +% 2 } else { at[k] }
+      at[k] = if y[k] < start.y_stride[k] { at[k] +% row_size } else { at[k] }
+    }
+  }
+}
+
+inline fn weight(fraction: u32) -> i32 { i32(fraction >> (cell_bits - weight_bits)) }
+
+// Returns each lane's lowest empty row after the stretch, which is no higher than its limit.
+inline fn Samples.find_tops(
+  edit self,
+  camera: Camera,
+  floors: [Height; lanes],
+  first: Step,
+  start: [Top; lanes],
+  limits: [Top; lanes],
+) -> [Top; lanes] {
+  var tops = start, floor_altitudes = [0.0; lanes]
+  for k in 0..lanes { floor_altitudes[k] = F64(floors[k]) * F64(centimeter) }
+
+  // Rows are evenly spaced, so a division finds the highest that the ground reaches. The floats
+  // hold whole numbers exactly, and the extra half keeps the quotient too far from a tie for its
+  // rounding to matter.
+  var levels = [0.0; 32], rows_per_unit = [0.0; 32]
+  for j in 0..32 {
+    step = F64(i32(first) + i32(j))
+    levels[j] = F64(camera.eye) + F64(camera.bend) * step * step - 0.5
+    rows_per_unit[j] = 1.0 / (2.0 * F64(camera.half_pitch) * step)
+  }
+
+  for j, edit sample in @steps {
+    (level, scale) = (levels[j], rows_per_unit[j])
+    for k in 0..lanes {
+      sample.empty_row[k] = u32(tops[k]) * wedge_width
+      northern = F64(sample.northern[k]).mul_add(F64(max_weight + 1), floor_altitudes[k] - level)
+      rows = (
+        F64(sample.southward[k]).mul_add(F64(sample.weight[k]), northern) * scale
+      ).round_half_even()
+      above_level = i32(rows.to_int_clamped(-max_rows_each_way, max_rows_each_way))
+      tops[k] = max(tops[k], min(above_level + i32(camera.rows_down), limits[k]))
+    }
+  }
+
+  tops
+}
+
+const max_weight = (1 << weight_bits) - 1
+
+// Blends two neighboring cells, given the low bits of both.
+inline fn blend_pair(lows: u32, floor: Height, toward: i32) -> i32 {
+  require 0 <= toward <= max_weight
+
+  west = i32((lows -% u32.wrap(floor)) & 0xffff)
+  east = i32(((lows >> 16) -% u32.wrap(floor)) & 0xffff)
+  (west << weight_bits) + (east - west) * toward
+}

@@ -1,0 +1,65 @@
+import random
+import ./camera { Setup }
+import ./landscapes { placement_of, random_point, random_terrain, terrain_of }
+import ./march { march }
+import ./terrain { Point, max_height }
+import ./wedge { read_column }
+
+fn camera_at(
+  terrain: Terrain,
+  point: Point,
+  cell_size: F64,
+  eye: F64,
+  width: Int,
+  tilt: F64,
+) -> Camera? {
+  placement = placement_of(terrain, cell_size)
+  setup = Setup { position: placement.position(point), eye, width, up: tilt, down: tilt }
+  Camera(terrain, placement, setup) catch _ { return none }
+}
+
+fn expect_plain_answers(peaks: Peaks, camera: Camera, left: Size) {
+  swept = sweep(peaks, camera, left)
+  sights = camera.sights()
+  var cut_short = 0
+  for x in left..min(left + wedge_width, camera.width) {
+    column = march(peaks, camera.ray(x), sights)
+    expect read_column(swept.wedge.runs(), x - left) == column.steps
+    cut_short += Int(column.ends_at_hole)
+  }
+
+  expect swept.cut_short == cut_short
+}
+
+test "a wedge has what marching each column alone gives" (seed: u64) {
+  var rng = random.new(seed)
+  terrain = random_terrain(edit rng, 90)
+  cell_size = [0.1, 3.0, 30.0, 1000.0][rng.below(4)]
+  (width, tilt) = [(360, 45.0), (1001, 10.0), (36_000, 1.0)][rng.below(3)]
+  eye = [0.0, 15.0, 400.0][rng.below(3)]
+  camera =
+    camera_at(terrain, random_point(edit rng, terrain), cell_size, eye, width, tilt) else return
+  expect_plain_answers(Peaks(terrain), camera, wedge_width * rng.below(width.ceil_div(wedge_width)))
+}
+
+test "ground whose relief is about a span, at the limits of height" {
+  (base, relief) = (each(-max_height, max_height - span), each(span - 1, span))
+  terrain =
+    terrain_of(40, 40, (column, row) => base + relief * Int((column * 7 + row * 3) % 23 == 0))
+  point = Point { x: 3 * one_cell, y: 36 * one_cell }
+  camera = camera_at(terrain, point, 1000.0, 300.0, 360, 20.0) else panic("it's on the map")
+  expect_plain_answers(Peaks(terrain), camera, 0)
+}
+
+test "ground that exactly touches a line of sight stops it" {
+  // On such small cells the Earth has no curve. From this height, the second row below level meets
+  // the plain at exactly step 20.
+  terrain = terrain_of(40, 40, (_, _) => 0)
+  middle = Point { x: 20 * one_cell, y: 20 * one_cell }
+  pitch = (camera_at(terrain, middle, 0.1, 0.0, 360, 5.0) else panic("it's on the map")).half_pitch
+  eye = 3 * 20 * pitch + each(-1, 0, 1)
+  camera = camera_at(terrain, middle, 0.1, F64(eye) / F64(100 * centimeter), 360, 5.0)
+    else panic("it's on the map")
+  expect camera.eye == eye and camera.bend == 0
+  expect_plain_answers(Peaks(terrain), camera, 0)
+}
