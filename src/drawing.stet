@@ -8,7 +8,8 @@ import ./landmarks { Landmark }
 import ./paint { paint }
 import ./peaks { Peaks }
 import ./picture { Picture }
-import ./ppm { Colors }
+import ./ppm { Raster }
+import ./tiles { Colors }
 import ./view { View }
 
 // All that's needed to paint any rows. report has a line for each landmark.
@@ -23,13 +24,14 @@ pub type Drawing {
 
 pub fn Drawing.new(
   take grid: Grid,
-  take colors: Colors,
+  raster: Raster,
   camera: Camera,
   marks: [Landmark],
   is_flat: Bool,
 ) -> Drawing {
   peaks = Peaks(take grid.terrain)
   view = View.survey(peaks, grid.placement, camera)
+  colors = Colors.read(raster, view.tiles_in_view)
   verdicts = parallel.map(marks, mark => landmarks.judge(peaks, grid.placement, camera, mark))
 
   var labels = List<Label>()

@@ -50,6 +50,12 @@ fn random_coordinate(edit rng: random.Rng, side: Int) -> Int {
   if rng.below(2) == 0 { rng.below(2 * side) * one_cell / 2 } else { rng.below(side * one_cell) }
 }
 
+pub fn ppm_of(columns: Int, rows: Int, color_at: fn(Int, Int) -> [u8; 3]) -> List<u8> {
+  var file = concat(["P6 {columns} {rows} 255\n"])
+  for at in 0..columns * rows { file.extend(color_at(at % columns, at / columns)) }
+  file
+}
+
 pub fn frame_of(view: View) -> Frame {
   Frame { placement: view.placement, width: view.width, height: view.height, top: 0 }
 }

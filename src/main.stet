@@ -9,7 +9,7 @@ import ./landmarks { Landmark }
 import ./note
 import ./placement { Placement, Position }
 import ./png
-import ./ppm { Colors }
+import ./ppm { Raster }
 import ./saving
 import ./source { Source }
 
@@ -76,7 +76,8 @@ fn draw(heights_file: cli.File, colors_file: cli.File, options: Draw) {
 
   grid = read_grid(heights_file)
   camera = set_up_camera(grid, options)
-  colors = read_colors(colors_file, grid.placement)
+  colors_source = Source.open(colors_file.path())
+  colors = open_colors(colors_file, colors_source, grid.placement)
 
   drawing = Drawing(grid, colors, camera, marks, options.flat)
   saving.save(options.out.path(), drawing)
@@ -127,8 +128,8 @@ fn set_up_camera(grid: ascii_grid.Grid, options: Draw) -> Camera {
   }
 }
 
-fn read_colors(file: cli.File, placement: Placement) -> Colors {
-  colors = ppm.parse(io.read(file.path())) catch ppm.Invalid(e) { fail refuse(file, "{e}") }
+fn open_colors(file: cli.File, source: Source, placement: Placement) -> Raster {
+  colors = Raster.open(source) catch ppm.Invalid(e) { fail refuse(file, "{e}") }
   if (colors.width, colors.height) != (placement.columns, placement.rows) {
     fail refuse(
       file,

@@ -2,9 +2,9 @@
 import ./panorama { Spot }
 import ./picture { Color, Picture }
 import ./placement { Placement }
-import ./ppm { Colors }
 import ./ray { Ray, Step }
 import ./terrain { Coordinate, Point, Terrain, centimeter, one_cell }
+import ./tiles { Colors }
 import ./view { View }
 import ./wedge { Row, wedge_width }
 
@@ -42,7 +42,7 @@ pub fn paint(
         if steps[k] == 0 { continue }
         spot = Spot(view.placement, ray, steps[k])
         color = if is_flat {
-          cell_color(colors, spot)
+          colors.get(spot.point.cell())
         } else {
           shaded(view.placement, colors, terrain, ray, steps[k], above[k])
         }
@@ -71,14 +71,9 @@ fn shaded(
   light = sunlight(terrain, placement.cell_size, spot.point)
   is_crest = above == 0
     or Spot(placement, ray, above).distance > 1.1 * spot.distance + 2.0 * placement.cell_size
-  cell_color(colors, spot)
+  colors.get(spot.point.cell())
     .scaled(light * if is_crest { 0.6 } else { 1.0 })
     .mixed(haze, max_haze * spot.distance / (spot.distance + haze_distance))
-}
-
-fn cell_color(colors: Colors, spot: Spot) -> Color {
-  cell = spot.point.cell()
-  colors.get(cell.column, cell.row)
 }
 
 // Returns about 1 for level ground, and more for a slope that faces the sun, in the south-west.

@@ -1,8 +1,10 @@
 import random
 import ./camera { Camera, Setup }
-import ./landscapes { column_of, frame_of, placement_of, random_terrain, terrain_of }
+import ./landscapes { column_of, frame_of, placement_of, ppm_of, random_terrain, terrain_of }
 import ./peaks { Peaks }
 import ./placement { Position }
+import ./ppm { Raster }
+import ./source { Source }
 
 // Looks from 30 m above the north-west cell. Cells are 20 m wide.
 fn view_of(terrain: Terrain) -> View {
@@ -18,12 +20,9 @@ fn painted(
   is_flat: Bool,
   color_at: fn(Int, Int) -> [u8; 3],
 ) -> Picture {
-  var rgb = List<u8>(), picture = Picture(view.width, 0, view.height)
-  for at in 0..terrain.columns * terrain.rows {
-    rgb.extend(color_at(at % terrain.columns, at / terrain.columns))
-  }
-
-  colors = Colors { width: terrain.columns, height: terrain.rows, rgb }
+  source = Source.of(ppm_of(terrain.columns, terrain.rows, color_at))
+  colors = Colors.read(Raster.open(source), view.tiles_in_view)
+  var picture = Picture(view.width, 0, view.height)
   paint(edit picture, 0, view, colors, terrain, is_flat)
   picture
 }

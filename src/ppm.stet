@@ -1,6 +1,6 @@
 // Reads a binary PPM. Its header is "P6", the width, the height and 255, with spaces or # comments
 // between them. After one more space come the pixels.
-import ./picture { Color }
+import ./source { Source }
 
 pub table Invalid | message: Str {
   not_ppm         | "it isn't a binary PPM (P6)"
@@ -14,25 +14,40 @@ Invalid is Shown {
 
 const digits = ascii_set("0123456789")
 
-// Three bytes for each cell, row by row from the north.
-pub data Colors { width: Size, height: Size, rgb: List<u8> } where rgb.size == 3 * width * height
-
-pub fn Colors.get(self, x: Size, y: Size) -> Color {
-  at = 3 * (y * @width + x)
-  Color { red: @rgb[at], green: @rgb[at + 1], blue: @rgb[at + 2] }
+// A file whose header and size are right. Its pixels are read as they're needed.
+pub type Raster {
+  pub readonly source: read Source,
+  pub readonly width: Size,
+  pub readonly height: Size,
+  start: Size,
 }
 
-pub fn parse(take file: List<u8>) -> Colors fails Invalid {
+// Only a header with a long comment is larger than this.
+const usual_header = 4096
+
+pub fn Raster.open(source: Source) -> Raster {
+  (width, height, start) = read_header(source.read(0, usual_header)) catch Invalid(_) {
+    read_header(source.read(0, source.size()))
+  }
+
+  if 3 * i128(width) * i128(height) != i128(source.size() - start) { fail Invalid.wrong_size }
+  Raster { source, width, height, start }
+}
+
+// Reads three bytes for each pixel, from this one on.
+pub fn Raster.read_into(self, x: Size, y: Size, edit rgb: [u8]) {
+  @source.read_into(@start + 3 * (y * @width + x), edit rgb)
+}
+
+// Returns the width, the height and where the pixels start.
+fn read_header(file: [u8]) -> (u32, u32, Size) fails Invalid {
   if not file.starts_with("P6") { fail :not_ppm }
   var at: Size = 2
   width = read_number(file, edit at)
   height = read_number(file, edit at)
   if read_number(file, edit at) != 255 { fail :not_8_bits }
   if not (file.get(at) is some(byte) and byte.is_space()) { fail :not_ppm }
-
-  file.remove_range(0, at + 1)
-  if 3 * i128(width) * i128(height) != i128(file.size) { fail :wrong_size }
-  Colors { width, height, rgb: file }
+  (width, height, at + 1)
 }
 
 fn read_number(file: [u8], edit at: Size) -> u32 fails Invalid {

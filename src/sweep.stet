@@ -13,6 +13,7 @@ import ./terrain {
   Blocks, Coordinate, Height, Index32, Side, Terrain, block_bits, block_side, cell_bits, centimeter,
   hole, one_cell, span, weight_bits,
 }
+import ./tiles { tile_bits, tiles_across }
 import ./wedge { Wedge, wedge_width }
 
 const lanes = 16
@@ -24,8 +25,9 @@ type Indexes = [Index32; lanes]
 // The steps that are taken at once where nothing can be skipped.
 const stretch = steps_per_cell * (block_side - 1)
 
-// cut_short counts the columns in which the view ends at a hole.
-pub data Swept { wedge: Wedge, cut_short: Size }
+// cut_short counts the columns in which the view ends at a hole. tiles has each tile that
+// the wedge shows, perhaps more than once, and some beside those.
+pub data Swept { wedge: Wedge, cut_short: Size, tiles: List<i32> }
 
 // Surveys the wedge that begins at column left.
 pub simd fn sweep(peaks: Peaks, camera: Camera, left: Size) -> Swept {
@@ -52,14 +54,41 @@ pub simd fn sweep(peaks: Peaks, camera: Camera, left: Size) -> Swept {
     wedge.add_row(steps)
   }
 
-  Swept { wedge, cut_short }
+  Swept { wedge, cut_short, tiles: take rises.tiles }
 }
 
 // The wedge's pixels, row by row from the bottom. A step that rises into several rows is only
 // written in the lowest of them, and the others keep 0.
-type Rises { steps: List<u32> = [], samples: Samples = Samples {} }
+type Rises {
+  steps: List<u32> = [],
+  tiles: List<i32> = [],
+  recent_tiles: [i32; 1024] = [-1; 1024],
+  samples: Samples = Samples {},
+}
 
 inline fn Rises.reach(edit self, row: Int) { @steps.grow_to((row + 1) * wedge_width, 0) }
+
+// Notes the tiles at the corners of the chosen lanes' areas, which are all that those touch.
+inline fn Rises.add_tiles(edit self, terrain: Terrain, area: Area, chosen: u16) {
+  across = i32(tiles_across(terrain.columns))
+  var corners = [[i32(0); lanes]; 4]
+  for k in 0..lanes {
+    (west, east) = (area.west[k] >> tile_bits, area.east[k] >> tile_bits)
+    (north, south) = ((area.north[k] >> tile_bits) * across, (area.south[k] >> tile_bits) * across)
+    (corners[0][k], corners[1][k]) = (north + west, north + east)
+    (corners[2][k], corners[3][k]) = (south + west, south + east)
+  }
+
+  for tiles in corners {
+    var unseen = u64(chosen & masks.bitmask_x16(k => @recent_tiles[tiles[k] & 1023] != tiles[k]))
+    while unseen != 0 {
+      tile = tiles[unseen.trailing_zeros()]
+      unseen &= u64(masks.bitmask_x16(k => tiles[k] != tile))
+      @recent_tiles[tile & 1023] = tile
+      @tiles.push(tile)
+    }
+  }
+}
 
 // Each lane is a column, starting from column left. tops has its lowest row that's still empty, and
 // ends the first step that it needn't take.
@@ -108,6 +137,7 @@ simd fn Bundle.march(edit self, peaks: Peaks, camera: Camera, edit rises: Rises)
         & area.inside
         & masks.bitmask_x16(k => i32(end) <= @ends[k])
         & masks.bitmask_x16(k => ceilings[k] < min(floors[k] + span, hole))
+      tops_before = @tops
       if smooth != 0 {
         @climb(peaks.terrain, camera, smooth, floors, step, edit rises)
       }
@@ -116,6 +146,8 @@ simd fn Bundle.march(edit self, peaks: Peaks, camera: Camera, edit rises: Rises)
         if has(open & ~smooth, k) { @climb_alone(peaks, camera, k, step, edit rises) }
       }
 
+      risen = masks.bitmask_x16(k => @tops[k] > tops_before[k])
+      if risen != 0 { rises.add_tiles(peaks.terrain, area, risen) }
       for k in 0..lanes {
         @ends[k] = if @tops[k] == i32(camera.rows()) { 1 } else { @ends[k] }
       }

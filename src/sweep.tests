@@ -25,6 +25,13 @@ fn expect_plain_answers(peaks: Peaks, camera: Camera, left: Size) {
   for x in left..min(left + wedge_width, camera.width) {
     column = march(peaks, camera.ray(x), sights)
     expect read_column(swept.wedge.runs(), x - left) == column.steps
+    for step in column.steps {
+      cell = column.ray.point(step).cell()
+      tile =
+        (cell.row >> tile_bits) * tiles_across(peaks.terrain.columns) + (cell.column >> tile_bits)
+      expect swept.tiles.has(i32(tile))
+    }
+
     cut_short += Int(column.ends_at_hole)
   }
 

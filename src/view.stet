@@ -6,9 +6,11 @@ import ./placement { Placement }
 import ./ray { Ray }
 import ./sweep { sweep }
 import ./terrain { Point }
+import ./tiles { tile_side, tiles_across }
 import ./wedge { Wedge, wedge_width }
 
-// cut_short counts the columns in which the view ends at a hole.
+// cut_short counts the columns in which the view ends at a hole. tiles_in_view has a flag for
+// each tile of colors, which is set for all that any pixel shows, and for some beside those.
 pub data View {
   placement: Placement,
   origin: Point,
@@ -16,15 +18,19 @@ pub data View {
   height: Size,
   wedges: List<Wedge>,
   cut_short: Size,
+  tiles_in_view: List<Bool>,
 }
 
 pub fn View.survey(peaks: Peaks, placement: Placement, camera: Camera) -> View {
   claim result.width == camera.width and result.height == camera.rows()
 
   var wedges = List<Wedge>(), cut_short = 0
+  tile_count = tiles_across(placement.columns) * placement.rows.ceil_div(tile_side)
+  var tiles_in_view = List.filled(tile_count, false)
   count = camera.width.ceil_div(wedge_width)
   for swept in take parallel.filled_by(count, k => sweep(peaks, camera, k * wedge_width)) {
     cut_short += swept.cut_short
+    for tile in swept.tiles { tiles_in_view[tile] = true }
     wedges.push(take swept.wedge)
   }
 
@@ -35,6 +41,7 @@ pub fn View.survey(peaks: Peaks, placement: Placement, camera: Camera) -> View {
     height: camera.rows(),
     wedges,
     cut_short,
+    tiles_in_view,
   }
 }
 

@@ -1,0 +1,77 @@
+// The colors of the ground that's in view. That's often a tenth of the map, so they're kept in
+// square tiles of cells, and the other tiles are never read.
+import cores
+import ./picture { Color }
+import ./ppm { Raster }
+import ./terrain { Cell, Side }
+
+pub const tile_bits = 4
+pub const tile_side = 1 << tile_bits
+pub const tile_size = 3 * tile_side * tile_side
+
+// Tiles are numbered row by row from the north.
+pub fn tiles_across(columns: Side) -> Side { columns.ceil_div(tile_side) }
+
+// starts has where each tile begins in rgb, which has three bytes for each of a tile's cells, row
+// by row. The first tile there is black, and stands for all that weren't wanted. The last is
+// followed by a spare byte, so that any color can be read as a word.
+pub data Colors { across: Side, starts: List<u32>, rgb: List<u8> }
+
+// wanted has a flag for each tile.
+pub fn Colors.read(raster: Raster, wanted: [Bool]) -> Colors {
+  across = tiles_across(raster.width)
+  var starts = List.filled(wanted.size, u32(0)), size = tile_size
+  for tile, is_wanted in wanted {
+    if not is_wanted { continue }
+    starts[tile] = u32(size)
+    size += tile_size
+  }
+
+  var rgb = List.filled(tile_size, u8(0))
+  rgb.reserve(size + 1)
+  rgb = cores.fold(
+    List.filled_by(wanted.size / across, row => row),
+    :in_order,
+    rgb,
+    row => read_row(raster, row, wanted.chunk(row, across)),
+    (edit all, take tiles) => all.extend(tiles),
+  )
+
+  raster.source.fail_if_changed()
+  rgb.push(0)
+  Colors { across, starts, rgb }
+}
+
+// Reading across this many unwanted tiles costs about as much as starting another read.
+const max_gap = 48
+
+// Returns the wanted tiles of one row of tiles.
+fn read_row(raster: Raster, row: Size, wanted: [Bool]) -> List<u8> {
+  columns = List.filled_by(wanted.size, column => column).filter(column => wanted[column])
+  var tiles = List.filled(columns.size * tile_size, u8(0))
+  var line = List.filled(3 * tile_side * wanted.size, u8(0)), first: Size = 0
+  while first < columns.size {
+    var end = first + 1
+    while end < columns.size and columns[end] - columns[end - 1] <= max_gap { end += 1 }
+    (west, east) =
+      (columns[first] * tile_side, min((columns[end - 1] + 1) * tile_side, raster.width))
+    for y in 0..min(tile_side, raster.height - row * tile_side) {
+      raster.read_into(west, row * tile_side + y, edit line[3 * west..3 * east])
+      for k in first..end {
+        tiles.chunk(k * tile_side + y, 3 * tile_side)
+          .copy_from(line.chunk(columns[k], 3 * tile_side))
+      }
+    }
+
+    first = end
+  }
+
+  tiles
+}
+
+pub fn Colors.get(self, cell: Cell) -> Color {
+  start = @starts[(cell.row >> tile_bits) * @across + (cell.column >> tile_bits)]
+  if start == 0 { panic("the survey lists every tile that's in view") }
+  at = Int(start) + 3 * (cell.row % tile_side * tile_side + cell.column % tile_side)
+  Color { red: @rgb[at], green: @rgb[at + 1], blue: @rgb[at + 2] }
+}
