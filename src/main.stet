@@ -7,6 +7,7 @@ import ./camera { Camera, Clearance, Setup, Tilt, Width }
 import ./drawing { Drawing }
 import ./landmarks { Landmark }
 import ./note
+import ./peaks { Peaks }
 import ./placement { Placement, Position }
 import ./png
 import ./ppm { Raster }
@@ -79,11 +80,12 @@ fn draw(heights_file: cli.File, colors_file: cli.File, options: Draw) {
   colors_source = Source.open(colors_file.path())
   colors = open_colors(colors_file, colors_source, grid.placement)
 
-  drawing = Drawing(grid, colors, camera, marks, options.flat)
+  peaks = Peaks(take grid.terrain)
+  drawing = Drawing(peaks, grid.placement, colors, camera, marks, options.flat)
   saving.save(options.out.path(), drawing)
   io.write_stdout(drawing.report)
 
-  cut_short = drawing.view.cut_short
+  cut_short = drawing.view().cut_short
   if cut_short > 0 {
     Log.line(
       "lookout: in {cut_short} of {options.width} columns, the view ends at cells with no height"

@@ -23,7 +23,7 @@ fn painted(
   source = Source.of(ppm_of(terrain.columns, terrain.rows, color_at))
   colors = Colors.read(Raster.open(source), view.tiles_in_view)
   var picture = Picture(view.width, 0, view.height)
-  paint(edit picture, 0, view, colors, terrain, is_flat)
+  Painter(view, terrain, colors, is_flat).paint(edit picture, 0)
   picture
 }
 
@@ -54,10 +54,38 @@ test "shading keeps ground and sky apart, and darkens a crest" {
   expect shaded.get(90, top).red < 130 and shaded.get(90, 30).red > 190
 }
 
-test "slopes that face south or west are the brighter ones" {
-  (x, y) = each((1, 0), (0, -1))
-  middle = Point { x: 2 * one_cell, y: 2 * one_cell }
-  toward = terrain_of(4, 4, (column, row) => 500 * (x * column + y * row))
-  away = terrain_of(4, 4, (column, row) => -500 * (x * column + y * row))
-  expect sunlight(away, 10.0, middle) < 1.0 < sunlight(toward, 10.0, middle)
+test "every pixel has the color that shading it alone gives" (seed: u64) {
+  var rng = random.new(seed)
+  cell_size = [0.1, 10.0, 1000.0][rng.below(3)]
+
+  // Bumps range from gentle to cliffs, and one cell may be a hole or a pit.
+  bumps = [3, 300, 30_000, 40_000][rng.below(4)]
+  odd = [0, hole, -40_000][rng.below(3)]
+  terrain = terrain_of(66, 50, (column, row) => if (column, row) == (40, 32) {
+    odd
+  } else {
+    rng.below(bumps)
+  })
+
+  placement = placement_of(terrain, cell_size)
+  position = Position { east: 1000.0 + 24.3 * cell_size, north: 2000.0 + 24.6 * cell_size }
+  eye = F64(bumps) / 100.0 + 4.0 * cell_size
+  setup = Setup { position, eye, width: 360, up: 1.0, down: 45.0 }
+  view = View.survey(Peaks(terrain), placement, Camera(terrain, placement, setup))
+  source = Source.of(ppm_of(66, 50, (_, _) => [u8(rng.below(256)), u8(rng.below(256)), 250]))
+  colors = Colors.read(Raster.open(source), view.tiles_in_view)
+
+  top = rng.below(view.height)
+  var picture = Picture(360, top, min(16, view.height - top))
+  Painter(view, terrain, colors, false).paint(edit picture, 0)
+  for x in 0..360 {
+    column = column_of(view, x)
+    for y in picture.top..picture.bottom() {
+      above = column.steps.get(view.height - max(y, 1)) else 0
+      expect picture.get(x, y) == match column.steps.get(view.height - 1 - y) {
+        some(step) => shaded(placement, colors, terrain, column.ray, step, above)
+        none => sky(y, view.height)
+      }
+    }
+  }
 }

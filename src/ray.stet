@@ -11,6 +11,7 @@ pub const max_steps = 1 << 18
 
 pub type Step = Int where 0 <= it <= max_steps
 type Stride = Int where -step_length <= it <= step_length
+pub type Stride32 = i32 where -step_length <= it <= step_length
 
 // Each step moves the ray by x and y.
 pub data Ray { origin: Point, x: Stride, y: Stride }

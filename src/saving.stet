@@ -33,7 +33,7 @@ type Output { sink: Sink, encoder: Encoder }
 fn write(drawing: Drawing, take sink: Sink) -> Sink {
   var output = Output { sink, encoder: Encoder() }
   height = drawing.height()
-  output.sink.add(output.encoder.begin(drawing.view.width, height))
+  output.sink.add(output.encoder.begin(drawing.view().width, height))
   output = cores.fold(
     List.filled_by(height.ceil_div(band_rows), k => k * band_rows),
     :in_order,
@@ -43,8 +43,8 @@ fn write(drawing: Drawing, take sink: Sink) -> Sink {
   )
 
   output.sink.add(output.encoder.end_pixels())
-  output.sink.add(output.encoder.add_note(note.opening(drawing.view, drawing.view_top())))
-  for wedge in drawing.view.wedges { output.sink.add(output.encoder.add_note(wedge.runs())) }
+  output.sink.add(output.encoder.add_note(note.opening(drawing.view(), drawing.view_top())))
+  for wedge in drawing.view().wedges { output.sink.add(output.encoder.add_note(wedge.runs())) }
   output.sink.add(output.encoder.end())
   take output.sink
 }

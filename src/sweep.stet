@@ -8,7 +8,7 @@ import cpu/simd512
 import ./camera { Camera, max_rows_each_way }
 import ./march { first_stop }
 import ./peaks { Level, Peaks, block_size, level_count, size_bits }
-import ./ray { Ray, Step, step_length, max_steps, steps_per_cell }
+import ./ray { Ray, Step, Stride32, max_steps, steps_per_cell }
 import ./terrain {
   Blocks, Coordinate, Height, Index32, Side, Terrain, block_bits, block_side, cell_bits, centimeter,
   hole, one_cell, span, weight_bits,
@@ -19,7 +19,6 @@ import ./wedge { Wedge, wedge_width }
 const lanes = 16
 type Top = i32 where 0 <= it <= 2 * max_rows_each_way
 type End = i32 where 1 <= it <= max_steps
-type Stride32 = i32 where -step_length <= it <= step_length
 type Indexes = [Index32; lanes]
 
 // The steps that are taken at once where nothing can be skipped.

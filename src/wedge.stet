@@ -54,6 +54,7 @@ pub inline fn Wedge.add_row(edit self, steps: [u32; wedge_width]) {
 
 // A run is always written at its longest, so a row that's being read has extra room.
 pub type Row = [u32; wedge_width + max_run]
+pub const empty_row: Row = [0; wedge_width + max_run]
 
 pub simd fn Wedge.read_row(self, row: Size, edit steps: Row) {
   simd512.enable()
