@@ -7,25 +7,25 @@ import masks
 import parallel
 import cpu/simd
 import cpu/simd512
-import ./picture { Color, Picture, margin }
-import ./ray { Ray, Stride32, steps_per_cell }
+import ./picture { Color, Picture }
+import ./ray { Ray, Step32, Stride32, steps_per_cell }
 import ./shading {
   ambient_light, crest_light, direct_light, haze, haze_distance, low_sky, max_haze, shaded, sky,
   sun_south, sun_up, sun_west,
 }
-import ./terrain { Terrain, block_bits, cell_bits, hole, weight_bits }
-import ./tiles { Colors, tile_bits, tile_side }
+import ./terrain { Point, Side, Terrain, block_bits, cell_bits, hole, weight_bits }
+import ./tiles { Colors, Place, tile_bits, tile_side }
 import ./view { View }
 import ./wedge { Row, empty_row, wedge_width }
 
-// places has the start of each tile's colors, plus one if the tile is rough. east and south have
+// places has the start of each tile's colors, plus rough if it isn't smooth. east and south have
 // the strides of each column's ray.
 pub type Painter {
   pub readonly view: View,
   terrain: read Terrain,
   colors: Colors,
   is_flat: Bool,
-  places: List<u32>,
+  places: List<Place>,
   east: List<Stride32>,
   south: List<Stride32>,
 }
@@ -40,7 +40,7 @@ pub fn Painter.new(
   var places = copy colors.starts
   places.parallel_each((tile, edit place) => {
     if place == 0 or not is_smooth(terrain, tile % colors.across, tile / colors.across) {
-      place += 1
+      place += rough
     }
   })
 
@@ -49,10 +49,11 @@ pub fn Painter.new(
   Painter { view, terrain, colors, is_flat, places, east, south }
 }
 
+const rough = u32(1)
 const max_difference = Int(i16.max_value())
 
-// Whether a tile has cells all around it, none of them all is a hole, and each is so near to its
-// neighbors in height that their low bits give the difference.
+// Whether a tile has cells all around it, no cell in or around it is a hole, and each is so near to
+// its neighbors in height that their low bits give the difference.
 fn is_smooth(terrain: Terrain, across: Size, down: Size) -> Bool {
   (west, north) = (across * tile_side - 1, down * tile_side - 1)
   (east, south) = (west + tile_side + 1, north + tile_side + 1)
@@ -92,53 +93,65 @@ pub fn Painter.paint(self, edit picture: Picture, top: Size) {
     List.filled_by(end - first, k => if @is_flat { low_sky } else { sky(first + k, @view.height) })
   for k, color in skies { picture.fill(0, top + first + k, @view.width, 1, color) }
 
-  var pixels = Pixels {}
+  var steps = empty_row, groups = List.filled(wedge_width / lanes, Group {})
   for index, wedge in @view.wedges {
     start = max(first, @view.height - wedge.rows())
     if start >= end { continue }
 
     // The top row has nothing above it, and so is compared with itself.
-    wedge.read_row(@view.height - max(start, 1), edit pixels.steps)
+    wedge.read_row(@view.height - max(start, 1), edit steps)
+    for k, edit group in groups {
+      group.steps.copy_from(steps.chunk(k, lanes))
+      group.east.copy_from(@east.chunk(index * wedge_width / lanes + k, lanes))
+      group.south.copy_from(@south.chunk(index * wedge_width / lanes + k, lanes))
+    }
+
     for y in start..end {
-      pixels.above = pixels.steps
-      wedge.read_row(@view.height - 1 - y, edit pixels.steps)
-      @paint_row(edit pixels, edit picture, index * wedge_width, top + y, skies[y - first])
+      wedge.read_row(@view.height - 1 - y, edit steps)
+      @paint_row(steps, edit groups, edit picture, index * wedge_width, top + y, skies[y - first])
     }
   }
 }
 
-// What's known about each pixel of a wedge's row. Each pass fills in some of it. The passes are
-// separate loops, so that the processor can work on many pixels at once.
-type Pixels {
-  steps: Row = empty_row,
-  above: Row = empty_row,
+const lanes = 16
+type Words = [u32; lanes]
+type Floats = [F32; lanes]
 
-  // Where it is, in cells and the bits of a weight.
-  x: Words = [0; wedge_width],
-  y: Words = [0; wedge_width],
-  place: Words = [0; wedge_width],
-  rgb: Words = [0; wedge_width],
+// A coordinate without the bits that blending ignores. The range allows for any step of any ray.
+type Fine = i32 where -1 << 29 <= it <= 1 << 29
 
-  // The light on it, and how near to a half a channel's rounding can be trusted to come.
-  light: Floats = [0.0; wedge_width],
-  trust: Floats = [0.0; wedge_width],
+// What's known about 16 neighboring pixels. Each pass over a row fills in some of it. The passes
+// are separate loops, so that the processor can work on several groups at once.
+data Group {
+  east: [Stride32; lanes] = [0; lanes],
+  south: [Stride32; lanes] = [0; lanes],
+  steps: [Step32; lanes] = [0; lanes],
+  above: [Step32; lanes] = [0; lanes],
+  x: [Fine; lanes] = [0; lanes],
+  y: [Fine; lanes] = [0; lanes],
+  place: [Place; lanes] = [0; lanes],
+  rgb: Words = [0; lanes],
 
-  // The pairs of cells around it. See measure_light.
-  north: Words = [0; wedge_width],
-  south: Words = [0; wedge_width],
-  north_beside: Words = [0; wedge_width],
-  south_beside: Words = [0; wedge_width],
-  beyond: Words = [0; wedge_width],
+  // The pairs of cells around each pixel's ground, which measure_light describes.
+  northern: Words = [0; lanes],
+  southern: Words = [0; lanes],
+  beside_northern: Words = [0; lanes],
+  beside_southern: Words = [0; lanes],
+  beyond: Words = [0; lanes],
+
+  // The light on it, and how far a channel that it lights can be rounded without any doubt.
+  light: Floats = [0.0; lanes],
+  trust: Floats = [0.0; lanes],
+
+  // A bit for each ground pixel that has to be done again.
+  doubts: u16 = 0,
 }
 
-type Words = [u32; wedge_width]
-type Floats = [F32; wedge_width]
-
-const lanes = 16
-
+// The groups still have the steps of the row above.
 simd fn Painter.paint_row(
   self,
-  edit pixels: Pixels,
+  steps: Row,
+  edit groups: [Group],
   edit picture: Picture,
   left: Size,
   y: Size,
@@ -147,99 +160,105 @@ simd fn Painter.paint_row(
   simd512.enable()
   simd.enable_gathers()
 
-  @find_colors(edit pixels, left)
-  var doubts = [u16(0); wedge_width / lanes]
+  for k, edit group in groups {
+    group.above = group.steps
+    group.steps.copy_from(steps.chunk(k, lanes))
+    group.locate(@view.origin)
+  }
+
+  for edit group in groups { group.find_places(@places, @colors.across) }
+  for edit group in groups { group.read_colors(@colors.rgb) }
   if not @is_flat {
-    if pixels.place.any(place => place % 2 == 0) { @read_heights(edit pixels) }
-    pixels.measure_light(@view.placement.cell_size)
-    doubts = pixels.shade(@view.placement.cell_size)
+    if min(@terrain.columns, @terrain.rows) > tile_side {
+      for edit group in groups { group.read_heights(@terrain) }
+    }
+
+    slope_unit = F32(0.01 / @view.placement.cell_size)
+    haze_steps = F32(haze_distance * F64(steps_per_cell) / @view.placement.cell_size)
+    for edit group in groups { group.measure_light(slope_unit) }
+    for edit group in groups { group.shade(haze_steps) }
   }
 
-  for channel, behind in sky_color.channels() {
-    edit line = picture.line(y - picture.top, channel)[margin + left..][..wedge_width]
-    for k in 0..wedge_width {
-      line[k] = if pixels.steps[k] == 0 { behind } else { u8.wrap(pixels.rgb[k] >> (8 * channel)) }
+  picture.edit_row(y, (edit reds, edit greens, edit blues) => {
+    for index, group in groups {
+      at = left + lanes * index
+      group.write(0, sky_color.red, edit reds[at..][..lanes])
+      group.write(8, sky_color.green, edit greens[at..][..lanes])
+      group.write(16, sky_color.blue, edit blues[at..][..lanes])
     }
-  }
+  })
 
-  for group, mask in doubts {
-    var rest = u64(mask)
-    while rest != 0 {
-      k = lanes * group + rest.trailing_zeros()
-      rest = masks.clear_first_set_bit(rest)
-      ray = Ray { origin: @view.origin, x: @east[left + k], y: @south[left + k] }
-      picture.set(
-        left + k,
-        y,
-        shaded(@view.placement, @colors, @terrain, ray, pixels.steps[k], pixels.above[k]),
-      )
-    }
+  for index, group in groups {
+    if group.doubts != 0 { @repaint(group, edit picture, left + lanes * index, y) }
   }
 }
 
-// A sky pixel is treated as if it showed the ground at the lookout.
-inline fn Painter.find_colors(self, edit pixels: Pixels, left: Size) {
-  (east, south) = (@east[left..][..wedge_width], @south[left..][..wedge_width])
-  for first in 0..wedge_width by lanes {
-    for k in first..first + lanes {
-      step = Int(pixels.steps[k])
-      pixels.x[k] = u32((@view.origin.x + Int(east[k]) * step) >> (cell_bits - weight_bits))
-      pixels.y[k] = u32((@view.origin.y + Int(south[k]) * step) >> (cell_bits - weight_bits))
-    }
+fn Painter.repaint(self, group: Group, edit picture: Picture, left: Size, y: Size) {
+  var rest = u64(group.doubts)
+  while rest != 0 {
+    k = rest.trailing_zeros()
+    rest = masks.clear_first_set_bit(rest)
+    ray = Ray { origin: @view.origin, x: group.east[k], y: group.south[k] }
+    color = shaded(@view.placement, @colors, @terrain, ray, group.steps[k], group.above[k])
+    picture.set(left + k, y, color)
+  }
+}
+
+// A sky pixel is carried along as if it showed the ground at the lookout.
+inline fn Group.locate(edit self, origin: Point) {
+  for k in 0..lanes {
+    @x[k] = i32((origin.x + Int(@east[k]) * Int(@steps[k])) >> (cell_bits - weight_bits))
+    @y[k] = i32((origin.y + Int(@south[k]) * Int(@steps[k])) >> (cell_bits - weight_bits))
+  }
+}
+
+inline fn Group.find_places(edit self, places: [Place], across: Side) {
+  for k in 0..lanes {
+    (column, row) = (@x[k] >> (weight_bits + tile_bits), @y[k] >> (weight_bits + tile_bits))
+    @place[k] = places[row * i32(across) + column]
+  }
+}
+
+inline fn Group.read_colors(edit self, rgb: [u8]) {
+  var offsets: Words = [0; lanes]
+  for k in 0..lanes {
+    column = u32((@x[k] >> weight_bits) & (tile_side - 1))
+    row = u32((@y[k] >> weight_bits) & (tile_side - 1))
+    offsets[k] = (@place[k] & ~rough) + 3 * (row * tile_side + column)
   }
 
-  for first in 0..wedge_width by lanes {
-    for k in first..first + lanes {
-      (column, row) = (pixels.x[k] >> weight_bits, pixels.y[k] >> weight_bits)
-      pixels.place[k] = @places[(row >> tile_bits) * u32(@colors.across) + (column >> tile_bits)]
-    }
-  }
-
-  var offsets: Words = [0; wedge_width]
-  for k in 0..wedge_width {
-    (column, row) = (pixels.x[k] >> weight_bits, pixels.y[k] >> weight_bits)
-    offsets[k] = (pixels.place[k] & ~1) + 3 * (row % tile_side * tile_side + column % tile_side)
-  }
-
-  for first in 0..wedge_width by lanes {
-    for k in first..first + lanes { pixels.rgb[k] = @colors.rgb.load_le32(offsets[k]) }
-  }
+  for k in 0..lanes { @rgb[k] = rgb.load_le32(offsets[k]) }
 }
 
 const full_weight = 1 << weight_bits
 const half_cell = full_weight / 2
 
 // Whether a coordinate is in the first half of its cell.
-inline fn is_early(coordinate: u32) -> Bool { coordinate & half_cell == 0 }
+inline fn is_early(coordinate: Fine) -> Bool { coordinate & half_cell == 0 }
 
-// Pixels in rough tiles are all treated as if they were at one spot, well inside the map.
-inline fn Painter.read_heights(self, edit pixels: Pixels) {
-  (lows, columns) = (@terrain.lows[..], u32(@terrain.columns))
-  var offsets = [[u32(0); wedge_width]; 5]
-  for k in 0..wedge_width {
-    (x, y) = if pixels.place[k] % 2 == 0 {
-      (pixels.x[k], pixels.y[k])
-    } else {
-      (2 * full_weight, 2 * full_weight)
-    }
+// A pixel at the map's edge is in a rough tile and will be done again, so it's moved inward.
+inline fn Group.read_heights(edit self, terrain: Terrain) {
+  require terrain.columns > tile_side, terrain.rows > tile_side
 
-    north = 2 * (((y - half_cell) >> weight_bits) * columns + ((x - half_cell) >> weight_bits))
-    south = north + 2 * columns
-    offsets[0][k] = north
-    offsets[1][k] = south
-    offsets[2][k] = if is_early(x) { north + 2 } else { north - 2 }
-    offsets[3][k] = offsets[2][k] + 2 * columns
-    offsets[4][k] = if is_early(y) { south + 2 * columns } else { north - 2 * columns }
+  row_size = u32(2 * terrain.columns)
+  var north: Words = [0; lanes], beside: Words = [0; lanes], beyond: Words = [0; lanes]
+  for k in 0..lanes {
+    column = u32((@x[k] >> weight_bits).clamp(1, i32(terrain.columns - 2)))
+    row = u32((@y[k] >> weight_bits).clamp(1, i32(terrain.rows - 2)))
+    corner = (row - 1) * row_size + 2 * (column - 1)
+    (west, other) = if is_early(@x[k]) { (corner, corner + 2) } else { (corner + 2, corner) }
+    north[k] = if is_early(@y[k]) { west } else { west + row_size }
+    beside[k] = if is_early(@y[k]) { other } else { other + row_size }
+    beyond[k] = if is_early(@y[k]) { west + 2 * row_size } else { west }
   }
 
-  for first in 0..wedge_width by lanes {
-    for k in first..first + lanes {
-      pixels.north[k] = lows.load_le32(offsets[0][k])
-      pixels.south[k] = lows.load_le32(offsets[1][k])
-      pixels.north_beside[k] = lows.load_le32(offsets[2][k])
-      pixels.south_beside[k] = lows.load_le32(offsets[3][k])
-      pixels.beyond[k] = lows.load_le32(offsets[4][k])
-    }
+  (lows, next_lows) = (terrain.lows[..], terrain.lows[row_size..])
+  for k in 0..lanes {
+    @northern[k] = lows.load_le32(north[k])
+    @southern[k] = next_lows.load_le32(north[k])
+    @beside_northern[k] = lows.load_le32(beside[k])
+    @beside_southern[k] = next_lows.load_le32(beside[k])
+    @beyond[k] = lows.load_le32(beyond[k])
   }
 }
 
@@ -261,99 +280,79 @@ const haze_error = F32(0.0001)
 // width there is a blend of the rise inside that square and the rise in the next one, on the side
 // that the point is nearer. Eastward, the pairs beside give the outer rise. Southward, the pair
 // beyond does.
-inline fn Pixels.measure_light(edit self, cell_size: F64) {
-  slope = F32(0.01 / cell_size)
-  for k in 0..wedge_width {
-    across = F32(i32((@x[k] ^ half_cell) % full_weight)) / F32(full_weight)
-    down = F32(i32((@y[k] ^ half_cell) % full_weight)) / F32(full_weight)
-    (northern, southern) = (eastward(@north[k]), eastward(@south[k]))
+inline fn Group.measure_light(edit self, slope_unit: F32) {
+  for k in 0..lanes {
+    across = F32((@x[k] ^ half_cell) & (full_weight - 1)) / F32(full_weight)
+    down = F32((@y[k] ^ half_cell) & (full_weight - 1)) / F32(full_weight)
+    (northern, southern) = (eastward(@northern[k]), eastward(@southern[k]))
     inner_east = blend(northern, southern, down)
-    outer_east = blend(eastward(@north_beside[k]), eastward(@south_beside[k]), down)
-    inner_south = (southern - northern).mul_add(across, rise(@north[k], @south[k]))
-    upper = if is_early(@y[k]) { @south[k] } else { @beyond[k] }
-    lower = if is_early(@y[k]) { @beyond[k] } else { @north[k] }
+    outer_east = blend(eastward(@beside_northern[k]), eastward(@beside_southern[k]), down)
+    inner_south = (southern - northern).mul_add(across, rise(@northern[k], @southern[k]))
+    upper = if is_early(@y[k]) { @southern[k] } else { @beyond[k] }
+    lower = if is_early(@y[k]) { @beyond[k] } else { @northern[k] }
     outer_south = (eastward(lower) - eastward(upper)).mul_add(across, rise(upper, lower))
 
-    to_east = blend(inner_east, outer_east, (across - 0.5).abs()) * slope
-    to_south = blend(inner_south, outer_south, (down - 0.5).abs()) * slope
-    toward_sun = to_east.mul_add(F32(sun_west), to_south.mul_add(-F32(sun_south), F32(sun_up)))
-    @light[k] =
-      max(toward_sun, 0.0) / to_east.mul_add(to_east, to_south.mul_add(to_south, 1.0)).sqrt()
+    east = blend(inner_east, outer_east, (across - 0.5).abs()) * slope_unit
+    south = blend(inner_south, outer_south, (down - 0.5).abs()) * slope_unit
+    toward_sun = east.mul_add(F32(sun_west), south.mul_add(-F32(sun_south), F32(sun_up)))
+    @light[k] = toward_sun / east.mul_add(east, south.mul_add(south, 1.0)).sqrt()
     @trust[k] =
-      (outer_east.abs() + outer_south.abs()).mul_add(-slope * slope_error, 0.5 - light_error)
+      (outer_east.abs() + outer_south.abs()).mul_add(-slope_unit * slope_error, 0.5 - light_error)
   }
 }
 
-// Turns each cell's color into its pixel's. Returns a bit for each ground pixel that's in doubt.
-inline fn Pixels.shade(edit self, cell_size: F64) -> [u16; wedge_width / lanes] {
-  haze_steps = F32(haze_distance * F64(steps_per_cell) / cell_size)
-  var doubts = [u16(0); wedge_width / lanes]
-  for group, edit doubt in doubts {
-    var lit_doubt = [F32(0); lanes], hazy_doubt = [F32(0); lanes], behind = [F32(0); lanes]
-    for lane in 0..lanes {
-      k = lanes * group + lane
-
-      // This is ten times the steps by which the pixel above is too far to be on the same slope.
-      step = F32(i32(@steps[k]))
-      behind[lane] = if @above[k] == 0 {
-        1.0
-      } else {
-        F32(i32(@above[k])).mul_add(10.0, step.mul_add(-11.0, -80.0))
-      }
-
-      outline = if behind[lane] > 0.0 { F32(crest_light) } else { 1.0 }
-      light = @light[k].mul_add(F32(direct_light), F32(ambient_light)) * outline
-      share = F32(max_haze) * step / (step + haze_steps)
-      red = shade_channel(
-        @rgb[k] & 0xff,
-        light,
-        haze.red,
-        share,
-        edit lit_doubt[lane],
-        edit hazy_doubt[lane],
-      )
-      green = shade_channel(
-        (@rgb[k] >> 8) & 0xff,
-        light,
-        haze.green,
-        share,
-        edit lit_doubt[lane],
-        edit hazy_doubt[lane],
-      )
-      blue = shade_channel(
-        (@rgb[k] >> 16) & 0xff,
-        light,
-        haze.blue,
-        share,
-        edit lit_doubt[lane],
-        edit hazy_doubt[lane],
-      )
-      @rgb[k] = red | (green << 8) | (blue << 16)
-    }
-
-    first = lanes * group
-    doubt = masks.bitmask_x16(k => @steps[first + k] != 0)
-      & (masks.bitmask_x16(k => @place[first + k] % 2 != 0)
-        | masks.bitmask_x16(k => behind[k] == 0.0)
-        | masks.bitmask_x16(k => lit_doubt[k] > @trust[first + k])
-        | masks.bitmask_x16(k => hazy_doubt[k] > 0.5 - haze_error))
+// Turns each cell's color into its pixel's.
+inline fn Group.shade(edit self, haze_steps: F32) {
+  var lit_doubt: Floats = [0.0; lanes], hazy_doubt: Floats = [0.0; lanes], behind = [i32(0); lanes]
+  for k in 0..lanes {
+    // This is ten times the steps by which the pixel above is too far to be on the same slope.
+    behind[k] = if @above[k] == 0 { 1 } else { 10 * @above[k] - 11 * @steps[k] - 80 }
+    facing = if @light[k] > 0.0 { @light[k] } else { 0.0 }
+    light = facing.mul_add(F32(direct_light), F32(ambient_light))
+      * if behind[k] > 0 { F32(crest_light) } else { 1.0 }
+    share = F32(max_haze) * F32(@steps[k]) / (F32(@steps[k]) + haze_steps)
+    red = shade_channel(@rgb[k], 0, light, haze.red, share)
+    green = shade_channel(@rgb[k], 8, light, haze.green, share)
+    blue = shade_channel(@rgb[k], 16, light, haze.blue, share)
+    @rgb[k] = red.value | (green.value << 8) | (blue.value << 16)
+    lit_doubt[k] = larger(larger(red.lit_doubt, green.lit_doubt), blue.lit_doubt)
+    hazy_doubt[k] = larger(larger(red.hazy_doubt, green.hazy_doubt), blue.hazy_doubt)
   }
 
-  doubts
+  @doubts = masks.bitmask_x16(k => @steps[k] != 0)
+    & (masks.bitmask_x16(k => @place[k] & rough != 0)
+      | masks.bitmask_x16(k => behind[k] == 0)
+      | masks.bitmask_x16(k => lit_doubt[k] > @trust[k])
+      | masks.bitmask_x16(k => hazy_doubt[k] > 0.5 - haze_error))
 }
 
-// Raises each doubt to how far that rounding went.
-inline fn shade_channel(
-  value: u32,
-  light: F32,
-  haze_value: u8,
-  share: F32,
-  edit lit_doubt: F32,
-  edit hazy_doubt: F32,
-) -> u32 {
-  lit = min(F32(i32(value)) * light, 255.0)
+// Unlike max, this takes no care over NaN, and so is one instruction.
+inline fn larger(a: F32, b: F32) -> F32 {
+  if a > b { a } else { b }
+}
+
+// The doubts are how far it was rounded, once it was lit and once it was hazy.
+data Channel { value: Byte, lit_doubt: F32, hazy_doubt: F32 }
+type Byte = u32 where it <= 255
+
+inline fn shade_channel(rgb: u32, shift: Int, light: F32, haze_value: u8, share: F32) -> Channel {
+  unlimited = F32(i32((rgb >> shift) & 0xff)) * light
+  lit = if unlimited < 255.0 { unlimited } else { 255.0 }
   hazy = blend(lit.round_half_even(), F32(haze_value), share)
-  lit_doubt = max(lit_doubt, (lit - lit.round_half_even()).abs())
-  hazy_doubt = max(hazy_doubt, (hazy - hazy.round_half_even()).abs())
-  u32(hazy.round_half_even().to_int_clamped(0, 255))
+  Channel {
+    value: u32(hazy.round_half_even().to_int_clamped(0, 255)),
+    lit_doubt: (lit - lit.round_half_even()).abs(),
+    hazy_doubt: (hazy - hazy.round_half_even()).abs(),
+  }
+}
+
+inline fn Group.write(self, shift: Int, sky_value: u8, edit line: [u8]) {
+  require line.size == lanes
+
+  var values = [u8(0); lanes]
+  for k in 0..lanes {
+    values[k] = u8.wrap(if @steps[k] == 0 { u32(sky_value) } else { @rgb[k] >> shift })
+  }
+
+  line.copy_from(values)
 }

@@ -46,6 +46,13 @@ pub inline fn Picture.line(self, row: Size, channel: Size) -> edit [u8] {
   @bytes.chunk(3 * row + channel, @line_size)
 }
 
+// Passes a row's red, green and blue lines, without their margins.
+pub inline fn Picture.edit_row(edit self, y: Size, change: fn(edit [u8], edit [u8], edit [u8])) {
+  size = @line_size
+  edit row = @bytes.chunk(y - @top, 3 * size)
+  change(edit row[margin..size], edit row[size + margin..2 * size], edit row[2 * size + margin..])
+}
+
 pub fn Picture.get(self, x: Size, y: Size) -> Color {
   require x < @width, @top <= y < @bottom()
 

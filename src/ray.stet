@@ -10,6 +10,7 @@ pub const step_length = one_cell / steps_per_cell
 pub const max_steps = 1 << 18
 
 pub type Step = Int where 0 <= it <= max_steps
+pub type Step32 = i32 where 0 <= it <= max_steps
 type Stride = Int where -step_length <= it <= step_length
 pub type Stride32 = i32 where -step_length <= it <= step_length
 

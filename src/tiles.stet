@@ -3,11 +3,13 @@
 import cores
 import ./picture { Color }
 import ./ppm { Raster }
-import ./terrain { Cell, Side }
+import ./terrain { Cell, Side, max_side }
 
 pub const tile_bits = 4
 pub const tile_side = 1 << tile_bits
 pub const tile_size = 3 * tile_side * tile_side
+
+pub type Place = u32 where it <= 3 * max_side * max_side + 2 * tile_size
 
 // Tiles are numbered row by row from the north.
 pub fn tiles_across(columns: Side) -> Side { columns.ceil_div(tile_side) }
@@ -15,12 +17,12 @@ pub fn tiles_across(columns: Side) -> Side { columns.ceil_div(tile_side) }
 // starts has where each tile begins in rgb, which has three bytes for each of a tile's cells, row
 // by row. The first tile there is black, and stands for all that weren't wanted. The last is
 // followed by a spare byte, so that any color can be read as a word.
-pub data Colors { across: Side, starts: List<u32>, rgb: List<u8> }
+pub data Colors { across: Side, starts: List<Place>, rgb: List<u8> }
 
 // wanted has a flag for each tile.
 pub fn Colors.read(raster: Raster, wanted: [Bool]) -> Colors {
   across = tiles_across(raster.width)
-  var starts = List.filled(wanted.size, u32(0)), size = tile_size
+  var starts = List<Place>.filled(wanted.size, 0), size = tile_size
   for tile, is_wanted in wanted {
     if not is_wanted { continue }
     starts[tile] = u32(size)

@@ -7,6 +7,7 @@
 import hint
 import masks
 import cpu/simd512
+import ./ray { Step32 }
 
 pub const wedge_width = 128
 
@@ -53,26 +54,26 @@ pub inline fn Wedge.add_row(edit self, steps: [u32; wedge_width]) {
 }
 
 // A run is always written at its longest, so a row that's being read has extra room.
-pub type Row = [u32; wedge_width + max_run]
+pub type Row = [Step32; wedge_width + max_run]
 pub const empty_row: Row = [0; wedge_width + max_run]
 
 pub simd fn Wedge.read_row(self, row: Size, edit steps: Row) {
   simd512.enable()
 
   if row >= @rows() { return steps.fill(0) }
-  var at = Int(@row_starts[row]), x: Size = 0, step = u32(0)
+  var at = Int(@row_starts[row]), x: Size = 0, step = i32(0)
   while x < wedge_width {
     word = @bytes.load_le32(at)
     change = (word >> 4) & 15
-    step = step +% change -% max_change
+    step += i32(change) - max_change
     at += 1
     if change == no_fit {
       hint.cold_path()
-      step = word >> 8
+      step = i32(word >> 8)
       at += 3
     }
 
-    steps[x..x + max_run].copy_from([step; max_run])
+    steps[x..x + max_run].fill(step)
     x += Int(word & 15) + 1
   }
 }

@@ -7,7 +7,7 @@ test "rows and columns both read back" (seed: u64) {
     rarity = [1, 3, 40][rng.below(3)]
     for edit pixel in steps {
       if rng.below(rarity) == 0 {
-        step = [max(step + rng.below(19) - 9, 0), step + 1, 0, 1 << 18][rng.below(4)]
+        step = [max(step + rng.below(19) - 9, 0), step + 1, 0, 200_000][rng.below(4)]
       }
 
       pixel = u32(step)
@@ -20,7 +20,7 @@ test "rows and columns both read back" (seed: u64) {
   var found: Row = [9; wedge_width + max_run]
   for row, steps in rows + [[0; wedge_width]] {
     wedge.read_row(row, edit found)
-    expect found[..wedge_width] == steps[..]
+    expect found[..wedge_width].map(step => u32(step)) == steps[..]
   }
 
   for x in 0..wedge_width {
