@@ -1,7 +1,10 @@
 // Turns the words of a grid's body into heights.
 //
-// Nearly every word has up to four digits and up to two decimals, and those are read 16 at a time.
-// A block of text that has any other word is read a word at a time.
+// There are three ways to read them, from the quickest to the most general:
+// - A run of words of one size with two decimals, as most grids have, is read where it lies.
+// - The words in a block of text are found and lined up. That takes up to four digits and up to two
+//   decimals.
+// - A block that has any other word is read a word at a time.
 import masks
 import cpu/simd512
 import ./packing { Packed }
@@ -42,21 +45,90 @@ type Heights = [Height; room]
 
 // Adds a height for each word of the text, which has both margins.
 pub simd fn Parsed.add_words(edit self, text: [u8], no_data: F64) {
+  require text.size >= margin_before + margin_after, is_space(text[margin_before - 1])
+
   simd512.enable()
 
   // These centimeters and the next are the ones that could be no_data.
   suspect = u32.wrap((100.0 * no_data).floor().to_int(-max_height, max_height) else -2)
   var tails: Tails = [0; tail_size * room], heights: Heights = [0; room]
-  for at in margin_before..text.size - block_size + 1 by block_size {
-    count = collect_tails(text[at - tail_size..at + block_size], edit tails)
-    if not read_tails(edit tails, count, suspect, edit heights)
+  var at: Size = margin_before
+  while at <= text.size - margin_after {
+    (count, is_stuck) = read_runs(text, edit at, suspect, edit heights)
+    @heights.add(heights[..count])
+    if not is_stuck or at > text.size - margin_after { continue }
+
+    found = collect_tails(text[at - tail_size..at + block_size], edit tails)
+    if not read_tails(edit tails, found, suspect, edit heights)
         and @first_bad is none
-        and parse_heights(text[word_start(text, at)..], no_data, edit heights[..count])
+        and parse_heights(text[word_start(text, at)..], no_data, edit heights[..found])
           is some(bad) {
       @first_bad = @heights.size() + bad
     }
 
-    @heights.add(heights[..count])
+    @heights.add(heights[..found])
+    at += 1 + (text[at..at + block_size].find_last_where(is_space) else block_size - 1)
+  }
+}
+
+// Reads runs until there's no room for more, and returns the number of heights. It's stuck if it
+// stopped at a word that isn't in a run, or because the runs were too short to be worth it.
+inline fn read_runs(
+  text: [u8],
+  edit at: Size,
+  suspect: u32,
+  edit heights: Heights,
+) -> (Size, Bool) {
+  var count: Size = 0, runs = 0
+  if not is_space(text[at - 1]) { return (0, true) }
+  while count <= room - lanes {
+    before = count
+    at += Int(is_space(text[at]))
+    if text[at + 4] == '.' {
+      read_run<8>(text, edit at, suspect, edit heights, edit count)
+    } else if text[at + 3] == '.' {
+      read_run<7>(text, edit at, suspect, edit heights, edit count)
+    } else {
+      read_run<6>(text, edit at, suspect, edit heights, edit count)
+    }
+
+    runs += 1
+    if count == before or runs > 4 + count / lanes { return (count, true) }
+  }
+
+  (count, false)
+}
+
+// Reads words that take exactly size bytes each, counting the one space after them.
+inline fn read_run<size>(
+  text: [u8],
+  edit at: Size,
+  suspect: u32,
+  edit heights: Heights,
+  edit count: Size,
+) {
+  while count <= room - lanes {
+    group = text[at + size - tail_size..][..tail_size * lanes]
+    edit found = heights[count..count + lanes]
+    var flaws = [u32(0); lanes], endings = [u32(0); lanes]
+    for k in 0..lanes {
+      meters = (group.load_le32(size * k) ^ zeros) & (u32.max_value() <<% (8 * (tail_size - size)))
+      endings[k] = group.load_le32(size * k + 4) ^ point_zeros
+      found[k] = to_centimeters(meters <<% 8, (meters >> 24) | (endings[k] <<% 8))
+      flaws[k] = not_digits(meters) | ((endings[k] | (endings[k] +% 0x06_060f)) & 0xf0_f0f0)
+    }
+
+    flawed = masks.bitmask_x16(k => flaws[k] != 0)
+      | masks.bitmask_x16(k => endings[k] >= u32('!') << 24)
+      | masks.bitmask_x16(k => is_suspect(found[k], suspect))
+    if flawed != 0 {
+      count += flawed.trailing_zeros()
+      at += size * flawed.trailing_zeros()
+      return
+    }
+
+    count += lanes
+    at += size * lanes
   }
 }
 
@@ -102,20 +174,20 @@ inline fn read_tails(edit tails: Tails, count: Size, suspect: u32, edit heights:
     group = tails[tail_size * first..tail_size * (first + lanes)]
     edit found = heights[first..first + lanes]
     for k in 0..lanes {
-      (centimeters, flaw) = read_tail(group.load_le64(tail_size * k))
-      flaws[k] |= if centimeters -% suspect <= 1 { 0xff } else { flaw }
-      found[k] = i32(centimeters & 0xf_ffff)
+      (centimeters, flaw) =
+        read_tail(group.load_le32(tail_size * k), group.load_le32(tail_size * k + 4))
+      flaws[k] |= if is_suspect(centimeters, suspect) { 1 } else { flaw }
+      found[k] = centimeters
     }
   }
 
   masks.bitmask_x16(k => flaws[k] != 0) == 0
 }
 
-// Returns the centimeters of a word such as 812, 812.5 or 1812.25, and 0. For a word of any other
-// shape, the second number isn't 0.
-inline fn read_tail(tail: u64) -> (u32, u32) {
+// Takes the two halves of a tail. Returns the centimeters of a word such as 812, 812.5 or 1812.25,
+// and 0. For a word of any other shape, the second number isn't 0.
+inline fn read_tail(early: u32, late: u32) -> (Height, u32) {
   // Line the word up as if it had two decimals, which splits " 1812.25" into " 181" and "2.25".
-  (early, late) = (u32.wrap(tail), u32.wrap(tail >> 32))
   has_two_decimals = late & 0xff00 == u32('.') << 8
   has_one_decimal = late & 0xff_0000 == u32('.') << 16
   shift: u32 = if has_two_decimals { 0 } else if has_one_decimal { 8 } else { 24 }
@@ -126,18 +198,27 @@ inline fn read_tail(tail: u64) -> (u32, u32) {
   digit_bits = (not_digits(front ^ zeros) | 1).leading_zeros() & 24
   is_too_long = front <<% digit_bits >= u32('!') << 24
   digits = (front ^ zeros) & ~(u32.max_value() >> digit_bits)
-
-  tens_of_meters = 100 * byte(digits, 1) + 10 * byte(digits, 2) + byte(digits, 3)
-  rest = 100 * byte(back, 0) + 10 * byte(back, 2) + byte(back, 3)
-  (1000 * tens_of_meters + rest, if is_too_long { 1 } else { not_digits(back) })
+  (to_centimeters(digits, back), if is_too_long { 1 } else { not_digits(back) })
 }
 
-const zeros = u32(0x3030_3030)
+// Joins the digits of a height that's laid out as "_181" and "2_25". If they aren't all digits, the
+// result is some height that means nothing.
+inline fn to_centimeters(front: u32, back: u32) -> Height {
+  tens_of_meters = 100 * byte(front, 1) + 10 * byte(front, 2) + byte(front, 3)
+  (1000 * tens_of_meters + 100 * byte(back, 0) + 10 * byte(back, 2) + byte(back, 3)) & 0xf_ffff
+}
+
+inline fn byte(bytes: u32, k: Int) -> i32 { i32(u8.wrap(bytes >> (8 * k))) }
+
+const zeros = "0000".bytes.load_le32(0)
+const point_zeros = u32(".00".bytes.load_le64_padded())
 
 // Has a bit in each byte that's above 9, and perhaps in the byte above one of those.
 inline fn not_digits(bytes: u32) -> u32 { (bytes | (bytes +% 0x0606_0606)) & 0xf0f0_f0f0 }
 
-inline fn byte(bytes: u32, k: Int) -> u32 { (bytes >> (8 * k)) & 0xff }
+inline fn is_suspect(centimeters: Height, suspect: u32) -> Bool {
+  u32.wrap(centimeters) -% suspect <= 1
+}
 
 // Returns where the word that reaches this offset begins, or the offset if none does.
 fn word_start(text: [u8], at: Size) -> Size {

@@ -2,9 +2,9 @@ import random
 import ./landscapes { all_heights }
 
 // Returns the heights before the first bad word, and the number of words.
-fn parse_text(text: Str, no_data: F64) -> (List<Height>, Size) {
+fn parse_text(text: [u8], no_data: F64) -> (List<Height>, Size) {
   var parsed = Parsed { heights: Packed.with_room(0) }
-  parsed.add_words(" ".repeat(margin_before) + text + " ".repeat(margin_after), no_data)
+  parsed.add_words(concat([" ".repeat(margin_before), text, " ".repeat(margin_after)]), no_data)
   count = parsed.heights.size()
   if count == 0 { return ([], 0) }
   var heights = all_heights((copy parsed.heights).into_terrain(count, 1))
@@ -13,8 +13,8 @@ fn parse_text(text: Str, no_data: F64) -> (List<Height>, Size) {
 }
 
 // Reads every word by itself.
-fn plain_parse(text: Str, no_data: F64) -> (List<Height>, Size) {
-  count = text.words().count()
+fn plain_parse(text: [u8], no_data: F64) -> (List<Height>, Size) {
+  count = text.split_where(is_space).count(word => not word.is_empty())
   var heights = List<Height>.filled(count, 0)
   bad = parse_heights(text, no_data, edit heights)
   heights.truncate(bad else count)
@@ -32,9 +32,9 @@ test "the quick way to read a height agrees with the general one" (whole: i16, f
   expect (if bad is none { some(heights[0]) } else { none }) == to_height(word, -9999.0)
 }
 
-fn tail_of(text: Str) -> (u32, u32) {
-  read_tail(text.pad_start(8).bytes.last_items(8).load_le64(0))
-}
+fn read_whole_tail(tail: [u8]) -> (Height, u32) { read_tail(tail.load_le32(0), tail.load_le32(4)) }
+
+fn tail_of(text: Str) -> (Height, u32) { read_whole_tail(text.pad_start(8).bytes.last_items(8)) }
 
 test tail_of {
   "7"          => (700, 0)
@@ -49,9 +49,9 @@ test "a tail is only accepted with the height that its word has" (seed: u64) {
   alphabet = concat(["0123456789012345 .. -/:!\n", [0xb5, 0xfa, 0xff]])
   for _ in 0..300 {
     tail = List.filled_by(8, _ => alphabet[rng.below(alphabet.size)])
-    (centimeters, flaw) = read_tail(tail.load_le64(0))
+    (centimeters, flaw) = read_whole_tail(tail)
     if is_space(tail[7]) or flaw != 0 { continue }
-    expect to_height(tail[word_start(tail, 8)..], -9999.0) == i32(centimeters)
+    expect to_height(tail[word_start(tail, 8)..], -9999.0) == centimeters
   }
 }
 
@@ -77,4 +77,28 @@ test "a word may end on either side of a block's edge" {
   word = each("12.5", "-12.5")
   text = " ".repeat(block_size - each(0..8)) + word
   expect parse_text(text, -9999.0) == plain_parse(text, -9999.0)
+}
+
+test "runs of words of one size give what single words do, with any byte changed" (seed: u64) {
+  var rng = random.new(seed), text = List<u8>()
+  var centimeters = [1000, 10_000, 100_000, 999_000][rng.below(4)]
+  for _ in 0..rng.below([60, 1500][rng.below(2)]) {
+    centimeters += rng.below(41) - 20
+    text.extend(
+      "{(F64(centimeters) / 100.0).to_fixed(2)}{if rng.below(99) == 0 { "\r\n" } else { " " }}"
+    )
+  }
+
+  if not text.is_empty() and rng.below(3) > 0 {
+    text[rng.below(text.size)] =
+      concat(["0 .-/:!\t", [0xfa, 0xff, u8(rng.below(256))]])[rng.below(11)]
+  }
+
+  no_data = [-9999.0, F64(centimeters) / 100.0][rng.below(2)]
+  expect parse_text(text, no_data) == plain_parse(text, no_data)
+}
+
+test "a word may be longer than a block" {
+  text = "12.25 {"0".repeat(each(block_size - 6, 2 * block_size + 1))}812.25 812.50"
+  expect parse_text(text, -9999.0).0 == [1225, 81_225, 81_250]
 }
