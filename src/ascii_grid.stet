@@ -52,7 +52,7 @@ pub table Key  | allowed: Str {
 const default_no_data = -9999.0
 
 // Each core takes a piece of the file at a time, and reads it through a window that fits its cache.
-pub data Pace { piece: Size = 1 << 19, window: Size = 1 << 16 } where piece > 0, window > 0
+pub data Pace { piece: Size = 1 << 19, window: Size = 1 << 17 } where piece > 0, window > 0
 
 pub fn parse(source: Source, pace: Pace = Pace {}) -> Grid {
   (header, body_start) = read_header(source, pace.window)

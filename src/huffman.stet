@@ -3,7 +3,9 @@
 pub const max_code_size = 13
 
 // The bits are in the order that they're written, lowest first.
-pub data Code { bits: u32, size: u32 }
+pub data Code { bits: u32, size: CodeSize }
+
+type CodeSize = u32 where it <= 32
 
 pub fn Code.then(self, next: Code) -> Code {
   Code { bits: @bits | (next.bits << @size), size: @size + next.size }

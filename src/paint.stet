@@ -86,31 +86,45 @@ fn is_smooth(terrain: Terrain, across: Size, down: Size) -> Bool {
 }
 
 // Paints the rows of the view that are in the picture. The view begins at the picture's row top.
-pub fn Painter.paint(self, edit picture: Picture, top: Size) {
+pub simd fn Painter.paint(self, edit picture: Picture, top: Size) {
+  simd512.enable()
+
   (first, end) = (max(picture.top - top, 0), min(picture.bottom() - top, @view.height))
   if first >= end { return }
   skies =
     List.filled_by(end - first, k => if @is_flat { low_sky } else { sky(first + k, @view.height) })
-  for k, color in skies { picture.fill(0, top + first + k, @view.width, 1, color) }
-
   var steps = empty_row, groups = List.filled(wedge_width / lanes, Group {})
   for index, wedge in @view.wedges {
+    if @view.wedges.get(index + 1) is some(next) {
+      next.prefetch(@view.height - end, @view.height - first + 1)
+    }
+
     start = max(first, @view.height - wedge.rows())
+    left = index * wedge_width
+    for y in first..min(start, end) { fill_with_sky(edit picture, left, top + y, skies[y - first]) }
     if start >= end { continue }
 
     // The top row has nothing above it, and so is compared with itself.
     wedge.read_row(@view.height - max(start, 1), edit steps)
     for k, edit group in groups {
       group.steps.copy_from(steps.chunk(k, lanes))
-      group.east.copy_from(@east.chunk(index * wedge_width / lanes + k, lanes))
-      group.south.copy_from(@south.chunk(index * wedge_width / lanes + k, lanes))
+      group.east.copy_from(@east.chunk(left / lanes + k, lanes))
+      group.south.copy_from(@south.chunk(left / lanes + k, lanes))
     }
 
     for y in start..end {
       wedge.read_row(@view.height - 1 - y, edit steps)
-      @paint_row(steps, edit groups, edit picture, index * wedge_width, top + y, skies[y - first])
+      @paint_row(steps, edit groups, edit picture, left, top + y, skies[y - first])
     }
   }
+}
+
+inline fn fill_with_sky(edit picture: Picture, left: Size, y: Size, color: Color) {
+  picture.edit_row(y, (edit reds, edit greens, edit blues) => {
+    reds[left..][..wedge_width].copy_from([color.red; wedge_width])
+    greens[left..][..wedge_width].copy_from([color.green; wedge_width])
+    blues[left..][..wedge_width].copy_from([color.blue; wedge_width])
+  })
 }
 
 const lanes = 16
@@ -132,16 +146,21 @@ data Group {
   place: [Place; lanes] = [0; lanes],
   rgb: Words = [0; lanes],
 
-  // The pairs of cells around each pixel's ground, which measure_light describes.
+  // The pairs of cells around each pixel's ground, which measure_slopes describes.
   northern: Words = [0; lanes],
   southern: Words = [0; lanes],
   beside_northern: Words = [0; lanes],
   beside_southern: Words = [0; lanes],
   beyond: Words = [0; lanes],
 
-  // The light on it, and how far a channel that it lights can be rounded without any doubt.
-  light: Floats = [0.0; lanes],
+  // How steeply the ground rises, and how far a lit channel can be rounded without any doubt.
+  to_east: Floats = [0.0; lanes],
+  to_south: Floats = [0.0; lanes],
   trust: Floats = [0.0; lanes],
+
+  // How squarely it faces the sun, and how much of its color is haze.
+  facing: Floats = [0.0; lanes],
+  haze_share: Floats = [0.0; lanes],
 
   // A bit for each ground pixel that has to be done again.
   doubts: u16 = 0,
@@ -160,23 +179,31 @@ simd fn Painter.paint_row(
   simd512.enable()
   simd.enable_gathers()
 
-  for k, edit group in groups {
+  for index, edit group in groups {
     group.above = group.steps
-    group.steps.copy_from(steps.chunk(k, lanes))
+    group.steps.copy_from(steps.chunk(index, lanes))
     group.locate(@view.origin)
+    group.find_places(@places, @colors.across)
   }
 
-  for edit group in groups { group.find_places(@places, @colors.across) }
-  for edit group in groups { group.read_colors(@colors.rgb) }
-  if not @is_flat {
+  if @is_flat {
+    for edit group in groups { group.read_colors(@colors.rgb) }
+  } else {
     if min(@terrain.columns, @terrain.rows) > tile_side {
       for edit group in groups { group.read_heights(@terrain) }
     }
 
     slope_unit = F32(0.01 / @view.placement.cell_size)
     haze_steps = F32(haze_distance * F64(steps_per_cell) / @view.placement.cell_size)
-    for edit group in groups { group.measure_light(slope_unit) }
-    for edit group in groups { group.shade(haze_steps) }
+    for edit group in groups { group.measure_slopes(slope_unit) }
+
+    // One of these waits for memory, and the other for the divider.
+    for edit group in groups {
+      group.read_colors(@colors.rgb)
+      group.find_light(haze_steps)
+    }
+
+    for edit group in groups { group.shade() }
   }
 
   picture.edit_row(y, (edit reds, edit greens, edit blues) => {
@@ -280,7 +307,7 @@ const haze_error = F32(0.0001)
 // width there is a blend of the rise inside that square and the rise in the next one, on the side
 // that the point is nearer. Eastward, the pairs beside give the outer rise. Southward, the pair
 // beyond does.
-inline fn Group.measure_light(edit self, slope_unit: F32) {
+inline fn Group.measure_slopes(edit self, slope_unit: F32) {
   for k in 0..lanes {
     across = F32((@x[k] ^ half_cell) & (full_weight - 1)) / F32(full_weight)
     down = F32((@y[k] ^ half_cell) & (full_weight - 1)) / F32(full_weight)
@@ -292,25 +319,31 @@ inline fn Group.measure_light(edit self, slope_unit: F32) {
     lower = if is_early(@y[k]) { @beyond[k] } else { @northern[k] }
     outer_south = (eastward(lower) - eastward(upper)).mul_add(across, rise(upper, lower))
 
-    east = blend(inner_east, outer_east, (across - 0.5).abs()) * slope_unit
-    south = blend(inner_south, outer_south, (down - 0.5).abs()) * slope_unit
-    toward_sun = east.mul_add(F32(sun_west), south.mul_add(-F32(sun_south), F32(sun_up)))
-    @light[k] = toward_sun / east.mul_add(east, south.mul_add(south, 1.0)).sqrt()
+    @to_east[k] = blend(inner_east, outer_east, (across - 0.5).abs()) * slope_unit
+    @to_south[k] = blend(inner_south, outer_south, (down - 0.5).abs()) * slope_unit
     @trust[k] =
       (outer_east.abs() + outer_south.abs()).mul_add(-slope_unit * slope_error, 0.5 - light_error)
   }
 }
 
+inline fn Group.find_light(edit self, haze_steps: F32) {
+  for k in 0..lanes {
+    (east, south) = (@to_east[k], @to_south[k])
+    toward_sun = east.mul_add(F32(sun_west), south.mul_add(-F32(sun_south), F32(sun_up)))
+    @facing[k] = larger(toward_sun, 0.0) / east.mul_add(east, south.mul_add(south, 1.0)).sqrt()
+    @haze_share[k] = F32(max_haze) * F32(@steps[k]) / (F32(@steps[k]) + haze_steps)
+  }
+}
+
 // Turns each cell's color into its pixel's.
-inline fn Group.shade(edit self, haze_steps: F32) {
+inline fn Group.shade(edit self) {
   var lit_doubt: Floats = [0.0; lanes], hazy_doubt: Floats = [0.0; lanes], behind = [i32(0); lanes]
   for k in 0..lanes {
     // This is ten times the steps by which the pixel above is too far to be on the same slope.
     behind[k] = if @above[k] == 0 { 1 } else { 10 * @above[k] - 11 * @steps[k] - 80 }
-    facing = if @light[k] > 0.0 { @light[k] } else { 0.0 }
-    light = facing.mul_add(F32(direct_light), F32(ambient_light))
+    light = @facing[k].mul_add(F32(direct_light), F32(ambient_light))
       * if behind[k] > 0 { F32(crest_light) } else { 1.0 }
-    share = F32(max_haze) * F32(@steps[k]) / (F32(@steps[k]) + haze_steps)
+    share = @haze_share[k]
     red = shade_channel(@rgb[k], 0, light, haze.red, share)
     green = shade_channel(@rgb[k], 8, light, haze.green, share)
     blue = shade_channel(@rgb[k], 16, light, haze.blue, share)
@@ -319,12 +352,18 @@ inline fn Group.shade(edit self, haze_steps: F32) {
     hazy_doubt[k] = larger(larger(red.hazy_doubt, green.hazy_doubt), blue.hazy_doubt)
   }
 
-  @doubts = masks.bitmask_x16(k => @steps[k] != 0)
+  ground = masks.bitmask_x16(k => @steps[k] != 0)
+  @doubts = ground
     & (masks.bitmask_x16(k => @place[k] & rough != 0)
       | masks.bitmask_x16(k => behind[k] == 0)
       | masks.bitmask_x16(k => lit_doubt[k] > @trust[k])
       | masks.bitmask_x16(k => hazy_doubt[k] > 0.5 - haze_error))
 }
+
+// Rounds a number from 0 to 2^23 to the nearest whole one. It's quicker than round_half_even.
+inline fn nearest(number: F32) -> F32 { (number + no_fraction) - no_fraction }
+
+const no_fraction = F32(8_388_608.0)
 
 // Unlike max, this takes no care over NaN, and so is one instruction.
 inline fn larger(a: F32, b: F32) -> F32 {
@@ -338,11 +377,11 @@ type Byte = u32 where it <= 255
 inline fn shade_channel(rgb: u32, shift: Int, light: F32, haze_value: u8, share: F32) -> Channel {
   unlimited = F32(i32((rgb >> shift) & 0xff)) * light
   lit = if unlimited < 255.0 { unlimited } else { 255.0 }
-  hazy = blend(lit.round_half_even(), F32(haze_value), share)
+  hazy = blend(nearest(lit), F32(haze_value), share)
   Channel {
-    value: u32(hazy.round_half_even().to_int_clamped(0, 255)),
-    lit_doubt: (lit - lit.round_half_even()).abs(),
-    hazy_doubt: (hazy - hazy.round_half_even()).abs(),
+    value: u32(nearest(hazy).to_int_clamped(0, 255)),
+    lit_doubt: (lit - nearest(lit)).abs(),
+    hazy_doubt: (hazy - nearest(hazy)).abs(),
   }
 }
 

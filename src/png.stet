@@ -22,22 +22,30 @@ Unreadable is Shown {
   fn text(self) -> Text { @message }
 }
 
-// A band of rows as a whole chunk. Bands can be made in any order, and on any core.
-pub type Band { pub readonly chunk: List<u8>, crc: Crc, adler: Adler }
+// A whole chunk of the pixels or of the note. Pieces can be made in any order, and on any core.
+pub type Piece { chunk: List<u8>, sums: Sums }
 
-pub fn Band.new(rows: Picture) -> Band {
+data Sums { pixels: Crc = Crc.empty(), adler: Adler = Adler.empty(), note: Crc = Crc.empty() }
+
+pub fn Piece.of_rows(rows: Picture) -> Piece {
   var chunk = concat([u32(0).be_bytes(), "IDAT"])
+  if rows.top == 0 { chunk.extend(zlib.opening) }
   adler = scanlines.compress(rows, edit chunk)
-  sum = Crc.of(chunk[8..])
+  pixels = Crc.of(chunk[8..])
   chunk.store_be32(0, u32(chunk.size - 8))
-  chunk.put_be32(Crc.of("IDAT").then(sum).value)
-  Band { chunk, crc: sum, adler }
+  chunk.put_be32(Crc.of("IDAT").then(pixels).value)
+  Piece { chunk, sums: Sums { pixels, adler } }
+}
+
+pub fn Piece.of_note(bytes: [u8]) -> Piece {
+  note = Crc.of(bytes)
+  Piece { chunk: framed(note_name, bytes, note), sums: Sums { note } }
 }
 
 // Keeps the checksums as a file is written. Each method returns the file's next bytes.
-pub type Encoder { crc: Crc, adler: Adler }
+pub type Encoder { sums: Sums }
 
-pub fn Encoder.new() -> Encoder { Encoder { crc: Crc.empty(), adler: Adler.empty() } }
+pub fn Encoder.new() -> Encoder { Encoder { sums: Sums {} } }
 
 pub fn Encoder.begin(edit self, width: Size, height: Size) -> List<u8> {
   require width > 0, height > 0
@@ -46,30 +54,27 @@ pub fn Encoder.begin(edit self, width: Size, height: Size) -> List<u8> {
   header.put_be32(u32(width))
   header.put_be32(u32(height))
   header.extend([8, 2, 0, 0, 0])  // 8-bit RGB, which isn't interlaced.
-  concat([signature, @covered_chunk("IHDR", header), @covered_chunk("IDAT", zlib.opening)])
+  @sums.pixels = Crc.of(header)
+  concat([signature, framed("IHDR", header, Crc.of(header))])
 }
 
-// The bands go from the top down.
-pub fn Encoder.add_band(edit self, take band: Band) -> List<u8> {
-  @crc = @crc.then(band.crc)
-  @adler = @adler.then(band.adler)
-  take band.chunk
+// The note's pieces all come first, since PNG allows nothing between those of the pixels.
+pub fn Encoder.add(edit self, take piece: Piece) -> List<u8> {
+  @sums.pixels = @sums.pixels.then(piece.sums.pixels)
+  @sums.adler = @sums.adler.then(piece.sums.adler)
+  @sums.note = @sums.note.then(piece.sums.note)
+  take piece.chunk
 }
-
-pub fn Encoder.end_pixels(edit self) -> List<u8> { @covered_chunk("IDAT", zlib.closing(@adler)) }
-
-pub fn Encoder.add_note(edit self, piece: [u8]) -> List<u8> { @covered_chunk(note_name, piece) }
 
 // The note ends with a checksum of itself and the pixels, so it can't outlive a change to either.
 pub fn Encoder.end(self) -> List<u8> {
-  last = @crc.value.be_bytes()
-  framed(note_name, last, Crc.of(last)) + framed("IEND", [], Crc.empty())
-}
-
-fn Encoder.covered_chunk(edit self, name: [u8], contents: [u8]) -> List<u8> {
-  sum = Crc.of(contents)
-  @crc = @crc.then(sum)
-  framed(name, contents, sum)
+  closing = zlib.closing(@sums.adler)
+  last = @sums.pixels.then(Crc.of(closing)).then(@sums.note).value.be_bytes()
+  concat([
+    framed("IDAT", closing, Crc.of(closing)),
+    framed(note_name, last, Crc.of(last)),
+    framed("IEND", [], Crc.empty()),
+  ])
 }
 
 fn framed(name: [u8], contents: [u8], sum: Crc) -> List<u8> {

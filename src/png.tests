@@ -6,17 +6,16 @@ import ./picture { Color }
 fn encode(picture: Picture, note: [u8], band_rows: Size = 3, piece: Size = 5) -> List<u8> {
   var encoder = Encoder()
   var file = encoder.begin(picture.width, picture.height)
+  for part in note.chunks(piece) { file.extend(encoder.add(Piece.of_note(part))) }
   for top in 0..picture.height by band_rows {
     var band = Picture(picture.width, top, min(band_rows, picture.height - top))
     for y in top..band.bottom() {
       for x in 0..picture.width { band.set(x, y, picture.get(x, y)) }
     }
 
-    file.extend(encoder.add_band(Band(band)))
+    file.extend(encoder.add(Piece.of_rows(band)))
   }
 
-  file.extend(encoder.end_pixels())
-  for part in note.chunks(piece) { file.extend(encoder.add_note(part)) }
   file + encoder.end()
 }
 
@@ -78,15 +77,18 @@ test "no flipped bit and no cut gives a different note" {
 
 test "a note that's kept with other pixels is refused" {
   (file, other) = (encode(dot(), [4]), encode(dot(blue: 4), [4]))
-  at = (file.find_bytes(note_name) else panic("it has a note")) - 4
-  expect read_note(other[..at] + file[at..]) fails Unreadable.damaged
-  expect read_note(file[..at] + file[file.size - 12..]) fails Unreadable.no_note
+  start = (file.find_bytes("IDAT") else panic("it has pixels")) - 4
+  end = file.size - 28  // The note's checksum and IEND come after the pixels.
+  expect read_note(
+    file[..start] + other[start..other.size - 28] + file[end..]
+  ) fails Unreadable.damaged
+  expect read_note(file[..33] + file[start..end] + file[file.size - 12..]) fails Unreadable.no_note
 }
 
 test "a chunk may be too large to check at once" {
   note = List.filled_by(17 * max_extent + 5, at => u8(at % 251))
   var file = encode(dot(), note, piece: note.size)
   expect read_note(file) == note
-  file[file.size - 40] ^= 1
+  file[note.size] ^= 1
   expect read_note(file) fails Unreadable.damaged
 }

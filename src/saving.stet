@@ -4,7 +4,7 @@ import file_changes { Writer }
 import io
 import ./drawing { Drawing }
 import ./note
-import ./png { Band, Encoder }
+import ./png { Encoder, Piece }
 
 const band_rows = 16
 
@@ -21,30 +21,45 @@ pub fn save(path: Path, drawing: Drawing) {
 
 type Sink = file(Writer) | memory(List<u8>)
 
-fn Sink.add(edit self, piece: [u8]) {
+// Syncing as it goes lets the disk work while the other cores paint, and leaves little for the end.
+const sync_every = 8 << 20
+
+fn Sink.add(edit self, bytes: [u8]) {
   match edit self {
-    :file(writer) => writer.add(piece)
-    :memory(whole) => whole.extend(piece)
+    :file(writer) => {
+      before = writer.position()
+      writer.add(bytes)
+      if writer.position() / sync_every > before / sync_every { writer.sync() }
+    }
+    :memory(whole) => whole.extend(bytes)
   }
 }
 
 type Output { sink: Sink, encoder: Encoder }
 
+// What one chunk holds.
+type Part = opening | wedge(Size) | band(top: Size)
+
 fn write(drawing: Drawing, take sink: Sink) -> Sink {
+  (view, height) = (drawing.view(), drawing.height())
+  var parts: List<Part> = [:opening]
+  for index in 0..view.wedges.size { parts.push(:wedge(index)) }
+  for top in 0..height by band_rows { parts.push(:band(top)) }
+
   var output = Output { sink, encoder: Encoder() }
-  height = drawing.height()
-  output.sink.add(output.encoder.begin(drawing.view().width, height))
+  output.sink.add(output.encoder.begin(view.width, height))
   output = cores.fold(
-    List.filled_by(height.ceil_div(band_rows), k => k * band_rows),
+    parts,
     :in_order,
     output,
-    top => Band(drawing.rows(top, min(band_rows, height - top))),
-    (edit so_far, take band) => so_far.sink.add(so_far.encoder.add_band(band)),
+    part => match part {
+      :opening => Piece.of_note(note.opening(view, drawing.view_top()))
+      :wedge(index) => Piece.of_note(view.wedges[index].runs())
+      :band(top) => Piece.of_rows(drawing.rows(top, min(band_rows, height - top)))
+    },
+    (edit so_far, take piece) => so_far.sink.add(so_far.encoder.add(piece)),
   )
 
-  output.sink.add(output.encoder.end_pixels())
-  output.sink.add(output.encoder.add_note(note.opening(drawing.view(), drawing.view_top())))
-  for wedge in drawing.view().wedges { output.sink.add(output.encoder.add_note(wedge.runs())) }
   output.sink.add(output.encoder.end())
   take output.sink
 }

@@ -1,4 +1,5 @@
 // Filters and compresses a band of a PNG's rows, with no need of any other band.
+import hint
 import masks
 import cpu/simd512
 import ./checksums { Adler }
@@ -107,20 +108,18 @@ simd fn Residuals.checksum(self) -> Adler {
   simd512.enable()
 
   var sum = 0, by_offset = 0
-  for channel, residuals in @channels {
-    // passed counts each byte once for every group from its own to the last.
-    var sums = [u32(0); 16], passed = [u32(0); 16]
-    for at in 0..residuals.size - 15 by 16 {
-      for k in 0..16 {
-        sums[k] +%= u32(residuals[at + k])
-        passed[k] +%= sums[k]
-      }
+  for block, mark in @marks {
+    if mark == 0 { continue }
+    (reds, greens, blues) = @block(block)
+    var block_sum = i32(0), block_by_offset = i32(0)
+    for k in 0..lanes {
+      (red, green, blue) = (i32(reds[k]), i32(greens[k]), i32(blues[k]))
+      block_sum += red + green + blue
+      block_by_offset += i32(3 * k) * (red + green + blue) + green + 2 * blue
     }
 
-    for k in 0..16 {
-      sum += sums[k]
-      by_offset += Int(sums[k]) * (3 * (residuals.size + k) + channel) - 3 * 16 * Int(passed[k])
-    }
+    sum += block_sum
+    by_offset += 3 * lanes * block * Int(block_sum) + block_by_offset
   }
 
   Adler.of_sums(3 * @width, sum, 3 * @width * sum - by_offset)
@@ -189,39 +188,60 @@ fn CodeBook.new(take alphabet: Alphabet) -> CodeBook {
 }
 
 simd fn Residuals.put(self, book: CodeBook, start: Bits, edit output: [u8]) -> Bits {
+  simd512.enable()
+
   var bits = start, next = 0
   for block, mark in @marks {
+    if mark == 0 { continue }
     (reds, greens, blues) = @block(block)
-    var rest = mark
-    while rest != 0 {
-      k = rest.trailing_zeros()
-      rest = masks.clear_first_set_bit(rest)
-      var gap = lanes * block + k - next
-      next += gap + 1
-      if not (0 <= gap < book.quick_gaps) {
-        bits = put_long_gap(book.alphabet, gap, bits, edit output)
-        gap = 0
-      }
+    var pixels = [u8(0); 3 * lanes], rest = mark
+    pixels[..lanes].copy_from(reds)
+    pixels[lanes..2 * lanes].copy_from(greens)
+    pixels[2 * lanes..].copy_from(blues)
 
-      (zeros, red) = (book.gaps[gap], book.literals[reds[k]])
-      (green, blue) = (book.literals[greens[k]], book.literals[blues[k]])
-      pixel = followed_by(red, followed_by(green, blue.bits))
-      bits.put(
-        edit output,
-        followed_by(zeros, pixel),
-        zeros.size +% red.size +% green.size +% blue.size,
-      )
+    // after is the pixel that follows the last one written, counted from the block's first.
+    var after = next - lanes * block
+    loop {
+      put_quickly(book, pixels, edit rest, edit after, edit bits, edit output)
+      if rest == 0 { break }
+      bits = put_long_gap(book.alphabet, rest.trailing_zeros() - after, bits, edit output)
+      after = rest.trailing_zeros()
     }
+
+    next = lanes * block + after
   }
 
   put_long_gap(book.alphabet, @width - next, bits, edit output)
 }
 
-inline fn followed_by(code: Code, later: u64) -> u64 {
-  u64(code.bits) | (later <<% (code.size & 63))
+// Writes the marked pixels, each with the gap before it, until it comes to a gap that isn't quick.
+inline fn put_quickly(
+  book: CodeBook,
+  pixels: [u8; 3 * lanes],
+  edit marks: u64,
+  edit after: Int,
+  edit bits: Bits,
+  edit output: [u8],
+) {
+  while marks != 0 {
+    k = marks.trailing_zeros()
+    gap = k - after
+    if not (0 <= gap < book.quick_gaps) { return }
+    (zeros, red) = (book.gaps[gap], book.literals[pixels[k]])
+    (green, blue) = (book.literals[pixels[lanes + k]], book.literals[pixels[2 * lanes + k]])
+    all = followed_by(zeros, followed_by(red, followed_by(green, blue.bits)))
+    bits.put(edit output, all, zeros.size + red.size + green.size + blue.size)
+    marks = masks.clear_first_set_bit(marks)
+    after = k + 1
+  }
 }
 
+// The code book sees to it that the sizes fit.
+inline fn followed_by(code: Code, later: u64) -> u64 { u64(code.bits) | (later <<% code.size) }
+
 fn put_long_gap(alphabet: Alphabet, gap: Size, start: Bits, edit output: [u8]) -> Bits {
+  hint.no_inline()
+
   var bits = start, zeros = 3 * gap
   while zeros > 0 {
     size = if zeros == 3 * gap or zeros < min_run { 1 } else { min(zeros, max_run) }

@@ -32,43 +32,31 @@ pub data Swept { wedge: Wedge, cut_short: Size, tiles: List<i32> }
 pub simd fn sweep(peaks: Peaks, camera: Camera, left: Size) -> Swept {
   simd512.enable()
 
-  var rises = Rises {}, tops: [Top; wedge_width] = [0; wedge_width], cut_short = 0
-  rises.steps.reserve((camera.rows() + 1) * wedge_width)
+  var findings = Findings {}, cut_short = 0
+  findings.steps.reserve(camera.rows() * wedge_width)
   for first in 0..min(wedge_width, camera.width - left) by lanes {
     var bundle = Bundle(peaks.terrain, camera, left + first)
-    bundle.march(peaks, camera, edit rises)
-    tops[first..first + lanes].copy_from(bundle.tops)
+    bundle.march(peaks, camera, edit findings)
     cut_short += bundle.cut_short
   }
 
-  // A row with no step of its own shows the same step as the row below.
-  var wedge = Wedge(), latest = [u32(0); wedge_width], steps = [u32(0); wedge_width]
-  for row in 0..(tops.max() else 0) {
-    risen = rises.steps.chunk(row, wedge_width)
-    for k in 0..wedge_width {
-      latest[k] = max(latest[k], risen[k])
-      steps[k] = if i32(row) < tops[k] { latest[k] } else { 0 }
-    }
-
-    wedge.add_row(steps)
-  }
-
-  Swept { wedge, cut_short, tiles: take rises.tiles }
+  var wedge = Wedge()
+  for steps in findings.steps.chunks(wedge_width) { wedge.add_row(steps) }
+  Swept { wedge, cut_short, tiles: take findings.tiles }
 }
 
-// The wedge's pixels, row by row from the bottom. A step that rises into several rows is only
-// written in the lowest of them, and the others keep 0.
-type Rises {
+// What a wedge's bundles have found so far. steps has its pixels, row by row from the bottom.
+type Findings {
   steps: List<u32> = [],
   tiles: List<i32> = [],
   recent_tiles: [i32; 1024] = [-1; 1024],
   samples: Samples = Samples {},
 }
 
-inline fn Rises.reach(edit self, row: Int) { @steps.grow_to((row + 1) * wedge_width, 0) }
+inline fn Findings.reach(edit self, rows: Int) { @steps.grow_to(rows * wedge_width, 0) }
 
 // Notes the tiles at the corners of the chosen lanes' areas, which are all that those touch.
-inline fn Rises.add_tiles(edit self, terrain: Terrain, area: Area, chosen: u16) {
+inline fn Findings.add_tiles(edit self, terrain: Terrain, area: Area, chosen: u16) {
   across = i32(tiles_across(terrain.columns))
   var corners = [[i32(0); lanes]; 4]
   for k in 0..lanes {
@@ -112,7 +100,7 @@ fn Bundle.new(terrain: Terrain, camera: Camera, left: Size) -> Bundle {
 }
 
 // As in first_stop, it tries a longer stretch after each skip, and a shorter one after each miss.
-simd fn Bundle.march(edit self, peaks: Peaks, camera: Camera, edit rises: Rises) {
+simd fn Bundle.march(edit self, peaks: Peaks, camera: Camera, edit findings: Findings) {
   simd512.enable()
   simd.enable_gathers()
 
@@ -138,15 +126,15 @@ simd fn Bundle.march(edit self, peaks: Peaks, camera: Camera, edit rises: Rises)
         & masks.bitmask_x16(k => ceilings[k] < min(floors[k] + span, hole))
       tops_before = @tops
       if smooth != 0 {
-        @climb(peaks.terrain, camera, smooth, floors, step, edit rises)
+        @climb(peaks.terrain, camera, smooth, floors, step, edit findings)
       }
 
       for k in 0..lanes * Int(open != smooth) {
-        if has(open & ~smooth, k) { @climb_alone(peaks, camera, k, step, edit rises) }
+        if has(open & ~smooth, k) { @climb_alone(peaks, camera, k, step, edit findings) }
       }
 
       risen = masks.bitmask_x16(k => @tops[k] > tops_before[k])
-      if risen != 0 { rises.add_tiles(peaks.terrain, area, risen) }
+      if risen != 0 { findings.add_tiles(peaks.terrain, area, risen) }
       for k in 0..lanes {
         @ends[k] = if @tops[k] == i32(camera.rows()) { 1 } else { @ends[k] }
       }
@@ -242,7 +230,7 @@ fn Bundle.climb_alone(
   camera: Camera,
   k: masks.Lane16,
   first: Step,
-  edit rises: Rises,
+  edit findings: Findings,
 ) {
   ray = Ray { origin: camera.origin, x: @east[k], y: @south[k] }
   end = min(first + stretch, @ends[k])
@@ -255,8 +243,8 @@ fn Bundle.climb_alone(
       return
     }
 
-    rises.reach(@tops[k])
-    rises.steps[@tops[k] * wedge_width + @left % wedge_width + k] = u32(step)
+    findings.reach(@tops[k] + 1)
+    findings.steps[@tops[k] * wedge_width + @left % wedge_width + k] = u32(step)
     @tops[k] += 1
   }
 }
@@ -269,29 +257,32 @@ inline fn Bundle.climb(
   chosen: u16,
   floors: [Height; lanes],
   first: Step,
-  edit rises: Rises,
+  edit findings: Findings,
 ) {
-  rises.samples.measure(terrain, @course(terrain, camera, chosen, first), floors)
+  findings.samples.measure(terrain, @course(terrain, camera, chosen, first), floors)
   var limits: [Top; lanes] = [0; lanes]
   for k in 0..lanes {
     limits[k] = if has(chosen, k) { i32(camera.rows()) } else { 0 }
   }
 
-  tops = rises.samples.find_tops(camera, floors, first, @tops, limits)
-  var risen = u64(masks.bitmask_x16(k => tops[k] > @tops[k]))
-  if risen == 0 { return }
-  @tops = tops
-
-  // Each step is written in the row that was empty before it. If it didn't rise into that row, the
-  // step that does will replace it.
-  rises.reach(tops.max() else 0)
-  while risen != 0 {
-    k = risen.trailing_zeros()
-    risen = masks.clear_first_set_bit(risen)
-    edit column = rises.steps[@left % wedge_width + k..]
-    samples = rises.samples.steps[..stretch]
-    for j in 0..stretch { column[samples[j].empty_row[k]] = u32(first + j) }
+  tops = findings.samples.find_tops(camera, floors, first, @tops, limits)
+  var lowest = i32(camera.rows()), highest = i32(0)
+  for k in 0..lanes {
+    lowest = min(lowest, if tops[k] > @tops[k] { @tops[k] } else { i32.max_value() })
+    highest = max(highest, if tops[k] > @tops[k] { tops[k] } else { 0 })
   }
+
+  findings.reach(highest)
+  for row in lowest..highest {
+    late = findings.samples.steps_below(i16(row))
+    edit steps = findings.steps[Int(row) * wedge_width + @left % wedge_width..][..lanes]
+    for k in 0..lanes {
+      is_new = (@tops[k] <= row) & (row < tops[k])
+      steps[k] = if is_new { u32(first) + late[k] } else { steps[k] }
+    }
+  }
+
+  @tops = tops
 }
 
 // Where each lane is among the cells' centers, and how it moves. x and y are fractions of a cell,
@@ -336,17 +327,19 @@ inline fn Bundle.course(self, terrain: Terrain, camera: Camera, chosen: u16, ste
 }
 
 // One step of each lane. It has Terrain.ground above the floor, as far as that fits in 32 bits: the
-// northern blend, how much higher the southern is, and the southern's weight. empty_row is where
-// the lane's lowest empty row began among the wedge's pixels, as it came to this step.
+// northern blend, how much higher the southern is, and the southern's weight.
 data Sample {
   northern: [i32; lanes] = [0; lanes],
   southward: [i32; lanes] = [0; lanes],
   weight: [i32; lanes] = [0; lanes],
-  empty_row: Words = [0; lanes],
 }
 
 // Each pass over a stretch is a loop of its own, so that many steps are under way at once.
-type Samples { steps: List<Sample> = List.filled(stretch, Sample {}) }
+// tops has each lane's lowest empty row after each step.
+type Samples {
+  steps: List<Sample> = List.filled(stretch, Sample {}),
+  tops: [i16; stretch * lanes] = [0; stretch * lanes],
+}
 
 inline fn Samples.measure(edit self, terrain: Terrain, start: Course, floors: [Height; lanes]) {
   row_size = u32(2 * terrain.columns)
@@ -394,10 +387,9 @@ inline fn Samples.find_tops(
     rows_per_unit[j] = 1.0 / (2.0 * F64(camera.half_pitch) * step)
   }
 
-  for j, edit sample in @steps {
+  for j, sample in @steps {
     (level, scale) = (levels[j], rows_per_unit[j])
     for k in 0..lanes {
-      sample.empty_row[k] = u32(tops[k]) * wedge_width
       northern = F64(sample.northern[k]).mul_add(F64(max_weight + 1), floor_altitudes[k] - level)
       rows = (
         F64(sample.southward[k]).mul_add(F64(sample.weight[k]), northern) * scale
@@ -405,9 +397,23 @@ inline fn Samples.find_tops(
       above_level = i32(rows.to_int_clamped(-max_rows_each_way, max_rows_each_way))
       tops[k] = max(tops[k], min(above_level + i32(camera.rows_down), limits[k]))
     }
+
+    edit after = @tops.chunk(j, lanes)
+    for k in 0..lanes { after[k] = i16(tops[k]) }
   }
 
   tops
+}
+
+// Counts the steps that each lane takes before it fills a row. They're compared two at a time.
+inline fn Samples.steps_below(self, row: i16) -> [u16; lanes] {
+  var pairs = [u16(0); 2 * lanes], counts = [u16(0); lanes]
+  for at in 0..stretch * lanes by 2 * lanes {
+    for k in 0..2 * lanes { pairs[k] += u16(@tops[at + k] <= row) }
+  }
+
+  for k in 0..lanes { counts[k] = pairs[k] + pairs[lanes + k] }
+  counts
 }
 
 const max_weight = (1 << weight_bits) - 1

@@ -45,7 +45,7 @@ pub fn Colors.read(raster: Raster, wanted: [Bool]) -> Colors {
 }
 
 // Reading across this many unwanted tiles costs about as much as starting another read.
-const max_gap = 48
+const max_gap = 200
 
 // Returns the wanted tiles of one row of tiles.
 fn read_row(raster: Raster, row: Size, wanted: [Bool]) -> List<u8> {

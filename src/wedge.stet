@@ -26,25 +26,33 @@ pub fn Wedge.rows(self) -> Size { @row_starts.size }
 
 pub fn Wedge.runs(self) -> [u8] { @bytes[..@bytes.size - spare] }
 
-pub inline fn Wedge.add_row(edit self, steps: [u32; wedge_width]) {
-  var before = [u32(0); wedge_width], words = [u32(0); wedge_width]
-  before[1..].copy_from(steps[..wedge_width - 1])
-  for k in 0..wedge_width {
-    words[k] = (steps[k] <<% 8) | (min(steps[k] -% before[k] +% max_change, no_fit) << 4)
-  }
+pub inline fn Wedge.add_row(edit self, steps: [u32]) {
+  require steps.size == wedge_width
+
+  var before = [u32(0); wedge_width + 1]
+  for x in 0..wedge_width { before[x + 1] = steps[x] }
 
   var row = [u8(0); 4 * wedge_width + 4], size: Size = 0
   for first in 0..wedge_width by 64 {
-    var starts =
-      masks.bitmask_x64(k => steps[first + k] != before[first + k]) | 0x0001_0001_0001_0001
-    var k = 0
+    var words = [u32(0); 64], sizes = [u8(0); 64], starts = u64(0)
+    for group in 0..64 by max_run {
+      for k in 0..max_run {
+        x = first + group + k
+        change = min(steps[x] -% before[x] +% max_change, no_fit)
+        words[group + k] = (steps[x] <<% 8) | (change << 4)
+        sizes[group + k] = if change == no_fit { 4 } else { 1 }
+      }
+
+      starts |= u64(
+        masks.bitmask_x16(k => steps[first + group + k] != before[first + group + k]) | 1
+      ) << group
+    }
+
     while starts != 0 {
-      word = words[first + k]
+      k = starts.trailing_zeros()
       starts = masks.clear_first_set_bit(starts)
-      next = starts.trailing_zeros()
-      row.store_le32(size, word | u32.wrap(next - k - 1))
-      size += 1 + 3 * Int((word >> 4) & 15 == no_fit)
-      k = next
+      row.store_le32(size, words[k] | u32.wrap(starts.trailing_zeros() - k - 1))
+      size += sizes[k]
     }
   }
 
@@ -56,6 +64,14 @@ pub inline fn Wedge.add_row(edit self, steps: [u32; wedge_width]) {
 // A run is always written at its longest, so a row that's being read has extra room.
 pub type Row = [Step32; wedge_width + max_run]
 pub const empty_row: Row = [0; wedge_width + max_run]
+
+// Asks for the runs of some rows to be brought into the cache.
+pub fn Wedge.prefetch(self, first: Int, end: Int) {
+  if first >= @rows() { return }
+  for at in Int(@row_starts[first])..Int(@row_starts.get(end) else u32(@bytes.size)) by 64 {
+    @bytes.prefetch(at)
+  }
+}
 
 pub simd fn Wedge.read_row(self, row: Size, edit steps: Row) {
   simd512.enable()

@@ -15,16 +15,18 @@ pub const opening: [u8] = [0x78, 0x01]
 pub fn closing(checksum: Adler) -> List<u8> { concat([[0x03, 0x00], checksum.value().be_bytes()]) }
 
 // Whole bytes go to the output before at, and the rest wait in the low bits of pending.
-pub data Bits { at: Size, pending: u64 = 0, count: Int = 0 } where 0 <= count < 8
+pub data Bits { at: Size, pending: u64 = 0, count: Spare = 0 }
+
+type Spare = u32 where it < 8
 
 pub const max_put = 56
 
 // The output needs eight bytes of room.
 pub inline fn Bits.put(edit self, edit output: [u8], bits: u64, size: u32) {
   all = @pending | (bits <<% @count)
-  total = @count + Int(size)
+  total = @count + size
   output.store_le64(@at, all)
-  self = Bits { at: @at + total / 8, pending: all >> (total & max_put), count: total % 8 }
+  self = Bits { at: @at + Int(total / 8), pending: all >> (total & max_put), count: total % 8 }
 }
 
 pub inline fn Bits.put_code(edit self, edit output: [u8], code: Code) {
@@ -78,6 +80,6 @@ pub fn Alphabet.open_block(self, edit bits: Bits, edit output: [u8]) {
 pub fn Alphabet.close_block(self, edit bits: Bits, edit output: [u8]) {
   bits.put_code(edit output, @codes[end_of_block])
   bits.put(edit output, 0, 3)
-  bits.put(edit output, 0, u32((8 - bits.count) % 8))
+  bits.put(edit output, 0, (8 - bits.count) % 8)
   bits.put(edit output, 0xffff_0000, 32)
 }
