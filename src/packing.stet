@@ -155,5 +155,6 @@ simd fn measure_blocks(
     }
   }
 
+  drops.grow_to(block_side * columns, 0)  // The last blocks may reach past the grid.
   drops
 }

@@ -72,7 +72,9 @@ pub data Terrain {
 }
   where lows.size == 2 * (columns * rows + 1),
     columns <= ceilings.columns * block_side,
-    rows <= ceilings.rows * block_side
+    rows <= ceilings.rows * block_side,
+    drops.size == ceilings.rows,
+    drops.all(row => row.is_empty() or row.size == block_side * columns)
 
 pub fn Terrain.has(self, point: Point) -> Bool {
   point.x < @columns * one_cell and point.y < @rows * one_cell
@@ -80,6 +82,7 @@ pub fn Terrain.has(self, point: Point) -> Bool {
 
 // A cell's height, for claims.
 pub spec fn Terrain.at(self, column: Int, row: Int) -> Int {
+  opaque
   if not (0 <= column < @columns and 0 <= row < @rows) { return hole }
   @ceilings.at(column >> block_bits, row >> block_bits) - @depth(column, row)
 }
