@@ -6,7 +6,7 @@ import masks
 import cpu/simd
 import cpu/simd512
 import ./camera { Camera, max_rows_each_way }
-import ./march { first_stop }
+import ./march { first_stop, march }
 import ./peaks { Level, Peaks, block_size, level_count, size_bits }
 import ./ray { Ray, Step, Stride32, max_steps, steps_per_cell }
 import ./terrain {
@@ -14,7 +14,7 @@ import ./terrain {
   hole, one_cell, span, weight_bits,
 }
 import ./tiles { tile_bits, tiles_across }
-import ./wedge { Wedge, wedge_width }
+import ./wedge { Wedge, read_column, wedge_width }
 
 const lanes = 16
 type Top = i32 where 0 <= it <= 2 * max_rows_each_way
@@ -30,6 +30,10 @@ pub data Swept { wedge: Wedge, cut_short: Size, tiles: List<i32> }
 
 // Surveys the wedge that begins at column left.
 pub simd fn sweep(peaks: Peaks, camera: Camera, left: Size) -> Swept {
+  tested claim every k in 0..min(wedge_width, camera.width - left) {
+    read_column(result.wedge.runs(), k) == march(peaks, camera.ray(left + k), camera.sights()).steps
+  }
+
   simd512.enable()
 
   var findings = Findings {}, cut_short = 0
