@@ -1,5 +1,4 @@
 // Filters and compresses a band of a PNG's rows, with no need of any other band.
-import hint
 import masks
 import cpu/simd512
 import ./checksums { Adler }
@@ -240,8 +239,6 @@ inline fn put_quickly(
 inline fn followed_by(code: Code, later: u64) -> u64 { u64(code.bits) | (later <<% code.size) }
 
 fn put_long_gap(alphabet: Alphabet, gap: Size, start: Bits, edit output: [u8]) -> Bits {
-  hint.no_inline()
-
   var bits = start, zeros = 3 * gap
   while zeros > 0 {
     size = if zeros == 3 * gap or zeros < min_run { 1 } else { min(zeros, max_run) }

@@ -4,7 +4,6 @@
 // changes slowly, so a row is a series of runs. A run's byte has its length less one in the low
 // four bits, and how its step differs from the last run's in the high four. If the difference
 // doesn't fit, the step itself follows in three bytes.
-import hint
 import masks
 import cpu/simd512
 import ./ray { Step32 }
@@ -79,18 +78,17 @@ pub simd fn Wedge.read_row(self, row: Size, edit steps: Row) {
   if row >= @rows() { return steps.fill(0) }
   var at = Int(@row_starts[row]), x: Size = 0, step = i32(0)
   while x < wedge_width {
-    word = @bytes.load_le32(at)
-    change = (word >> 4) & 15
-    step += i32(change) - max_change
-    at += 1
-    if change == no_fit {
-      hint.cold_path()
-      step = i32(word >> 8)
-      at += 3
+    run = @bytes[at]
+    if run >> 4 == no_fit {
+      step = i32(@bytes.load_le32(at) >> 8)
+      at += 4
+    } else {
+      step += i32(run >> 4) - max_change
+      at += 1
     }
 
     steps[x..x + max_run].fill(step)
-    x += Int(word & 15) + 1
+    x += Int(run & 15) + 1
   }
 }
 
