@@ -155,31 +155,44 @@ inline fn count_gap(edit counts: [Int; symbol_count], gap: Size) {
 // Gaps shorter than quick_gaps fit in one write along with any pixel.
 type CodeBook {
   alphabet: Alphabet,
-  literals: [Code; 256],
-  gaps: [Code; max_gap + 1],
+  literals: [Literal; 256],
+  gaps: [Gap; max_gap + 1],
   quick_gaps: QuickGaps,
 }
 
+// These are Codes whose types show that a gap and three literals fit in one write.
+data Literal { bits: LiteralBits = 0, size: LiteralSize = 0 }
+data Gap { bits: u32 = 0, size: GapSize = 0 }
+
+const max_gap_size = max_put - 3 * max_code_size
+type LiteralBits = u32 where it < 1 << max_code_size
+type LiteralSize = u32 where it <= max_code_size
+type GapSize = u32 where it <= max_gap_size
 type QuickGaps = Int where 0 <= it <= max_gap + 1
 
 // A gap of one pixel is too short for a copy, so it's three zeros. They may not fit in a Code, and
 // then it's left to put_long_gap.
 fn CodeBook.new(take alphabet: Alphabet) -> CodeBook {
-  var literals = [Code { bits: 0, size: 0 }; 256], gaps = [Code { bits: 0, size: 0 }; max_gap + 1]
-  for byte, edit code in literals { code = alphabet.literal(u8(byte)) }
+  var literals = [Literal {}; 256], gaps = [Gap {}; max_gap + 1]
+  for byte, edit literal in literals {
+    code = alphabet.literal(u8(byte))
+    literal = Literal { bits: code.bits, size: code.size }
+  }
 
   var quick_gaps: QuickGaps = 1
-  zero = literals[0]
+  zero = alphabet.literal(0)
   for gap in 1..=max_gap {
     spelled_size = 3 * u32(gap) * zero.size
     copied = if gap == 1 { none } else { some(zero.then(alphabet.run(3 * gap - 1))) }
-    if min(spelled_size, copied?.size else spelled_size) > max_put - 3 * max_code_size { break }
-    if copied is some(code) and code.size < spelled_size {
-      gaps[gap] = code
+    if min(spelled_size, copied?.size else spelled_size) > max_gap_size { break }
+    var code = Code { bits: 0, size: 0 }
+    if copied is some(shorter) and shorter.size < spelled_size {
+      code = shorter
     } else {
-      for _ in 0..3 * gap { gaps[gap] = gaps[gap].then(zero) }
+      for _ in 0..3 * gap { code = code.then(zero) }
     }
 
+    gaps[gap] = Gap { bits: code.bits, size: code.size }
     quick_gaps = gap + 1
   }
 
@@ -228,15 +241,14 @@ inline fn put_quickly(
     if not (0 <= gap < book.quick_gaps) { return }
     (zeros, red) = (book.gaps[gap], book.literals[pixels[k]])
     (green, blue) = (book.literals[pixels[lanes + k]], book.literals[pixels[2 * lanes + k]])
-    all = followed_by(zeros, followed_by(red, followed_by(green, blue.bits)))
+    from_green = u64(green.bits) | (u64(blue.bits) << green.size)
+    from_red = u64(red.bits) | (from_green << red.size)
+    all = u64(zeros.bits) | (from_red << zeros.size)
     bits.put(edit output, all, zeros.size + red.size + green.size + blue.size)
     marks = masks.clear_first_set_bit(marks)
     after = k + 1
   }
 }
-
-// The code book sees to it that the sizes fit.
-inline fn followed_by(code: Code, later: u64) -> u64 { u64(code.bits) | (later <<% code.size) }
 
 fn put_long_gap(alphabet: Alphabet, gap: Size, start: Bits, edit output: [u8]) -> Bits {
   var bits = start, zeros = 3 * gap

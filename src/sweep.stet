@@ -14,7 +14,7 @@ import ./terrain {
   hole, one_cell, span, weight_bits,
 }
 import ./tiles { tile_bits, tiles_across }
-import ./wedge { Wedge, read_column, wedge_width }
+import ./wedge { Step24, Wedge, read_column, wedge_width }
 
 const lanes = 16
 type Top = i32 where 0 <= it <= 2 * max_rows_each_way
@@ -51,7 +51,7 @@ pub simd fn sweep(peaks: Peaks, camera: Camera, left: Size) -> Swept {
 
 // What a wedge's bundles have found so far. steps has its pixels, row by row from the bottom.
 type Findings {
-  steps: List<u32> = [],
+  steps: List<Step24> = [],
   tiles: List<i32> = [],
   recent_tiles: [i32; 1024] = [-1; 1024],
   samples: Samples = Samples {},

@@ -17,6 +17,8 @@ const no_fit = 15
 // Runs are written and read as whole words, so a wedge ends with spare bytes.
 const spare = 3
 
+pub type Step24 = u32 where it < 1 << 24
+
 pub type Wedge { bytes: List<u8> = [0, 0, 0], row_starts: List<u32> = [] }
 
 pub fn Wedge.new() -> Wedge { Wedge {} }
@@ -25,7 +27,7 @@ pub fn Wedge.rows(self) -> Size { @row_starts.size }
 
 pub fn Wedge.runs(self) -> [u8] { @bytes[..@bytes.size - spare] }
 
-pub inline fn Wedge.add_row(edit self, steps: [u32]) {
+pub inline fn Wedge.add_row(edit self, steps: [Step24]) {
   require steps.size == wedge_width
 
   var before = [u32(0); wedge_width + 1]
@@ -38,7 +40,7 @@ pub inline fn Wedge.add_row(edit self, steps: [u32]) {
       for k in 0..max_run {
         x = first + group + k
         change = min(steps[x] -% before[x] +% max_change, no_fit)
-        words[group + k] = (steps[x] <<% 8) | (change << 4)
+        words[group + k] = (steps[x] << 8) | (change << 4)
         sizes[group + k] = if change == no_fit { 4 } else { 1 }
       }
 
@@ -50,7 +52,7 @@ pub inline fn Wedge.add_row(edit self, steps: [u32]) {
     while starts != 0 {
       k = starts.trailing_zeros()
       starts = masks.clear_first_set_bit(starts)
-      row.store_le32(size, words[k] | u32.wrap(starts.trailing_zeros() - k - 1))
+      row.store_le32(size, words[k] | u32(starts.trailing_zeros() - k - 1))
       size += sizes[k]
     }
   }

@@ -1,9 +1,9 @@
 import random
 
 test "rows and columns both read back" (seed: u64) {
-  var rng = random.new(seed), wedge = Wedge(), rows = List<[u32; wedge_width]>()
+  var rng = random.new(seed), wedge = Wedge(), rows = List<[Step24; wedge_width]>()
   for _ in 0..rng.below(5) {
-    var steps = [u32(0); wedge_width], step = 1 + rng.below(20)
+    var steps: [Step24; wedge_width] = [0; wedge_width], step = 1 + rng.below(20)
     rarity = [1, 3, 40][rng.below(3)]
     for edit pixel in steps {
       if rng.below(rarity) == 0 {

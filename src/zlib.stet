@@ -23,7 +23,7 @@ pub const max_put = 56
 
 // The output needs eight bytes of room.
 pub inline fn Bits.put(edit self, edit output: [u8], bits: u64, size: u32) {
-  all = @pending | (bits <<% @count)
+  all = @pending | (bits << @count)
   total = @count + size
   output.store_le64(@at, all)
   self = Bits { at: @at + Int(total / 8), pending: all >> (total & max_put), count: total % 8 }
