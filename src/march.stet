@@ -61,7 +61,7 @@ inline fn is_clear(
   (_, south) = neighbors(max(near.y, far.y), peaks.terrain.rows)
   ceiling = peaks.ceiling(level, west, east, north, south)
 
-  // Each step is between the two ends, and blending never lifts the ground above its cells.
+  // Blending never lifts the ground above its cells.
   prove every step in first..=last {
     if ceiling != hole {
       peaks.terrain.surface(ray.origin.x + ray.x * step, ray.origin.y + ray.y * step)
@@ -69,6 +69,7 @@ inline fn is_clear(
         and ground <= ceiling * centimeter
     }
   } by {
+    // Each step is between the two ends.
     prove min(near.x, far.x) <= ray.origin.x + ray.x * step <= max(near.x, far.x)
     prove min(near.y, far.y) <= ray.origin.y + ray.y * step <= max(near.y, far.y)
   }
