@@ -95,6 +95,8 @@ pub fn Packed.into_terrain(take self, columns: Side, rows: Side) -> Terrain {
 
   var lows = take @lows
   lows.grow_by(2, 0)
+
+  // allow(slow-guard): it runs once, and looks at one size for each row of blocks.
   Terrain {
     columns,
     rows,
