@@ -62,12 +62,12 @@ pub fn Blocks.height(self, column: Index, row: Index) -> Height {
 // bytes so that any cell can be read along with the next. floors and ceilings have the lowest and
 // the highest cell of each block, and a cell is usually less than a span below its ceiling. For a
 // row of blocks where that isn't so, drops has how many more spans each cell is below it.
-pub data Terrain {
-  columns: Side,
-  rows: Side,
-  lows: List<u8>,
-  floors: Blocks,
-  ceilings: Blocks,
+pub type Terrain {
+  pub readonly columns: Side,
+  pub readonly rows: Side,
+  pub readonly lows: List<u8>,
+  pub readonly floors: Blocks,
+  pub readonly ceilings: Blocks,
   drops: List<List<u8>>,
 }
   where lows.size == 2 * (columns * rows + 1),
@@ -75,6 +75,56 @@ pub data Terrain {
     rows <= ceilings.rows * block_side,
     drops.size == ceilings.rows,
     drops.all(row => row.is_empty() or row.size == block_side * columns)
+  claim every column in 0..@columns {
+    every row in 0..@rows {
+      @floors.at(column >> block_bits, row >> block_bits) <= @at(column, row)
+    }
+  }
+
+// heights is what the other arguments stand for, row by row from the north.
+pub fn Terrain.new(
+  columns: Side,
+  rows: Side,
+  take lows: List<u8>,
+  take floors: Blocks,
+  take ceilings: Blocks,
+  take drops: List<List<u8>>,
+  heights: ProofOnly<List<Height>>,
+) -> Terrain {
+  proved require heights.size == columns * rows and has_lows(lows, heights)
+  proved require drops.size * block_side >= rows
+  proved require every column in 0..columns {
+    every row in 0..rows {
+      is_in_block(
+        heights[row * columns + column],
+        floors.at(column >> block_bits, row >> block_bits),
+        ceilings.at(column >> block_bits, row >> block_bits),
+        drop_at(drops[row >> block_bits], row % block_side * columns + column),
+      )
+    }
+  }
+
+  claim result.columns == columns and result.rows == rows
+  claim every column in 0..columns {
+    every row in 0..rows { result.at(column, row) == heights[row * columns + column] }
+  }
+
+  // allow(slow-guard): it runs once, and looks at one size for each row of blocks.
+  Terrain { columns, rows, lows, floors, ceilings, drops }
+}
+
+// Whether lows begins with the low 16 bits of each height.
+pub spec fn has_lows(lows: [u8], heights: [Height]) -> Bool {
+  lows.size >= 2 * heights.size
+    and every at in 0..heights.size { lows.load_le16(2 * at) == u16.wrap(heights[at]) }
+}
+
+// Whether a height is between a block's floor and its ceiling, and drop whole spans below that.
+pub spec fn is_in_block(height: Int, floor: Int, ceiling: Int, drop: Int) -> Bool {
+  floor <= height <= ceiling and drop == (ceiling - height) / span
+}
+
+pub spec fn drop_at(drops: [u8], at: Int) -> Int { drops.get(at) else 0 }
 
 pub fn Terrain.has(self, point: Point) -> Bool {
   point.x < @columns * one_cell and point.y < @rows * one_cell
