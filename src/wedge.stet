@@ -19,47 +19,290 @@ const spare = 3
 
 pub type Step24 = u32 where it < 1 << 24
 
-pub type Wedge { bytes: List<u8> = [0, 0, 0], row_starts: List<u32> = [] }
+// steps has the pixels that were packed, row by row.
+pub type Wedge {
+  bytes: List<u8> = [0, 0, 0],
+  row_starts: List<u32> = [],
+  pub readonly steps: ProofOnly<List<Step24>> = proof_only([]),
+}
+  claim @bytes.size >= spare and @steps.size == @row_starts.size * wedge_width
+  claim spells(@bytes[..@bytes.size - spare], 0, @steps, 0)
+  claim every row, start in @row_starts {
+    spells(@bytes[..@bytes.size - spare], start, @steps, row * wedge_width)
+  }
 
-pub fn Wedge.new() -> Wedge { Wedge {} }
+pub fn Wedge.new() -> Wedge {
+  claim result.steps.size == 0
 
-pub fn Wedge.rows(self) -> Size { @row_starts.size }
+  Wedge {}
+}
+
+pub fn Wedge.rows(self) -> Size {
+  claim result * wedge_width == @steps.size
+
+  @row_starts.size
+}
 
 pub fn Wedge.runs(self) -> [u8] { @bytes[..@bytes.size - spare] }
 
+// One of some rows of steps, for claims. All above those rows is sky.
+pub spec fn step_in(steps: [Step24], column: Int, row: Int) -> Int {
+  steps.get(row * wedge_width + column) else 0
+}
+
+// Whether found has a column's steps, from the bottom up to its first sky pixel.
+pub spec fn is_column_of(steps: [Step24], column: Int, found: [u32]) -> Bool {
+  step_in(steps, column, found.size) == 0
+    and every row, step in found { step != 0 and step == step_in(steps, column, row) }
+}
+
+// This is the format: the runs from offset at to their end have the steps from pixel x to theirs.
+spec fn spells(runs: [u8], at: Int, steps: [Step24], x: Int) -> Bool {
+  decreases max(steps.size - x, 0)
+
+  if x >= steps.size { return x == steps.size and at == runs.size }
+  is_run(runs, at, steps, x)
+    and spells(runs, at + run_size(runs[at]), steps, x + run_length(runs[at]))
+}
+
+spec fn is_run(runs: [u8], at: Int, steps: [Step24], x: Int) -> Bool {
+  0 <= at < runs.size
+    and at + run_size(runs[at]) <= runs.size
+    and 0 <= x
+    and x + run_length(runs[at]) <= steps.size
+    and x % wedge_width + run_length(runs[at]) <= wedge_width
+    and every pixel in x..x + run_length(runs[at]) {
+      steps[pixel] == run_step(runs, at, step_before(steps, x))
+    }
+}
+
+spec fn run_size(byte: u8) -> Int {
+  if byte / 16 == no_fit { 4 } else { 1 }
+}
+
+spec fn run_length(byte: u8) -> Int { byte % 16 + 1 }
+
+spec fn run_step(runs: [u8], at: Int, before: Int) -> Int {
+  require 0 <= at < runs.size, at + run_size(runs[at]) <= runs.size
+
+  if runs[at] / 16 != no_fit { return before + runs[at] / 16 - max_change }
+  runs[at + 1] + 256 * runs[at + 2] + 65_536 * runs[at + 3]
+}
+
+spec fn step_before(steps: [Step24], x: Int) -> Int {
+  if x % wedge_width == 0 { 0 } else { steps.get(x - 1) else 0 }
+}
+
 pub inline fn Wedge.add_row(edit self, steps: [Step24]) {
   require steps.size == wedge_width
+  claim @steps == old @steps + steps
 
-  var before = [u32(0); wedge_width + 1]
-  for x in 0..wedge_width { before[x + 1] = steps[x] }
-
-  var row = [u8(0); 4 * wedge_width + 4], size: Size = 0
-  for first in 0..wedge_width by 64 {
-    var words = [u32(0); 64], sizes = [u8(0); 64], starts = u64(0)
-    for group in 0..64 by max_run {
-      for k in 0..max_run {
-        x = first + group + k
-        change = min(steps[x] -% before[x] +% max_change, no_fit)
-        words[group + k] = (steps[x] << 8) | (change << 4)
-        sizes[group + k] = if change == no_fit { 4 } else { 1 }
-      }
-
-      starts |= u64(
-        masks.bitmask_x16(k => steps[first + group + k] != before[first + group + k]) | 1
-      ) << group
-    }
-
-    while starts != 0 {
-      k = starts.trailing_zeros()
-      starts = masks.clear_first_set_bit(starts)
-      row.store_le32(size, words[k] | u32(starts.trailing_zeros() - k - 1))
-      size += sizes[k]
-    }
+  var row = [u8(0); 4 * wedge_width + 4]
+  size = pack_row(steps, edit row)
+  spec earlier = @runs()
+  proof row_follows(earlier, @steps, row[..size], steps, 0, 0)
+  prove every start: Int, x: Int {
+    if spells(earlier, start, @steps, x) { spells(earlier + row[..size], start, @steps + steps, x) }
+  } by {
+    runs_go_on(earlier, @steps, earlier + row[..size], @steps + steps, start, x)
   }
 
   @bytes.truncate(@bytes.size - spare)
   @row_starts.push(u32(@bytes.size))
   @bytes.extend(row[..size + spare])
+  @steps = proof_only(@steps + steps)
+  prove @bytes[..@bytes.size - spare] == earlier + row[..size]
+}
+
+// Returns the size of the runs.
+inline fn pack_row(steps: [Step24], edit row: [u8; 4 * wedge_width + 4]) -> Size {
+  require steps.size == wedge_width
+  claim result <= row.size and spells(row[..result], 0, steps, 0)
+
+  var before = [u32(0); wedge_width + 1]
+  for x in 0..wedge_width {
+    invariant every done in 0..=x {
+      before[done] == if done == 0 { 0 } else { steps[done - 1] }
+    }
+
+    before[x + 1] = steps[x]
+  }
+
+  var size: Size = 0
+  for half in 0..wedge_width / 64 {
+    invariant size <= row.size and spells(row[..size], 0, steps[..64 * half], 0)
+
+    first = 64 * half
+    var words = [u32(0); 64], sizes = [u8(0); 64], starts = u64(0)
+    for group in 0..64 / max_run {
+      invariant every k in 0..group * max_run {
+        is_word(words[k], sizes[k], steps[first + k], before[first + k])
+      }
+
+      invariant every k in 0..64 {
+        has_bit(starts, k) == (k < group * max_run and starts_run(steps, first + k))
+      }
+
+      left = group * max_run
+      for k in left..left + max_run {
+        invariant every done in 0..k {
+          is_word(words[done], sizes[done], steps[first + done], before[first + done])
+        }
+
+        (words[k], sizes[k]) = to_word(steps[first + k], before[first + k])
+      }
+
+      changes = masks.bitmask_x16(k => steps[first + left + k] != before[first + left + k])
+      prove every k in 1..max_run { has_bit(changes, k) == starts_run(steps, first + left + k) }
+      starts = with_group(starts, changes, group)
+    }
+
+    spec var from = 0
+    while starts != 0 {
+      invariant 0 <= from <= 64 and (from == 64 or has_bit(starts, from))
+      invariant every k in 0..64 {
+        has_bit(starts, k) == (k >= from and starts_run(steps, first + k))
+      }
+
+      invariant size <= row.size and spells(row[..size], 0, steps[..first + from], 0)
+
+      k = starts.trailing_zeros()
+      starts = masks.clear_first_set_bit(starts)
+      end = starts.trailing_zeros()
+      prove k == from
+      prove k >= 48 or has_bit(starts, k + max_run - k % max_run)
+      prove k < end <= k + max_run - k % max_run
+      prove every x in first + k + 1..first + end {
+        not has_bit(starts, x - first) and steps[x] == steps[x - 1]
+      }
+
+      prove every x in first + k..first + end { steps[x] == steps[first + k] }
+      write_run(
+        edit row,
+        edit size,
+        words[k],
+        sizes[k],
+        end - k,
+        proof_only(steps),
+        proof_only(first + k),
+      )
+      spec from = end
+    }
+  }
+
+  size
+}
+
+// Returns a run of one pixel, and how many of its bytes count.
+inline fn to_word(step: Step24, before: u32) -> (u32, u8) {
+  claim if before < 1 << 24 { is_word(result.0, result.1, step, before) }
+
+  change = min(step -% before +% max_change, no_fit)
+  ((step << 8) | (change << 4), if change == no_fit { 4 } else { 1 })
+}
+
+// Adds the starts of runs in one group of pixels. The first always starts one, so none is too long.
+inline fn with_group(starts: u64, changes: u16, group: Int) -> u64 {
+  require 0 <= group < 64 / max_run
+  claim every k in 0..64 {
+    has_bit(result, k)
+      == (has_bit(starts, k)
+        or k / max_run == group and (k % max_run == 0 or has_bit(changes, k % max_run)))
+  }
+
+  starts | (u64(changes | 1) << (group * max_run))
+}
+
+spec fn starts_run(steps: [Step24], x: Int) -> Bool {
+  x % max_run == 0 or (steps.get(x) else 0) != step_before(steps, x)
+}
+
+// Whether word is a run of one pixel, and size is how many of its bytes count.
+spec fn is_word(word: u32, size: Int, step: Int, before: Int) -> Bool {
+  opaque
+  word / 256 == step
+    and word % 16 == 0
+    and if word % 256 / 16 == no_fit {
+      size == 4
+    } else {
+      size == 1 and step == before + word % 256 / 16 - max_change
+    }
+}
+
+inline fn write_run(
+  edit row: [u8; 4 * wedge_width + 4],
+  edit at: Size,
+  word: u32,
+  size: u8,
+  length: Int,
+  steps: ProofOnly<List<Step24>>,
+  x: ProofOnly<Int>,
+) {
+  proved require 0 <= x
+    and 1 <= length <= max_run
+    and x + length <= steps.size
+    and steps.size == wedge_width
+  proved require is_word(word, size, steps[x], step_before(steps, x))
+  proved require every pixel in x..x + length { steps[pixel] == steps[x] }
+  proved require at <= row.size and spells(row[..at], 0, steps[..x], 0)
+  claim at <= row.size and spells(row[..at], 0, steps[..x + length], 0)
+
+  spec earlier = row[..at]
+  prove word | u32(length - 1) == word + length - 1
+  row.store_le32(at, word | u32(length - 1))
+  prove run_size(row[at]) == size and run_length(row[at]) == length
+  prove is_run(row[..at + size], at, steps[..x + length], x)
+  proof runs_go_on(earlier, steps[..x], row[..at + size], steps[..x + length], 0, 0)
+  at += size
+}
+
+proof fn runs_go_on(
+  runs: [u8],
+  steps: [Step24],
+  more_runs: [u8],
+  more_steps: [Step24],
+  at: Int,
+  x: Int,
+) {
+  require runs.is_prefix_of(more_runs), steps.is_prefix_of(more_steps)
+  require spells(runs, at, steps, x), spells(more_runs, runs.size, more_steps, steps.size)
+  decreases max(steps.size - x, 0)
+  claim spells(more_runs, at, more_steps, x)
+
+  if x < steps.size {
+    runs_go_on(
+      runs,
+      steps,
+      more_runs,
+      more_steps,
+      at + run_size(runs[at]),
+      x + run_length(runs[at]),
+    )
+  }
+}
+
+proof fn row_follows(
+  earlier: [u8],
+  earlier_steps: [Step24],
+  runs: [u8],
+  steps: [Step24],
+  at: Int,
+  x: Int,
+) {
+  require earlier_steps.size % wedge_width == 0, spells(runs, at, steps, x)
+  decreases max(steps.size - x, 0)
+  claim spells(earlier + runs, earlier.size + at, earlier_steps + steps, earlier_steps.size + x)
+
+  if x < steps.size {
+    row_follows(
+      earlier,
+      earlier_steps,
+      runs,
+      steps,
+      at + run_size(runs[at]),
+      x + run_length(runs[at]),
+    )
+  }
 }
 
 // A run is always written at its longest, so a row that's being read has extra room.
@@ -75,11 +318,17 @@ pub fn Wedge.prefetch(self, first: Int, end: Int) {
 }
 
 pub simd fn Wedge.read_row(self, row: Size, edit steps: Row) {
+  claim every column in 0..wedge_width { steps[column] == step_in(@steps, column, row) }
+
   simd512.enable()
 
   if row >= @rows() { return steps.fill(0) }
   var at = Int(@row_starts[row]), x: Size = 0, step = i32(0)
   while x < wedge_width {
+    invariant x <= wedge_width and spells(@runs(), at, @steps, row * wedge_width + x)
+    invariant x == wedge_width or step == step_before(@steps, row * wedge_width + x)
+    invariant every column in 0..x { steps[column] == step_in(@steps, column, row) }
+
     run = @bytes[at]
     if run >> 4 == no_fit {
       step = i32(@bytes.load_le32(at) >> 8)
@@ -97,8 +346,27 @@ pub simd fn Wedge.read_row(self, row: Size, edit steps: Row) {
 // Returns the step of each ground pixel in one column of a wedge's runs, from the bottom up. They
 // may come from a file, so it's none if they aren't valid.
 pub fn read_column(runs: [u8], column: Size) -> List<u32>? {
+  claim every wedge: Wedge {
+    if runs == wedge.runs() and column < wedge_width {
+      result is some(found) and is_column_of(wedge.steps, column, found)
+    }
+  }
+
   var steps = List<u32>(), at: Size = 0, x: Size = 0, step = 0
+  spec var row = 0
   while at < runs.size {
+    invariant row >= 0 and x < wedge_width
+    invariant column >= wedge_width or steps.size == row + Int(column < x)
+    invariant every wedge: Wedge {
+      if runs == wedge.runs() and column < wedge_width {
+        spells(runs, at, wedge.steps, row * wedge_width + x)
+          and step == step_before(wedge.steps, row * wedge_width + x)
+          and every lower, found in steps {
+            found != 0 and found == step_in(wedge.steps, column, lower)
+          }
+      }
+    }
+
     (change, length) = (Int(runs[at] >> 4), Int(runs[at] & 15) + 1)
     step = if change == no_fit { Int((try runs.le32(at)) >> 8) } else { step + change - max_change }
     at += if change == no_fit { 4 } else { 1 }
@@ -108,7 +376,10 @@ pub fn read_column(runs: [u8], column: Size) -> List<u32>? {
     }
 
     x += length
-    if x >= wedge_width { (x, step) = (0, 0) }
+    if x >= wedge_width {
+      (x, step) = (0, 0)
+      spec row += 1
+    }
   }
 
   steps
