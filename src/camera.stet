@@ -2,7 +2,7 @@
 // north, with square pixels. This is where meters and degrees become the march's fixed point.
 import math { tau }
 import ./placement { Placement, Position }
-import ./ray { Bend, Eye, Ray, Sight, Step, are_rising, step_length, steps_per_cell }
+import ./ray { Bend, Eye, Ray, Sight, Step, are_rising, max_slope, step_length, steps_per_cell }
 import ./terrain { Point, Terrain, centimeter }
 
 const earth_radius = 6_371_000.0
@@ -24,6 +24,9 @@ pub data Setup { position: Position, eye: Clearance, width: Width, up: Tilt, dow
 pub const max_rows_each_way = 1 << 13
 type Rows = Int where 0 <= it <= max_rows_each_way
 
+// This allows for the narrowest picture of the largest cells.
+type HalfPitch = Int where 1 <= it <= 1 << 32
+
 pub type Misplaced = off_map | on_hole
 
 // half_pitch is the slope that half a pixel makes.
@@ -35,8 +38,8 @@ pub type Camera {
   step_meters: F64,
   pub readonly eye: Eye,
   pub readonly bend: Bend,
-  pub readonly half_pitch: Size,
-}
+  pub readonly half_pitch: HalfPitch,
+} where (2 * max(rows_up, rows_down) + 1) * half_pitch <= max_slope
 
 pub fn Camera.new(terrain: Terrain, placement: Placement, setup: Setup) -> Camera fails Misplaced {
   origin = placement.point(setup.position) else fail :off_map
@@ -63,6 +66,11 @@ pub fn Camera.ray(self, x: Int) -> Ray { Ray.of_column(@origin, x, @width) }
 // Returns the line of sight through the middle of a row. Rows count from the bottom.
 pub fn Camera.sight(self, row: Int) -> Sight {
   Sight { eye: @eye, slope: (2 * (row - @rows_down) + 1) * @half_pitch, bend: @bend }
+}
+
+// The altitude of a row's line of sight, for claims.
+pub spec fn Camera.altitude(self, row: Int, step: Int) -> Int {
+  @eye + (2 * (row - @rows_down) + 1) * @half_pitch * step + @bend * (step * step)
 }
 
 pub fn Camera.sights(self) -> List<Sight> {

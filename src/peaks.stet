@@ -48,6 +48,12 @@ pub fn Peaks.new(take terrain: Terrain) -> Peaks {
 }
 
 pub inline fn Peaks.blocks(self, level: Level) -> read Blocks {
+  claim every column in 0..@terrain.columns {
+    every row in 0..@terrain.rows {
+      @terrain.at(column, row) <= result.at(column >> size_bits(level), row >> size_bits(level))
+    }
+  }
+
   if level == 0 { @terrain.ceilings } else { @coarse[level - 1] }
 }
 

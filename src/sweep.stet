@@ -5,6 +5,7 @@
 import masks
 import cpu/simd
 import cpu/simd512
+import ./area { Area, End, Fan, Heights, Top, has, lanes, may_meet, stretch_length }
 import ./camera { Camera, max_rows_each_way }
 import ./march { first_stop, march }
 import ./peaks { Level, Peaks, block_size, level_count, size_bits }
@@ -15,11 +16,6 @@ import ./terrain {
 }
 import ./tiles { tile_bits, tiles_across }
 import ./wedge { Step24, Wedge, read_column, wedge_width }
-
-const lanes = 16
-type Top = i32 where 0 <= it <= 2 * max_rows_each_way
-type End = i32 where 1 <= it <= max_steps
-type Indexes = [Index32; lanes]
 
 // The steps that are taken at once where nothing can be skipped.
 const stretch = steps_per_cell * (block_side - 1)
@@ -85,8 +81,7 @@ inline fn Findings.add_tiles(edit self, terrain: Terrain, area: Area, chosen: u1
 // ends the first step that it needn't take.
 type Bundle {
   left: Size,
-  east: [Stride32; lanes] = [0; lanes],
-  south: [Stride32; lanes] = [0; lanes],
+  fan: Fan = Fan {},
   tops: [Top; lanes] = [0; lanes],
   ends: [End; lanes] = [1; lanes],
   cut_short: Size = 0,
@@ -96,7 +91,7 @@ fn Bundle.new(terrain: Terrain, camera: Camera, left: Size) -> Bundle {
   var bundle = Bundle { left }
   for k in 0..min(lanes, camera.width - left) {
     ray = camera.ray(left + k)
-    (bundle.east[k], bundle.south[k]) = (i32(ray.x), i32(ray.y))
+    (bundle.fan.east[k], bundle.fan.south[k]) = (i32(ray.x), i32(ray.y))
     bundle.ends[k] = i32(ray.exit(terrain.columns, terrain.rows))
   }
 
@@ -113,17 +108,17 @@ simd fn Bundle.march(edit self, peaks: Peaks, camera: Camera, edit findings: Fin
     live = masks.bitmask_x16(k => i32(step) < @ends[k])
     if live == 0 { return }
 
-    end: Step = step + steps_per_cell * (block_size(level) - 1)
-    area = @area(peaks.terrain, camera, step, end - 1)
-    ceilings = area.corners(peaks.blocks(level), size_bits(level), (a, b) => max(a, b))
-    open = live & @may_meet(camera, ceilings, step, end - 1)
+    end: Step = step + stretch_length(level)
+    area = Area(peaks.terrain, camera, @fan, @ends, step, level)
+    ceilings = area.ceilings(peaks, level)
+    open = live & may_meet(camera, @tops, ceilings, step, end - 1)
     if open == 0 {
       (step, level) = (end, min(level + 1, level_count - 1))
     } else if level > 0 {
       level -= 1
     } else {
       // The rest are at the map's edge, or near a hole or a cliff.
-      floors = area.corners(peaks.terrain.floors, block_bits, (a, b) => min(a, b))
+      floors = area.floors(peaks.terrain)
       smooth = open
         & area.inside
         & masks.bitmask_x16(k => i32(end) <= @ends[k])
@@ -148,85 +143,6 @@ simd fn Bundle.march(edit self, peaks: Peaks, camera: Camera, edit findings: Fin
   }
 }
 
-inline fn has(mask: u16, lane: masks.Lane16) -> Bool { mask & (u16(1) << lane) != 0 }
-
-// The cells that each lane's ground is blended from. inside has the lanes whose ground is all
-// between cells' centers, and not in the level strip along the map's edge.
-data Area { west: Indexes, east: Indexes, north: Indexes, south: Indexes, inside: u16 }
-
-inline fn Bundle.area(self, terrain: Terrain, camera: Camera, first: Step, last: Step) -> Area {
-  (west, east, across) = @extent(camera.origin.x, @east, terrain.columns, first, last)
-  (north, south, down) = @extent(camera.origin.y, @south, terrain.rows, first, last)
-  Area { west, east, north, south, inside: across & down }
-}
-
-// This is terrain.neighbors for the two ends of each lane's stretch, along one axis.
-inline fn Bundle.extent(
-  self,
-  origin: Coordinate,
-  strides: [Stride32; lanes],
-  side: Side,
-  first: Step,
-  last: Step,
-) -> (Indexes, Indexes, u16) {
-  var low: Indexes = [0; lanes], high: Indexes = [0; lanes], inside = u16(0)
-  for k in 0..lanes {
-    final = @ends[k] - 1
-    near = i32((origin + one_cell / 2 + Int(strides[k]) * Int(min(i32(first), final))) >> cell_bits)
-    far = i32((origin + one_cell / 2 + Int(strides[k]) * Int(min(i32(last), final))) >> cell_bits)
-    low[k] = (min(near, far) - 1).clamp(0, i32(side - 1))
-    high[k] = max(near, far).clamp(0, i32(side - 1))
-    inside |= if min(min(near, far) - 1, i32(side - 1) - max(near, far)) >= 0 {
-      u16(1) << k
-    } else {
-      0
-    }
-  }
-
-  (low, high, inside)
-}
-
-// Combines the blocks at each area's corners, which are all that it touches.
-inline fn Area.corners(
-  self,
-  blocks: Blocks,
-  bits: Int,
-  pick: fn(Height, Height) -> Height,
-) -> [Height; lanes] {
-  require 0 <= bits < 16
-
-  var found: [Height; lanes] = [0; lanes]
-  for k in 0..lanes {
-    (west, east) = (@west[k] >> bits, @east[k] >> bits)
-    north = (@north[k] >> bits) * i32(blocks.columns)
-    south = (@south[k] >> bits) * i32(blocks.columns)
-    found[k] = pick(
-      pick(blocks.heights[north + west], blocks.heights[north + east]),
-      pick(blocks.heights[south + west], blocks.heights[south + east]),
-    )
-  }
-
-  found
-}
-
-// Returns the lanes in which a hole, or ground as high as the ceiling, could stop the top row's
-// line. This is Sight.floor in floats, less a centimeter, which is far more than their rounding.
-inline fn Bundle.may_meet(
-  self,
-  camera: Camera,
-  ceilings: [Height; lanes],
-  first: Step,
-  last: Step,
-) -> u16 {
-  level = F64(camera.eye + camera.bend * (first * first) - centimeter) / F64(centimeter)
-  pitch = F64(camera.half_pitch) / F64(centimeter)
-  (near, far) = (pitch * F64(first), pitch * F64(last))
-  masks.bitmask_x16(k => ceilings[k] == hole) | masks.bitmask_x16(k => {
-    halves = F64(2 * (@tops[k] - i32(camera.rows_down)) + 1)
-    F64(ceilings[k]) >= level + halves * if halves < 0.0 { far } else { near }
-  })
-}
-
 // Takes one lane through a stretch, a row at a time.
 fn Bundle.climb_alone(
   edit self,
@@ -236,7 +152,7 @@ fn Bundle.climb_alone(
   first: Step,
   edit findings: Findings,
 ) {
-  ray = Ray { origin: camera.origin, x: @east[k], y: @south[k] }
+  ray = @fan.ray(camera.origin, k)
   end = min(first + stretch, @ends[k])
   var step = first
   while @tops[k] < camera.rows() {
@@ -259,7 +175,7 @@ inline fn Bundle.climb(
   terrain: Terrain,
   camera: Camera,
   chosen: u16,
-  floors: [Height; lanes],
+  floors: Heights,
   first: Step,
   edit findings: Findings,
 ) {
@@ -310,12 +226,13 @@ inline fn Bundle.course(self, terrain: Terrain, camera: Camera, chosen: u16, ste
   }
 
   for k in 0..lanes {
-    x = camera.origin.x - one_cell / 2 + Int(@east[k]) * step
-    y = camera.origin.y - one_cell / 2 + Int(@south[k]) * step
+    x = camera.origin.x - one_cell / 2 + Int(@fan.east[k]) * step
+    y = camera.origin.y - one_cell / 2 + Int(@fan.south[k]) * step
     at = 2 * ((y >> cell_bits) * terrain.columns + (x >> cell_bits))
-    drift = 2 * ((Int(@south[k]) >> cell_bits) * terrain.columns + (Int(@east[k]) >> cell_bits))
+    drift =
+      2 * ((Int(@fan.south[k]) >> cell_bits) * terrain.columns + (Int(@fan.east[k]) >> cell_bits))
     (course.x[k], course.y[k], course.at[k]) = (u32.wrap(x), u32.wrap(y), u32.wrap(at))
-    (course.x_stride[k], course.y_stride[k]) = (u32.wrap(@east[k]), u32.wrap(@south[k]))
+    (course.x_stride[k], course.y_stride[k]) = (u32.wrap(@fan.east[k]), u32.wrap(@fan.south[k]))
     course.drift[k] = u32.wrap(drift)
   }
 
@@ -345,7 +262,7 @@ type Samples {
   tops: [i16; stretch * lanes] = [0; stretch * lanes],
 }
 
-inline fn Samples.measure(edit self, terrain: Terrain, start: Course, floors: [Height; lanes]) {
+inline fn Samples.measure(edit self, terrain: Terrain, start: Course, floors: Heights) {
   row_size = u32(2 * terrain.columns)
   (north_lows, south_lows) = (terrain.lows[..], terrain.lows[row_size..])
   var x = start.x, y = start.y, at = start.at
@@ -373,7 +290,7 @@ inline fn weight(fraction: u32) -> i32 { i32(fraction >> (cell_bits - weight_bit
 inline fn Samples.find_tops(
   edit self,
   camera: Camera,
-  floors: [Height; lanes],
+  floors: Heights,
   first: Step,
   start: [Top; lanes],
   limits: [Top; lanes],

@@ -130,6 +130,11 @@ pub fn Terrain.has(self, point: Point) -> Bool {
   point.x < @columns * one_cell and point.y < @rows * one_cell
 }
 
+// The same, for claims about any coordinates.
+pub spec fn Terrain.covers(self, x: Int, y: Int) -> Bool {
+  0 <= x < @columns * one_cell and 0 <= y < @rows * one_cell
+}
+
 // A cell's height, for claims.
 pub spec fn Terrain.at(self, column: Int, row: Int) -> Int {
   opaque
@@ -158,7 +163,7 @@ inline fn Terrain.depth(self, column: Index, row: Index) -> Size {
 // The ground at any point, for claims. It's none off the grid, and next to a hole.
 pub spec fn Terrain.surface(self, x: Int, y: Int) -> Int? {
   opaque
-  if not (0 <= x < @columns * one_cell and 0 <= y < @rows * one_cell) { return none }
+  if not @covers(x, y) { return none }
   (west, east) = (center_before(x), center_after(x, @columns))
   (north, south) = (center_before(y), center_after(y, @rows))
   if @at(west, north) == hole or @at(east, north) == hole { return none }
