@@ -10,15 +10,13 @@ import ./camera { Camera, max_rows_each_way }
 import ./march { first_stop, march }
 import ./peaks { Level, Peaks, block_size, level_count, size_bits }
 import ./ray { Ray, Step, Stride32, max_steps, steps_per_cell }
+import ./samples { Sample, measure, stretch }
 import ./terrain {
   Blocks, Coordinate, Height, Index32, Side, Terrain, block_bits, block_side, cell_bits, centimeter,
-  hole, one_cell, span, weight_bits,
+  full_weight, hole, one_cell, span, weight_bits,
 }
 import ./tiles { tile_bits, tiles_across }
 import ./wedge { Step24, Wedge, read_column, wedge_width }
-
-// The steps that are taken at once where nothing can be skipped.
-const stretch = steps_per_cell * (block_side - 1)
 
 // cut_short counts the columns in which the view ends at a hole. tiles has each tile that
 // the wedge shows, perhaps more than once, and some beside those.
@@ -179,7 +177,7 @@ inline fn Bundle.climb(
   first: Step,
   edit findings: Findings,
 ) {
-  findings.samples.measure(terrain, @course(terrain, camera, chosen, first), floors)
+  measure(edit findings.samples.steps, terrain, camera, @fan, chosen, floors, first)
   var limits: [Top; lanes] = [0; lanes]
   for k in 0..lanes {
     limits[k] = if has(chosen, k) { i32(camera.rows()) } else { 0 }
@@ -205,86 +203,12 @@ inline fn Bundle.climb(
   @tops = tops
 }
 
-// Where each lane is among the cells' centers, and how it moves. x and y are fractions of a cell,
-// which wrap around as it passes a center. at is the offset in the terrain's lows of the cell to
-// the north-west. A stride that's negative is kept as a whole cell back and a fraction forward, and
-// drift has those whole cells, modulo 2^32.
-data Course { x: Words, y: Words, at: Words, x_stride: Words, y_stride: Words, drift: Words }
-
-type Words = [u32; lanes]
-
-// A lane that isn't chosen stays on the first cell.
-inline fn Bundle.course(self, terrain: Terrain, camera: Camera, chosen: u16, step: Step) -> Course {
-  zeros: Words = [0; lanes]
-  var course = Course {
-    x: zeros,
-    y: zeros,
-    at: zeros,
-    x_stride: zeros,
-    y_stride: zeros,
-    drift: zeros,
-  }
-
-  for k in 0..lanes {
-    x = camera.origin.x - one_cell / 2 + Int(@fan.east[k]) * step
-    y = camera.origin.y - one_cell / 2 + Int(@fan.south[k]) * step
-    at = 2 * ((y >> cell_bits) * terrain.columns + (x >> cell_bits))
-    drift =
-      2 * ((Int(@fan.south[k]) >> cell_bits) * terrain.columns + (Int(@fan.east[k]) >> cell_bits))
-    (course.x[k], course.y[k], course.at[k]) = (u32.wrap(x), u32.wrap(y), u32.wrap(at))
-    (course.x_stride[k], course.y_stride[k]) = (u32.wrap(@fan.east[k]), u32.wrap(@fan.south[k]))
-    course.drift[k] = u32.wrap(drift)
-  }
-
-  for k in 0..lanes {
-    kept = if has(chosen, k) { u32.max_value() } else { 0 }
-    course.at[k] &= kept
-    course.x_stride[k] &= kept
-    course.y_stride[k] &= kept
-    course.drift[k] &= kept
-  }
-
-  course
-}
-
-// One step of each lane. It has Terrain.ground above the floor, as far as that fits in 32 bits: the
-// northern blend, how much higher the southern is, and the southern's weight.
-data Sample {
-  northern: [i32; lanes] = [0; lanes],
-  southward: [i32; lanes] = [0; lanes],
-  weight: [i32; lanes] = [0; lanes],
-}
-
 // Each pass over a stretch is a loop of its own, so that many steps are under way at once.
 // tops has each lane's lowest empty row after each step.
 type Samples {
-  steps: List<Sample> = List.filled(stretch, Sample {}),
+  steps: [Sample; stretch] = [Sample {}; stretch],
   tops: [i16; stretch * lanes] = [0; stretch * lanes],
 }
-
-inline fn Samples.measure(edit self, terrain: Terrain, start: Course, floors: Heights) {
-  row_size = u32(2 * terrain.columns)
-  (north_lows, south_lows) = (terrain.lows[..], terrain.lows[row_size..])
-  var x = start.x, y = start.y, at = start.at
-  for edit sample in @steps {
-    for k in 0..lanes {
-      north = blend_pair(north_lows.load_le32(at[k]), floors[k], weight(x[k]))
-      south = blend_pair(south_lows.load_le32(at[k]), floors[k], weight(x[k]))
-      (sample.northern[k], sample.southward[k], sample.weight[k]) =
-        (north, south - north, weight(y[k]))
-    }
-
-    for k in 0..lanes {
-      x[k] +%= start.x_stride[k]
-      y[k] +%= start.y_stride[k]
-      at[k] +%= start.drift[k]
-      at[k] = if x[k] < start.x_stride[k] { at[k] +% 2 } else { at[k] }
-      at[k] = if y[k] < start.y_stride[k] { at[k] +% row_size } else { at[k] }
-    }
-  }
-}
-
-inline fn weight(fraction: u32) -> i32 { i32(fraction >> (cell_bits - weight_bits)) }
 
 // Returns each lane's lowest empty row after the stretch, which is no higher than its limit.
 inline fn Samples.find_tops(
@@ -311,7 +235,7 @@ inline fn Samples.find_tops(
   for j, sample in @steps {
     (level, scale) = (levels[j], rows_per_unit[j])
     for k in 0..lanes {
-      northern = F64(sample.northern[k]).mul_add(F64(max_weight + 1), floor_altitudes[k] - level)
+      northern = F64(sample.northern[k]).mul_add(F64(full_weight), floor_altitudes[k] - level)
       rows = (
         F64(sample.southward[k]).mul_add(F64(sample.weight[k]), northern) * scale
       ).round_half_even()
@@ -335,15 +259,4 @@ inline fn Samples.steps_below(self, row: i16) -> [u16; lanes] {
 
   for k in 0..lanes { counts[k] = pairs[k] + pairs[lanes + k] }
   counts
-}
-
-const max_weight = (1 << weight_bits) - 1
-
-// Blends two neighboring cells, given the low bits of both.
-inline fn blend_pair(lows: u32, floor: Height, toward: i32) -> i32 {
-  require 0 <= toward <= max_weight
-
-  west = i32((lows -% u32.wrap(floor)) & 0xffff)
-  east = i32(((lows >> 16) -% u32.wrap(floor)) & 0xffff)
-  (west << weight_bits) + (east - west) * toward
 }

@@ -13,7 +13,7 @@ pub const cell_bits = 32
 pub const one_cell = 1 << cell_bits
 
 pub const weight_bits = 12
-const full_weight = 1 << weight_bits
+pub const full_weight = 1 << weight_bits
 
 // The units of an Altitude that make a centimeter.
 pub const centimeter = full_weight * full_weight
@@ -142,6 +142,11 @@ pub spec fn Terrain.at(self, column: Int, row: Int) -> Int {
   @ceilings.at(column >> block_bits, row >> block_bits) - @depth(column, row)
 }
 
+pub proof fn Terrain.keeps_low_bits(self, column: Int, row: Int) {
+  require 0 <= column < @columns, 0 <= row < @rows
+  claim @lows.load_le16(2 * (row * @columns + column)) == @at(column, row).floor_mod(span)
+}
+
 pub inline fn Terrain.height(self, column: Index, row: Index) -> Height {
   require column < @columns, row < @rows
   claim result == @at(column, row)
@@ -188,6 +193,39 @@ spec fn between(before: Int, after: Int, coordinate: Int) -> Int {
 
   share = (coordinate + one_cell / 2) % one_cell / (one_cell / full_weight)
   before * (full_weight - share) + after * share
+}
+
+pub spec fn blended(from: Int, to: Int, toward: Int) -> Int {
+  from * full_weight + (to - from) * toward
+}
+
+// The ground at a point that's some weights east and south of a cell's center, away from any edge.
+pub proof fn Terrain.blends_inside(
+  self,
+  x: Int,
+  y: Int,
+  column: Int,
+  row: Int,
+  across: Int,
+  down: Int,
+) {
+  require 0 <= column < @columns - 1, 0 <= row < @rows - 1
+  require 0 <= across < full_weight, 0 <= down < full_weight
+  require (x - one_cell / 2) >> (cell_bits - weight_bits) == column * full_weight + across
+  require (y - one_cell / 2) >> (cell_bits - weight_bits) == row * full_weight + down
+  require @at(column, row) != hole, @at(column + 1, row) != hole
+  require @at(column, row + 1) != hole, @at(column + 1, row + 1) != hole
+  claim @surface(x, y) is some(ground)
+    and ground == blended(
+      blended(@at(column, row), @at(column + 1, row), across),
+      blended(@at(column, row + 1), @at(column + 1, row + 1), across),
+      down,
+    )
+
+  prove center_before(x) == column and center_after(x, @columns) == column + 1
+  prove center_before(y) == row and center_after(y, @rows) == row + 1
+  prove (x + one_cell / 2) % one_cell / (one_cell / full_weight) == across
+  prove (y + one_cell / 2) % one_cell / (one_cell / full_weight) == down
 }
 
 // Blends the four cells whose centers surround the point. Returns none if one of them is a hole.
