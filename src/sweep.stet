@@ -10,12 +10,13 @@ import ./camera { Camera, max_rows_each_way }
 import ./march { first_stop, march }
 import ./peaks { Level, Peaks, block_size, level_count, size_bits }
 import ./ray { Ray, Step, Stride32, max_steps, steps_per_cell }
-import ./samples { Sample, measure, stretch }
+import ./samples { Sample, Samples, measure, stretch }
 import ./terrain {
   Blocks, Coordinate, Height, Index32, Side, Terrain, block_bits, block_side, cell_bits, centimeter,
   full_weight, hole, one_cell, span, weight_bits,
 }
 import ./tiles { tile_bits, tiles_across }
+import ./tops { History, find_tops, is_near_enough, steps_below }
 import ./wedge { Step24, Wedge, read_column, wedge_width }
 
 // cut_short counts the columns in which the view ends at a hole. tiles has each tile that
@@ -48,7 +49,8 @@ type Findings {
   steps: List<Step24> = [],
   tiles: List<i32> = [],
   recent_tiles: [i32; 1024] = [-1; 1024],
-  samples: Samples = Samples {},
+  samples: Samples = [Sample {}; stretch],
+  history: History = [0; stretch * lanes],
 }
 
 inline fn Findings.reach(edit self, rows: Int) { @steps.grow_to(rows * wedge_width, 0) }
@@ -103,6 +105,8 @@ simd fn Bundle.march(edit self, peaks: Peaks, camera: Camera, edit findings: Fin
 
   var step: Step = 1, level: Level = 0
   loop {
+    invariant step >= 1
+
     live = masks.bitmask_x16(k => i32(step) < @ends[k])
     if live == 0 { return }
 
@@ -115,9 +119,9 @@ simd fn Bundle.march(edit self, peaks: Peaks, camera: Camera, edit findings: Fin
     } else if level > 0 {
       level -= 1
     } else {
-      // The rest are at the map's edge, or near a hole or a cliff.
+      // The rest are at the map's edge, near a hole or a cliff, or very far away.
       floors = area.floors(peaks.terrain)
-      smooth = open
+      smooth = (if is_near_enough(camera, end) { open } else { 0 })
         & area.inside
         & masks.bitmask_x16(k => i32(end) <= @ends[k])
         & masks.bitmask_x16(k => ceilings[k] < min(floors[k] + span, hole))
@@ -177,13 +181,18 @@ inline fn Bundle.climb(
   first: Step,
   edit findings: Findings,
 ) {
-  measure(edit findings.samples.steps, terrain, camera, @fan, chosen, floors, first)
-  var limits: [Top; lanes] = [0; lanes]
-  for k in 0..lanes {
-    limits[k] = if has(chosen, k) { i32(camera.rows()) } else { 0 }
-  }
-
-  tops = findings.samples.find_tops(camera, floors, first, @tops, limits)
+  measure(edit findings.samples, terrain, camera, @fan, chosen, floors, first)
+  tops = find_tops(
+    edit findings.history,
+    findings.samples,
+    camera,
+    chosen,
+    floors,
+    first,
+    @tops,
+    proof_only(terrain),
+    @fan,
+  )
   var lowest = i32(camera.rows()), highest = i32(0)
   for k in 0..lanes {
     lowest = min(lowest, if tops[k] > @tops[k] { @tops[k] } else { i32.max_value() })
@@ -192,7 +201,7 @@ inline fn Bundle.climb(
 
   findings.reach(highest)
   for row in lowest..highest {
-    late = findings.samples.steps_below(i16(row))
+    late = steps_below(findings.history, i16(row))
     edit steps = findings.steps[Int(row) * wedge_width + @left % wedge_width..][..lanes]
     for k in 0..lanes {
       is_new = (@tops[k] <= row) & (row < tops[k])
@@ -201,62 +210,4 @@ inline fn Bundle.climb(
   }
 
   @tops = tops
-}
-
-// Each pass over a stretch is a loop of its own, so that many steps are under way at once.
-// tops has each lane's lowest empty row after each step.
-type Samples {
-  steps: [Sample; stretch] = [Sample {}; stretch],
-  tops: [i16; stretch * lanes] = [0; stretch * lanes],
-}
-
-// Returns each lane's lowest empty row after the stretch, which is no higher than its limit.
-inline fn Samples.find_tops(
-  edit self,
-  camera: Camera,
-  floors: Heights,
-  first: Step,
-  start: [Top; lanes],
-  limits: [Top; lanes],
-) -> [Top; lanes] {
-  var tops = start, floor_altitudes = [0.0; lanes]
-  for k in 0..lanes { floor_altitudes[k] = F64(floors[k]) * F64(centimeter) }
-
-  // Rows are evenly spaced, so a division finds the highest that the ground reaches. The floats
-  // hold whole numbers exactly, and the extra half keeps the quotient too far from a tie for its
-  // rounding to matter.
-  var levels = [0.0; 32], rows_per_unit = [0.0; 32]
-  for j in 0..32 {
-    step = F64(i32(first) + i32(j))
-    levels[j] = F64(camera.eye) + F64(camera.bend) * step * step - 0.5
-    rows_per_unit[j] = 1.0 / (2.0 * F64(camera.half_pitch) * step)
-  }
-
-  for j, sample in @steps {
-    (level, scale) = (levels[j], rows_per_unit[j])
-    for k in 0..lanes {
-      northern = F64(sample.northern[k]).mul_add(F64(full_weight), floor_altitudes[k] - level)
-      rows = (
-        F64(sample.southward[k]).mul_add(F64(sample.weight[k]), northern) * scale
-      ).round_half_even()
-      above_level = i32(rows.to_int_clamped(-max_rows_each_way, max_rows_each_way))
-      tops[k] = max(tops[k], min(above_level + i32(camera.rows_down), limits[k]))
-    }
-
-    edit after = @tops.chunk(j, lanes)
-    for k in 0..lanes { after[k] = i16(tops[k]) }
-  }
-
-  tops
-}
-
-// Counts the steps that each lane takes before it fills a row. They're compared two at a time.
-inline fn Samples.steps_below(self, row: i16) -> [u16; lanes] {
-  var pairs = [u16(0); 2 * lanes], counts = [u16(0); lanes]
-  for at in 0..stretch * lanes by 2 * lanes {
-    for k in 0..2 * lanes { pairs[k] += u16(@tops[at + k] <= row) }
-  }
-
-  for k in 0..lanes { counts[k] = pairs[k] + pairs[lanes + k] }
-  counts
 }

@@ -18,3 +18,8 @@ pub spec fn Track.clears(self, row: Int, step: Int) -> Bool {
   opaque
   @ground(step) is some(ground) and ground < @camera.altitude(row, step)
 }
+
+pub spec fn Track.clears_all(self, row: Int, first: Int, end: Int) -> Bool {
+  opaque
+  every step in first..end { @clears(row, step) }
+}

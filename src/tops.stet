@@ -1,0 +1,373 @@
+// Works out how many rows the ground reaches at each step of a stretch, and so which step fills
+// each row.
+import masks
+import ./area { Fan, Heights, Top, has, lanes }
+import ./camera { Camera, max_rows_each_way }
+import ./ray { Step }
+import ./samples { Samples, Weight, are_ground, is_ground, stretch }
+import ./terrain { Height, Terrain, centimeter, full_weight }
+import ./track { Track }
+
+// Each lane's lowest empty row after each step.
+pub type History = [i16; stretch * lanes]
+
+// Floats are only fine enough until the Earth has dropped this far, which takes some 550 km.
+const max_drop = 1 << 45
+
+pub fn is_near_enough(camera: Camera, end: Step) -> Bool { camera.bend * (end * end) <= max_drop }
+
+// Whether the rows from start up to top are those that the steps from first to end stop.
+pub spec fn is_top(track: Track, start: Int, top: Int, first: Int, end: Int) -> Bool {
+  opaque
+  start <= top <= max(start, track.camera.rows()) and every row in start..track.camera.rows() {
+    (row >= top) == track.clears_all(row, first, end)
+  }
+}
+
+pub spec fn is_history(
+  history: History,
+  k: masks.Lane16,
+  track: Track,
+  start: Int,
+  first: Int,
+) -> Bool {
+  every j in 0..stretch {
+    is_top(track, start, history[j * lanes + k], first, first + j + 1)
+  }
+}
+
+// Returns each lane's lowest empty row after the stretch. Only those of the chosen lanes rise.
+pub inline fn find_tops(
+  edit history: History,
+  samples: Samples,
+  camera: Camera,
+  chosen: u16,
+  floors: Heights,
+  first: Step,
+  start: [Top; lanes],
+  terrain: ProofOnly<Terrain>,
+  fan: Fan,
+) -> [Top; lanes] {
+  proved require camera.bend * ((first + stretch) * (first + stretch)) <= max_drop and first >= 1
+  proved require every k in 0..lanes {
+    if has_bit(chosen, k) {
+      are_ground(samples, k, fan.track(terrain, camera, k), floors[k], first)
+    }
+  }
+
+  claim every k in 0..lanes {
+    if has_bit(chosen, k) {
+      is_history(history, k, fan.track(terrain, camera, k), start[k], first)
+        and result[k] == history[(stretch - 1) * lanes + k]
+    } else {
+      result[k] == start[k]
+    }
+  }
+
+  var limits: [Top; lanes] = [0; lanes], bases = [0.0; lanes]
+  for k in 0..lanes {
+    invariant every done in 0..k {
+      limits[done] == (if has_bit(chosen, done) { camera.rows() } else { 0 })
+        and identical(bases[done], base_of(floors[done]))
+    }
+
+    limits[k] = if has(chosen, k) { i32(camera.rows()) } else { 0 }
+    bases[k] = base_of(floors[k])
+  }
+
+  var levels = [0.0; 32], scales = [0.0; 32]
+  for j in 0..32 {
+    invariant every done in 0..j {
+      identical(levels[done], level_at(camera, i32(first + done)))
+        and identical(scales[done], scale_at(camera, i32(first + done)))
+    }
+
+    (levels[j], scales[j]) =
+      (level_at(camera, i32(first) + i32(j)), scale_at(camera, i32(first) + i32(j)))
+  }
+
+  var tops = start
+  for j, sample in samples {
+    invariant every k in 0..lanes {
+      if has_bit(chosen, k) {
+        is_top(fan.track(terrain, camera, k), start[k], tops[k], first, first + j)
+          and (j == 0 or tops[k] == history[(j - 1) * lanes + k])
+      } else {
+        tops[k] == start[k]
+      }
+    }
+
+    invariant every k in 0..lanes {
+      every done in 0..j {
+        if has_bit(chosen, k) {
+          is_top(
+            fan.track(terrain, camera, k),
+            start[k],
+            history[done * lanes + k],
+            first,
+            first + done + 1,
+          )
+        }
+      }
+    }
+
+    (level, scale) = (levels[j], scales[j])
+    for k in 0..lanes {
+      invariant every lane in 0..lanes {
+        if has_bit(chosen, lane) {
+          is_top(
+            fan.track(terrain, camera, lane),
+            start[lane],
+            tops[lane],
+            first,
+            first + j + Int(lane < k),
+          )
+        } else {
+          tops[lane] == start[lane]
+        }
+      }
+
+      reach = rows_above_level(
+        sample.northern[k],
+        sample.southward[k],
+        sample.weight[k],
+        bases[k],
+        level,
+        scale,
+      )
+      top = max(tops[k], min(reach + i32(camera.rows_down), limits[k]))
+      prove if has_bit(chosen, k) {
+        is_top(fan.track(terrain, camera, k), start[k], top, first, first + j + 1)
+      } by {
+        rows_are_exact(
+          camera,
+          i32(first + j),
+          floors[k],
+          sample.northern[k],
+          sample.southward[k],
+          sample.weight[k],
+          reach,
+        )
+        top_rises(
+          fan.track(terrain, camera, k),
+          start[k],
+          tops[k],
+          first,
+          first + j,
+          sample.ground(k, floors[k]),
+          reach,
+        )
+      }
+
+      tops[k] = top
+    }
+
+    edit after = history.chunk(j, lanes)
+    for k in 0..lanes { after[k] = i16(tops[k]) }
+  }
+
+  tops
+}
+
+inline fn base_of(floor: Height) -> F64 { F64(floor) * F64(centimeter) }
+
+// Altitudes are whole numbers, so the extra half keeps any ground too far from a tie with a line of
+// sight for rounding to matter.
+inline fn level_at(camera: Camera, step: i32) -> F64 {
+  F64(camera.eye) + F64(camera.bend) * F64(step) * F64(step) - 0.5
+}
+
+inline fn scale_at(camera: Camera, step: i32) -> F64 { 1.0 / (F64(camera.half_pitch) * F64(step)) }
+
+type Reach = i32 where -max_rows_each_way <= it <= max_rows_each_way
+
+// Rows are evenly spaced, so a division finds how many the ground reaches. Their lines of sight are
+// at the odd numbers of half pitches.
+inline fn rows_above_level(
+  northern: i32,
+  southward: i32,
+  weight: Weight,
+  base: F64,
+  level: F64,
+  scale: F64,
+) -> Reach {
+  halves = i32(
+    (rise(northern, southward, weight, base, level) * scale).to_int_clamped(
+      -2 * max_rows_each_way,
+      2 * max_rows_each_way,
+    )
+  )
+  (halves + 1 + (halves >> 31)) >> 1
+}
+
+inline fn rise(northern: i32, southward: i32, weight: Weight, base: F64, level: F64) -> F64 {
+  F64(southward).mul_add(F64(weight), F64(northern).mul_add(F64(full_weight), base - level))
+}
+
+// Whether ground at this altitude stops the lines of reach rows above level, and no more.
+spec fn is_reach(camera: Camera, step: Int, ground: Int, reach: Int) -> Bool {
+  (reach == -max_rows_each_way or ground >= camera.altitude(camera.rows_down + reach - 1, step))
+    and (reach == max_rows_each_way or ground < camera.altitude(camera.rows_down + reach, step))
+}
+
+proof fn rows_are_exact(
+  camera: Camera,
+  step: i32,
+  floor: Height,
+  northern: i32,
+  southward: i32,
+  weight: Weight,
+  reach: Reach,
+) {
+  require 1 <= step <= 1 << 19, camera.bend * (step * step) <= max_drop
+  require reach == rows_above_level(
+    northern,
+    southward,
+    weight,
+    base_of(floor),
+    level_at(camera, step),
+    scale_at(camera, step),
+  )
+  claim is_reach(
+    camera,
+    step,
+    floor * centimeter + northern * full_weight + southward * weight,
+    reach,
+  )
+
+  line: Int = camera.eye + camera.bend * step * step
+  level_is_close(camera, step, camera.bend * step * step)
+  rise_is_close(floor, northern, southward, weight, level_at(camera, step), line)
+  quotient_is_exact(
+    floor * centimeter + northern * full_weight + southward * weight - line,
+    rise(northern, southward, weight, base_of(floor), level_at(camera, step)),
+    camera.half_pitch,
+    step,
+    reach,
+  )
+}
+
+proof fn level_is_close(camera: Camera, step: i32, drop: Int) {
+  require 1 <= step <= 1 << 19, drop == camera.bend * step * step, 0 <= drop <= max_drop
+  claim (level_at(camera, step) - F64(camera.eye + drop) + 0.5).abs() <= 0.1
+
+  prove (F64(camera.bend) * F64(step) * F64(step) - F64(drop)).abs() <= 0.04
+}
+
+proof fn rise_is_close(
+  floor: Height,
+  northern: i32,
+  southward: i32,
+  weight: Weight,
+  level: F64,
+  line: Int,
+) {
+  require line.abs() <= 5 << 44, (level - F64(line) + 0.5).abs() <= 0.1
+  claim (
+    rise(northern, southward, weight, base_of(floor), level)
+      - F64(floor * centimeter + northern * full_weight + southward * weight - line)
+      - 0.5
+  ).abs() <= 0.2
+}
+
+proof fn quotient_is_exact(exact: Int, near: F64, pitch: Int, step: i32, reach: Reach) {
+  require exact.abs() <= 1 << 47, (near - F64(exact) - 0.5).abs() <= 0.2
+  require 1 <= pitch <= 1 << 32, 1 <= step <= 1 << 19
+
+  halves = (near * (1.0 / (F64(pitch) * F64(step)))).to_int_clamped(
+    -2 * max_rows_each_way,
+    2 * max_rows_each_way,
+  )
+
+  require reach == (halves + 1 + (halves >> 31)) >> 1
+
+  claim reach == -max_rows_each_way or exact >= (2 * reach - 1) * pitch * step
+  claim reach == max_rows_each_way or exact < (2 * reach + 1) * pitch * step
+
+  quotient = near * (1.0 / (F64(pitch) * F64(step)))
+  prove reach == -max_rows_each_way or quotient >= F64(2 * reach - 1)
+  prove reach == max_rows_each_way or quotient <= F64(2 * reach + 1)
+}
+
+proof fn top_rises(
+  track: Track,
+  start: Int,
+  top: Int,
+  first: Int,
+  step: Int,
+  ground: Int,
+  reach: Reach,
+) {
+  require 0 <= start, 1 <= first <= step, is_top(track, start, top, first, step)
+  require is_ground(track, step, ground), is_reach(track.camera, step, ground, reach)
+  claim is_top(
+    track,
+    start,
+    max(top, min(reach + track.camera.rows_down, track.camera.rows())),
+    first,
+    step + 1,
+  )
+
+  prove every row in 0..track.camera.rows() {
+    track.clears(row, step) == (row >= reach + track.camera.rows_down)
+  }
+
+  prove every row in 0..track.camera.rows() {
+    track.clears_all(row, first, step + 1)
+      == (track.clears_all(row, first, step) and track.clears(row, step))
+  }
+}
+
+// Counts the steps that each lane takes before it fills a row. They're compared two at a time.
+pub inline fn steps_below(history: History, row: i16) -> [u16; lanes] {
+  claim every k in 0..lanes { result[k] == count_below(history, k, row, stretch) }
+
+  var pairs = [u16(0); 2 * lanes], counts = [u16(0); lanes]
+  for pair in 0..stretch / 2 {
+    invariant every k in 0..lanes {
+      pairs[k] + pairs[lanes + k] == count_below(history, k, row, 2 * pair)
+    }
+
+    spec before = pairs
+    for k in 0..2 * lanes {
+      invariant every j in 0..2 * lanes {
+        pairs[j] == before[j] + Int(j < k and history[2 * pair * lanes + j] <= row)
+      }
+
+      pairs[k] += u16(history[2 * pair * lanes + k] <= row)
+    }
+  }
+
+  for k in 0..lanes { counts[k] = pairs[k] + pairs[lanes + k] }
+  counts
+}
+
+pub spec fn count_below(history: History, k: masks.Lane16, row: Int, steps: Int) -> Int {
+  claim 0 <= result <= max(steps, 0)
+
+  if not (0 < steps <= stretch) { return 0 }
+  count_below(history, k, row, steps - 1) + Int(history[(steps - 1) * lanes + k] <= row)
+}
+
+// Tops only rise, so the count of those that aren't past a row leads to the step that stops it.
+pub proof fn count_finds_stop(
+  history: History,
+  k: masks.Lane16,
+  track: Track,
+  start: Int,
+  first: Int,
+  row: Int,
+  steps: Int,
+) {
+  require is_history(history, k, track, start, first),
+    start <= row < track.camera.rows(),
+    0 <= steps <= stretch
+  claim track.clears_all(row, first, first + count_below(history, k, row, steps))
+  claim count_below(history, k, row, steps) == steps
+    or not track.clears(row, first + count_below(history, k, row, steps))
+
+  if steps > 0 {
+    count_finds_stop(history, k, track, start, first, row, steps - 1)
+    prove (history[(steps - 1) * lanes + k] <= row) == track.clears_all(row, first, first + steps)
+  }
+}
