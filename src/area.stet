@@ -22,6 +22,12 @@ pub inline fn has(mask: u16, lane: masks.Lane16) -> Bool {
   mask & (u16(1) << lane) != 0
 }
 
+pub inline fn both(a: u16, b: u16) -> u16 {
+  claim every k in 0..lanes { has_bit(result, k) == (has_bit(a, k) and has_bit(b, k)) }
+
+  a & b
+}
+
 // The strides of each lane's ray.
 pub data Fan { east: [Stride32; lanes] = [0; lanes], south: [Stride32; lanes] = [0; lanes] }
 
@@ -85,11 +91,7 @@ pub inline fn Area.new(
   last: Step = first + stretch_length(level) - 1
   (west, east, across) = extent(camera.origin.x, fan.east, ends, terrain.columns, first, last)
   (north, south, down) = extent(camera.origin.y, fan.south, ends, terrain.rows, first, last)
-  prove every k in 0..lanes {
-    has_bit(across & down, k) == (has_bit(across, k) and has_bit(down, k))
-  }
-
-  Area { west, east, north, south, inside: across & down }
+  Area { west, east, north, south, inside: both(across, down) }
 }
 
 // This is terrain.neighbors for the two ends of each lane's stretch, along one axis.

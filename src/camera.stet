@@ -61,8 +61,6 @@ pub fn Camera.new(terrain: Terrain, placement: Placement, setup: Setup) -> Camer
 
 pub fn Camera.rows(self) -> Size { @rows_up + @rows_down }
 
-pub fn Camera.ray(self, x: Int) -> Ray { Ray.of_column(@origin, x, @width) }
-
 // Returns the line of sight through the middle of a row. Rows count from the bottom.
 pub fn Camera.sight(self, row: Int) -> Sight {
   Sight { eye: @eye, slope: (2 * (row - @rows_down) + 1) * @half_pitch, bend: @bend }
@@ -75,6 +73,7 @@ pub spec fn Camera.altitude(self, row: Int, step: Int) -> Int {
 
 pub fn Camera.sights(self) -> List<Sight> {
   claim result.size == @rows() and are_rising(result)
+  claim every row, sight in result { sight == @sight(row) }
 
   List.filled_by(@rows(), row => @sight(row))
 }

@@ -63,7 +63,7 @@ pub fn frame_of(view: View) -> Frame {
 // Reads a column of a view as locate does.
 pub fn column_of(view: View, x: Size) -> Sightings {
   steps = read_column(view.wedges[x / wedge_width].runs(), x % wedge_width) else panic("it's valid")
-  Sightings { ray: view.ray(x), steps }
+  Sightings { ray: view.rays[x], steps }
 }
 
 // Puts the grid's south-west corner at (1000, 2000).

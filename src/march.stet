@@ -103,8 +103,8 @@ inline fn stops(terrain: Terrain, ray: Ray, sight: Sight, step: Step) -> Bool {
 pub data Column { ray: Ray, steps: List<u32>, ends_at_hole: Bool }
 
 // Whether this step is the first at which the line of sight meets the ground.
-spec fn meets(terrain: Terrain, ray: Ray, sight: Sight, step: Int) -> Bool {
-  step >= 1
+pub spec fn meets(terrain: Terrain, ray: Ray, sight: Sight, step: Int) -> Bool {
+  1 <= step < max_steps
     and terrain.surface(ray.origin.x + ray.x * step, ray.origin.y + ray.y * step) is not none
     and not passes(terrain, ray, sight, step)
     and every nearer in 1..step { passes(terrain, ray, sight, nearer) }

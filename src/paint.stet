@@ -4,7 +4,6 @@
 // channel the wrong way, the pixel is done again by shading.stet, so every color is exactly what
 // that gives.
 import masks
-import parallel
 import cpu/simd
 import cpu/simd512
 import ./picture { Color, Picture }
@@ -44,8 +43,11 @@ pub fn Painter.new(
     }
   })
 
-  rays = parallel.filled_by(view.wedges.size * wedge_width, x => view.ray(x))
-  (east, south) = (rays.map<Stride32>(ray => i32(ray.x)), rays.map<Stride32>(ray => i32(ray.y)))
+  // The last wedge has room for more columns than the view has.
+  var east = view.rays.map<Stride32>(ray => i32(ray.x))
+  var south = view.rays.map<Stride32>(ray => i32(ray.y))
+  east.grow_to(view.wedges.size * wedge_width, 0)
+  south.grow_to(view.wedges.size * wedge_width, 0)
   Painter { view, terrain, colors, is_flat, places, east, south }
 }
 

@@ -24,6 +24,8 @@ pub fn Ray.toward(origin: Point, bearing: F64) -> Ray {
 
 // The ray of one column in a picture of the full circle. The middle of column 0 is due north.
 pub fn Ray.of_column(origin: Point, x: Int, width: Int) -> Ray {
+  claim result.origin == origin
+
   Ray.toward(origin, tau * F64(x) / F64(width))
 }
 
@@ -38,6 +40,13 @@ pub fn Ray.point(self, step: Step) -> Point { Point { x: @x_at(step), y: @y_at(s
 
 // Returns the first step that's off a grid of this size.
 pub fn Ray.exit(self, columns: Side, rows: Side) -> Step {
+  claim if result > 0 {
+    every step in 0..result {
+      0 <= @origin.x + @x * step < columns * one_cell
+        and 0 <= @origin.y + @y * step < rows * one_cell
+    }
+  }
+
   claim if @origin.x < columns * one_cell and @origin.y < rows * one_cell {
     every step in result..max_steps {
       not (0 <= @origin.x + @x * step < columns * one_cell

@@ -5,43 +5,110 @@
 import masks
 import cpu/simd
 import cpu/simd512
-import ./area { Area, End, Fan, Heights, Top, has, lanes, may_meet, stretch_length }
+import ./area {
+  Area, End, Fan, Heights, Top, both, has, lanes, low_ground_is_cleared, may_meet, stays_above,
+  stretch_length,
+}
 import ./camera { Camera, max_rows_each_way }
 import ./march { first_stop, march }
 import ./peaks { Level, Peaks, block_size, level_count, size_bits }
 import ./ray { Ray, Step, Stride32, max_steps, steps_per_cell }
-import ./samples { Sample, Samples, measure, stretch }
+import ./samples { Sample, Samples, is_smooth, measure, stretch }
 import ./terrain {
   Blocks, Coordinate, Height, Index32, Side, Terrain, block_bits, block_side, cell_bits, centimeter,
   full_weight, hole, one_cell, span, weight_bits,
 }
 import ./tiles { tile_bits, tiles_across }
-import ./tops { History, find_tops, is_near_enough, steps_below }
-import ./wedge { Step24, Wedge, read_column, wedge_width }
+import ./track { Track }
+import ./tops { History, count_below, counts_climb, find_tops, is_near_enough, steps_below }
+import ./wedge { Step24, Wedge, column_in, read_column, step_in, wedge_width }
 
 // cut_short counts the columns in which the view ends at a hole. tiles has each tile that
 // the wedge shows, perhaps more than once, and some beside those.
 pub data Swept { wedge: Wedge, cut_short: Size, tiles: List<i32> }
 
-// Surveys the wedge that begins at column left.
-pub simd fn sweep(peaks: Peaks, camera: Camera, left: Size) -> Swept {
-  tested claim every k in 0..min(wedge_width, camera.width - left) {
-    read_column(result.wedge.runs(), k) == march(peaks, camera.ray(left + k), camera.sights()).steps
+// Surveys the wedge whose columns have these rays.
+pub simd fn sweep(peaks: Peaks, camera: Camera, rays: [Ray]) -> Swept {
+  require peaks.terrain.has(camera.origin), rays.size <= wedge_width
+  proved require every ray in rays { ray.origin == camera.origin }
+
+  // Each pixel has the nearest ground on its line of sight, however much was skipped.
+  claim result.wedge.rows() <= camera.rows()
+  claim are_surveyed(peaks.terrain, camera, rays, result.wedge.steps)
+
+  // So it has what the plain march gives.
+  claim every k, ray in rays {
+    if march(peaks, ray, camera.sights()) returns plain {
+      read_column(result.wedge.runs(), k) == plain.steps
+    }
+  } by {
+    reads_as_plain_march(peaks, camera, ray, result.wedge, k)
   }
 
   simd512.enable()
 
   var findings = Findings {}, cut_short = 0
   findings.steps.reserve(camera.rows() * wedge_width)
-  for first in 0..min(wedge_width, camera.width - left) by lanes {
-    var bundle = Bundle(peaks.terrain, camera, left + first)
+  for index in 0..rays.size.ceil_div(lanes) {
+    invariant has_whole_rows(findings.steps, camera)
+    invariant are_surveyed(
+      peaks.terrain,
+      camera,
+      rays[..min(index * lanes, rays.size)],
+      findings.steps,
+    )
+    invariant every k in index * lanes..wedge_width {
+      is_sky(column_in(findings.steps, k, camera.rows()))
+    }
+
+    var bundle = Bundle(peaks.terrain, camera, rays, index * lanes)
     bundle.march(peaks, camera, edit findings)
     cut_short += bundle.cut_short
   }
 
   var wedge = Wedge()
-  for steps in findings.steps.chunks(wedge_width) { wedge.add_row(steps) }
+  for row in 0..findings.steps.size / wedge_width {
+    invariant wedge.steps == findings.steps[..row * wedge_width]
+
+    wedge.add_row(findings.steps.chunk(row, wedge_width))
+  }
+
   Swept { wedge, cut_short, tiles: take findings.tiles }
+}
+
+pub spec fn are_surveyed(terrain: Terrain, camera: Camera, rays: [Ray], steps: [Step24]) -> Bool {
+  every k, ray in rays {
+    Track { terrain, camera, ray }.is_shown_by(column_in(steps, k, camera.rows()))
+  }
+}
+
+spec fn has_whole_rows(steps: [Step24], camera: Camera) -> Bool {
+  steps.size % wedge_width == 0 and steps.size <= camera.rows() * wedge_width
+}
+
+spec fn is_sky(column: [Int]) -> Bool {
+  every step in column { step == 0 }
+}
+
+proof fn reads_as_plain_march(peaks: Peaks, camera: Camera, ray: Ray, wedge: Wedge, k: Int) {
+  require 0 <= k < wedge_width, wedge.rows() <= camera.rows(), peaks.terrain.has(ray.origin)
+  require Track { terrain: peaks.terrain, camera, ray }.is_shown_by(
+    column_in(wedge.steps, k, camera.rows())
+  )
+  claim if march(peaks, ray, camera.sights()) returns plain {
+    read_column(wedge.runs(), k) == plain.steps
+  }
+
+  if march(peaks, ray, camera.sights()) returns plain
+      and read_column(wedge.runs(), k) is some(found) {
+    prove found.size <= camera.rows() or step_in(wedge.steps, k, camera.rows()) != 0
+    Track { terrain: peaks.terrain, camera, ray }.has_one_column(
+      column_in(wedge.steps, k, camera.rows()),
+      found,
+      plain,
+      camera.sights(),
+    )
+  }
 }
 
 // What a wedge's bundles have found so far. steps has its pixels, row by row from the bottom.
@@ -53,7 +120,14 @@ type Findings {
   history: History = [0; stretch * lanes],
 }
 
-inline fn Findings.reach(edit self, rows: Int) { @steps.grow_to(rows * wedge_width, 0) }
+inline fn reach(edit steps: List<Step24>, rows: Int) {
+  claim steps.size == max((old steps).size, rows * wedge_width)
+  claim every x in 0..wedge_width {
+    every row in 0..=2 * max_rows_each_way { step_in(steps, x, row) == step_in(old steps, x, row) }
+  }
+
+  steps.grow_to(rows * wedge_width, 0)
+}
 
 // Notes the tiles at the corners of the chosen lanes' areas, which are all that those touch.
 inline fn Findings.add_tiles(edit self, terrain: Terrain, area: Area, chosen: u16) {
@@ -77,71 +151,318 @@ inline fn Findings.add_tiles(edit self, terrain: Terrain, area: Area, chosen: u1
   }
 }
 
-// Each lane is a column, starting from column left. tops has its lowest row that's still empty, and
-// ends the first step that it needn't take.
+// Each lane is a column of the wedge, starting from column left, and count of them are in the
+// picture. tops has a lane's lowest row that's still empty, and ends the first step that it needn't
+// take.
 type Bundle {
-  left: Size,
+  left: Int where 0 <= it <= wedge_width - lanes,
+  count: Int where 0 <= it <= lanes,
   fan: Fan = Fan {},
   tops: [Top; lanes] = [0; lanes],
   ends: [End; lanes] = [1; lanes],
   cut_short: Size = 0,
 }
 
-fn Bundle.new(terrain: Terrain, camera: Camera, left: Size) -> Bundle {
-  var bundle = Bundle { left }
-  for k in 0..min(lanes, camera.width - left) {
-    ray = camera.ray(left + k)
-    (bundle.fan.east[k], bundle.fan.south[k]) = (i32(ray.x), i32(ray.y))
-    bundle.ends[k] = i32(ray.exit(terrain.columns, terrain.rows))
+spec fn Bundle.column(self, steps: [Step24], camera: Camera, k: Int) -> [Int] {
+  column_in(steps, @left + k, camera.rows())
+}
+
+spec fn Bundle.is_at(self, terrain: Terrain, camera: Camera, steps: [Step24], step: Int) -> Bool {
+  has_whole_rows(steps, camera) and every k in 0..@count {
+    @fan.track(terrain, camera, k).is_marched(@column(steps, camera, k), @tops[k], @ends[k], step)
+  }
+}
+
+// Whether only the columns from first to end can differ.
+spec fn keeps_others(
+  before: [Step24],
+  after: [Step24],
+  camera: Camera,
+  first: Int,
+  end: Int,
+) -> Bool {
+  every x in 0..wedge_width {
+    first <= x < end or column_in(after, x, camera.rows()) == column_in(before, x, camera.rows())
+  }
+}
+
+// Whether lane k has climbed the stretch that begins at first, or up to a hole in it.
+spec fn Bundle.has_climbed(
+  self,
+  was: Bundle,
+  before: [Step24],
+  after: [Step24],
+  terrain: Terrain,
+  camera: Camera,
+  k: masks.Lane16,
+  first: Int,
+) -> Bool {
+  track = @fan.track(terrain, camera, k)
+  track.has_climbed(
+    @column(before, camera, k),
+    @column(after, camera, k),
+    was.tops[k],
+    @tops[k],
+    first,
+    min(first + stretch, @ends[k]),
+  )
+    and (@ends[k] == was.ends[k]
+      or first <= @ends[k] < was.ends[k] and track.ground(@ends[k]) is none)
+}
+
+// Whether lane k is as it was.
+spec fn Bundle.has_waited(
+  self,
+  was: Bundle,
+  before: [Step24],
+  after: [Step24],
+  camera: Camera,
+  k: masks.Lane16,
+) -> Bool {
+  @tops[k] == was.tops[k]
+    and @ends[k] == was.ends[k]
+    and @column(after, camera, k) == @column(before, camera, k)
+}
+
+fn Bundle.new(terrain: Terrain, camera: Camera, rays: [Ray], left: Size) -> Bundle {
+  require terrain.has(camera.origin)
+  proved require every ray in rays { ray.origin == camera.origin }
+  claim result.left == left and result.count == min(lanes, rays.size - left)
+  claim every k in 0..result.count {
+    result.fan.ray(camera.origin, k) == rays[left + k]
+      and result.tops[k] == 0
+      and result.fan.track(terrain, camera, k).ends_at(result.ends[k])
   }
 
-  bundle
+  count = min(lanes, rays.size - left)
+  var fan = Fan {}, ends: [End; lanes] = [1; lanes]
+  for k in 0..count {
+    invariant every done in 0..k {
+      fan.ray(camera.origin, done) == rays[left + done]
+        and fan.track(terrain, camera, done).ends_at(ends[done])
+    }
+
+    ray = rays[left + k]
+    (fan.east[k], fan.south[k]) = (i32(ray.x), i32(ray.y))
+    ends[k] = i32(ray.exit(terrain.columns, terrain.rows))
+    prove Track { terrain, camera, ray }.ends_at(ends[k])
+  }
+
+  Bundle { left, count, fan, ends }
 }
 
 // As in first_stop, it tries a longer stretch after each skip, and a shorter one after each miss.
 simd fn Bundle.march(edit self, peaks: Peaks, camera: Camera, edit findings: Findings) {
+  proved require has_whole_rows(findings.steps, camera) and every k in 0..@count {
+    is_sky(@column(findings.steps, camera, k))
+      and @tops[k] == 0
+      and @fan.track(peaks.terrain, camera, k).ends_at(@ends[k])
+  }
+
+  claim has_whole_rows(findings.steps, camera)
+  claim keeps_others(old findings.steps, findings.steps, camera, @left, @left + lanes)
+  claim every k in 0..@count {
+    @fan.track(peaks.terrain, camera, k).is_shown_by(@column(findings.steps, camera, k))
+  }
+
   simd512.enable()
   simd.enable_gathers()
 
   var step: Step = 1, level: Level = 0
   loop {
-    invariant step >= 1
+    invariant step >= 1 and @is_at(peaks.terrain, camera, findings.steps, step)
+    invariant keeps_others(old findings.steps, findings.steps, camera, @left, @left + lanes)
 
     live = masks.bitmask_x16(k => i32(step) < @ends[k])
-    if live == 0 { return }
+    if live == 0 {
+      prove every k in 0..@count {
+        @fan.track(peaks.terrain, camera, k).is_shown_by(@column(findings.steps, camera, k))
+      } by {
+        prove not has_bit(live, k)
+        @fan.track(peaks.terrain, camera, k)
+          .march_ends(@column(findings.steps, camera, k), @tops[k], @ends[k], step)
+      }
+
+      return
+    }
 
     end: Step = step + stretch_length(level)
     area = Area(peaks.terrain, camera, @fan, @ends, step, level)
     ceilings = area.ceilings(peaks, level)
-    open = live & may_meet(camera, @tops, ceilings, step, end - 1)
+    open = both(live, may_meet(camera, @tops, ceilings, step, end - 1))
+    prove every k in 0..@count {
+      has_bit(open, k) or @can_skip(peaks.terrain, camera, findings.steps, k, step, end)
+    } by {
+      @skips_low_ground(
+        peaks.terrain,
+        camera,
+        findings.steps,
+        k,
+        area,
+        ceilings[k],
+        step,
+        end,
+        not has_bit(open, k),
+      )
+    }
+
     if open == 0 {
+      prove every k in 0..@count {
+        @fan.track(peaks.terrain, camera, k)
+          .is_marched(@column(findings.steps, camera, k), @tops[k], @ends[k], end)
+      } by {
+        column = @column(findings.steps, camera, k)
+        @fan.track(peaks.terrain, camera, k)
+          .marches_on(column, column, @tops[k], @tops[k], @ends[k], @ends[k], step, end)
+      }
+
       (step, level) = (end, min(level + 1, level_count - 1))
     } else if level > 0 {
       level -= 1
     } else {
-      // The rest are at the map's edge, near a hole or a cliff, or very far away.
-      floors = area.floors(peaks.terrain)
-      smooth = (if is_near_enough(camera, end) { open } else { 0 })
-        & area.inside
-        & masks.bitmask_x16(k => i32(end) <= @ends[k])
-        & masks.bitmask_x16(k => ceilings[k] < min(floors[k] + span, hole))
-      tops_before = @tops
-      if smooth != 0 {
-        @climb(peaks.terrain, camera, smooth, floors, step, edit findings)
-      }
-
-      for k in 0..lanes * Int(open != smooth) {
-        if has(open & ~smooth, k) { @climb_alone(peaks, camera, k, step, edit findings) }
-      }
-
-      risen = masks.bitmask_x16(k => @tops[k] > tops_before[k])
-      if risen != 0 { findings.add_tiles(peaks.terrain, area, risen) }
-      for k in 0..lanes {
-        @ends[k] = if @tops[k] == i32(camera.rows()) { 1 } else { @ends[k] }
-      }
-
+      @take_stretch(peaks, camera, area, ceilings, open, step, edit findings)
       step = end
     }
+  }
+}
+
+spec fn Bundle.can_skip(
+  self,
+  terrain: Terrain,
+  camera: Camera,
+  steps: [Step24],
+  k: masks.Lane16,
+  first: Int,
+  end: Int,
+) -> Bool {
+  column = @column(steps, camera, k)
+  @fan.track(terrain, camera, k)
+    .has_climbed(column, column, @tops[k], @tops[k], first, min(end, @ends[k]))
+}
+
+proof fn Bundle.skips_low_ground(
+  self,
+  terrain: Terrain,
+  camera: Camera,
+  steps: [Step24],
+  k: masks.Lane16,
+  area: Area,
+  ceiling: Int,
+  first: Int,
+  end: Int,
+  is_low: Bool,
+) {
+  track = @fan.track(terrain, camera, k)
+
+  require first >= 1, track.is_marched(@column(steps, camera, k), @tops[k], @ends[k], first)
+  require area.is_under(k, terrain, ceiling),
+    every step in first..min(end, @ends[k]) { area.holds(k, track, step) }
+  require not is_low
+    or first >= @ends[k]
+    or ceiling < hole and stays_above(camera, @tops[k], ceiling, first, end - 1)
+
+  claim not is_low or @can_skip(terrain, camera, steps, k, first, end)
+
+  if is_low {
+    if @tops[k] < camera.rows() {
+      prove track.ends_at(@ends[k])
+      prove every step in first..min(end, @ends[k]) { track.clears(@tops[k], step) } by {
+        low_ground_is_cleared(area, k, track, ceiling, @tops[k], step)
+      }
+    }
+
+    track.skips(@column(steps, camera, k), @tops[k], first, min(end, @ends[k]))
+  }
+}
+
+// Takes the open lanes through the shortest stretch, which the others can skip.
+inline fn Bundle.take_stretch(
+  edit self,
+  peaks: Peaks,
+  camera: Camera,
+  area: Area,
+  ceilings: Heights,
+  open: u16,
+  first: Step,
+  edit findings: Findings,
+) {
+  proved require first >= 1 and @is_at(peaks.terrain, camera, findings.steps, first)
+  proved require area.fits(peaks.terrain, block_side) and every k in 0..lanes {
+    area.is_under(k, peaks.terrain, ceilings[k])
+      and every step in first..min(first + stretch, @ends[k]) {
+        area.holds(k, @fan.track(peaks.terrain, camera, k), step)
+      }
+  }
+
+  proved require every k in 0..@count {
+    has_bit(open, k) or @can_skip(peaks.terrain, camera, findings.steps, k, first, first + stretch)
+  }
+
+  claim @is_at(peaks.terrain, camera, findings.steps, first + stretch)
+  claim keeps_others(old findings.steps, findings.steps, camera, @left, @left + lanes)
+
+  spec was = self
+  spec before = findings.steps
+
+  // The rest are at the map's edge, near a hole or a cliff, or very far away.
+  floors = area.floors(peaks.terrain)
+  smooth = both(
+    both(if is_near_enough(camera, first + stretch) { open } else { 0 }, area.inside),
+    both(
+      masks.bitmask_x16(k => i32(first + stretch) <= @ends[k]),
+      masks.bitmask_x16(k => ceilings[k] < min(floors[k] + span, hole)),
+    ),
+  )
+
+  tops_before = @tops
+  if smooth != 0 {
+    @climb(peaks.terrain, camera, smooth, floors, first, edit findings)
+  }
+
+  if open != smooth {
+    for k in 0..lanes {
+      invariant has_whole_rows(findings.steps, camera)
+      invariant keeps_others(before, findings.steps, camera, @left, @left + lanes)
+      invariant every lane in 0..lanes {
+        if has_bit(smooth, lane) or lane < k and has_bit(open, lane) {
+          @has_climbed(was, before, findings.steps, peaks.terrain, camera, lane, first)
+        } else {
+          @has_waited(was, before, findings.steps, camera, lane)
+        }
+      }
+
+      if has(open, k) and not has(smooth, k) {
+        @climb_alone(peaks, camera, k, first, edit findings.steps)
+      }
+    }
+  }
+
+  prove every k in 0..@count {
+    @has_climbed(was, before, findings.steps, peaks.terrain, camera, k, first)
+  }
+
+  prove every k in 0..@count {
+    @fan.track(peaks.terrain, camera, k)
+      .is_marched(@column(findings.steps, camera, k), @tops[k], @ends[k], first + stretch)
+  } by {
+    @fan.track(peaks.terrain, camera, k).marches_on(
+      @column(before, camera, k),
+      @column(findings.steps, camera, k),
+      was.tops[k],
+      @tops[k],
+      was.ends[k],
+      @ends[k],
+      first,
+      first + stretch,
+    )
+  }
+
+  risen = masks.bitmask_x16(k => @tops[k] > tops_before[k])
+  if risen != 0 { findings.add_tiles(peaks.terrain, area, risen) }
+  for k in 0..lanes {
+    invariant @is_at(peaks.terrain, camera, findings.steps, first + stretch)
+
+    @ends[k] = if @tops[k] == i32(camera.rows()) { 1 } else { @ends[k] }
   }
 }
 
@@ -152,23 +473,52 @@ fn Bundle.climb_alone(
   camera: Camera,
   k: masks.Lane16,
   first: Step,
-  edit findings: Findings,
+  edit steps: List<Step24>,
 ) {
+  proved require first >= 1 and has_whole_rows(steps, camera)
+  claim has_whole_rows(steps, camera)
+    and keeps_others(old steps, steps, camera, @left + k, @left + k + 1)
+  claim @has_climbed(old self, old steps, steps, peaks.terrain, camera, k, first)
+  claim every lane in 0..lanes {
+    lane == k or @tops[lane] == (old @tops)[lane] and @ends[lane] == (old @ends)[lane]
+  }
+
+  spec track = @fan.track(peaks.terrain, camera, k)
   ray = @fan.ray(camera.origin, k)
-  end = min(first + stretch, @ends[k])
-  var step = first
-  while @tops[k] < camera.rows() {
-    step = first_stop(peaks, ray, camera.sight(@tops[k]), step, end) else return
-    if peaks.terrain.ground(ray.point(step)) is none {
-      @cut_short += 1
-      @ends[k] = 1
-      return
+  var top = Int(@tops[k]), step = first, end = min(first + stretch, @ends[k])
+  while top < camera.rows() {
+    invariant first <= step
+      and end == min(first + stretch, @ends[k])
+      and identical(@ends, old @ends)
+    invariant @tops[k] <= top <= max(@tops[k], camera.rows())
+    invariant every row in top..camera.rows() { track.clears_all(row, first, step) }
+    invariant has_whole_rows(steps, camera) and every x in 0..wedge_width {
+      every row in 0..camera.rows() {
+        if x == @left + k and @tops[k] <= row < top {
+          step_in(steps, x, row) <= step < end and track.stops(row, first, step_in(steps, x, row))
+        } else {
+          step_in(steps, x, row) == step_in(old steps, x, row)
+        }
+      }
     }
 
-    findings.reach(@tops[k] + 1)
-    findings.steps[@tops[k] * wedge_width + @left % wedge_width + k] = u32(step)
-    @tops[k] += 1
+    stop = first_stop(peaks, ray, camera.sight(top), step, end)
+    proof track.clears_is_passes(top)
+    prove track.clears_all(top, first, stop else end)
+    proof track.higher_rows_clear(top, first, stop else end)
+    step = stop else break
+    if peaks.terrain.ground(ray.point(step)) is none {
+      @cut_short += 1
+      @ends[k] = i32(step)
+      break
+    }
+
+    reach(edit steps, top + 1)
+    steps[top * wedge_width + @left + k] = u32(step)
+    top += 1
   }
+
+  @tops[k] = i32(top)
 }
 
 // Takes the chosen lanes through a stretch. All of their cells are less than a span above floors.
@@ -181,6 +531,26 @@ inline fn Bundle.climb(
   first: Step,
   edit findings: Findings,
 ) {
+  proved require first >= 1 and has_whole_rows(findings.steps, camera)
+  proved require first + stretch <= max_steps and is_near_enough(camera, first + stretch)
+  proved require every k in 0..lanes {
+    if has_bit(chosen, k) {
+      first + stretch <= @ends[k] and every step in first..first + stretch {
+        is_smooth(@fan.track(terrain, camera, k), floors[k], step)
+      }
+    }
+  }
+
+  claim has_whole_rows(findings.steps, camera)
+  claim keeps_others(old findings.steps, findings.steps, camera, @left, @left + lanes)
+  claim every k in 0..lanes {
+    if has_bit(chosen, k) {
+      @has_climbed(old self, old findings.steps, findings.steps, terrain, camera, k, first)
+    } else {
+      @has_waited(old self, old findings.steps, findings.steps, camera, k)
+    }
+  }
+
   measure(edit findings.samples, terrain, camera, @fan, chosen, floors, first)
   tops = find_tops(
     edit findings.history,
@@ -193,21 +563,107 @@ inline fn Bundle.climb(
     proof_only(terrain),
     @fan,
   )
-  var lowest = i32(camera.rows()), highest = i32(0)
-  for k in 0..lanes {
-    lowest = min(lowest, if tops[k] > @tops[k] { @tops[k] } else { i32.max_value() })
-    highest = max(highest, if tops[k] > @tops[k] { tops[k] } else { 0 })
-  }
-
-  findings.reach(highest)
-  for row in lowest..highest {
-    late = steps_below(findings.history, i16(row))
-    edit steps = findings.steps[Int(row) * wedge_width + @left % wedge_width..][..lanes]
-    for k in 0..lanes {
-      is_new = (@tops[k] <= row) & (row < tops[k])
-      steps[k] = if is_new { u32(first) + late[k] } else { steps[k] }
+  prove every k in 0..lanes { @tops[k] <= tops[k] <= max(@tops[k], camera.rows()) }
+  fill_rows(edit findings.steps, camera, @left, findings.history, first, @tops, tops)
+  prove every k in 0..lanes {
+    if has_bit(chosen, k) {
+      @fan.track(terrain, camera, k).has_climbed(
+        @column(old findings.steps, camera, k),
+        @column(findings.steps, camera, k),
+        @tops[k],
+        tops[k],
+        first,
+        first + stretch,
+      )
     }
+  } by {
+    counts_climb(
+      findings.history,
+      findings.samples,
+      k,
+      @fan.track(terrain, camera, k),
+      floors[k],
+      @column(old findings.steps, camera, k),
+      @column(findings.steps, camera, k),
+      @tops[k],
+      tops[k],
+      first,
+    )
   }
 
   @tops = tops
+}
+
+// Fills each lane's rows from its start up to its top.
+inline fn fill_rows(
+  edit steps: List<Step24>,
+  camera: Camera,
+  left: Size,
+  history: History,
+  first: Step,
+  starts: [Top; lanes],
+  tops: [Top; lanes],
+) {
+  require left <= wedge_width - lanes
+  proved require has_whole_rows(steps, camera)
+  proved require every k in 0..lanes { tops[k] <= max(starts[k], camera.rows()) }
+  claim has_whole_rows(steps, camera)
+  claim is_filled(old steps, steps, camera, left, history, first, starts, tops, camera.rows())
+
+  var lowest = i32(camera.rows()), highest = i32(0)
+  for k in 0..lanes {
+    invariant 0 <= lowest and 0 <= highest <= camera.rows()
+    invariant every done in 0..k {
+      tops[done] <= starts[done] or lowest <= starts[done] and tops[done] <= highest
+    }
+
+    lowest = min(lowest, if tops[k] > starts[k] { starts[k] } else { i32.max_value() })
+    highest = max(highest, if tops[k] > starts[k] { tops[k] } else { 0 })
+  }
+
+  reach(edit steps, highest)
+  for row in lowest..highest {
+    invariant is_filled(old steps, steps, camera, left, history, first, starts, tops, row)
+
+    late = steps_below(history, i16(row))
+    edit line = steps[Int(row) * wedge_width + left..][..lanes]
+    spec before = line
+    for k in 0..lanes {
+      invariant every lane in 0..lanes {
+        line[lane]
+          == if lane < k and starts[lane] <= row < tops[lane] {
+            first + late[lane]
+          } else {
+            before[lane]
+          }
+      }
+
+      is_new = (starts[k] <= row) & (row < tops[k])
+      line[k] = if is_new { u32(first) + late[k] } else { line[k] }
+    }
+  }
+}
+
+// Whether that's been done in the rows below end, and nothing else has changed.
+spec fn is_filled(
+  before: [Step24],
+  after: [Step24],
+  camera: Camera,
+  left: Int,
+  history: History,
+  first: Int,
+  starts: [Top; lanes],
+  tops: [Top; lanes],
+  end: Int,
+) -> Bool {
+  every x in 0..wedge_width {
+    every row in 0..camera.rows() {
+      step_in(after, x, row)
+        == if left <= x < left + lanes and starts[x - left] <= row < min(tops[x - left], end) {
+          first + count_below(history, x - left, row, stretch)
+        } else {
+          step_in(before, x, row)
+        }
+    }
+  }
 }

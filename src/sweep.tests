@@ -19,12 +19,16 @@ fn camera_at(
 }
 
 fn expect_plain_answers(peaks: Peaks, camera: Camera, left: Size) {
-  swept = sweep(peaks, camera, left)
+  rays = List.filled_by(
+    min(wedge_width, camera.width - left),
+    k => Ray.of_column(camera.origin, left + k, camera.width),
+  )
+  swept = sweep(peaks, camera, rays)
   sights = camera.sights()
   var cut_short = 0
-  for x in left..min(left + wedge_width, camera.width) {
-    column = march(peaks, camera.ray(x), sights)
-    expect read_column(swept.wedge.runs(), x - left) == column.steps
+  for k, ray in rays {
+    column = march(peaks, ray, sights)
+    expect read_column(swept.wedge.runs(), k) == column.steps
     for step in column.steps {
       cell = column.ray.point(step).cell()
       tile =

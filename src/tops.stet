@@ -3,7 +3,7 @@
 import masks
 import ./area { Fan, Heights, Top, has, lanes }
 import ./camera { Camera, max_rows_each_way }
-import ./ray { Step }
+import ./ray { Step, max_steps }
 import ./samples { Samples, Weight, are_ground, is_ground, stretch }
 import ./terrain { Height, Terrain, centimeter, full_weight }
 import ./track { Track }
@@ -16,14 +16,6 @@ const max_drop = 1 << 45
 
 pub fn is_near_enough(camera: Camera, end: Step) -> Bool { camera.bend * (end * end) <= max_drop }
 
-// Whether the rows from start up to top are those that the steps from first to end stop.
-pub spec fn is_top(track: Track, start: Int, top: Int, first: Int, end: Int) -> Bool {
-  opaque
-  start <= top <= max(start, track.camera.rows()) and every row in start..track.camera.rows() {
-    (row >= top) == track.clears_all(row, first, end)
-  }
-}
-
 pub spec fn is_history(
   history: History,
   k: masks.Lane16,
@@ -32,7 +24,7 @@ pub spec fn is_history(
   first: Int,
 ) -> Bool {
   every j in 0..stretch {
-    is_top(track, start, history[j * lanes + k], first, first + j + 1)
+    track.is_top(start, history[j * lanes + k], first, first + j + 1)
   }
 }
 
@@ -90,7 +82,7 @@ pub inline fn find_tops(
   for j, sample in samples {
     invariant every k in 0..lanes {
       if has_bit(chosen, k) {
-        is_top(fan.track(terrain, camera, k), start[k], tops[k], first, first + j)
+        fan.track(terrain, camera, k).is_top(start[k], tops[k], first, first + j)
           and (j == 0 or tops[k] == history[(j - 1) * lanes + k])
       } else {
         tops[k] == start[k]
@@ -100,13 +92,8 @@ pub inline fn find_tops(
     invariant every k in 0..lanes {
       every done in 0..j {
         if has_bit(chosen, k) {
-          is_top(
-            fan.track(terrain, camera, k),
-            start[k],
-            history[done * lanes + k],
-            first,
-            first + done + 1,
-          )
+          fan.track(terrain, camera, k)
+            .is_top(start[k], history[done * lanes + k], first, first + done + 1)
         }
       }
     }
@@ -115,13 +102,8 @@ pub inline fn find_tops(
     for k in 0..lanes {
       invariant every lane in 0..lanes {
         if has_bit(chosen, lane) {
-          is_top(
-            fan.track(terrain, camera, lane),
-            start[lane],
-            tops[lane],
-            first,
-            first + j + Int(lane < k),
-          )
+          fan.track(terrain, camera, lane)
+            .is_top(start[lane], tops[lane], first, first + j + Int(lane < k))
         } else {
           tops[lane] == start[lane]
         }
@@ -137,7 +119,7 @@ pub inline fn find_tops(
       )
       top = max(tops[k], min(reach + i32(camera.rows_down), limits[k]))
       prove if has_bit(chosen, k) {
-        is_top(fan.track(terrain, camera, k), start[k], top, first, first + j + 1)
+        fan.track(terrain, camera, k).is_top(start[k], top, first, first + j + 1)
       } by {
         rows_are_exact(
           camera,
@@ -298,10 +280,9 @@ proof fn top_rises(
   ground: Int,
   reach: Reach,
 ) {
-  require 0 <= start, 1 <= first <= step, is_top(track, start, top, first, step)
+  require 0 <= start, 1 <= first <= step, track.is_top(start, top, first, step)
   require is_ground(track, step, ground), is_reach(track.camera, step, ground, reach)
-  claim is_top(
-    track,
+  claim track.is_top(
     start,
     max(top, min(reach + track.camera.rows_down, track.camera.rows())),
     first,
@@ -350,7 +331,7 @@ pub spec fn count_below(history: History, k: masks.Lane16, row: Int, steps: Int)
 }
 
 // Tops only rise, so the count of those that aren't past a row leads to the step that stops it.
-pub proof fn count_finds_stop(
+proof fn count_finds_stop(
   history: History,
   k: masks.Lane16,
   track: Track,
@@ -369,5 +350,42 @@ pub proof fn count_finds_stop(
   if steps > 0 {
     count_finds_stop(history, k, track, start, first, row, steps - 1)
     prove (history[(steps - 1) * lanes + k] <= row) == track.clears_all(row, first, first + steps)
+  }
+}
+
+// So to fill the rows from start up to top by those counts is to climb the stretch.
+pub proof fn counts_climb(
+  history: History,
+  samples: Samples,
+  k: masks.Lane16,
+  track: Track,
+  floor: Int,
+  before: [Int],
+  after: [Int],
+  start: Int,
+  top: Int,
+  first: Int,
+) {
+  require is_history(history, k, track, start, first), top == history[(stretch - 1) * lanes + k]
+  require are_ground(samples, k, track, floor, first), first + stretch <= max_steps
+  require before.size == track.camera.rows(), after.size == before.size
+  require every row, step in after {
+    step
+      == if start <= row < top {
+        first + count_below(history, k, row, stretch)
+      } else {
+        before[row]
+      }
+  }
+
+  claim track.has_climbed(before, after, start, top, first, first + stretch)
+
+  prove track.is_top(start, top, first, first + stretch)
+  prove every row, step in after {
+    if start <= row < top { step < first + stretch and track.stops(row, first, step) }
+  } by {
+    count_finds_stop(history, k, track, start, first, row, stretch)
+    prove not track.clears_all(row, first, first + stretch)
+    prove is_ground(track, step, samples[step - first].ground(k, floor))
   }
 }

@@ -16,6 +16,7 @@ pub data View {
   origin: Point,
   width: Width,
   height: Size,
+  rays: List<Ray>,
   wedges: List<Wedge>,
   cut_short: Size,
   tiles_in_view: List<Bool>,
@@ -27,8 +28,12 @@ pub fn View.survey(peaks: Peaks, placement: Placement, camera: Camera) -> View {
   var wedges = List<Wedge>(), cut_short = 0
   tile_count = tiles_across(placement.columns) * placement.rows.ceil_div(tile_side)
   var tiles_in_view = List.filled(tile_count, false)
+  rays = parallel.filled_by(camera.width, x => Ray.of_column(camera.origin, x, camera.width))
   count = camera.width.ceil_div(wedge_width)
-  for swept in take parallel.filled_by(count, k => sweep(peaks, camera, k * wedge_width)) {
+  for swept in take parallel.filled_by(
+    count,
+    k => sweep(peaks, camera, rays[k * wedge_width..].first_items(wedge_width)),
+  ) {
     cut_short += swept.cut_short
     for tile in swept.tiles { tiles_in_view[tile] = true }
     wedges.push(take swept.wedge)
@@ -39,10 +44,9 @@ pub fn View.survey(peaks: Peaks, placement: Placement, camera: Camera) -> View {
     origin: camera.origin,
     width: camera.width,
     height: camera.rows(),
+    rays,
     wedges,
     cut_short,
     tiles_in_view,
   }
 }
-
-pub fn View.ray(self, x: Size) -> Ray { Ray.of_column(@origin, x, @width) }

@@ -50,6 +50,15 @@ pub spec fn step_in(steps: [Step24], column: Int, row: Int) -> Int {
   steps.get(row * wedge_width + column) else 0
 }
 
+// A whole column of them, from the bottom up.
+pub spec fn column_in(steps: [Step24], column: Int, rows: Size) -> [Int] {
+  opaque
+
+  claim result.size == rows and every row in 0..rows { result[row] == step_in(steps, column, row) }
+
+  range_list(0, rows).map(row => step_in(steps, column, row))
+}
+
 // Whether found has a column's steps, from the bottom up to its first sky pixel.
 pub spec fn is_column_of(steps: [Step24], column: Int, found: [u32]) -> Bool {
   step_in(steps, column, found.size) == 0
@@ -346,6 +355,8 @@ pub simd fn Wedge.read_row(self, row: Size, edit steps: Row) {
 // Returns the step of each ground pixel in one column of a wedge's runs, from the bottom up. They
 // may come from a file, so it's none if they aren't valid.
 pub fn read_column(runs: [u8], column: Size) -> List<u32>? {
+  claim never panics
+  claim terminates
   claim every wedge: Wedge {
     if runs == wedge.runs() and column < wedge_width {
       result is some(found) and is_column_of(wedge.steps, column, found)
@@ -356,6 +367,7 @@ pub fn read_column(runs: [u8], column: Size) -> List<u32>? {
   spec var row = 0
   while at < runs.size {
     invariant row >= 0 and x < wedge_width
+    invariant steps.size <= at and step.abs() <= (1 << 24) + max_change * x
     invariant column >= wedge_width or steps.size == row + Int(column < x)
     invariant every wedge: Wedge {
       if runs == wedge.runs() and column < wedge_width {
