@@ -18,7 +18,7 @@ import ./terrain {
   Blocks, Coordinate, Height, Index32, Side, Terrain, block_bits, block_side, cell_bits, centimeter,
   full_weight, hole, one_cell, span, weight_bits,
 }
-import ./tiles { tile_bits, tiles_across }
+import ./tile_list { TileList, climb_is_listed, lists_all, lists_column }
 import ./track { Track }
 import ./tops { History, count_below, counts_climb, find_tops, is_near_enough, steps_below }
 import ./wedge { Step24, Wedge, column_in, read_column, step_in, wedge_width }
@@ -35,6 +35,7 @@ pub simd fn sweep(peaks: Peaks, camera: Camera, rays: [Ray]) -> Swept {
   // Each pixel has the nearest ground on its line of sight, however much was skipped.
   claim result.wedge.rows() <= camera.rows()
   claim are_surveyed(peaks.terrain, camera, rays, result.wedge.steps)
+  claim are_listed(peaks.terrain, camera, rays, result.wedge.steps, result.tiles)
 
   // So it has what the plain march gives.
   claim every k, ray in rays {
@@ -57,6 +58,13 @@ pub simd fn sweep(peaks: Peaks, camera: Camera, rays: [Ray]) -> Swept {
       rays[..min(index * lanes, rays.size)],
       findings.steps,
     )
+    invariant are_listed(
+      peaks.terrain,
+      camera,
+      rays[..min(index * lanes, rays.size)],
+      findings.steps,
+      findings.seen.tiles,
+    )
     invariant every k in index * lanes..wedge_width {
       is_sky(column_in(findings.steps, k, camera.rows()))
     }
@@ -73,12 +81,24 @@ pub simd fn sweep(peaks: Peaks, camera: Camera, rays: [Ray]) -> Swept {
     wedge.add_row(findings.steps.chunk(row, wedge_width))
   }
 
-  Swept { wedge, cut_short, tiles: take findings.tiles }
+  Swept { wedge, cut_short, tiles: findings.seen.tiles }
 }
 
 pub spec fn are_surveyed(terrain: Terrain, camera: Camera, rays: [Ray], steps: [Step24]) -> Bool {
   every k, ray in rays {
     Track { terrain, camera, ray }.is_shown_by(column_in(steps, k, camera.rows()))
+  }
+}
+
+pub spec fn are_listed(
+  terrain: Terrain,
+  camera: Camera,
+  rays: [Ray],
+  steps: [Step24],
+  tiles: [i32],
+) -> Bool {
+  every k, ray in rays {
+    lists_column(tiles, Track { terrain, camera, ray }, column_in(steps, k, camera.rows()))
   }
 }
 
@@ -114,8 +134,7 @@ proof fn reads_as_plain_march(peaks: Peaks, camera: Camera, ray: Ray, wedge: Wed
 // What a wedge's bundles have found so far. steps has its pixels, row by row from the bottom.
 type Findings {
   steps: List<Step24> = [],
-  tiles: List<i32> = [],
-  recent_tiles: [i32; 1024] = [-1; 1024],
+  seen: TileList = TileList(),
   samples: Samples = [Sample {}; stretch],
   history: History = [0; stretch * lanes],
 }
@@ -127,28 +146,6 @@ inline fn reach(edit steps: List<Step24>, rows: Int) {
   }
 
   steps.grow_to(rows * wedge_width, 0)
-}
-
-// Notes the tiles at the corners of the chosen lanes' areas, which are all that those touch.
-inline fn Findings.add_tiles(edit self, terrain: Terrain, area: Area, chosen: u16) {
-  across = i32(tiles_across(terrain.columns))
-  var corners = [[i32(0); lanes]; 4]
-  for k in 0..lanes {
-    (west, east) = (area.west[k] >> tile_bits, area.east[k] >> tile_bits)
-    (north, south) = ((area.north[k] >> tile_bits) * across, (area.south[k] >> tile_bits) * across)
-    (corners[0][k], corners[1][k]) = (north + west, north + east)
-    (corners[2][k], corners[3][k]) = (south + west, south + east)
-  }
-
-  for tiles in corners {
-    var unseen = u64(chosen & masks.bitmask_x16(k => @recent_tiles[tiles[k] & 1023] != tiles[k]))
-    while unseen != 0 {
-      tile = tiles[unseen.trailing_zeros()]
-      unseen &= u64(masks.bitmask_x16(k => tiles[k] != tile))
-      @recent_tiles[tile & 1023] = tile
-      @tiles.push(tile)
-    }
-  }
 }
 
 // Each lane is a column of the wedge, starting from column left, and count of them are in the
@@ -170,6 +167,16 @@ spec fn Bundle.column(self, steps: [Step24], camera: Camera, k: Int) -> [Int] {
 spec fn Bundle.is_at(self, terrain: Terrain, camera: Camera, steps: [Step24], step: Int) -> Bool {
   has_whole_rows(steps, camera) and every k in 0..@count {
     @fan.track(terrain, camera, k).is_marched(@column(steps, camera, k), @tops[k], @ends[k], step)
+  }
+}
+
+spec fn Bundle.is_listed(self, terrain: Terrain, camera: Camera, findings: Findings) -> Bool {
+  every k in 0..@count {
+    lists_column(
+      findings.seen.tiles,
+      @fan.track(terrain, camera, k),
+      @column(findings.steps, camera, k),
+    )
   }
 }
 
@@ -261,6 +268,8 @@ simd fn Bundle.march(edit self, peaks: Peaks, camera: Camera, edit findings: Fin
 
   claim has_whole_rows(findings.steps, camera)
   claim keeps_others(old findings.steps, findings.steps, camera, @left, @left + lanes)
+  claim lists_all(findings.seen.tiles, old findings.seen.tiles)
+  claim @is_listed(peaks.terrain, camera, findings)
   claim every k in 0..@count {
     @fan.track(peaks.terrain, camera, k).is_shown_by(@column(findings.steps, camera, k))
   }
@@ -272,6 +281,8 @@ simd fn Bundle.march(edit self, peaks: Peaks, camera: Camera, edit findings: Fin
   loop {
     invariant step >= 1 and @is_at(peaks.terrain, camera, findings.steps, step)
     invariant keeps_others(old findings.steps, findings.steps, camera, @left, @left + lanes)
+    invariant lists_all(findings.seen.tiles, old findings.seen.tiles)
+    invariant @is_listed(peaks.terrain, camera, findings)
 
     live = masks.bitmask_x16(k => i32(step) < @ends[k])
     if live == 0 {
@@ -398,7 +409,10 @@ inline fn Bundle.take_stretch(
     has_bit(open, k) or @can_skip(peaks.terrain, camera, findings.steps, k, first, first + stretch)
   }
 
+  proved require @is_listed(peaks.terrain, camera, findings)
   claim @is_at(peaks.terrain, camera, findings.steps, first + stretch)
+  claim lists_all(findings.seen.tiles, old findings.seen.tiles)
+  claim @is_listed(peaks.terrain, camera, findings)
   claim keeps_others(old findings.steps, findings.steps, camera, @left, @left + lanes)
 
   spec was = self
@@ -458,7 +472,29 @@ inline fn Bundle.take_stretch(
   }
 
   risen = masks.bitmask_x16(k => @tops[k] > tops_before[k])
-  if risen != 0 { findings.add_tiles(peaks.terrain, area, risen) }
+  if risen != 0 { findings.seen.add_areas(peaks.terrain, area, risen) }
+  prove every k in 0..@count {
+    lists_column(
+      findings.seen.tiles,
+      @fan.track(peaks.terrain, camera, k),
+      @column(findings.steps, camera, k),
+    )
+  } by {
+    prove has_bit(risen, k) == (@tops[k] > was.tops[k])
+    climb_is_listed(
+      findings.seen.tiles,
+      area,
+      k,
+      @fan.track(peaks.terrain, camera, k),
+      @column(before, camera, k),
+      @column(findings.steps, camera, k),
+      was.tops[k],
+      @tops[k],
+      first,
+      min(first + stretch, @ends[k]),
+    )
+  }
+
   for k in 0..lanes {
     invariant @is_at(peaks.terrain, camera, findings.steps, first + stretch)
 

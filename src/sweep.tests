@@ -3,6 +3,7 @@ import ./camera { Setup }
 import ./landscapes { placement_of, random_point, random_terrain, terrain_of }
 import ./march { march }
 import ./terrain { Point, max_height }
+import ./tiles { tile_bits, tiles_across }
 import ./wedge { read_column }
 
 fn camera_at(

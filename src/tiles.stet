@@ -14,6 +14,11 @@ pub type Place = u32 where it <= 3 * max_side * max_side + 2 * tile_size
 // Tiles are numbered row by row from the north.
 pub fn tiles_across(columns: Side) -> Side { columns.ceil_div(tile_side) }
 
+// The tile that a cell is in, for claims.
+pub spec fn tile_of(column: Int, row: Int, columns: Side) -> Int {
+  (row >> tile_bits) * tiles_across(columns) + (column >> tile_bits)
+}
+
 // starts has where each tile begins in rgb, which has three bytes for each of a tile's cells, row
 // by row. The first tile there is black, and stands for all that weren't wanted. The last is
 // followed by a spare byte, so that any color can be read as a word.

@@ -3,7 +3,8 @@
 import ./camera { Camera }
 import ./march { Column, is_true_column, meets, passes }
 import ./ray { Ray, Sight, Step, max_steps }
-import ./terrain { Terrain }
+import ./terrain { Terrain, cell_bits }
+import ./tiles { tile_of }
 
 // One column of the picture, and the ground that it crosses.
 pub spec data Track { terrain: Terrain, camera: Camera, ray: Ray }
@@ -13,6 +14,10 @@ pub spec fn Track.y(self, step: Int) -> Int { @ray.origin.y + @ray.y * step }
 pub spec fn Track.ground(self, step: Int) -> Int? { @terrain.surface(@x(step), @y(step)) }
 
 pub spec fn Track.is_on_map(self, step: Int) -> Bool { @terrain.covers(@x(step), @y(step)) }
+
+pub spec fn Track.tile(self, step: Int) -> Int {
+  tile_of(@x(step) >> cell_bits, @y(step) >> cell_bits, @terrain.columns)
+}
 
 // Whether a row's line of sight passes over known ground at this step.
 pub spec fn Track.clears(self, row: Int, step: Int) -> Bool {
