@@ -6,12 +6,10 @@
 import masks
 import cpu/simd
 import cpu/simd512
+import ./lighting { Incline, Scale, behind_by, estimate, facing_of, haze_of, haze_trust, trust_of }
 import ./picture { Color, Picture }
 import ./ray { Ray, Step32, Stride32, steps_per_cell }
-import ./shading {
-  ambient_light, crest_light, direct_light, haze, haze_distance, low_sky, max_haze, shaded, sky,
-  sun_south, sun_up, sun_west,
-}
+import ./shading { low_sky, shaded, sky }
 import ./terrain { Point, Side, Terrain, block_bits, cell_bits, hole, weight_bits }
 import ./tiles { Colors, Place, tile_bits, tile_side }
 import ./view { View }
@@ -195,14 +193,13 @@ simd fn Painter.paint_row(
       for edit group in groups { group.read_heights(@terrain) }
     }
 
-    slope_unit = F32(0.01 / @view.placement.cell_size)
-    haze_steps = F32(haze_distance * F64(steps_per_cell) / @view.placement.cell_size)
-    for edit group in groups { group.measure_slopes(slope_unit) }
+    scale = Scale(@view.placement.cell_size)
+    for edit group in groups { group.measure_slopes(scale) }
 
     // One of these waits for memory, and the other for the divider.
     for edit group in groups {
       group.read_colors(@colors.rgb)
-      group.find_light(haze_steps)
+      group.find_light(scale)
     }
 
     for edit group in groups { group.shade() }
@@ -292,48 +289,63 @@ inline fn Group.read_heights(edit self, terrain: Terrain) {
 }
 
 // How much higher the eastern cell of a pair is.
-inline fn eastward(pair: u32) -> F32 { F32(i32.wrap(pair -% (pair <<% 16)) >> 16) }
+inline fn eastward(pair: u32) -> i32 { i32.wrap(pair -% (pair <<% 16)) >> 16 }
 
 // How much higher the western cell of one pair is than that of another.
-inline fn rise(from: u32, to: u32) -> F32 { F32(i32.wrap((to -% from) <<% 16) >> 16) }
-
-inline fn blend(from: F32, to: F32, share: F32) -> F32 { (to - from).mul_add(share, from) }
-
-// Counting each rounding of a 32-bit float at its worst, a lit channel is off by less than 0.00035,
-// and by 0.000041 more for each unit of an outer slope. Adding haze is off by less than 0.00008.
-const light_error = F32(0.0004)
-const slope_error = F32(0.00005)
-const haze_error = F32(0.0001)
+inline fn rise(from: u32, to: u32) -> i32 { i32.wrap((to -% from) <<% 16) >> 16 }
 
 // A point is among four cells' centers, in a northern and a southern pair. The rise across a cell's
 // width there is a blend of the rise inside that square and the rise in the next one, on the side
 // that the point is nearer. Eastward, the pairs beside give the outer rise. Southward, the pair
 // beyond does.
-inline fn Group.measure_slopes(edit self, slope_unit: F32) {
+inline fn Group.measure_slopes(edit self, scale: Scale) {
   for k in 0..lanes {
-    across = F32((@x[k] ^ half_cell) & (full_weight - 1)) / F32(full_weight)
-    down = F32((@y[k] ^ half_cell) & (full_weight - 1)) / F32(full_weight)
+    across = (@x[k] ^ half_cell) & (full_weight - 1)
+    down = (@y[k] ^ half_cell) & (full_weight - 1)
     (northern, southern) = (eastward(@northern[k]), eastward(@southern[k]))
-    inner_east = blend(northern, southern, down)
-    outer_east = blend(eastward(@beside_northern[k]), eastward(@beside_southern[k]), down)
-    inner_south = (southern - northern).mul_add(across, rise(@northern[k], @southern[k]))
+    east = incline(
+      northern,
+      southern - northern,
+      eastward(@beside_northern[k]),
+      eastward(@beside_southern[k]) - eastward(@beside_northern[k]),
+      down,
+      across,
+    )
     upper = if is_early(@y[k]) { @southern[k] } else { @beyond[k] }
     lower = if is_early(@y[k]) { @beyond[k] } else { @northern[k] }
-    outer_south = (eastward(lower) - eastward(upper)).mul_add(across, rise(upper, lower))
-
-    @to_east[k] = blend(inner_east, outer_east, (across - 0.5).abs()) * slope_unit
-    @to_south[k] = blend(inner_south, outer_south, (down - 0.5).abs()) * slope_unit
-    @trust[k] =
-      (outer_east.abs() + outer_south.abs()).mul_add(-slope_unit * slope_error, 0.5 - light_error)
+    south = incline(
+      rise(@northern[k], @southern[k]),
+      southern - northern,
+      rise(upper, lower),
+      eastward(lower) - eastward(upper),
+      across,
+      down,
+    )
+    (@to_east[k], @to_south[k]) = (east.slope(scale), south.slope(scale))
+    @trust[k] = trust_of(east, south, scale)
   }
 }
 
-inline fn Group.find_light(edit self, haze_steps: F32) {
+inline fn incline(
+  inner: i32,
+  inner_twist: i32,
+  outer: i32,
+  outer_twist: i32,
+  sideways: i32,
+  along: i32,
+) -> Incline {
+  near = inner * full_weight + inner_twist * sideways
+  Incline {
+    near,
+    change: outer * full_weight + outer_twist * sideways - near,
+    toward: i32((along - half_cell).abs()),
+  }
+}
+
+inline fn Group.find_light(edit self, scale: Scale) {
   for k in 0..lanes {
-    (east, south) = (@to_east[k], @to_south[k])
-    toward_sun = east.mul_add(F32(sun_west), south.mul_add(-F32(sun_south), F32(sun_up)))
-    @facing[k] = larger(toward_sun, 0.0) / east.mul_add(east, south.mul_add(south, 1.0)).sqrt()
-    @haze_share[k] = F32(max_haze) * F32(@steps[k]) / (F32(@steps[k]) + haze_steps)
+    @facing[k] = facing_of(@to_east[k], @to_south[k])
+    @haze_share[k] = haze_of(@steps[k], scale)
   }
 }
 
@@ -341,17 +353,9 @@ inline fn Group.find_light(edit self, haze_steps: F32) {
 inline fn Group.shade(edit self) {
   var lit_doubt: Floats = [0.0; lanes], hazy_doubt: Floats = [0.0; lanes], behind = [i32(0); lanes]
   for k in 0..lanes {
-    // This is ten times the steps by which the pixel above is too far to be on the same slope.
-    behind[k] = if @above[k] == 0 { 1 } else { 10 * @above[k] - 11 * @steps[k] - 80 }
-    light = @facing[k].mul_add(F32(direct_light), F32(ambient_light))
-      * if behind[k] > 0 { F32(crest_light) } else { 1.0 }
-    share = @haze_share[k]
-    red = shade_channel(@rgb[k], 0, light, haze.red, share)
-    green = shade_channel(@rgb[k], 8, light, haze.green, share)
-    blue = shade_channel(@rgb[k], 16, light, haze.blue, share)
-    @rgb[k] = red.value | (green.value << 8) | (blue.value << 16)
-    lit_doubt[k] = larger(larger(red.lit_doubt, green.lit_doubt), blue.lit_doubt)
-    hazy_doubt[k] = larger(larger(red.hazy_doubt, green.hazy_doubt), blue.hazy_doubt)
+    behind[k] = behind_by(@steps[k], @above[k])
+    found = estimate(@rgb[k], @facing[k], behind[k], @haze_share[k])
+    (@rgb[k], lit_doubt[k], hazy_doubt[k]) = (found.rgb, found.lit_doubt, found.hazy_doubt)
   }
 
   ground = masks.bitmask_x16(k => @steps[k] != 0)
@@ -359,32 +363,7 @@ inline fn Group.shade(edit self) {
     & (masks.bitmask_x16(k => @place[k] & rough != 0)
       | masks.bitmask_x16(k => behind[k] == 0)
       | masks.bitmask_x16(k => lit_doubt[k] > @trust[k])
-      | masks.bitmask_x16(k => hazy_doubt[k] > 0.5 - haze_error))
-}
-
-// Rounds a number from 0 to 2^23 to the nearest whole one. It's quicker than round_half_even.
-inline fn nearest(number: F32) -> F32 { (number + no_fraction) - no_fraction }
-
-const no_fraction = F32(8_388_608.0)
-
-// Unlike max, this takes no care over NaN, and so is one instruction.
-inline fn larger(a: F32, b: F32) -> F32 {
-  if a > b { a } else { b }
-}
-
-// The doubts are how far it was rounded, once it was lit and once it was hazy.
-data Channel { value: Byte, lit_doubt: F32, hazy_doubt: F32 }
-type Byte = u32 where it <= 255
-
-inline fn shade_channel(rgb: u32, shift: Int, light: F32, haze_value: u8, share: F32) -> Channel {
-  unlimited = F32(i32((rgb >> shift) & 0xff)) * light
-  lit = if unlimited < 255.0 { unlimited } else { 255.0 }
-  hazy = blend(nearest(lit), F32(haze_value), share)
-  Channel {
-    value: u32(nearest(hazy).to_int_clamped(0, 255)),
-    lit_doubt: (lit - nearest(lit)).abs(),
-    hazy_doubt: (hazy - nearest(hazy)).abs(),
-  }
+      | masks.bitmask_x16(k => hazy_doubt[k] > haze_trust))
 }
 
 inline fn Group.write(self, shift: Int, sky_value: u8, edit line: [u8]) {

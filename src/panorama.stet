@@ -1,5 +1,5 @@
 // Says which ground a pixel of the picture shows.
-import ./placement { Placement }
+import ./placement { CellSize, Placement }
 import ./ray { Ray, Step, steps_per_cell }
 import ./terrain { Point }
 
@@ -15,7 +15,11 @@ pub data Spot { point: Point, distance: F64 }
 pub fn Spot.new(placement: Placement, ray: Ray, step: Step) -> Spot {
   claim result.point == ray.point(step)
 
-  Spot { point: ray.point(step), distance: F64(step) * placement.cell_size / F64(steps_per_cell) }
+  Spot { point: ray.point(step), distance: distance_at(placement.cell_size, step) }
+}
+
+pub fn distance_at(cell_size: CellSize, step: Step) -> F64 {
+  F64(step) * cell_size / F64(steps_per_cell)
 }
 
 // Returns the ground that a pixel shows, or none for sky. y counts down from the top of the view.

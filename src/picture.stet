@@ -9,13 +9,15 @@ pub fn Color.mixed(self, other: Color, share: F64) -> Color { @combined(1.0 - sh
 
 inline fn Color.combined(self, weight: F64, other: Color, other_weight: F64) -> Color {
   Color {
-    red: to_channel(F64(@red) * weight + F64(other.red) * other_weight),
-    green: to_channel(F64(@green) * weight + F64(other.green) * other_weight),
-    blue: to_channel(F64(@blue) * weight + F64(other.blue) * other_weight),
+    red: mix(@red, weight, other.red, other_weight),
+    green: mix(@green, weight, other.green, other_weight),
+    blue: mix(@blue, weight, other.blue, other_weight),
   }
 }
 
-fn to_channel(value: F64) -> u8 { u8((value + 0.5).to_int_clamped(0, 255)) }
+pub fn mix(value: u8, weight: F64, other: u8, other_weight: F64) -> u8 {
+  u8((F64(value) * weight + F64(other) * other_weight + 0.5).to_int_clamped(0, 255))
+}
 
 // The zeros before each line, which are what a PNG's filter finds to the left of the first pixel.
 pub const margin = 64

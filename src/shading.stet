@@ -1,8 +1,8 @@
 // The color of one pixel. paint.stet gives the same colors faster, and comes here when it's in
 // doubt.
-import ./panorama { Spot }
+import ./panorama { distance_at }
 import ./picture { Color }
-import ./placement { Placement }
+import ./placement { CellSize, Placement }
 import ./ray { Ray, Step }
 import ./terrain { Coordinate, Point, Terrain, centimeter, one_cell }
 import ./tiles { Colors }
@@ -38,30 +38,56 @@ pub fn shaded(
   step: Step,
   above: Step,
 ) -> Color {
-  spot = Spot(placement, ray, step)
-  light = sunlight(terrain, placement.cell_size, spot.point)
-  is_crest = above == 0
-    or Spot(placement, ray, above).distance > 1.1 * spot.distance + 2.0 * placement.cell_size
-  colors.get(spot.point.cell())
-    .scaled(light * if is_crest { crest_light } else { 1.0 })
-    .mixed(haze, max_haze * spot.distance / (spot.distance + haze_distance))
+  point = ray.point(step)
+  (east, south) = (rise(terrain, point, one_cell / 2, 0), rise(terrain, point, 0, one_cell / 2))
+  tinted(colors.get(point.cell()), placement.cell_size, east, south, step, above)
+}
+
+// How much the ground's altitude rises across the width of a cell.
+pub type Rise = Int where -1 << 46 <= it <= 1 << 46
+
+pub fn tinted(
+  color: Color,
+  cell_size: CellSize,
+  east: Rise,
+  south: Rise,
+  step: Step,
+  above: Step,
+) -> Color {
+  color.scaled(light_of(cell_size, east, south, step, above))
+    .mixed(haze, haze_of(distance_at(cell_size, step)))
 }
 
 // Returns about 1 for level ground, and more for a slope that faces the sun.
-fn sunlight(terrain: Terrain, cell_size: F64, point: Point) -> F64 {
-  eastward = rise(terrain, point, one_cell / 2, 0) / cell_size
-  southward = rise(terrain, point, 0, one_cell / 2) / cell_size
-  facing = (sun_up + sun_west * eastward - sun_south * southward)
-    / (1.0 + eastward * eastward + southward * southward).sqrt()
-  ambient_light + direct_light * max(facing, 0.0)
+pub fn light_of(cell_size: CellSize, east: Rise, south: Rise, step: Step, above: Step) -> F64 {
+  facing = facing_of(slope_of(east, cell_size), slope_of(south, cell_size))
+  (ambient_light + direct_light * facing)
+    * if is_crest(cell_size, step, above) { crest_light } else { 1.0 }
 }
 
-// Returns the meters that the ground rises from one side of a point to the other. Next to a hole or
-// the map's edge that's unknown, and it's lit as if it were level.
-inline fn rise(terrain: Terrain, point: Point, x: Int, y: Int) -> F64 {
-  before = ground_near(terrain, point, -x, -y) else return 0.0
-  after = ground_near(terrain, point, x, y) else return 0.0
-  F64(after - before) / F64(100 * centimeter)
+pub fn slope_of(altitude: Rise, cell_size: CellSize) -> F64 {
+  F64(altitude) / F64(100 * centimeter) / cell_size
+}
+
+pub fn facing_of(east: F64, south: F64) -> F64 {
+  max(
+    (sun_up + sun_west * east - sun_south * south) / (1.0 + east * east + south * south).sqrt(),
+    0.0,
+  )
+}
+
+pub fn is_crest(cell_size: CellSize, step: Step, above: Step) -> Bool {
+  above == 0 or distance_at(cell_size, above) > 1.1 * distance_at(cell_size, step) + 2.0 * cell_size
+}
+
+pub fn haze_of(distance: F64) -> F64 { max_haze * distance / (distance + haze_distance) }
+
+// Returns the rise from one side of a point to the other. Next to a hole or the map's edge that's
+// unknown, and it's lit as if it were level.
+inline fn rise(terrain: Terrain, point: Point, x: Int, y: Int) -> Rise {
+  before = ground_near(terrain, point, -x, -y) else return 0
+  after = ground_near(terrain, point, x, y) else return 0
+  after - before
 }
 
 inline fn ground_near(terrain: Terrain, point: Point, x: Int, y: Int) -> Int? {

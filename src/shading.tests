@@ -1,5 +1,10 @@
 import ./landscapes { terrain_of }
 
+fn sunlight(terrain: Terrain, cell_size: F64, point: Point) -> F64 {
+  (east, south) = (rise(terrain, point, one_cell / 2, 0), rise(terrain, point, 0, one_cell / 2))
+  light_of(cell_size, east, south, 1, 1)
+}
+
 test "slopes that face south or west are the brighter ones" {
   (x, y) = each((1, 0), (0, -1))
   middle = Point { x: 2 * one_cell, y: 2 * one_cell }
