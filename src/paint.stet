@@ -10,6 +10,7 @@ import ./lighting { Incline, Scale, behind_by, estimate, facing_of, haze_of, haz
 import ./picture { Color, Picture }
 import ./ray { Ray, Step32, Stride32, steps_per_cell }
 import ./shading { low_sky, shaded, sky }
+import ./slopes { Fine, Offsets, Pairs, is_smooth }
 import ./terrain { Point, Side, Terrain, block_bits, cell_bits, hole, weight_bits }
 import ./tiles { Colors, Place, tile_bits, tile_side }
 import ./view { View }
@@ -50,40 +51,6 @@ pub fn Painter.new(
 }
 
 const rough = u32(1)
-const max_difference = Int(i16.max_value())
-
-// Whether a tile has cells all around it, no cell in or around it is a hole, and each is so near to
-// its neighbors in height that their low bits give the difference.
-fn is_smooth(terrain: Terrain, across: Size, down: Size) -> Bool {
-  (west, north) = (across * tile_side - 1, down * tile_side - 1)
-  (east, south) = (west + tile_side + 1, north + tile_side + 1)
-  if west < 0 or north < 0 or east >= terrain.columns or south >= terrain.rows { return false }
-
-  var floor = hole, ceiling = -hole
-  for row in (north >> block_bits)..=(south >> block_bits) {
-    for column in (west >> block_bits)..=(east >> block_bits) {
-      floor = min(floor, terrain.floors.height(column, row))
-      ceiling = max(ceiling, terrain.ceilings.height(column, row))
-    }
-  }
-
-  if ceiling == hole { return false }
-  if ceiling - floor <= max_difference { return true }
-  for row in north..=south {
-    for column in west..=east {
-      height = terrain.height(column, row)
-      if (height - terrain.height(min(column + 1, east), row)).abs() > max_difference {
-        return false
-      }
-
-      if (height - terrain.height(column, min(row + 1, south))).abs() > max_difference {
-        return false
-      }
-    }
-  }
-
-  true
-}
 
 // Paints the rows of the view that are in the picture. The view begins at the picture's row top.
 pub simd fn Painter.paint(self, edit picture: Picture, top: Size) {
@@ -131,9 +98,6 @@ const lanes = 16
 type Words = [u32; lanes]
 type Floats = [F32; lanes]
 
-// A coordinate without the bits that blending ignores. The range allows for any step of any ray.
-type Fine = i32 where -1 << 29 <= it <= 1 << 29
-
 // What's known about 16 neighboring pixels. Each pass over a row fills in some of it. The passes
 // are separate loops, so that the processor can work on several groups at once.
 data Group {
@@ -146,7 +110,7 @@ data Group {
   place: [Place; lanes] = [0; lanes],
   rgb: Words = [0; lanes],
 
-  // The pairs of cells around each pixel's ground, which measure_slopes describes.
+  // The pairs of cells around each pixel's ground, which slopes.stet describes.
   northern: Words = [0; lanes],
   southern: Words = [0; lanes],
   beside_northern: Words = [0; lanes],
@@ -256,29 +220,16 @@ inline fn Group.read_colors(edit self, rgb: [u8]) {
   for k in 0..lanes { @rgb[k] = rgb.load_le32(offsets[k]) }
 }
 
-const full_weight = 1 << weight_bits
-const half_cell = full_weight / 2
-
-// Whether a coordinate is in the first half of its cell.
-inline fn is_early(coordinate: Fine) -> Bool { coordinate & half_cell == 0 }
-
-// A pixel at the map's edge is in a rough tile and will be done again, so it's moved inward.
 inline fn Group.read_heights(edit self, terrain: Terrain) {
   require terrain.columns > tile_side, terrain.rows > tile_side
 
-  row_size = u32(2 * terrain.columns)
   var north: Words = [0; lanes], beside: Words = [0; lanes], beyond: Words = [0; lanes]
   for k in 0..lanes {
-    column = u32((@x[k] >> weight_bits).clamp(1, i32(terrain.columns - 2)))
-    row = u32((@y[k] >> weight_bits).clamp(1, i32(terrain.rows - 2)))
-    corner = (row - 1) * row_size + 2 * (column - 1)
-    (west, other) = if is_early(@x[k]) { (corner, corner + 2) } else { (corner + 2, corner) }
-    north[k] = if is_early(@y[k]) { west } else { west + row_size }
-    beside[k] = if is_early(@y[k]) { other } else { other + row_size }
-    beyond[k] = if is_early(@y[k]) { west + 2 * row_size } else { west }
+    offsets = Offsets(terrain.columns, terrain.rows, @x[k], @y[k])
+    (north[k], beside[k], beyond[k]) = (offsets.northern, offsets.beside_northern, offsets.beyond)
   }
 
-  (lows, next_lows) = (terrain.lows[..], terrain.lows[row_size..])
+  (lows, next_lows) = (terrain.lows[..], terrain.lows[2 * terrain.columns..])
   for k in 0..lanes {
     @northern[k] = lows.load_le32(north[k])
     @southern[k] = next_lows.load_le32(north[k])
@@ -288,57 +239,19 @@ inline fn Group.read_heights(edit self, terrain: Terrain) {
   }
 }
 
-// How much higher the eastern cell of a pair is.
-inline fn eastward(pair: u32) -> i32 { i32.wrap(pair -% (pair <<% 16)) >> 16 }
-
-// How much higher the western cell of one pair is than that of another.
-inline fn rise(from: u32, to: u32) -> i32 { i32.wrap((to -% from) <<% 16) >> 16 }
-
-// A point is among four cells' centers, in a northern and a southern pair. The rise across a cell's
-// width there is a blend of the rise inside that square and the rise in the next one, on the side
-// that the point is nearer. Eastward, the pairs beside give the outer rise. Southward, the pair
-// beyond does.
 inline fn Group.measure_slopes(edit self, scale: Scale) {
   for k in 0..lanes {
-    across = (@x[k] ^ half_cell) & (full_weight - 1)
-    down = (@y[k] ^ half_cell) & (full_weight - 1)
-    (northern, southern) = (eastward(@northern[k]), eastward(@southern[k]))
-    east = incline(
-      northern,
-      southern - northern,
-      eastward(@beside_northern[k]),
-      eastward(@beside_southern[k]) - eastward(@beside_northern[k]),
-      down,
-      across,
-    )
-    upper = if is_early(@y[k]) { @southern[k] } else { @beyond[k] }
-    lower = if is_early(@y[k]) { @beyond[k] } else { @northern[k] }
-    south = incline(
-      rise(@northern[k], @southern[k]),
-      southern - northern,
-      rise(upper, lower),
-      eastward(lower) - eastward(upper),
-      across,
-      down,
-    )
+    pairs = Pairs {
+      northern: @northern[k],
+      southern: @southern[k],
+      beside_northern: @beside_northern[k],
+      beside_southern: @beside_southern[k],
+      beyond: @beyond[k],
+    }
+
+    (east, south) = pairs.inclines(@x[k], @y[k])
     (@to_east[k], @to_south[k]) = (east.slope(scale), south.slope(scale))
     @trust[k] = trust_of(east, south, scale)
-  }
-}
-
-inline fn incline(
-  inner: i32,
-  inner_twist: i32,
-  outer: i32,
-  outer_twist: i32,
-  sideways: i32,
-  along: i32,
-) -> Incline {
-  near = inner * full_weight + inner_twist * sideways
-  Incline {
-    near,
-    change: outer * full_weight + outer_twist * sideways - near,
-    toward: i32((along - half_cell).abs()),
   }
 }
 

@@ -82,9 +82,19 @@ pub fn is_crest(cell_size: CellSize, step: Step, above: Step) -> Bool {
 
 pub fn haze_of(distance: F64) -> F64 { max_haze * distance / (distance + haze_distance) }
 
-// Returns the rise from one side of a point to the other. Next to a hole or the map's edge that's
-// unknown, and it's lit as if it were level.
+// The rise from one side of a point to the other. Next to a hole or the map's edge that's unknown,
+// and it's lit as if it were level.
+pub spec fn rise_at(terrain: Terrain, point: Point, x: Int, y: Int) -> Int {
+  claim result.abs() <= 1 << 46
+
+  before = terrain.surface(point.x - x, point.y - y) else return 0
+  after = terrain.surface(point.x + x, point.y + y) else return 0
+  after - before
+}
+
 inline fn rise(terrain: Terrain, point: Point, x: Int, y: Int) -> Rise {
+  claim result == rise_at(terrain, point, x, y)
+
   before = ground_near(terrain, point, -x, -y) else return 0
   after = ground_near(terrain, point, x, y) else return 0
   after - before

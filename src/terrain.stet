@@ -168,6 +168,9 @@ inline fn Terrain.depth(self, column: Index, row: Index) -> Size {
 // The ground at any point, for claims. It's none off the grid, and next to a hole.
 pub spec fn Terrain.surface(self, x: Int, y: Int) -> Int? {
   opaque
+
+  claim if result is some(ground) { ground.abs() <= max_height * centimeter }
+
   if not @covers(x, y) { return none }
   (west, east) = (center_before(x), center_after(x, @columns))
   (north, south) = (center_before(y), center_after(y, @rows))
