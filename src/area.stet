@@ -28,6 +28,12 @@ pub inline fn both(a: u16, b: u16) -> u16 {
   a & b
 }
 
+pub inline fn either(a: u16, b: u16) -> u16 {
+  claim every k in 0..lanes { has_bit(result, k) == (has_bit(a, k) or has_bit(b, k)) }
+
+  a | b
+}
+
 // The strides of each lane's ray.
 pub data Fan { east: [Stride32; lanes] = [0; lanes], south: [Stride32; lanes] = [0; lanes] }
 
@@ -260,13 +266,10 @@ pub inline fn may_meet(
       or ceilings[k] != hole and stays_above(camera, tops[k], ceilings[k], first, last)
   }
 
-  holes = masks.bitmask_x16(k => ceilings[k] == hole)
-  high = masks.bitmask_x16(k => may_reach(camera, tops[k], ceilings[k], first, last))
-  prove every k in 0..lanes {
-    has_bit(holes | high, k) == (has_bit(holes, k) or has_bit(high, k))
-  }
-
-  holes | high
+  either(
+    masks.bitmask_x16(k => ceilings[k] == hole),
+    masks.bitmask_x16(k => may_reach(camera, tops[k], ceilings[k], first, last)),
+  )
 }
 
 pub spec fn stays_above(camera: Camera, row: Int, height: Int, first: Int, last: Int) -> Bool {

@@ -4,7 +4,9 @@ import ./landscapes { column_of, frame_of, placement_of, ppm_of, random_terrain,
 import ./peaks { Peaks }
 import ./placement { Position }
 import ./ppm { Raster }
+import ./shading { shaded }
 import ./source { Source }
+import ./terrain { hole }
 
 // Looks from 30 m above the north-west cell. Cells are 20 m wide.
 fn view_of(terrain: Terrain) -> View {
@@ -83,7 +85,7 @@ test "every pixel has the color that shading it alone gives" (seed: u64) {
     for y in picture.top..picture.bottom() {
       above = column.steps.get(view.height - max(y, 1)) else 0
       expect picture.get(x, y) == match column.steps.get(view.height - 1 - y) {
-        some(step) => shaded(placement, colors, terrain, column.ray, step, above)
+        some(step) => shaded(cell_size, colors, terrain, column.ray, step, above)
         none => sky(y, view.height)
       }
     }

@@ -22,8 +22,33 @@ pub fn mix(value: u8, weight: F64, other: u8, other_weight: F64) -> u8 {
 // The zeros before each line, which are what a PNG's filter finds to the left of the first pixel.
 pub const margin = 64
 
-// A line has room for a whole number of these, so vector code can run past the last pixel.
+// A line has room for a whole number of strips, so vector code can run past the last pixel.
 pub const line_multiple = 128
+
+// Some neighboring pixels of one row.
+pub data Strip {
+  reds: [u8; line_multiple] = [0; line_multiple],
+  greens: [u8; line_multiple] = [0; line_multiple],
+  blues: [u8; line_multiple] = [0; line_multiple],
+}
+
+pub inline fn Strip.filled(color: Color) -> Strip {
+  Strip {
+    reds: [color.red; line_multiple],
+    greens: [color.green; line_multiple],
+    blues: [color.blue; line_multiple],
+  }
+}
+
+pub spec fn Strip.at(self, x: Int) -> Color {
+  require 0 <= x < line_multiple
+
+  Color { red: @reds[x], green: @greens[x], blue: @blues[x] }
+}
+
+pub inline fn Strip.set(edit self, x: Size, color: Color) {
+  (@reds[x], @greens[x], @blues[x]) = (color.red, color.green, color.blue)
+}
 
 // Some whole rows of a larger picture, starting at its row top. Each row is three lines of bytes,
 // for red, green and blue.
@@ -48,11 +73,10 @@ pub inline fn Picture.line(self, row: Size, channel: Size) -> edit [u8] {
   @bytes.chunk(3 * row + channel, @line_size)
 }
 
-// Passes a row's red, green and blue lines, without their margins.
-pub inline fn Picture.edit_row(edit self, y: Size, change: fn(edit [u8], edit [u8], edit [u8])) {
-  size = @line_size
-  edit row = @bytes.chunk(y - @top, 3 * size)
-  change(edit row[margin..size], edit row[size + margin..2 * size], edit row[2 * size + margin..])
+pub inline fn Picture.put(edit self, left: Size, y: Size, strip: Strip) {
+  @line(y - @top, 0)[margin + left..][..line_multiple].copy_from(strip.reds)
+  @line(y - @top, 1)[margin + left..][..line_multiple].copy_from(strip.greens)
+  @line(y - @top, 2)[margin + left..][..line_multiple].copy_from(strip.blues)
 }
 
 pub fn Picture.get(self, x: Size, y: Size) -> Color {

@@ -1,8 +1,8 @@
-// The color of one pixel. paint.stet gives the same colors faster, and comes here when it's in
+// The color of one pixel. scenery.stet gives the same colors faster, and comes here when it's in
 // doubt.
 import ./panorama { distance_at }
 import ./picture { Color }
-import ./placement { CellSize, Placement }
+import ./placement { CellSize }
 import ./ray { Ray, Step }
 import ./terrain { Coordinate, Point, Terrain, centimeter, one_cell }
 import ./tiles { Colors }
@@ -31,16 +31,34 @@ pub fn sky(y: Size, height: Size) -> Color {
 // Adds sunlight, haze and an outline along each crest, which tell one ridge from the next. above is
 // the step of the pixel above, which is 0 for sky, and the pixel's own in the top row.
 pub fn shaded(
-  placement: Placement,
+  cell_size: CellSize,
   colors: Colors,
   terrain: Terrain,
   ray: Ray,
   step: Step,
   above: Step,
 ) -> Color {
+  require terrain.has(ray.point(step))
+  claim result
+    == shade_of(colors.at(ray.point(step).cell()), terrain, cell_size, ray.point(step), step, above)
+
   point = ray.point(step)
   (east, south) = (rise(terrain, point, one_cell / 2, 0), rise(terrain, point, 0, one_cell / 2))
-  tinted(colors.get(point.cell()), placement.cell_size, east, south, step, above)
+  tinted(colors.get(point.cell()), cell_size, east, south, step, above)
+}
+
+// What that makes of the color of the cell at a point, for claims.
+pub spec fn shade_of(
+  color: Color,
+  terrain: Terrain,
+  cell_size: CellSize,
+  point: Point,
+  step: Step,
+  above: Step,
+) -> Color {
+  (east, south) =
+    (rise_at(terrain, point, one_cell / 2, 0), rise_at(terrain, point, 0, one_cell / 2))
+  tinted(color, cell_size, east, south, step, above)
 }
 
 // How much the ground's altitude rises across the width of a cell.

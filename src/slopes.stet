@@ -4,6 +4,8 @@
 // width there is a blend of the rise inside that square and the rise in the next one, on the side
 // that the point is nearer. Eastward, the pairs beside give the outer rise. Southward, the pair
 // beyond does.
+import masks
+import ./area { lanes }
 import ./lighting { Incline }
 import ./shading { rise_at }
 import ./terrain {
@@ -114,10 +116,10 @@ inline fn is_early(coordinate: Fine) -> Bool {
 }
 
 // Where three of the pairs are in a terrain's lows. The southern ones are a row after the northern.
-pub data Offsets { northern: u32, beside_northern: u32, beyond: u32 }
+data Offsets { northern: u32, beside_northern: u32, beyond: u32 }
 
 // A pixel at the map's edge is in a rough tile and will be done again, so it's moved inward.
-pub inline fn Offsets.new(columns: Side, rows: Side, x: Fine, y: Fine) -> Offsets {
+inline fn Offsets.new(columns: Side, rows: Side, x: Fine, y: Fine) -> Offsets {
   require columns > tile_side, rows > tile_side
   claim result.are_around(columns, rows, x, y)
 
@@ -142,7 +144,7 @@ spec fn row_beyond(y: Int) -> Int {
   if outer(y) > inner(y) { inner(y) + 2 } else { inner(y) - 1 }
 }
 
-pub spec fn Offsets.are_around(self, columns: Int, rows: Int, x: Int, y: Int) -> Bool {
+spec fn Offsets.are_around(self, columns: Int, rows: Int, x: Int, y: Int) -> Bool {
   opaque
   not (1 <= x >> weight_bits <= columns - 2 and 1 <= y >> weight_bits <= rows - 2)
     or @northern == 2 * (inner(y) * columns + inner(x))
@@ -159,12 +161,76 @@ pub data Pairs {
   beyond: u32,
 }
 
-pub spec fn Pairs.are_at(self, terrain: Terrain, offsets: Offsets) -> Bool {
-  is_at(@northern, terrain.lows, offsets.northern)
-    and is_at(@southern, terrain.lows, offsets.northern + 2 * terrain.columns)
-    and is_at(@beside_northern, terrain.lows, offsets.beside_northern)
-    and is_at(@beside_southern, terrain.lows, offsets.beside_northern + 2 * terrain.columns)
-    and is_at(@beyond, terrain.lows, offsets.beyond)
+spec fn Pairs.are_around(self, terrain: Terrain, x: Int, y: Int) -> Bool {
+  opaque
+  (lows, columns) = (terrain.lows, terrain.columns)
+  not (1 <= x >> weight_bits <= columns - 2 and 1 <= y >> weight_bits <= terrain.rows - 2)
+    or is_at(@northern, lows, 2 * (inner(y) * columns + inner(x)))
+      and is_at(@southern, lows, 2 * ((inner(y) + 1) * columns + inner(x)))
+      and is_at(@beside_northern, lows, 2 * (inner(y) * columns + outer(x)))
+      and is_at(@beside_southern, lows, 2 * ((inner(y) + 1) * columns + outer(x)))
+      and is_at(@beyond, lows, 2 * (row_beyond(y) * columns + inner(x)))
+}
+
+// The Pairs of 16 pixels.
+pub data Neighbors {
+  northern: Words = [0; lanes],
+  southern: Words = [0; lanes],
+  beside_northern: Words = [0; lanes],
+  beside_southern: Words = [0; lanes],
+  beyond: Words = [0; lanes],
+}
+
+type Words = [u32; lanes]
+
+pub inline fn Neighbors.pairs(self, k: masks.Lane16) -> Pairs {
+  Pairs {
+    northern: @northern[k],
+    southern: @southern[k],
+    beside_northern: @beside_northern[k],
+    beside_southern: @beside_southern[k],
+    beyond: @beyond[k],
+  }
+}
+
+pub spec fn Neighbors.are_around(
+  self,
+  terrain: Terrain,
+  x: [Fine; lanes],
+  y: [Fine; lanes],
+) -> Bool {
+  every k in 0..lanes { @pairs(k).are_around(terrain, x[k], y[k]) }
+}
+
+pub inline fn Neighbors.read(edit self, terrain: Terrain, x: [Fine; lanes], y: [Fine; lanes]) {
+  require terrain.columns > tile_side, terrain.rows > tile_side
+  claim @are_around(terrain, x, y)
+
+  var north: Words = [0; lanes], beside: Words = [0; lanes], beyond: Words = [0; lanes]
+  for k in 0..lanes {
+    invariant every j in 0..k {
+      Offsets { northern: north[j], beside_northern: beside[j], beyond: beyond[j] }.are_around(
+        terrain.columns,
+        terrain.rows,
+        x[j],
+        y[j],
+      )
+    }
+
+    offsets = Offsets(terrain.columns, terrain.rows, x[k], y[k])
+    (north[k], beside[k], beyond[k]) = (offsets.northern, offsets.beside_northern, offsets.beyond)
+  }
+
+  (lows, next_lows) = (terrain.lows[..], terrain.lows[2 * terrain.columns..])
+  for k in 0..lanes {
+    invariant every done in 0..k { @pairs(done).are_around(terrain, x[done], y[done]) }
+
+    @northern[k] = lows.load_le32(north[k])
+    @southern[k] = next_lows.load_le32(north[k])
+    @beside_northern[k] = lows.load_le32(beside[k])
+    @beside_southern[k] = next_lows.load_le32(beside[k])
+    @beyond[k] = lows.load_le32(beyond[k])
+  }
 }
 
 spec fn is_at(pair: u32, lows: [u8], at: Int) -> Bool {
@@ -236,25 +302,15 @@ inline fn rise(from: u32, to: u32) -> Difference {
 }
 
 // In a gentle tile, those are exactly the rises that shading.stet finds from the ground itself.
-pub proof fn inclines_are_rises(
-  terrain: Terrain,
-  point: Point,
-  x: Fine,
-  y: Fine,
-  offsets: Offsets,
-  pairs: Pairs,
-) {
+pub proof fn inclines_are_rises(terrain: Terrain, point: Point, x: Fine, y: Fine, pairs: Pairs) {
   require x == point.x >> fine_bits, y == point.y >> fine_bits
   require is_gentle_tile(terrain, point.cell().column / tile_side, point.cell().row / tile_side)
-  require offsets.are_around(terrain.columns, terrain.rows, x, y), pairs.are_at(terrain, offsets)
+  require min(terrain.columns, terrain.rows) <= tile_side or pairs.are_around(terrain, x, y)
   claim pairs.inclines(x, y).0.rise() == rise_at(terrain, point, one_cell / 2, 0)
   claim pairs.inclines(x, y).1.rise() == rise_at(terrain, point, 0, one_cell / 2)
 
   (column, row) = (Int(x >> weight_bits), Int(y >> weight_bits))
   prove is_gentle(terrain, column - 1, column + 1, row - 1, row + 1)
-  prove offsets.northern == 2 * (inner(y) * terrain.columns + inner(x))
-  prove offsets.beside_northern == 2 * (inner(y) * terrain.columns + outer(x))
-  prove offsets.beyond == 2 * (row_beyond(y) * terrain.columns + inner(x))
   is_read_pair(terrain, pairs.northern, inner(x), inner(y))
   is_read_pair(terrain, pairs.southern, inner(x), inner(y) + 1)
   is_read_pair(terrain, pairs.beside_northern, outer(x), inner(y))

@@ -22,12 +22,35 @@ pub spec fn tile_of(column: Int, row: Int, columns: Side) -> Int {
 // starts has where each tile begins in rgb, which has three bytes for each of a tile's cells, row
 // by row. The first tile there is black, and stands for all that weren't wanted. The last is
 // followed by a spare byte, so that any color can be read as a word.
-pub data Colors { across: Side, starts: List<Place>, rgb: List<u8> }
+pub data Colors { across: Side, starts: List<Start>, rgb: List<u8> }
+
+// It's even, which leaves a Place a bit to spare.
+type Start = u32 where it <= 3 * max_side * max_side + tile_size and it % 2 == 0
+
+pub spec fn Colors.tile(self, cell: Cell) -> Int {
+  cell.row / tile_side * @across + cell.column / tile_side
+}
+
+// Whether a cell's tile was read.
+pub spec fn Colors.has(self, cell: Cell) -> Bool {
+  cell.column / tile_side < @across and (@starts.get(@tile(cell)) else 0) != 0
+}
+
+pub spec fn Colors.offset(self, cell: Cell) -> Int {
+  (@starts.get(@tile(cell)) else 0)
+    + 3 * (cell.row % tile_side * tile_side + cell.column % tile_side)
+}
+
+// A cell's color, for claims.
+pub spec fn Colors.at(self, cell: Cell) -> Color {
+  at = @offset(cell)
+  Color { red: @rgb.get(at) else 0, green: @rgb.get(at + 1) else 0, blue: @rgb.get(at + 2) else 0 }
+}
 
 // wanted has a flag for each tile.
 pub fn Colors.read(raster: Raster, wanted: [Bool]) -> Colors {
   across = tiles_across(raster.width)
-  var starts = List<Place>.filled(wanted.size, 0), size = tile_size
+  var starts = List<Start>.filled(wanted.size, 0), size = tile_size
   for tile, is_wanted in wanted {
     if not is_wanted { continue }
     starts[tile] = u32(size)
@@ -77,6 +100,8 @@ fn read_row(raster: Raster, row: Size, wanted: [Bool]) -> List<u8> {
 }
 
 pub fn Colors.get(self, cell: Cell) -> Color {
+  claim result == @at(cell)
+
   start = @starts[(cell.row >> tile_bits) * @across + (cell.column >> tile_bits)]
   if start == 0 { panic("the survey lists every tile that's in view") }
   at = Int(start) + 3 * (cell.row % tile_side * tile_side + cell.column % tile_side)
