@@ -23,6 +23,8 @@ pub fn Drawing.new(
   marks: [Landmark],
   is_flat: Bool,
 ) -> Drawing {
+  require raster.width == placement.columns, raster.height == placement.rows
+
   view = View.survey(peaks, placement, camera)
   colors = Colors.read(raster, view.tiles_in_view)
   verdicts = parallel.map(marks, mark => landmarks.judge(peaks, placement, camera, mark))

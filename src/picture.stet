@@ -58,29 +58,69 @@ pub type Picture {
   pub readonly height: Size,
   line_size: Size,
   bytes: List<u8>,
-}
+} where bytes.size == 3 * line_size * height, line_size >= margin + width
 
 // It starts out black.
 pub fn Picture.new(width: Size, top: Size, height: Size) -> Picture {
+  claim result.width == width and result.top == top and result.height == height
+
   line_size = margin + width.round_up(line_multiple)
   Picture { width, top, height, line_size, bytes: List.filled(3 * line_size * height, u8(0)) }
 }
 
-pub fn Picture.bottom(self) -> Size { @top + @height }
+pub fn Picture.bottom(self) -> Int { @top + @height }
 
 // Here the rows count from this picture's first. The line includes its margin.
 pub inline fn Picture.line(self, row: Size, channel: Size) -> edit [u8] {
   @bytes.chunk(3 * row + channel, @line_size)
 }
 
+// A pixel, for claims.
+pub spec fn Picture.at(self, x: Int, y: Int) -> Color {
+  opaque
+  line = 3 * (y - @top)
+  Color { red: @byte(line, x), green: @byte(line + 1, x), blue: @byte(line + 2, x) }
+}
+
+spec fn Picture.byte(self, line: Int, x: Int) -> u8 {
+  @bytes.get(line * @line_size + margin + x) else 0
+}
+
 pub inline fn Picture.put(edit self, left: Size, y: Size, strip: Strip) {
-  @line(y - @top, 0)[margin + left..][..line_multiple].copy_from(strip.reds)
-  @line(y - @top, 1)[margin + left..][..line_multiple].copy_from(strip.greens)
-  @line(y - @top, 2)[margin + left..][..line_multiple].copy_from(strip.blues)
+  claim every x in 0..@width {
+    every row in @top..@bottom() {
+      @at(x, row)
+        == if row == y and left <= x < left + line_multiple {
+          strip.at(x - left)
+        } else {
+          (old self).at(x, row)
+        }
+    }
+  }
+
+  @put_line(3 * (y - @top), left, strip.reds)
+  @put_line(3 * (y - @top) + 1, left, strip.greens)
+  @put_line(3 * (y - @top) + 2, left, strip.blues)
+}
+
+inline fn Picture.put_line(edit self, line: Size, left: Size, values: [u8; line_multiple]) {
+  claim every x in 0..@width {
+    every other in 0..3 * @height {
+      @byte(other, x)
+        == if other == line and left <= x < left + line_multiple {
+          values[x - left]
+        } else {
+          (old self).byte(other, x)
+        }
+    }
+  }
+
+  @bytes.chunk(line, @line_size)[margin + left..][..line_multiple].copy_from(values)
 }
 
 pub fn Picture.get(self, x: Size, y: Size) -> Color {
   require x < @width, @top <= y < @bottom()
+  claim result == @at(x, y)
 
   (row, at) = (y - @top, margin + x)
   Color { red: @line(row, 0)[at], green: @line(row, 1)[at], blue: @line(row, 2)[at] }

@@ -36,6 +36,12 @@ pub spec fn Colors.has(self, cell: Cell) -> Bool {
   cell.column / tile_side < @across and (@starts.get(@tile(cell)) else 0) != 0
 }
 
+pub spec fn Colors.has_tiles(self, wanted: [Bool]) -> Bool {
+  @starts.size == wanted.size and every tile in 0..wanted.size {
+    if wanted[tile] { @starts[tile] != 0 }
+  }
+}
+
 pub spec fn Colors.offset(self, cell: Cell) -> Int {
   (@starts.get(@tile(cell)) else 0)
     + 3 * (cell.row % tile_side * tile_side + cell.column % tile_side)
@@ -49,9 +55,17 @@ pub spec fn Colors.at(self, cell: Cell) -> Color {
 
 // wanted has a flag for each tile.
 pub fn Colors.read(raster: Raster, wanted: [Bool]) -> Colors {
+  claim if succeeds {
+    result.across == tiles_across(raster.width) and result.has_tiles(wanted)
+  }
+
   across = tiles_across(raster.width)
   var starts = List<Start>.filled(wanted.size, 0), size = tile_size
   for tile, is_wanted in wanted {
+    invariant size >= tile_size and every done in 0..tile {
+      if wanted[done] { starts[done] != 0 }
+    }
+
     if not is_wanted { continue }
     starts[tile] = u32(size)
     size += tile_size
