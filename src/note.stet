@@ -10,8 +10,8 @@ import ./panorama { Frame, Sightings }
 import ./placement { Placement }
 import ./png { Note, Unreadable }
 import ./ray { Ray }
-import ./terrain { Point }
-import ./view { View }
+import ./terrain { Point, one_cell }
+import ./view { View, is_sky_on_top }
 import ./wedge { read_column, wedge_width }
 
 const tag = "wedges\n"
@@ -27,18 +27,30 @@ data Head {
 
 Head is Bytes { is_saved = true }
 
-// Returns all that comes before the wedges' runs. top is the picture's row at which the view
-// begins.
-pub fn opening(view: View, top: Size) -> List<u8> {
-  head = bytes.encode(Head {
+// top is the picture's row at which the view begins.
+fn Head.new(view: View, top: Size) -> Head {
+  claim result.is_of(view) and result.top == top
+
+  Head {
     placement: view.placement,
     origin: view.origin,
     width: view.width,
     height: u32(view.height),
     top: u32(top),
     wedge_sizes: view.wedges.map(wedge => u32(wedge.runs().size)),
-  })
+  }
+}
 
+spec fn Head.is_of(self, view: View) -> Bool {
+  identical(@placement, view.placement)
+    and @origin == view.origin
+    and @width == view.width
+    and @height == view.height
+}
+
+// Returns all that comes before the wedges' runs.
+pub fn opening(view: View, top: Size) -> List<u8> {
+  head = bytes.encode(Head(view, top))
   concat([tag, u32(head.size).be_bytes(), head])
 }
 
@@ -56,11 +68,51 @@ pub fn look_up(note: Note, x: Int) -> (Frame, Sightings?) {
   wedge = x / wedge_width
   start = tag.size + 4 + head_size + head.wedge_sizes[..wedge].sum(size => Int(size))
   runs = note.read(start, head.wedge_sizes[wedge])
-  steps = read_column(runs, x % wedge_width) else fail Unreadable.damaged
-  ray = Ray.of_column(head.origin, x, head.width)
-  exit = ray.exit(frame.placement.columns, frame.placement.rows)
-  if steps.size > frame.height or steps.any(step => step >= exit) { fail Unreadable.damaged }
-  (frame, Sightings { ray, steps })
+  (frame, head.column(runs, x) else fail Unreadable.damaged)
+}
+
+// Returns what column x shows, given the runs of its wedge. It's none if they aren't valid.
+fn Head.column(self, runs: [u8], x: Size) -> Sightings? {
+  require x < @width
+
+  // What was saved of a view gives back that view's column, with the ray that was marched.
+  claim every view: View {
+    if @is_of(view) and runs == view.wedges[x / wedge_width].runs() {
+      result is some(column) and view.has_column(x, column)
+    }
+  } by {
+    reads_as_surveyed(view, x)
+  }
+
+  // Whatever the runs hold, they never name ground that's off the map.
+  claim if result is some(column) {
+    every step in column.steps {
+      0 <= column.ray.origin.x + column.ray.x * step < @placement.columns * one_cell
+        and 0 <= column.ray.origin.y + column.ray.y * step < @placement.rows * one_cell
+    }
+  }
+
+  steps = try read_column(runs, x % wedge_width)
+  ray = Ray.of_column(@origin, x, @width)
+  exit = ray.exit(@placement.columns, @placement.rows)
+  if steps.size > @height or steps.any(step => step >= exit) { return none }
+  Sightings { ray, steps }
+}
+
+proof fn reads_as_surveyed(view: View, x: Int) {
+  require 0 <= x < view.width
+
+  (wedge, ray) = (view.wedges[x / wedge_width], view.rays[x])
+  claim read_column(wedge.runs(), x % wedge_width) is some(steps)
+    and view.has_column(x, Sightings { ray, steps })
+    and every step in steps { step < ray.exit(view.placement.columns, view.placement.rows) }
+
+  if read_column(wedge.runs(), x % wedge_width) is some(steps) {
+    prove steps.size <= view.height or view.step(x, view.height) != 0
+    prove is_sky_on_top(view.column(x))
+    prove every row in 0..view.height { view.column(x)[row] == view.step(x, row) }
+    prove every row, step in steps { view.step(x, row) == step and view.flags_ground(ray, step) }
+  }
 }
 
 fn look_up_in_first_layout(note: Note, x: Int) -> (Frame, Sightings?) {

@@ -2,6 +2,7 @@
 import masks
 import cpu/simd512
 import ./area { lanes }
+import ./panorama { Frame, Sightings }
 import ./picture { Color, Picture, Strip }
 import ./ray { Ray, Stride32, max_steps }
 import ./scenery { Group, Passes, Scenery, group_count }
@@ -45,6 +46,32 @@ pub spec fn Painter.shows(self, color: Color, x: Int, y: Int) -> Bool {
   0 <= step <= max_steps
     and 0 <= above <= max_steps
     and @scenery.is_color(color, @view.rays[x], step, above)
+}
+
+// Every ground pixel names the cell that painted it, and sky pixels name none. Here column is what
+// locate reads back, and color is what was painted.
+pub proof fn Painter.paints_what_is_located(
+  self,
+  color: Color,
+  frame: Frame,
+  column: Sightings,
+  x: Size,
+  y: Size,
+) {
+  require y < @view.height, frame.height == @view.height
+  require @shows(color, x, y), @view.has_column(x, column)
+  claim if frame.spot(column, y) returns found {
+    match found {
+      none => color == @sky_color(y)
+      some(spot) => @scenery.is_from(
+        color,
+        @scenery.colors.at(spot.point.cell()),
+        spot.point,
+        column.steps[@view.height - 1 - y],
+        column.steps.get(@view.height - max(y, 1)) else 0,
+      )
+    }
+  }
 }
 
 pub fn Painter.sky_color(self, y: Size) -> Color {

@@ -11,7 +11,7 @@ import ./lighting {
 }
 import ./picture { Color, Strip }
 import ./placement { CellSize }
-import ./ray { Ray, Step, Step32 }
+import ./ray { Ray, Step, Step32, max_steps }
 import ./shading { shade_of, shaded }
 import ./slopes { Fine, Neighbors, fine_bits, inclines_are_rises, is_gentle_tile, is_smooth }
 import ./terrain { Point, Terrain, cell_bits, weight_bits }
@@ -68,19 +68,29 @@ pub spec fn Scenery.is_color(self, color: Color, ray: Ray, step: Step, above: St
   opaque
   if not @terrain.covers(ray.x_at(step), ray.y_at(step)) { return false }
   point = ray.point(step)
-  cell_color = @colors.at(point.cell())
-  color
-    == if @is_flat {
-      cell_color
-    } else {
-      shade_of(cell_color, @terrain, @cell_size, point, step, above)
-    }
+  @is_from(color, @colors.at(point.cell()), point, step, above)
+}
+
+// Whether color is what's made of cell_color, at this point.
+pub spec fn Scenery.is_from(
+  self,
+  color: Color,
+  cell_color: Color,
+  point: Point,
+  step: Int,
+  above: Int,
+) -> Bool {
+  if @is_flat { return color == cell_color }
+  0 <= step <= max_steps
+    and 0 <= above <= max_steps
+    and color == shade_of(cell_color, @terrain, @cell_size, point, step, above)
 }
 
 // Whether a step is on the map, and its cell's color was read.
 pub spec fn Scenery.has(self, ray: Ray, step: Step) -> Bool {
   opaque
-  @terrain.covers(ray.x_at(step), ray.y_at(step)) and @colors.has(ray.point(step).cell())
+  (x, y) = (ray.x_at(step), ray.y_at(step))
+  @terrain.covers(x, y) and @colors.has(Point { x, y }.cell())
 }
 
 // 16 neighboring pixels.

@@ -1,11 +1,12 @@
 // The whole circle, as a record of which ground each pixel shows.
 import parallel
 import ./camera { Camera, Width }
+import ./panorama { Sightings }
 import ./peaks { Peaks }
 import ./placement { Placement }
 import ./ray { Ray, max_steps }
 import ./sweep { Swept, sweep }
-import ./terrain { Point, cell_bits }
+import ./terrain { Point, cell_bits, one_cell }
 import ./tile_list { lists_column }
 import ./tiles { tile_of, tile_side, tiles_across }
 import ./track { Track }
@@ -28,6 +29,8 @@ pub type View {
   claim every x, ray in @rays {
     if Ray.of_column(@origin, x, @width) returns column_ray { ray == column_ray }
   }
+  claim @origin.x < @placement.columns * one_cell and @origin.y < @placement.rows * one_cell
+  claim every x in 0..@width { is_sky_on_top(@column(x)) }
   claim every wedge in @wedges { wedge.steps.size <= @height * wedge_width }
   claim every x, ray in @rays {
     every row in 0..@height { @step(x, row) == 0 or @flags_ground(ray, @step(x, row)) }
@@ -42,6 +45,21 @@ pub spec fn View.step(self, x: Int, row: Int) -> Int {
 pub spec fn View.column(self, x: Int) -> [Int] {
   wedge = @wedges.get(x / wedge_width) else return []
   column_in(wedge.steps, x % wedge_width, @height)
+}
+
+// Whether all that's above a sky pixel is sky too.
+pub spec fn is_sky_on_top(column: [Int]) -> Bool {
+  opaque
+  every row, step in column {
+    every higher in row..column.size { step != 0 or column[higher] == 0 }
+  }
+}
+
+// Whether that's column x of this view: its ray, and the step of each of its ground pixels.
+pub spec fn View.has_column(self, x: Int, sightings: Sightings) -> Bool {
+  @rays.get(x) == sightings.ray and sightings.steps.size <= @height and every row in 0..@height {
+    @step(x, row) == (sightings.steps.get(row) else 0) and sightings.steps.get(row) != 0
+  }
 }
 
 // Whether a step is on the map, and its tile is flagged.
@@ -60,6 +78,7 @@ pub spec fn is_flagged(flags: [Bool], placement: Placement, ray: Ray, step: Int)
 
 pub fn View.survey(peaks: Peaks, placement: Placement, camera: Camera) -> View {
   require placement.columns == peaks.terrain.columns, placement.rows == peaks.terrain.rows
+  require peaks.terrain.has(camera.origin)
   claim result.width == camera.width and result.height == camera.rows()
   claim result.origin == camera.origin and identical(result.placement, placement)
 
@@ -99,6 +118,14 @@ pub fn View.survey(peaks: Peaks, placement: Placement, camera: Camera) -> View {
       tiles_in_view,
       placement,
       row,
+    )
+  }
+
+  prove every x in 0..camera.width {
+    is_sky_on_top(column_in(all_swept[x / wedge_width].wedge.steps, x % wedge_width, camera.rows()))
+  } by {
+    prove Track { terrain: peaks.terrain, camera, ray: rays[x] }.is_shown_by(
+      column_in(all_swept[x / wedge_width].wedge.steps, x % wedge_width, camera.rows())
     )
   }
 
