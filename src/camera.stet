@@ -3,7 +3,7 @@
 import math { tau }
 import ./placement { Placement, Position }
 import ./ray { Bend, Eye, Ray, Sight, Step, are_rising, max_slope, step_length, steps_per_cell }
-import ./terrain { Point, Terrain, centimeter }
+import ./terrain { Point, Terrain, centimeter, one_cell }
 
 const earth_radius = 6_371_000.0
 
@@ -42,6 +42,12 @@ pub type Camera {
 } where (2 * max(rows_up, rows_down) + 1) * half_pitch <= max_slope
 
 pub fn Camera.new(terrain: Terrain, placement: Placement, setup: Setup) -> Camera fails Misplaced {
+  claim if succeeds {
+    placement.point(setup.position) == result.origin
+      and terrain.surface(result.origin.x, result.origin.y) is some(ground)
+      and result.eye == ground + to_altitude(setup.eye)
+  }
+
   origin = placement.point(setup.position) else fail :off_map
   ground = terrain.ground(origin) else fail :on_hole
   step_meters = placement.cell_size / F64(steps_per_cell)
@@ -78,32 +84,90 @@ pub fn Camera.sights(self) -> List<Sight> {
   List.filled_by(@rows(), row => @sight(row))
 }
 
-// The line of sight to a target, and the pixel that the target is in. The steps before nearest_step
-// are those that are at least half a step nearer than the target. distance is in meters.
-pub data Aim { ray: Ray, sight: Sight, nearest_step: Step, x: Size, y: Size, distance: F64 }
+// The line of sight to a target, and the pixel that the target is in. steps is how far away it is,
+// and distance is that in meters. The steps before nearest_step are those that are at least half a
+// step nearer.
+pub data Aim {
+  ray: Ray,
+  sight: Sight,
+  steps: F64,
+  nearest_step: Step,
+  x: Size,
+  y: Size,
+  distance: F64,
+}
+
+// Whether the line leaves the eye as a pixel's does, takes steps of the usual length, and ends at
+// the target. It misses by less than a ten-thousandth of a cell each way, and a millimeter in
+// height.
+pub spec fn Aim.is_at(self, camera: Camera, target: Point, altitude: Int) -> Bool {
+  (east, south) = (F64(target.x - camera.origin.x), F64(target.y - camera.origin.y))
+  rise = F64(@sight.slope) * @steps + F64(@sight.bend) * @steps * @steps
+  @ray.origin == camera.origin
+    and @sight.eye == camera.eye
+    and @sight.bend == camera.bend
+    and identical(@steps, (east * east + south * south).sqrt() / F64(step_length))
+    and (F64(@nearest_step) - @steps).abs() <= 0.500001
+    and (F64(@ray.x) * @steps - east).abs() <= F64(one_cell) / 10_000.0
+    and (F64(@ray.y) * @steps - south).abs() <= F64(one_cell) / 10_000.0
+    and (rise - F64(altitude - camera.eye)).abs() <= F64(centimeter) / 10.0
+}
 
 // Returns none for a target that's above or below the picture, as one at the lookout itself is.
 pub fn Camera.aim(self, target: Point, altitude: Int) -> Aim? {
+  require -3 << 44 <= altitude <= 3 << 44
+  claim if result is some(aim) { aim.is_at(self, target, altitude) }
+
+  // Its row is the one whose line of sight is nearest.
+  claim if result is some(aim) {
+    aim.y < @rows() and (aim.sight.slope - @sight(@rows() - 1 - aim.y).slope).abs() <= @half_pitch
+  }
+
   (east, south) = (F64(target.x - @origin.x), F64(target.y - @origin.y))
   steps = (east * east + south * south).sqrt() / F64(step_length)
   if steps < 0.5 { return none }
 
-  slope = nearest((F64(altitude - @eye) / steps - F64(@bend) * steps).floor())
+  prove 0.5 <= steps <= 190_000.0
+  slope = slope_to(altitude - @eye, @bend, steps)
   row = @rows_down + slope.floor_div(2 * @half_pitch)
   if not (0 <= row < @rows()) { return none }
 
-  // The strides are rounded toward zero, so the ray can't pass the target and leave the grid.
-  (x, y) = (nearest((east / steps).trunc()), nearest((south / steps).trunc()))
   Aim {
-    ray: Ray { origin: @origin, x, y },
+    ray: Ray { origin: @origin, x: stride_to(east, steps), y: stride_to(south, steps) },
     sight: Sight { eye: @eye, slope, bend: @bend },
-    nearest_step: nearest(steps),
+    steps,
+    nearest_step: truncated(steps + 0.5),
     x: nearest(east.atan2(-south) / tau * F64(@width)).floor_mod(@width),
     y: @rows() - 1 - row,
     distance: steps * @step_meters,
   }
 }
 
-pub fn to_altitude(meters: F64) -> Int { nearest(meters * F64(meter)) }
+// It's rounded toward zero, so the ray can't pass the target and leave the grid.
+fn stride_to(offset: F64, steps: F64) -> Int {
+  proved require offset.abs() <= 1.5e14 and 0.5 <= steps <= 190_000.0
+  claim (F64(result) * steps - offset).abs() <= F64(one_cell) / 10_000.0
 
-fn nearest(number: F64) -> Int { number.round().to_int() else panic("the setup has limits") }
+  truncated(offset / steps)
+}
+
+// It's rounded down, so the line can't pass over ground that hides the target.
+fn slope_to(rise: Int, bend: Bend, steps: F64) -> Int {
+  proved require rise.abs() <= 1 << 47 and 0.5 <= steps <= 190_000.0
+  claim (F64(result) * steps + F64(bend) * steps * steps - F64(rise)).abs()
+    <= F64(centimeter) / 10.0
+
+  truncated((F64(rise) / steps - F64(bend) * steps).floor())
+}
+
+pub fn to_altitude(meters: F64) -> Int {
+  claim if meters.abs() <= 12_000.0 {
+    (F64(result) - meters * 100.0 * F64(centimeter)).abs() <= 2.0
+  }
+
+  nearest(meters * F64(meter))
+}
+
+fn nearest(number: F64) -> Int { truncated(number.round()) }
+
+fn truncated(number: F64) -> Int { number.to_int() else panic("the setup has limits") }

@@ -5,6 +5,7 @@ import ./camera { Aim, Camera, Clearance, to_altitude }
 import ./march { first_stop, passes }
 import ./peaks { Peaks }
 import ./placement { Meters, Placement, Position }
+import ./terrain { Terrain }
 
 // height is that of the landmark's top, above the ground.
 pub data Landmark { name: Name, east: Meters, north: Meters, height: Clearance? }
@@ -27,14 +28,38 @@ pub table Reason | text: Str {
   out_of_frame   | "above or below the picture"
 }
 
+pub fn Landmark.position(self) -> Position { Position { east: @east, north: @north } }
+
+// Whether aim is a line to the landmark's top, and passes over known ground at every nearer step.
+pub spec fn is_in_sight(
+  terrain: Terrain,
+  placement: Placement,
+  camera: Camera,
+  landmark: Landmark,
+  aim: Aim,
+) -> Bool {
+  point = placement.point(landmark.position()) else return false
+  ground = terrain.surface(point.x, point.y) else return false
+  aim.is_at(camera, point, ground + to_altitude(landmark.height else 0.0))
+    and is_clear(terrain, aim)
+}
+
+spec fn is_clear(terrain: Terrain, aim: Aim) -> Bool {
+  every step in 1..aim.nearest_step { passes(terrain, aim.ray, aim.sight, step) }
+}
+
 // A landmark gets a line of sight of its own, so the answer doesn't depend on where pixels fall.
 pub fn judge(peaks: Peaks, placement: Placement, camera: Camera, landmark: Landmark) -> Verdict {
-  claim if result is :seen(aim) {
-    every step in 1..aim.nearest_step { passes(peaks.terrain, aim.ray, aim.sight, step) }
+  claim if result is :seen(aim) { is_in_sight(peaks.terrain, placement, camera, landmark, aim) }
+
+  // And one that's on known ground and in the picture is only left out if something is in the way.
+  claim if placement.point(landmark.position()) is some(point)
+      and peaks.terrain.surface(point.x, point.y) is some(ground)
+      and camera.aim(point, ground + to_altitude(landmark.height else 0.0)) is some(aim) {
+    (result is :seen(_)) == is_clear(peaks.terrain, aim)
   }
 
-  position = Position { east: landmark.east, north: landmark.north }
-  point = placement.point(position) else return :unseen(:off_map)
+  point = placement.point(landmark.position()) else return :unseen(:off_map)
   ground = peaks.terrain.ground(point) else return :unseen(:on_hole)
   top = ground + to_altitude(landmark.height else 0.0)
   aim = camera.aim(point, top) else return :unseen(:out_of_frame)

@@ -2,7 +2,7 @@ import math { tau }
 import random
 import ./camera { Setup }
 import ./landscapes { model_drop, model_ground, placement_of, random_terrain, terrain_of }
-import ./terrain { Terrain, hole }
+import ./terrain { hole }
 
 fn judge_from(terrain: Terrain, cell_size: F64, position: Position, landmark: Landmark) -> Verdict {
   placement = placement_of(terrain, cell_size)

@@ -11,6 +11,11 @@ pub data Placement { columns: Side, rows: Side, west: Meters, south: Meters, cel
 
 // Returns none for a position that's off the grid.
 pub fn Placement.point(self, position: Position) -> Point? {
+  claim if result is some(point) and position.east.abs() <= 1e9 and position.north.abs() <= 1e9 {
+    (@position(point).east - position.east).abs() <= 0.001
+      and (@position(point).north - position.north).abs() <= 0.001
+  }
+
   x = try to_coordinate((position.east - @west) / @cell_size, @columns)
   y = try to_coordinate(F64(@rows) - (position.north - @south) / @cell_size, @rows)
   Point { x, y }
