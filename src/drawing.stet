@@ -1,15 +1,16 @@
 // Puts the picture together: the labels, the view and the compass.
 import parallel
-import ./camera { Camera }
+import ./camera { Aim, Camera }
 import ./compass { compass_height, draw_compass }
 import ./labels { Flags, Label }
-import ./landmarks { Landmark }
+import ./landmarks { Landmark, Verdict, is_in_sight, judge }
 import ./paint { Painter }
 import ./peaks { Peaks }
 import ./picture { Picture }
 import ./placement { Placement }
 import ./ppm { Raster }
 import ./tiles { Colors }
+import ./track { Track }
 import ./view { View }
 
 // All that's needed to paint any rows. report has a line for each landmark.
@@ -25,22 +26,84 @@ pub fn Drawing.new(
 ) -> Drawing {
   require raster.width == placement.columns, raster.height == placement.rows
 
-  view = View.survey(peaks, placement, camera)
-  colors = Colors.read(raster, view.tiles_in_view)
-  verdicts = parallel.map(marks, mark => landmarks.judge(peaks, placement, camera, mark))
-
-  var labels = List<Label>()
-  for index, verdict in verdicts {
-    if verdict is :seen(aim) { labels.push(Label(marks[index].name, aim)) }
+  // Only a landmark that clears the nearer terrain is labeled, and each that's judged to be seen
+  // is.
+  claim if succeeds {
+    every label in result.flags.labels() {
+      any mark in marks {
+        any aim: Aim {
+          label.is_for(mark.name, aim) and is_in_sight(peaks.terrain, placement, camera, mark, aim)
+        }
+      }
+    }
   }
 
+  claim if succeeds {
+    every mark in marks {
+      if judge(peaks, placement, camera, mark) returns :seen(aim) {
+        any label in result.flags.labels() { label.is_for(mark.name, aim) }
+      }
+    }
+  }
+
+  // The view that's painted is the one that was surveyed.
+  claim if succeeds {
+    every x, ray in result.view().rays {
+      Track { terrain: peaks.terrain, camera, ray }.is_shown_by(result.view().column(x))
+    }
+  }
+
+  view = View.survey(peaks, placement, camera)
+  colors = Colors.read(raster, view.tiles_in_view)
+  verdicts = parallel.map(marks, mark => judge(peaks, placement, camera, mark))
+  prove every k, verdict in verdicts {
+    if verdict is :seen(aim) { is_in_sight(peaks.terrain, placement, camera, marks[k], aim) }
+  }
+
+  labels = label_seen(marks, verdicts)
   flags = Flags(labels, view.width)
+  prove every label in flags.labels() { labels.has(label) }
+  prove every label in labels { flags.labels().has(label) }
   var report = ""
   for index, mark in marks {
     report.add(landmarks.describe(mark, verdicts[index], flags.band_height))
   }
 
   Drawing { report, painter: Painter(view, peaks.terrain, colors, is_flat), flags }
+}
+
+fn label_seen(marks: [Landmark], verdicts: [Verdict]) -> List<Label> {
+  require marks.size == verdicts.size
+  claim every label in result {
+    any k in 0..marks.size { names(label, marks[k], verdicts[k]) }
+  }
+
+  claim every k in 0..marks.size {
+    if verdicts[k] is :seen(_) {
+      any label in result { names(label, marks[k], verdicts[k]) }
+    }
+  }
+
+  var labels = List<Label>()
+  for index, verdict in verdicts {
+    invariant every label in labels {
+      any k in 0..index { names(label, marks[k], verdicts[k]) }
+    }
+
+    invariant every k in 0..index {
+      if verdicts[k] is :seen(_) {
+        any label in labels { names(label, marks[k], verdicts[k]) }
+      }
+    }
+
+    if verdict is :seen(aim) { labels.push(Label(marks[index].name, aim)) }
+  }
+
+  labels
+}
+
+spec fn names(label: Label, mark: Landmark, verdict: Verdict) -> Bool {
+  verdict is :seen(aim) and label.is_for(mark.name, aim)
 }
 
 pub fn Drawing.view(self) -> read View { @painter.view }

@@ -13,7 +13,14 @@ const lane_height = text_height + 2 * padding
 pub data Label { text: Text, x: Size, y: Size }
 
 pub fn Label.new(name: Str, aim: Aim) -> Label {
+  claim result.is_for(name, aim)
+
   Label { text: "{name} {(aim.distance / 1000.0).to_fixed(1)} km", x: aim.x, y: aim.y }
+}
+
+// Whether it gives this name, at the pixel that's aimed at.
+pub spec fn Label.is_for(self, name: Str, aim: Aim) -> Bool {
+  @text.starts_with(name) and @x == aim.x and @y == aim.y
 }
 
 // Lanes count up from the view.
@@ -23,10 +30,14 @@ data Flag { label: Label, left: Size, width: Size, lane: Size }
 pub type Flags { flags: List<Flag>, pub readonly band_height: Size }
 
 pub fn Flags.new(labels: [Label], picture_width: Size) -> Flags {
+  claim is_permutation(result.labels(), labels)
+
   flags = arrange(labels, picture_width)
   band_height = lane_height * (flags.map(flag => flag.lane + 1).max() else 0)
   Flags { flags, band_height }
 }
+
+pub spec fn Flags.labels(self) -> [Label] { @flags.map(flag => flag.label) }
 
 // Draws as much as is in the picture's rows, over a view that's already painted.
 pub fn Flags.draw(self, edit picture: Picture) {
@@ -47,8 +58,13 @@ fn Flags.top(self, flag: Flag) -> Size { @band_height - lane_height * (flag.lane
 // Puts each flag in the lowest lane that has room. Going from right to left, a flag that's in the
 // way of a pole is one that's placed later, and so is usually above that pole's top.
 fn arrange(labels: [Label], picture_width: Size) -> List<Flag> {
+  claim is_permutation(result.map(flag => flag.label), labels)
+
   var flags = List<Flag>(), taken_from = List<Int>()
-  for label in labels.sorted_by(label => -label.x) {
+  sorted = labels.sorted_by(label => -label.x)
+  for index, label in sorted {
+    invariant flags.map(flag => flag.label) == sorted[..index]
+
     width = min(text_width(label.text), picture_width)
     fits_on_right = label.x + padding + width <= picture_width
     left = if fits_on_right { label.x + padding } else { max(label.x - padding - width, 0) }

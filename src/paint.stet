@@ -87,7 +87,9 @@ pub fn Painter.new(
   require view.placement.columns == terrain.columns, view.placement.rows == terrain.rows
   proved require colors.across == tiles_across(terrain.columns)
     and colors.has_tiles(view.tiles_in_view)
-  claim identical(result.view, view)
+  claim identical(result.view, view) and result.scenery.is_flat == is_flat
+  claim result.scenery.terrain == terrain and result.scenery.colors == colors
+  claim identical(result.scenery.cell_size, view.placement.cell_size)
 
   scenery = Scenery(terrain, colors, view.origin, view.placement.cell_size, is_flat)
 
