@@ -14,11 +14,16 @@ pub const compass_height = long_tick + text_height + 2 * padding
 
 // Draws as much of it as is in the picture's rows.
 pub fn draw_compass(edit picture: Picture, top: Size) {
+  claim picture.keeps_rows(old picture, top, top + compass_height)
+
   if top >= picture.bottom() { return }
   width = picture.width
   picture.fill(0, top, width, compass_height, paper)
   (tick_every, name_every) = spacing(width)
-  for degrees in 0..360 by tick_every {
+  for tick in 0..360 / tick_every {
+    invariant picture.keeps_rows(old picture, top, top + compass_height)
+
+    degrees = tick * tick_every
     x = (degrees * width + 180) / 360
     is_named = degrees % name_every == 0
     picture.fill(x, top, 1, if is_named { long_tick } else { short_tick }, ink)

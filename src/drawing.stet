@@ -114,6 +114,14 @@ pub fn Drawing.view_top(self) -> Size { @flags.band_height }
 pub fn Drawing.height(self) -> Size { @view_top() + @view().height + compass_height }
 
 pub fn Drawing.rows(self, top: Size, count: Size) -> Picture {
+  // Only a label's pole ever covers what was painted in the view.
+  claim result.width == @view().width and result.top == top and result.height == count
+  claim every x in 0..@view().width {
+    every y in max(top - @view_top(), 0)..min(top + count - @view_top(), @view().height) {
+      @painter.shows(result.at(x, @view_top() + y), x, y) or @flags.covers(x, y)
+    }
+  }
+
   var picture = Picture(@view().width, top, count)
   @painter.paint(edit picture, @view_top())
   @flags.draw(edit picture)

@@ -42,10 +42,16 @@ pub fn text_width(text: Str) -> Size { max(spell(text).size * advance - dot_size
 
 // Leaves out any letters that would pass the picture's right edge.
 pub fn write(edit picture: Picture, text: Str, left: Int, top: Int, color: Color) {
+  claim picture.keeps_rows(old picture, top, top + text_height)
+
   if top >= picture.bottom() or top + text_height <= picture.top { return }
   for index, glyph in spell(text) {
+    invariant picture.keeps_rows(old picture, top, top + text_height)
+
     if left + (index + 1) * advance - dot_size > picture.width { return }
     for dot in 0..dots_across * dots_down {
+      invariant picture.keeps_rows(old picture, top, top + text_height)
+
       if (glyph >> dot) & 1 == 0 { continue }
       x = left + index * advance + dot % dots_across * dot_size
       picture.fill(x, top + dot / dots_across * dot_size, dot_size, dot_size, color)

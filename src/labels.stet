@@ -28,6 +28,7 @@ data Flag { label: Label, left: Size, width: Size, lane: Size }
 
 // The band has as many lanes as the names need.
 pub type Flags { flags: List<Flag>, pub readonly band_height: Size }
+  claim every flag in @flags { lane_height * (flag.lane + 1) <= @band_height }
 
 pub fn Flags.new(labels: [Label], picture_width: Size) -> Flags {
   claim is_permutation(result.labels(), labels)
@@ -39,15 +40,35 @@ pub fn Flags.new(labels: [Label], picture_width: Size) -> Flags {
 
 pub spec fn Flags.labels(self) -> [Label] { @flags.map(flag => flag.label) }
 
+// Whether a pixel of the view is under a label's pole.
+pub spec fn Flags.covers(self, x: Int, y: Int) -> Bool {
+  any flag in @flags { x == flag.label.x and y < flag.label.y }
+}
+
+// Whether the poles are all that have changed below the band.
+spec fn Flags.spares_view(self, picture: Picture, earlier: Picture) -> Bool {
+  every x in 0..picture.width {
+    every y in max(picture.top, @band_height)..picture.bottom() {
+      picture.at(x, y) == earlier.at(x, y) or @covers(x, y - @band_height)
+    }
+  }
+}
+
 // Draws as much as is in the picture's rows, over a view that's already painted.
 pub fn Flags.draw(self, edit picture: Picture) {
+  claim @spares_view(picture, old picture)
+
   picture.fill(0, 0, picture.width, @band_height, paper)
   for flag in @flags {
+    invariant @spares_view(picture, old picture)
+
     picture.fill(flag.label.x, @top(flag), 1, @band_height + flag.label.y - @top(flag), pole_color)
   }
 
   // The names go on last, in front of any pole that passes through their lane.
   for flag in @flags {
+    invariant @spares_view(picture, old picture)
+
     picture.fill(flag.left, @top(flag) - 1, flag.width, text_height + 2, paper)
     font.write(edit picture, flag.label.text, flag.left, @top(flag), ink)
   }

@@ -67,6 +67,14 @@ fn run(command: Command) {
 }
 
 fn draw(heights_file: cli.File, colors_file: cli.File, options: Draw) {
+  // The picture is all that's written, and never over an input.
+  claim never uses files except [files.read, saving.save]
+  claim before saving.save(out, _) {
+    io.is_same_file(heights_file.path(), out) returned false
+      and io.is_same_file(colors_file.path(), out) returned false
+      and if options.landmarks is some(file) { io.is_same_file(file.path(), out) returned false }
+  }
+
   refuse_to_overwrite(heights_file, options.out)
   refuse_to_overwrite(colors_file, options.out)
   var marks = List<Landmark>()

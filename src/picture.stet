@@ -132,13 +132,55 @@ pub fn Picture.set(edit self, x: Size, y: Size, color: Color) {
   for channel, value in color.channels() { @line(y - @top, channel)[margin + x] = value }
 }
 
+// Whether only pixels in the rows from first to end can differ from an earlier picture's.
+pub spec fn Picture.keeps_rows(self, earlier: Picture, first: Int, end: Int) -> Bool {
+  every x in 0..@width {
+    every y in @top..@bottom() { first <= y < end or @at(x, y) == earlier.at(x, y) }
+  }
+}
+
 // Fills as much of a rectangle as is in these rows.
 pub fn Picture.fill(edit self, left: Size, top: Size, width: Size, height: Size, color: Color) {
   require left + width <= @width
+  claim @is_filled(old self, left, width, top, top + height, color)
 
   for y in max(top, @top)..min(top + height, @bottom()) {
-    for channel, value in color.channels() {
-      @line(y - @top, channel)[margin + left..margin + left + width].fill(value)
+    invariant @is_filled(old self, left, width, top, y, color)
+
+    @fill_line(3 * (y - @top), left, width, color.red)
+    @fill_line(3 * (y - @top) + 1, left, width, color.green)
+    @fill_line(3 * (y - @top) + 2, left, width, color.blue)
+  }
+}
+
+pub spec fn Picture.is_filled(
+  self,
+  earlier: Picture,
+  left: Int,
+  width: Int,
+  top: Int,
+  bottom: Int,
+  color: Color,
+) -> Bool {
+  every x in 0..@width {
+    every y in @top..@bottom() {
+      @at(x, y)
+        == if left <= x < left + width and top <= y < bottom { color } else { earlier.at(x, y) }
     }
   }
+}
+
+inline fn Picture.fill_line(edit self, line: Size, left: Size, width: Size, value: u8) {
+  claim every x in 0..@width {
+    every other in 0..3 * @height {
+      @byte(other, x)
+        == if other == line and left <= x < left + width {
+          value
+        } else {
+          (old self).byte(other, x)
+        }
+    }
+  }
+
+  @bytes.chunk(line, @line_size)[margin + left..][..width].fill(value)
 }
