@@ -26,7 +26,9 @@ pub spec fn Sample.ground(self, k: masks.Lane16, floor: Int) -> Int {
   floor * centimeter + @northern[k] * full_weight + @southward[k] * @weight[k]
 }
 
-pub type Samples = [Sample; stretch]
+// There's one for each step of a stretch. With that size in the type, the loops over them would be
+// unrolled, and outgrow the processor's cache of instructions.
+pub type Samples = List<Sample>
 
 // Whether a step is between the centers of four cells that the low 16 bits tell apart.
 pub spec fn is_smooth(track: Track, floor: Int, step: Int) -> Bool {
@@ -50,7 +52,8 @@ pub spec fn are_ground(
   floor: Int,
   first: Int,
 ) -> Bool {
-  every j in 0..stretch { is_ground(track, first + j, samples[j].ground(k, floor)) }
+  samples.size == stretch
+    and every j in 0..stretch { is_ground(track, first + j, samples[j].ground(k, floor)) }
 }
 
 pub spec fn is_ground(track: Track, step: Int, altitude: Int) -> Bool {
@@ -68,6 +71,7 @@ pub inline fn measure(
   floors: Heights,
   first: Step,
 ) {
+  proved require samples.size == stretch
   proved require every k in 0..lanes {
     if has_bit(chosen, k) {
       every step in first..first + stretch {

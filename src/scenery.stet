@@ -118,7 +118,8 @@ pub spec fn Scenery.is_pixel(
 }
 
 // What each pass over a row finds out about each group. The passes are separate loops, so that the
-// processor can work on several groups at once.
+// processor can work on several groups at once. Their sizes aren't part of the type, as the loops
+// would then be unrolled, and outgrow its cache of instructions.
 pub type Passes {
   spots: List<Spots> = List.filled(group_count, Spots {}),
   neighbors: List<Neighbors> = List.filled(group_count, Neighbors {}),
@@ -126,11 +127,10 @@ pub type Passes {
   lights: List<Lights> = List.filled(group_count, Lights {}),
   paints: List<Paints> = List.filled(group_count, Paints {}),
 }
-  where spots.size == group_count,
-    neighbors.size == group_count,
-    slopes.size == group_count,
-    lights.size == group_count,
-    paints.size == group_count
+  where neighbors.size == spots.size,
+    slopes.size == spots.size,
+    lights.size == spots.size,
+    paints.size == spots.size
 
 pub fn Passes.new() -> Passes { Passes {} }
 
@@ -141,20 +141,21 @@ pub simd fn Scenery.paint(
   edit passes: Passes,
   edit strip: Strip,
 ) {
-  require groups.size == group_count
+  require groups.size == passes.spots.size
+  proved require groups.size == group_count
   claim every x in 0..wedge_width { @is_pixel(strip.at(x), groups[x / lanes], x % lanes, sky) }
 
   simd512.enable()
   simd.enable_gathers()
 
-  for g in 0..group_count {
+  for g in 0..groups.size {
     invariant every done in 0..g { passes.spots[done].are_of(groups[done], self) }
 
     passes.spots[g].locate(groups[g], self)
   }
 
   if @is_flat {
-    for g in 0..group_count {
+    for g in 0..groups.size {
       invariant every done in 0..g { passes.paints[done].are_right(groups[done], self) }
 
       passes.paints[g].paint_flat(passes.spots[g], proof_only(groups[g]), self)
@@ -163,7 +164,7 @@ pub simd fn Scenery.paint(
     @shade(groups, edit passes)
   }
 
-  for g in 0..group_count {
+  for g in 0..groups.size {
     invariant every x in 0..g * lanes {
       strip.at(x) == passes.paints[x / lanes].color(groups[x / lanes], x % lanes, sky)
     }
@@ -171,7 +172,7 @@ pub simd fn Scenery.paint(
     passes.paints[g].write(groups[g], sky, g, edit strip)
   }
 
-  for g in 0..group_count {
+  for g in 0..groups.size {
     invariant every x in 0..wedge_width {
       x >= g * lanes and has_bit(passes.paints[x / lanes].doubts, x % lanes)
         or @is_pixel(strip.at(x), groups[x / lanes], x % lanes, sky)
@@ -182,14 +183,15 @@ pub simd fn Scenery.paint(
 }
 
 inline fn Scenery.shade(self, groups: [Group], edit passes: Passes) {
-  require groups.size == group_count
+  require groups.size == passes.spots.size
+  proved require groups.size == group_count
   proved require not @is_flat
     and every g in 0..group_count { passes.spots[g].are_of(groups[g], self) }
   claim every g in 0..group_count { passes.paints[g].are_right(groups[g], self) }
 
   // A smaller map has no smooth tiles.
   if min(@terrain.columns, @terrain.rows) > tile_side {
-    for g in 0..group_count {
+    for g in 0..groups.size {
       invariant every done in 0..g {
         passes.neighbors[done].are_around(@terrain, passes.spots[done].x, passes.spots[done].y)
       }
@@ -199,7 +201,7 @@ inline fn Scenery.shade(self, groups: [Group], edit passes: Passes) {
   }
 
   scale = Scale(@cell_size)
-  for g in 0..group_count {
+  for g in 0..groups.size {
     invariant every done in 0..g {
       passes.slopes[done].are_of(passes.neighbors[done], passes.spots[done], scale)
     }
@@ -208,7 +210,7 @@ inline fn Scenery.shade(self, groups: [Group], edit passes: Passes) {
   }
 
   // One of these waits for memory, and the other for the divider.
-  for g in 0..group_count {
+  for g in 0..groups.size {
     invariant every done in 0..g {
       are_read(passes.lights[done].cells, passes.spots[done], @colors)
         and passes.lights[done].are_of(passes.slopes[done], groups[done], scale)
@@ -218,7 +220,7 @@ inline fn Scenery.shade(self, groups: [Group], edit passes: Passes) {
     passes.lights[g].find(passes.slopes[g], groups[g], scale)
   }
 
-  for g in 0..group_count {
+  for g in 0..groups.size {
     invariant every done in 0..g { passes.paints[done].are_right(groups[done], self) }
 
     passes.paints[g].shade(groups[g], passes.spots[g], passes.slopes[g], passes.lights[g])

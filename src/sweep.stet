@@ -135,9 +135,10 @@ proof fn reads_as_plain_march(peaks: Peaks, camera: Camera, ray: Ray, wedge: Wed
 type Findings {
   steps: List<Step24> = [],
   seen: TileList = TileList(),
-  samples: Samples = [Sample {}; stretch],
+  samples: Samples = List.filled(stretch, Sample {}),
   history: History = [0; stretch * lanes],
 }
+  claim @samples.size == stretch
 
 inline fn reach(edit steps: List<Step24>, rows: Int) {
   claim steps.size == max((old steps).size, rows * wedge_width)

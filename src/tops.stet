@@ -41,6 +41,7 @@ pub inline fn find_tops(
   fan: Fan,
 ) -> [Top; lanes] {
   proved require camera.bend * ((first + stretch) * (first + stretch)) <= max_drop and first >= 1
+  proved require samples.size == stretch
   proved require every k in 0..lanes {
     if has_bit(chosen, k) {
       are_ground(samples, k, fan.track(terrain, camera, k), floors[k], first)
