@@ -7,7 +7,7 @@ import ./picture { Color }
 import ./placement { CellSize }
 import ./ray { Step32, steps_per_cell }
 import ./shading {
-  Rise, ambient_light, crest_light, direct_light, haze, haze_distance, max_haze, sun_south, sun_up,
+  ambient_light, crest_light, direct_light, haze, haze_distance, max_haze, sun_south, sun_up,
   sun_west,
 }
 import ./terrain { full_weight }

@@ -1,11 +1,13 @@
 // The ground at each step of a stretch of 16 rays, worked out in 32 bits.
+part proofs/samples
+
 import masks
 import ./area { Fan, Heights, has, lanes, next_center }
 import ./camera { Camera }
-import ./ray { Step, Stride32, steps_per_cell }
+import ./ray { Step, steps_per_cell }
 import ./terrain {
-  Coordinate, Height, Side, Terrain, blended, block_side, cell_bits, centimeter, full_weight, hole,
-  one_cell, span, weight_bits,
+  Height, Side, Terrain, blended, block_side, cell_bits, centimeter, full_weight, hole, one_cell,
+  span, weight_bits,
 }
 import ./track { Track }
 
@@ -254,28 +256,6 @@ spec fn Course.has_advanced(
     and @at[k] == (before.at[k] + strides.at[k] + carries).floor_mod(1 << 32)
 }
 
-proof fn carries_keep_course(
-  before: Course,
-  strides: Course,
-  after: Course,
-  k: masks.Lane16,
-  track: Track,
-  step: Int,
-) {
-  require before.is_on(k, track, step)
-  require strides.is_at(k, track.ray.x, track.ray.y, track.terrain.columns)
-  require after.has_advanced(before, strides, k, 2 * track.terrain.columns)
-  claim after.is_on(k, track, step + 1)
-
-  (x, y) = (track.x(step) - one_cell / 2, track.y(step) - one_cell / 2)
-  prove track.x(step + 1) - one_cell / 2 == x + track.ray.x
-  prove track.y(step + 1) - one_cell / 2 == y + track.ray.y
-  prove (x + track.ray.x) >> cell_bits
-    == (x >> cell_bits) + (track.ray.x >> cell_bits) + Int(after.x[k] < strides.x[k])
-  prove (y + track.ray.y) >> cell_bits
-    == (y >> cell_bits) + (track.ray.y >> cell_bits) + Int(after.y[k] < strides.y[k])
-}
-
 inline fn weight(fraction: u32) -> Weight { i32(fraction >> (cell_bits - weight_bits)) }
 
 // Blends two neighboring cells, given the low bits of both.
@@ -289,66 +269,3 @@ inline fn blend_pair(lows: u32, floor: Height, toward: Weight) -> i32 {
 }
 
 spec fn above(low: Int, floor: Int) -> Int { (low - floor).floor_mod(span) }
-
-// Whether blend is what blend_pair makes of the two cells at this offset.
-spec fn is_blend(blend: Int, lows: [u8], at: Int, floor: Int, toward: Int) -> Bool {
-  0 <= at <= lows.size - 4
-    and blend == blended(
-      above(lows.load_le32(at) % span, floor),
-      above(lows.load_le32(at) / span, floor),
-      toward,
-    )
-}
-
-proof fn pair_is_two_cells(
-  terrain: Terrain,
-  column: Int,
-  row: Int,
-  floor: Int,
-  toward: Int,
-  blend: Int,
-) {
-  require 0 <= column < terrain.columns - 1, 0 <= row < terrain.rows
-  require is_near(terrain.at(column, row), floor), is_near(terrain.at(column + 1, row), floor)
-  require is_blend(blend, terrain.lows, 2 * (row * terrain.columns + column), floor, toward)
-  claim blend
-    == blended(terrain.at(column, row), terrain.at(column + 1, row), toward) - floor * full_weight
-
-  pair = terrain.lows.load_le32(2 * (row * terrain.columns + column))
-  terrain.keeps_low_bits(column, row)
-  terrain.keeps_low_bits(column + 1, row)
-  prove pair % span == terrain.at(column, row).floor_mod(span)
-  prove pair / span == terrain.at(column + 1, row).floor_mod(span)
-  prove above(pair % span, floor) == terrain.at(column, row) - floor
-  prove above(pair / span, floor) == terrain.at(column + 1, row) - floor
-}
-
-proof fn pairs_blend_to_ground(
-  course: Course,
-  k: masks.Lane16,
-  track: Track,
-  floor: Int,
-  step: Int,
-  north: Int,
-  south: Int,
-) {
-  require course.is_on(k, track, step), is_smooth(track, floor, step)
-  require is_blend(north, track.terrain.lows, course.at[k], floor, weight(course.x[k]))
-  require is_blend(
-    south,
-    track.terrain.lows,
-    course.at[k] + 2 * track.terrain.columns,
-    floor,
-    weight(course.x[k]),
-  )
-  claim is_ground(track, step, floor * centimeter + blended(north, south, weight(course.y[k])))
-
-  (terrain, x, y) = (track.terrain, track.x(step), track.y(step))
-  (column, row) = (next_center(x) - 1, next_center(y) - 1)
-  (across, down) = (Int(weight(course.x[k])), Int(weight(course.y[k])))
-  prove 0 <= row * terrain.columns + column < 1 << 30
-  prove course.at[k] == 2 * (row * terrain.columns + column)
-  pair_is_two_cells(terrain, column, row, floor, across, north)
-  pair_is_two_cells(terrain, column, row + 1, floor, across, south)
-  terrain.blends_inside(x, y, column, row, across, down)
-}

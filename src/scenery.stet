@@ -2,6 +2,8 @@
 //
 // Shading is estimated by lighting.stet. Where that's in doubt, the pixel is done again by
 // shading.stet, so every color is exactly what that gives.
+part proofs/scenery
+
 import masks
 import cpu/simd
 import cpu/simd512
@@ -14,7 +16,7 @@ import ./placement { CellSize }
 import ./ray { Ray, Step, Step32, max_steps }
 import ./shading { shade_of, shaded }
 import ./slopes { Fine, Neighbors, fine_bits, inclines_are_rises, is_gentle_tile, is_smooth }
-import ./terrain { Point, Terrain, cell_bits, weight_bits }
+import ./terrain { Point, Terrain, weight_bits }
 import ./tiles { Colors, Place, tile_bits, tile_side }
 import ./wedge { wedge_width }
 
@@ -348,34 +350,6 @@ inline fn read_colors(edit cells: Words, spots: Spots, colors: Colors) {
   for k in 0..lanes { cells[k] = colors.rgb.load_le32(offsets[k]) }
 }
 
-// What's read for a pixel is the color of the cell that its step is in.
-proof fn Scenery.reads_cell(self, group: Group, spots: Spots, cells: Words, k: masks.Lane16) {
-  (ray, step) = (group.fan.ray(@origin, k), group.steps[k])
-
-  require spots.are_of(group, self), are_read(cells, spots, @colors), @has(ray, step)
-
-  claim @terrain.covers(ray.x_at(step), ray.y_at(step))
-  claim color_of(cells[k]) == @colors.at(ray.point(step).cell())
-  claim spots.place[k] % 2 == rough
-    or is_gentle_tile(
-      @terrain,
-      ray.point(step).cell().column / tile_side,
-      ray.point(step).cell().row / tile_side,
-    )
-
-  prove spots.is_of(k, group, self) and @terrain.covers(ray.x_at(step), ray.y_at(step))
-  cell = ray.point(step).cell()
-  prove cell.column == spots.x[k] >> weight_bits and cell.row == spots.y[k] >> weight_bits
-  prove cell.column / tile_side == spots.x[k] >> tile_shift
-    and cell.row / tile_side == spots.y[k] >> tile_shift
-  tile = @colors.tile(cell)
-  prove @colors.has(cell) and is_place(spots.place[k], @terrain, @colors, tile)
-  prove tile % @colors.across == cell.column / tile_side
-    and tile / @colors.across == cell.row / tile_side
-  prove offset_of(spots.x[k], spots.y[k], spots.place[k]) == @colors.offset(cell)
-  prove @colors.rgb.le32(@colors.offset(cell)) == cells[k]
-}
-
 // How steeply the ground rises, and how far a lit channel can be rounded without any doubt.
 data Slopes {
   to_east: Floats = [0.0; lanes],
@@ -522,37 +496,6 @@ inline fn Paints.shade(edit self, group: Group, spots: Spots, slopes: Slopes, li
       ),
     ),
   )
-}
-
-proof fn Scenery.shades_rightly(
-  self,
-  group: Group,
-  spots: Spots,
-  neighbors: Neighbors,
-  slopes: Slopes,
-  lights: Lights,
-  paints: Paints,
-) {
-  require not @is_flat, spots.are_of(group, self), are_read(lights.cells, spots, @colors)
-  require min(@terrain.columns, @terrain.rows) <= tile_side
-    or neighbors.are_around(@terrain, spots.x, spots.y)
-  require slopes.are_of(neighbors, spots, Scale(@cell_size)),
-    lights.are_of(slopes, group, Scale(@cell_size))
-  require every k in 0..lanes { paints.is_shaded(k, group, spots, slopes, lights) }
-  claim paints.are_right(group, self)
-
-  prove every k in 0..lanes { paints.is_right(k, group, self) } by {
-    (ray, step) = (group.fan.ray(@origin, k), group.steps[k])
-    prove paints.is_shaded(k, group, spots, slopes, lights)
-    if step != 0 and not has_bit(paints.doubts, k) and @has(ray, step) {
-      @reads_cell(group, spots, lights.cells, k)
-      prove spots.is_of(k, group, self) and slopes.is_of(k, neighbors, spots, Scale(@cell_size))
-      inclines_are_rises(@terrain, ray.point(step), spots.x[k], spots.y[k], neighbors.pairs(k))
-      (east, south) = neighbors.pairs(k).inclines(spots.x[k], spots.y[k])
-      estimate_is_exact(lights.cells[k], @cell_size, east, south, step, group.above[k])
-      prove @is_color(color_of(paints.rgb[k]), ray, step, group.above[k])
-    }
-  }
 }
 
 inline fn Paints.write(self, group: Group, sky: Color, g: Size, edit strip: Strip) {

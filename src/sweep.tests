@@ -2,7 +2,7 @@ import random
 import ./camera { Setup }
 import ./landscapes { placement_of, random_point, random_terrain, terrain_of }
 import ./march { march }
-import ./terrain { Point, max_height }
+import ./terrain { Point, centimeter, max_height, one_cell, span }
 import ./tiles { tile_bits, tiles_across }
 import ./wedge { read_column }
 

@@ -1,5 +1,7 @@
 // Works out how many rows the ground reaches at each step of a stretch, and so which step fills
 // each row.
+part proofs/tops
+
 import masks
 import ./area { Fan, Heights, Top, has, lanes }
 import ./camera { Camera, max_rows_each_way }
@@ -187,119 +189,6 @@ inline fn rise(northern: i32, southward: i32, weight: Weight, base: F64, level: 
   F64(southward).mul_add(F64(weight), F64(northern).mul_add(F64(full_weight), base - level))
 }
 
-// Whether ground at this altitude stops the lines of reach rows above level, and no more.
-spec fn is_reach(camera: Camera, step: Int, ground: Int, reach: Int) -> Bool {
-  (reach == -max_rows_each_way or ground >= camera.altitude(camera.rows_down + reach - 1, step))
-    and (reach == max_rows_each_way or ground < camera.altitude(camera.rows_down + reach, step))
-}
-
-proof fn rows_are_exact(
-  camera: Camera,
-  step: i32,
-  floor: Height,
-  northern: i32,
-  southward: i32,
-  weight: Weight,
-  reach: Reach,
-) {
-  require 1 <= step <= 1 << 19, camera.bend * (step * step) <= max_drop
-  require reach == rows_above_level(
-    northern,
-    southward,
-    weight,
-    base_of(floor),
-    level_at(camera, step),
-    scale_at(camera, step),
-  )
-  claim is_reach(
-    camera,
-    step,
-    floor * centimeter + northern * full_weight + southward * weight,
-    reach,
-  )
-
-  line: Int = camera.eye + camera.bend * step * step
-  level_is_close(camera, step, camera.bend * step * step)
-  rise_is_close(floor, northern, southward, weight, level_at(camera, step), line)
-  quotient_is_exact(
-    floor * centimeter + northern * full_weight + southward * weight - line,
-    rise(northern, southward, weight, base_of(floor), level_at(camera, step)),
-    camera.half_pitch,
-    step,
-    reach,
-  )
-}
-
-proof fn level_is_close(camera: Camera, step: i32, drop: Int) {
-  require 1 <= step <= 1 << 19, drop == camera.bend * step * step, 0 <= drop <= max_drop
-  claim (level_at(camera, step) - F64(camera.eye + drop) + 0.5).abs() <= 0.1
-
-  prove (F64(camera.bend) * F64(step) * F64(step) - F64(drop)).abs() <= 0.04
-}
-
-proof fn rise_is_close(
-  floor: Height,
-  northern: i32,
-  southward: i32,
-  weight: Weight,
-  level: F64,
-  line: Int,
-) {
-  require line.abs() <= 5 << 44, (level - F64(line) + 0.5).abs() <= 0.1
-  claim (
-    rise(northern, southward, weight, base_of(floor), level)
-      - F64(floor * centimeter + northern * full_weight + southward * weight - line)
-      - 0.5
-  ).abs() <= 0.2
-}
-
-proof fn quotient_is_exact(exact: Int, near: F64, pitch: Int, step: i32, reach: Reach) {
-  require exact.abs() <= 1 << 47, (near - F64(exact) - 0.5).abs() <= 0.2
-  require 1 <= pitch <= 1 << 32, 1 <= step <= 1 << 19
-
-  halves = (near * (1.0 / (F64(pitch) * F64(step)))).to_int_clamped(
-    -2 * max_rows_each_way,
-    2 * max_rows_each_way,
-  )
-
-  require reach == (halves + 1 + (halves >> 31)) >> 1
-
-  claim reach == -max_rows_each_way or exact >= (2 * reach - 1) * pitch * step
-  claim reach == max_rows_each_way or exact < (2 * reach + 1) * pitch * step
-
-  quotient = near * (1.0 / (F64(pitch) * F64(step)))
-  prove reach == -max_rows_each_way or quotient >= F64(2 * reach - 1)
-  prove reach == max_rows_each_way or quotient <= F64(2 * reach + 1)
-}
-
-proof fn top_rises(
-  track: Track,
-  start: Int,
-  top: Int,
-  first: Int,
-  step: Int,
-  ground: Int,
-  reach: Reach,
-) {
-  require 0 <= start, 1 <= first <= step, track.is_top(start, top, first, step)
-  require is_ground(track, step, ground), is_reach(track.camera, step, ground, reach)
-  claim track.is_top(
-    start,
-    max(top, min(reach + track.camera.rows_down, track.camera.rows())),
-    first,
-    step + 1,
-  )
-
-  prove every row in 0..track.camera.rows() {
-    track.clears(row, step) == (row >= reach + track.camera.rows_down)
-  }
-
-  prove every row in 0..track.camera.rows() {
-    track.clears_all(row, first, step + 1)
-      == (track.clears_all(row, first, step) and track.clears(row, step))
-  }
-}
-
 // Counts the steps that each lane takes before it fills a row. They're compared two at a time.
 pub inline fn steps_below(history: History, row: i16) -> [u16; lanes] {
   claim every k in 0..lanes { result[k] == count_below(history, k, row, stretch) }
@@ -329,29 +218,6 @@ pub spec fn count_below(history: History, k: masks.Lane16, row: Int, steps: Int)
 
   if not (0 < steps <= stretch) { return 0 }
   count_below(history, k, row, steps - 1) + Int(history[(steps - 1) * lanes + k] <= row)
-}
-
-// Tops only rise, so the count of those that aren't past a row leads to the step that stops it.
-proof fn count_finds_stop(
-  history: History,
-  k: masks.Lane16,
-  track: Track,
-  start: Int,
-  first: Int,
-  row: Int,
-  steps: Int,
-) {
-  require is_history(history, k, track, start, first),
-    start <= row < track.camera.rows(),
-    0 <= steps <= stretch
-  claim track.clears_all(row, first, first + count_below(history, k, row, steps))
-  claim count_below(history, k, row, steps) == steps
-    or not track.clears(row, first + count_below(history, k, row, steps))
-
-  if steps > 0 {
-    count_finds_stop(history, k, track, start, first, row, steps - 1)
-    prove (history[(steps - 1) * lanes + k] <= row) == track.clears_all(row, first, first + steps)
-  }
 }
 
 // So to fill the rows from start up to top by those counts is to climb the stretch.

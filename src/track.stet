@@ -2,7 +2,7 @@
 // its row in the picture.
 import ./camera { Camera }
 import ./march { Column, is_true_column, meets, passes }
-import ./ray { Ray, Sight, Step, max_steps }
+import ./ray { Ray, Sight, max_steps }
 import ./terrain { Terrain, cell_bits }
 import ./tiles { tile_of }
 

@@ -4,6 +4,8 @@
 // changes slowly, so a row is a series of runs. A run's byte has its length less one in the low
 // four bits, and how its step differs from the last run's in the high four. If the difference
 // doesn't fit, the step itself follows in three bytes.
+part proofs/wedge
+
 import masks
 import cpu/simd512
 import ./ray { Step32 }
@@ -263,55 +265,6 @@ inline fn write_run(
   prove is_run(row[..at + size], at, steps[..x + length], x)
   proof runs_go_on(earlier, steps[..x], row[..at + size], steps[..x + length], 0, 0)
   at += size
-}
-
-proof fn runs_go_on(
-  runs: [u8],
-  steps: [Step24],
-  more_runs: [u8],
-  more_steps: [Step24],
-  at: Int,
-  x: Int,
-) {
-  require runs.is_prefix_of(more_runs), steps.is_prefix_of(more_steps)
-  require spells(runs, at, steps, x), spells(more_runs, runs.size, more_steps, steps.size)
-  decreases max(steps.size - x, 0)
-  claim spells(more_runs, at, more_steps, x)
-
-  if x < steps.size {
-    runs_go_on(
-      runs,
-      steps,
-      more_runs,
-      more_steps,
-      at + run_size(runs[at]),
-      x + run_length(runs[at]),
-    )
-  }
-}
-
-proof fn row_follows(
-  earlier: [u8],
-  earlier_steps: [Step24],
-  runs: [u8],
-  steps: [Step24],
-  at: Int,
-  x: Int,
-) {
-  require earlier_steps.size % wedge_width == 0, spells(runs, at, steps, x)
-  decreases max(steps.size - x, 0)
-  claim spells(earlier + runs, earlier.size + at, earlier_steps + steps, earlier_steps.size + x)
-
-  if x < steps.size {
-    row_follows(
-      earlier,
-      earlier_steps,
-      runs,
-      steps,
-      at + run_size(runs[at]),
-      x + run_length(runs[at]),
-    )
-  }
 }
 
 // A run is always written at its longest, so a row that's being read has extra room.
