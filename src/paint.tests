@@ -91,3 +91,29 @@ test "every pixel has the color that shading it alone gives" (seed: u64) {
     }
   }
 }
+
+// This asks nothing of shading.stet. Light and haze can't hide the change from black to white.
+test "recoloring a cell changes just the shaded pixels that name it" (seed: u64) {
+  var rng = random.new(seed)
+
+  // The middle tiles are smooth, and so are shaded 16 pixels at a time.
+  terrain = terrain_of(50, 50, (column, row) => 3 * column * row + rng.below(200))
+  view = view_of(terrain)
+  frame = frame_of(view)
+  column = column_of(view, 125 + rng.below(20))
+  seen = column.ray.point(column.steps[column.steps.size - 1 - rng.below(5)]).cell()
+  before = painted(view, terrain, false, (_, _) => [0, 0, 0])
+  after = painted(
+    view,
+    terrain,
+    false,
+    (x, y) => [if (x, y) == (seen.column, seen.row) { u8(255) } else { 0 }; 3],
+  )
+  for x in 85..185 {
+    sightings = column_of(view, x)
+    for y in 0..view.height {
+      is_named = frame.spot(sightings, y).map(spot => spot.point.cell()) == seen
+      expect (after.get(x, y) != before.get(x, y)) == is_named
+    }
+  }
+}

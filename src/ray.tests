@@ -23,3 +23,5 @@ test "a ray crosses the largest grid from corner to corner" {
   ray = Ray.toward(Point { x: 0, y: 0 }, 0.75 * pi)
   expect ray.point(ray.exit(32_768, 32_768) - 1).cell() == Cell { column: 32_767, row: 32_767 }
 }
+
+expect Ray { origin: Point { x: 7 * one_cell, y: 0 }, x: -1, y: 0 }.exit(7, 3) == 0

@@ -22,3 +22,14 @@ test "each wanted tile has its cells' colors" (seed: u64) {
     }
   }
 }
+
+test "tiles that are far apart in one row are read apart" {
+  gap = each(max_gap, max_gap + 1)
+  columns = (gap + 2) * tile_side - 5
+  source = Source.of(ppm_of(columns, 2, (x, y) => [u8(x % 256), u8(x / 256), u8(y)]))
+  colors =
+    Colors.read(Raster.open(source), List.filled_by(gap + 2, tile => tile == 1 or tile == gap + 1))
+  for column in [tile_side, 2 * tile_side - 1, (gap + 1) * tile_side, columns - 1] {
+    expect colors.get(Cell { column, row: 1 }).channels() == [u8(column % 256), u8(column / 256), 1]
+  }
+}

@@ -1,6 +1,7 @@
 #!/usr/bin/env python3
 """Draws large grids with the built program. Each cell has a color of its own, so the picture, as
-another decoder reads it, can be compared with what locate says."""
+another decoder reads it, can be compared with what locate says. So can a shaded one, whose cells
+have pure colors."""
 import math
 import os
 import random
@@ -11,6 +12,7 @@ import zlib
 
 CELL = 10
 SKY = (204, 220, 235)
+HAZE = (176, 196, 222)
 
 
 def run(*arguments):
@@ -33,6 +35,20 @@ def write_grid(columns, rows):
             line = bytearray(struct.pack(f">{columns}I", *numbers))
             del line[::4]
             colors.write(line)
+
+
+def channels_of(column, row):
+    """Says which channels a cell has any of. No two cells that touch have the same."""
+    kind = 1 + (column + 3 * row) % 7
+    return [kind >> bit & 1 for bit in range(3)]
+
+
+def write_pure_colors(columns, rows):
+    pattern = bytes(255 * has for column in range(columns + 7) for has in channels_of(column, 0))
+    with open("c.ppm", "wb") as colors:
+        colors.write(f"P6 {columns} {rows} 255\n".encode())
+        for row in range(rows):
+            colors.write(pattern[3 * (3 * row % 7):][:3 * columns])
 
 
 def paeth(left, up, corner):
@@ -73,15 +89,19 @@ def read_png(path):
 
 def check(columns, rows, east, north, width, tilt, eye):
     write_grid(columns, rows)
-    run("draw", "h.asc", "c.ppm", "--at", east, north, "--eye", eye, "--width", width,
-        "--up", tilt, "--down", tilt, "--flat", "-o", "v.png")
-    row_at = read_png("v.png")
+    draw = ("draw", "h.asc", "c.ppm", "--at", east, north, "--eye", eye, "--width", width,
+            "--up", tilt, "--down", tilt)
+    run(*draw, "--flat", "-o", "v.png")
+    write_pure_colors(columns, rows)
+    run(*draw, "-o", "shaded.png")
+    row_at, shaded_row_at = read_png("v.png"), read_png("shaded.png")
     height = 2 * round(width / math.tau * math.tan(math.radians(tilt)))
     rng, kinds = random.Random(1), set()
     for y in range(0, height, height // 20):
-        colors = row_at(y)
+        colors, shades = row_at(y), shaded_row_at(y)
         for x in (width // 4, rng.randrange(width)):
             answer = run("locate", "v.png", x, y)
+            assert run("locate", "shaded.png", x, y) == answer
             kinds.add("sky" in answer)
             if "sky" in answer:
                 assert colors[x] == SKY, (x, y, answer)
@@ -95,6 +115,11 @@ def check(columns, rows, east, north, width, tilt, eye):
             assert abs(there_north - (rows - row - 0.5) * CELL) < CELL / 2 + 0.06, answer
             assert abs(east + distance * math.sin(math.tau * x / width) - there_east) < 0.06, answer
             assert abs(north + distance * math.cos(math.tau * x / width) - there_north) < 0.06, answer
+
+            # A channel that the cell has none of holds only haze.
+            share = 0.85 * distance / (distance + 14_000)
+            lit = [int(value > haze * share + 1) for value, haze in zip(shades[x], HAZE)]
+            assert lit == channels_of(int(column), int(row)), (x, y, shades[x], answer)
 
     assert kinds == {True, False}
 
