@@ -126,10 +126,6 @@ inline fn extent(
 
   var low: Indexes = [0; lanes], high: Indexes = [0; lanes], inside = u16(0)
   for k in 0..lanes {
-    invariant every j in 0..k {
-      is_extent(low[j], high[j], has_bit(inside, j), origin, strides[j], ends[j], side, first, last)
-    }
-
     invariant every j in k..lanes { not has_bit(inside, j) }
 
     (before, after, is_inside) = lane_extent(origin, strides[k], ends[k], side, first, last)
@@ -181,12 +177,6 @@ inline fn lane_extent(
   (from, to) = (Int(min(i32(first), end - 1)), Int(min(i32(last), end - 1)))
   near = i32((origin + one_cell / 2 + Int(stride) * from) >> cell_bits)
   far = i32((origin + one_cell / 2 + Int(stride) * to) >> cell_bits)
-  prove (stride * to - stride * from).abs() <= one_cell / steps_per_cell * (to - from)
-  prove every step in from..=to {
-    min(near, far) <= next_center(origin + stride * step) <= max(near, far)
-  } by {
-    prove min(stride * from, stride * to) <= stride * step <= max(stride * from, stride * to)
-  }
 
   (
     (min(near, far) - 1).clamp(0, i32(side - 1)),
@@ -286,12 +276,7 @@ inline fn may_reach(camera: Camera, row: Top, ceiling: Height, first: Step, last
   (near, far) = (pitch * F64(first), pitch * F64(last))
   halves = 2 * (row - i32(camera.rows_down)) + 1
   reaches = F64(ceiling) >= level + F64(halves) * if F64(halves) < 0.0 { far } else { near }
-  prove reaches or halves < 0 or ceiling * centimeter < base + halves * camera.half_pitch * first
   prove reaches or halves >= 0 or ceiling * centimeter < base + halves * camera.half_pitch * last
-  prove every step in first..=last {
-    camera.altitude(row, step)
-      >= base + halves * camera.half_pitch * if halves < 0 { last } else { first }
-  }
 
   reaches
 }
@@ -309,6 +294,4 @@ pub proof fn low_ground_is_cleared(
   require ceiling < hole, area.is_under(k, track.terrain, ceiling)
   require ceiling * centimeter < track.camera.altitude(row, step)
   claim track.clears(row, step)
-
-  prove track.ground(step) is some(ground) and ground <= ceiling * centimeter
 }

@@ -148,11 +148,6 @@ pub fn Bundle.new(terrain: Terrain, camera: Camera, rays: [Ray], left: Size) -> 
   count = min(lanes, rays.size - left)
   var fan = Fan {}, ends: [End; lanes] = [1; lanes]
   for k in 0..count {
-    invariant every done in 0..k {
-      fan.ray(camera.origin, done) == rays[left + done]
-        and fan.track(terrain, camera, done).ends_at(ends[done])
-    }
-
     ray = rays[left + k]
     (fan.east[k], fan.south[k]) = (i32(ray.x), i32(ray.y))
     ends[k] = i32(ray.exit(terrain.columns, terrain.rows))
@@ -183,17 +178,16 @@ pub simd fn Bundle.march(edit self, peaks: Peaks, camera: Camera, edit findings:
 
   var step: Step = 1, level: Level = 0
   loop {
-    invariant step >= 1 and @is_at(peaks.terrain, camera, findings.steps, step)
-    invariant keeps_others(old findings.steps, findings.steps, camera, @left, @left + lanes)
-    invariant lists_all(findings.seen.tiles, old findings.seen.tiles)
-    invariant @is_listed(peaks.terrain, camera, findings)
+    // Every lane is right as far as this step, and the tiles of its ground so far are listed.
+    invariant step >= 1
+      and @is_at(peaks.terrain, camera, findings.steps, step)
+      and @is_listed(peaks.terrain, camera, findings)
 
     live = masks.bitmask_x16(k => i32(step) < @ends[k])
     if live == 0 {
       prove every k in 0..@count {
         @fan.track(peaks.terrain, camera, k).is_shown_by(@column(findings.steps, camera, k))
       } by {
-        prove not has_bit(live, k)
         @fan.track(peaks.terrain, camera, k)
           .march_ends(@column(findings.steps, camera, k), @tops[k], @ends[k], step)
       }
@@ -280,7 +274,7 @@ proof fn Bundle.skips_low_ground(
 
   if is_low {
     if @tops[k] < camera.rows() {
-      prove track.ends_at(@ends[k])
+      // The ceiling is above the ground, and the top row's line is above the ceiling.
       prove every step in first..min(end, @ends[k]) { track.clears(@tops[k], step) } by {
         low_ground_is_cleared(area, k, track, ceiling, @tops[k], step)
       }
@@ -339,8 +333,6 @@ inline fn Bundle.take_stretch(
 
   if open != smooth {
     for k in 0..lanes {
-      invariant has_whole_rows(findings.steps, camera)
-      invariant keeps_others(before, findings.steps, camera, @left, @left + lanes)
       invariant every lane in 0..lanes {
         if has_bit(smooth, lane) or lane < k and has_bit(open, lane) {
           @has_climbed(was, before, findings.steps, peaks.terrain, camera, lane, first)
@@ -353,10 +345,6 @@ inline fn Bundle.take_stretch(
         @climb_alone(peaks, camera, k, first, edit findings.steps)
       }
     }
-  }
-
-  prove every k in 0..@count {
-    @has_climbed(was, before, findings.steps, peaks.terrain, camera, k, first)
   }
 
   prove every k in 0..@count {
@@ -567,17 +555,7 @@ inline fn fill_rows(
 
     late = steps_below(history, i16(row))
     edit line = steps[Int(row) * wedge_width + left..][..lanes]
-    spec before = line
     for k in 0..lanes {
-      invariant every lane in 0..lanes {
-        line[lane]
-          == if lane < k and starts[lane] <= row < tops[lane] {
-            first + late[lane]
-          } else {
-            before[lane]
-          }
-      }
-
       is_new = (starts[k] <= row) & (row < tops[k])
       line[k] = if is_new { u32(first) + late[k] } else { line[k] }
     }

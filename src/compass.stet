@@ -21,8 +21,6 @@ pub fn draw_compass(edit picture: Picture, top: Size) {
   picture.fill(0, top, width, compass_height, paper)
   (tick_every, name_every) = spacing(width)
   for tick in 0..360 / tick_every {
-    invariant picture.keeps_rows(old picture, top, top + compass_height)
-
     degrees = tick * tick_every
     x = (degrees * width + 180) / 360
     is_named = degrees % name_every == 0

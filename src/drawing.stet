@@ -62,8 +62,6 @@ pub fn Drawing.new(
 
   labels = label_seen(marks, verdicts)
   flags = Flags(labels, view.width)
-  prove every label in flags.labels() { labels.has(label) }
-  prove every label in labels { flags.labels().has(label) }
   var report = ""
   for index, mark in marks {
     report.add(landmarks.describe(mark, verdicts[index], flags.band_height))
@@ -86,16 +84,6 @@ fn label_seen(marks: [Landmark], verdicts: [Verdict]) -> List<Label> {
 
   var labels = List<Label>()
   for index, verdict in verdicts {
-    invariant every label in labels {
-      any k in 0..index { names(label, marks[k], verdicts[k]) }
-    }
-
-    invariant every k in 0..index {
-      if verdicts[k] is :seen(_) {
-        any label in labels { names(label, marks[k], verdicts[k]) }
-      }
-    }
-
     if verdict is :seen(aim) { labels.push(Label(marks[index].name, aim)) }
   }
 

@@ -50,8 +50,6 @@ pub fn write(edit picture: Picture, text: Str, left: Int, top: Int, color: Color
 
     if left + (index + 1) * advance - dot_size > picture.width { return }
     for dot in 0..dots_across * dots_down {
-      invariant picture.keeps_rows(old picture, top, top + text_height)
-
       if (glyph >> dot) & 1 == 0 { continue }
       x = left + index * advance + dot % dots_across * dot_size
       picture.fill(x, top + dot / dots_across * dot_size, dot_size, dot_size, color)

@@ -60,15 +60,11 @@ pub fn Flags.draw(self, edit picture: Picture) {
 
   picture.fill(0, 0, picture.width, @band_height, paper)
   for flag in @flags {
-    invariant @spares_view(picture, old picture)
-
     picture.fill(flag.label.x, @top(flag), 1, @band_height + flag.label.y - @top(flag), pole_color)
   }
 
   // The names go on last, in front of any pole that passes through their lane.
   for flag in @flags {
-    invariant @spares_view(picture, old picture)
-
     picture.fill(flag.left, @top(flag) - 1, flag.width, text_height + 2, paper)
     font.write(edit picture, flag.label.text, flag.left, @top(flag), ink)
   }

@@ -109,7 +109,6 @@ proof fn reads_as_surveyed(view: View, x: Int) {
 
   if read_column(wedge.runs(), x % wedge_width) is some(steps) {
     prove steps.size <= view.height or view.step(x, view.height) != 0
-    prove is_sky_on_top(view.column(x))
     prove every row in 0..view.height { view.column(x)[row] == view.step(x, row) }
     prove every row, step in steps { view.step(x, row) == step and view.flags_ground(ray, step) }
   }

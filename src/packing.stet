@@ -72,11 +72,7 @@ inline fn add_lows(edit lows: List<u8>, heights: [Height]) {
   start = lows.size
   lows.grow_by(2 * heights.size, 0)
   edit added = lows[start..][..2 * heights.size]
-  for at, height in heights {
-    invariant has_lows(added, heights[..at])
-
-    added.store_le16(2 * at, u16.wrap(height))
-  }
+  for at, height in heights { added.store_le16(2 * at, u16.wrap(height)) }
 }
 
 // The runs are those of the earlier heights, of which there are start.
@@ -111,13 +107,10 @@ inline fn add_runs(
       spec from = k + 1
     }
 
-    proof last_run_goes_on(runs, all, start + at + from, start + at + 2 * lanes)
     at += 2 * lanes
   }
 
   for rest in at..heights.size {
-    invariant has_uppers(runs, all, start + rest)
-
     note_run(edit runs, start + rest, heights[rest], proof_only(all))
   }
 }
@@ -132,8 +125,6 @@ proof fn last_run_goes_on(runs: [Run], heights: [Height], count: Int, end: Int) 
   require 1 <= count <= end <= heights.size, has_uppers(runs, heights, count)
   require every at in count..end { heights[at - 1] >> 16 == heights[at] >> 16 }
   claim has_uppers(runs, heights, end)
-
-  prove every at in count - 1..end { heights[at] >> 16 == heights[count - 1] >> 16 }
 }
 
 inline fn note_run(edit runs: List<Run>, at: Size, height: Height, all: ProofOnly<List<Height>>) {
@@ -150,10 +141,6 @@ pub fn Packed.append(edit self, later: Packed) {
   size = @size()
   for k, run in later.runs {
     invariant @runs.size == (old @runs).size + k and @runs[..(old @runs).size] == old @runs
-    invariant every done in 0..k {
-      @runs[(old @runs).size + done].start == size + later.runs[done].start
-        and @runs[(old @runs).size + done].upper == later.runs[done].upper
-    }
 
     @runs.push(Run { ..run, start: u32(size + run.start) })
   }
@@ -172,8 +159,6 @@ fn Packed.uppers(self, start: Size, end: Size) -> List<i8> {
   uppers.reserve(end - start)
   var next = @runs.partition_point(run => run.start <= start)
   while uppers.size < end - start {
-    invariant uppers.size <= end - start
-    invariant every at in 0..uppers.size { uppers[at] == @heights[start + at] >> 16 }
     invariant if 1 <= next <= @runs.size and uppers.size < end - start {
       @runs[next - 1].start <= start + uppers.size
     }
@@ -271,7 +256,6 @@ simd fn Packed.measure_band(
     uppers: @uppers(first * columns, end * columns),
   }
 
-  prove every at in 0..band.uppers.size { band.joined(at) == @heights[first * columns + at] }
   prove every column in 0..columns {
     every row in first..end {
       band.at(column, row - first) == @heights[row * columns + column]
@@ -347,13 +331,8 @@ inline fn Band.limits(self, left: Size, width: Size) -> ([i32; lanes], [i32; lan
 
     at = row * @columns + left
     (row_lows, row_uppers) = (@lows[2 * at..][..2 * width], @uppers[at..][..width])
-    spec (low_before, high_before) = (lowest, highest)
     for k in 0..width {
-      invariant every j in 0..width { lowest[j] <= low_before[j] and high_before[j] <= highest[j] }
-      invariant every j in 0..k { lowest[j] <= @at(left + j, row) <= highest[j] }
-
       height = joined(row_lows, row_uppers, k)
-      prove height == @at(left + k, row)
       lowest[k] = min(lowest[k], height)
       highest[k] = max(highest[k], height)
     }
@@ -366,10 +345,6 @@ inline fn Band.limits(self, left: Size, width: Size) -> ([i32; lanes], [i32; lan
     }
 
     for cell in 0..block_side {
-      invariant every j in 0..k * block_side + cell {
-        floor[j / block_side] <= lowest[j] and highest[j] <= ceiling[j / block_side]
-      }
-
       floor[k] = min(floor[k], lowest[block_side * k + cell])
       ceiling[k] = max(ceiling[k], highest[block_side * k + cell])
     }
@@ -390,18 +365,9 @@ inline fn Band.drops(self, ceilings: [Height]) -> List<u8> {
   // The last blocks may reach past the grid.
   var drops = List.filled(block_side * @columns, u8(0))
   for row in 0..@rows {
-    invariant every x in 0..@columns {
-      every y in 0..row {
-        drops[y * @columns + x] == (ceilings[x / block_side] - @at(x, y)) / span
-      }
-    }
-
     edit line = drops.chunk(row, @columns)
     for column in 0..@columns {
-      invariant every x in 0..column { line[x] == (ceilings[x / block_side] - @at(x, row)) / span }
-
       height = joined(@lows, @uppers, row * @columns + column)
-      prove height == @at(column, row)
       line[column] = u8((ceilings[column / block_side] - height) / span)
     }
   }

@@ -121,7 +121,6 @@ pub simd fn Painter.paint(self, edit picture: Picture, top: Size) {
   var strip = Strip {}
   for index, wedge in @view.wedges {
     invariant groups.size == group_count
-    invariant @has_painted(picture, top, index * wedge_width, first, first, end)
 
     if @view.wedges.get(index + 1) is some(next) {
       next.prefetch(@view.height - end, @view.height - first + 1)
@@ -133,11 +132,6 @@ pub simd fn Painter.paint(self, edit picture: Picture, top: Size) {
       invariant @has_painted(picture, top, left, first, y, end)
 
       sky_strip = Strip.filled(skies[y - first])
-      prove every x in left..min(left + wedge_width, @view.width) {
-        @shows(sky_strip.at(x - left), x, y)
-      } by {
-        prove @view.step(x, @view.height - 1 - y) == 0
-      }
 
       picture.put(left, top + y, sky_strip)
     }
@@ -196,8 +190,6 @@ proof fn Painter.pixel_is_shown(
   require group.steps[k] == @view.step(x, @view.height - 1 - y)
   require group.above[k] == @view.step(x, @view.height - max(y, 1))
   claim @shows(color, x, y)
-
-  prove group.fan.ray(@scenery.origin, k) == @view.rays[x]
 }
 
 spec fn Painter.are_aimed(self, groups: [Group], wedge: Int) -> Bool {
@@ -213,13 +205,6 @@ inline fn Painter.aim(self, edit groups: [Group], wedge: Size) {
     and every g, group in groups { group.steps == (old groups)[g].steps }
 
   for g, edit group in groups {
-    invariant every done in 0..g {
-      every k in 0..lanes {
-        @east.get(wedge * wedge_width + done * lanes + k) == groups[done].fan.east[k]
-          and @south.get(wedge * wedge_width + done * lanes + k) == groups[done].fan.south[k]
-      }
-    }
-
     group.fan.east.copy_from(@east.chunk(wedge * group_count + g, lanes))
     group.fan.south.copy_from(@south.chunk(wedge * group_count + g, lanes))
   }
@@ -235,8 +220,6 @@ inline fn take_steps(edit groups: [Group], steps: Row) {
   claim every x in 0..wedge_width { groups[x / lanes].steps[x % lanes] == steps[x] }
 
   for g, edit group in groups {
-    invariant every x in 0..g * lanes { groups[x / lanes].steps[x % lanes] == steps[x] }
-
     group.above = group.steps
     group.steps.copy_from(steps.chunk(g, lanes))
   }

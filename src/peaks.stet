@@ -36,6 +36,7 @@ proof fn covering_chains(coarse: Blocks, fine: Blocks, cells: Blocks, level: Lev
 pub fn Peaks.new(take terrain: Terrain) -> Peaks {
   var coarse: List<Blocks> = [coarsen(terrain.ceilings)]
   for k in 1..level_count - 1 {
+    // Each level is made from the last, and so covers all that that one does.
     invariant every done in 0..k {
       covers(coarse[done], terrain.ceilings, level_bits * (done + 1))
     }

@@ -40,11 +40,8 @@ pub fn Ray.point(self, step: Step) -> Point { Point { x: @x_at(step), y: @y_at(s
 
 // Returns the first step that's off a grid of this size.
 pub fn Ray.exit(self, columns: Side, rows: Side) -> Step {
-  claim if result > 0 {
-    every step in 0..result {
-      0 <= @origin.x + @x * step < columns * one_cell
-        and 0 <= @origin.y + @y * step < rows * one_cell
-    }
+  claim every step in 0..result {
+    0 <= @origin.x + @x * step < columns * one_cell and 0 <= @origin.y + @y * step < rows * one_cell
   }
 
   claim if @origin.x < columns * one_cell and @origin.y < rows * one_cell {

@@ -175,8 +175,6 @@ inline fn Course.at_step(
 
   var course = Course {}
   for k in 0..lanes {
-    invariant every done in 0..k { course.is_on(done, fan.track(terrain, camera, done), step) }
-
     x = camera.origin.x - one_cell / 2 + Int(fan.east[k]) * step
     y = camera.origin.y - one_cell / 2 + Int(fan.south[k]) * step
     course.put(k, x, y, terrain.columns)
@@ -192,13 +190,7 @@ inline fn Course.of_strides(terrain: Terrain, fan: Fan, chosen: u16) -> Course {
   }
 
   var strides = Course {}
-  for k in 0..lanes {
-    invariant every done in 0..k {
-      strides.is_at(done, fan.east[done], fan.south[done], terrain.columns)
-    }
-
-    strides.put(k, fan.east[k], fan.south[k], terrain.columns)
-  }
+  for k in 0..lanes { strides.put(k, fan.east[k], fan.south[k], terrain.columns) }
 
   strides.keep(chosen)
   strides
@@ -229,11 +221,6 @@ inline fn Course.advance(edit self, strides: Course, row_size: u32) {
   claim every k in 0..lanes { @has_advanced(old self, strides, k, row_size) }
 
   for k in 0..lanes {
-    invariant every done in 0..k { @has_advanced(old self, strides, done, row_size) }
-    invariant every rest in k..lanes {
-      @x[rest] == (old @x)[rest] and @y[rest] == (old @y)[rest] and @at[rest] == (old @at)[rest]
-    }
-
     @x[k] +%= strides.x[k]
     @y[k] +%= strides.y[k]
     @at[k] +%= strides.at[k]
@@ -264,7 +251,6 @@ inline fn blend_pair(lows: u32, floor: Height, toward: Weight) -> i32 {
 
   west = i32((lows -% u32.wrap(floor)) & 0xffff)
   east = i32(((lows >> 16) -% u32.wrap(floor)) & 0xffff)
-  prove west == above(lows % span, floor) and east == above(lows / span, floor)
   (west << weight_bits) + (east - west) * toward
 }
 

@@ -54,8 +54,6 @@ pub fn Scenery.new(
 
   var places = List<Place>.filled(colors.starts.size, 0)
   places.parallel_each((tile, edit place) => {
-    invariant every done in 0..tile { is_place(places[done], terrain, colors, done) }
-
     start = colors.starts[tile]
     is_rough = start == 0 or not is_smooth(terrain, tile % colors.across, tile / colors.across)
     place = if is_rough { start + rough } else { start }
@@ -150,11 +148,7 @@ pub simd fn Scenery.paint(
   simd512.enable()
   simd.enable_gathers()
 
-  for g in 0..groups.size {
-    invariant every done in 0..g { passes.spots[done].are_of(groups[done], self) }
-
-    passes.spots[g].locate(groups[g], self)
-  }
+  for g in 0..groups.size { passes.spots[g].locate(groups[g], self) }
 
   if @is_flat {
     for g in 0..groups.size {
@@ -223,8 +217,6 @@ inline fn Scenery.shade(self, groups: [Group], edit passes: Passes) {
   }
 
   for g in 0..groups.size {
-    invariant every done in 0..g { passes.paints[done].are_right(groups[done], self) }
-
     passes.paints[g].shade(groups[g], passes.spots[g], passes.slopes[g], passes.lights[g])
     proof @shades_rightly(
       groups[g],
@@ -379,8 +371,6 @@ inline fn Slopes.measure(edit self, neighbors: Neighbors, spots: Spots, scale: S
   claim @are_of(neighbors, spots, scale)
 
   for k in 0..lanes {
-    invariant every done in 0..k { @is_of(done, neighbors, spots, scale) }
-
     (east, south) = neighbors.pairs(k).inclines(spots.x[k], spots.y[k])
     (@to_east[k], @to_south[k]) = (east.slope(scale), south.slope(scale))
     @trust[k] = trust_of(east, south, scale)
@@ -470,14 +460,6 @@ inline fn Paints.shade(edit self, group: Group, spots: Spots, slopes: Slopes, li
 
   var lit_doubt: Floats = [0.0; lanes], hazy_doubt: Floats = [0.0; lanes], behind = [i32(0); lanes]
   for k in 0..lanes {
-    invariant every j in 0..k {
-      found = estimate(lights.cells[j], lights.facing[j], behind[j], lights.haze_share[j])
-      behind[j] == behind_by(group.steps[j], group.above[j])
-        and @rgb[j] == found.rgb
-        and identical(lit_doubt[j], found.lit_doubt)
-        and identical(hazy_doubt[j], found.hazy_doubt)
-    }
-
     behind[k] = behind_by(group.steps[k], group.above[k])
     found = estimate(lights.cells[k], lights.facing[k], behind[k], lights.haze_share[k])
     (@rgb[k], lit_doubt[k], hazy_doubt[k]) = (found.rgb, found.lit_doubt, found.hazy_doubt)

@@ -210,15 +210,6 @@ pub inline fn Neighbors.read(edit self, terrain: Terrain, x: [Fine; lanes], y: [
 
   var north: Words = [0; lanes], beside: Words = [0; lanes], beyond: Words = [0; lanes]
   for k in 0..lanes {
-    invariant every j in 0..k {
-      Offsets { northern: north[j], beside_northern: beside[j], beyond: beyond[j] }.are_around(
-        terrain.columns,
-        terrain.rows,
-        x[j],
-        y[j],
-      )
-    }
-
     offsets = Offsets(terrain.columns, terrain.rows, x[k], y[k])
     (north[k], beside[k], beyond[k]) = (offsets.northern, offsets.beside_northern, offsets.beyond)
   }
@@ -313,10 +304,8 @@ pub proof fn inclines_are_rises(terrain: Terrain, point: Point, x: Fine, y: Fine
 
   (column, row) = (Int(x >> weight_bits), Int(y >> weight_bits))
   prove is_gentle(terrain, column - 1, column + 1, row - 1, row + 1)
-  is_read_pair(terrain, pairs.northern, inner(x), inner(y))
   is_read_pair(terrain, pairs.southern, inner(x), inner(y) + 1)
   is_read_pair(terrain, pairs.beside_northern, outer(x), inner(y))
-  is_read_pair(terrain, pairs.beside_southern, outer(x), inner(y) + 1)
   is_read_pair(terrain, pairs.beyond, inner(x), row_beyond(y))
   eastward_is_rise(terrain, point, x, y, pairs)
   southward_is_rise(terrain, point, x, y, pairs)

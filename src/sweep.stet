@@ -39,7 +39,6 @@ pub simd fn sweep(peaks: Peaks, camera: Camera, rays: [Ray]) -> Swept {
   var findings = Findings(), cut_short = 0
   findings.steps.reserve(camera.rows() * wedge_width)
   for index in 0..rays.size.ceil_div(lanes) {
-    invariant has_whole_rows(findings.steps, camera)
     invariant are_surveyed(
       peaks.terrain,
       camera,
@@ -101,7 +100,6 @@ proof fn reads_as_plain_march(peaks: Peaks, camera: Camera, ray: Ray, wedge: Wed
 
   if march(peaks, ray, camera.sights()) returns plain
       and read_column(wedge.runs(), k) is some(found) {
-    prove found.size <= camera.rows() or step_in(wedge.steps, k, camera.rows()) != 0
     Track { terrain: peaks.terrain, camera, ray }.has_one_column(
       column_in(wedge.steps, k, camera.rows()),
       found,

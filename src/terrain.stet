@@ -225,9 +225,6 @@ pub proof fn Terrain.blends_inside(
       down,
     )
 
-  prove center_before(x) == column and center_after(x, @columns) == column + 1
-  prove center_before(y) == row and center_after(y, @rows) == row + 1
-  prove (x + one_cell / 2) % one_cell / (one_cell / full_weight) == across
   prove (y + one_cell / 2) % one_cell / (one_cell / full_weight) == down
 }
 

@@ -45,10 +45,6 @@ proof fn area_has_step(tiles: [i32], area: Area, k: masks.Lane16, track: Track, 
   require lists_area(tiles, track.terrain, area, k), area.holds(k, track, step)
   require track.ground(step) is not none
   claim lists_step(tiles, track, step)
-
-  prove track.is_on_map(step)
-  prove area.west[k] <= track.x(step) >> cell_bits <= area.east[k]
-  prove area.north[k] <= track.y(step) >> cell_bits <= area.south[k]
 }
 
 pub proof fn climb_is_listed(
@@ -101,7 +97,6 @@ pub inline fn TileList.add_areas(edit self, terrain: Terrain, area: Area, chosen
   }
 
   for corner, tiles in corners {
-    invariant lists_all(@tiles, old @tiles)
     invariant every done in 0..corner {
       every k in 0..lanes {
         if has_bit(chosen, k) { lists(@tiles, corners[done][k]) }
@@ -121,8 +116,6 @@ inline fn TileList.add(edit self, tiles: [i32; lanes], chosen: u16) {
 
   var unseen = both(chosen, masks.bitmask_x16(k => @recent[tiles[k] & (slots - 1)] != tiles[k]))
   while unseen != 0 {
-    invariant lists_all(@tiles, old @tiles)
-    invariant every tile in @recent { tile == -1 or lists(@tiles, tile) }
     invariant every k in 0..lanes {
       if has_bit(chosen, k) and not has_bit(unseen, k) { lists(@tiles, tiles[k]) }
     }
@@ -137,10 +130,6 @@ inline fn TileList.push(edit self, tile: i32) {
   claim lists_all(@tiles, old @tiles) and lists(@tiles, tile)
 
   @tiles.push(tile)
-  prove @tiles[@tiles.size - 1] == tile and lists(@tiles, tile)
-  prove every earlier: Int {
-    if lists(old @tiles, earlier) { lists(@tiles, earlier) }
-  }
 
   @recent[tile & (slots - 1)] = tile
 }

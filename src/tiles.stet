@@ -62,10 +62,6 @@ pub fn Colors.read(raster: Raster, wanted: [Bool]) -> Colors {
   across = tiles_across(raster.width)
   var starts = List<Start>.filled(wanted.size, 0), size = tile_size
   for tile, is_wanted in wanted {
-    invariant size >= tile_size and every done in 0..tile {
-      if wanted[done] { starts[done] != 0 }
-    }
-
     if not is_wanted { continue }
     starts[tile] = u32(size)
     size += tile_size

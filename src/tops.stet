@@ -72,26 +72,12 @@ pub inline fn find_tops(
 
   var levels = [0.0; 32], scales = [0.0; 32]
   for j in 0..32 {
-    invariant every done in 0..j {
-      identical(levels[done], level_at(camera, i32(first + done)))
-        and identical(scales[done], scale_at(camera, i32(first + done)))
-    }
-
     (levels[j], scales[j]) =
       (level_at(camera, i32(first) + i32(j)), scale_at(camera, i32(first) + i32(j)))
   }
 
   var tops = start
   for j, sample in samples {
-    invariant every k in 0..lanes {
-      if has_bit(chosen, k) {
-        fan.track(terrain, camera, k).is_top(start[k], tops[k], first, first + j)
-          and (j == 0 or tops[k] == history[(j - 1) * lanes + k])
-      } else {
-        tops[k] == start[k]
-      }
-    }
-
     invariant every k in 0..lanes {
       every done in 0..j {
         if has_bit(chosen, k) {
@@ -199,14 +185,7 @@ pub inline fn steps_below(history: History, row: i16) -> [u16; lanes] {
       pairs[k] + pairs[lanes + k] == count_below(history, k, row, 2 * pair)
     }
 
-    spec before = pairs
-    for k in 0..2 * lanes {
-      invariant every j in 0..2 * lanes {
-        pairs[j] == before[j] + Int(j < k and history[2 * pair * lanes + j] <= row)
-      }
-
-      pairs[k] += u16(history[2 * pair * lanes + k] <= row)
-    }
+    for k in 0..2 * lanes { pairs[k] += u16(history[2 * pair * lanes + k] <= row) }
   }
 
   for k in 0..lanes { counts[k] = pairs[k] + pairs[lanes + k] }
@@ -247,12 +226,10 @@ pub proof fn counts_climb(
 
   claim track.has_climbed(before, after, start, top, first, first + stretch)
 
-  prove track.is_top(start, top, first, first + stretch)
   prove every row, step in after {
     if start <= row < top { step < first + stretch and track.stops(row, first, step) }
   } by {
     count_finds_stop(history, k, track, start, first, row, stretch)
-    prove not track.clears_all(row, first, first + stretch)
     prove is_ground(track, step, samples[step - first].ground(k, floor))
   }
 }

@@ -95,21 +95,12 @@ pub spec fn Track.has_climbed(
 pub proof fn Track.higher_rows_clear(self, row: Int, first: Int, end: Int) {
   require first >= 1, @clears_all(row, first, end)
   claim every higher in row..@camera.rows() { @clears_all(higher, first, end) }
-
-  prove every higher in row..@camera.rows() {
-    every step in first..end { @clears(higher, step) }
-  } by {
-    prove @clears(row, step) and @camera.altitude(row, step) <= @camera.altitude(higher, step)
-  }
 }
 
 // A stretch that the top row's line clears can be skipped, as it would fill nothing.
 pub proof fn Track.skips(self, column: [Int], top: Int, first: Int, end: Int) {
   require first >= 1, top >= @camera.rows() or @clears_all(top, first, end)
   claim @has_climbed(column, column, top, top, first, end)
-
-  if top < @camera.rows() { @higher_rows_clear(top, first, end) }
-  prove @is_top(top, top, first, end)
 }
 
 // A climb from first to next takes the march that far, or to a hole that it found on the way.
@@ -130,30 +121,14 @@ pub proof fn Track.marches_on(
   claim @is_marched(after, top, end, next)
 
   prove @is_top(start, top, first, min(next, end))
-  prove start <= top <= after.size
   prove every row in start..top {
     @clears_all(row, 1, first) and @stops(row, first, after[row])
   }
-
-  prove every row in start..top { @clears_all(row, 1, after[row]) }
-  prove every row in top..after.size {
-    @clears_all(row, 1, min(first, old_end)) and @clears_all(row, first, min(next, end))
-  }
-
-  prove every row in top..after.size { @clears_all(row, 1, min(next, end)) }
-  prove top == after.size or @ends_at(end)
 }
 
 pub proof fn Track.march_ends(self, column: [Int], top: Int, end: Int, step: Int) {
   require 1 <= end <= step, @is_marched(column, top, end, step)
   claim @is_shown_by(column)
-
-  prove every row in top..column.size {
-    every other in 1..max_steps { not @stops(row, 1, other) }
-  } by {
-    prove @ends_at(end) and @clears_all(row, 1, end)
-    prove end >= max_steps or not @clears(row, end)
-  }
 }
 
 pub proof fn Track.clears_is_passes(self, row: Int) {
@@ -185,14 +160,8 @@ pub proof fn Track.has_one_column(
   require plain.ray == @ray, is_true_column(plain, @terrain, sights)
   claim steps == plain.steps
 
-  prove every row, step in plain.steps { @stops(row, 1, step) } by { @stops_is_meets(row, step) }
-  prove every row, step in plain.steps { column[row] == step }
+  prove every row, step in plain.steps { @stops(row, 1, step) }
   prove every row, step in steps { meets(@terrain, @ray, sights[row], step) } by {
     @stops_is_meets(row, step)
-  }
-
-  prove steps.size <= plain.steps.size by {
-    prove steps.size <= plain.steps.size
-      or meets(@terrain, @ray, sights[plain.steps.size], steps[plain.steps.size])
   }
 }

@@ -159,15 +159,8 @@ fn flag_tiles(all_swept: [Swept], count: Size) -> List<Bool> {
   claim every swept in all_swept { flags_all(result, swept.tiles) }
 
   var flags = List.filled(count, false)
-  for k, swept in all_swept {
-    invariant every done in 0..k { flags_all(flags, all_swept[done].tiles) }
-
-    for at, tile in swept.tiles {
-      invariant every done in 0..k { flags_all(flags, all_swept[done].tiles) }
-      invariant flags_all(flags, swept.tiles[..at])
-
-      flags[tile] = true
-    }
+  for swept in all_swept {
+    for tile in swept.tiles { flags[tile] = true }
   }
 
   flags
@@ -200,5 +193,4 @@ proof fn listed_is_flagged(
 
   prove column_in(swept.wedge.steps, k, track.camera.rows())[row] == step
   prove step == 0 or track.stops(row, 1, step) and track.is_on_map(step)
-  prove step == 0 or flags.get(track.tile(step)) == true
 }

@@ -122,7 +122,6 @@ pub inline fn Wedge.add_row(edit self, steps: [Step24]) {
   @row_starts.push(u32(@bytes.size))
   @bytes.extend(row[..size + spare])
   @steps = proof_only(@steps + steps)
-  prove @bytes[..@bytes.size - spare] == earlier + row[..size]
 }
 
 // Returns the size of the runs.
@@ -131,13 +130,7 @@ inline fn pack_row(steps: [Step24], edit row: [u8; 4 * wedge_width + 4]) -> Size
   claim result <= row.size and spells(row[..result], 0, steps, 0)
 
   var before = [u32(0); wedge_width + 1]
-  for x in 0..wedge_width {
-    invariant every done in 0..=x {
-      before[done] == if done == 0 { 0 } else { steps[done - 1] }
-    }
-
-    before[x + 1] = steps[x]
-  }
+  for x in 0..wedge_width { before[x + 1] = steps[x] }
 
   var size: Size = 0
   for half in 0..wedge_width / 64 {
@@ -156,15 +149,10 @@ inline fn pack_row(steps: [Step24], edit row: [u8; 4 * wedge_width + 4]) -> Size
 
       left = group * max_run
       for k in left..left + max_run {
-        invariant every done in 0..k {
-          is_word(words[done], sizes[done], steps[first + done], before[first + done])
-        }
-
         (words[k], sizes[k]) = to_word(steps[first + k], before[first + k])
       }
 
       changes = masks.bitmask_x16(k => steps[first + left + k] != before[first + left + k])
-      prove every k in 1..max_run { has_bit(changes, k) == starts_run(steps, first + left + k) }
       starts = with_group(starts, changes, group)
     }
 
@@ -187,7 +175,6 @@ inline fn pack_row(steps: [Step24], edit row: [u8; 4 * wedge_width + 4]) -> Size
         not has_bit(starts, x - first) and steps[x] == steps[x - 1]
       }
 
-      prove every x in first + k..first + end { steps[x] == steps[first + k] }
       write_run(
         edit row,
         edit size,
@@ -259,10 +246,7 @@ inline fn write_run(
   claim at <= row.size and spells(row[..at], 0, steps[..x + length], 0)
 
   spec earlier = row[..at]
-  prove word | u32(length - 1) == word + length - 1
   row.store_le32(at, word | u32(length - 1))
-  prove run_size(row[at]) == size and run_length(row[at]) == length
-  prove is_run(row[..at + size], at, steps[..x + length], x)
   proof runs_go_on(earlier, steps[..x], row[..at + size], steps[..x + length], 0, 0)
   at += size
 }
@@ -289,7 +273,6 @@ pub simd fn Wedge.read_row(self, row: Size, edit steps: Row) {
   while x < wedge_width {
     invariant x <= wedge_width and spells(@runs(), at, @steps, row * wedge_width + x)
     invariant x == wedge_width or step == step_before(@steps, row * wedge_width + x)
-    invariant every column in 0..x { steps[column] == step_in(@steps, column, row) }
 
     run = @bytes[at]
     if run >> 4 == no_fit {

@@ -34,7 +34,6 @@ proof fn sum_is_close(incline: Incline) {
   claim is_close_sum(change.mul_add(share, F32(incline.near)), exact, F64(incline.change).abs())
 
   portion = F64(incline.change) * F64(incline.toward) / F64(full_weight)
-  prove portion.abs() <= 0.5001 * F64(incline.change).abs() + 1e-15
   prove (F64(change) * F64(share) - portion).abs() <= 1.8e-7 * portion.abs() + 1e-14
   prove (F64(incline.near) + portion - exact).abs() <= 2e-6
   addition_is_close(change, share, incline.near, portion, exact, F64(incline.change).abs())
@@ -114,11 +113,6 @@ proof fn sides_are_within_length(east: F64, south: F64) {
   prove (sun_west - sun_up * e) * (sun_west - sun_up * e) >= 0.0
   prove (sun_south - sun_up * s) * (sun_south - sun_up * s) >= 0.0
   prove (sun_south * e - sun_west * s) * (sun_south * e - sun_west * s) >= 0.0
-  prove (e - s) * (e - s) >= 0.0
-  sum = sun_up + sun_west * e + sun_south * s
-  prove sum * sum <= 1.001 * (1.0 + east * east + south * south)
-  prove sum * sum <= 1.0011 * long * long
-  prove (e + s) * (e + s) <= 2.0001 * long * long
 }
 
 // This is the triangle inequality, by way of the difference of two squares.
@@ -170,9 +164,6 @@ proof fn square_is_close(east: F64, south: F64) {
 
   long = exact_length(east, south)
   claim (long * long - 1.0 - east * east - south * south).abs() <= 1e-10 * long
-
-  prove 0.9999 <= long <= 40_000.0
-  prove (long * long - 1.0 - east * east - south * south).abs() <= 2e-15 * (long * long)
 }
 
 proof fn difference_is_close(a: F64, b: F64, limit: F64) {
@@ -181,9 +172,6 @@ proof fn difference_is_close(a: F64, b: F64, limit: F64) {
     a.abs() + b.abs() <= 1.001 * limit,
     1.0 <= limit <= 1e5
   claim ((a - b) * (a + b) - (a * a - b * b)).abs() <= 1e-10 * limit
-
-  prove a * a <= 40_001.0 * a.abs() + 1e-15 and b * b <= 40_001.0 * b.abs() + 1e-15
-  prove ((a - b) * (a + b) - (a * a - b * b)).abs() <= 2e-15 * (a * a + b * b) + 1e-15
 }
 
 proof fn roots_are_close(long: F64, long2: F64, eastward: F64, southward: F64, de: F64, ds: F64) {
@@ -195,8 +183,6 @@ proof fn roots_are_close(long: F64, long2: F64, eastward: F64, southward: F64, d
     southward.abs() <= 1.0003 * ds * (long + long2) + 1e-14
   require ((long - long2) * (long + long2) - eastward - southward).abs() <= 1e-9 * (long + long2)
   claim (long - long2).abs() <= 1.002 * (de + ds) + 2e-9
-
-  factor_is_within(long - long2, long + long2, 1.001 * (de + ds) + 1.1e-9)
 }
 
 // The tops differ by top_share of the first bottom, and the bottoms by bottom_share of it.
@@ -250,7 +236,6 @@ proof fn facing_is_close(
   (top, top2) = (exact_toward_sun(exact_east, exact_south), exact_toward_sun(F64(east), F64(south)))
   drift = (exact_east - F64(east)).abs() + (exact_south - F64(south)).abs()
   drift_is_small(east, south, exact_east, exact_south, east_bumps, south_bumps)
-  sides_are_within_length(F64(east), F64(south))
   length_is_close(exact_east, exact_south, F64(east), F64(south))
   parts_are_close(east, south)
   errors_add_up(
@@ -297,8 +282,6 @@ proof fn parts_are_close(east: F32, south: F32) {
   claim (F64(length(east, south)) - long).abs() <= 1.3e-7 * long
   claim (F64(toward_sun(east, south)) - exact_toward_sun(F64(east), F64(south))).abs()
     <= 1.85e-7 * long
-
-  sides_are_within_length(F64(east), F64(south))
 }
 
 // The first quotient is exact. The second has slopes that are off by drift, and the third rounds.
@@ -344,9 +327,6 @@ proof fn division_is_close(top: F32, bottom: F32, exact: F64, bumps: F64) {
     0.0 <= bumps <= 54_001.0
   require (exact - F64(top) / F64(bottom)).abs() <= 9.6e-7 + 2.18e-7 * bumps
   claim (F64(larger(top, 0.0) / bottom) - max(exact, 0.0)).abs() <= 1.05e-6 + 2.2e-7 * bumps
-
-  prove (F64(top) / F64(bottom)).abs() <= 1.02
-  prove (F64(larger(top, 0.0) / bottom) - max(F64(top) / F64(bottom), 0.0)).abs() <= 6.2e-8
 }
 
 proof fn crest_is_exact(cell_size: CellSize, step: Step32, above: Step32) {
@@ -428,9 +408,26 @@ proof fn haze_is_close(cell_size: CellSize, step: Step32) {
 spec fn is_safe_trust(trust: F32, bumps: F64) -> Bool { F64(trust) <= 0.49957 - 5.2e-5 * bumps }
 
 proof fn trust_is_safe(cell_size: CellSize, east: Incline, south: Incline) {
+  bumps = bumpiness(east, cell_size) + bumpiness(south, cell_size)
+  claim is_safe_trust(trust_of(east, south, Scale(cell_size)), bumps)
+
+  unit = 0.01 / F64(full_weight) / cell_size
+  trust_falls(
+    F32(east.change).abs(),
+    F32(south.change).abs(),
+    F64(east.change).abs(),
+    F64(south.change).abs(),
+    unit,
+  )
+}
+
+proof fn trust_falls(east: F32, south: F32, exact_east: F64, exact_south: F64, unit: F64) {
+  require 0.0 <= exact_east <= 2e9, 0.0 <= exact_south <= 2e9, 1e-9 <= unit <= 2.5e-5
+  require 0.0 <= east <= 3e9, F64(east) >= 0.999 * exact_east - 1e-9
+  require 0.0 <= south <= 3e9, F64(south) >= 0.999 * exact_south - 1e-9
   claim is_safe_trust(
-    trust_of(east, south, Scale(cell_size)),
-    bumpiness(east, cell_size) + bumpiness(south, cell_size),
+    (east + south).mul_add(-F32(unit) * slope_error, 0.5 - light_error),
+    exact_east * unit + exact_south * unit,
   )
 }
 

@@ -48,10 +48,6 @@ proof fn pair_is_two_cells(
     == blended(terrain.at(column, row), terrain.at(column + 1, row), toward) - floor * full_weight
 
   pair = terrain.lows.load_le32(2 * (row * terrain.columns + column))
-  terrain.keeps_low_bits(column, row)
-  terrain.keeps_low_bits(column + 1, row)
-  prove pair % span == terrain.at(column, row).floor_mod(span)
-  prove pair / span == terrain.at(column + 1, row).floor_mod(span)
   prove above(pair % span, floor) == terrain.at(column, row) - floor
   prove above(pair / span, floor) == terrain.at(column + 1, row) - floor
 }

@@ -18,15 +18,8 @@ proof fn Scenery.reads_cell(self, group: Group, spots: Spots, cells: Words, k: m
 
   prove spots.is_of(k, group, self) and @terrain.covers(ray.x_at(step), ray.y_at(step))
   cell = ray.point(step).cell()
-  prove cell.column == spots.x[k] >> weight_bits and cell.row == spots.y[k] >> weight_bits
   prove cell.column / tile_side == spots.x[k] >> tile_shift
     and cell.row / tile_side == spots.y[k] >> tile_shift
-  tile = @colors.tile(cell)
-  prove @colors.has(cell) and is_place(spots.place[k], @terrain, @colors, tile)
-  prove tile % @colors.across == cell.column / tile_side
-    and tile / @colors.across == cell.row / tile_side
-  prove offset_of(spots.x[k], spots.y[k], spots.place[k]) == @colors.offset(cell)
-  prove @colors.rgb.le32(@colors.offset(cell)) == cells[k]
 }
 
 proof fn Scenery.shades_rightly(

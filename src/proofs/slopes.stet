@@ -11,9 +11,6 @@ proof fn is_read_pair(terrain: Terrain, pair: u32, column: Int, row: Int) {
   require 0 <= column < terrain.columns - 1, 0 <= row < terrain.rows
   require is_at(pair, terrain.lows, 2 * (row * terrain.columns + column))
   claim is_pair(terrain, pair, column, row)
-
-  terrain.keeps_low_bits(column, row)
-  terrain.keeps_low_bits(column + 1, row)
 }
 
 proof fn eastward_is_exact(terrain: Terrain, pair: u32, column: Int, row: Int) {
@@ -70,10 +67,6 @@ proof fn incline_is_rise(found: Incline, one: Line, next: Line, share: Int, side
         blended(one.middle, next.middle, sideways),
         share,
       )
-
-  early = blended(one.middle - one.before, next.middle - next.before, sideways)
-  late = blended(one.after - one.middle, next.after - next.middle, sideways)
-  prove found.rise() == blended(early, late, share) by { cases share < half_cell }
 }
 
 proof fn eastward_is_rise(terrain: Terrain, point: Point, x: Fine, y: Fine, pairs: Pairs) {
@@ -107,10 +100,6 @@ proof fn eastward_is_rise(terrain: Terrain, point: Point, x: Fine, y: Fine, pair
     after: terrain.at(column + 1, north + 1),
   }
 
-  prove eastward(pairs.northern) == line.inside(share)
-    and eastward(pairs.southern) == next.inside(share)
-  prove eastward(pairs.beside_northern) == line.outside(share)
-    and eastward(pairs.beside_southern) == next.outside(share)
   incline_is_rise(pairs.inclines(x, y).0, line, next, share, down)
 }
 
@@ -156,8 +145,6 @@ proof fn southward_is_rise(terrain: Terrain, point: Point, x: Fine, y: Fine, pai
     (pairs.beyond, pairs.northern)
   }
 
-  prove rise(pairs.northern, pairs.southern) == line.inside(share)
-    and rise(upper, lower) == line.outside(share)
   prove eastward(pairs.southern) - eastward(pairs.northern)
     == next.inside(share) - line.inside(share)
   prove eastward(lower) - eastward(upper) == next.outside(share) - line.outside(share)

@@ -47,8 +47,6 @@ proof fn rows_are_exact(
 proof fn level_is_close(camera: Camera, step: i32, drop: Int) {
   require 1 <= step <= 1 << 19, drop == camera.bend * step * step, 0 <= drop <= max_drop
   claim (level_at(camera, step) - F64(camera.eye + drop) + 0.5).abs() <= 0.1
-
-  prove (F64(camera.bend) * F64(step) * F64(step) - F64(drop)).abs() <= 0.04
 }
 
 proof fn rise_is_close(
@@ -106,11 +104,6 @@ proof fn top_rises(
 
   prove every row in 0..track.camera.rows() {
     track.clears(row, step) == (row >= reach + track.camera.rows_down)
-  }
-
-  prove every row in 0..track.camera.rows() {
-    track.clears_all(row, first, step + 1)
-      == (track.clears_all(row, first, step) and track.clears(row, step))
   }
 }
 
