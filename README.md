@@ -26,7 +26,7 @@ A sky pixel names no cell, but gives the pixel of the skyline below it. The PNG 
 `./lookout draw --help` lists the options for the eye's height and the picture's size. The exit code is 1 for a problem with a file, a position or a pixel, and 2 for a wrong option.
 
 ## How it works
-Each column marches outward in fixed point, a quarter of a cell at a step, over ground that's blended between the cells' centers. It allows for the Earth's curve and for refraction. Pixels are filled from the bottom up, once each, and blocks of ground that are below the line of sight are skipped. Start reading at src/march.stet, which does that plainly for one column. `draw` uses src/sweep.stet, which gives the same answers for 16 columns at a time.
+Each column marches outward in fixed point, a quarter of a cell at a step, over ground that's blended between the cells' centers. It allows for the Earth's curve and for refraction. Pixels are filled from the bottom up, once each, and blocks of ground that are below the line of sight are skipped. Start reading at src/march.stet, which does that plainly for one column. `draw` uses src/bundle.stet, which gives the same answers for 16 columns at a time. Likewise src/shading.stet colors one pixel, and src/scenery.stet 16 at a time. The longer lemmas are in src/proofs.
 
 The heights are parsed as they're read, and kept in about two bytes each. Only the colors that are in view are read. The picture is painted, compressed and saved in bands, so it's never all in memory.
 
@@ -41,16 +41,28 @@ These are the times on four cores with AVX-512, for a grid of 8,000 by 8,000 wit
 The sample takes 0.03 s. The largest grid with the largest picture takes about 3 s and 2.6 GB. An input that comes through a pipe is held in memory whole.
 
 ## What's proved
-These hold at each step of the march, for any run that doesn't panic. Ground between two steps isn't looked at. They're about the heights as they're kept in memory, and reading those from the file is only tested.
-- In the plain march, each ground pixel gets the nearest point at which its line of sight meets the ground. A pixel is sky only if its line doesn't meet the ground before the map ends or a hole stops it. That the faster march in `draw` gives the same pixels is only tested.
-- In the plain march, and for a landmark, skipping blocks finds the same step as trying every one. The faster march's skipping is only tested.
-- A landmark is judged to be seen only if the line that's aimed at it passes over known ground at every nearer step. Aiming that line, and labeling those that are seen, are only tested.
+These are about the code that `draw` and `locate` run, for any run that doesn't panic. Ground is looked at only at each step of the march, and not between two steps.
 
-## What's tested
-- The faster march is compared with the plain one on generated terrain, and on ground that only just touches a line of sight.
-- Turning meters and degrees into lines of sight, and points back into positions, distances and bearings, is compared with geometry in floats on generated terrain. So is each landmark's verdict.
-- With `--flat`, a ground pixel has exactly the color of the cell that `locate` names. That's also checked on the built program, with large grids and another PNG decoder.
-- Shading 16 pixels at a time is compared with shading each alone, and parsing 16 heights at a time with parsing each alone.
-- The file formats, labels and messages, that a damaged picture is refused, that one from an earlier version can still be located, and that an input is never overwritten.
+- **Heights.** Each cell reads back from its two bytes as the height that was put in, and none is outside its block's floor and ceiling. Parsing them from the file is only tested.
+- **The nearest ground.** Each ground pixel gets the nearest step at which its line of sight meets the ground. A pixel is sky only if its line doesn't meet the ground before the map ends or a hole stops it. Turning degrees and meters into those lines is only tested.
+- **Skipping.** That holds whichever blocks are skipped, since only one picture meets it. So `draw`'s march gives what the plain march gives, and that gives what trying every step would.
+- **Packing.** The painter and `locate` each unpack the steps that were surveyed, and use the ray that was marched. Writing those runs into the PNG, and finding them there again, are only tested.
+- **The cell that paints a pixel** is the cell that `locate` finds for it, and a pixel for which it finds none has the sky's color. With `--flat` it has that cell's color. Otherwise it has exactly what src/shading.stet makes of that color, however the faster 32-bit floats round. No tile of colors that's in view is left unread, and only a label's pole ever covers the view. Reading a tile's colors from the PPM, and encoding the pixels, are only tested.
+- **Labels.** A landmark is labeled only if a line from the eye to its top passes over known ground at every step that's at least half a step nearer. That line ends within a ten-thousandth of a cell of the landmark each way, and a millimeter of its top. Every landmark that's judged to be seen is labeled, and one on known ground and in the picture is judged so unless its line is stopped. Whether it's in the picture, its label's column, and how the label is drawn are only tested.
+- **Inputs.** `draw` writes only by saving the picture, and only after it has found that the output is none of its inputs. A link that's changed in between isn't covered.
 
-Indexes and arithmetic that the compiler can't show to be safe are checked at run time.
+`stet prove` lists `Ray.of_column`, `Camera.aim` and `to_altitude` as assumed to return. The code makes those calls itself, so that only leaves out runs that panic.
+
+## What's only tested
+- Turning meters and degrees into lines of sight, and points back into the positions, distances and bearings that `locate` prints, is compared with geometry in floats on generated terrain. So is each landmark's verdict.
+- The built program draws large grids, flat and shaded. Another PNG decoder reads them, and sampled pixels have to have the color of the cell that `locate` names.
+- Parsing 16 heights at a time is compared with parsing each alone.
+- The count of columns that a hole cut short is compared with the plain march's.
+- The file formats, labels and messages, that a damaged picture is refused, and that one from an earlier version can still be located.
+
+Tests also try what's proved. They compare the two marches, on grids of up to 2,100 cells that reach the largest blocks, and the two ways of shading.
+
+## What's checked as it runs
+- `locate` checks a checksum of the pixels and the saved view, and that each step that it reads is on the map.
+- Only the file that `--out` names can be written, by the limits in package.stet.
+- Indexes and arithmetic that the compiler can't show to be safe.
