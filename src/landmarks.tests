@@ -36,6 +36,24 @@ test reason_at {
   [0, 0, 0], 0.0, 10.0             => :out_of_frame
 }
 
+test "a crest that's between two steps hides a landmark" {
+  // The crest is 187.5 m away and 20 m above the eye, so 9 km away it hides all below 975 m. The
+  // steps on either side of it find ground that's 3.75 m lower.
+  terrain = terrain_of(100, 1, (column, _) => if column == 2 { 3000 } else { 0 })
+  from = Position { east: 1062.5, north: 2050.0 }
+  peak = Landmark { name: "peak", east: 10_062.5, north: 2050.0, height: each(850.0, 975.0) }
+  expect judge_from(terrain, 100.0, from, peak) == :unseen(:hidden)
+  expect judge_from(terrain, 100.0, from, Landmark { ..peak, height: 976.0 }) is :seen(_)
+}
+
+test "so does the corner of a hole" {
+  // The ground is unknown to the south-east of (1250, 2250). The line cuts 3 m across that corner.
+  terrain = terrain_of(5, 5, (column, row) => if column == 3 and row == 3 { hole } else { 0 })
+  mast = Landmark { name: "mast", east: 1452.0, north: 2450.0, height: 10.0 }
+  expect judge_from(terrain, 100.0, Position { east: 1052.0, north: 2050.0 }, mast)
+    == :unseen(:behind_hole)
+}
+
 test "the Earth's curve hides a low landmark on a plain" {
   // The horizon is 12.1 km away, and hides 21.9 m at 30 km.
   plain = List.filled(400, 0)
