@@ -2,10 +2,11 @@
 import csv
 import printf
 import ./camera { Aim, Camera, Clearance, to_altitude }
-import ./march { first_stop, passes }
+import ./march { first_stop }
 import ./peaks { Peaks }
 import ./placement { Meters, Placement, Position }
 import ./terrain { Terrain }
+import ./ticks { passes, ticks_per_cell }
 
 // height is that of the landmark's top, above the ground.
 pub data Landmark { name: Name, east: Meters, north: Meters, height: Clearance? }
@@ -30,7 +31,11 @@ pub table Reason | text: Str {
 
 pub fn Landmark.position(self) -> Position { Position { east: @east, north: @north } }
 
-// Whether aim is a line to the landmark's top, and passes over known ground at every nearer step.
+// Neither end of a line is hidden by the ground that it stands on, which reaches this many ticks.
+const lookout_footing = ticks_per_cell / 64
+const landmark_footing = ticks_per_cell / 8
+
+// Whether aim is a line to the landmark's top, and passes over known ground all the way there.
 pub spec fn is_in_sight(
   terrain: Terrain,
   placement: Placement,
@@ -45,7 +50,9 @@ pub spec fn is_in_sight(
 }
 
 spec fn is_clear(terrain: Terrain, aim: Aim) -> Bool {
-  every step in 1..aim.nearest_step { passes(terrain, aim.ray, aim.sight, step) }
+  every tick in lookout_footing..=aim.ticks - landmark_footing {
+    passes(terrain, aim.ray, aim.sight, tick)
+  }
 }
 
 // A landmark gets a line of sight of its own, so the answer doesn't depend on where pixels fall.

@@ -60,6 +60,28 @@ test "the Earth's curve hides a low landmark on a plain" {
   expect reason_at(plain, 30_000.0, 21.5) == :hidden and reason_at(plain, 30_000.0, 22.3) is none
 }
 
+// Returns how far along a line it crosses each row, or each column, of the centers of 30 m cells.
+fn center_lines(start: F64, heading: F64) -> List<F64> {
+  List.filled_by(60, k => (30.0 * F64(k) + 15.0 - start) / heading)
+}
+
+// Between two such crossings, the ground is a parabola. So three points give its highest, and no
+// crest can fall between them.
+fn top_of_parabola(from: F64, to: F64, at: fn(F64) -> F64?) -> F64? {
+  (center, quarter) = ((from + to) / 2.0, (to - from) / 4.0)
+  (before, middle, after) = (try at(center - quarter), try at(center), try at(center + quarter))
+  (slope, curve) = ((after - before) / 2.0, (after + before) / 2.0 - middle)
+  top = if curve < 0.0 {
+    (slope / -curve / 2.0).clamp(-2.0, 2.0)
+  } else if slope < 0.0 {
+    -2.0
+  } else {
+    2.0
+  }
+
+  middle + slope * top + curve * top * top
+}
+
 test "a landmark is seen just when it clears the nearer ground, in floats" (seed: u64) {
   var rng = random.new(seed)
   terrain = random_terrain(edit rng, 60)
@@ -75,26 +97,40 @@ test "a landmark is seen just when it clears the nearer ground, in floats" (seed
     distance = (to_east * to_east + to_north * to_north).sqrt()
     rise = (top - model_drop(distance) - eye) / distance
 
-    // This is the most that nearer ground stands above the line of sight. A hole is endlessly high.
-    var worst = -F64.infinity(), along = 7.5
-    while along <= distance - 3.75 {
-      share = along / distance
-      ground =
-        model_ground(terrain, placement, from.east + share * to_east, from.north + share * to_north)
-      worst = max(worst, (ground else F64.infinity()) - model_drop(along) - (eye + rise * along))
-      along += 7.5
+    // This is the most that nearer ground stands above the line of sight, and how many meters of
+    // the line are over unknown ground.
+    var worst = -F64.infinity(), unknown = 0.0
+    (first, last) = (30.0 / 64.0, distance - 30.0 / 8.0)
+    bends = center_lines(from.east - 1000.0, to_east / distance)
+      + center_lines(from.north - 2000.0, to_north / distance)
+    ends = (bends + [first, last]).filter(along => first <= along <= last).sorted_by(along => along)
+    for k in 1..ends.size {
+      highest = top_of_parabola(ends[k - 1], ends[k], along => {
+        share = along / distance
+        (there_east, there_north) = (from.east + share * to_east, from.north + share * to_north)
+        ground = try model_ground(terrain, placement, there_east, there_north)
+        ground - model_drop(along) - (eye + rise * along)
+      })
+
+      if highest is some(above) {
+        worst = max(worst, above)
+      } else {
+        unknown += ends[k] - ends[k - 1]
+      }
     }
 
     // The slack is for the blend's rounding, as in the view's tests.
     match judge_from(terrain, 30.0, from, Landmark { name: "mast", east, north, height }) {
       :seen(aim) => {
-        expect worst < 0.26 and (aim.distance - distance).abs() < 0.001
+        expect worst < 0.26 and unknown < 2.0 * 30.0 / 4096.0
+        expect (aim.distance - distance).abs() < 0.001
         bearing = F64(aim.x).to_radians()
         expect (bearing.sin() * to_east + bearing.cos() * to_north) / distance
           >= (0.501).to_radians().cos()
         expect ((20.5 - F64(aim.y)) * tau / 360.0 - rise).abs() <= tau / 720.0 + 0.26 / distance
       }
-      :unseen(:hidden | :behind_hole) => expect worst > -0.26
+      :unseen(:hidden) => expect worst > -0.26
+      :unseen(:behind_hole) => expect unknown > 0.0
       :unseen(reason) =>
         expect reason == :out_of_frame and (rise.abs() > 0.36 - 0.26 / distance or distance < 3.75)
     }
