@@ -3,7 +3,7 @@
 ## Open questions
 - **Which files does it read?** SPEC.md names no formats. Heights are an ESRI ASCII grid in meters, and colors a binary PPM, since every GIS can export both.
 - **What lies in a cell with no height?** It could hide anything, so the view ends there, as it does at the map's edge. A lake that's stored as "no data" therefore cuts off the far shore.
-- **Does a rounded summit clear its own shoulder?** Only if it really does. The rule has no allowance, so such a landmark needs a height, as of a mast or of its trees.
+- **Does a rounded summit clear its own shoulder?** Only if it really does. The rule allows only for the eighth of a cell that it stands on, so such a landmark needs a height, as of a mast or of its trees.
 
 ## Rules that must always hold
 1. A pixel shows the nearest ground on its line of sight. Ground never shows through a nearer ridge.
@@ -20,7 +20,7 @@
 - A hole is a cell with the grid's `NODATA_value`, which is -9999 if it gives none, or `nan`. The ground is unknown as far as the centers of the cells around it. What's beyond a hole or the map's edge is sky, and `draw` says how many columns a hole cut short.
 - Heights are rounded to a centimeter, and have to be within 12 km of 0.
 - The Earth's curve is rounded to the march's fixed point, and is lost on cells of about 0.25 m or less.
-- A landmark has to clear all ground that's at least an eighth of a cell nearer. It isn't labeled if it's off the map, on or behind a hole, or above or below the picture.
+- A landmark has to clear all of the ground on the way to it, between the march's steps too, apart from what's within an eighth of a cell of it or 1/64 of a cell of the lookout. It isn't labeled if it's off the map, on or behind a hole, or above or below the picture.
 - Labels go in a band above the view, which moves the view down, and the compass goes below it. `locate` takes the picture's own pixels, and refuses one in either band. Under a label's pole, it names the ground that the pole covers.
 - Labels are in capitals without accents. A character that the font lacks is a question mark, and a name that's wider than the picture is cut off.
 - A grid, a PPM or a picture is read in pieces, so it's refused if its size or its time changes meanwhile. Saving a new file over it, as `draw` does, is harmless.

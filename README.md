@@ -26,7 +26,7 @@ A sky pixel names no cell, but gives the pixel of the skyline below it. The PNG 
 `./lookout draw --help` lists the options for the eye's height and the picture's size. The exit code is 1 for a problem with a file, a position or a pixel, and 2 for a wrong option.
 
 ## How it works
-Each column marches outward in fixed point, a quarter of a cell at a step, over ground that's blended between the cells' centers. It allows for the Earth's curve and for refraction. Pixels are filled from the bottom up, once each, and blocks of ground that are below the line of sight are skipped. Start reading at src/march.stet, which does that plainly for one column. `draw` uses src/bundle.stet, which gives the same answers for 16 columns at a time. Likewise src/shading.stet colors one pixel, and src/scenery.stet 16 at a time. The longer lemmas are in src/proofs.
+Each column marches outward in fixed point, a quarter of a cell at a step, over ground that's blended between the cells' centers. It allows for the Earth's curve and for refraction. Pixels are filled from the bottom up, once each, and blocks of ground that are below the line of sight are skipped. Start reading at src/march.stet, which does that plainly for one column. `draw` uses src/bundle.stet, which gives the same answers for 16 columns at a time. Likewise src/shading.stet colors one pixel, and src/scenery.stet 16 at a time. A landmark has a line of its own, which src/ticks.stet follows between the steps too. The longer lemmas are in src/proofs.
 
 The heights are parsed as they're read, and kept in about two bytes each. Only the colors that are in view are read. The picture is painted, compressed and saved in bands, so it's never all in memory.
 
@@ -41,14 +41,14 @@ These are the times on four cores with AVX-512, for a grid of 8,000 by 8,000 wit
 The sample takes 0.03 s. The largest grid with the largest picture takes about 3 s and 2.6 GB. An input that comes through a pipe is held in memory whole.
 
 ## What's proved
-These are about the code that `draw` and `locate` run, for any run that doesn't panic. Ground is looked at only at each step of the march, and not between two steps.
+These are about the code that `draw` and `locate` run, for any run that doesn't panic. For a pixel, ground is looked at only at each step of the march, and not between two steps.
 
 - **Heights.** Each cell reads back from its two bytes as the height that was put in, and none is outside its block's floor and ceiling. Parsing them from the file is only tested.
 - **The nearest ground.** Each ground pixel gets the nearest step at which its line of sight meets the ground. A pixel is sky only if its line doesn't meet the ground before the map ends or a hole stops it. Turning degrees and meters into those lines is only tested.
 - **Skipping.** That holds whichever blocks are skipped, since only one picture meets it. So `draw`'s march gives what the plain march gives, and that gives what trying every step would.
 - **Packing.** The painter and `locate` each unpack the steps that were surveyed, and use the ray that was marched. Writing those runs into the PNG, and finding them there again, are only tested.
 - **The cell that paints a pixel** is the cell that `locate` finds for it, and a pixel for which it finds none has the sky's color. With `--flat` it has that cell's color. Otherwise it has exactly what src/shading.stet makes of that color, however the faster 32-bit floats round. No tile of colors that's in view is left unread, and only a label's pole ever covers the view. Reading a tile's colors from the PPM, and encoding the pixels, are only tested.
-- **Labels.** A landmark is labeled only if a line from the eye to its top passes over known ground at every step that's at least half a step nearer. That line ends within a ten-thousandth of a cell of the landmark each way, and a millimeter of its top. Every landmark that's judged to be seen is labeled, and one on known ground and in the picture is judged so unless its line is stopped. Whether it's in the picture, its label's column, and how the label is drawn are only tested.
+- **Labels.** A landmark is labeled only if a line from the eye to its top passes over known ground at every 1/4096 of a cell, which is as finely as the ground is blended. That leaves out the first 1/64 of a cell and the last eighth. That line ends within a ten-thousandth of a cell of the landmark each way, and a millimeter of its top. Every landmark that's judged to be seen is labeled, and one on known ground and in the picture is judged so unless its line is stopped. Whether it's in the picture, its label's column, and how the label is drawn are only tested.
 - **Inputs.** `draw` writes only by saving the picture, and only after it has found that the output is none of its inputs. A link that's changed in between isn't covered.
 
 `stet prove` lists `Ray.of_column`, `Camera.aim` and `to_altitude` as assumed to return. The code makes those calls itself, so that only leaves out runs that panic.

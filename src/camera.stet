@@ -2,7 +2,7 @@
 // north, with square pixels. This is where meters and degrees become the march's fixed point.
 import math { tau }
 import ./placement { Placement, Position }
-import ./ray { Bend, Eye, Ray, Sight, Step, are_rising, max_slope, step_length, steps_per_cell }
+import ./ray { Bend, Eye, Ray, Sight, are_rising, max_slope, step_length, steps_per_cell }
 import ./terrain { Point, Terrain, centimeter, one_cell }
 import ./ticks { Tick, ticks_per_step }
 
@@ -86,18 +86,8 @@ pub fn Camera.sights(self) -> List<Sight> {
 }
 
 // The line of sight to a target, and the pixel that the target is in. steps is how far away it is,
-// ticks is that in whole ticks, and distance is that in meters. The steps before nearest_step are
-// those that are at least half a step nearer.
-pub data Aim {
-  ray: Ray,
-  sight: Sight,
-  steps: F64,
-  nearest_step: Step,
-  ticks: Tick,
-  x: Size,
-  y: Size,
-  distance: F64,
-}
+// ticks is that to the nearest tick, and distance is that in meters.
+pub data Aim { ray: Ray, sight: Sight, steps: F64, ticks: Tick, x: Size, y: Size, distance: F64 }
 
 // Whether the line leaves the eye as a pixel's does, takes steps of the usual length, and ends at
 // the target. It misses by less than a ten-thousandth of a cell each way, and a millimeter in
@@ -109,7 +99,6 @@ pub spec fn Aim.is_at(self, camera: Camera, target: Point, altitude: Int) -> Boo
     and @sight.eye == camera.eye
     and @sight.bend == camera.bend
     and identical(@steps, (east * east + south * south).sqrt() / F64(step_length))
-    and (F64(@nearest_step) - @steps).abs() <= 0.500001
     and (F64(@ticks) - @steps * F64(ticks_per_step)).abs() <= 1.0
     and (F64(@ray.x) * @steps - east).abs() <= F64(one_cell) / 10_000.0
     and (F64(@ray.y) * @steps - south).abs() <= F64(one_cell) / 10_000.0
@@ -139,8 +128,7 @@ pub fn Camera.aim(self, target: Point, altitude: Int) -> Aim? {
     ray: Ray { origin: @origin, x: stride_to(east, steps), y: stride_to(south, steps) },
     sight: Sight { eye: @eye, slope, bend: @bend },
     steps,
-    nearest_step: truncated(steps + 0.5),
-    ticks: truncated(steps * F64(ticks_per_step)),
+    ticks: truncated(steps * F64(ticks_per_step) + 0.5),
     x: nearest(east.atan2(-south) / tau * F64(@width)).floor_mod(@width),
     y: @rows() - 1 - row,
     distance: steps * @step_meters,

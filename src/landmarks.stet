@@ -2,11 +2,10 @@
 import csv
 import printf
 import ./camera { Aim, Camera, Clearance, to_altitude }
-import ./march { first_stop }
 import ./peaks { Peaks }
 import ./placement { Meters, Placement, Position }
 import ./terrain { Terrain }
-import ./ticks { passes, ticks_per_cell }
+import ./ticks { first_stop, passes, point_at, ticks_per_cell }
 
 // height is that of the landmark's top, above the ground.
 pub data Landmark { name: Name, east: Meters, north: Meters, height: Clearance? }
@@ -71,8 +70,11 @@ pub fn judge(peaks: Peaks, placement: Placement, camera: Camera, landmark: Landm
   top = ground + to_altitude(landmark.height else 0.0)
   aim = camera.aim(point, top) else return :unseen(:out_of_frame)
 
-  stop = first_stop(peaks, aim.ray, aim.sight, 1, aim.nearest_step) else return :seen(aim)
-  :unseen(if peaks.terrain.ground(aim.ray.point(stop)) is none { :behind_hole } else { :hidden })
+  last = aim.ticks - landmark_footing
+  stop = first_stop(peaks, aim.ray, aim.sight, lookout_footing, last) else return :seen(aim)
+  :unseen(
+    if peaks.terrain.ground(point_at(aim.ray, stop)) is none { :behind_hole } else { :hidden }
+  )
 }
 
 // Returns a line for the user. top is the picture's row at which the view begins.

@@ -54,6 +54,16 @@ test "so does the corner of a hole" {
     == :unseen(:behind_hole)
 }
 
+test "an eye that's on the ground isn't hidden by its own footing" {
+  terrain = terrain_of(3, 3, (column, row) => if column == 1 and row == 1 { 2000 } else { 0 })
+  placement = placement_of(terrain, 100.0)
+  position = Position { east: 1150.0, north: 2150.0 }
+  setup = Setup { position, eye: 0.0, width: 360, up: 20.0, down: 20.0 }
+  (east, north) = (each(1010.0, 1150.0, 1290.0), each(2010.0, 2290.0))
+  barn = Landmark { name: "barn", east, north, height: 0.0 }
+  expect judge(Peaks(terrain), placement, Camera(terrain, placement, setup), barn) is :seen(_)
+}
+
 test "the Earth's curve hides a low landmark on a plain" {
   // The horizon is 12.1 km away, and hides 21.9 m at 30 km.
   plain = List.filled(400, 0)

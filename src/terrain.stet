@@ -1,6 +1,7 @@
 // The height grid, and the smooth ground that runs through the centers of its cells.
 //
 // Everything here is in fixed point. The limits keep each sum of the march inside 64 bits.
+part proofs/terrain
 
 pub const max_side = 1 << 15
 pub const max_height = 1_200_000  // This is 12 km, in centimeters.
@@ -242,6 +243,43 @@ pub inline fn Terrain.ground(self, point: Point) -> Altitude? {
   northern = blend(north_west, north_east, weight(point.x))
   southern = blend(south_west, south_east, weight(point.x))
   blend(northern, southern, weight(point.y))
+}
+
+// Whether all of the ground in a rectangle is known, and no higher than top.
+pub spec fn Terrain.is_under(self, top: Int, low: Point, high: Point) -> Bool {
+  every x in low.x..=high.x {
+    every y in low.y..=high.y { @surface(x, y) is some(ground) and ground <= top }
+  }
+}
+
+// Whether two points are among the same four centers.
+pub fn is_one_square(a: Point, b: Point) -> Bool {
+  (a.x + one_cell / 2) / one_cell == (b.x + one_cell / 2) / one_cell
+    and (a.y + one_cell / 2) / one_cell == (b.y + one_cell / 2) / one_cell
+}
+
+// Returns the highest ground in a rectangle that's within one square. A blend is straight along
+// each axis, so that's at a corner.
+pub fn Terrain.highest(self, low: Point, high: Point) -> Altitude? {
+  require @has(high)
+  proved require low.x <= high.x and low.y <= high.y and is_one_square(low, high)
+  claim if result is some(top) { @is_under(top, low, high) }
+  claim if low == high { result == @surface(low.x, low.y) }
+
+  top = max(
+    max(try @ground(low), try @ground(Point { x: high.x, y: low.y })),
+    max(try @ground(Point { x: low.x, y: high.y }), try @ground(high)),
+  )
+
+  prove every x in low.x..=high.x {
+    every y in low.y..=high.y { @surface(x, y) is some(ground) and ground <= top }
+  } by {
+    @is_straight_eastward(low.x, x, high.x, low.y, top)
+    @is_straight_eastward(low.x, x, high.x, high.y, top)
+    @is_straight_southward(x, low.y, y, high.y, top)
+  }
+
+  top
 }
 
 // Returns the cells whose centers are on either side of a coordinate. In the outer half of a cell
