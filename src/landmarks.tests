@@ -155,3 +155,7 @@ test "a list is read by its columns' names, and heights may be left out" {
     "name,east,north,height\n{each("A,x,2,", "A,1,2,-1", " ,1,2,", "A,1e99,2,")}"
   ) fails csv.RecordError { line: 2, .. }
 }
+
+test "a column of heights that's headed Height isn't ignored" {
+  expect parse("name,east,north,Height\nMast,1,2,30") fails csv.RecordError { line: 1, .. }
+}
