@@ -159,3 +159,18 @@ test "a list is read by its columns' names, and heights may be left out" {
 test "a column of heights that's headed Height isn't ignored" {
   expect parse("name,east,north,Height\nMast,1,2,30") fails csv.RecordError { line: 1, .. }
 }
+
+test "however a heading is dressed, its column is read or the list is refused" {
+  var headings: List<Text> = ["name", "east", "north", "height"]
+  column = each(0..4)
+  plain = copy headings[column]
+  cased = each(copy plain, plain.upper_ascii(), plain[..1].upper_ascii() + plain[1..])
+  headings[column] = "{each("", " ")}{cased}{each("", " ", "s", "_m", " (m)")}"
+  text = "{each("", "\u{feff}", "\n")}{headings.reversed().join(",")},id\n30,2,1,Mast,7"
+  marks = parse(text) catch csv.RecordError(_) {
+    expect headings[column].trim() != plain
+    return
+  }
+
+  expect marks == [Landmark { name: "Mast", east: 1.0, north: 2.0, height: 30.0 }]
+}
