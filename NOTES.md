@@ -21,6 +21,7 @@
 - Heights are rounded to a centimeter, and have to be within 12 km of 0.
 - The Earth's curve is rounded to the march's fixed point, and is lost on cells of about 0.25 m or less.
 - A landmark has to clear all of the ground on the way to it, between the march's steps too, apart from what's within an eighth of a cell of it or 1/64 of a cell of the lookout. It isn't labeled if it's off the map, on or behind a hole, or above or below the picture.
+- A list of landmarks may have other columns, which are ignored. But if it has no `height`, it's refused for a heading that begins with that word in any case, such as `Height (m)`.
 - Labels go in a band above the view, which moves the view down, and the compass goes below it. `locate` takes the picture's own pixels, and refuses one in either band. Under a label's pole, it names the ground that the pole covers.
 - Labels are in capitals without accents. A character that the font lacks is a question mark, and a name that's wider than the picture is cut off.
 - A grid, a PPM or a picture is read in pieces, so it's refused if its size or its time changes meanwhile. Saving a new file over it, as `draw` does, is harmless.

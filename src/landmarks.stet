@@ -15,7 +15,11 @@ type Name = Text where not it.is_blank(), "can't be blank"
 Landmark is csv.Csv
 
 pub fn parse(text: Str) -> List<Landmark> {
-  csv.decode<Landmark>(text, ',', csv.RecordOptions { allow_missing: ["height"], trim_cells: true })
+  // A column such as "Height (m)" would be ignored, so then the heights may not be left out.
+  headings = csv.named_reader(text, ',').names
+  means_heights = headings.any(heading => heading.trim().lower_ascii().starts_with("height"))
+  allow_missing: List<Str> = if means_heights { [] } else { ["height"] }
+  csv.decode<Landmark>(text, ',', csv.RecordOptions { allow_missing, trim_cells: true })
 }
 
 pub type Verdict = seen(Aim) | unseen(Reason)
