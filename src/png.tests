@@ -92,3 +92,14 @@ test "a chunk may be too large to check at once" {
   file[note.size] ^= 1
   expect read_note(file) fails Unreadable.damaged
 }
+
+// This is EXIF with one tag, which has a viewer show the picture mirrored.
+const mirrored: [u8] = [
+  'M', 'M', 0, 42, 0, 0, 0, 8, 0, 1, 1, 0x12, 0, 3, 0, 0, 0, 1, 0, 2, 0, 0, 0, 0, 0, 0,
+]
+
+test "a picture that's been mirrored by its metadata is refused" {
+  file = encode(dot(), [4])
+  edited = file[..33] + framed("eXIf", mirrored, Crc.of(mirrored)) + file[33..]
+  expect read_note(edited) fails Unreadable.damaged
+}
