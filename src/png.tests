@@ -103,3 +103,25 @@ test "a picture that's been mirrored by its metadata is refused" {
   edited = file[..33] + framed("eXIf", mirrored, Crc.of(mirrored)) + file[33..]
   expect read_note(edited) fails Unreadable.damaged
 }
+
+test "a picture that has other chunks and no note isn't called damaged" {
+  file = encode(dot(), [])
+  saved = file[..33] + framed("sRGB", [0], Crc.of([0])) + file[33..file.size - 28]
+  expect read_note(saved + file[file.size - 12..]) fails Unreadable.no_note
+}
+
+// Metadata has many ways to change what's shown, and PNG can gain more.
+test "a picture with any chunk added is refused" (letters: [u8; 4], contents: List<u8>) {
+  file = encode(dot(), [4])
+  name = each(letters[..], "eXIf".bytes, "iTXt".bytes, "acTL".bytes, "IDAT".bytes, note_name.bytes)
+
+  // An empty piece of the pixels or of the note adds nothing to them, and IEND only cuts the file.
+  is_piece = name == "IHDR" or name == "IDAT" or name == note_name
+  if is_piece and contents.is_empty() or name == "IEND" { return }
+  var at = signature.size
+  while at < file.size {
+    edited = file[..at] + framed(name, contents, Crc.of(contents)) + file[at..]
+    expect read_note(edited) fails Unreadable.damaged
+    at += 12 + Int(file.load_be32(at))
+  }
+}
