@@ -25,4 +25,5 @@
 - Labels go in a band above the view, which moves the view down, and the compass goes below it. `locate` takes the picture's own pixels, and refuses one in either band. Under a label's pole, it names the ground that the pole covers.
 - Labels are in capitals without accents. A character that the font lacks is a question mark, and a name that's wider than the picture is cut off.
 - A grid, a PPM or a picture is read in pieces, so it's refused if its size or its time changes meanwhile. Saving a new file over it, as `draw` does, is harmless.
+- A picture that has had anything added, even a caption, can't be located, since metadata can have a viewer turn or mirror it.
 - `locate` reads the pictures of every earlier version, but an earlier version can't locate in a new picture.

@@ -58,11 +58,11 @@ These are about the code that `draw` and `locate` run, for any run that doesn't 
 - The built program draws large grids, flat and shaded. Another PNG decoder reads them, and sampled pixels have to have the color of the cell that `locate` names.
 - Parsing 16 heights at a time is compared with parsing each alone.
 - The count of columns that a hole cut short is compared with the plain march's.
-- The file formats, labels and messages, that a damaged picture is refused, and that one from an earlier version can still be located.
+- The file formats, labels and messages, that a damaged or edited picture is refused, and that one from an earlier version can still be located.
 
 Tests also try what's proved. They compare the two marches, on grids of up to 2,100 cells that reach the largest blocks, and the two ways of shading.
 
 ## What's checked as it runs
-- `locate` checks a checksum of the pixels and the saved view, and that each step that it reads is on the map.
+- `locate` checks a checksum of the pixels and the saved view, that no chunk has been added to the PNG, and that each step that it reads is on the map.
 - Only the file that `--out` names can be written, by the limits in package.stet.
 - Indexes and arithmetic that the compiler can't show to be safe.

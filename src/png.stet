@@ -91,7 +91,6 @@ pub type Note { source: read Source, extents: List<Extent>, pub readonly size: S
 pub fn Note.open(source: Source) -> Note {
   if source.read(0, signature.size) != signature { fail Unreadable.not_png }
   (pixels, extents) = find_chunks(source)
-  if extents.is_empty() { fail Unreadable.no_note }
   whole = Note { source, extents, size: extents.sum(extent => extent.size) }
   size = Size.of(whole.size - 4) else fail Unreadable.damaged
 
@@ -131,23 +130,29 @@ fn Note.extents_of(self, start: Size, end: Size) -> List<Extent> {
 const max_extent = 1 << 16
 
 // Returns the extents of the pixels and of the note. A chunk's own checksum is skipped, since the
-// note's covers more.
+// note's covers more. Any other chunk was added since, and could have a viewer turn the picture.
 fn find_chunks(source: Source) -> (List<Extent>, List<Extent>) {
-  var pixels = List<Extent>(), note = List<Extent>(), at = signature.size
+  var pixels = List<Extent>(), note = List<Extent>(), at = signature.size, is_edited = false
   loop {
     head = source.read(at, 8)
     size = Int(head.be32(0) else fail Unreadable.damaged)
     if size + 12 > source.size() - at { fail Unreadable.damaged }
     name = head[4..]
-    if name == "IEND" { return (pixels, note) }
+    if name == "IEND" { break }
+    is_pixels = name == "IHDR" or name == "IDAT"
+    is_edited |= not is_pixels and name != note_name
     for offset in 0..size by max_extent {
       extent = Extent { at: at + 8 + offset, size: min(max_extent, size - offset) }
-      if name == "IHDR" or name == "IDAT" { pixels.push(extent) }
+      if is_pixels { pixels.push(extent) }
       if name == note_name { note.push(extent) }
     }
 
     at += size + 12
   }
+
+  if note.is_empty() { fail Unreadable.no_note }
+  if is_edited { fail Unreadable.damaged }
+  (pixels, note)
 }
 
 fn checksum(source: Source, extents: [Extent]) -> Crc {
