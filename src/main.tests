@@ -3,7 +3,9 @@ import server/scenarios {
   CommandResult, check_all_or_nothing, check_concurrent, read_file, read_file_bytes, run_command,
   write_file,
 }
+import ./compass { ink, paper }
 import ./decoding { decode_png }
+import ./font
 import ./picture { Color, Picture }
 
 // A plain of 100 m cells, with a 60 m hill to the east of its middle.
@@ -163,6 +165,20 @@ test "only the landmark that's seen is labeled, and locate allows for the labels
     write_file("l.csv", "name,east,north\nKnob,5450,8150")
     _ = run_command("{draw_command} --flat --up 15 --landmarks l.csv")
     expect drawn_picture() == picture
+  })
+}
+
+test "a label gives its landmark's name and distance, beside its pole" with scenarios {
+  with_tool(() => {
+    _ = run_command("{draw_command} --flat --up 15 --landmarks l.csv")
+    var band = Picture(360, 0, 22)
+    band.fill(0, 0, 360, 22, paper)
+    band.fill(90, 4, 1, 18, Color { red: 200, green: 30, blue: 30 })
+    font.write(edit band, "KNOB 0.3 KM", 94, 4, ink)
+    picture = drawn_picture()
+    for y in 0..22 {
+      for x in 0..360 { expect picture.get(x, y) == band.get(x, y) }
+    }
   })
 }
 
