@@ -41,20 +41,20 @@ These are the times on four cores with AVX-512, for a grid of 8,000 by 8,000 wit
 The sample takes 0.03 s. The largest grid with the largest picture takes about 3 s and 2.6 GB. An input that comes through a pipe is held in memory whole.
 
 ## What's proved
-These are about the code that `draw` and `locate` run, for any run that doesn't panic. For a pixel, ground is looked at only at each step of the march, and not between two steps.
+These are about the code that `draw` and `locate` run, for any run that doesn't panic. For a pixel, ground is looked at only at each step of the march, so a line that only cuts a crest between two steps goes on to the ground behind.
 
 - **Heights.** Each cell reads back from its two bytes as the height that was put in, and none is outside its block's floor and ceiling. Parsing them from the file is only tested.
 - **The nearest ground.** Each ground pixel gets the nearest step at which its line of sight meets the ground. A pixel is sky only if its line doesn't meet the ground before the map ends or a hole stops it. Turning degrees and meters into those lines is only tested.
 - **Skipping.** That holds whichever blocks are skipped, since only one picture meets it. So `draw`'s march gives what the plain march gives, and that gives what trying every step would.
 - **Packing.** The painter and `locate` each unpack the steps that were surveyed, and use the ray that was marched. Writing those runs into the PNG, and finding them there again, are only tested.
 - **The cell that paints a pixel** is the cell that `locate` finds for it, and a pixel for which it finds none has the sky's color. With `--flat` it has that cell's color. Otherwise it has exactly what src/shading.stet makes of that color, however the faster 32-bit floats round. No tile of colors that's in view is left unread, and only a label's pole ever covers the view. Reading a tile's colors from the PPM, and encoding the pixels, are only tested.
-- **Labels.** A landmark is labeled only if a line from the eye to its top passes over known ground at every 1/4096 of a cell, which is as finely as the ground is blended. That leaves out the first 1/64 of a cell and the last eighth. That line ends within a ten-thousandth of a cell of the landmark each way, and a millimeter of its top. Every landmark that's judged to be seen is labeled, and one on known ground and in the picture is judged so unless its line is stopped. Whether it's in the picture, its label's column, and how the label is drawn are only tested.
+- **Labels.** A landmark is labeled only if a line from the eye to its top passes over known ground at every 1/4096 of a cell, which is as finely as the ground is blended. That leaves out the first 1/64 of a cell and the last eighth. The Earth's curve in that line is rounded, and only tested. The line ends within a ten-thousandth of a cell of the landmark each way, and a millimeter of its top. Every landmark that's judged to be seen is labeled, and one on known ground and in the picture is judged so unless its line is stopped. Whether it's in the picture, its label's column and distance, and how the label is drawn are only tested.
 - **Inputs.** `draw` writes only by saving the picture, and only after it has found that the output is none of its inputs. A link that's changed in between isn't covered.
 
 `stet prove` lists `Ray.of_column`, `Camera.aim` and `to_altitude` as assumed to return. The code makes those calls itself, so that only leaves out runs that panic.
 
 ## What's only tested
-- Turning meters and degrees into lines of sight, and points back into the positions, distances and bearings that `locate` prints, is compared with geometry in floats on generated terrain. So is each landmark's verdict.
+- Turning meters and degrees into lines of sight, and points back into the positions, distances and bearings that `locate` prints, is compared with geometry in floats on generated terrain. So is each landmark's verdict, with the exact top of all the ground that its line crosses.
 - The built program draws large grids, flat and shaded. Another PNG decoder reads them, and sampled pixels have to have the color of the cell that `locate` names.
 - Parsing 16 heights at a time is compared with parsing each alone.
 - The count of columns that a hole cut short is compared with the plain march's.
