@@ -39,6 +39,7 @@ pub fn first_stop(peaks: Peaks, ray: Ray, sight: Sight, first: Tick, last: Int) 
 
   var tick = Int(first), length = ticks_per_cell
   while tick <= last {
+    // However the stretches are cut, no tick is passed over.
     invariant first <= tick
       and length >= 1
       and every done in first..tick { passes(peaks.terrain, ray, sight, done) }
