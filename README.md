@@ -19,7 +19,7 @@ It prints a line for each landmark, such as `Bald Peak: labeled at pixel 318 118
 A sky pixel names no cell, but gives the pixel of the skyline below it. The PNG itself remembers the ground behind each pixel, so `locate` needs no other file. Keep the original, since a copy that an editor has saved can't be located.
 
 ## Your own ground
-- **Heights** are an ESRI ASCII grid in meters, in a projection such as UTM. It can have up to 32,768 cells each way, of 0.1 to 1,000 m.
+- **Heights** are an ESRI ASCII grid in meters, in a projection such as UTM. It can have up to 32,768 cells each way, of 0.1 to 1,000 m. On cells of a meter or less the Earth's curve is rounded coarsely, and on those of about 0.25 m or less it's lost. Across the widest such grid, ground can be judged 1.4 m too high or 2.4 m too low, so a landmark within that of a line of sight can be wrongly labeled or hidden.
 - **Colors** are a binary PPM with one pixel for each cell.
 - **Landmarks** are a CSV with the columns `name`, `east`, `north` and, if you like, `height` above the ground. Give a summit the height of its trees or its mast, or its own shoulder may hide it.
 
