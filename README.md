@@ -13,6 +13,7 @@ It prints a line for each landmark, such as `Bald Peak: labeled at pixel 318 118
     $ ./lookout locate view.png 318 120
     cell      column 627, row 35
     bearing   31.80 degrees
+    angle     2.45 degrees
     distance  12900.0 m
     position  518812.7 east, 4422948.6 north
 

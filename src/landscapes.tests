@@ -57,7 +57,13 @@ pub fn ppm_of(columns: Int, rows: Int, color_at: fn(Int, Int) -> [u8; 3]) -> Lis
 }
 
 pub fn frame_of(view: View) -> Frame {
-  Frame { placement: view.placement, width: view.width, height: view.height, top: 0 }
+  Frame {
+    placement: view.placement,
+    width: view.width,
+    height: view.height,
+    top: 0,
+    rows_up: u32(view.rows_up),
+  }
 }
 
 // Reads a column of a view as locate does.

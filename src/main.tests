@@ -113,13 +113,13 @@ test "locate names the ground at a pixel, with only the picture to go on" with s
     _ = run_command(draw_command)
     write_file("h.asc", "")
     expect run_command("locate v.png 90 0") == CommandResult {
-      stdout: "cell      column 4, row 1\nbearing   90.00 degrees\ndistance  300.0 m\n"
-        + "position  5450.0 east, 8150.0 north\n",
+      stdout: "cell      column 4, row 1\nbearing   90.00 degrees\nangle     9.41 degrees\n"
+        + "distance  300.0 m\nposition  5450.0 east, 8150.0 north\n",
     }
 
     expect run_command("locate v.png 180 15") == CommandResult {
-      stdout: "cell      column 1, row 2\nbearing   180.00 degrees\ndistance  125.0 m\n"
-        + "position  5150.0 east, 8025.0 north\n",
+      stdout: "cell      column 1, row 2\nbearing   180.00 degrees\nangle     -5.48 degrees\n"
+        + "distance  125.0 m\nposition  5150.0 east, 8025.0 north\n",
     }
   })
 }
@@ -128,13 +128,24 @@ test "locate names no cell for sky, and points to the skyline" with scenarios {
   with_tool(() => {
     _ = run_command(draw_command)
     expect run_command("locate v.png 270 13") == CommandResult {
-      stdout: "cell      none (sky)\nbearing   270.00 degrees\nskyline   pixel 270 14\n",
+      stdout: "cell      none (sky)\nbearing   270.00 degrees\nangle     -3.50 degrees\n"
+        + "skyline   pixel 270 14\n",
     }
 
     // From the map's west edge, there's no ground at all to the west.
     _ = run_command("{draw_command} --at 5000 8150")
-    expect run_command("locate v.png 270 30")
-      == CommandResult { stdout: "cell      none (sky)\nbearing   270.00 degrees\n" }
+    expect run_command("locate v.png 270 30") == CommandResult {
+      stdout: "cell      none (sky)\nbearing   270.00 degrees\nangle     -19.69 degrees\n",
+    }
+  })
+}
+
+test "an angle that rounds to zero has no sign" with scenarios {
+  with_tool(() => {
+    // Level is between rows 99 and 100, whose middles are just under 0.005 degrees from it.
+    _ = run_command("{draw_command} --flat --width 36000 --up 1 --down 1")
+    expect run_command("locate v.png 0 100").stdout.contains("\nangle     0.00 degrees\n")
+    expect run_command("locate v.png 0 101").stdout.contains("\nangle     -0.01 degrees\n")
   })
 }
 
@@ -158,6 +169,7 @@ test "only the landmark that's seen is labeled, and locate allows for the labels
     expect picture.get(90, 26) == Color { red: 200, green: 30, blue: 30 }
     expect picture.get(90, 27) == Color { red: 4, green: 1, blue: 99 }
     expect run_command("locate v.png 90 27").stdout.starts_with("cell      column 4, row 1\n")
+    expect run_command("locate v.png 90 27").stdout.contains("\nangle     9.41 degrees\n")
     expect run_command("locate v.png 90 26").stdout.ends_with("skyline   pixel 90 27\n")
     expect run_command("locate v.png 90 21")
       == refused("v.png: pixel 90 21 isn't in the view, where x is 0 to 359 and y is 22 to 57")
@@ -196,16 +208,21 @@ test "a picture can be located while it's being redrawn" with scenarios {
   })
 }
 
-// The last release to write the first layout drew this, with --flat --up 1 --down 2.
+// The last releases to write the first layout, and to save no angles, drew these with
+// --flat --up 1 --down 2.
 const first_layout_picture: [u8] = embed "first_layout.png"
+const picture_without_angles: [u8] = embed "without_angles.png"
 
-test "a picture in the first layout is located as a new one is" with scenarios {
+test "a picture from an earlier version is located as a new one is, but with no angle"
+    with scenarios {
   with_tool(() => {
-    write_file("old.png", first_layout_picture)
+    write_file("old.png", each(first_layout_picture, picture_without_angles))
     _ = run_command("{draw_command} --flat --up 1 --down 2")
     for pixel in ["90 0", "90 2", "270 1", "100 2", "360 0", "0 3"] {
       (before, now) = (run_command("locate old.png {pixel}"), run_command("locate v.png {pixel}"))
-      expect before.stdout == now.stdout and before.stderr.replace("old.png", "v.png") == now.stderr
+      kept = now.stdout.lines().filter(line => not line.starts_with("angle "))
+      expect before.stdout == kept.map(line => "{line}\n").join("")
+      expect before.stderr.replace("old.png", "v.png") == now.stderr
     }
 
     expect run_command("locate old.png 90 0").stdout.starts_with("cell      column 3, row 1\n")

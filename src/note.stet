@@ -16,6 +16,7 @@ import ./wedge { read_column, wedge_width }
 
 const tag = "wedges\n"
 
+// rows_up is none in a picture that was drawn before locate gave angles.
 data Head {
   placement: Placement,
   origin: Point,
@@ -23,6 +24,7 @@ data Head {
   height: u32,
   top: u32,
   wedge_sizes: List<u32>,
+  rows_up: u32?,
 } where wedge_sizes.size == width.ceil_div(wedge_width)
 
 Head is Bytes { is_saved = true }
@@ -30,6 +32,7 @@ Head is Bytes { is_saved = true }
 // top is the picture's row at which the view begins.
 fn Head.new(view: View, top: Size) -> Head {
   claim result.is_of(view) and result.top == top
+  claim result.rows_up is some(rows) and rows == view.rows_up
 
   Head {
     placement: view.placement,
@@ -38,6 +41,7 @@ fn Head.new(view: View, top: Size) -> Head {
     height: u32(view.height),
     top: u32(top),
     wedge_sizes: view.wedges.map(wedge => u32(wedge.runs().size)),
+    rows_up: u32(view.rows_up),
   }
 }
 
@@ -62,7 +66,14 @@ pub fn look_up(note: Note, x: Int) -> (Frame, Sightings?) {
 
   head_size = note.read(tag.size, 4).load_be32(0)
   head = bytes.try_decode<Head>(note.read(tag.size + 4, head_size)) else fail Unreadable.damaged
-  frame = Frame { placement: head.placement, width: head.width, height: head.height, top: head.top }
+  frame = Frame {
+    placement: head.placement,
+    width: head.width,
+    height: head.height,
+    top: head.top,
+    rows_up: head.rows_up,
+  }
+
   if not (0 <= x < head.width) { return (frame, none) }
 
   wedge = x / wedge_width
@@ -122,6 +133,7 @@ fn look_up_in_first_layout(note: Note, x: Int) -> (Frame, Sightings?) {
     width: view.columns.size,
     height: view.height,
     top: drawn.top,
+    rows_up: none,
   }
 
   (frame, view.columns.get(x).map(column => Sightings { ray: column.ray, steps: column.steps }))

@@ -1,10 +1,12 @@
 // Says which ground a pixel of the picture shows.
+import math { tau }
 import ./placement { CellSize, Placement }
 import ./ray { Ray, Step, steps_per_cell }
 import ./terrain { Point }
 
 // The view's size in pixels. top is the picture's row at which it begins, below the labels.
-pub data Frame { placement: Placement, width: Size, height: Size, top: u32 }
+// rows_up is how many of its rows are above level, which older pictures don't say.
+pub data Frame { placement: Placement, width: Size, height: Size, top: u32, rows_up: u32? }
 
 // What one column shows. steps has the step of each ground pixel, from the bottom up.
 pub data Sightings { ray: Ray, steps: List<u32> }
@@ -38,6 +40,12 @@ pub fn Frame.skyline(self, column: Sightings) -> Size? {
   if column.steps.is_empty() { none } else { @height - column.steps.size }
 }
 
+// Returns the degrees above level of the middle of a row. y counts down from the top of the view.
+pub fn Frame.angle(self, y: Size) -> F64? {
+  pixels_up = F64(try @rows_up) - F64(y) - 0.5
+  (pixels_up * tau / F64(@width)).atan().to_degrees()
+}
+
 // Says which pixels can be located, for a message.
 pub fn Frame.extent(self) -> Text {
   "the view, where x is 0 to {@width - 1} and y is {@top} to {@top + @height - 1}"
@@ -48,16 +56,24 @@ pub fn Frame.extent(self) -> Text {
 pub fn Frame.describe(self, column: Sightings, x: Size, y: Int) -> Text? {
   if not (@top <= y < @top + @height) { return none }
   bearing = "bearing   {(360.0 * F64(x) / F64(@width)).to_fixed(2)} degrees\n"
+  angle = @angle(y - @top).map(degrees => "angle     {to_decimal(degrees, 2)} degrees\n") else ""
   spot = @spot(column, y - @top) else {
     // Smoke against the sky is rising behind the skyline, so that's the pixel to ask about next.
     skyline = @skyline(column).map(row => "skyline   pixel {x} {@top + row}\n") else ""
-    return "cell      none (sky)\n{bearing}{skyline}"
+    return "cell      none (sky)\n{bearing}{angle}{skyline}"
   }
 
   cell = spot.point.cell()
   position = @placement.position(spot.point)
   "cell      column {cell.column}, row {cell.row}\n"
     + bearing
+    + angle
     + "distance  {spot.distance.to_fixed(1)} m\n"
     + "position  {position.east.to_fixed(1)} east, {position.north.to_fixed(1)} north\n"
+}
+
+// This is to_fixed, but a number that rounds to zero has no sign.
+pub fn to_decimal(number: F64, places: Size) -> Text {
+  digits = number.abs().to_fixed(places)
+  if number < 0.0 and digits != 0.0.to_fixed(places) { "-{digits}" } else { digits }
 }

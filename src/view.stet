@@ -12,13 +12,15 @@ import ./tiles { tile_of, tile_side, tiles_across }
 import ./track { Track }
 import ./wedge { Wedge, column_in, step_in, wedge_width }
 
-// cut_short counts the columns in which the view ends at a hole. tiles_in_view has a flag for
-// each tile of colors, which is set for all that any pixel shows, and for some beside those.
+// rows_up counts the rows above level, and cut_short the columns in which the view ends at a hole.
+// tiles_in_view has a flag for each tile of colors, which is set for all that any pixel shows, and
+// for some beside those.
 pub type View {
   pub readonly placement: Placement,
   pub readonly origin: Point,
   pub readonly width: Width,
   pub readonly height: Size,
+  pub readonly rows_up: Size,
   pub readonly rays: List<Ray>,
   pub readonly wedges: List<Wedge>,
   pub readonly cut_short: Size,
@@ -80,6 +82,7 @@ pub fn View.survey(peaks: Peaks, placement: Placement, camera: Camera) -> View {
   require placement.columns == peaks.terrain.columns, placement.rows == peaks.terrain.rows
   require peaks.terrain.has(camera.origin)
   claim result.width == camera.width and result.height == camera.rows()
+  claim result.rows_up == camera.rows_up
   claim result.origin == camera.origin and identical(result.placement, placement)
 
   // Every pixel has the nearest ground on its line of sight, or is sky because there's none.
@@ -144,6 +147,7 @@ pub fn View.survey(peaks: Peaks, placement: Placement, camera: Camera) -> View {
     origin: camera.origin,
     width: camera.width,
     height: camera.rows(),
+    rows_up: camera.rows_up,
     rays,
     wedges,
     cut_short,

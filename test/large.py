@@ -102,12 +102,15 @@ def check(columns, rows, east, north, width, tilt, eye):
         for x in (width // 4, rng.randrange(width)):
             answer = run("locate", "v.png", x, y)
             assert run("locate", "shaded.png", x, y) == answer
+            angle = float(re.search(r"^angle     (.*) degrees$", answer, re.M)[1])
+            rise = (height / 2 - y - 0.5) * math.tau / width
+            assert abs(angle - math.degrees(math.atan(rise))) < 0.006, (y, answer)
             kinds.add("sky" in answer)
             if "sky" in answer:
                 assert colors[x] == SKY, (x, y, answer)
                 continue
 
-            column, row, bearing, distance, there_east, there_north = map(
+            column, row, bearing, _, distance, there_east, there_north = map(
                 float, re.findall(r"[\d.]+", answer))
             assert int.from_bytes(bytes(colors[x]), "big") == row * columns + column, (x, y, answer)
             assert abs(bearing - 360 * x / width) < 0.006, answer
