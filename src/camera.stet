@@ -30,6 +30,31 @@ type HalfPitch = Int where 1 <= it <= 1 << 32
 
 pub type Misplaced = off_map | on_hole
 
+// Where the lookout stands, and what all of its lines of sight have in common.
+pub data Station { origin: Point, step_meters: F64, eye: Eye, bend: Bend }
+
+pub fn Station.new(
+  terrain: Terrain,
+  placement: Placement,
+  position: Position,
+  eye: Clearance,
+) -> Station fails Misplaced {
+  origin = placement.point(position) else fail :off_map
+  ground = terrain.ground(origin) else fail :on_hole
+  step_meters = placement.cell_size / F64(steps_per_cell)
+  Station {
+    origin,
+    step_meters,
+    eye: ground + to_altitude(eye),
+    bend: to_altitude(step_meters * step_meters * (1.0 - refraction) / (2.0 * earth_radius)),
+  }
+}
+
+// Returns the line of sight that's this far above level.
+pub fn Station.sight(self, degrees: F64) -> Sight {
+  Sight { eye: @eye, slope: to_altitude(@step_meters * degrees.to_radians().tan()), bend: @bend }
+}
+
 // half_pitch is the slope that half a pixel makes.
 pub type Camera {
   pub readonly origin: Point,
@@ -49,9 +74,8 @@ pub fn Camera.new(terrain: Terrain, placement: Placement, setup: Setup) -> Camer
       and result.eye == ground + to_altitude(setup.eye)
   }
 
-  origin = placement.point(setup.position) else fail :off_map
-  ground = terrain.ground(origin) else fail :on_hole
-  step_meters = placement.cell_size / F64(steps_per_cell)
+  Station { origin, step_meters, eye, bend } =
+    Station(terrain, placement, setup.position, setup.eye)
   radius = F64(setup.width) / tau
 
   Camera {
@@ -60,8 +84,8 @@ pub fn Camera.new(terrain: Terrain, placement: Placement, setup: Setup) -> Camer
     rows_up: nearest(radius * setup.up.to_radians().tan()),
     rows_down: nearest(radius * setup.down.to_radians().tan()),
     step_meters,
-    eye: ground + to_altitude(setup.eye),
-    bend: to_altitude(step_meters * step_meters * (1.0 - refraction) / (2.0 * earth_radius)),
+    eye,
+    bend,
     half_pitch: to_altitude(step_meters / radius / 2.0),
   }
 }

@@ -3,7 +3,7 @@ import cli
 import io
 import system
 import ./ascii_grid
-import ./camera { Camera, Clearance, Setup, Tilt, Width }
+import ./camera { Camera, Clearance, Misplaced, Setup, Station, Tilt, Width }
 import ./drawing { Drawing }
 import ./landmarks { Landmark }
 import ./note
@@ -11,13 +11,17 @@ import ./peaks { Peaks }
 import ./placement { Placement, Position }
 import ./png
 import ./ppm { Raster }
+import ./ray { Bearing }
 import ./saving
+import ./smoke { Angle, AngleError, Reading, Search }
 import ./source { Source }
 
-// Draws the view from a fire lookout, and finds the ground that any pixel of it shows.
+// Draws the view from a fire lookout, and finds the ground that a pixel shows or a smoke rises
+// from.
 type Command =
   | draw(heights: cli.File, colors: cli.File, Draw)  // draw from an ESRI ASCII grid and a PPM
   | locate(picture: cli.File, x: Int, y: Int)  // find the ground at a pixel of a drawn picture
+  | smoke(heights: cli.File, Smoke)  // say where the fire under a smoke can be
 
 data Draw {
   at: (F64, F64),         // where the lookout is, in the grid's meters
@@ -30,6 +34,14 @@ data Draw {
   flat: Bool,             // paint exactly the cells' colors, with no light or haze
 }
 
+data Smoke {
+  at: (F64, F64),           // where the lookout is, in the grid's meters
+  bearing: Bearing,         // toward the smoke, clockwise from the grid's north
+  angle: Angle,             // of the lowest smoke in sight, negative below level
+  error: AngleError = 0.2,  // how far the angle may be out
+  eye: Clearance = 15.0,    // the eye's height above the ground
+}
+
 Command is cli.Cli
 
 Draw is cli.Cli {
@@ -40,6 +52,14 @@ Draw is cli.Cli {
   width as "--width PIXELS"
   up as "--up DEGREES"
   down as "--down DEGREES"
+}
+
+Smoke is cli.Cli {
+  at as "--at EAST NORTH"
+  bearing as "--bearing DEGREES"
+  angle as "--angle DEGREES"
+  error as "--error DEGREES"
+  eye as "--eye METERS"
 }
 
 // A message for the user, about something that they gave.
@@ -63,6 +83,7 @@ fn run(command: Command) {
   match command {
     :draw(heights, colors, options) => draw(heights, colors, options)
     :locate(picture, x, y) => locate(picture, x, y)
+    :smoke(heights, options) => find_fire(heights, options)
   }
 }
 
@@ -128,13 +149,15 @@ fn set_up_camera(grid: ascii_grid.Grid, options: Draw) -> Camera {
     down: options.down,
   }
 
-  Camera(grid.terrain, grid.placement, setup) catch e {
-    fail Refusal {
-      message: match e {
-        :off_map => "--at is off the map, which covers {grid.placement.extent()}"
-        :on_hole => "--at is in or beside a cell with no height"
-      },
-    }
+  Camera(grid.terrain, grid.placement, setup) catch e { fail refuse_lookout(e, grid.placement) }
+}
+
+fn refuse_lookout(reason: Misplaced, placement: Placement) -> Refusal {
+  Refusal {
+    message: match reason {
+      :off_map => "--at is off the map, which covers {placement.extent()}"
+      :on_hole => "--at is in or beside a cell with no height"
+    },
   }
 }
 
@@ -159,6 +182,20 @@ fn locate(file: cli.File, x: Int, y: Int) {
   source.fail_if_changed()
   answer = if column is some(seen) { frame.describe(seen, x, y) } else { none }
   io.write_stdout(answer else fail refuse(file, "pixel {x} {y} isn't in {frame.extent()}"))
+}
+
+fn find_fire(heights_file: cli.File, options: Smoke) {
+  claim never uses files except [files.read]
+
+  grid = read_grid(heights_file)
+  position = Position { east: options.at.0, north: options.at.1 }
+  station = Station(grid.terrain, grid.placement, position, options.eye) catch e {
+    fail refuse_lookout(e, grid.placement)
+  }
+
+  reading = Reading { bearing: options.bearing, angle: options.angle, error: options.error }
+  search = Search(Peaks(take grid.terrain), grid.placement, station, reading)
+  io.write_stdout(search.describe())
 }
 
 fn refuse(file: cli.File, reason: Str) -> Refusal { Refusal { message: "{file.text()}: {reason}" } }

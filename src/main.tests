@@ -228,3 +228,130 @@ test "a picture from an earlier version is located as a new one is, but with no 
     expect run_command("locate old.png 90 0").stdout.starts_with("cell      column 3, row 1\n")
   })
 }
+
+// Three rows alike, of 100 m cells. From the west end, there are crests 500, 1,200 and 1,700 m
+// away.
+const range_row =
+  "500 450 420 420 450 480 440 400 380 380 400 420 438 400 380 400 450 500 480 470\n"
+
+const range_marks = """
+  name,east,north,height
+  Elk Knob,1320,4930,10
+  Bald Peak,2750,5150,10
+  Ranger Station,2150,5120,10
+
+  """
+
+fn write_range(row: Str) {
+  write_file(
+    "h.asc",
+    "ncols 20\nnrows 3\nxllcorner 1000\nyllcorner 5000\ncellsize 100\n" + row.repeat(3),
+  )
+}
+
+const smoke_command = "smoke h.asc --at 1050 5150 --bearing 90"
+
+fn printed(lines: [Str]) -> CommandResult {
+  CommandResult { stdout: lines.map(line => "{line}\n").join("") }
+}
+
+test "smoke gives the ground at the angle minus and plus the error" with scenarios {
+  with_tool(() => {
+    write_range(range_row)
+    expect run_command("{smoke_command} --angle -4") == printed([
+      "nearest   500.0 m at 1550.0 east, 5150.0 north",
+      "farthest  1200.0 m at 2250.0 east, 5150.0 north",
+    ])
+
+    expect run_command("{smoke_command} --angle -4 --error 0") == printed([
+      "nearest   1175.0 m at 2225.0 east, 5150.0 north",
+      "farthest  1175.0 m at 2225.0 east, 5150.0 north",
+    ])
+  })
+}
+
+test "smoke says what a line that meets no ground goes beyond" with scenarios {
+  with_tool(() => {
+    write_range(range_row)
+    expect run_command("{smoke_command} --angle -0.5") == printed([
+      "nearest   1700.0 m at 2750.0 east, 5150.0 north",
+      "farthest  1925.0 m at 2975.0 east, 5150.0 north, or beyond the map",
+    ])
+
+    expect run_command("smoke h.asc --at 1000 5150 --bearing 270 --angle -45") == printed([
+      "nearest   0.0 m at 1000.0 east, 5150.0 north, or beyond the map",
+      "farthest  0.0 m at 1000.0 east, 5150.0 north, or beyond the map",
+    ])
+
+    write_range(range_row.replace("380 400 450", "380 -9999 450"))
+    expect run_command("smoke h.asc --at 1060 5150 --bearing 90 --angle -2") == printed([
+      "nearest   1375.0 m at 2435.0 east, 5150.0 north, or beyond cells with no height",
+      "farthest  1375.0 m at 2435.0 east, 5150.0 north, or beyond cells with no height",
+    ])
+
+    expect run_command("smoke h.asc --at 2440 5150 --bearing 90 --angle -2") == printed([
+      "nearest   0.0 m at 2440.0 east, 5150.0 north, or beyond cells with no height",
+      "farthest  0.0 m at 2440.0 east, 5150.0 north, or beyond cells with no height",
+    ])
+  })
+}
+
+test "smoke takes its options up to their limits, and no further" with scenarios {
+  with_tool(() => {
+    write_range(range_row)
+    for good in ["--angle -45 --error 5", "--angle 45 --error 5", "--bearing 0", "--bearing 360"] {
+      expect run_command("{smoke_command} --angle 0 {good}").exit_code == 0
+    }
+
+    for (option, values) in [
+      ("--angle", ["-45.01", "45.01", "nan"]),
+      ("--error", ["-0.01", "6", "nan"]),
+      ("--bearing", ["-0.01", "360.01", "nan"]),
+      ("--eye", ["-0.01", "12001", "nan"]),
+    ] {
+      for value in values {
+        answer = run_command("{smoke_command} --angle -4 {option} {value}")
+        expect answer.exit_code == 2 and answer.stdout == "" and answer.stderr.contains(option)
+      }
+    }
+
+    expect run_command(smoke_command).exit_code == 2
+  })
+}
+
+test "smoke refuses the inputs that draw does" with scenarios {
+  with_tool(() => {
+    (grid, options) = each(
+      (heights, "--at 4999 8150"),
+      (heights.replace("60", "-9999"), "--at 5450 8150"),
+      ("{heights} 0", "--at 5150 8150"),
+    )
+
+    write_file("h.asc", grid)
+    answer = run_command("smoke h.asc --bearing 90 --angle 0 {options}")
+    expect answer.exit_code == 1 and answer == run_command("{draw_command} {options}")
+  })
+}
+
+test "a pixel can serve as a sighting" with scenarios {
+  with_tool(() => {
+    write_range(range_row)
+    write_file("c.ppm", "P6 20 3 255\n" + "0d2".repeat(60))
+    write_file("l.csv", range_marks)
+    expect run_command("draw h.asc c.ppm --at 1050 5150 --landmarks l.csv -o v.png") == printed([
+      "Elk Knob: off the map",
+      "Bald Peak: labeled at pixel 900 124",
+      "Ranger Station: hidden by nearer ground",
+    ])
+
+    expect run_command("locate v.png 900 163") == printed([
+      "cell      column 5, row 1",
+      "bearing   90.00 degrees",
+      "angle     -4.04 degrees",
+      "distance  500.0 m",
+      "position  1550.0 east, 5150.0 north",
+    ])
+
+    expect run_command("{smoke_command} --angle -4.04").stdout.starts_with("nearest   500.0 m")
+  })
+}

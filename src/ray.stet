@@ -14,6 +14,9 @@ pub type Step32 = i32 where 0 <= it <= max_steps
 type Stride = Int where -step_length <= it <= step_length
 pub type Stride32 = i32 where -step_length <= it <= step_length
 
+// This is clockwise from north.
+pub type Bearing = F64 where 0.0 <= it <= 360.0, "has to be from 0 to 360 degrees"
+
 // Each step moves the ray by x and y.
 pub data Ray { origin: Point, x: Stride, y: Stride }
 

@@ -1,0 +1,87 @@
+// Finds the stretch of a bearing that the fire under a smoke can be on.
+//
+// Rising smoke first shows where it clears its own ground and all that's nearer. So it can't first
+// show above a line of sight before that line meets the ground, nor below one after.
+import ./march { first_stop, meets, passes }
+import ./peaks { Peaks }
+import ./ray { Ray, Sight, Step, max_steps }
+import ./terrain { Terrain }
+
+// What ends the known ground.
+pub table Edge | text: Str {
+  map          | "the map"
+  hole         | "cells with no height"
+}
+
+// Where a line of sight meets the ground. If it never does, step is the last that's known, and
+// beyond says what comes next.
+pub data Bound { step: Step, beyond: Edge? }
+
+pub data Stretch { nearest: Bound, farthest: Bound }
+
+// Whether there's known ground at each step up to last.
+pub spec fn is_known(terrain: Terrain, ray: Ray, last: Int) -> Bool {
+  every step in 1..=last {
+    terrain.surface(ray.origin.x + ray.x * step, ray.origin.y + ray.y * step) is not none
+  }
+}
+
+spec fn Bound.is_for(self, terrain: Terrain, ray: Ray, sight: Sight) -> Bool {
+  edge = @beyond else return meets(terrain, ray, sight, @step)
+  (x, y) = (ray.origin.x + ray.x * (@step + 1), ray.origin.y + ray.y * (@step + 1))
+  terrain.surface(x, y) is none
+    and (edge == :hole) == terrain.covers(x, y)
+    and every step in 1..=@step { passes(terrain, ray, sight, step) }
+}
+
+fn Bound.new(peaks: Peaks, ray: Ray, sight: Sight) -> Bound {
+  require peaks.terrain.has(ray.origin)
+  claim result.is_for(peaks.terrain, ray, sight)
+
+  end = ray.exit(peaks.terrain.columns, peaks.terrain.rows)
+  if end == max_steps { panic("a ray leaves the map") }
+  stop = first_stop(peaks, ray, sight, 1, end) else return Bound { step: end - 1, beyond: :map }
+  if peaks.terrain.ground(ray.point(stop)) is none {
+    return Bound { step: stop - 1, beyond: :hole }
+  }
+
+  Bound { step: stop, beyond: none }
+}
+
+// Whether smoke that rises from a step first shows above the low line and below the high one.
+spec fn shows_between(terrain: Terrain, ray: Ray, low: Sight, high: Sight, step: Int) -> Bool {
+  (any nearer in 1..=step { not passes(terrain, ray, low, nearer) })
+    and every nearer in 1..=step { passes(terrain, ray, high, nearer) }
+}
+
+spec fn Stretch.has(self, step: Int) -> Bool { @nearest.step <= step <= @farthest.step }
+
+// The lowest smoke in sight is somewhere from the low line to the high one.
+pub fn Stretch.new(peaks: Peaks, ray: Ray, low: Sight, high: Sight) -> Stretch {
+  require peaks.terrain.has(ray.origin)
+  claim result.nearest.is_for(peaks.terrain, ray, low)
+  claim result.farthest.is_for(peaks.terrain, ray, high)
+  claim is_known(peaks.terrain, ray, result.farthest.step)
+
+  // The fire is never left out.
+  claim every step: Int {
+    if shows_between(peaks.terrain, ray, low, high, step) { result.has(step) }
+  }
+
+  // Nor is the ground that a pixel shows, if its line of sight is between the two.
+  claim every pixel: Sight {
+    every step: Int {
+      if is_at_most(low, pixel)
+          and is_at_most(pixel, high)
+          and meets(peaks.terrain, ray, pixel, step) {
+        result.has(step)
+      }
+    }
+  }
+
+  Stretch { nearest: Bound(peaks, ray, low), farthest: Bound(peaks, ray, high) }
+}
+
+spec fn is_at_most(lower: Sight, higher: Sight) -> Bool {
+  lower.eye == higher.eye and lower.bend == higher.bend and lower.slope <= higher.slope
+}
