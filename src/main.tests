@@ -255,12 +255,14 @@ fn printed(lines: [Str]) -> CommandResult {
   CommandResult { stdout: lines.map(line => "{line}\n").join("") }
 }
 
-test "smoke gives the ground at the angle minus and plus the error" with scenarios {
+test "smoke gives the ground at the angle minus and plus the error, and the ridges between"
+    with scenarios {
   with_tool(() => {
     write_range(range_row)
     expect run_command("{smoke_command} --angle -4") == printed([
       "nearest   500.0 m at 1550.0 east, 5150.0 north",
       "farthest  1200.0 m at 2250.0 east, 5150.0 north",
+      "ridge     500.0 m at 1550.0 east, 5150.0 north, hides to 1150.0 m",
     ])
 
     expect run_command("{smoke_command} --angle -4 --error 0") == printed([
@@ -276,6 +278,7 @@ test "smoke says what a line that meets no ground goes beyond" with scenarios {
     expect run_command("{smoke_command} --angle -0.5") == printed([
       "nearest   1700.0 m at 2750.0 east, 5150.0 north",
       "farthest  1925.0 m at 2975.0 east, 5150.0 north, or beyond the map",
+      "ridge     1700.0 m at 2750.0 east, 5150.0 north, hides to 1925.0 m",
     ])
 
     expect run_command("smoke h.asc --at 1000 5150 --bearing 270 --angle -45") == printed([
@@ -292,6 +295,17 @@ test "smoke says what a line that meets no ground goes beyond" with scenarios {
     expect run_command("smoke h.asc --at 2440 5150 --bearing 90 --angle -2") == printed([
       "nearest   0.0 m at 2440.0 east, 5150.0 north, or beyond cells with no height",
       "farthest  0.0 m at 2440.0 east, 5150.0 north, or beyond cells with no height",
+    ])
+  })
+}
+
+test "what a ridge hides ends at a hole" with scenarios {
+  with_tool(() => {
+    write_range(range_row.replace("380 380", "380 -9999"))
+    expect run_command("smoke h.asc --at 1050 5150 --bearing 90 --angle -4") == printed([
+      "nearest   500.0 m at 1550.0 east, 5150.0 north",
+      "farthest  775.0 m at 1825.0 east, 5150.0 north, or beyond cells with no height",
+      "ridge     500.0 m at 1550.0 east, 5150.0 north, hides to 775.0 m",
     ])
   })
 }

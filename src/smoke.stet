@@ -1,9 +1,10 @@
 // Says where the fire under a smoke can be, from what a fire finder reads.
 import ./camera { Station }
-import ./panorama { Spot, to_decimal }
+import ./panorama { Spot, distance_at, to_decimal }
 import ./peaks { Peaks }
 import ./placement { Placement, Position }
 import ./ray { Bearing, Ray, Step }
+import ./ridges { Ridge, hides }
 import ./stretch { Bound, Stretch }
 
 pub type Angle = F64 where -45.0 <= it <= 45.0, "has to be from -45 to 45 degrees"
@@ -13,7 +14,7 @@ pub type AngleError = F64 where 0.0 <= it <= 5.0, "has to be from 0 to 5 degrees
 pub data Reading { bearing: Bearing, angle: Angle, error: AngleError }
 
 // The ground along a reading's bearing that the fire can be on.
-pub data Search { placement: Placement, ray: Ray, stretch: Stretch }
+pub data Search { placement: Placement, ray: Ray, stretch: Stretch, ridges: List<Ridge> }
 
 pub fn Search.new(
   peaks: Peaks,
@@ -21,16 +22,31 @@ pub fn Search.new(
   station: Station,
   reading: Reading,
 ) -> Search {
+  // Every ridge given is in view, and all that it's said to hide is hidden.
+  claim every ridge in result.ridges {
+    hides(peaks.terrain, station, result.ray, ridge.crest, ridge.hides_to)
+  }
+
   ray = Ray.toward(station.origin, reading.bearing.to_radians())
   low = station.sight(reading.angle - reading.error)
   high = station.sight(reading.angle + reading.error)
-  Search { placement, ray, stretch: Stretch(peaks, ray, low, high) }
+  stretch = Stretch(peaks, ray, low, high)
+
+  // The farthest step is in view or the last that's known, so no ridge before it hides past it.
+  found = ridges.find(peaks.terrain, station, ray, stretch.nearest.step, stretch.farthest.step)
+  Search { placement, ray, stretch, ridges: found }
 }
 
 // Returns lines of a name and a value.
 pub fn Search.describe(self) -> Text {
-  "nearest   {@describe_bound(@stretch.nearest)}\n"
-    + "farthest  {@describe_bound(@stretch.farthest)}\n"
+  var lines = "nearest   {@describe_bound(@stretch.nearest)}\n"
+  lines.add("farthest  {@describe_bound(@stretch.farthest)}\n")
+  for ridge in @ridges {
+    end = distance_at(@placement.cell_size, ridge.hides_to)
+    lines.add("ridge     {@place(ridge.crest).describe()}, hides to {end.to_fixed(1)} m\n")
+  }
+
+  lines
 }
 
 fn Search.describe_bound(self, bound: Bound) -> Text {
