@@ -4,6 +4,7 @@ import io
 import system
 import ./ascii_grid
 import ./camera { Camera, Clearance, Misplaced, Setup, Station, Tilt, Width }
+import ./crossing { Anywhere, Heading }
 import ./drawing { Drawing }
 import ./landmarks { Landmark }
 import ./note
@@ -35,11 +36,12 @@ data Draw {
 }
 
 data Smoke {
-  at: (F64, F64),           // where the lookout is, in the grid's meters
-  bearing: Bearing,         // toward the smoke, clockwise from the grid's north
-  angle: Angle,             // of the lowest smoke in sight, negative below level
-  error: AngleError = 0.2,  // how far the angle may be out
-  eye: Clearance = 15.0,    // the eye's height above the ground
+  at: (F64, F64),                         // where the lookout is, in the grid's meters
+  bearing: Bearing,                       // toward the smoke, clockwise from the grid's north
+  angle: Angle,                           // of the lowest smoke in sight, negative below level
+  error: AngleError = 0.2,                // how far the angle may be out
+  eye: Clearance = 15.0,                  // the eye's height above the ground
+  cross: (Anywhere, Anywhere, Bearing)?,  // a second lookout, and its bearing to the smoke
 }
 
 Command is cli.Cli
@@ -60,6 +62,7 @@ Smoke is cli.Cli {
   angle as "--angle DEGREES"
   error as "--error DEGREES"
   eye as "--eye METERS"
+  cross as "--cross EAST NORTH BEARING"
 }
 
 // A message for the user, about something that they gave.
@@ -195,7 +198,13 @@ fn find_fire(heights_file: cli.File, options: Smoke) {
 
   reading = Reading { bearing: options.bearing, angle: options.angle, error: options.error }
   search = Search(Peaks(take grid.terrain), grid.placement, station, reading)
-  io.write_stdout(search.describe())
+  var report = search.describe()
+  if options.cross is some((east, north, bearing)) {
+    ours = Heading { from: position, bearing: options.bearing }
+    report.add(search.describe_crossing(ours, Heading { from: Position { east, north }, bearing }))
+  }
+
+  io.write_stdout(report)
 }
 
 fn refuse(file: cli.File, reason: Str) -> Refusal { Refusal { message: "{file.text()}: {reason}" } }

@@ -310,6 +310,50 @@ test "what a ridge hides ends at a hole" with scenarios {
   })
 }
 
+// Returns what's said of the crossing, from the range's west end.
+fn crossing_for(options: Str) -> Text {
+  lines = run_command("{smoke_command} {options}").stdout.lines().map(line => "{line}")
+  expect lines.last() is some(last) and last.starts_with("crossing  ")
+  lines[lines.size - 1].trim_prefix("crossing  ")
+}
+
+test "a crossing fits unless it's a whole meter outside the stretch" with scenarios {
+  with_tool(() => {
+    write_range(range_row)
+    for (options, expected) in [
+      ("-4 --cross 1515 9000 180", "465.0 m at 1515.0 east, 5150.0 north, 35 m too near"),
+      ("-4 --cross 1549.5 9000 180", "499.5 m at 1549.5 east, 5150.0 north, 1 m too near"),
+      ("-4 --cross 1549.6 9000 180", "499.6 m at 1549.6 east, 5150.0 north, fits"),
+      ("-4 --cross 2250.4 -9000 0", "1200.4 m at 2250.4 east, 5150.0 north, fits"),
+      ("-4 --cross 2250.5 -9000 360", "1200.5 m at 2250.5 east, 5150.0 north, 1 m too far"),
+      ("-4 --cross 2000 6000 20", "none"),
+
+      // Nothing is too far for a line that meets no ground, but it can still be too near.
+      ("-0.5 --cross 4000 9000 180", "2950.0 m at 4000.0 east, 5150.0 north, fits"),
+      ("9 --cross 2000 9000 180", "950.0 m at 2000.0 east, 5150.0 north, 975 m too near"),
+    ] {
+      expect crossing_for("--angle {options}") == expected
+    }
+
+    // This is 1e300 times 1 + tan(5 degrees).
+    farthest = crossing_for("--angle -4 --cross 1e300 1e300 175")
+    expect farthest.starts_with("1087488663") and farthest.ends_with(" m too far")
+  })
+}
+
+test "smoke looks along any bearing, from any eye" with scenarios {
+  with_tool(() => {
+    slope = List.filled_by(64, at => "{475 - 5 * (at % 8) - 20 * (at / 8)}").join(" ")
+    write_file("h.asc", "ncols 8\nnrows 8\nxllcorner 1000\nyllcorner 5000\ncellsize 100\n{slope}")
+    sighting = "--at 1650 5150 --bearing 330 --angle 4 --error 1 --eye 30"
+    expect run_command("smoke h.asc {sighting} --cross 1000 5700 90") == printed([
+      "nearest   225.0 m at 1537.5 east, 5344.9 north",
+      "farthest  275.0 m at 1512.5 east, 5388.2 north",
+      "crossing  635.1 m at 1332.5 east, 5700.0 north, 360 m too far",
+    ])
+  })
+}
+
 test "smoke takes its options up to their limits, and no further" with scenarios {
   with_tool(() => {
     write_range(range_row)
@@ -321,6 +365,7 @@ test "smoke takes its options up to their limits, and no further" with scenarios
       ("--angle", ["-45.01", "45.01", "nan"]),
       ("--error", ["-0.01", "6", "nan"]),
       ("--bearing", ["-0.01", "360.01", "nan"]),
+      ("--cross", ["0 0 -0.01", "0 0 360.01", "0 0 nan", "nan 0 0", "0 inf 0", "0 0"]),
       ("--eye", ["-0.01", "12001", "nan"]),
     ] {
       for value in values {

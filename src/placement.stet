@@ -6,6 +6,12 @@ pub type Meters = F64 where -1e9 <= it <= 1e9, "has to be within a billion meter
 
 pub data Position { east: F64, north: F64 }
 
+// Lengths that are this close count as equal, so that the noise of rounding never settles a tie.
+pub const micrometer = 1e-6
+
+// A half rounds up.
+pub fn whole_meters(meters: F64) -> F64 { (meters + 0.5 + micrometer).floor() }
+
 // west and south are the grid's outer edges.
 pub data Placement { columns: Side, rows: Side, west: Meters, south: Meters, cell_size: CellSize }
 

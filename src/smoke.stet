@@ -1,8 +1,9 @@
 // Says where the fire under a smoke can be, from what a fire finder reads.
 import ./camera { Station }
+import ./crossing { Heading }
 import ./panorama { Spot, distance_at, to_decimal }
 import ./peaks { Peaks }
-import ./placement { Placement, Position }
+import ./placement { Placement, Position, whole_meters }
 import ./ray { Bearing, Ray, Step }
 import ./ridges { Ridge, hides }
 import ./stretch { Bound, Stretch }
@@ -51,6 +52,21 @@ pub fn Search.describe(self) -> Text {
 
 fn Search.describe_bound(self, bound: Bound) -> Text {
   @place(bound.step).describe() + (bound.beyond.map(edge => ", or beyond {edge.text}") else "")
+}
+
+// Returns the line for where a second lookout's bearing crosses ours.
+pub fn Search.describe_crossing(self, ours: Heading, theirs: Heading) -> Text {
+  distance = ours.crossing(theirs) else return "crossing  none\n"
+  place = Place { distance, position: ours.position_at(distance) }
+  "crossing  {place.describe()}, {@describe_fit(distance)}\n"
+}
+
+fn Search.describe_fit(self, distance: F64) -> Text {
+  short_by = whole_meters(@place(@stretch.nearest.step).distance - distance)
+  past_by = whole_meters(distance - @place(@stretch.farthest.step).distance)
+  if short_by > 0.0 { return "{short_by.to_fixed(0)} m too near" }
+  if past_by > 0.0 and @stretch.farthest.beyond is none { return "{past_by.to_fixed(0)} m too far" }
+  "fits"
 }
 
 // A position on the bearing, and how many meters it is from the lookout.
