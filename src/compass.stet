@@ -8,7 +8,8 @@ pub const ink = Color { red: 40, green: 40, blue: 48 }
 const long_tick = 9
 const short_tick = 4
 const padding = 3
-const points = ["N", "NE", "E", "SE", "S", "SW", "W", "NW"]
+
+pub const points = ["N", "NE", "E", "SE", "S", "SW", "W", "NW"]
 
 pub const compass_height = long_tick + text_height + 2 * padding
 

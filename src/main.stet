@@ -36,12 +36,13 @@ data Draw {
 }
 
 data Smoke {
-  at: (F64, F64),                         // where the lookout is, in the grid's meters
-  bearing: Bearing,                       // toward the smoke, clockwise from the grid's north
-  angle: Angle,                           // of the lowest smoke in sight, negative below level
-  error: AngleError = 0.2,                // how far the angle may be out
-  eye: Clearance = 15.0,                  // the eye's height above the ground
+  at: (F64, F64),  // where the lookout is, in the grid's meters
+  bearing: Bearing,  // toward the smoke, clockwise from the grid's north
+  angle: Angle,  // of the lowest smoke in sight, negative below level
+  error: AngleError = 0.2,  // how far the angle may be out
+  eye: Clearance = 15.0,  // the eye's height above the ground
   cross: (Anywhere, Anywhere, Bearing)?,  // a second lookout, and its bearing to the smoke
+  landmarks: cli.File?,  // a CSV as for draw, to give places from the closest landmark
 }
 
 Command is cli.Cli
@@ -63,6 +64,7 @@ Smoke is cli.Cli {
   error as "--error DEGREES"
   eye as "--eye METERS"
   cross as "--cross EAST NORTH BEARING"
+  landmarks as "--landmarks FILE"
 }
 
 // A message for the user, about something that they gave.
@@ -190,6 +192,7 @@ fn locate(file: cli.File, x: Int, y: Int) {
 fn find_fire(heights_file: cli.File, options: Smoke) {
   claim never uses files except [files.read]
 
+  marks = if options.landmarks is some(file) { read_landmarks(file) } else { List<Landmark>() }
   grid = read_grid(heights_file)
   position = Position { east: options.at.0, north: options.at.1 }
   station = Station(grid.terrain, grid.placement, position, options.eye) catch e {
@@ -198,10 +201,11 @@ fn find_fire(heights_file: cli.File, options: Smoke) {
 
   reading = Reading { bearing: options.bearing, angle: options.angle, error: options.error }
   search = Search(Peaks(take grid.terrain), grid.placement, station, reading)
-  var report = search.describe()
+  var report = search.describe(marks)
   if options.cross is some((east, north, bearing)) {
     ours = Heading { from: position, bearing: options.bearing }
-    report.add(search.describe_crossing(ours, Heading { from: Position { east, north }, bearing }))
+    theirs = Heading { from: Position { east, north }, bearing }
+    report.add(search.describe_crossing(ours, theirs, marks))
   }
 
   io.write_stdout(report)

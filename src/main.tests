@@ -275,10 +275,11 @@ test "smoke gives the ground at the angle minus and plus the error, and the ridg
 test "smoke says what a line that meets no ground goes beyond" with scenarios {
   with_tool(() => {
     write_range(range_row)
-    expect run_command("{smoke_command} --angle -0.5") == printed([
+    expect run_command("{smoke_command} --angle -0.5 --cross 4000 9000 180") == printed([
       "nearest   1700.0 m at 2750.0 east, 5150.0 north",
       "farthest  1925.0 m at 2975.0 east, 5150.0 north, or beyond the map",
       "ridge     1700.0 m at 2750.0 east, 5150.0 north, hides to 1925.0 m",
+      "crossing  2950.0 m at 4000.0 east, 5150.0 north, fits",
     ])
 
     expect run_command("smoke h.asc --at 1000 5150 --bearing 270 --angle -45") == printed([
@@ -287,9 +288,12 @@ test "smoke says what a line that meets no ground goes beyond" with scenarios {
     ])
 
     write_range(range_row.replace("380 400 450", "380 -9999 450"))
-    expect run_command("smoke h.asc --at 1060 5150 --bearing 90 --angle -2") == printed([
+    write_file("l.csv", range_marks)
+    uncrossed = "--cross 2000 6000 20 --landmarks l.csv"
+    expect run_command("{smoke_command} --at 1060 5150 --angle -2 {uncrossed}") == printed([
       "nearest   1375.0 m at 2435.0 east, 5150.0 north, or beyond cells with no height",
       "farthest  1375.0 m at 2435.0 east, 5150.0 north, or beyond cells with no height",
+      "crossing  none",
     ])
 
     expect run_command("smoke h.asc --at 2440 5150 --bearing 90 --angle -2") == printed([
@@ -354,6 +358,46 @@ test "smoke looks along any bearing, from any eye" with scenarios {
   })
 }
 
+test "ridges and crossings are given from the closest landmark" with scenarios {
+  with_tool(() => {
+    write_range(range_row)
+    write_file("l.csv", range_marks)
+    expect run_command("{smoke_command} --angle -4 --landmarks l.csv") == printed([
+      "nearest   500.0 m at 1550.0 east, 5150.0 north",
+      "farthest  1200.0 m at 2250.0 east, 5150.0 north",
+      "ridge     500.0 m at 1550.0 east, 5150.0 north, hides to 1150.0 m, 318 m NE of Elk Knob",
+    ])
+
+    crossed = "{smoke_command} --angle -3.9 --error 0.4 --cross 900 4150 45"
+    expect run_command("{crossed} --landmarks l.csv") == printed([
+      "nearest   500.0 m at 1550.0 east, 5150.0 north",
+      "farthest  1550.0 m at 2600.0 east, 5150.0 north",
+      "ridge     500.0 m at 1550.0 east, 5150.0 north, hides to 1150.0 m, 318 m NE of Elk Knob",
+      "ridge     1200.0 m at 2250.0 east, 5150.0 north, hides to 1525.0 m, 104 m E of Ranger Station",
+      "crossing  850.0 m at 1900.0 east, 5150.0 north, fits, 252 m W of Ranger Station",
+    ])
+
+    write_file("l.csv", "name,east,north\n")
+    expect run_command("{crossed} --landmarks l.csv") == run_command(crossed)
+  })
+}
+
+test "a lookout's rounding doesn't settle a tie between landmarks" with scenarios {
+  with_tool(() => {
+    // 1060 east isn't exact in the march's fixed point.
+    write_range(range_row)
+    (rows, ending) = each(
+      ("West,1460,5150\nEast,1660,5150", ", 100 m E of West\n"),
+      ("East,1660,5150\nWest,1460,5150", ", 100 m W of East\n"),
+    )
+
+    write_file("l.csv", "name,east,north\n{rows}")
+    answer =
+      run_command("{smoke_command} --at 1060 5150 --angle -4.2 --error 0.4 --landmarks l.csv")
+    expect answer.stdout.contains(ending)
+  })
+}
+
 test "smoke takes its options up to their limits, and no further" with scenarios {
   with_tool(() => {
     write_range(range_row)
@@ -384,6 +428,8 @@ test "smoke refuses the inputs that draw does" with scenarios {
       (heights, "--at 4999 8150"),
       (heights.replace("60", "-9999"), "--at 5450 8150"),
       ("{heights} 0", "--at 5150 8150"),
+      (heights, "--at 5150 8150 --landmarks missing.csv"),
+      ("{heights} 0", "--at 5150 8150 --landmarks h.asc"),
     )
 
     write_file("h.asc", grid)

@@ -1,6 +1,8 @@
 // Says where the fire under a smoke can be, from what a fire finder reads.
 import ./camera { Station }
 import ./crossing { Heading }
+import ./directions
+import ./landmarks { Landmark }
 import ./panorama { Spot, distance_at, to_decimal }
 import ./peaks { Peaks }
 import ./placement { Placement, Position, whole_meters }
@@ -39,12 +41,13 @@ pub fn Search.new(
 }
 
 // Returns lines of a name and a value.
-pub fn Search.describe(self) -> Text {
+pub fn Search.describe(self, marks: [Landmark]) -> Text {
   var lines = "nearest   {@describe_bound(@stretch.nearest)}\n"
   lines.add("farthest  {@describe_bound(@stretch.farthest)}\n")
   for ridge in @ridges {
-    end = distance_at(@placement.cell_size, ridge.hides_to)
-    lines.add("ridge     {@place(ridge.crest).describe()}, hides to {end.to_fixed(1)} m\n")
+    place = @place(ridge.crest)
+    end = distance_at(@placement.cell_size, ridge.hides_to).to_fixed(1)
+    lines.add("ridge     {place.describe()}, hides to {end} m{place.directions(marks)}\n")
   }
 
   lines
@@ -55,10 +58,10 @@ fn Search.describe_bound(self, bound: Bound) -> Text {
 }
 
 // Returns the line for where a second lookout's bearing crosses ours.
-pub fn Search.describe_crossing(self, ours: Heading, theirs: Heading) -> Text {
+pub fn Search.describe_crossing(self, ours: Heading, theirs: Heading, marks: [Landmark]) -> Text {
   distance = ours.crossing(theirs) else return "crossing  none\n"
   place = Place { distance, position: ours.position_at(distance) }
-  "crossing  {place.describe()}, {@describe_fit(distance)}\n"
+  "crossing  {place.describe()}, {@describe_fit(distance)}{place.directions(marks)}\n"
 }
 
 fn Search.describe_fit(self, distance: F64) -> Text {
@@ -80,4 +83,8 @@ fn Search.place(self, step: Step) -> Place {
 fn Place.describe(self) -> Text {
   (east, north) = (to_decimal(@position.east, 1), to_decimal(@position.north, 1))
   "{@distance.to_fixed(1)} m at {east} east, {north} north"
+}
+
+fn Place.directions(self, marks: [Landmark]) -> Text {
+  directions.describe(marks, @position).map(words => ", {words}") else ""
 }
