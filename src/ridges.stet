@@ -1,6 +1,7 @@
 // Finds the ridges along a bearing, and the ground that each one hides.
 import ./camera { Station }
-import ./ray { Ray, Step }
+import ./march { meets }
+import ./ray { Ray, Sight, Step }
 import ./stretch { is_known }
 import ./terrain { Terrain }
 
@@ -29,6 +30,18 @@ pub spec fn hides(terrain: Terrain, station: Station, ray: Ray, crest: Int, last
     and crest + 4 <= last
     and not is_hidden(terrain, station, ray, crest)
     and every step in crest + 1..=last { is_hidden(terrain, station, ray, step) }
+}
+
+// Ground that hid a step would stop any line of sight that the step reaches, and sooner.
+pub proof fn met_step_is_in_view(
+  terrain: Terrain,
+  station: Station,
+  ray: Ray,
+  sight: Sight,
+  step: Int,
+) {
+  require sight.eye == station.eye, sight.bend == station.bend
+  claim if meets(terrain, ray, sight, step) { not is_hidden(terrain, station, ray, step) }
 }
 
 // The line from the eye to a step's ground, whose slope is rise over step.
@@ -67,6 +80,12 @@ pub fn find(terrain: Terrain, station: Station, ray: Ray, first: Step, last: Ste
 
   var ridges = List<Ridge>(), crest: Step = 1
   while crest < last {
+    invariant every passed in first..min(crest, last - 3) {
+      if hides(terrain, station, ray, passed, passed + 4) {
+        any ridge in ridges { ridge.crest == passed }
+      }
+    }
+
     hides_to = last_hidden(terrain, station, ray, crest, last)
     if crest >= first and hides_to - crest >= min_hidden_steps {
       ridges.push(Ridge { crest, hides_to })

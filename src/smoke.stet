@@ -7,8 +7,8 @@ import ./panorama { Spot, distance_at, to_decimal }
 import ./peaks { Peaks }
 import ./placement { Placement, Position, whole_meters }
 import ./ray { Bearing, Ray, Step }
-import ./ridges { Ridge, hides }
-import ./stretch { Bound, Stretch }
+import ./ridges { Ridge, hides, is_hidden, met_step_is_in_view }
+import ./stretch { Bound, Stretch, is_known, shows_between }
 
 pub type Angle = F64 where -45.0 <= it <= 45.0, "has to be from -45 to 45 degrees"
 pub type AngleError = F64 where 0.0 <= it <= 5.0, "has to be from 0 to 5 degrees"
@@ -25,9 +25,38 @@ pub fn Search.new(
   station: Station,
   reading: Reading,
 ) -> Search {
+  // The fire is never left out.
+  claim every step: Int {
+    if shows_between(
+      peaks.terrain,
+      result.ray,
+      station.sight(reading.angle - reading.error),
+      station.sight(reading.angle + reading.error),
+      step,
+    ) {
+      result.stretch.has(step)
+    }
+  }
+
   // Every ridge given is in view, and all that it's said to hide is hidden.
   claim every ridge in result.ridges {
     hides(peaks.terrain, station, result.ray, ridge.crest, ridge.hides_to)
+  }
+
+  // Each is in the stretch, and what it hides is given to its end.
+  claim every ridge in result.ridges {
+    result.stretch.nearest.step <= ridge.crest < result.stretch.farthest.step
+      and is_known(peaks.terrain, result.ray, ridge.hides_to)
+      and not (is_known(peaks.terrain, result.ray, ridge.hides_to + 1)
+        and is_hidden(peaks.terrain, station, result.ray, ridge.hides_to + 1))
+  }
+
+  // No ridge in the stretch is left out.
+  claim every crest in result.stretch.nearest.step..result.stretch.farthest.step {
+    if is_known(peaks.terrain, result.ray, crest + 4)
+        and hides(peaks.terrain, station, result.ray, crest, crest + 4) {
+      any ridge in result.ridges { ridge.crest == crest }
+    }
   }
 
   ray = Ray.toward(station.origin, reading.bearing.to_radians())
@@ -36,6 +65,7 @@ pub fn Search.new(
   stretch = Stretch(peaks, ray, low, high)
 
   // The farthest step is in view or the last that's known, so no ridge before it hides past it.
+  proof met_step_is_in_view(peaks.terrain, station, ray, high, stretch.farthest.step)
   found = ridges.find(peaks.terrain, station, ray, stretch.nearest.step, stretch.farthest.step)
   Search { placement, ray, stretch, ridges: found }
 }

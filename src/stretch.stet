@@ -49,12 +49,12 @@ fn Bound.new(peaks: Peaks, ray: Ray, sight: Sight) -> Bound {
 }
 
 // Whether smoke that rises from a step first shows above the low line and below the high one.
-spec fn shows_between(terrain: Terrain, ray: Ray, low: Sight, high: Sight, step: Int) -> Bool {
+pub spec fn shows_between(terrain: Terrain, ray: Ray, low: Sight, high: Sight, step: Int) -> Bool {
   (any nearer in 1..=step { not passes(terrain, ray, low, nearer) })
     and every nearer in 1..=step { passes(terrain, ray, high, nearer) }
 }
 
-spec fn Stretch.has(self, step: Int) -> Bool { @nearest.step <= step <= @farthest.step }
+pub spec fn Stretch.has(self, step: Int) -> Bool { @nearest.step <= step <= @farthest.step }
 
 // The lowest smoke in sight is somewhere from the low line to the high one.
 pub fn Stretch.new(peaks: Peaks, ray: Ray, low: Sight, high: Sight) -> Stretch {
