@@ -409,7 +409,7 @@ test "smoke takes its options up to their limits, and no further" with scenarios
       ("--angle", ["-45.01", "45.01", "nan"]),
       ("--error", ["-0.01", "6", "nan"]),
       ("--bearing", ["-0.01", "360.01", "nan"]),
-      ("--cross", ["0 0 -0.01", "0 0 360.01", "0 0 nan", "nan 0 0", "0 inf 0", "0 0"]),
+      ("--cross", ["0 0 -0.01", "0 0 360.01", "0 0 nan", "nan 0 0", "0 inf 0", "0 2e300 0", "0 0"]),
       ("--eye", ["-0.01", "12001", "nan"]),
     ] {
       for value in values {

@@ -1,7 +1,7 @@
 #!/usr/bin/env python3
 """Draws large grids with the built program. Each cell has a color of its own, so the picture, as
 another decoder reads it, can be compared with what locate says. So can a shaded one, whose cells
-have pure colors."""
+have pure colors. smoke has to allow for the ground that locate names."""
 import math
 import os
 import random
@@ -87,6 +87,13 @@ def read_png(path):
     return row
 
 
+def smoke(east, north, eye, bearing, angle, *options):
+    """Returns the distance on each line."""
+    answer = run("smoke", "h.asc", "--at", east, north, "--eye", eye, "--bearing", bearing,
+                 "--angle", angle, *options)
+    return [float(line.split()[1]) for line in answer.splitlines()]
+
+
 def check(columns, rows, east, north, width, tilt, eye):
     write_grid(columns, rows)
     draw = ("draw", "h.asc", "c.ppm", "--at", east, north, "--eye", eye, "--width", width,
@@ -119,6 +126,10 @@ def check(columns, rows, east, north, width, tilt, eye):
             assert abs(east + distance * math.sin(math.tau * x / width) - there_east) < 0.06, answer
             assert abs(north + distance * math.cos(math.tau * x / width) - there_north) < 0.06, answer
 
+            if width == 3600:
+                nearest, farthest, *_ = smoke(east, north, eye, bearing, angle)
+                assert nearest <= distance <= farthest, (answer, nearest, farthest)
+
             # A channel that the cell has none of holds only haze.
             share = 0.85 * distance / (distance + 14_000)
             lit = [int(value > haze * share + 1) for value, haze in zip(shades[x], HAZE)]
@@ -127,5 +138,22 @@ def check(columns, rows, east, north, width, tilt, eye):
     assert kinds == {True, False}
 
 
+def check_many_ridges():
+    """Looks along the longest row, on which every other cell is a ridge with a landmark."""
+    with open("h.asc", "w") as heights, open("l.csv", "w") as marks:
+        heights.write("ncols 32768 nrows 1 xllcorner 0 yllcorner 0 cellsize 1\n" + "0 9 " * 16_384)
+        marks.write("name,east,north\n" + "".join(f"at {x},{x},3.5\n" for x in range(1, 32_768, 2)))
+
+    lines = run("smoke", "h.asc", "--at", 0.5, 0.5, "--eye", 500, "--bearing", 90, "--angle", -5,
+                "--error", 5, "--landmarks", "l.csv").splitlines()
+    assert lines[1] == "farthest  32767.3 m at 32767.8 east, 0.5 north, or beyond the map", lines[1]
+    first = int(float(lines[0].split()[1]))
+    assert abs(first - 491 / math.tan(math.radians(10))) < 6, lines[0]
+    for x, line in zip(range(first, 32_767, 2), lines[2:], strict=True):
+        assert line == (f"ridge     {x}.0 m at {x}.5 east, 0.5 north, hides to {x + 1}.8 m, "
+                        f"3 m S of at {x}"), line
+
+
+check_many_ridges()
 check(4096, 3072, east=20_000, north=15_000, width=3600, tilt=10, eye=400)
 check(32_768, 40, east=1, north=200, width=36_000, tilt=3, eye=2000)
