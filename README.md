@@ -1,5 +1,5 @@
 # lookout
-Draws the full-circle view from a fire lookout, with its landmarks labeled, and turns any pixel of it into a map position and a distance. So when you spot smoke, you can find the ridge that it's rising behind.
+Draws the full-circle view from a fire lookout, with its landmarks labeled, and turns any pixel of it into a map position and a distance. So when you spot smoke, you can find the ridge that it's rising behind, and the hidden ground that the fire can be on.
 
 ## Try it
 Build it with `stet build -o tmp/lookout`. This makes up a mountain range, and looks at it:
@@ -19,15 +19,40 @@ It prints a line for each landmark, such as `Bald Peak: labeled at pixel 318 118
 
 A sky pixel names no cell, but gives the pixel of the skyline below it. The PNG itself remembers the ground behind each pixel, so `locate` needs no other file. Keep the original, since a copy that an editor has saved can't be located.
 
+## From a smoke to the fire
+Say that smoke is rising from behind Elk Knob. Find the lowest of it in the picture, and ask about that pixel:
+
+    $ ./lookout locate view.png 1333 171
+    cell      column 504, row 498
+    bearing   133.30 degrees
+    angle     -2.65 degrees
+    distance  4275.0 m
+    position  515126.2 east, 4409053.1 north
+
+That's only the ground in front of the smoke. Give the bearing and the angle to `smoke`, with the same `--at` and `--eye` that drew the picture. A fire finder's sighting does as well, and a picture from an earlier version has to be drawn again to give angles.
+
+    $ ./lookout smoke heights.asc --at 512015 4411985 --bearing 133.30 --angle -2.65 --landmarks landmarks.csv
+    nearest   4080.0 m at 514984.3 east, 4409186.9 north
+    farthest  8715.0 m at 518357.5 east, 4406008.1 north
+    ridge     4342.5 m at 515175.4 east, 4409006.8 north, hides to 8587.5 m, 13 m SE of Elk Knob
+
+So the fire is from 4.1 to 8.7 km away, and nearly all of that is hidden behind Elk Knob. That allows for the angle being 0.2 degrees out, which `--error` changes. The bearing is taken as exact. If a line ends in `or beyond`, the fire can also be past the ground that the grid knows.
+
+Now the lookout on Mount Ida reports the same smoke at 240 degrees. Add its position and bearing, as `--cross 522275 4412015 240`, and there's one more line:
+
+    crossing  5328.8 m at 515893.1 east, 4408330.4 north, fits, 999 m SE of Elk Knob
+
+That's where to send the crew. If the two sightings disagree, it says how far `too near` or `too far` the crossing is, or `none` if the bearings don't cross ahead of both lookouts or are less than 5 degrees from parallel.
+
 ## Your own ground
 - **Heights** are an ESRI ASCII grid in meters, in a projection such as UTM. It can have up to 32,768 cells each way, of 0.1 to 1,000 m. On cells of a meter or less the Earth's curve is rounded coarsely, and on those of about 0.25 m or less it's lost. Across the widest such grid, ground can be judged 1.4 m too high or 2.4 m too low, so a landmark within that of a line of sight can be wrongly labeled or hidden.
 - **Colors** are a binary PPM with one pixel for each cell.
 - **Landmarks** are a CSV with the columns `name`, `east`, `north` and, if you like, `height` above the ground. Give a summit the height of its trees or its mast, or its own shoulder may hide it.
 
-`./lookout draw --help` lists the options for the eye's height and the picture's size. The exit code is 1 for a problem with a file, a position or a pixel, and 2 for a wrong option.
+`./lookout draw --help` lists the options for the eye's height and the picture's size, and `./lookout smoke --help` those for a sighting. The exit code is 1 for a problem with a file, a position or a pixel, and 2 for a wrong option.
 
 ## How it works
-Each column marches outward in fixed point, a quarter of a cell at a step, over ground that's blended between the cells' centers. It allows for the Earth's curve and for refraction. Pixels are filled from the bottom up, once each, and blocks of ground that are below the line of sight are skipped. Start reading at src/march.stet, which does that plainly for one column. `draw` uses src/bundle.stet, which gives the same answers for 16 columns at a time. Likewise src/shading.stet colors one pixel, and src/scenery.stet 16 at a time. A landmark has a line of its own, which src/ticks.stet follows between the steps too. The longer lemmas are in src/proofs.
+Each column marches outward in fixed point, a quarter of a cell at a step, over ground that's blended between the cells' centers. It allows for the Earth's curve and for refraction. Pixels are filled from the bottom up, once each, and blocks of ground that are below the line of sight are skipped. Start reading at src/march.stet, which does that plainly for one column. `draw` uses src/bundle.stet, which gives the same answers for 16 columns at a time. Likewise src/shading.stet colors one pixel, and src/scenery.stet 16 at a time. A landmark has a line of its own, which src/ticks.stet follows between the steps too. `smoke` starts at src/smoke.stet, and follows its two lines with the plain march. The longer lemmas are in src/proofs.
 
 The heights are parsed as they're read, and kept in about two bytes each. Only the colors that are in view are read. The picture is painted, compressed and saved in bands, so it's never all in memory.
 
@@ -39,10 +64,10 @@ These are the times on four cores with AVX-512, for a grid of 8,000 by 8,000 wit
 | 14,400 | 0.23 s | 180 MB | 5 ms | 19 MB |
 | 36,000 | 0.61 s | 210 MB | 9 ms | 72 MB |
 
-The sample takes 0.03 s. The largest grid with the largest picture takes about 3 s and 2.6 GB. An input that comes through a pipe is held in memory whole.
+The sample takes 0.03 s. The largest grid with the largest picture takes about 3 s and 2.6 GB. `smoke` takes about 1 s and 2.2 GB on that grid, or 4 s with 7,000 ridges and 100,000 landmarks. An input that comes through a pipe is held in memory whole.
 
 ## What's proved
-These are about the code that `draw` and `locate` run, for any run that doesn't panic. For a pixel, ground is looked at only at each step of the march, so a line that only cuts a crest between two steps goes on to the ground behind.
+These are about the code that `draw`, `locate` and `smoke` run, for any run that doesn't panic. For a pixel or a smoke, ground is looked at only at each step of the march, so a line that only cuts a crest between two steps goes on to the ground behind.
 
 - **Heights.** Each cell reads back from its two bytes as the height that was put in, and none is outside its block's floor and ceiling. Parsing them from the file is only tested.
 - **The nearest ground.** Each ground pixel gets the nearest step at which its line of sight meets the ground. A pixel is sky only if its line doesn't meet the ground before the map ends or a hole stops it. Turning degrees and meters into those lines is only tested.
@@ -50,18 +75,23 @@ These are about the code that `draw` and `locate` run, for any run that doesn't 
 - **Packing.** The painter and `locate` each unpack the steps that were surveyed, and use the ray that was marched. Writing those runs into the PNG, and finding them there again, are only tested.
 - **The cell that paints a pixel** is the cell that `locate` finds for it, and a pixel for which it finds none has the sky's color. With `--flat` it has that cell's color. Otherwise it has exactly what src/shading.stet makes of that color, however the faster 32-bit floats round. No tile of colors that's in view is left unread, and only a label's pole ever covers the view. Reading a tile's colors from the PPM, and encoding the pixels, are only tested.
 - **Labels.** A landmark is labeled only if a line from the eye to its top passes over known ground at every 1/4096 of a cell, which is as finely as the ground is blended. That leaves out the first 1/64 of a cell and the last eighth. The Earth's curve in that line is rounded, and only tested. The line ends within a ten-thousandth of a cell of the landmark each way, and a millimeter of its top. Every landmark that's judged to be seen is labeled, and one on known ground and in the picture is judged so unless its line is stopped. Whether it's in the picture, its label's column and distance, and how the label is drawn are only tested.
-- **Inputs.** `draw` writes only by saving the picture, and only after it has found that the output is none of its inputs. A link that's changed in between isn't covered.
+- **The fire is never left out.** `nearest` and `farthest` are the first steps that reach the two lines of sight, or the last known step if a line meets no ground. Every known step from which rising smoke would first show between those lines lies from `nearest` to `farthest`. So does the ground of any pixel whose line is between them. Turning the bearing, the angle and the error into those lines is only tested.
+- **Ridges.** Every ridge that `smoke` finds is in view, all that it's said to hide is hidden, and the next step is in view or unknown. Each ridge from `nearest` up to `farthest` is found, and no other. Printing steps as distances and positions is only tested.
+- **Inputs.** `draw` writes only by saving the picture, and only after it has found that the output is none of its inputs. A link that's changed in between isn't covered. `smoke` writes no file.
 
-`stet prove` lists `Ray.of_column`, `Camera.aim` and `to_altitude` as assumed to return. The code makes those calls itself, so that only leaves out runs that panic.
+`stet prove` lists `Ray.of_column`, `Camera.aim`, `Station.sight` and `to_altitude` as assumed to return. The code makes those calls itself, so that only leaves out runs that panic.
 
 ## What's only tested
 - Turning meters and degrees into lines of sight, and points back into the positions, distances and bearings that `locate` prints, is compared with geometry in floats on generated terrain. So is each landmark's verdict, with the exact top of all the ground that its line crosses.
+- `nearest` and `farthest` are compared with geometry in floats too.
+- At the default width and error, the bearing and angle that `locate` prints give `smoke` the pixel's own ray, and a line on each side of the pixel's. That's tried for every column and row, on four sizes of cell. With the proof above, it puts the ground that `locate` names from `nearest` to `farthest`, which the built program is also tried for.
+- A crossing, whether it fits, and the distance and direction from the closest landmark.
 - The built program draws large grids, flat and shaded. Another PNG decoder reads them, and sampled pixels have to have the color of the cell that `locate` names.
 - Parsing 16 heights at a time is compared with parsing each alone.
 - The count of columns that a hole cut short is compared with the plain march's.
 - The file formats, labels and messages, that a damaged or edited picture is refused, and that one from an earlier version can still be located.
 
-Tests also try what's proved. They compare the two marches, on grids of up to 2,100 cells that reach the largest blocks, and the two ways of shading.
+Tests also try what's proved. They compare the two marches, on grids of up to 2,100 cells that reach the largest blocks, the two ways of shading, and the ridges with those from trying every pair of steps.
 
 ## What's checked as it runs
 - `locate` checks a checksum of the pixels and the saved view, that no chunk has been added to the PNG, and that each step that it reads is on the map.
