@@ -1,7 +1,7 @@
 # Notes
 
 ## Open questions
-None.
+- The ticket for `--card` says that whatever is at its file is replaced without asking. Rule 7 outranks that, so a card that names an input is refused, even if the list is itself an earlier card. Replacing the list would lose every landmark that's out of view. Should a card ever be allowed to replace its own list?
 
 ## Rules that must always hold
 1. A pixel shows the nearest ground on its line of sight. Ground never shows through a nearer ridge. The limit is that ground is looked at only every quarter of a cell, so a line that cuts a crest between two of those steps goes on to the ground or the sky behind it.
@@ -10,10 +10,12 @@ None.
 4. A landmark is labeled only if it clears the nearer terrain.
 5. Skipping blocks of low ground never changes the picture.
 6. A picture that's been damaged or edited never gives me a wrong position.
-7. Drawing never overwrites an input. The limit is that the files are compared once, at the start, so an input is overwritten if `--out` is made a link to it while `draw` runs.
+7. Drawing never overwrites an input. The limit is that the files are compared once, at the start, so an input is overwritten if `--out` or `--card` is made a link to it while `draw` runs.
 8. The fire is never left out: every step from which rising smoke would first show less than the error from the angle lies from `nearest` to `farthest`.
 9. Every ridge that `smoke` gives is in view, and all that it's said to hide is hidden.
 10. At the default width and error, the ground that `locate` names lies from `nearest` to `farthest` for the bearing and angle that it prints.
+11. The card has every landmark that's labeled, and no other.
+12. When `draw` succeeds, its picture and its printed lines are the same with a card as without.
 
 ## Other rules
 - Bearings are clockwise from the grid's north, and the middle of column 0 is due north. Distances are across the map. Cells count from 0 at the north-west corner.
@@ -29,6 +31,15 @@ None.
 - A grid, a PPM or a picture is read in pieces, so it's refused if its size or its time changes meanwhile. Saving a new file over it, as `draw` does, is harmless.
 - A picture that has had anything added, even a caption, can't be located, since metadata can have a viewer turn or mirror it.
 - `locate` gives the angle of the middle of the pixel, sky or ground. It reads the pictures of every earlier version, but gives no angle for them. An earlier version can't locate in a new picture.
+
+### The card
+- `--card` is a wrong option without `--landmarks`. It replaces what's at its file without asking, but is refused, with exit code 1, if that's an input (rule 7), the picture or standard output (rule 12).
+- The card is saved after the picture and before the lines are printed, whole or not at all. If it can't be saved, the new picture stays, nothing is printed and the exit code is 1. If the picture can't be, the old card stays.
+- It has the heading `name,east,north,height,bearing,angle,distance`, and a line for each labeled landmark. Lines are in order of the bearing as written, and in the list's order on a tie. Each ends in a line feed.
+- A name is as in the list, less the spaces around it, and is quoted only if it has a comma, a quote, a line feed or a carriage return. `east`, `north` and `height` are the list's, with a height of 0 where it gives none.
+- `bearing`, `angle` and `distance` are those of the landmark's top, with the picture's curve.
+- Meters have one decimal, and degrees two. A bearing that rounds to 360.00 is 0.00, and nothing that rounds to zero has a minus sign. A distance that's within a micrometer of a half rounds up.
+- A card serves as `--landmarks`. Its positions and heights are rounded, so a landmark that was only just in view may not be when it's drawn from the card.
 
 ### Smoke
 - `--angle` is from -45 to 45, `--error` from 0 to 5, and a bearing from 0 to 360. Anything else is a wrong option. The grid, `--at`, `--eye` and the landmarks are read and refused as for `draw`. No file is written.
