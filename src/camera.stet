@@ -113,6 +113,17 @@ pub fn Camera.sights(self) -> List<Sight> {
 // ticks is that to the nearest tick, and distance is that in meters.
 pub data Aim { ray: Ray, sight: Sight, steps: F64, ticks: Tick, x: Size, y: Size, distance: F64 }
 
+// Returns the degrees clockwise from north of the target itself, and not of its pixel.
+pub fn Aim.bearing(self) -> F64 {
+  degrees = F64(@ray.x).atan2(F64(-@ray.y)).to_degrees()
+  if degrees < 0.0 { degrees + 360.0 } else { degrees }
+}
+
+// Returns the degrees above level at which the line leaves the eye.
+pub fn Aim.angle(self) -> F64 {
+  (F64(@sight.slope) / F64(meter) * @steps).atan2(@distance).to_degrees()
+}
+
 // Whether the line leaves the eye as a pixel's does, takes steps of the usual length, and ends at
 // the target. It misses by less than a ten-thousandth of a cell each way, and a millimeter in
 // height.

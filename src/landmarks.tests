@@ -70,6 +70,15 @@ test "the Earth's curve hides a low landmark on a plain" {
   expect reason_at(plain, 30_000.0, 21.5) == :hidden and reason_at(plain, 30_000.0, 22.3) is none
 }
 
+test "a landmark's angle allows for the Earth's curve" {
+  // This top is level with the eye on the map, but has fallen away by 6.8 m at 10 km.
+  plain = terrain_of(101, 1, (_, _) => 0)
+  mast = Landmark { name: "mast", east: 11_050.0, north: 2050.0, height: 10.0 }
+  expected = (-model_drop(10_000.0) / 10_000.0).atan().to_degrees()
+  expect judge_from(plain, 100.0, Position { east: 1050.0, north: 2050.0 }, mast) is :seen(aim)
+    and (aim.angle() - expected).abs() < 1e-5
+}
+
 // Returns how far along a line it crosses each row, or each column, of the centers of 30 m cells.
 fn center_lines(start: F64, heading: F64) -> List<F64> {
   List.filled_by(60, k => (30.0 * F64(k) + 15.0 - start) / heading)
@@ -138,6 +147,12 @@ test "a landmark is seen just when it clears the nearer ground, in floats" (seed
         expect (bearing.sin() * to_east + bearing.cos() * to_north) / distance
           >= (0.501).to_radians().cos()
         expect ((20.5 - F64(aim.y)) * tau / 360.0 - rise).abs() <= tau / 720.0 + 0.26 / distance
+
+        heading = aim.bearing().to_radians()
+        expect 0.0 <= aim.bearing() < 360.0
+        expect (distance * heading.sin() - to_east).hypot(distance * heading.cos() - to_north)
+          < 0.001
+        expect (aim.angle().to_radians().tan() - rise).abs() <= 0.26 / distance
       }
       :unseen(:hidden) => expect worst > -0.26
       :unseen(:behind_hole) => expect unknown > 0.0
