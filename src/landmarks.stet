@@ -24,6 +24,9 @@ pub fn parse(text: Str) -> List<Landmark> {
 
 pub type Verdict = seen(Aim) | unseen(Reason)
 
+// A landmark that's in view, and the line of sight to its top.
+pub data Seen { mark: Landmark, aim: Aim }
+
 pub table Reason | text: Str {
   hidden         | "hidden by nearer ground"
   behind_hole    | "behind cells with no height"
