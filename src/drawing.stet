@@ -3,7 +3,7 @@ import parallel
 import ./camera { Aim, Camera }
 import ./compass { compass_height, draw_compass }
 import ./labels { Flags, Label }
-import ./landmarks { Landmark, Verdict, is_in_sight, judge }
+import ./landmarks { Landmark, Seen, Verdict, is_in_sight, judge }
 import ./paint { Painter }
 import ./peaks { Peaks }
 import ./picture { Picture }
@@ -13,8 +13,14 @@ import ./tiles { Colors }
 import ./track { Track }
 import ./view { View }
 
-// All that's needed to paint any rows. report has a line for each landmark.
-pub type Drawing { pub readonly report: Text, painter: Painter, flags: Flags }
+// All that's needed to paint any rows. report has a line for each landmark, and seen has those
+// that are labeled, in the list's order.
+pub type Drawing {
+  pub readonly report: Text,
+  pub readonly seen: List<Seen>,
+  painter: Painter,
+  flags: Flags,
+}
 
 pub fn Drawing.new(
   peaks: Peaks,
@@ -60,38 +66,38 @@ pub fn Drawing.new(
     if verdict is :seen(aim) { is_in_sight(peaks.terrain, placement, camera, marks[k], aim) }
   }
 
-  labels = label_seen(marks, verdicts)
-  flags = Flags(labels, view.width)
+  seen = keep_seen(marks, verdicts)
+  flags = Flags(seen.map(one => Label(one.mark.name, one.aim)), view.width)
   var report = ""
   for index, mark in marks {
     report.add(landmarks.describe(mark, verdicts[index], flags.band_height))
   }
 
-  Drawing { report, painter: Painter(view, peaks.terrain, colors, is_flat), flags }
+  Drawing { report, seen, painter: Painter(view, peaks.terrain, colors, is_flat), flags }
 }
 
-fn label_seen(marks: [Landmark], verdicts: [Verdict]) -> List<Label> {
+fn keep_seen(marks: [Landmark], verdicts: [Verdict]) -> List<Seen> {
   require marks.size == verdicts.size
-  claim every label in result {
-    any k in 0..marks.size { names(label, marks[k], verdicts[k]) }
+  claim every one in result {
+    any k in 0..marks.size { is_of(one, marks[k], verdicts[k]) }
   }
 
   claim every k in 0..marks.size {
     if verdicts[k] is :seen(_) {
-      any label in result { names(label, marks[k], verdicts[k]) }
+      any one in result { is_of(one, marks[k], verdicts[k]) }
     }
   }
 
-  var labels = List<Label>()
+  var seen = List<Seen>()
   for index, verdict in verdicts {
-    if verdict is :seen(aim) { labels.push(Label(marks[index].name, aim)) }
+    if verdict is :seen(aim) { seen.push(Seen { mark: marks[index], aim }) }
   }
 
-  labels
+  seen
 }
 
-spec fn names(label: Label, mark: Landmark, verdict: Verdict) -> Bool {
-  verdict is :seen(aim) and label.is_for(mark.name, aim)
+spec fn is_of(seen: Seen, mark: Landmark, verdict: Verdict) -> Bool {
+  verdict is :seen(aim) and identical(seen, Seen { mark, aim })
 }
 
 pub fn Drawing.view(self) -> read View { @painter.view }

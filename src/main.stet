@@ -28,12 +28,13 @@ data Draw {
   at: (F64, F64),         // where the lookout is, in the grid's meters
   out: cli.File,          // the PNG to write
   landmarks: cli.File?,   // a CSV with name, east, north and, if you like, height
+  card: cli.File?,        // a CSV to write, of the labeled landmarks and their bearings
   eye: Clearance = 15.0,  // the eye's height above the ground
   width: Width = 3600,    // pixels in the full circle
   up: Tilt = 10.0,        // how far above level the picture reaches
   down: Tilt = 20.0,      // how far below level it reaches
   flat: Bool,             // paint exactly the cells' colors, with no light or haze
-}
+} where card is none or landmarks is not none, "--card needs --landmarks"
 
 data Smoke {
   at: (F64, F64),  // where the lookout is, in the grid's meters
@@ -51,6 +52,7 @@ Draw is cli.Cli {
   at as "--at EAST NORTH"
   out as "-o --out FILE"
   landmarks as "--landmarks FILE"
+  card as "--card FILE"
   eye as "--eye METERS"
   width as "--width PIXELS"
   up as "--up DEGREES"
@@ -93,19 +95,25 @@ fn run(command: Command) {
 }
 
 fn draw(heights_file: cli.File, colors_file: cli.File, options: Draw) {
-  // The picture is all that's written, and never over an input.
-  claim never uses files except [files.read, saving.save]
+  // The picture and the card are all that's written, and never over an input.
+  claim never uses files except [files.read, saving.save, saving.save_card]
   claim before saving.save(out, _) {
     io.is_same_file(heights_file.path(), out) returned false
       and io.is_same_file(colors_file.path(), out) returned false
       and if options.landmarks is some(file) { io.is_same_file(file.path(), out) returned false }
   }
 
-  refuse_to_overwrite(heights_file, options.out)
-  refuse_to_overwrite(colors_file, options.out)
+  claim before saving.save_card(out, _) {
+    io.is_same_file(heights_file.path(), out) returned false
+      and io.is_same_file(colors_file.path(), out) returned false
+      and if options.landmarks is some(file) { io.is_same_file(file.path(), out) returned false }
+  }
+
+  refuse_to_overwrite(heights_file, options)
+  refuse_to_overwrite(colors_file, options)
   var marks = List<Landmark>()
   if options.landmarks is some(file) {
-    refuse_to_overwrite(file, options.out)
+    refuse_to_overwrite(file, options)
     marks = read_landmarks(file)
   }
 
@@ -117,6 +125,7 @@ fn draw(heights_file: cli.File, colors_file: cli.File, options: Draw) {
   peaks = Peaks(take grid.terrain)
   drawing = Drawing(peaks, grid.placement, colors, camera, marks, options.flat)
   saving.save(options.out.path(), drawing)
+  if options.card is some(card) { saving.save_card(card.path(), drawing) }
   io.write_stdout(drawing.report)
 
   cut_short = drawing.view().cut_short
@@ -127,9 +136,13 @@ fn draw(heights_file: cli.File, colors_file: cli.File, options: Draw) {
   }
 }
 
-fn refuse_to_overwrite(input: cli.File, output: cli.File) {
-  if io.is_same_file(input.path(), output.path()) {
+fn refuse_to_overwrite(input: cli.File, options: Draw) {
+  if io.is_same_file(input.path(), options.out.path()) {
     fail refuse(input, "it's an input, so it can't be the output too")
+  }
+
+  if options.card is some(card) and io.is_same_file(input.path(), card.path()) {
+    fail refuse(input, "it's an input, so it can't be the card too")
   }
 }
 

@@ -2,6 +2,7 @@
 import cores
 import file_changes { Writer }
 import io
+import ./card
 import ./drawing { Drawing }
 import ./note
 import ./png { Encoder, Piece }
@@ -18,6 +19,8 @@ pub fn save(path: Path, drawing: Drawing) {
     io.save(path, whole)
   }
 }
+
+pub fn save_card(path: Path, drawing: Drawing) { io.save(path, card.text(drawing.seen)) }
 
 type Sink = file(Writer) | memory(List<u8>)
 
