@@ -117,6 +117,8 @@ fn draw(heights_file: cli.File, colors_file: cli.File, options: Draw) {
     marks = read_landmarks(file)
   }
 
+  if options.card is some(card) { refuse_to_share(card, options.out) }
+
   grid = read_grid(heights_file)
   camera = set_up_camera(grid, options)
   colors_source = Source.open(colors_file.path())
@@ -125,7 +127,12 @@ fn draw(heights_file: cli.File, colors_file: cli.File, options: Draw) {
   peaks = Peaks(take grid.terrain)
   drawing = Drawing(peaks, grid.placement, colors, camera, marks, options.flat)
   saving.save(options.out.path(), drawing)
-  if options.card is some(card) { saving.save_card(card.path(), drawing) }
+  if options.card is some(card) {
+    // Some names, such as a link to the picture, only lead to it now that it's there.
+    refuse_to_share(card, options.out)
+    saving.save_card(card.path(), drawing)
+  }
+
   io.write_stdout(drawing.report)
 
   cut_short = drawing.view().cut_short
@@ -144,6 +151,25 @@ fn refuse_to_overwrite(input: cli.File, options: Draw) {
   if options.card is some(card) and io.is_same_file(input.path(), card.path()) {
     fail refuse(input, "it's an input, so it can't be the card too")
   }
+}
+
+// A card that went where the picture or the printed lines go would change them.
+fn refuse_to_share(card: cli.File, picture: cli.File) {
+  if io.is_same_file(picture.path(), card.path()) or is_same_new_file(picture.path(), card.path()) {
+    fail refuse(card, "it's the picture, so it can't be the card too")
+  }
+
+  if io.is_same_file("/dev/stdout", card.path()) {
+    fail refuse(card, "it's standard output, so it can't be the card too")
+  }
+}
+
+// is_same_file is false for names that lead to nothing yet.
+fn is_same_new_file(first: Path, second: Path) -> Bool {
+  not io.exists(first)
+    and not io.exists(second)
+    and io.is_within(first, second)
+    and io.is_within(second, first)
 }
 
 fn read_grid(file: cli.File) -> ascii_grid.Grid {

@@ -576,6 +576,17 @@ test "a card never overwrites an input" with scenarios {
   })
 }
 
+test "a card never takes the picture's place, whether or not there is one yet" with scenarios {
+  with_range(() => {
+    if each(false, true) { write_file("view.png", "an old picture") }
+    before = read_file_bytes("view.png")
+    name = each("view.png", "./view.png")
+    expect run_command("{card_command} --card {name}")
+      == refused("{name}: it's the picture, so it can't be the card too")
+    expect read_file_bytes("view.png") == before
+  })
+}
+
 const small_card_command = "{card_command} --flat --width 360 --up 1 --down 3"
 
 test "whatever fails while it's made again, the card is the old one or the new one" with scenarios {
