@@ -5,9 +5,14 @@ import ./placement { micrometer }
 
 const heading = "name,east,north,height,bearing,angle,distance\n"
 
-pub fn text(seen: [Seen]) -> Text { heading + in_order(seen).map(one => line(one)).join("") }
+pub fn text(seen: [Seen]) -> Text { heading + lines(seen).join("") }
 
-fn in_order(seen: [Seen]) -> List<Seen> { seen.sorted_by(one => written_bearing(one)) }
+fn lines(seen: [Seen]) -> List<Text> {
+  // Each landmark has its line, and there's no other.
+  claim is_permutation(result, seen.map(one => line(one)))
+
+  seen.sorted_by(one => written_bearing(one)).map(one => line(one))
+}
 
 // This is in hundredths of a degree.
 fn written_bearing(seen: Seen) -> Int {

@@ -21,6 +21,7 @@ pub type Drawing {
   painter: Painter,
   flags: Flags,
 }
+  claim is_permutation(@flags.labels(), @seen.map(one => Label(one.mark.name, one.aim)))
 
 pub fn Drawing.new(
   peaks: Peaks,
@@ -49,6 +50,14 @@ pub fn Drawing.new(
       if judge(peaks, placement, camera, mark) returns :seen(aim) {
         any label in result.flags.labels() { label.is_for(mark.name, aim) }
       }
+    }
+  }
+
+  // The card is made from seen, so that holds only landmarks of the list that are in sight.
+  claim if succeeds {
+    every one in result.seen {
+      (any mark in marks { identical(mark, one.mark) })
+        and is_in_sight(peaks.terrain, placement, camera, one.mark, one.aim)
     }
   }
 

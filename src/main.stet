@@ -109,6 +109,16 @@ fn draw(heights_file: cli.File, colors_file: cli.File, options: Draw) {
       and if options.landmarks is some(file) { io.is_same_file(file.path(), out) returned false }
   }
 
+  // The card is of the picture that was saved, and goes neither there nor among the printed lines.
+  claim before saving.save_card(card, drawing) {
+    last saving.save(picture, drawn) returned _
+      and identical(drawn, drawing)
+      and last io.is_same_file(picture, card) returned false
+      and io.is_same_file(standard_output(), card) returned false
+  }
+
+  claim if succeeds and options.card is some(card) { saving.save_card(card.path(), _) returned _ }
+
   refuse_to_overwrite(heights_file, options)
   refuse_to_overwrite(colors_file, options)
   var marks = List<Landmark>()
@@ -159,10 +169,12 @@ fn refuse_to_share(card: cli.File, picture: cli.File) {
     fail refuse(card, "it's the picture, so it can't be the card too")
   }
 
-  if io.is_same_file("/dev/stdout", card.path()) {
+  if io.is_same_file(standard_output(), card.path()) {
     fail refuse(card, "it's standard output, so it can't be the card too")
   }
 }
+
+fn standard_output() -> Path { "/dev/stdout" }
 
 // is_same_file is false for names that lead to nothing yet.
 fn is_same_new_file(first: Path, second: Path) -> Bool {
