@@ -9,6 +9,21 @@ grep -x 'Sawtooth: hidden by nearer ground' report
 "$PROGRAM" locate view.png 318 120 > answer
 grep -x 'position  518812.7 east, 4422948.6 north' answer
 
+"$PROGRAM" draw heights.asc colors.ppm --at 512015 4411985 --landmarks landmarks.csv -o again.png \
+  --card card.csv > answer
+cmp report answer
+cmp view.png again.png
+diff - card.csv <<END
+name,east,north,height,bearing,angle,distance
+Bald Peak,518825.0,4422965.0,10.0,31.81,2.62,12920.4
+Tamarack Ridge,517655.0,4417985.0,10.0,43.23,1.21,8234.7
+Mount Ida,522275.0,4412015.0,10.0,89.83,0.81,10260.0
+Elk Knob,515165.0,4409015.0,10.0,133.32,-2.45,4329.4
+Cañon Butte,510875.0,4406075.0,10.0,190.92,0.40,6018.9
+Grizzly Dome,504935.0,4400435.0,10.0,211.51,2.85,13547.3
+Owl Hill,506045.0,4414295.0,10.0,291.15,0.59,6401.3
+END
+
 "$PROGRAM" locate view.png 1333 171 > answer
 grep -x 'bearing   133.30 degrees' answer
 grep -x 'angle     -2.65 degrees' answer

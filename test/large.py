@@ -1,7 +1,9 @@
 #!/usr/bin/env python3
 """Draws large grids with the built program. Each cell has a color of its own, so the picture, as
 another decoder reads it, can be compared with what locate says. So can a shaded one, whose cells
-have pure colors. smoke has to allow for the ground that locate names."""
+have pure colors. smoke has to allow for the ground that locate names, and a long card has to
+agree with geometry."""
+import csv
 import math
 import os
 import random
@@ -154,6 +156,43 @@ def check_many_ridges():
                         f"3 m S of at {x}"), line
 
 
+def check_long_card():
+    """Lists 20,000 masts, on and around a plain that has one tall hill."""
+    side, eye, rng = 200, 60, random.Random(2)
+    with open("h.asc", "w") as heights, open("c.ppm", "wb") as colors:
+        heights.write(f"ncols {side} nrows {side} xllcorner -10000 yllcorner -10000 cellsize 100\n")
+        heights.write("0 " * (90 * side + 90) + "900 " + "0 " * (110 * side - 91))
+        colors.write(f"P6 {side} {side} 255\n".encode() + bytes(3 * side * side))
+
+    marks = []
+    while len(marks) < 20_000:
+        east, north = (rng.randrange(-110_000, 110_000) / 10 for _ in range(2))
+        if max(abs(east + 950), abs(north - 950)) > 100:
+            marks.append((f'Mast "{len(marks)}", ñ', east, north, rng.randrange(900) / 10))
+    with open("l.csv", "w", encoding="utf-8", newline="") as file:
+        csv.writer(file).writerows([("name", "east", "north", "height"), *marks])
+
+    report = run("draw", "h.asc", "c.ppm", "--at", 0, 0, "--eye", eye, "--landmarks", "l.csv",
+                 "-o", "v.png", "--card", "card.csv").splitlines()
+    assert any(line.endswith("hidden by nearer ground") for line in report)
+    labeled = [at for at, line in enumerate(report) if ": labeled at" in line]
+    with open("card.csv", encoding="utf-8", newline="") as file:
+        _, *rows = csv.reader(file)
+
+    order = [(float(row[4]), int(row[0].split('"')[1])) for row in rows]
+    assert order == sorted(order) and 0 <= order[0][0] and order[-1][0] < 360
+    assert len(labeled) > 10_000 and sorted(at for _, at in order) == labeled
+    for row, (_, at) in zip(rows, order):
+        east, north, height, bearing, angle, distance = map(float, row[1:])
+        assert (row[0], east, north, height) == marks[at], row
+        meters = math.hypot(east, north)
+        rise = height - eye - 0.87 * meters ** 2 / (2 * 6_371_000)
+        assert abs(math.remainder(bearing - math.degrees(math.atan2(east, north)), 360)) < 0.00501, row
+        assert abs(angle - math.degrees(math.atan2(rise, meters))) < 0.00501, row
+        assert abs(distance - meters) < 0.0501, row
+
+
 check_many_ridges()
+check_long_card()
 check(4096, 3072, east=20_000, north=15_000, width=3600, tilt=10, eye=400)
 check(32_768, 40, east=1, north=200, width=36_000, tilt=3, eye=2000)
