@@ -19,6 +19,22 @@ It prints a line for each landmark, such as `Bald Peak: labeled at pixel 318 118
 
 A sky pixel names no cell, but gives the pixel of the skyline below it. The PNG itself remembers the ground behind each pixel, so `locate` needs no other file. Keep the original, since a copy that an editor has saved can't be located.
 
+## A card of the landmarks in view
+To check a fire finder against known bearings, add `--card card.csv` to that `draw`. It saves a line for each labeled landmark, in order of bearing:
+
+    name,east,north,height,bearing,angle,distance
+    Bald Peak,518825.0,4422965.0,10.0,31.81,2.62,12920.4
+    Tamarack Ridge,517655.0,4417985.0,10.0,43.23,1.21,8234.7
+    Mount Ida,522275.0,4412015.0,10.0,89.83,0.81,10260.0
+    Elk Knob,515165.0,4409015.0,10.0,133.32,-2.45,4329.4
+    Cañon Butte,510875.0,4406075.0,10.0,190.92,0.40,6018.9
+    Grizzly Dome,504935.0,4400435.0,10.0,211.51,2.85,13547.3
+    Owl Hill,506045.0,4414295.0,10.0,291.15,0.59,6401.3
+
+The bearing, angle and distance are those of the landmark's own top, and not of its pixel. A card also serves as `--landmarks`, so `smoke` can give places from only the landmarks that you see.
+
+`--card` needs `--landmarks`, and replaces its file without asking. But it's refused if that file is an input, the picture or standard output, so keep your full list under another name.
+
 ## From a smoke to the fire
 Say that smoke is rising from behind Elk Knob. Find the lowest of it in the picture, and ask about that pixel:
 
@@ -64,7 +80,7 @@ These are the times on four cores with AVX-512, for a grid of 8,000 by 8,000 wit
 | 14,400 | 0.23 s | 180 MB | 5 ms | 19 MB |
 | 36,000 | 0.61 s | 210 MB | 9 ms | 72 MB |
 
-The sample takes 0.03 s. The largest grid with the largest picture takes about 3 s and 2.6 GB. `smoke` takes about 1 s and 2.2 GB on that grid, or 4 s with 7,000 ridges and 100,000 landmarks. An input that comes through a pipe is held in memory whole.
+The sample takes 0.03 s. The largest grid with the largest picture takes about 3 s and 2.6 GB. `smoke` takes about 1 s and 2.2 GB on that grid, or 4 s with 7,000 ridges and 100,000 landmarks. A card of that many adds about half a second to `draw`. An input that comes through a pipe is held in memory whole.
 
 ## What's proved
 These are about the code that `draw`, `locate` and `smoke` run, for any run that doesn't panic. For a pixel or a smoke, ground is looked at only at each step of the march, so a line that only cuts a crest between two steps goes on to the ground behind.
@@ -75,17 +91,19 @@ These are about the code that `draw`, `locate` and `smoke` run, for any run that
 - **Packing.** The painter and `locate` each unpack the steps that were surveyed, and use the ray that was marched. Writing those runs into the PNG, and finding them there again, are only tested.
 - **The cell that paints a pixel** is the cell that `locate` finds for it, and a pixel for which it finds none has the sky's color. With `--flat` it has that cell's color. Otherwise it has exactly what src/shading.stet makes of that color, however the faster 32-bit floats round. No tile of colors that's in view is left unread, and only a label's pole ever covers the view. Reading a tile's colors from the PPM, and encoding the pixels, are only tested.
 - **Labels.** A landmark is labeled only if a line from the eye to its top passes over known ground at every 1/4096 of a cell, which is as finely as the ground is blended. That leaves out the first 1/64 of a cell and the last eighth. The Earth's curve in that line is rounded, and only tested. The line ends within a ten-thousandth of a cell of the landmark each way, and a millimeter of its top. Every landmark that's judged to be seen is labeled, and one on known ground and in the picture is judged so unless its line is stopped. Whether it's in the picture, its label's column and distance, and how the label is drawn are only tested.
+- **The card.** Its lines and the picture's labels match one to one, and each is for a landmark of the list that's in sight. If `draw` succeeds with `--card`, it has saved a card of the same drawing as the picture. What a line says, the lines' order, and joining them into the file are only tested.
 - **The fire is never left out.** `nearest` and `farthest` are the first steps that reach the two lines of sight, or the last known step if a line meets no ground. Every known step from which rising smoke would first show between those lines lies from `nearest` to `farthest`. So does the ground of any pixel whose line is between them. Turning the bearing, the angle and the error into those lines is only tested.
 - **Ridges.** Every ridge that `smoke` finds is in view, all that it's said to hide is hidden, and the next step is in view or unknown. Each ridge from `nearest` up to `farthest` is found, and no other. Printing steps as distances and positions is only tested.
-- **Inputs.** `draw` writes only by saving the picture, and only after it has found that the output is none of its inputs. A link that's changed in between isn't covered. `smoke` writes no file.
+- **Inputs and outputs.** `draw` writes only by saving the picture and the card, and only after it has found that each is none of its inputs. It saves the card only after it has also found that it's neither the saved picture nor standard output. A link that's changed in between isn't covered. `smoke` writes no file.
 
-`stet prove` lists `Ray.of_column`, `Camera.aim`, `Station.sight` and `to_altitude` as assumed to return. The code makes those calls itself, so that only leaves out runs that panic.
+`stet prove` lists `Ray.of_column`, `Camera.aim`, `Station.sight`, `to_altitude` and the card's `line` as assumed to return. The code makes those calls itself, so that only leaves out runs that panic.
 
 ## What's only tested
 - Turning meters and degrees into lines of sight, and points back into the positions, distances and bearings that `locate` prints, is compared with geometry in floats on generated terrain. So is each landmark's verdict, with the exact top of all the ground that its line crosses.
 - `nearest` and `farthest` are compared with geometry in floats too.
 - At the default width and error, the bearing and angle that `locate` prints give `smoke` the pixel's own ray, and a line on each side of the pixel's. That's tried for every column and row, on four sizes of cell. With the proof above, it puts the ground that `locate` names from `nearest` to `farthest`, which the built program is also tried for.
 - A crossing, whether it fits, and the distance and direction from the closest landmark.
+- A card's bearings, angles and distances are compared with geometry in floats. It reads back as a list, and the picture and the printed lines are the same with it as without.
 - The built program draws large grids, flat and shaded. Another PNG decoder reads them, and sampled pixels have to have the color of the cell that `locate` names.
 - Parsing 16 heights at a time is compared with parsing each alone.
 - The count of columns that a hole cut short is compared with the plain march's.
@@ -95,5 +113,5 @@ Tests also try what's proved. They compare the two marches, on grids of up to 2,
 
 ## What's checked as it runs
 - `locate` checks a checksum of the pixels and the saved view, that no chunk has been added to the PNG, and that each step that it reads is on the map.
-- Only the file that `--out` names can be written, by the limits in package.stet.
+- Only the files that `--out` and `--card` name can be written, by the limits in package.stet.
 - Indexes and arithmetic that the compiler can't show to be safe.
