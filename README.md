@@ -61,7 +61,7 @@ Now the lookout on Mount Ida reports the same smoke at 240 degrees. Add its posi
 That's where to send the crew. If the two sightings disagree, it says how far `too near` or `too far` the crossing is, or `none` if the bearings don't cross ahead of both lookouts or are less than 5 degrees from parallel.
 
 ## Your own ground
-- **Heights** are an ESRI ASCII grid in meters, in a projection such as UTM. It can have up to 32,768 cells each way, of 0.1 to 1,000 m. On cells of a meter or less the Earth's curve is rounded coarsely, and on those of about 0.25 m or less it's lost. Across the widest such grid, ground can be judged 1.4 m too high or 2.4 m too low, so a landmark within that of a line of sight can be wrongly labeled or hidden.
+- **Heights** are an ESRI ASCII grid in meters, in a projection such as UTM. It can have up to 32,768 cells each way, of 0.1 to 1,000 m. The Earth's curve is rounded, and on cells of about 0.25 m or less it's lost. So a landmark that's nearly hidden can be wrongly labeled or left out. Whatever the cells' size, its top can be misjudged by up to about 0.3 m at 8,000 cells away, and 10 m from corner to corner of the largest grid.
 - **Colors** are a binary PPM with one pixel for each cell.
 - **Landmarks** are a CSV with the columns `name`, `east`, `north` and, if you like, `height` above the ground. Give a summit the height of its trees or its mast, or its own shoulder may hide it.
 
@@ -83,25 +83,29 @@ These are the times on four cores with AVX-512, for a grid of 8,000 by 8,000 wit
 The sample takes 0.03 s. The largest grid with the largest picture takes about 3 s and 2.6 GB. `smoke` takes about 1 s and 2.2 GB on that grid, or 4 s with 7,000 ridges and 100,000 landmarks. A card of that many adds about half a second to `draw`. An input that comes through a pipe is held in memory whole.
 
 ## What's proved
-These are about the code that `draw`, `locate` and `smoke` run, for any run that doesn't panic. For a pixel or a smoke, ground is looked at only at each step of the march, so a line that only cuts a crest between two steps goes on to the ground behind.
+These hold for any run of `draw`, `locate` or `smoke` that doesn't panic. They share two gaps:
 
-- **Heights.** Each cell reads back from its two bytes as the height that was put in, and none is outside its block's floor and ceiling. Parsing them from the file is only tested.
-- **The nearest ground.** Each ground pixel gets the nearest step at which its line of sight meets the ground. A pixel is sky only if its line doesn't meet the ground before the map ends or a hole stops it. Turning degrees and meters into those lines is only tested.
-- **Skipping.** That holds whichever blocks are skipped, since only one picture meets it. So `draw`'s march gives what the plain march gives, and that gives what trying every step would.
-- **Packing.** The painter and `locate` each unpack the steps that were surveyed, and use the ray that was marched. Writing those runs into the PNG, and finding them there again, are only tested.
-- **The cell that paints a pixel** is the cell that `locate` finds for it, and a pixel for which it finds none has the sky's color. With `--flat` it has that cell's color. Otherwise it has exactly what src/shading.stet makes of that color, however the faster 32-bit floats round. No tile of colors that's in view is left unread, and only a label's pole ever covers the view. Reading a tile's colors from the PPM, and encoding the pixels, are only tested.
-- **Labels.** A landmark is labeled only if a line from the eye to its top passes over known ground at every 1/4096 of a cell, which is as finely as the ground is blended. That leaves out the first 1/64 of a cell and the last eighth. The Earth's curve in that line is rounded, and only tested. The line ends within a ten-thousandth of a cell of the landmark each way, and a millimeter of its top. Every landmark that's judged to be seen is labeled, and one on known ground and in the picture is judged so unless its line is stopped. Whether it's in the picture, its label's column and distance, and how the label is drawn are only tested.
-- **The card.** Its lines and the picture's labels match one to one, and each is for a landmark of the list that's in sight. If `draw` succeeds with `--card`, it has saved a card of the same drawing as the picture. What a line says, the lines' order, and joining them into the file are only tested.
-- **The fire is never left out.** `nearest` and `farthest` are the first steps that reach the two lines of sight, or the last known step if a line meets no ground. Every known step from which rising smoke would first show between those lines lies from `nearest` to `farthest`. So does the ground of any pixel whose line is between them. Turning the bearing, the angle and the error into those lines is only tested.
-- **Ridges.** Every ridge that `smoke` finds is in view, all that it's said to hide is hidden, and the next step is in view or unknown. Each ridge from `nearest` up to `farthest` is found, and no other. Printing steps as distances and positions is only tested.
-- **Inputs and outputs.** `draw` writes only by saving the picture and the card, and only after it has found that each is none of its inputs. It saves the card only after it has also found that it's neither the saved picture nor standard output. A link that's changed in between isn't covered. `smoke` writes no file.
+- The proofs are about the program's own numbers. Reading the files, turning meters and degrees into lines of sight with the Earth's curve, and writing or printing the answers are only tested.
+- For a pixel or a smoke, ground is looked at only at *steps*, a quarter of a cell apart. A line of sight that cuts a crest between two steps goes on to the ground behind. So if smoke rises behind a sharp crest close to the lookout, `nearest` can be kilometers past the fire, and a correct crossing is then called `too near`.
+
+The rules are:
+
+- **Heights.** Once a height is rounded to a centimeter, storing it in two bytes doesn't change it.
+- **The nearest ground.** Each ground pixel shows the nearest step at which its line of sight meets the ground. A pixel is sky only if its line meets no ground before the map ends or it comes to a cell with no height.
+- **Skipping.** Skipping blocks of low ground never changes the picture. It's the one that trying every step would give.
+- **The cell that paints a pixel** is the cell that `locate` finds for it, and a pixel with no cell has the sky's color. A ground pixel has its cell's color, shaded exactly as src/shading.stet says, or unchanged with `--flat`. Only a label's pole ever covers the view. Saving this record in the PNG, and finding a pixel's place in it again, are only tested.
+- **Labels.** A landmark is labeled only if the line from the eye to its top passes over known ground all the way, between the steps too. Ground within 1/64 of a cell of the lookout, or an eighth of a cell of the landmark, doesn't count. A landmark on known ground whose line is clear is always labeled, if it's found to be on the map and in the picture. Finding that is only tested, and one within an eighth of a cell of the lookout is never labeled. A label's column, its distance and how it's drawn are only tested too.
+- **The card** has one line for each labeled landmark, and no other. If `draw` succeeds with `--card`, it has saved the card for that same picture. What a line says, and the lines' order, are only tested.
+- **Where the fire can be.** The fire is never left out, as far as the steps show: if smoke rising from a step would first appear less than the error from the angle, that step lies from `nearest` to `farthest`. So does the ground of any pixel on that bearing whose angle is within the error. `nearest` and `farthest` are the first steps that reach the lines of sight at the angle minus and plus the error, or the last known step if a line meets no ground.
+- **Ridges.** `smoke` finds every ridge from `nearest` up to `farthest`, and no other. Each is in view, all that it's said to hide is hidden, and the step after that is in view or unknown.
+- **Inputs and outputs.** `draw` saves only the picture and the card, and first checks that neither is one of its inputs. It also checks that the card is neither the picture nor standard output. That doesn't protect a file that's piped in, or cover a link that's changed after the check. `smoke` writes no file.
 
 `stet prove` lists `Ray.of_column`, `Camera.aim`, `Station.sight`, `to_altitude` and the card's `line` as assumed to return. The code makes those calls itself, so that only leaves out runs that panic.
 
 ## What's only tested
 - Turning meters and degrees into lines of sight, and points back into the positions, distances and bearings that `locate` prints, is compared with geometry in floats on generated terrain. So is each landmark's verdict, with the exact top of all the ground that its line crosses.
 - `nearest` and `farthest` are compared with geometry in floats too.
-- At the default width and error, the bearing and angle that `locate` prints give `smoke` the pixel's own ray, and a line on each side of the pixel's. That's tried for every column and row, on four sizes of cell. With the proof above, it puts the ground that `locate` names from `nearest` to `farthest`, which the built program is also tried for.
+- At the default width and error, the bearing and angle that `locate` prints give `smoke` the pixel's own ray, and a line on each side of the pixel's. That's tried for every column and row, on four sizes of cell. With what's proved about where the fire can be, it puts the ground that `locate` names from `nearest` to `farthest`, which the built program is also tried for.
 - A crossing, whether it fits, and the distance and direction from the closest landmark.
 - A card's bearings, angles and distances are compared with geometry in floats. It reads back as a list, and the picture and the printed lines are the same with it as without.
 - The built program draws large grids, flat and shaded. Another PNG decoder reads them, and sampled pixels have to have the color of the cell that `locate` names.
