@@ -303,6 +303,41 @@ test "smoke says what a line that meets no ground goes beyond" with scenarios {
   })
 }
 
+// Writes a grid whose south-west corner is at 0 0, and its colors.
+fn write_grid(cell_size: Int, rows: [Str]) {
+  columns = rows[0].words().count()
+  heading = "ncols {columns}\nnrows {rows.size}\nxllcorner 0\nyllcorner 0\ncellsize {cell_size}\n"
+  write_file("h.asc", heading + rows.join("\n"))
+  write_file("c.ppm", "P6 {columns} {rows.size} 255\n" + "5z5".repeat(columns * rows.size))
+}
+
+const sharp_crest = "0 0 30 0 0 0 0 0"
+const over_crest = "smoke h.asc --at 62 50 --bearing 90 --angle 4.56"
+
+test "a fire isn't left out behind a crest that's between two steps" with scenarios {
+  with_tool(() => {
+    write_grid(100, [sharp_crest])
+    expect run_command("{over_crest} --cross 500 -400 0") == printed([
+      "nearest   175.0 m at 237.0 east, 50.0 north",
+      "farthest  725.0 m at 787.0 east, 50.0 north, or beyond the map",
+      "ridge     175.0 m at 237.0 east, 50.0 north, hides to 725.0 m",
+      "crossing  438.0 m at 500.0 east, 50.0 north, fits",
+    ])
+  })
+}
+
+test "nor is one in plain view that's between two steps" with scenarios {
+  with_tool(() => {
+    write_grid(1000, ["0 0 0"])
+    sighting = "--at 500 500 --eye 100 --bearing 90 --angle -10.49"
+    expect run_command("smoke h.asc {sighting} --cross 1040 0 0") == printed([
+      "nearest   500.0 m at 1000.0 east, 500.0 north",
+      "farthest  750.0 m at 1250.0 east, 500.0 north",
+      "crossing  540.0 m at 1040.0 east, 500.0 north, fits",
+    ])
+  })
+}
+
 test "what a ridge hides ends at a hole" with scenarios {
   with_tool(() => {
     write_range(range_row.replace("380 380", "380 -9999"))
