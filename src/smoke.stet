@@ -26,15 +26,15 @@ pub fn Search.new(
   reading: Reading,
 ) -> Search {
   // The fire is never left out.
-  claim every step: Int {
+  claim every tick: Int {
     if shows_between(
       peaks.terrain,
       result.ray,
       station.sight(reading.angle - reading.error),
       station.sight(reading.angle + reading.error),
-      step,
+      tick,
     ) {
-      result.stretch.has(step)
+      result.stretch.has(tick)
     }
   }
 

@@ -6,6 +6,7 @@ import ./march { first_stop, meets, passes }
 import ./peaks { Peaks }
 import ./ray { Ray, Sight, Step, max_steps }
 import ./terrain { Terrain }
+import ./ticks { ticks_per_step }
 
 // What ends the known ground.
 pub table Edge | text: Str {
@@ -48,13 +49,19 @@ fn Bound.new(peaks: Peaks, ray: Ray, sight: Sight) -> Bound {
   Bound { step: stop, beyond: none }
 }
 
-// Whether smoke that rises from a step first shows above the low line and below the high one.
-pub spec fn shows_between(terrain: Terrain, ray: Ray, low: Sight, high: Sight, step: Int) -> Bool {
-  (any nearer in 1..=step { not passes(terrain, ray, low, nearer) })
-    and every nearer in 1..=step { passes(terrain, ray, high, nearer) }
+// Whether smoke that rises from a tick may first show above the low line and below the high one.
+// The high line only has to pass the steps, so this takes in more fires than can really be there.
+pub spec fn shows_between(terrain: Terrain, ray: Ray, low: Sight, high: Sight, tick: Int) -> Bool {
+  (any nearer in 1..=tick { not ticks.passes(terrain, ray, low, nearer) })
+    and every nearer in 1..=tick / ticks_per_step { passes(terrain, ray, high, nearer) }
 }
 
-pub spec fn Stretch.has(self, step: Int) -> Bool { @nearest.step <= step <= @farthest.step }
+// Only an "or beyond" covers the ticks between the last known step and the next.
+pub spec fn Stretch.has(self, tick: Int) -> Bool {
+  @nearest.step * ticks_per_step <= tick
+    and (tick <= @farthest.step * ticks_per_step
+      or @farthest.beyond is not none and tick / ticks_per_step == @farthest.step)
+}
 
 // The lowest smoke in sight is somewhere from the low line to the high one.
 pub fn Stretch.new(peaks: Peaks, ray: Ray, low: Sight, high: Sight) -> Stretch {
@@ -63,9 +70,9 @@ pub fn Stretch.new(peaks: Peaks, ray: Ray, low: Sight, high: Sight) -> Stretch {
   claim result.farthest.is_for(peaks.terrain, ray, high)
   claim is_known(peaks.terrain, ray, result.farthest.step)
 
-  // The fire is never left out.
-  claim every step: Int {
-    if shows_between(peaks.terrain, ray, low, high, step) { result.has(step) }
+  // The fire is never left out, whether it or what hides it is at a step or between two.
+  claim every tick: Int {
+    if shows_between(peaks.terrain, ray, low, high, tick) { result.has(tick) }
   }
 
   // Nor is the ground that a pixel shows, if its line of sight is between the two.
@@ -74,7 +81,7 @@ pub fn Stretch.new(peaks: Peaks, ray: Ray, low: Sight, high: Sight) -> Stretch {
       if is_at_most(low, pixel)
           and is_at_most(pixel, high)
           and meets(peaks.terrain, ray, pixel, step) {
-        result.has(step)
+        result.has(step * ticks_per_step)
       }
     }
   }
