@@ -1,7 +1,9 @@
 import math { tau }
 import random
 import ./camera { Setup }
-import ./landscapes { model_drop, model_ground, placement_of, random_terrain, terrain_of }
+import ./landscapes {
+  ModelLine, model_drop, model_ground, placement_of, random_terrain, terrain_of,
+}
 import ./terrain { hole }
 
 fn judge_from(terrain: Terrain, cell_size: F64, position: Position, landmark: Landmark) -> Verdict {
@@ -79,28 +81,6 @@ test "a landmark's angle allows for the Earth's curve" {
     and (aim.angle() - expected).abs() < 1e-5
 }
 
-// Returns how far along a line it crosses each row, or each column, of the centers of 30 m cells.
-fn center_lines(start: F64, heading: F64) -> List<F64> {
-  List.filled_by(60, k => (30.0 * F64(k) + 15.0 - start) / heading)
-}
-
-// Between two such crossings, the ground is a parabola. So three points give its highest, and no
-// crest can fall between them.
-fn top_of_parabola(from: F64, to: F64, at: fn(F64) -> F64?) -> F64? {
-  (center, quarter) = ((from + to) / 2.0, (to - from) / 4.0)
-  (before, middle, after) = (try at(center - quarter), try at(center), try at(center + quarter))
-  (slope, curve) = ((after - before) / 2.0, (after + before) / 2.0 - middle)
-  top = if curve < 0.0 {
-    (slope / -curve / 2.0).clamp(-2.0, 2.0)
-  } else if slope < 0.0 {
-    -2.0
-  } else {
-    2.0
-  }
-
-  middle + slope * top + curve * top * top
-}
-
 test "a landmark is seen just when it clears the nearer ground, in floats" (seed: u64) {
   var rng = random.new(seed)
   terrain = random_terrain(edit rng, 60)
@@ -116,27 +96,8 @@ test "a landmark is seen just when it clears the nearer ground, in floats" (seed
     distance = (to_east * to_east + to_north * to_north).sqrt()
     rise = (top - model_drop(distance) - eye) / distance
 
-    // This is the most that nearer ground stands above the line of sight, and how many meters of
-    // the line are over unknown ground.
-    var worst = -F64.infinity(), unknown = 0.0
-    (first, last) = (30.0 / 64.0, distance - 30.0 / 8.0)
-    bends = center_lines(from.east - 1000.0, to_east / distance)
-      + center_lines(from.north - 2000.0, to_north / distance)
-    ends = (bends + [first, last]).filter(along => first <= along <= last).sorted_by(along => along)
-    for k in 1..ends.size {
-      highest = top_of_parabola(ends[k - 1], ends[k], along => {
-        share = along / distance
-        (there_east, there_north) = (from.east + share * to_east, from.north + share * to_north)
-        ground = try model_ground(terrain, placement, there_east, there_north)
-        ground - model_drop(along) - (eye + rise * along)
-      })
-
-      if highest is some(above) {
-        worst = max(worst, above)
-      } else {
-        unknown += ends[k] - ends[k - 1]
-      }
-    }
+    line = ModelLine { from, east: to_east / distance, north: to_north / distance, eye, rise }
+    (worst, unknown) = line.passage(terrain, placement, 30.0 / 64.0, distance - 30.0 / 8.0)
 
     // The slack is for the blend's rounding, as in the view's tests.
     match judge_from(terrain, 30.0, from, Landmark { name: "mast", east, north, height }) {

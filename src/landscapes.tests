@@ -2,7 +2,7 @@
 import random
 import ./packing { Packed }
 import ./panorama { Frame, Sightings }
-import ./placement { Placement }
+import ./placement { Placement, Position }
 import ./terrain { Height, Point, Terrain, hole, one_cell }
 import ./view { View }
 import ./wedge { read_column, wedge_width }
@@ -100,3 +100,59 @@ pub fn model_ground(terrain: Terrain, placement: Placement, east: F64, north: F6
 
 // How far the Earth falls away over a distance, allowing for refraction.
 pub fn model_drop(meters: F64) -> F64 { 0.87 * meters * meters / (2.0 * 6_371_000.0) }
+
+// A line of sight in floats. For each meter along it, it goes east, north and rise meters. eye is
+// the altitude that it starts from.
+pub data ModelLine { from: Position, east: F64, north: F64, eye: F64, rise: F64 }
+
+// Returns the most that ground stands above the line from first to last meters along it, and how
+// many of those meters are over unknown ground.
+pub fn ModelLine.passage(
+  self,
+  terrain: Terrain,
+  placement: Placement,
+  first: F64,
+  last: F64,
+) -> (F64, F64) {
+  var worst = -F64.infinity(), unknown = 0.0
+  bends = center_lines(placement.cell_size, terrain.columns, @from.east - placement.west, @east)
+    + center_lines(placement.cell_size, terrain.rows, @from.north - placement.south, @north)
+  ends = (bends + [first, last]).filter(along => first <= along <= last).sorted_by(along => along)
+  for k in 1..ends.size {
+    highest = top_of_parabola(ends[k - 1], ends[k], along => {
+      (east, north) = (@from.east + along * @east, @from.north + along * @north)
+      ground = try model_ground(terrain, placement, east, north)
+      ground - model_drop(along) - (@eye + @rise * along)
+    })
+
+    if highest is some(above) {
+      worst = max(worst, above)
+    } else {
+      unknown += ends[k] - ends[k - 1]
+    }
+  }
+
+  (worst, unknown)
+}
+
+// Returns how far along a line it crosses each row, or each column, of the cells' centers.
+fn center_lines(cell_size: F64, count: Size, start: F64, heading: F64) -> List<F64> {
+  List.filled_by(count, k => (cell_size * (F64(k) + 0.5) - start) / heading)
+}
+
+// Between two such crossings, the ground is a parabola. So three points give its highest, and no
+// crest can fall between them.
+fn top_of_parabola(from: F64, to: F64, at: fn(F64) -> F64?) -> F64? {
+  (center, quarter) = ((from + to) / 2.0, (to - from) / 4.0)
+  (before, middle, after) = (try at(center - quarter), try at(center), try at(center + quarter))
+  (slope, curve) = ((after - before) / 2.0, (after + before) / 2.0 - middle)
+  top = if curve < 0.0 {
+    (slope / -curve / 2.0).clamp(-2.0, 2.0)
+  } else if slope < 0.0 {
+    -2.0
+  } else {
+    2.0
+  }
+
+  middle + slope * top + curve * top * top
+}
