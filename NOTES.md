@@ -11,7 +11,7 @@
 5. Skipping blocks of low ground never changes the picture.
 6. A picture that's been damaged or edited never gives me a wrong position.
 7. Drawing never overwrites an input. The limit is that the files are compared once, at the start, so an input is overwritten if `--out` or `--card` is made a link to it while `draw` runs.
-8. The fire is never left out: every step from which rising smoke would first show less than the error from the angle lies from `nearest` to `farthest`.
+8. With an exact bearing, the fire is never left out, whether it or the crest that hides it is at a step or between two: all ground from which rising smoke would first show less than the error from the angle lies from `nearest` to `farthest`, or past a `farthest` that says "or beyond".
 9. Every ridge that `smoke` gives is in view, and all that it's said to hide is hidden.
 10. At the default width and error, the ground that `locate` names lies from `nearest` to `farthest` for the bearing and angle that it prints.
 11. The card has every landmark that's labeled, and no other.
@@ -43,7 +43,9 @@
 
 ### Smoke
 - `--angle` is from -45 to 45, `--error` from 0 to 5, and a bearing from 0 to 360. Anything else is a wrong option. The grid, `--at`, `--eye` and the landmarks are read and refused as for `draw`. No file is written.
-- Ground is looked at as for a pixel, with the same steps and curve. `nearest` and `farthest` are the first steps that reach the lines of sight at the angle minus and plus the error. A line that meets no ground gives the last known step, or the lookout if there's none, and adds `or beyond the map` or `or beyond cells with no height`.
+- The steps and the curve are a pixel's. `nearest` is the last step short of where the line of sight at the angle minus the error first meets the ground, between the steps too, and may be the lookout. Unknown ground between two known steps counts as met. `farthest` is the first step that reaches the line at the angle plus the error.
+- A line that meets nothing up to the last known step gives that step, or the lookout if there's none, and adds `or beyond the map` or `or beyond cells with no height`.
+- With `--eye 0`, the very point that the eye is on doesn't count as met, but all other ground does, however close.
 - A step is hidden if a nearer step reaches the line from the eye to its ground. A ridge is a step that isn't hidden, followed by four or more in a row that are, and it hides to the last of that run. Each ridge from `nearest` up to but not including `farthest` is given, nearest first.
 - The second lookout and the crossing may be off the map. That lookout's coordinates only have to be within 1e300 of 0, beyond which the arithmetic overflows.
 - A crossing is `too near` if it's short of `nearest`, and `too far` if it's past a `farthest` that has no "or beyond". That's in whole meters, and 0 fits. It's `none` if the bearings are less than 5 degrees from parallel, or don't cross ahead of both lookouts. A crossing at a lookout isn't ahead of it.

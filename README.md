@@ -48,7 +48,7 @@ Say that smoke is rising from behind Elk Knob. Find the lowest of it in the pict
 That's only the ground in front of the smoke. Give the bearing and the angle to `smoke`, with the same `--at` and `--eye` that drew the picture. A fire finder's sighting does as well, and a picture from an earlier version has to be drawn again to give angles.
 
     $ ./lookout smoke heights.asc --at 512015 4411985 --bearing 133.30 --angle -2.65 --landmarks landmarks.csv
-    nearest   4080.0 m at 514984.3 east, 4409186.9 north
+    nearest   4072.5 m at 514978.9 east, 4409192.0 north
     farthest  8715.0 m at 518357.5 east, 4406008.1 north
     ridge     4342.5 m at 515175.4 east, 4409006.8 north, hides to 8587.5 m, 13 m SE of Elk Knob
 
@@ -68,7 +68,7 @@ That's where to send the crew. If the two sightings disagree, it says how far `t
 `./lookout draw --help` lists the options for the eye's height and the picture's size, and `./lookout smoke --help` those for a sighting. The exit code is 1 for a problem with a file, a position or a pixel, and 2 for a wrong option.
 
 ## How it works
-Each column marches outward in fixed point, a quarter of a cell at a step, over ground that's blended between the cells' centers. It allows for the Earth's curve and for refraction. Pixels are filled from the bottom up, once each, and blocks of ground that are below the line of sight are skipped. Start reading at src/march.stet, which does that plainly for one column. `draw` uses src/bundle.stet, which gives the same answers for 16 columns at a time. Likewise src/shading.stet colors one pixel, and src/scenery.stet 16 at a time. A landmark has a line of its own, which src/ticks.stet follows between the steps too. `smoke` starts at src/smoke.stet, and follows its two lines with the plain march. The longer lemmas are in src/proofs.
+Each column marches outward in fixed point, a quarter of a cell at a step, over ground that's blended between the cells' centers. It allows for the Earth's curve and for refraction. Pixels are filled from the bottom up, once each, and blocks of ground that are below the line of sight are skipped. Start reading at src/march.stet, which does that plainly for one column. `draw` uses src/bundle.stet, which gives the same answers for 16 columns at a time. Likewise src/shading.stet colors one pixel, and src/scenery.stet 16 at a time. A landmark has a line of its own, which src/ticks.stet follows between the steps too. `smoke` starts at src/smoke.stet. It follows its two lines with the plain march, and the lower one between the steps too. The longer lemmas are in src/proofs.
 
 The heights are parsed as they're read, and kept in about two bytes each. Only the colors that are in view are read. The picture is painted, compressed and saved in bands, so it's never all in memory.
 
@@ -86,7 +86,7 @@ The sample takes 0.03 s. The largest grid with the largest picture takes about 3
 These hold for any run of `draw`, `locate` or `smoke` that doesn't panic. They share two gaps:
 
 - The proofs are about the program's own numbers. Reading the files, turning meters and degrees into lines of sight with the Earth's curve, and writing or printing the answers are only tested.
-- For a pixel or a smoke, ground is looked at only at *steps*, a quarter of a cell apart. A line of sight that cuts a crest between two steps goes on to the ground behind. So if smoke rises behind a sharp crest close to the lookout, `nearest` can be kilometers past the fire, and a correct crossing is then called `too near`.
+- For a pixel, a ridge or `farthest`, ground is looked at only at *steps*, a quarter of a cell apart. A line of sight that cuts a crest between two steps goes on to the ground behind. For a label or `nearest`, it's looked at between the steps too, at every 1/4096 of a cell, which is as finely as it's blended. With `--eye 0` on a slope, that rounding can make `nearest` the lookout when the line really clears the ground.
 
 The rules are:
 
@@ -96,7 +96,7 @@ The rules are:
 - **The cell that paints a pixel** is the cell that `locate` finds for it, and a pixel with no cell has the sky's color. A ground pixel has its cell's color, shaded exactly as src/shading.stet says, or unchanged with `--flat`. Only a label's pole ever covers the view. Saving this record in the PNG, and finding a pixel's place in it again, are only tested.
 - **Labels.** A landmark is labeled only if the line from the eye to its top passes over known ground all the way, between the steps too. Ground within 1/64 of a cell of the lookout, or an eighth of a cell of the landmark, doesn't count. A landmark on known ground whose line is clear is always labeled, if it's found to be on the map and in the picture. Finding that is only tested, and one within an eighth of a cell of the lookout is never labeled. A label's column, its distance and how it's drawn are only tested too.
 - **The card** has one line for each labeled landmark, and no other. If `draw` succeeds with `--card`, it has saved the card for that same picture. What a line says, and the lines' order, are only tested.
-- **Where the fire can be.** The fire is never left out, as far as the steps show: if smoke rising from a step would first appear less than the error from the angle, that step lies from `nearest` to `farthest`. So does the ground of any pixel on that bearing whose angle is within the error. `nearest` and `farthest` are the first steps that reach the lines of sight at the angle minus and plus the error, or the last known step if a line meets no ground.
+- **Where the fire can be.** With an exact bearing, the fire is never left out, whether it or the crest that hides it is at a step or between two. If smoke rising from a place would first appear less than the error from the angle, that place lies from `nearest` to `farthest`, or past a `farthest` that says `or beyond`. So does the ground of any pixel on that bearing whose angle is within the error. `nearest` is the last step short of where the line of sight at the angle minus the error first meets the ground, or unknown ground between two known steps. `farthest` is the first step that reaches the line at the angle plus the error. Either is the last known step if its line meets nothing up to there.
 - **Ridges.** `smoke` finds every ridge from `nearest` up to `farthest`, and no other. Each is in view, all that it's said to hide is hidden, and the step after that is in view or unknown.
 - **Inputs and outputs.** `draw` saves only the picture and the card, and first checks that neither is one of its inputs. It also checks that the card is neither the picture nor standard output. That doesn't protect a file that's piped in, or cover a link that's changed after the check. `smoke` writes no file.
 
@@ -104,7 +104,7 @@ The rules are:
 
 ## What's only tested
 - Turning meters and degrees into lines of sight, and points back into the positions, distances and bearings that `locate` prints, is compared with geometry in floats on generated terrain. So is each landmark's verdict, with the exact top of all the ground that its line crosses.
-- `nearest` and `farthest` are compared with geometry in floats too.
+- `nearest` and `farthest` are compared with geometry in floats too, and `nearest` with that exact top.
 - At the default width and error, the bearing and angle that `locate` prints give `smoke` the pixel's own ray, and a line on each side of the pixel's. That's tried for every column and row, on four sizes of cell. With what's proved about where the fire can be, it puts the ground that `locate` names from `nearest` to `farthest`, which the built program is also tried for.
 - A crossing, whether it fits, and the distance and direction from the closest landmark.
 - A card's bearings, angles and distances are compared with geometry in floats. It reads back as a list, and the picture and the printed lines are the same with it as without.

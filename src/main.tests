@@ -260,13 +260,13 @@ test "smoke gives the ground at the angle minus and plus the error, and the ridg
   with_tool(() => {
     write_range(range_row)
     expect run_command("{smoke_command} --angle -4") == printed([
-      "nearest   500.0 m at 1550.0 east, 5150.0 north",
+      "nearest   475.0 m at 1525.0 east, 5150.0 north",
       "farthest  1200.0 m at 2250.0 east, 5150.0 north",
       "ridge     500.0 m at 1550.0 east, 5150.0 north, hides to 1150.0 m",
     ])
 
     expect run_command("{smoke_command} --angle -4 --error 0") == printed([
-      "nearest   1175.0 m at 2225.0 east, 5150.0 north",
+      "nearest   1150.0 m at 2200.0 east, 5150.0 north",
       "farthest  1175.0 m at 2225.0 east, 5150.0 north",
     ])
   })
@@ -276,7 +276,7 @@ test "smoke says what a line that meets no ground goes beyond" with scenarios {
   with_tool(() => {
     write_range(range_row)
     expect run_command("{smoke_command} --angle -0.5 --cross 4000 9000 180") == printed([
-      "nearest   1700.0 m at 2750.0 east, 5150.0 north",
+      "nearest   1675.0 m at 2725.0 east, 5150.0 north",
       "farthest  1925.0 m at 2975.0 east, 5150.0 north, or beyond the map",
       "ridge     1700.0 m at 2750.0 east, 5150.0 north, hides to 1925.0 m",
       "crossing  2950.0 m at 4000.0 east, 5150.0 north, fits",
@@ -338,11 +338,63 @@ test "nor is one in plain view that's between two steps" with scenarios {
   })
 }
 
+test "nearest is short of a line that meets the ground at a step, and may be the lookout"
+    with scenarios {
+  with_tool(() => {
+    // The crest only touches the level line, and these cells are too small for any curve.
+    write_file("h.asc", "ncols 4 nrows 1 xllcorner 0 yllcorner 0 cellsize 0.125\n0 0 15 0")
+    expect run_command("smoke h.asc --at 0.0625 0.1 --bearing 90 --angle 0 --error 0") == printed([
+      "nearest   0.2 m at 0.3 east, 0.1 north",
+      "farthest  0.3 m at 0.3 east, 0.1 north",
+    ])
+
+    write_grid(1000, ["0 0 0"])
+    expect run_command("smoke h.asc --at 500 500 --bearing 90 --angle -10") == printed([
+      "nearest   0.0 m at 500.0 east, 500.0 north",
+      "farthest  250.0 m at 750.0 east, 500.0 north",
+    ])
+  })
+}
+
+test "an eye on the ground is stopped by a crest at its feet, but not by its footing"
+    with scenarios {
+  with_tool(() => {
+    write_grid(100, [sharp_crest])
+    looking = "--eye 0 --bearing 90 --angle 10"
+    expect run_command("smoke h.asc --at 249 50 {looking}").stdout.starts_with("nearest   0.0 m")
+    expect run_command("smoke h.asc --at 251 50 {looking}").stdout.starts_with("nearest   525.0 m")
+  })
+}
+
+test "unknown ground between two known steps counts as met" with scenarios {
+  with_tool(() => {
+    // The ground is unknown to the south-east of (250, 250). The line cuts 3 m across that corner.
+    level = "0 0 0 0 0"
+    write_grid(100, [level, level, level, "0 0 0 -9999 0", level])
+    expect run_command("smoke h.asc --at 52 50 --bearing 45 --angle 1") == printed([
+      "nearest   275.0 m at 246.5 east, 244.5 north",
+      "farthest  625.0 m at 493.9 east, 491.9 north, or beyond the map",
+    ])
+  })
+}
+
+test "ground that's met past the last known step is only beyond it" with scenarios {
+  with_tool(() => {
+    // The line lands 2,400 m away, and the map ends 100 m after that.
+    write_grid(1000, ["0 0 0"])
+    sighting = "--at 500 500 --eye 100 --bearing 90 --angle -2.4 --error 0"
+    expect run_command("smoke h.asc {sighting}") == printed([
+      "nearest   2250.0 m at 2750.0 east, 500.0 north, or beyond the map",
+      "farthest  2250.0 m at 2750.0 east, 500.0 north, or beyond the map",
+    ])
+  })
+}
+
 test "what a ridge hides ends at a hole" with scenarios {
   with_tool(() => {
     write_range(range_row.replace("380 380", "380 -9999"))
     expect run_command("smoke h.asc --at 1050 5150 --bearing 90 --angle -4") == printed([
-      "nearest   500.0 m at 1550.0 east, 5150.0 north",
+      "nearest   475.0 m at 1525.0 east, 5150.0 north",
       "farthest  775.0 m at 1825.0 east, 5150.0 north, or beyond cells with no height",
       "ridge     500.0 m at 1550.0 east, 5150.0 north, hides to 775.0 m",
     ])
@@ -360,9 +412,9 @@ test "a crossing fits unless it's a whole meter outside the stretch" with scenar
   with_tool(() => {
     write_range(range_row)
     for (options, expected) in [
-      ("-4 --cross 1515 9000 180", "465.0 m at 1515.0 east, 5150.0 north, 35 m too near"),
-      ("-4 --cross 1549.5 9000 180", "499.5 m at 1549.5 east, 5150.0 north, 1 m too near"),
-      ("-4 --cross 1549.6 9000 180", "499.6 m at 1549.6 east, 5150.0 north, fits"),
+      ("-4 --cross 1515 9000 180", "465.0 m at 1515.0 east, 5150.0 north, 10 m too near"),
+      ("-4 --cross 1524.5 9000 180", "474.5 m at 1524.5 east, 5150.0 north, 1 m too near"),
+      ("-4 --cross 1524.6 9000 180", "474.6 m at 1524.6 east, 5150.0 north, fits"),
       ("-4 --cross 2250.4 -9000 0", "1200.4 m at 2250.4 east, 5150.0 north, fits"),
       ("-4 --cross 2250.5 -9000 360", "1200.5 m at 2250.5 east, 5150.0 north, 1 m too far"),
       ("-4 --cross 2000 6000 20", "none"),
@@ -386,7 +438,7 @@ test "smoke looks along any bearing, from any eye" with scenarios {
     write_file("h.asc", "ncols 8\nnrows 8\nxllcorner 1000\nyllcorner 5000\ncellsize 100\n{slope}")
     sighting = "--at 1650 5150 --bearing 330 --angle 4 --error 1 --eye 30"
     expect run_command("smoke h.asc {sighting} --cross 1000 5700 90") == printed([
-      "nearest   225.0 m at 1537.5 east, 5344.9 north",
+      "nearest   200.0 m at 1550.0 east, 5323.2 north",
       "farthest  275.0 m at 1512.5 east, 5388.2 north",
       "crossing  635.1 m at 1332.5 east, 5700.0 north, 360 m too far",
     ])
@@ -398,14 +450,14 @@ test "ridges and crossings are given from the closest landmark" with scenarios {
     write_range(range_row)
     write_file("l.csv", range_marks)
     expect run_command("{smoke_command} --angle -4 --landmarks l.csv") == printed([
-      "nearest   500.0 m at 1550.0 east, 5150.0 north",
+      "nearest   475.0 m at 1525.0 east, 5150.0 north",
       "farthest  1200.0 m at 2250.0 east, 5150.0 north",
       "ridge     500.0 m at 1550.0 east, 5150.0 north, hides to 1150.0 m, 318 m NE of Elk Knob",
     ])
 
     crossed = "{smoke_command} --angle -3.9 --error 0.4 --cross 900 4150 45"
     expect run_command("{crossed} --landmarks l.csv") == printed([
-      "nearest   500.0 m at 1550.0 east, 5150.0 north",
+      "nearest   475.0 m at 1525.0 east, 5150.0 north",
       "farthest  1550.0 m at 2600.0 east, 5150.0 north",
       "ridge     500.0 m at 1550.0 east, 5150.0 north, hides to 1150.0 m, 318 m NE of Elk Knob",
       "ridge     1200.0 m at 2250.0 east, 5150.0 north, hides to 1525.0 m, 104 m E of Ranger Station",
@@ -492,7 +544,7 @@ test "a pixel can serve as a sighting" with scenarios {
       "position  1550.0 east, 5150.0 north",
     ])
 
-    expect run_command("{smoke_command} --angle -4.04").stdout.starts_with("nearest   500.0 m")
+    expect run_command("{smoke_command} --angle -4.04").stdout.starts_with("nearest   475.0 m")
   })
 }
 
@@ -539,7 +591,7 @@ test "the card has the labeled landmarks, and serves as a list for either comman
 
     expect read_file("card.csv") == range_card
     expect run_command(smoke_from_card) == printed([
-      "nearest   500.0 m at 1550.0 east, 5150.0 north",
+      "nearest   475.0 m at 1525.0 east, 5150.0 north",
       "farthest  1200.0 m at 2250.0 east, 5150.0 north",
       "ridge     500.0 m at 1550.0 east, 5150.0 north, hides to 1150.0 m, 40 m S of Cañon \"Old\" Mast, West",
       "crossing  1090.0 m at 2140.0 east, 5150.0 north, fits, 591 m E of Cañon \"Old\" Mast, West",
@@ -561,7 +613,7 @@ test "a card replaces the last, and is only a heading if nothing is labeled" wit
       == printed(["Ranger Station: hidden by nearer ground", "County Seat: off the map"])
     expect read_file("card.csv") == "name,east,north,height,bearing,angle,distance\n"
     expect run_command(smoke_from_card) == printed([
-      "nearest   500.0 m at 1550.0 east, 5150.0 north",
+      "nearest   475.0 m at 1525.0 east, 5150.0 north",
       "farthest  1200.0 m at 2250.0 east, 5150.0 north",
       "ridge     500.0 m at 1550.0 east, 5150.0 north, hides to 1150.0 m",
       "crossing  1090.0 m at 2140.0 east, 5150.0 north, fits",

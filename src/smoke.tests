@@ -1,7 +1,7 @@
 import random
 import ./camera { Camera, Setup }
 import ./landscapes {
-  column_of, model_drop, model_ground, placement_of, random_terrain, terrain_of,
+  ModelLine, column_of, model_drop, model_ground, placement_of, random_terrain, terrain_of,
 }
 import ./panorama { Frame }
 import ./terrain { Point, Terrain, max_height }
@@ -24,12 +24,16 @@ fn Scene.search(self, reading: Reading) -> Search {
   Search(@peaks, @placement, Station(@peaks.terrain, @placement, @position, @eye), reading)
 }
 
+fn Scene.footing(self) -> F64 {
+  model_ground(@peaks.terrain, @placement, @position.east, @position.north)
+    else panic("the lookout is on known ground")
+}
+
 // The degrees from the eye to the ground at each known step from the first, worked out in floats.
 // The ground is raised by lift meters.
 fn Scene.model_angles(self, bearing: F64, lift: F64) -> List<F64> {
   (sin, cos) = (bearing.to_radians().sin(), bearing.to_radians().cos())
-  footing = model_ground(@peaks.terrain, @placement, @position.east, @position.north)
-    else panic("the lookout is on known ground")
+  footing = @footing()
   var angles = List<F64>()
   loop {
     distance = F64(angles.size + 1) * @placement.cell_size / 4.0
@@ -39,6 +43,20 @@ fn Scene.model_angles(self, bearing: F64, lift: F64) -> List<F64> {
       (ground + lift - model_drop(distance) - footing - @eye).atan2(distance).to_degrees()
     )
   }
+}
+
+// The passage of a reading's low line from one step to another, over all of the ground between.
+fn Scene.model_passage(self, reading: Reading, first: Int, last: Int) -> (F64, F64) {
+  line = ModelLine {
+    from: @position,
+    east: reading.bearing.to_radians().sin(),
+    north: reading.bearing.to_radians().cos(),
+    eye: @footing() + @eye,
+    rise: (reading.angle - reading.error).to_radians().tan(),
+  }
+
+  step_meters = @placement.cell_size / 4.0
+  line.passage(@peaks.terrain, @placement, F64(first) * step_meters, F64(last) * step_meters)
 }
 
 // Blending rounds a position to 1/4096 of a cell each way, and cells differ by up to 260 m. That
@@ -51,18 +69,25 @@ test "the stretch agrees with geometry that's done in floats" (seed: u64) {
   for _ in 0..20 {
     angle = (2.0 * rng.float() - 1.0) * [1.0, 10.0, 45.0][rng.below(3)]
     reading = Reading { bearing: 360.0 * rng.float(), angle, error: 5.0 * rng.float().powi(3) }
-    stretch = scene.search(reading).stretch
+    Stretch { nearest, farthest } = scene.search(reading).stretch
     sunk = scene.model_angles(reading.bearing, -slack)
     raised = scene.model_angles(reading.bearing, slack)
-    for (bound, line) in [
-      (stretch.nearest, angle - reading.error),
-      (stretch.farthest, angle + reading.error),
-    ] {
-      if bound.beyond is none {
-        expect raised[bound.step - 1] >= line and sunk[..bound.step - 1].all(seen => seen < line)
-      } else {
-        expect bound.step == sunk.size and sunk.all(seen => seen < line)
-      }
+    high = angle + reading.error
+    if farthest.beyond is none {
+      expect raised[farthest.step - 1] >= high
+        and sunk[..farthest.step - 1].all(seen => seen < high)
+    } else {
+      expect farthest.step == sunk.size and sunk.all(seen => seen < high)
+    }
+
+    // Nothing stops the low line as far as nearest, and something does by the next known step.
+    (worst, unknown) = scene.model_passage(reading, 0, nearest.step)
+    expect worst < slack and unknown < 2.0 * scene.placement.cell_size / 4096.0
+    if nearest.beyond is none {
+      (next_worst, next_unknown) = scene.model_passage(reading, nearest.step, nearest.step + 1)
+      expect nearest.step < sunk.size and (next_worst > -slack or next_unknown > 0.0)
+    } else {
+      expect nearest.step == sunk.size
     }
   }
 }
@@ -113,5 +138,7 @@ test "the longest bearings, at the limits of height, cell size and angle" {
   scene = Scene { peaks: Peaks(terrain), placement, position, eye: each(0.0, 12_000.0) }
   expect scene.search(Reading { bearing: 90.0, angle: 45.0, error: 5.0 }).stretch.farthest
     == Bound { step: 4 * 32_768 - 1, beyond: :map }
-  expect scene.search(Reading { bearing: 90.0, angle: -45.0, error: 5.0 }).stretch.nearest.step > 0
+
+  steep = scene.search(Reading { bearing: 90.0, angle: -45.0, error: 5.0 }).stretch
+  expect steep.farthest.step > 0 and (steep.nearest.step > 0) == (scene.eye > 0.0)
 }

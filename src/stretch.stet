@@ -14,8 +14,8 @@ pub table Edge | text: Str {
   hole         | "cells with no height"
 }
 
-// Where a line of sight meets the ground. If it never does, step is the last that's known, and
-// beyond says what comes next.
+// A step beside where a line of sight meets the ground. If it never does, step is the last that's
+// known, and beyond says what comes next.
 pub data Bound { step: Step, beyond: Edge? }
 
 pub data Stretch { nearest: Bound, farthest: Bound }
@@ -27,7 +27,8 @@ pub spec fn is_known(terrain: Terrain, ray: Ray, last: Int) -> Bool {
   }
 }
 
-spec fn Bound.is_for(self, terrain: Terrain, ray: Ray, sight: Sight) -> Bool {
+// Whether it's the first step that reaches the line.
+spec fn Bound.is_reaching(self, terrain: Terrain, ray: Ray, sight: Sight) -> Bool {
   edge = @beyond else return meets(terrain, ray, sight, @step)
   (x, y) = (ray.origin.x + ray.x * (@step + 1), ray.origin.y + ray.y * (@step + 1))
   terrain.surface(x, y) is none
@@ -35,9 +36,9 @@ spec fn Bound.is_for(self, terrain: Terrain, ray: Ray, sight: Sight) -> Bool {
     and every step in 1..=@step { passes(terrain, ray, sight, step) }
 }
 
-fn Bound.new(peaks: Peaks, ray: Ray, sight: Sight) -> Bound {
+fn Bound.reaching(peaks: Peaks, ray: Ray, sight: Sight) -> Bound {
   require peaks.terrain.has(ray.origin)
-  claim result.is_for(peaks.terrain, ray, sight)
+  claim result.is_reaching(peaks.terrain, ray, sight)
 
   end = ray.exit(peaks.terrain.columns, peaks.terrain.rows)
   if end == max_steps { panic("a ray leaves the map") }
@@ -47,6 +48,27 @@ fn Bound.new(peaks: Peaks, ray: Ray, sight: Sight) -> Bound {
   }
 
   Bound { step: stop, beyond: none }
+}
+
+// Whether it's the last step short of where the line is first stopped, between the steps too.
+spec fn Bound.is_short_of(self, terrain: Terrain, ray: Ray, sight: Sight) -> Bool {
+  tick = @step * ticks_per_step
+  is_clear = every nearer in 1..=tick { ticks.passes(terrain, ray, sight, nearer) }
+  if @beyond is not none { return is_clear and @is_reaching(terrain, ray, sight) }
+  is_clear
+    and is_known(terrain, ray, @step + 1)
+    and any stop in tick + 1..=tick + ticks_per_step { not ticks.passes(terrain, ray, sight, stop) }
+}
+
+fn Bound.short_of(peaks: Peaks, ray: Ray, sight: Sight) -> Bound {
+  require peaks.terrain.has(ray.origin)
+  claim result.is_short_of(peaks.terrain, ray, sight)
+
+  // Tick 0 is left out, or an eye that's on the ground would stop every line.
+  reaching = Bound.reaching(peaks, ray, sight)
+  last = reaching.step * ticks_per_step
+  stop = ticks.first_stop(peaks, ray, sight, 1, last) else return reaching
+  Bound { step: (stop - 1) / ticks_per_step, beyond: none }
 }
 
 // Whether smoke that rises from a tick may first show above the low line and below the high one.
@@ -66,8 +88,8 @@ pub spec fn Stretch.has(self, tick: Int) -> Bool {
 // The lowest smoke in sight is somewhere from the low line to the high one.
 pub fn Stretch.new(peaks: Peaks, ray: Ray, low: Sight, high: Sight) -> Stretch {
   require peaks.terrain.has(ray.origin)
-  claim result.nearest.is_for(peaks.terrain, ray, low)
-  claim result.farthest.is_for(peaks.terrain, ray, high)
+  claim result.nearest.is_short_of(peaks.terrain, ray, low)
+  claim result.farthest.is_reaching(peaks.terrain, ray, high)
   claim is_known(peaks.terrain, ray, result.farthest.step)
 
   // The fire is never left out, whether it or what hides it is at a step or between two.
@@ -86,7 +108,7 @@ pub fn Stretch.new(peaks: Peaks, ray: Ray, low: Sight, high: Sight) -> Stretch {
     }
   }
 
-  Stretch { nearest: Bound(peaks, ray, low), farthest: Bound(peaks, ray, high) }
+  Stretch { nearest: Bound.short_of(peaks, ray, low), farthest: Bound.reaching(peaks, ray, high) }
 }
 
 spec fn is_at_most(lower: Sight, higher: Sight) -> Bool {

@@ -30,7 +30,7 @@ grep -x 'angle     -2.65 degrees' answer
 "$PROGRAM" smoke heights.asc --at 512015 4411985 --bearing 133.30 --angle -2.65 \
   --landmarks landmarks.csv --cross 522275 4412015 240 > answer
 diff - answer <<END
-nearest   4080.0 m at 514984.3 east, 4409186.9 north
+nearest   4072.5 m at 514978.9 east, 4409192.0 north
 farthest  8715.0 m at 518357.5 east, 4406008.1 north
 ridge     4342.5 m at 515175.4 east, 4409006.8 north, hides to 8587.5 m, 13 m SE of Elk Knob
 crossing  5328.8 m at 515893.1 east, 4408330.4 north, fits, 999 m SE of Elk Knob

@@ -149,7 +149,8 @@ def check_many_ridges():
     lines = run("smoke", "h.asc", "--at", 0.5, 0.5, "--eye", 500, "--bearing", 90, "--angle", -5,
                 "--error", 5, "--landmarks", "l.csv").splitlines()
     assert lines[1] == "farthest  32767.3 m at 32767.8 east, 0.5 north, or beyond the map", lines[1]
-    first = int(float(lines[0].split()[1]))
+    first = math.ceil(float(lines[0].split()[1]))
+    assert lines[0].startswith(f"nearest   {first - 1}.8 m "), lines[0]
     assert abs(first - 491 / math.tan(math.radians(10))) < 6, lines[0]
     for x, line in zip(range(first, 32_767, 2), lines[2:], strict=True):
         assert line == (f"ridge     {x}.0 m at {x}.5 east, 0.5 north, hides to {x + 1}.8 m, "
