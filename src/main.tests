@@ -548,6 +548,29 @@ test "a pixel can serve as a sighting" with scenarios {
   })
 }
 
+test "a narrow picture gives the error that its pixels need, for ground or sky" with scenarios {
+  with_tool(() => {
+    write_grid(100, [sharp_crest])
+    expect run_command("draw h.asc c.ppm --at 50 50 --width 720 -o v.png") == CommandResult {}
+    expect run_command("locate v.png 180 12") == printed([
+      "cell      column 2, row 0",
+      "bearing   90.00 degrees",
+      "angle     3.74 degrees",
+      "error     0.50 degrees",
+      "distance  200.0 m",
+      "position  250.0 east, 50.0 north",
+    ])
+
+    expect run_command("locate v.png 180 10") == printed([
+      "cell      none (sky)",
+      "bearing   90.00 degrees",
+      "angle     4.74 degrees",
+      "error     0.50 degrees",
+      "skyline   pixel 180 11",
+    ])
+  })
+}
+
 const card_marks = """
   name,east,north,height
   Bald Peak,2750,5130,10
