@@ -3,7 +3,7 @@ import ./camera { Camera, Setup }
 import ./landscapes {
   ModelLine, column_of, model_drop, model_ground, placement_of, random_terrain, terrain_of,
 }
-import ./panorama { Frame }
+import ./panorama { Frame, Sightings }
 import ./terrain { Point, Terrain, max_height }
 
 // A lookout somewhere on generated terrain. Its eye is in meters above the ground.
@@ -128,6 +128,38 @@ test "at the default width, a pixel's reading has its ray, and a line on each si
     (low, high) = (station.sight(reading.angle - 0.2), station.sight(reading.angle + 0.2))
     expect low.slope < pixel.slope < high.slope
     expect (low.eye, low.bend) == (pixel.eye, pixel.bend)
+  }
+}
+
+// The degrees on the line of locate's answer that has this name.
+fn degrees_in(answer: Str, name: Str) -> F64? {
+  line = try answer.lines().first_where(line => line.starts_with(name))
+  line.trim_prefix(name).trim_suffix("degrees").trim().to_float()
+}
+
+// Smoke can first show anywhere in a pixel. With the claim of Stretch.new, this keeps its fire in.
+test "at any width, what locate prints gives a line below all of a pixel, and one above it" (
+  seed: u64,
+) {
+  var rng = random.new(seed)
+  width = 360 + rng.below(1 + [0, 1440, 4000, 35_640][rng.below(4)])
+  terrain = terrain_of(1, 1, (_, _) => 0)
+  placement = placement_of(terrain, [0.1, 0.37, 30.0, 1000.0][rng.below(4)])
+  position = Position { east: 1000.05, north: 2000.05 }
+  camera = Camera(terrain, placement, Setup { position, eye: 15.0, width, up: 45.0, down: 45.0 })
+  station = Station(terrain, placement, position, 15.0)
+  frame = Frame { placement, width, height: camera.rows(), top: 0, rows_up: u32(camera.rows_up) }
+
+  // The lower half of the column is ground, and the rest is sky.
+  ray = Ray.of_column(camera.origin, 0, width)
+  column = Sightings { ray, steps: List.filled(camera.rows_down, u32(1)) }
+  for y in 0..camera.rows() by 1 + width / 3600 {
+    answer = frame.describe(column, 0, y) else panic("the pixel is in the view")
+    angle = degrees_in(answer, "angle") else panic("a new picture has angles")
+    error = degrees_in(answer, "error") else 0.2
+    middle = camera.sight(camera.rows() - 1 - y).slope
+    expect station.sight(angle - error).slope < middle - camera.half_pitch
+    expect station.sight(angle + error).slope > middle + camera.half_pitch
   }
 }
 
