@@ -30,7 +30,7 @@
 - The landmarks' lines always go to standard output, so with `-o /dev/stdout` they follow the end of the PNG.
 - A grid, a PPM or a picture is read in pieces, so it's refused if its size or its time changes meanwhile. Saving a new file over it, as `draw` does, is harmless.
 - A picture that has had anything added, even a caption, can't be located, since metadata can have a viewer turn or mirror it.
-- `locate` gives the angle of the middle of the pixel, sky or ground. It reads the pictures of every earlier version, but gives no angle for them. An earlier version can't locate in a new picture.
+- `locate` gives the angle of the middle of the pixel, sky or ground. In a picture under 1,800 wide, it follows that with the error to give `smoke`, which is 360 over the width, rounded up to a hundredth. It reads the pictures of every earlier version, but gives no angle or error for one that was drawn before there were angles. An earlier version can't locate in a new picture.
 
 ### The card
 - `--card` is a wrong option without `--landmarks`. It replaces what's at its file without asking, but is refused, with exit code 1, if that's an input (rule 7), the picture or standard output (rule 12).

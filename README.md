@@ -45,14 +45,16 @@ Say that smoke is rising from behind Elk Knob. Find the lowest of it in the pict
     distance  4275.0 m
     position  515126.2 east, 4409053.1 north
 
-That's only the ground in front of the smoke. Give the bearing and the angle to `smoke`, with the same `--at` and `--eye` that drew the picture. A fire finder's sighting does as well, and a picture from an earlier version has to be drawn again to give angles.
+That's only the ground in front of the smoke. Give the bearing and the angle to `smoke`, with the same `--at` and `--eye` that drew the picture. In a picture under 1,800 wide, `locate` also prints an `error`, which you need to give as `--error`. A picture that gives no angle is from an earlier version, and has to be drawn again. A fire finder's sighting does as well as a pixel, but every bearing is from the grid's north, which in UTM can be 2 degrees or more from true north.
 
     $ ./lookout smoke heights.asc --at 512015 4411985 --bearing 133.30 --angle -2.65 --landmarks landmarks.csv
     nearest   4072.5 m at 514978.9 east, 4409192.0 north
     farthest  8715.0 m at 518357.5 east, 4406008.1 north
     ridge     4342.5 m at 515175.4 east, 4409006.8 north, hides to 8587.5 m, 13 m SE of Elk Knob
 
-So the fire is from 4.1 to 8.7 km away, and nearly all of that is hidden behind Elk Knob. That allows for the angle being 0.2 degrees out, which `--error` changes. The bearing is taken as exact. If a line ends in `or beyond`, the fire can also be past the ground that the grid knows.
+So the fire is from 4.1 to 8.7 km away, and nearly all of that is hidden behind Elk Knob. That allows for the angle being 0.2 degrees out, which `--error` changes. If a line ends in `or beyond`, the fire can also be past the ground that the grid knows.
+
+**The bearing is taken as exact.** On the sample, a bearing that's half a degree out loses about one fire in six, with no warning. So make `--error` at least as much as the bearing may be out. That brings back nearly all of them, but isn't a guarantee.
 
 Now the lookout on Mount Ida reports the same smoke at 240 degrees. Add its position and bearing, as `--cross 522275 4412015 240`, and there's one more line:
 
@@ -106,6 +108,7 @@ The rules are:
 - Turning meters and degrees into lines of sight, and points back into the positions, distances and bearings that `locate` prints, is compared with geometry in floats on generated terrain. So is each landmark's verdict, with the exact top of all the ground that its line crosses.
 - `nearest` and `farthest` are compared with geometry in floats too, and `nearest` with that exact top.
 - At the default width and error, the bearing and angle that `locate` prints give `smoke` the pixel's own ray, and a line on each side of the pixel's. That's tried for every column and row, on four sizes of cell. With what's proved about where the fire can be, it puts the ground that `locate` names from `nearest` to `farthest`, which the built program is also tried for.
+- At any width, the angle that `locate` prints, with its error or else the default, gives `smoke` a line below all of that pixel and one above it.
 - A crossing, whether it fits, and the distance and direction from the closest landmark.
 - A card's bearings, angles and distances are compared with geometry in floats. It reads back as a list, and the picture and the printed lines are the same with it as without.
 - The built program draws large grids, flat and shaded. Another PNG decoder reads them, and sampled pixels have to have the color of the cell that `locate` names.

@@ -8,6 +8,7 @@ import ./crossing { Anywhere, Heading }
 import ./drawing { Drawing }
 import ./landmarks { Landmark }
 import ./note
+import ./panorama { default_error }
 import ./peaks { Peaks }
 import ./placement { Placement, Position }
 import ./png
@@ -40,7 +41,7 @@ data Smoke {
   at: (F64, F64),  // where the lookout is, in the grid's meters
   bearing: Bearing,  // toward the smoke, clockwise from the grid's north
   angle: Angle,  // of the lowest smoke in sight, negative below level
-  error: AngleError = 0.2,  // how far the angle may be out
+  error: AngleError = default_error,  // how far the angle may be out
   eye: Clearance = 15.0,  // the eye's height above the ground
   cross: (Anywhere, Anywhere, Bearing)?,  // a second lookout, and its bearing to the smoke
   landmarks: cli.File?,  // a CSV as for draw, to give places from the closest landmark

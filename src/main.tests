@@ -114,12 +114,12 @@ test "locate names the ground at a pixel, with only the picture to go on" with s
     write_file("h.asc", "")
     expect run_command("locate v.png 90 0") == CommandResult {
       stdout: "cell      column 4, row 1\nbearing   90.00 degrees\nangle     9.41 degrees\n"
-        + "distance  300.0 m\nposition  5450.0 east, 8150.0 north\n",
+        + "error     1.00 degrees\ndistance  300.0 m\nposition  5450.0 east, 8150.0 north\n",
     }
 
     expect run_command("locate v.png 180 15") == CommandResult {
       stdout: "cell      column 1, row 2\nbearing   180.00 degrees\nangle     -5.48 degrees\n"
-        + "distance  125.0 m\nposition  5150.0 east, 8025.0 north\n",
+        + "error     1.00 degrees\ndistance  125.0 m\nposition  5150.0 east, 8025.0 north\n",
     }
   })
 }
@@ -129,13 +129,14 @@ test "locate names no cell for sky, and points to the skyline" with scenarios {
     _ = run_command(draw_command)
     expect run_command("locate v.png 270 13") == CommandResult {
       stdout: "cell      none (sky)\nbearing   270.00 degrees\nangle     -3.50 degrees\n"
-        + "skyline   pixel 270 14\n",
+        + "error     1.00 degrees\nskyline   pixel 270 14\n",
     }
 
     // From the map's west edge, there's no ground at all to the west.
     _ = run_command("{draw_command} --at 5000 8150")
     expect run_command("locate v.png 270 30") == CommandResult {
-      stdout: "cell      none (sky)\nbearing   270.00 degrees\nangle     -19.69 degrees\n",
+      stdout: "cell      none (sky)\nbearing   270.00 degrees\nangle     -19.69 degrees\n"
+        + "error     1.00 degrees\n",
     }
   })
 }
@@ -213,14 +214,15 @@ test "a picture can be located while it's being redrawn" with scenarios {
 const first_layout_picture: [u8] = embed "first_layout.png"
 const picture_without_angles: [u8] = embed "without_angles.png"
 
-test "a picture from an earlier version is located as a new one is, but with no angle"
+test "a picture from an earlier version is located as a new one is, but with no angle or error"
     with scenarios {
   with_tool(() => {
     write_file("old.png", each(first_layout_picture, picture_without_angles))
     _ = run_command("{draw_command} --flat --up 1 --down 2")
     for pixel in ["90 0", "90 2", "270 1", "100 2", "360 0", "0 3"] {
       (before, now) = (run_command("locate old.png {pixel}"), run_command("locate v.png {pixel}"))
-      kept = now.stdout.lines().filter(line => not line.starts_with("angle "))
+      kept = now.stdout.lines()
+        .filter(line => not (line.starts_with("angle ") or line.starts_with("error ")))
       expect before.stdout == kept.map(line => "{line}\n").join("")
       expect before.stderr.replace("old.png", "v.png") == now.stderr
     }
@@ -568,6 +570,18 @@ test "a narrow picture gives the error that its pixels need, for ground or sky" 
       "error     0.50 degrees",
       "skyline   pixel 180 11",
     ])
+  })
+}
+
+test "the error is rounded up to a hundredth, and only given under 1,800 wide" with scenarios {
+  with_tool(() => {
+    write_grid(100, [sharp_crest])
+    (width, expected) =
+      each((361, "1.00"), (719, "0.51"), (1200, "0.30"), (1799, "0.21"), (1800, ""))
+    _ = run_command("draw h.asc c.ppm --at 50 50 --width {width} --up 1 --down 1 -o v.png")
+    errors =
+      run_command("locate v.png 0 0").stdout.lines().filter(line => line.starts_with("error"))
+    expect errors.join("") == if expected == "" { "" } else { "error     {expected} degrees" }
   })
 }
 

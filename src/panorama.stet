@@ -4,6 +4,9 @@ import ./placement { CellSize, Placement }
 import ./ray { Ray, Step, steps_per_cell }
 import ./terrain { Point }
 
+// The degrees that smoke takes an angle to be out by, unless it's told.
+pub const default_error = 0.2
+
 // The view's size in pixels. top is the picture's row at which it begins, below the labels.
 // rows_up is how many of its rows are above level, which older pictures don't say.
 pub data Frame { placement: Placement, width: Size, height: Size, top: u32, rows_up: u32? }
@@ -46,6 +49,13 @@ pub fn Frame.angle(self, y: Size) -> F64? {
   (pixels_up * tau / F64(@width)).atan().to_degrees()
 }
 
+// Returns the error to give smoke with a pixel's angle, which is a pixel's height in degrees,
+// rounded up to a hundredth. It's none if smoke's default is enough.
+fn Frame.error(self) -> F64? {
+  degrees = F64(36_000.ceil_div(@width)) / 100.0
+  if degrees > default_error { degrees } else { none }
+}
+
 // Says which pixels can be located, for a message.
 pub fn Frame.extent(self) -> Text {
   "the view, where x is 0 to {@width - 1} and y is {@top} to {@top + @height - 1}"
@@ -56,7 +66,7 @@ pub fn Frame.extent(self) -> Text {
 pub fn Frame.describe(self, column: Sightings, x: Size, y: Int) -> Text? {
   if not (@top <= y < @top + @height) { return none }
   bearing = "bearing   {(360.0 * F64(x) / F64(@width)).to_fixed(2)} degrees\n"
-  angle = @angle(y - @top).map(degrees => "angle     {to_decimal(degrees, 2)} degrees\n") else ""
+  angle = @angle(y - @top).map(degrees => @describe_angle(degrees)) else ""
   spot = @spot(column, y - @top) else {
     // Smoke against the sky is rising behind the skyline, so that's the pixel to ask about next.
     skyline = @skyline(column).map(row => "skyline   pixel {x} {@top + row}\n") else ""
@@ -70,6 +80,11 @@ pub fn Frame.describe(self, column: Sightings, x: Size, y: Int) -> Text? {
     + angle
     + "distance  {spot.distance.to_fixed(1)} m\n"
     + "position  {position.east.to_fixed(1)} east, {position.north.to_fixed(1)} north\n"
+}
+
+fn Frame.describe_angle(self, degrees: F64) -> Text {
+  "angle     {to_decimal(degrees, 2)} degrees\n"
+    + (@error().map(error => "error     {error.to_fixed(2)} degrees\n") else "")
 }
 
 // This is to_fixed, but a number that rounds to zero has no sign.
