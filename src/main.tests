@@ -35,6 +35,17 @@ const marks = """
 // The picture has 10 rows above level and 21 below.
 const draw_command = "draw h.asc c.ppm --at 5150 8150 --eye 10 --width 360 -o v.png"
 
+// Gives a command these options, in place of any that it has with the same names.
+fn changed(command: Str, options: Str) -> Text {
+  var kept = List<Str>(), is_kept = true
+  for word in command.words() {
+    if word.starts_with("--") or word == "-o" { is_kept = not options.words().has(word) }
+    if is_kept { kept.push(word) }
+  }
+
+  kept.join(" ") + " " + options
+}
+
 fn with_tool(scene: fn()) {
   scenarios.run(
     main,
@@ -71,7 +82,7 @@ test "draw says when holes cut the view short" with scenarios {
       stderr: "lookout: in 27 of 360 columns, the view ends at cells with no height\n",
     }
 
-    expect run_command("{draw_command} --at 5650 8150")
+    expect run_command(changed(draw_command, "--at 5650 8150"))
       == refused("--at is in or beside a cell with no height")
   })
 }
@@ -80,7 +91,7 @@ test "draw never overwrites an input" with scenarios {
   with_tool(() => {
     input = each("h.asc", "c.ppm", "l.csv")
     before = read_file_bytes(input)
-    expect run_command("{draw_command} --landmarks l.csv -o ./{input}")
+    expect run_command(changed(draw_command, "--landmarks l.csv -o ./{input}"))
       == refused("{input}: it's an input, so it can't be the output too")
     expect read_file_bytes(input) == before
   })
@@ -88,11 +99,11 @@ test "draw never overwrites an input" with scenarios {
 
 test "draw refuses bad input, and writes nothing" with scenarios {
   with_tool(() => {
-    expect run_command("{draw_command} --at 4999 8150") == refused(
+    expect run_command(changed(draw_command, "--at 4999 8150")) == refused(
       "--at is off the map, which covers 5000.0 to 5700.0 east, and 8000.0 to 8300.0 north"
     )
     expect run_command(draw_command.replace("c.ppm", "x")) == refused("x: no such file or folder")
-    expect run_command("{draw_command} --width 359").exit_code == 2
+    expect run_command(changed(draw_command, "--width 359")).exit_code == 2
     expect run_command("{draw_command} --up 46").exit_code == 2
 
     write_file("l.csv", "name,east,north\nKnob,5450,up\n")
@@ -133,7 +144,7 @@ test "locate names no cell for sky, and points to the skyline" with scenarios {
     }
 
     // From the map's west edge, there's no ground at all to the west.
-    _ = run_command("{draw_command} --at 5000 8150")
+    _ = run_command(changed(draw_command, "--at 5000 8150"))
     expect run_command("locate v.png 270 30") == CommandResult {
       stdout: "cell      none (sky)\nbearing   270.00 degrees\nangle     -19.69 degrees\n"
         + "error     1.00 degrees\n",
@@ -144,7 +155,7 @@ test "locate names no cell for sky, and points to the skyline" with scenarios {
 test "an angle that rounds to zero has no sign" with scenarios {
   with_tool(() => {
     // Level is between rows 99 and 100, whose middles are just under 0.005 degrees from it.
-    _ = run_command("{draw_command} --flat --width 36000 --up 1 --down 1")
+    _ = run_command(changed(draw_command, "--flat --width 36000 --up 1 --down 1"))
     expect run_command("locate v.png 0 100").stdout.contains("\nangle     0.00 degrees\n")
     expect run_command("locate v.png 0 101").stdout.contains("\nangle     -0.01 degrees\n")
   })
@@ -292,7 +303,7 @@ test "smoke says what a line that meets no ground goes beyond" with scenarios {
     write_range(range_row.replace("380 400 450", "380 -9999 450"))
     write_file("l.csv", range_marks)
     uncrossed = "--cross 2000 6000 20 --landmarks l.csv"
-    expect run_command("{smoke_command} --at 1060 5150 --angle -2 {uncrossed}") == printed([
+    expect run_command(changed(smoke_command, "--at 1060 5150 --angle -2 {uncrossed}")) == printed([
       "nearest   1375.0 m at 2435.0 east, 5150.0 north, or beyond cells with no height",
       "farthest  1375.0 m at 2435.0 east, 5150.0 north, or beyond cells with no height",
       "crossing  none",
@@ -481,8 +492,9 @@ test "a lookout's rounding doesn't settle a tie between landmarks" with scenario
     )
 
     write_file("l.csv", "name,east,north\n{rows}")
-    answer =
-      run_command("{smoke_command} --at 1060 5150 --angle -4.2 --error 0.4 --landmarks l.csv")
+    answer = run_command(
+      changed(smoke_command, "--at 1060 5150 --angle -4.2 --error 0.4 --landmarks l.csv")
+    )
     expect answer.stdout.contains(ending)
   })
 }
@@ -491,7 +503,7 @@ test "smoke takes its options up to their limits, and no further" with scenarios
   with_tool(() => {
     write_range(range_row)
     for good in ["--angle -45 --error 5", "--angle 45 --error 5", "--bearing 0", "--bearing 360"] {
-      expect run_command("{smoke_command} --angle 0 {good}").exit_code == 0
+      expect run_command(changed("{smoke_command} --angle 0", good)).exit_code == 0
     }
 
     for (option, values) in [
@@ -502,7 +514,7 @@ test "smoke takes its options up to their limits, and no further" with scenarios
       ("--eye", ["-0.01", "12001", "nan"]),
     ] {
       for value in values {
-        answer = run_command("{smoke_command} --angle -4 {option} {value}")
+        answer = run_command(changed("{smoke_command} --angle -4", "{option} {value}"))
         expect answer.exit_code == 2 and answer.stdout == "" and answer.stderr.contains(option)
       }
     }
@@ -523,7 +535,7 @@ test "smoke refuses the inputs that draw does" with scenarios {
 
     write_file("h.asc", grid)
     answer = run_command("smoke h.asc --bearing 90 --angle 0 {options}")
-    expect answer.exit_code == 1 and answer == run_command("{draw_command} {options}")
+    expect answer.exit_code == 1 and answer == run_command(changed(draw_command, options))
   })
 }
 
@@ -684,9 +696,9 @@ test "--card is a wrong option without --landmarks" with scenarios {
 test "draw fails for a card that can't be saved as it does for a picture" with scenarios {
   with_range(() => {
     expected = refused("missing/card.csv: no such file or folder")
-    expect run_command("{card_command} -o missing/card.csv") == expected
+    expect run_command(changed(card_command, "-o missing/card.csv")) == expected
     expect read_file("card.csv") is none
-    expect run_command("{card_command} --card missing/card.csv") == expected
+    expect run_command(changed(card_command, "--card missing/card.csv")) == expected
   })
 }
 
@@ -694,7 +706,7 @@ test "a card never overwrites an input" with scenarios {
   with_range(() => {
     input = each("h.asc", "c.ppm", "l.csv")
     before = read_file_bytes(input)
-    expect run_command("{card_command} --card ./{input}")
+    expect run_command(changed(card_command, "--card ./{input}"))
       == refused("{input}: it's an input, so it can't be the card too")
     expect read_file_bytes(input) == before and read_file_bytes("view.png") is none
   })
@@ -705,7 +717,7 @@ test "a card never takes the picture's place, whether or not there is one yet" w
     if each(false, true) { write_file("view.png", "an old picture") }
     before = read_file_bytes("view.png")
     name = each("view.png", "./view.png")
-    expect run_command("{card_command} --card {name}")
+    expect run_command(changed(card_command, "--card {name}"))
       == refused("{name}: it's the picture, so it can't be the card too")
     expect read_file_bytes("view.png") == before
   })
