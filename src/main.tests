@@ -738,3 +738,50 @@ test "a card can be read while it's being made again" with scenarios {
     check_concurrent(small_card_command, smoke_from_card)
   })
 }
+
+fn is_refused_as_repeated(answer: CommandResult, option: Str) -> Bool {
+  answer.exit_code == 2
+    and answer.stdout == ""
+    and answer.stderr.contains("{option} was given twice")
+}
+
+test "a second report doesn't silently replace the first" with scenarios {
+  with_tool(() => {
+    write_grid(100, [sharp_crest])
+    answer = run_command("{over_crest} --cross 100 -400 0 --cross 500 -400 0")
+    expect is_refused_as_repeated(answer, "--cross")
+  })
+}
+
+test "a second list doesn't let the card replace the first" with scenarios {
+  with_tool(() => {
+    write_grid(100, [sharp_crest])
+    first = "name,east,north,height\nBarn,600,50,5\n"
+    write_file("a.csv", first)
+    write_file("b.csv", "name,east,north,height\nKnob,250,50,5\n")
+    lists = "--landmarks a.csv --landmarks b.csv --card a.csv"
+    answer = run_command("draw h.asc c.ppm --at 50 50 {lists} -o v.png")
+    expect is_refused_as_repeated(answer, "--landmarks")
+    expect read_file("a.csv") == first and read_file_bytes("v.png") is none
+  })
+}
+
+test "any option is refused if it's given twice, however it's spelled" with scenarios {
+  with_range(() => {
+    for command in [
+      "{small_card_command} --eye 9",
+      "{smoke_command} --angle -4 --error 1 --eye 9 --cross 900 4150 45 --landmarks l.csv",
+    ] {
+      for option in command.replace(" -o ", " --out ").split_text(" --").list()[1..] {
+        (name, value) = option.cut(' ')
+        expect is_refused_as_repeated(run_command("{command} --{option}"), "--{name}")
+        if value is some(one) and not one.contains(" ") {
+          expect is_refused_as_repeated(run_command("{command} --{name}={one}"), "--{name}")
+        }
+      }
+    }
+
+    expect is_refused_as_repeated(run_command("{small_card_command} -oview.png"), "-o")
+    expect read_file_bytes("view.png") is none and read_file("card.csv") is none
+  })
+}
