@@ -16,12 +16,14 @@
 10. At the default width and error, the ground that `locate` names lies from `nearest` to `farthest` for the bearing and angle that it prints.
 11. The card has every landmark that's labeled, and no other.
 12. When `draw` succeeds, its picture and its printed lines are the same with a card as without.
+13. Nothing that I give on the command line is silently replaced by something later.
 
 ## Other rules
 - Bearings are clockwise from the grid's north, and the middle of column 0 is due north. Distances are across the map. Cells count from 0 at the north-west corner.
 - A pixel's position is the first step that reaches its line of sight, so it can be up to a quarter of a cell beyond where the line really lands, or farther if the line only cuts a crest between two steps. Ground that only touches a line stops it.
 - A crest that's between two steps is drawn too low: by under a tenth of a pixel on the sample, but by 8 pixels if it's sharp, 30 m high and two 100 m cells away. Labels don't miss it, so a landmark can be called hidden where the picture shows its ground.
 - A hole is a cell with the grid's `NODATA_value`, which is -9999 if it gives none, or `nan`. The ground is unknown as far as the centers of the cells around it. What's beyond a hole or the map's edge is sky, so a lake that's stored as "no data" cuts off the far shore. `draw` says how many columns a hole cut short.
+- An option that's given twice, in either spelling and even with the same value, is a wrong option. The message gives its long name, and nothing is written.
 - Heights are rounded to a centimeter, and have to be within 12 km of 0.
 - A landmark has to clear all of the ground on the way to it, between the march's steps too, apart from what's within an eighth of a cell of it or 1/64 of a cell of the lookout. It isn't labeled if it's off the map, on or behind a hole, or above or below the picture.
 - A list of landmarks may have other columns, which are ignored. But if it has no `height`, it's refused for a heading that begins with that word in any case, such as `Height (m)`.

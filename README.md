@@ -67,7 +67,7 @@ That's where to send the crew. If the two sightings disagree, it says how far `t
 - **Colors** are a binary PPM with one pixel for each cell.
 - **Landmarks** are a CSV with the columns `name`, `east`, `north` and, if you like, `height` above the ground. Give a summit the height of its trees or its mast, or its own shoulder may hide it.
 
-`./lookout draw --help` lists the options for the eye's height and the picture's size, and `./lookout smoke --help` those for a sighting. The exit code is 1 for a problem with a file, a position or a pixel, and 2 for a wrong option.
+`./lookout draw --help` lists the options for the eye's height and the picture's size, and `./lookout smoke --help` those for a sighting. The exit code is 1 for a problem with a file, a position or a pixel, and 2 for a wrong option, which includes any that's given twice. So to check reports from two other lookouts, run `smoke` once for each.
 
 ## How it works
 Each column marches outward in fixed point, a quarter of a cell at a step, over ground that's blended between the cells' centers. It allows for the Earth's curve and for refraction. Pixels are filled from the bottom up, once each, and blocks of ground that are below the line of sight are skipped. Start reading at src/march.stet, which does that plainly for one column. `draw` uses src/bundle.stet, which gives the same answers for 16 columns at a time. Likewise src/shading.stet colors one pixel, and src/scenery.stet 16 at a time. A landmark has a line of its own, which src/ticks.stet follows between the steps too. `smoke` starts at src/smoke.stet. It follows its two lines with the plain march, and the lower one between the steps too. The longer lemmas are in src/proofs.
@@ -114,6 +114,7 @@ The rules are:
 - The built program draws large grids, flat and shaded. Another PNG decoder reads them, and sampled pixels have to have the color of the cell that `locate` names.
 - Parsing 16 heights at a time is compared with parsing each alone.
 - The count of columns that a hole cut short is compared with the plain march's.
+- Each option is refused if it's given twice.
 - The file formats, labels and messages, that a damaged or edited picture is refused, and that one from an earlier version can still be located.
 
 Tests also try what's proved. They compare the two marches, on grids of up to 2,100 cells that reach the largest blocks, the two ways of shading, and the ridges with those from trying every pair of steps.

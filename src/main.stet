@@ -74,7 +74,7 @@ Smoke is cli.Cli {
 type Refusal { message: Text }
 
 fn main() -> u8 {
-  command = cli.read<Command>("lookout") catch e { return cli.report(e) }
+  command = read_command() catch e { return cli.report(e) }
   run(command) catch e {
     message = match e {
       Refusal(refusal) => refusal.message
@@ -85,6 +85,21 @@ fn main() -> u8 {
   }
 
   0
+}
+
+fn read_command() -> Command {
+  command = cli.read<Command>("lookout", reject_repeats: true)
+
+  // reject_repeats only covers the options that take a value. All that follows "--" is an operand.
+  words = Env.args()
+  var names = Set<Text>()
+  for word in words.split_where(word => word == "--")[0] {
+    if word.starts_with("--") and not names.add(word) {
+      fail cli.invalid("lookout", "{system.unquoted_line(word)} was given twice")
+    }
+  }
+
+  command
 }
 
 fn run(command: Command) {

@@ -781,7 +781,15 @@ test "any option is refused if it's given twice, however it's spelled" with scen
       }
     }
 
-    expect is_refused_as_repeated(run_command("{small_card_command} -oview.png"), "-o")
+    expect is_refused_as_repeated(run_command("{small_card_command} -oview.png"), "--out")
     expect read_file_bytes("view.png") is none and read_file("card.csv") is none
+  })
+}
+
+test "a file that's named like an option doesn't repeat it" with scenarios {
+  with_tool(() => {
+    write_file("--flat", heights)
+    expect run_command("draw --flat --at 5150 8150 --width 360 -o v.png -- --flat c.ppm")
+      == CommandResult {}
   })
 }
