@@ -597,6 +597,25 @@ test "the error is rounded up to a hundredth, and only given under 1,800 wide" w
   })
 }
 
+test "a landmark that's a small part of a cell away is labeled, and on the card" with scenarios {
+  with_tool(() => {
+    write_grid(1000, ["0 0 0"])
+    write_file(
+      "l.csv",
+      "name,east,north,height\nMast,620,500,10\nWell,500,480,0\nTower,500,500,15\n",
+    )
+    expect run_command("draw h.asc c.ppm --at 500 500 --landmarks l.csv -o v.png --card card.csv")
+      == printed([
+        "Mast: labeled at pixel 900 146",
+        "Well: above or below the picture",
+        "Tower: above or below the picture",
+      ])
+
+    expect read_file("card.csv")
+      == "name,east,north,height,bearing,angle,distance\nMast,620.0,500.0,10.0,90.00,-2.39,120.0\n"
+  })
+}
+
 const card_marks = """
   name,east,north,height
   Bald Peak,2750,5130,10
