@@ -1,7 +1,7 @@
 // Gives each pixel its line of sight. The picture is a cylinder around the lookout, unrolled from
 // north, with square pixels. This is where meters and degrees become the march's fixed point.
 import math { tau }
-import ./placement { Placement, Position }
+import ./placement { Placement, Position, micrometer }
 import ./ray { Bend, Eye, Ray, Sight, are_rising, max_slope, step_length, steps_per_cell }
 import ./terrain { Point, Terrain, centimeter, one_cell }
 import ./ticks { Tick, ticks_per_step }
@@ -140,6 +140,23 @@ pub spec fn Aim.is_at(self, camera: Camera, target: Point, altitude: Int) -> Boo
     and (rise - F64(altitude - camera.eye)).abs() <= F64(centimeter) / 10.0
 }
 
+// Whether a target is within a centimeter across the map, or else is outside the lines of sight
+// along the picture's top and bottom edges, give or take a millimeter.
+spec fn Camera.may_leave_out(self, target: Point, altitude: Int) -> Bool {
+  (east, south) = (F64(target.x - @origin.x), F64(target.y - @origin.y))
+  steps = (east * east + south * south).sqrt() / F64(step_length)
+  (top, bottom) = (2 * @rows_up * @half_pitch, -2 * @rows_down * @half_pitch)
+  steps * @step_meters <= 0.01 + micrometer
+    or above_line(altitude - @eye, top, @bend, steps) >= -F64(centimeter) / 10.0
+    or above_line(altitude - @eye, bottom, @bend, steps) <= F64(centimeter) / 10.0
+}
+
+// How far a target that rises so much from the eye is above a line of sight.
+spec fn above_line(rise: Int, slope: Int, bend: Int, steps: F64) -> F64 {
+  opaque
+  F64(rise) - (F64(slope) * steps + F64(bend) * steps * steps)
+}
+
 // Returns none for a target that's above or below the picture, as one at the lookout itself is.
 pub fn Camera.aim(self, target: Point, altitude: Int) -> Aim? {
   require -3 << 44 <= altitude <= 3 << 44
@@ -149,6 +166,9 @@ pub fn Camera.aim(self, target: Point, altitude: Int) -> Aim? {
   claim if result is some(aim) {
     aim.y < @rows() and (aim.sight.slope - @sight(@rows() - 1 - aim.y).slope).abs() <= @half_pitch
   }
+
+  // A target is only left out if it's at the lookout, or really is above or below the picture.
+  claim if result is none { @may_leave_out(target, altitude) }
 
   (east, south) = (F64(target.x - @origin.x), F64(target.y - @origin.y))
   steps = (east * east + south * south).sqrt() / F64(step_length)
@@ -183,6 +203,15 @@ fn slope_to(rise: Int, bend: Bend, steps: F64) -> Int {
   proved require rise.abs() <= 1 << 47 and 0.5 <= steps <= 190_000.0
   claim (F64(result) * steps + F64(bend) * steps * steps - F64(rise)).abs()
     <= F64(centimeter) / 10.0
+
+  // So the target is on the same side of any other line as this slope is.
+  claim every other in -max_slope..=min(result, max_slope) {
+    above_line(rise, other, bend, steps) >= -F64(centimeter) / 10.0
+  }
+
+  claim every other in max(result, -max_slope)..=max_slope {
+    above_line(rise, other, bend, steps) <= F64(centimeter) / 10.0
+  }
 
   truncated((F64(rise) / steps - F64(bend) * steps).floor())
 }

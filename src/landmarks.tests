@@ -117,10 +117,58 @@ test "a landmark is seen just when it clears the nearer ground, in floats" (seed
       }
       :unseen(:hidden) => expect worst > -0.26
       :unseen(:behind_hole) => expect unknown > 0.0
-      :unseen(reason) =>
-        expect reason == :out_of_frame and (rise.abs() > 0.36 - 0.26 / distance or distance < 3.75)
+      :unseen(reason) => expect reason == :out_of_frame and rise.abs() > 0.36 - 0.26 / distance
     }
   }
+}
+
+test "at any distance over a centimeter, a landmark on a plain is seen just if it's in the picture" (
+  seed: u64,
+) {
+  var rng = random.new(seed)
+  plain = terrain_of(5, 5, (_, _) => 0)
+  cell_size = [0.1, 3.0, 90.0, 1000.0][rng.below(4)]
+  from = Position { east: 1000.0 + 2.5 * cell_size, north: 2000.0 + 2.5 * cell_size }
+  for _ in 0..20 {
+    // Each tenfold range of distances is as likely as another, up to two cells.
+    distance = 0.01001 * (199.0 * cell_size).pow(rng.float())
+    (bearing, rise) = (tau * rng.float(), rng.float() - 0.5)
+    (east, north) = (from.east + distance * bearing.sin(), from.north + distance * bearing.cos())
+    height = 10.0 + rise * distance + model_drop(distance)
+    if height < 0.1 { continue }
+
+    // The picture has 21 rows each way, and a position is good to a micrometer.
+    (edge, slack) = (21.0 * tau / 360.0, 1e-4)
+    match judge_from(plain, cell_size, from, Landmark { name: "mast", east, north, height }) {
+      :seen(aim) => {
+        expect rise.abs() < edge + slack and (aim.angle().to_radians().tan() - rise).abs() < slack
+        expect (aim.bearing().to_radians() - bearing).cos() > slack.cos()
+        expect (aim.distance - distance).abs() < 1e-6
+        expect ((20.5 - F64(aim.y)) * tau / 360.0 - rise).abs() < tau / 720.0 + slack
+      }
+      :unseen(reason) => expect reason == :out_of_frame and rise.abs() > edge - slack
+    }
+  }
+}
+
+test "a landmark within a centimeter is at the lookout, whatever the cells' size" {
+  (plain, cell_size) = (terrain_of(3, 3, (_, _) => 0), each(0.1, 30.0, 1000.0))
+  from = Position { east: 1000.15, north: 2000.15 }
+  (east, north) = each((1.0, 0.0), (0.0, -1.0), (-0.6, 0.8))
+  meters = each(0.0, 0.005, 0.01, 0.0101)
+  mast = Landmark {
+    name: "mast",
+    east: from.east + meters * east,
+    north: from.north + meters * north,
+    height: 10.0,
+  }
+
+  verdict = judge_from(plain, cell_size, from, mast)
+  expect if meters <= 0.01 { verdict == :unseen(:out_of_frame) } else { verdict is :seen(_) }
+
+  // This is about the steepest line that there can be.
+  expect judge_from(plain, cell_size, from, Landmark { ..mast, height: 12_000.0 })
+    == :unseen(:out_of_frame)
 }
 
 test "a list is read by its columns' names, and heights may be left out" {
