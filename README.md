@@ -96,7 +96,7 @@ The rules are:
 - **The nearest ground.** Each ground pixel shows the nearest step at which its line of sight meets the ground. A pixel is sky only if its line meets no ground before the map ends or it comes to a cell with no height.
 - **Skipping.** Skipping blocks of low ground never changes the picture. It's the one that trying every step would give.
 - **The cell that paints a pixel** is the cell that `locate` finds for it, and a pixel with no cell has the sky's color. A ground pixel has its cell's color, shaded exactly as src/shading.stet says, or unchanged with `--flat`. Only a label's pole ever covers the view. Saving this record in the PNG, and finding a pixel's place in it again, are only tested.
-- **Labels.** A landmark is labeled only if the line from the eye to its top passes over known ground all the way, between the steps too. Ground within 1/64 of a cell of the lookout, or an eighth of a cell of the landmark, doesn't count. A landmark on known ground whose line is clear is always labeled, if it's found to be on the map and in the picture. Finding that is only tested, and one within an eighth of a cell of the lookout is never labeled. A label's column, its distance and how it's drawn are only tested too.
+- **Labels.** A landmark is labeled only if the line from the eye to its top passes over known ground all the way, between the steps too. Ground within 1/64 of a cell of the lookout, or an eighth of a cell of the landmark, doesn't count. A landmark on known ground whose line is clear is always labeled, if it's on the map, over a centimeter from the lookout, and in the picture with a millimeter to spare. A label's column, its distance and how it's drawn are only tested too.
 - **The card** has one line for each labeled landmark, and no other. If `draw` succeeds with `--card`, it has saved the card for that same picture. What a line says, and the lines' order, are only tested.
 - **Where the fire can be.** With an exact bearing, the fire is never left out, whether it or the crest that hides it is at a step or between two. If smoke rising from a place would first appear less than the error from the angle, that place lies from `nearest` to `farthest`, or past a `farthest` that says `or beyond`. So does the ground of any pixel on that bearing whose angle is within the error. `nearest` is the last step short of where the line of sight at the angle minus the error first meets the ground, or unknown ground between two known steps. `farthest` is the first step that reaches the line at the angle plus the error. Either is the last known step if its line meets nothing up to there.
 - **Ridges.** `smoke` finds every ridge from `nearest` up to `farthest`, and no other. Each is in view, all that it's said to hide is hidden, and the step after that is in view or unknown.

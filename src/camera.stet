@@ -28,6 +28,10 @@ type Rows = Int where 0 <= it <= max_rows_each_way
 // This allows for the narrowest picture of the largest cells.
 type HalfPitch = Int where 1 <= it <= 1 << 32
 
+// A step is at most a quarter of the largest cell, so a centimeter is always more than min_steps.
+type StepMeters = F64 where 0.0 < it <= 250.0
+const min_steps = 3.9e-5
+
 pub type Misplaced = off_map | on_hole
 
 // Where the lookout stands, and what all of its lines of sight have in common.
@@ -61,7 +65,7 @@ pub type Camera {
   pub readonly width: Width,
   pub readonly rows_up: Rows,
   pub readonly rows_down: Rows,
-  step_meters: F64,
+  step_meters: StepMeters,
   pub readonly eye: Eye,
   pub readonly bend: Bend,
   pub readonly half_pitch: HalfPitch,
@@ -157,7 +161,8 @@ spec fn above_line(rise: Int, slope: Int, bend: Int, steps: F64) -> F64 {
   F64(rise) - (F64(slope) * steps + F64(bend) * steps * steps)
 }
 
-// Returns none for a target that's above or below the picture, as one at the lookout itself is.
+// Returns none for a target that's above or below the picture, as one within a centimeter of the
+// lookout is taken to be.
 pub fn Camera.aim(self, target: Point, altitude: Int) -> Aim? {
   require -3 << 44 <= altitude <= 3 << 44
   claim if result is some(aim) { aim.is_at(self, target, altitude) }
@@ -172,9 +177,10 @@ pub fn Camera.aim(self, target: Point, altitude: Int) -> Aim? {
 
   (east, south) = (F64(target.x - @origin.x), F64(target.y - @origin.y))
   steps = (east * east + south * south).sqrt() / F64(step_length)
-  if steps < 0.5 { return none }
+  distance = steps * @step_meters
+  if distance <= 0.01 + micrometer { return none }
 
-  prove 0.5 <= steps <= 190_000.0
+  prove min_steps <= steps <= 190_000.0
   slope = slope_to(altitude - @eye, @bend, steps)
   row = @rows_down + slope.floor_div(2 * @half_pitch)
   if not (0 <= row < @rows()) { return none }
@@ -186,13 +192,13 @@ pub fn Camera.aim(self, target: Point, altitude: Int) -> Aim? {
     ticks: truncated(steps * F64(ticks_per_step) + 0.5),
     x: nearest(east.atan2(-south) / tau * F64(@width)).floor_mod(@width),
     y: @rows() - 1 - row,
-    distance: steps * @step_meters,
+    distance,
   }
 }
 
 // It's rounded toward zero, so the ray can't pass the target and leave the grid.
 fn stride_to(offset: F64, steps: F64) -> Int {
-  proved require offset.abs() <= 1.5e14 and 0.5 <= steps <= 190_000.0
+  proved require offset.abs() <= 1.5e14 and min_steps <= steps <= 190_000.0
   claim (F64(result) * steps - offset).abs() <= F64(one_cell) / 10_000.0
 
   truncated(offset / steps)
@@ -200,7 +206,7 @@ fn stride_to(offset: F64, steps: F64) -> Int {
 
 // It's rounded down, so the line can't pass over ground that hides the target.
 fn slope_to(rise: Int, bend: Bend, steps: F64) -> Int {
-  proved require rise.abs() <= 1 << 47 and 0.5 <= steps <= 190_000.0
+  proved require rise.abs() <= 1 << 47 and min_steps <= steps <= 190_000.0
   claim (F64(result) * steps + F64(bend) * steps * steps - F64(rise)).abs()
     <= F64(centimeter) / 10.0
 
