@@ -616,6 +616,33 @@ test "a landmark that's a small part of a cell away is labeled, and on the card"
   })
 }
 
+test "a lookout and landmarks can be on the map's south and east edges" with scenarios {
+  with_tool(() => {
+    write_grid(100, ["0 0 0", "0 0 0", "0 0 0"])
+    write_file(
+      "l.csv",
+      "name,east,north,height\nGate,300,0,10\nCairn,300,300,10\nMill,300.1,150,10\n",
+    )
+    expect run_command("draw h.asc c.ppm --at 0 0 --landmarks l.csv -o v.png") == printed([
+      "Gate: labeled at pixel 900 132",
+      "Cairn: labeled at pixel 450 129",
+      "Mill: off the map",
+    ])
+
+    expect run_command("locate v.png 900 170").stdout.ends_with("position  200.0 east, 0.0 north\n")
+    expect run_command("smoke h.asc --at 300 0 --bearing 0 --angle -4.5") == printed([
+      "nearest   175.0 m at 300.0 east, 175.0 north",
+      "farthest  200.0 m at 300.0 east, 200.0 north",
+    ])
+
+    // A line of sight still leaves the map at those edges.
+    expect run_command("smoke h.asc --at 0 0 --bearing 90 --angle 1").stdout
+      .ends_with("farthest  275.0 m at 275.0 east, 0.0 north, or beyond the map\n")
+    expect run_command("smoke h.asc --at 0 300 --bearing 180 --angle 1").stdout
+      .ends_with("farthest  275.0 m at 0.0 east, 25.0 north, or beyond the map\n")
+  })
+}
+
 const card_marks = """
   name,east,north,height
   Bald Peak,2750,5130,10
