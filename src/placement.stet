@@ -22,6 +22,12 @@ pub fn Placement.point(self, position: Position) -> Point? {
       and (@position(point).north - position.north).abs() <= 0.001
   }
 
+  // All that the grid covers is on it, up to and including each edge.
+  claim if @west <= position.east <= @west + F64(@columns) * @cell_size
+      and @south <= position.north <= @south + F64(@rows) * @cell_size {
+    result is not none
+  }
+
   x = try to_coordinate((position.east - @west) / @cell_size, @columns)
   y = try to_coordinate(F64(@rows) - (position.north - @south) / @cell_size, @rows)
   Point { x, y }
