@@ -24,6 +24,7 @@
 - A crest that's between two steps is drawn too low: by under a tenth of a pixel on the sample, but by 8 pixels if it's sharp, 30 m high and two 100 m cells away. Labels don't miss it, so a landmark can be called hidden where the picture shows its ground.
 - A hole is a cell with the grid's `NODATA_value`, which is -9999 if it gives none, or `nan`. The ground is unknown as far as the centers of the cells around it. What's beyond a hole or the map's edge is sky, so a lake that's stored as "no data" cuts off the far shore. `draw` says how many columns a hole cut short.
 - An option that's given twice, in either spelling and even with the same value, is a wrong option. The message gives its long name, and nothing is written.
+- A lookout or a landmark that's on any edge or corner of the map, to within a micrometer, is on the map. A line of sight that comes to the south or east edge has left the map there, and one from the east or south edge starts a hair inside it, so it has left by the opposite edge too.
 - Heights are rounded to a centimeter, and have to be within 12 km of 0.
 - A landmark has to clear all of the ground on the way to it, between the march's steps too, apart from what's within an eighth of a cell of it or 1/64 of a cell of the lookout. It isn't labeled if it's off the map, on or behind a hole, or above or below the picture. However close it is, it's judged like any other, unless it's within a centimeter of the lookout, across the map. Then it's called `above or below the picture`.
 - A list of landmarks may have other columns, which are ignored. But if it has no `height`, it's refused for a heading that begins with that word in any case, such as `Height (m)`.

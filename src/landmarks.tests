@@ -32,7 +32,8 @@ test reason_at {
   [0, 0, 0, 0, 9000], 200.0, 0.0   => none
   [0, 0, hole, 0, 0], 400.0, 100.0 => :behind_hole
   [0, 0, hole, 0, 0], 200.0, 0.0   => :on_hole
-  [0, 0, 0], 250.0, 0.0            => :off_map
+  [0, 0, 0], 250.0, 0.0            => none
+  [0, 0, 0], 250.1, 0.0            => :off_map
   [0, 0, 0], 100.0, 50.0           => :out_of_frame
   [0, 0, 0], 20.0, 0.0             => :out_of_frame
   [0, 0, 0], 0.0, 10.0             => :out_of_frame

@@ -15,7 +15,7 @@ pub fn whole_meters(meters: F64) -> F64 { (meters + 0.5 + micrometer).floor() }
 // west and south are the grid's outer edges.
 pub data Placement { columns: Side, rows: Side, west: Meters, south: Meters, cell_size: CellSize }
 
-// Returns none for a position that's off the grid.
+// Returns none for a position that's off the grid. Its edges are on it.
 pub fn Placement.point(self, position: Position) -> Point? {
   claim if result is some(point) and position.east.abs() <= 1e9 and position.north.abs() <= 1e9 {
     (@position(point).east - position.east).abs() <= 0.001
@@ -28,8 +28,8 @@ pub fn Placement.point(self, position: Position) -> Point? {
     result is not none
   }
 
-  x = try to_coordinate((position.east - @west) / @cell_size, @columns)
-  y = try to_coordinate(F64(@rows) - (position.north - @south) / @cell_size, @rows)
+  x = try @to_coordinate((position.east - @west) / @cell_size, @columns)
+  y = try @to_coordinate(F64(@rows) - (position.north - @south) / @cell_size, @rows)
   Point { x, y }
 }
 
@@ -47,6 +47,13 @@ pub fn Placement.extent(self) -> Text {
   "{@west.to_fixed(1)} to {east.to_fixed(1)} east, and {@south.to_fixed(1)} to {north.to_fixed(1)} north"
 }
 
-fn to_coordinate(cells: F64, side: Side) -> Coordinate? {
-  try (cells * F64(one_cell)).floor().to_int(0, side * one_cell - 1)
+// A coordinate stops just short of the grid's far edge, so its last one stands for that edge.
+fn Placement.to_coordinate(self, cells: F64, side: Side) -> Coordinate? {
+  claim if result is some(coordinate) {
+    (F64(coordinate) / F64(one_cell) - cells).abs() * @cell_size <= 10.0 * micrometer
+  }
+
+  slack = micrometer / @cell_size
+  if not (-slack <= cells <= F64(side) + slack) { return none }
+  (cells * F64(one_cell)).floor().to_int_clamped(0, side * one_cell - 1)
 }
