@@ -1,7 +1,7 @@
 # Notes
 
 ## Open questions
-- The ticket for `--card` says that whatever is at its file is replaced without asking. Rule 7 outranks that, so a card that names an input is refused, even if the list is itself an earlier card. Replacing the list would lose every landmark that's out of view. Should a card ever be allowed to replace its own list?
+- Should a step that's exactly on the north or west edge count, for a lookout on the opposite edge? It does for any other lookout. But one on the south or east edge stands a hair inside the map, so from `--at 0 0` on a 300 m map, looking due north, the last known step is at 275 m and not 300, just as it is due east.
 
 ## Rules that must always hold
 1. A pixel shows the nearest ground on its line of sight. Ground never shows through a nearer ridge. The limit is that ground is looked at only every quarter of a cell, so a line that cuts a crest between two of those steps goes on to the ground or the sky behind it.
@@ -10,7 +10,7 @@
 4. A landmark is labeled only if it clears the nearer terrain.
 5. Skipping blocks of low ground never changes the picture.
 6. A picture that's been damaged or edited never gives me a wrong position.
-7. Drawing never overwrites an input. The limit is that the files are compared once, at the start, so an input is overwritten if `--out` or `--card` is made a link to it while `draw` runs.
+7. Drawing never overwrites an input. The limit is that the files are compared once, at the start, so an input is overwritten if `--out` or `--card` is made a link to it while `draw` runs. A list that's piped in isn't protected.
 8. With an exact bearing, the fire is never left out, whether it or the crest that hides it is at a step or between two: all ground from which rising smoke would first show less than the error from the angle lies from `nearest` to `farthest`, or past a `farthest` that says "or beyond".
 9. Every ridge that `smoke` gives is in view, and all that it's said to hide is hidden.
 10. At the default width and error, the ground that `locate` names lies from `nearest` to `farthest` for the bearing and angle that it prints.
@@ -24,7 +24,7 @@
 - A crest that's between two steps is drawn too low: by under a tenth of a pixel on the sample, but by 8 pixels if it's sharp, 30 m high and two 100 m cells away. Labels don't miss it, so a landmark can be called hidden where the picture shows its ground.
 - A hole is a cell with the grid's `NODATA_value`, which is -9999 if it gives none, or `nan`. The ground is unknown as far as the centers of the cells around it. What's beyond a hole or the map's edge is sky, so a lake that's stored as "no data" cuts off the far shore. `draw` says how many columns a hole cut short.
 - An option that's given twice, in either spelling and even with the same value, is a wrong option. The message gives its long name, and nothing is written.
-- A lookout or a landmark that's on any edge or corner of the map, to within a micrometer, is on the map. A line of sight that comes to the south or east edge has left the map there, and one from the east or south edge starts a hair inside it, so it has left by the opposite edge too.
+- A lookout or a landmark that's on any edge or corner of the map, to within a micrometer, is on the map. But a step that's exactly on the south or east edge is off it, unless the line runs along that edge.
 - Heights are rounded to a centimeter, and have to be within 12 km of 0.
 - A landmark has to clear all of the ground on the way to it, between the march's steps too, apart from what's within an eighth of a cell of it or 1/64 of a cell of the lookout. It isn't labeled if it's off the map, on or behind a hole, or above or below the picture. However close it is, it's judged like any other, unless it's within a centimeter of the lookout, across the map. Then it's called `above or below the picture`.
 - A list of landmarks may have other columns, which are ignored. But if it has no `height`, it's refused for a heading that begins with that word in any case, such as `Height (m)`.

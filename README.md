@@ -17,7 +17,7 @@ It prints a line for each landmark, such as `Bald Peak: labeled at pixel 318 118
     distance  12900.0 m
     position  518812.7 east, 4422948.6 north
 
-A sky pixel names no cell, but gives the pixel of the skyline below it. The PNG itself remembers the ground behind each pixel, so `locate` needs no other file. Keep the original, since a copy that an editor has saved can't be located.
+A sky pixel names no cell, but gives the pixel of the skyline below it. `locate` also calls all that's beyond a cell with no height sky, and only `draw` warns of that. The PNG itself remembers the ground behind each pixel, so `locate` needs no other file. Keep the original, since a copy that an editor has saved can't be located.
 
 ## A card of the landmarks in view
 To check a fire finder against known bearings, add `--card card.csv` to that `draw`. It saves a line for each labeled landmark, in order of bearing:
@@ -33,7 +33,7 @@ To check a fire finder against known bearings, add `--card card.csv` to that `dr
 
 The bearing, angle and distance are those of the landmark's own top, and not of its pixel. A card also serves as `--landmarks`, so `smoke` can give places from only the landmarks that you see.
 
-`--card` needs `--landmarks`, and replaces its file without asking. But it's refused if that file is an input, the picture or standard output, so keep your full list under another name.
+`--card` needs `--landmarks`, and replaces its file without asking. But it's refused if that file is its own list or another input, the picture or standard output, so keep your full list under another name. A list that's piped in isn't protected, so `--card` can replace the file that it came from.
 
 ## From a smoke to the fire
 Say that smoke is rising from behind Elk Knob. Find the lowest of it in the picture, and ask about that pixel:
@@ -65,7 +65,8 @@ That's where to send the crew. If the two sightings disagree, it says how far `t
 ## Your own ground
 - **Heights** are an ESRI ASCII grid in meters, in a projection such as UTM. It can have up to 32,768 cells each way, of 0.1 to 1,000 m. The Earth's curve is rounded, and on cells of about 0.25 m or less it's lost. So a landmark that's nearly hidden can be wrongly labeled or left out. Whatever the cells' size, its top can be misjudged by up to about 0.3 m at 8,000 cells away, and 10 m from corner to corner of the largest grid.
 - **Colors** are a binary PPM with one pixel for each cell.
-- **Landmarks** are a CSV with the columns `name`, `east`, `north` and, if you like, `height` above the ground. Give a summit the height of its trees or its mast, or its own shoulder may hide it.
+- **Landmarks** are a CSV with the columns `name`, `east`, `north` and, if you like, `height` above the ground. Give a summit the height of its trees or its mast, or its own shoulder may hide it. One within a centimeter of the lookout, across the map, is never labeled.
+- **A lookout or a landmark** can be on any edge or corner of the map, but not in or beside a cell with no height. At the very center of a cell, it's refused if there's such a cell to its east, south or south-east, though not on the other sides.
 
 `./lookout draw --help` lists the options for the eye's height and the picture's size, and `./lookout smoke --help` those for a sighting. The exit code is 1 for a problem with a file, a position or a pixel, and 2 for a wrong option, which includes any that's given twice. So to check reports from two other lookouts, run `smoke` once for each.
 
@@ -93,6 +94,7 @@ These hold for any run of `draw`, `locate` or `smoke` that doesn't panic. They s
 The rules are:
 
 - **Heights.** Once a height is rounded to a centimeter, storing it in two bytes doesn't change it.
+- **The map.** Every position that the grid covers, edges included, is on the map.
 - **The nearest ground.** Each ground pixel shows the nearest step at which its line of sight meets the ground. A pixel is sky only if its line meets no ground before the map ends or it comes to a cell with no height.
 - **Skipping.** Skipping blocks of low ground never changes the picture. It's the one that trying every step would give.
 - **The cell that paints a pixel** is the cell that `locate` finds for it, and a pixel with no cell has the sky's color. A ground pixel has its cell's color, shaded exactly as src/shading.stet says, or unchanged with `--flat`. Only a label's pole ever covers the view. Saving this record in the PNG, and finding a pixel's place in it again, are only tested.
@@ -114,6 +116,7 @@ The rules are:
 - The built program draws large grids, flat and shaded. Another PNG decoder reads them, and sampled pixels have to have the color of the cell that `locate` names.
 - Parsing 16 heights at a time is compared with parsing each alone.
 - The count of columns that a hole cut short is compared with the plain march's.
+- An edge is on the map as it's typed, where floats can't hold it exactly, and a millimeter past it is off.
 - Each option is refused if it's given twice.
 - The file formats, labels and messages, that a damaged or edited picture is refused, and that one from an earlier version can still be located.
 
