@@ -66,7 +66,7 @@ That's where to send the crew. If the two sightings disagree, it says how far `t
 - **Heights** are an ESRI ASCII grid in meters, in a projection such as UTM. It can have up to 32,768 cells each way, of 0.1 to 1,000 m. The Earth's curve is rounded, and on cells of about 0.25 m or less it's lost. So a landmark that's nearly hidden can be wrongly labeled or left out. Whatever the cells' size, its top can be misjudged by up to about 0.3 m at 8,000 cells away, and 10 m from corner to corner of the largest grid.
 - **Colors** are a binary PPM with one pixel for each cell.
 - **Landmarks** are a CSV with the columns `name`, `east`, `north` and, if you like, `height` above the ground. Give a summit the height of its trees or its mast, or its own shoulder may hide it. One within a centimeter of the lookout, across the map, is never labeled.
-- **A lookout or a landmark** can be on any edge or corner of the map, but not in or beside a cell with no height. At the very center of a cell, it's refused if there's such a cell to its east, south or south-east, though not on the other sides.
+- **A lookout or a landmark** can be on any edge or corner of the map, but not in or beside a cell with no height. So one at the very center of the next cell may be refused.
 
 `./lookout draw --help` lists the options for the eye's height and the picture's size, and `./lookout smoke --help` those for a sighting. The exit code is 1 for a problem with a file, a position or a pixel, and 2 for a wrong option, which includes any that's given twice. So to check reports from two other lookouts, run `smoke` once for each.
 
@@ -83,7 +83,7 @@ These are the times on four cores with AVX-512, for a grid of 8,000 by 8,000 wit
 | 14,400 | 0.23 s | 180 MB | 5 ms | 19 MB |
 | 36,000 | 0.61 s | 210 MB | 9 ms | 72 MB |
 
-The sample takes 0.03 s. The largest grid with the largest picture takes about 3 s and 2.6 GB. `smoke` takes about 1 s and 2.2 GB on that grid, or 4 s with 7,000 ridges and 100,000 landmarks. A card of that many adds about half a second to `draw`. An input that comes through a pipe is held in memory whole.
+The sample takes 0.03 s. The largest grid with the largest picture takes about 3 s and 2.6 GB. `smoke` takes about 1 s and 2.2 GB on that grid, or 4 s with 7,000 ridges and 100,000 landmarks. It's slower for a line that skims a slope: a hundredth of a millimeter above all of the longest row, it takes 19 s. A card of that many adds about half a second to `draw`. An input that comes through a pipe is held in memory whole.
 
 ## What's proved
 These hold for any run of `draw`, `locate` or `smoke` that doesn't panic. They share two gaps:
