@@ -17,7 +17,7 @@ It prints a line for each landmark, such as `Bald Peak: labeled at pixel 318 118
     distance  12900.0 m
     position  518812.7 east, 4422948.6 north
 
-A sky pixel names no cell, but gives the pixel of the skyline below it. `locate` also calls all that's beyond a cell with no height sky, and only `draw` warns of that. The PNG itself remembers the ground behind each pixel, so `locate` needs no other file. Keep the original, since a copy that an editor has saved can't be located.
+A sky pixel names no cell, but gives the pixel of the skyline below it. `locate` also calls all that's beyond a cell with no height sky, and only `draw` warns of that. The PNG itself remembers the ground behind each pixel, so `locate` needs no other file. Keep the original, since a copy that an editor has saved can't be located. An earlier version can't locate in a new picture.
 
 ## A card of the landmarks in view
 To check a fire finder against known bearings, add `--card card.csv` to that `draw`. It saves a line for each labeled landmark, in order of bearing:
@@ -63,7 +63,7 @@ Now the lookout on Mount Ida reports the same smoke at 240 degrees. Add its posi
 That's where to send the crew. If the two sightings disagree, it says how far `too near` or `too far` the crossing is, or `none` if the bearings don't cross ahead of both lookouts or are less than 5 degrees from parallel.
 
 ## Your own ground
-- **Heights** are an ESRI ASCII grid in meters, in a projection such as UTM. It can have up to 32,768 cells each way, of 0.1 to 1,000 m. The Earth's curve is rounded, and on cells of about 0.25 m or less it's lost. So a landmark that's nearly hidden can be wrongly labeled or left out. Whatever the cells' size, its top can be misjudged by up to about 0.3 m at 8,000 cells away, and 10 m from corner to corner of the largest grid.
+- **Heights** are an ESRI ASCII grid in meters, in a projection such as UTM. It can have up to 32,768 cells each way, of 0.1 to 1,000 m, and heights within 12 km of 0. The Earth's curve is rounded, and on cells of about 0.25 m or less it's lost. So a landmark that's nearly hidden can be wrongly labeled or left out. Whatever the cells' size, its top can be misjudged by up to about 0.3 m at 8,000 cells away, and 10 m from corner to corner of the largest grid.
 - **Colors** are a binary PPM with one pixel for each cell.
 - **Landmarks** are a CSV with the columns `name`, `east`, `north` and, if you like, `height` above the ground. Give a summit the height of its trees or its mast, or its own shoulder may hide it. One within a centimeter of the lookout, across the map, is never labeled.
 - **A lookout or a landmark** can be on any edge or corner of the map, but not in or beside a cell with no height. So one at the very center of the next cell may be refused.
@@ -89,7 +89,7 @@ The sample takes 0.03 s. The largest grid with the largest picture takes about 3
 These hold for any run of `draw`, `locate` or `smoke` that doesn't panic. They share two gaps:
 
 - The proofs are about the program's own numbers. Reading the files, turning meters and degrees into lines of sight with the Earth's curve, and writing or printing the answers are only tested.
-- For a pixel, a ridge or `farthest`, ground is looked at only at *steps*, a quarter of a cell apart. A line of sight that cuts a crest between two steps goes on to the ground behind. For a label or `nearest`, it's looked at between the steps too, at every 1/4096 of a cell, which is as finely as it's blended. With `--eye 0` on a slope, that rounding can make `nearest` the lookout when the line really clears the ground.
+- For a pixel, a ridge or `farthest`, ground is looked at only at *steps*, a quarter of a cell apart. A line of sight that cuts a crest between two steps goes on to the ground behind. That draws the crest too low, by under a tenth of a pixel on the sample, but by 8 pixels if it's sharp, 30 m high and two 100 m cells away. So a landmark can be called hidden where the picture shows its ground. For a label or `nearest`, it's looked at between the steps too, at every 1/4096 of a cell, which is as finely as it's blended. With `--eye 0` on a slope, that rounding can make `nearest` the lookout when the line really clears the ground.
 
 The rules are:
 
