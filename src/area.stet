@@ -1,4 +1,5 @@
-// The cells under a stretch of 16 rays, and how high and low the ground there can be.
+// The test for skipping: the cells that a skip of 16 rays would pass over, and how high and low the
+// ground there can be.
 import masks
 import ./camera { Camera, max_rows_each_way }
 import ./peaks { Level, Peaks, block_size, size_bits }
@@ -75,10 +76,10 @@ pub spec fn Area.fits(self, terrain: Terrain, size: Int) -> Bool {
   }
 }
 
-// The steps in a stretch that's short enough to touch only four blocks of this size.
-pub fn stretch_length(level: Level) -> Int { steps_per_cell * (block_size(level) - 1) }
+// The steps in a skip that's short enough to touch only four blocks of this size.
+pub fn skip_length(level: Level) -> Int { steps_per_cell * (block_size(level) - 1) }
 
-// Covers the stretch that begins at first, but for each lane only the steps before its end.
+// Covers the skip that begins at first, but for each lane only the steps before its end.
 pub inline fn Area.new(
   terrain: Terrain,
   camera: Camera,
@@ -89,18 +90,18 @@ pub inline fn Area.new(
 ) -> Area {
   claim result.fits(terrain, block_size(level))
   claim every k in 0..lanes {
-    every step in first..min(first + stretch_length(level), ends[k]) {
+    every step in first..min(first + skip_length(level), ends[k]) {
       result.holds(k, fan.track(terrain, camera, k), step)
     }
   }
 
-  last: Step = first + stretch_length(level) - 1
+  last: Step = first + skip_length(level) - 1
   (west, east, across) = extent(camera.origin.x, fan.east, ends, terrain.columns, first, last)
   (north, south, down) = extent(camera.origin.y, fan.south, ends, terrain.rows, first, last)
   Area { west, east, north, south, inside: both(across, down) }
 }
 
-// This is terrain.neighbors for the two ends of each lane's stretch, along one axis.
+// This is terrain.neighbors for the two ends of each lane's skip, along one axis.
 inline fn extent(
   origin: Coordinate,
   strides: [Stride32; lanes],
@@ -281,7 +282,7 @@ inline fn may_reach(camera: Camera, row: Top, ceiling: Height, first: Step, last
   reaches
 }
 
-// This is why a stretch can be skipped: blending never lifts the ground above its cells.
+// This is why steps can be skipped: blending never lifts the ground above its cells.
 pub proof fn low_ground_is_cleared(
   area: Area,
   k: masks.Lane16,

@@ -7,13 +7,13 @@ import cpu/simd
 import cpu/simd512
 import ./area {
   Area, End, Fan, Heights, Top, both, has, lanes, low_ground_is_cleared, may_meet, stays_above,
-  stretch_length,
+  skip_length,
 }
 import ./camera { Camera, max_rows_each_way }
-import ./march { first_stop }
+import ./march { first_stop_step }
 import ./peaks { Level, Peaks, level_count }
 import ./ray { Ray, Step, max_steps }
-import ./samples { Sample, Samples, is_smooth, measure, stretch }
+import ./samples { Sample, Samples, is_smooth, measure, leg_length }
 import ./terrain { Terrain, block_side, hole, span }
 import ./tile_list { TileList, climb_is_listed, lists_all, lists_column }
 import ./track { Track }
@@ -24,10 +24,10 @@ import ./wedge { Step24, column_in, step_in, wedge_width }
 pub type Findings {
   pub steps: List<Step24> = [],
   pub readonly seen: TileList = TileList(),
-  samples: Samples = List.filled(stretch, Sample {}),
-  history: History = [0; stretch * lanes],
+  samples: Samples = List.filled(leg_length, Sample {}),
+  history: History = [0; leg_length * lanes],
 }
-  claim @samples.size == stretch
+  claim @samples.size == leg_length
 
 pub fn Findings.new() -> Findings {
   claim result.steps.is_empty()
@@ -97,7 +97,7 @@ spec fn keeps_others(
   }
 }
 
-// Whether lane k has climbed the stretch that begins at first, or up to a hole in it.
+// Whether lane k has climbed the leg that begins at first, or up to a hole in it.
 spec fn Bundle.has_climbed(
   self,
   was: Bundle,
@@ -115,7 +115,7 @@ spec fn Bundle.has_climbed(
     was.tops[k],
     @tops[k],
     first,
-    min(first + stretch, @ends[k]),
+    min(first + leg_length, @ends[k]),
   )
     and (@ends[k] == was.ends[k]
       or first <= @ends[k] < was.ends[k] and track.ground(@ends[k]) is none)
@@ -157,7 +157,8 @@ pub fn Bundle.new(terrain: Terrain, camera: Camera, rays: [Ray], left: Size) -> 
   Bundle { left, count, fan, ends }
 }
 
-// As in first_stop, it tries a longer stretch after each skip, and a shorter one after each miss.
+// As the plain march does, it tries a longer skip after each that works, and a shorter one after
+// each miss. Where even the shortest fails, it takes that as a leg.
 pub simd fn Bundle.march(edit self, peaks: Peaks, camera: Camera, edit findings: Findings) {
   proved require has_whole_rows(findings.steps, camera) and every k in 0..@count {
     is_sky(@column(findings.steps, camera, k))
@@ -195,7 +196,7 @@ pub simd fn Bundle.march(edit self, peaks: Peaks, camera: Camera, edit findings:
       return
     }
 
-    end: Step = step + stretch_length(level)
+    end: Step = step + skip_length(level)
     area = Area(peaks.terrain, camera, @fan, @ends, step, level)
     ceilings = area.ceilings(peaks, level)
     open = both(live, may_meet(camera, @tops, ceilings, step, end - 1))
@@ -229,7 +230,7 @@ pub simd fn Bundle.march(edit self, peaks: Peaks, camera: Camera, edit findings:
     } else if level > 0 {
       level -= 1
     } else {
-      @take_stretch(peaks, camera, area, ceilings, open, step, edit findings)
+      @take_leg(peaks, camera, area, ceilings, open, step, edit findings)
       step = end
     }
   }
@@ -284,8 +285,8 @@ proof fn Bundle.skips_low_ground(
   }
 }
 
-// Takes the open lanes through the shortest stretch, which the others can skip.
-inline fn Bundle.take_stretch(
+// Takes the open lanes through a leg, which the others can skip.
+inline fn Bundle.take_leg(
   edit self,
   peaks: Peaks,
   camera: Camera,
@@ -298,17 +299,18 @@ inline fn Bundle.take_stretch(
   proved require first >= 1 and @is_at(peaks.terrain, camera, findings.steps, first)
   proved require area.fits(peaks.terrain, block_side) and every k in 0..lanes {
     area.is_under(k, peaks.terrain, ceilings[k])
-      and every step in first..min(first + stretch, @ends[k]) {
+      and every step in first..min(first + leg_length, @ends[k]) {
         area.holds(k, @fan.track(peaks.terrain, camera, k), step)
       }
   }
 
   proved require every k in 0..@count {
-    has_bit(open, k) or @can_skip(peaks.terrain, camera, findings.steps, k, first, first + stretch)
+    has_bit(open, k)
+      or @can_skip(peaks.terrain, camera, findings.steps, k, first, first + leg_length)
   }
 
   proved require @is_listed(peaks.terrain, camera, findings)
-  claim @is_at(peaks.terrain, camera, findings.steps, first + stretch)
+  claim @is_at(peaks.terrain, camera, findings.steps, first + leg_length)
   claim lists_all(findings.seen.tiles, old findings.seen.tiles)
   claim @is_listed(peaks.terrain, camera, findings)
   claim keeps_others(old findings.steps, findings.steps, camera, @left, @left + lanes)
@@ -319,9 +321,9 @@ inline fn Bundle.take_stretch(
   // The rest are at the map's edge, near a hole or a cliff, or very far away.
   floors = area.floors(peaks.terrain)
   smooth = both(
-    both(if is_near_enough(camera, first + stretch) { open } else { 0 }, area.inside),
+    both(if is_near_enough(camera, first + leg_length) { open } else { 0 }, area.inside),
     both(
-      masks.bitmask_x16(k => i32(first + stretch) <= @ends[k]),
+      masks.bitmask_x16(k => i32(first + leg_length) <= @ends[k]),
       masks.bitmask_x16(k => ceilings[k] < min(floors[k] + span, hole)),
     ),
   )
@@ -349,7 +351,7 @@ inline fn Bundle.take_stretch(
 
   prove every k in 0..@count {
     @fan.track(peaks.terrain, camera, k)
-      .is_marched(@column(findings.steps, camera, k), @tops[k], @ends[k], first + stretch)
+      .is_marched(@column(findings.steps, camera, k), @tops[k], @ends[k], first + leg_length)
   } by {
     @fan.track(peaks.terrain, camera, k).marches_on(
       @column(before, camera, k),
@@ -359,7 +361,7 @@ inline fn Bundle.take_stretch(
       was.ends[k],
       @ends[k],
       first,
-      first + stretch,
+      first + leg_length,
     )
   }
 
@@ -383,18 +385,18 @@ inline fn Bundle.take_stretch(
       was.tops[k],
       @tops[k],
       first,
-      min(first + stretch, @ends[k]),
+      min(first + leg_length, @ends[k]),
     )
   }
 
   for k in 0..lanes {
-    invariant @is_at(peaks.terrain, camera, findings.steps, first + stretch)
+    invariant @is_at(peaks.terrain, camera, findings.steps, first + leg_length)
 
     @ends[k] = if @tops[k] == i32(camera.rows()) { 1 } else { @ends[k] }
   }
 }
 
-// Takes one lane through a stretch, a row at a time.
+// Takes one lane through a leg, a row at a time.
 fn Bundle.climb_alone(
   edit self,
   peaks: Peaks,
@@ -413,10 +415,10 @@ fn Bundle.climb_alone(
 
   spec track = @fan.track(peaks.terrain, camera, k)
   ray = @fan.ray(camera.origin, k)
-  var top = Int(@tops[k]), step = first, end = min(first + stretch, @ends[k])
+  var top = Int(@tops[k]), step = first, end = min(first + leg_length, @ends[k])
   while top < camera.rows() {
     invariant first <= step
-      and end == min(first + stretch, @ends[k])
+      and end == min(first + leg_length, @ends[k])
       and identical(@ends, old @ends)
     invariant @tops[k] <= top <= max(@tops[k], camera.rows())
     invariant every row in top..camera.rows() { track.clears_all(row, first, step) }
@@ -430,7 +432,7 @@ fn Bundle.climb_alone(
       }
     }
 
-    stop = first_stop(peaks, ray, camera.sight(top), step, end)
+    stop = first_stop_step(peaks, ray, camera.sight(top), step, end)
     proof track.clears_is_passes(top)
     prove track.clears_all(top, first, stop else end)
     proof track.higher_rows_clear(top, first, stop else end)
@@ -449,7 +451,7 @@ fn Bundle.climb_alone(
   @tops[k] = i32(top)
 }
 
-// Takes the chosen lanes through a stretch. All of their cells are less than a span above floors.
+// Takes the chosen lanes through a leg. All of their cells are less than a span above floors.
 inline fn Bundle.climb(
   edit self,
   terrain: Terrain,
@@ -460,10 +462,10 @@ inline fn Bundle.climb(
   edit findings: Findings,
 ) {
   proved require first >= 1 and has_whole_rows(findings.steps, camera)
-  proved require first + stretch <= max_steps and is_near_enough(camera, first + stretch)
+  proved require first + leg_length <= max_steps and is_near_enough(camera, first + leg_length)
   proved require every k in 0..lanes {
     if has_bit(chosen, k) {
-      first + stretch <= @ends[k] and every step in first..first + stretch {
+      first + leg_length <= @ends[k] and every step in first..first + leg_length {
         is_smooth(@fan.track(terrain, camera, k), floors[k], step)
       }
     }
@@ -501,7 +503,7 @@ inline fn Bundle.climb(
         @tops[k],
         tops[k],
         first,
-        first + stretch,
+        first + leg_length,
       )
     }
   } by {
@@ -578,7 +580,7 @@ spec fn is_filled(
     every row in 0..camera.rows() {
       step_in(after, x, row)
         == if left <= x < left + lanes and starts[x - left] <= row < min(tops[x - left], end) {
-          first + count_below(history, x - left, row, stretch)
+          first + count_below(history, x - left, row, leg_length)
         } else {
           step_in(before, x, row)
         }

@@ -5,7 +5,7 @@ import ./camera { Aim, Camera, Clearance, to_altitude }
 import ./peaks { Peaks }
 import ./placement { Meters, Placement, Position }
 import ./terrain { Terrain }
-import ./ticks { first_stop, passes, point_at, ticks_per_cell }
+import ./ticks { first_stop_tick, passes_tick, point_at, ticks_per_cell }
 
 // height is that of the landmark's top, above the ground.
 pub data Landmark { name: Name, east: Meters, north: Meters, height: Clearance? }
@@ -57,7 +57,7 @@ pub spec fn is_in_sight(
 
 spec fn is_clear(terrain: Terrain, aim: Aim) -> Bool {
   every tick in lookout_footing..=aim.ticks - landmark_footing {
-    passes(terrain, aim.ray, aim.sight, tick)
+    passes_tick(terrain, aim.ray, aim.sight, tick)
   }
 }
 
@@ -78,7 +78,7 @@ pub fn judge(peaks: Peaks, placement: Placement, camera: Camera, landmark: Landm
   aim = camera.aim(point, top) else return :unseen(:out_of_frame)
 
   last = aim.ticks - landmark_footing
-  stop = first_stop(peaks, aim.ray, aim.sight, lookout_footing, last) else return :seen(aim)
+  stop = first_stop_tick(peaks, aim.ray, aim.sight, lookout_footing, last) else return :seen(aim)
   :unseen(
     if peaks.terrain.ground(point_at(aim.ray, stop)) is none { :behind_hole } else { :hidden }
   )

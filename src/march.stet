@@ -4,7 +4,7 @@ import ./ray { Ray, Sight, Step, are_rising, max_steps, steps_per_cell }
 import ./terrain { Terrain, centimeter, hole, neighbors }
 
 // Whether the line of sight passes over known ground at this step, without touching it.
-pub spec fn passes(terrain: Terrain, ray: Ray, sight: Sight, step: Int) -> Bool {
+pub spec fn passes_step(terrain: Terrain, ray: Ray, sight: Sight, step: Int) -> Bool {
   (x, y) = (ray.origin.x + ray.x * step, ray.origin.y + ray.y * step)
   terrain.surface(x, y) is some(ground)
     and ground < sight.eye + sight.slope * step + sight.bend * (step * step)
@@ -12,29 +12,29 @@ pub spec fn passes(terrain: Terrain, ray: Ray, sight: Sight, step: Int) -> Bool 
 
 // Returns the first step from start, and before end, at which the line of sight is stopped.
 //
-// It goes a stretch at a time, skipping each one whose blocks are all below the line. After a skip
-// it tries a longer stretch, and after a miss a shorter one, until it's down to single steps.
-pub fn first_stop(peaks: Peaks, ray: Ray, sight: Sight, start: Step, end: Step) -> Step? {
+// It skips steps whose blocks are all below the line. After a skip it tries a longer one, and after
+// a miss a shorter one, until it's down to single steps.
+pub fn first_stop_step(peaks: Peaks, ray: Ray, sight: Sight, start: Step, end: Step) -> Step? {
   // The answer is what trying every step would give, so skipping changes nothing.
-  claim every step in start..(result else end) { passes(peaks.terrain, ray, sight, step) }
+  claim every step in start..(result else end) { passes_step(peaks.terrain, ray, sight, step) }
   claim if result is some(stop) {
-    start <= stop < end and not passes(peaks.terrain, ray, sight, stop)
+    start <= stop < end and not passes_step(peaks.terrain, ray, sight, stop)
   }
 
   var step = start, level: Level = 0
   while step < end {
     invariant start <= step
-      and every done in start..step { passes(peaks.terrain, ray, sight, done) }
+      and every done in start..step { passes_step(peaks.terrain, ray, sight, done) }
 
-    stretch_end = min(step + steps_per_cell * (block_size(level) - 1), end)
-    if is_clear(peaks, level, ray, sight, step, stretch_end - 1) {
-      step = stretch_end
+    skip_end = min(step + steps_per_cell * (block_size(level) - 1), end)
+    if is_clear(peaks, level, ray, sight, step, skip_end - 1) {
+      step = skip_end
       level = min(level + 1, level_count - 1)
     } else if level > 0 {
       level -= 1
     } else {
-      if plain_first_stop(peaks, ray, sight, step, stretch_end) is some(stop) { return stop }
-      step = stretch_end
+      if plain_stop_step(peaks, ray, sight, step, skip_end) is some(stop) { return stop }
+      step = skip_end
     }
   }
 
@@ -51,7 +51,7 @@ inline fn is_clear(
   last: Step,
 ) -> Bool {
   claim if result {
-    every step in first..=last { passes(peaks.terrain, ray, sight, step) }
+    every step in first..=last { passes_step(peaks.terrain, ray, sight, step) }
   }
 
   (near, far) = (ray.point(first), ray.point(last))
@@ -77,10 +77,10 @@ inline fn is_clear(
   ceiling != hole and Int(ceiling) * centimeter < sight.floor(first, last)
 }
 
-inline fn plain_first_stop(peaks: Peaks, ray: Ray, sight: Sight, start: Step, end: Step) -> Step? {
-  claim every step in start..(result else end) { passes(peaks.terrain, ray, sight, step) }
+inline fn plain_stop_step(peaks: Peaks, ray: Ray, sight: Sight, start: Step, end: Step) -> Step? {
+  claim every step in start..(result else end) { passes_step(peaks.terrain, ray, sight, step) }
   claim if result is some(stop) {
-    start <= stop < end and not passes(peaks.terrain, ray, sight, stop)
+    start <= stop < end and not passes_step(peaks.terrain, ray, sight, stop)
   }
 
   for step in start..end {
@@ -92,7 +92,7 @@ inline fn plain_first_stop(peaks: Peaks, ray: Ray, sight: Sight, start: Step, en
 
 // Ground that reaches a line of sight stops it. So does a hole, since anything could be there.
 inline fn stops(terrain: Terrain, ray: Ray, sight: Sight, step: Step) -> Bool {
-  claim result == not passes(terrain, ray, sight, step)
+  claim result == not passes_step(terrain, ray, sight, step)
 
   ground = terrain.ground(ray.point(step)) else return true
   ground >= sight.altitude(step)
@@ -106,8 +106,8 @@ pub data Column { ray: Ray, steps: List<u32>, ends_at_hole: Bool }
 pub spec fn meets(terrain: Terrain, ray: Ray, sight: Sight, step: Int) -> Bool {
   1 <= step < max_steps
     and terrain.surface(ray.origin.x + ray.x * step, ray.origin.y + ray.y * step) is not none
-    and not passes(terrain, ray, sight, step)
-    and every nearer in 1..step { passes(terrain, ray, sight, nearer) }
+    and not passes_step(terrain, ray, sight, step)
+    and every nearer in 1..step { passes_step(terrain, ray, sight, nearer) }
 }
 
 // Whether each ground pixel has the step where its own line of sight meets the ground, and no sky
@@ -124,9 +124,9 @@ pub spec fn is_true_column(column: Column, terrain: Terrain, sights: [Sight]) ->
 
 proof fn higher_lines_pass_too(terrain: Terrain, ray: Ray, sights: [Sight], row: Int, end: Int) {
   require are_rising(sights), 0 <= row < sights.size
-  require every step in 1..end { passes(terrain, ray, sights[row], step) }
+  require every step in 1..end { passes_step(terrain, ray, sights[row], step) }
   claim every higher in row..sights.size {
-    every step in 1..end { passes(terrain, ray, sights[higher], step) }
+    every step in 1..end { passes_step(terrain, ray, sights[higher], step) }
   }
 }
 
@@ -145,10 +145,10 @@ pub fn march(peaks: Peaks, ray: Ray, sights: [Sight]) -> Column {
     invariant steps.size == row and step >= 1
     invariant every lower in 0..row { meets(terrain, ray, sights[lower], steps[lower]) }
     invariant every higher in row..sights.size {
-      every nearer in 1..step { passes(terrain, ray, sights[higher], nearer) }
+      every nearer in 1..step { passes_step(terrain, ray, sights[higher], nearer) }
     }
 
-    stop = first_stop(peaks, ray, sight, step, end)
+    stop = first_stop_step(peaks, ray, sight, step, end)
     proof higher_lines_pass_too(terrain, ray, sights, row, stop else end)
     step = stop else break
     if terrain.ground(ray.point(step)) is none { return Column { ray, steps, ends_at_hole: true } }

@@ -71,7 +71,7 @@ test "a lone cell is never skipped" {
     if at % 64 is 2..=61 and at % 13 != 0 { continue }
     peaks =
       Peaks(terrain_of(columns, rows, (column, row) => if column + row == at { lone } else { 0 }))
-    found = first_stop(peaks, ray, sight, 1, 4 * length)
-    expect found is not none and found == plain_first_stop(peaks, ray, sight, 1, 4 * length)
+    found = first_stop_step(peaks, ray, sight, 1, 4 * length)
+    expect found is not none and found == plain_stop_step(peaks, ray, sight, 1, 4 * length)
   }
 }

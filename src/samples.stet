@@ -1,4 +1,4 @@
-// The ground at each step of a stretch of 16 rays, worked out in 32 bits.
+// The ground at each step of a leg of 16 rays, worked out in 32 bits.
 part proofs/samples
 
 import masks
@@ -11,8 +11,9 @@ import ./terrain {
 }
 import ./track { Track }
 
-// The steps that are taken at once where nothing can be skipped.
-pub const stretch = steps_per_cell * (block_side - 1)
+// A leg is the steps that are taken at once where nothing can be skipped. It's as long as the
+// shortest skip.
+pub const leg_length = steps_per_cell * (block_side - 1)
 
 pub type Weight = i32 where 0 <= it < full_weight
 
@@ -28,7 +29,7 @@ pub spec fn Sample.ground(self, k: masks.Lane16, floor: Int) -> Int {
   floor * centimeter + @northern[k] * full_weight + @southward[k] * @weight[k]
 }
 
-// There's one for each step of a stretch. With that size in the type, the loops over them would be
+// There's one for each step of a leg. With that size in the type, the loops over them would be
 // unrolled, and outgrow the processor's cache of instructions.
 pub type Samples = List<Sample>
 
@@ -46,7 +47,7 @@ pub spec fn is_smooth(track: Track, floor: Int, step: Int) -> Bool {
 
 spec fn is_near(height: Int, floor: Int) -> Bool { floor <= height < min(floor + span, hole) }
 
-// Whether the samples have a lane's ground, all along the stretch that begins at first.
+// Whether the samples have a lane's ground, all along the leg that begins at first.
 pub spec fn are_ground(
   samples: Samples,
   k: masks.Lane16,
@@ -54,8 +55,8 @@ pub spec fn are_ground(
   floor: Int,
   first: Int,
 ) -> Bool {
-  samples.size == stretch
-    and every j in 0..stretch { is_ground(track, first + j, samples[j].ground(k, floor)) }
+  samples.size == leg_length
+    and every j in 0..leg_length { is_ground(track, first + j, samples[j].ground(k, floor)) }
 }
 
 pub spec fn is_ground(track: Track, step: Int, altitude: Int) -> Bool {
@@ -63,7 +64,7 @@ pub spec fn is_ground(track: Track, step: Int, altitude: Int) -> Bool {
   track.ground(step) is some(ground) and ground == altitude
 }
 
-// Samples the stretch that begins at first, for the chosen lanes.
+// Samples the leg that begins at first, for the chosen lanes.
 pub inline fn measure(
   edit samples: Samples,
   terrain: Terrain,
@@ -73,10 +74,10 @@ pub inline fn measure(
   floors: Heights,
   first: Step,
 ) {
-  proved require samples.size == stretch
+  proved require samples.size == leg_length
   proved require every k in 0..lanes {
     if has_bit(chosen, k) {
-      every step in first..first + stretch {
+      every step in first..first + leg_length {
         is_smooth(fan.track(terrain, camera, k), floors[k], step)
       }
     }

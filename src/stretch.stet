@@ -2,11 +2,11 @@
 //
 // Rising smoke first shows where it clears its own ground and all that's nearer. So it can't first
 // show above a line of sight before that line meets the ground, nor below one after.
-import ./march { first_stop, meets, passes }
+import ./march { first_stop_step, meets, passes_step }
 import ./peaks { Peaks }
 import ./ray { Ray, Sight, Step, max_steps }
 import ./terrain { Terrain }
-import ./ticks { ticks_per_step }
+import ./ticks { first_stop_tick, passes_tick, ticks_per_step }
 
 // What ends the known ground.
 pub table Edge | text: Str {
@@ -33,7 +33,7 @@ spec fn Bound.is_reaching(self, terrain: Terrain, ray: Ray, sight: Sight) -> Boo
   (x, y) = (ray.origin.x + ray.x * (@step + 1), ray.origin.y + ray.y * (@step + 1))
   terrain.surface(x, y) is none
     and (edge == :hole) == terrain.covers(x, y)
-    and every step in 1..=@step { passes(terrain, ray, sight, step) }
+    and every step in 1..=@step { passes_step(terrain, ray, sight, step) }
 }
 
 fn Bound.reaching(peaks: Peaks, ray: Ray, sight: Sight) -> Bound {
@@ -42,7 +42,8 @@ fn Bound.reaching(peaks: Peaks, ray: Ray, sight: Sight) -> Bound {
 
   end = ray.exit(peaks.terrain.columns, peaks.terrain.rows)
   if end == max_steps { panic("a ray leaves the map") }
-  stop = first_stop(peaks, ray, sight, 1, end) else return Bound { step: end - 1, beyond: :map }
+  stop = first_stop_step(peaks, ray, sight, 1, end)
+    else return Bound { step: end - 1, beyond: :map }
   if peaks.terrain.ground(ray.point(stop)) is none {
     return Bound { step: stop - 1, beyond: :hole }
   }
@@ -53,11 +54,11 @@ fn Bound.reaching(peaks: Peaks, ray: Ray, sight: Sight) -> Bound {
 // Whether it's the last step short of where the line is first stopped, between the steps too.
 spec fn Bound.is_short_of(self, terrain: Terrain, ray: Ray, sight: Sight) -> Bool {
   tick = @step * ticks_per_step
-  is_clear = every nearer in 1..=tick { ticks.passes(terrain, ray, sight, nearer) }
+  is_clear = every nearer in 1..=tick { passes_tick(terrain, ray, sight, nearer) }
   if @beyond is not none { return is_clear and @is_reaching(terrain, ray, sight) }
   is_clear
     and is_known(terrain, ray, @step + 1)
-    and any stop in tick + 1..=tick + ticks_per_step { not ticks.passes(terrain, ray, sight, stop) }
+    and any stop in tick + 1..=tick + ticks_per_step { not passes_tick(terrain, ray, sight, stop) }
 }
 
 fn Bound.short_of(peaks: Peaks, ray: Ray, sight: Sight) -> Bound {
@@ -67,15 +68,15 @@ fn Bound.short_of(peaks: Peaks, ray: Ray, sight: Sight) -> Bound {
   // Tick 0 is left out, or an eye that's on the ground would stop every line.
   reaching = Bound.reaching(peaks, ray, sight)
   last = reaching.step * ticks_per_step
-  stop = ticks.first_stop(peaks, ray, sight, 1, last) else return reaching
+  stop = first_stop_tick(peaks, ray, sight, 1, last) else return reaching
   Bound { step: (stop - 1) / ticks_per_step, beyond: none }
 }
 
 // Whether smoke that rises from a tick may first show above the low line and below the high one.
 // The high line only has to pass the steps, so this takes in more fires than can really be there.
 pub spec fn shows_between(terrain: Terrain, ray: Ray, low: Sight, high: Sight, tick: Int) -> Bool {
-  (any nearer in 1..=tick { not ticks.passes(terrain, ray, low, nearer) })
-    and every nearer in 1..=tick / ticks_per_step { passes(terrain, ray, high, nearer) }
+  (any nearer in 1..=tick { not passes_tick(terrain, ray, low, nearer) })
+    and every nearer in 1..=tick / ticks_per_step { passes_step(terrain, ray, high, nearer) }
 }
 
 // Only an "or beyond" covers the ticks between the last known step and the next.

@@ -88,7 +88,7 @@ test "ground that exactly touches a line of sight stops it" {
 }
 
 // A wedge of the widest picture is so narrow that all of it crosses a long plain together, in the
-// largest stretches. Those are for blocks of 512 cells, and the lone cell is on either side of
+// longest skips. Those are for blocks of 512 cells, and the lone cell is on either side of
 // one's edge.
 test "a lone cell is never skipped, whichever way the wedge comes" {
   (length, lone, at) = (2100, each(300_000, hole), each(1023, 1024, 1535, 1536))

@@ -13,7 +13,7 @@ pub const ticks_per_step = ticks_per_cell / steps_per_cell
 pub type Tick = Int where 0 <= it <= max_steps * ticks_per_step
 
 // Whether the line of sight passes over known ground at this tick, without touching it.
-pub spec fn passes(terrain: Terrain, ray: Ray, sight: Sight, tick: Int) -> Bool {
+pub spec fn passes_tick(terrain: Terrain, ray: Ray, sight: Sight, tick: Int) -> Bool {
   x = ray.origin.x + (ray.x * tick).floor_div(ticks_per_step)
   y = ray.origin.y + (ray.y * tick).floor_div(ticks_per_step)
   terrain.surface(x, y) is some(ground)
@@ -29,20 +29,20 @@ pub fn point_at(ray: Ray, tick: Tick) -> Point {
 }
 
 // Returns the first tick from first to last at which the line of sight is stopped. It tries a
-// stretch twice as long after each one that's clear, and half as long after each that may not be.
-pub fn first_stop(peaks: Peaks, ray: Ray, sight: Sight, first: Tick, last: Int) -> Tick? {
+// skip twice as long after each one that's clear, and half as long after each that may not be.
+pub fn first_stop_tick(peaks: Peaks, ray: Ray, sight: Sight, first: Tick, last: Int) -> Tick? {
   require last <= max_steps * ticks_per_step
-  claim every tick in first..(result else last + 1) { passes(peaks.terrain, ray, sight, tick) }
+  claim every tick in first..(result else last + 1) { passes_tick(peaks.terrain, ray, sight, tick) }
   claim if result is some(stop) {
-    first <= stop <= last and not passes(peaks.terrain, ray, sight, stop)
+    first <= stop <= last and not passes_tick(peaks.terrain, ray, sight, stop)
   }
 
   var tick = Int(first), length = ticks_per_cell
   while tick <= last {
-    // However the stretches are cut, no tick is passed over.
+    // However the skips are cut, no tick is passed over.
     invariant first <= tick
       and length >= 1
-      and every done in first..tick { passes(peaks.terrain, ray, sight, done) }
+      and every done in first..tick { passes_tick(peaks.terrain, ray, sight, done) }
 
     length = min(length, last + 1 - tick)
     if is_clear(peaks, ray, sight, tick, tick + length - 1) {
@@ -62,10 +62,10 @@ pub fn first_stop(peaks: Peaks, ray: Ray, sight: Sight, first: Tick, last: Int) 
 fn is_clear(peaks: Peaks, ray: Ray, sight: Sight, first: Tick, last: Tick) -> Bool {
   proved require first <= last
   claim if result {
-    every tick in first..=last { passes(peaks.terrain, ray, sight, tick) }
+    every tick in first..=last { passes_tick(peaks.terrain, ray, sight, tick) }
   }
 
-  claim if first == last { result == passes(peaks.terrain, ray, sight, first) }
+  claim if first == last { result == passes_tick(peaks.terrain, ray, sight, first) }
 
   (near, far) = (point_at(ray, first), point_at(ray, last))
   low = Point { x: min(near.x, far.x), y: min(near.y, far.y) }

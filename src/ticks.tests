@@ -3,7 +3,7 @@ import random
 import ./landscapes { random_point, random_terrain }
 
 // Tries every tick.
-fn plain_first_stop(terrain: Terrain, ray: Ray, sight: Sight, last: Tick) -> Int? {
+fn plain_stop_tick(terrain: Terrain, ray: Ray, sight: Sight, last: Tick) -> Int? {
   for tick in 0..=last {
     ground = terrain.ground(point_at(ray, tick)) else return tick
     steps = F64(tick) / F64(ticks_per_step)
@@ -15,7 +15,7 @@ fn plain_first_stop(terrain: Terrain, ray: Ray, sight: Sight, last: Tick) -> Int
   none
 }
 
-test "skipping stretches finds the tick that trying each one does" (seed: u64) {
+test "skipping finds the tick that trying each one does" (seed: u64) {
   var rng = random.new(seed)
   terrain = random_terrain(edit rng, 20)
   ray = Ray.toward(random_point(edit rng, terrain), F64(rng.below(48)) * tau / 48.0)
@@ -27,6 +27,6 @@ test "skipping stretches finds the tick that trying each one does" (seed: u64) {
   }
 
   last = (ray.exit(terrain.columns, terrain.rows) - 1) * ticks_per_step
-  expect first_stop(Peaks(terrain), ray, sight, 0, last).map(tick => Int(tick))
-    == plain_first_stop(terrain, ray, sight, last)
+  expect first_stop_tick(Peaks(terrain), ray, sight, 0, last).map(tick => Int(tick))
+    == plain_stop_tick(terrain, ray, sight, last)
 }

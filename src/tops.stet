@@ -1,4 +1,4 @@
-// Works out how many rows the ground reaches at each step of a stretch, and so which step fills
+// Works out how many rows the ground reaches at each step of a leg, and so which step fills
 // each row.
 part proofs/tops
 
@@ -6,12 +6,12 @@ import masks
 import ./area { Fan, Heights, Top, has, lanes }
 import ./camera { Camera, max_rows_each_way }
 import ./ray { Step, max_steps }
-import ./samples { Samples, Weight, are_ground, is_ground, stretch }
+import ./samples { Samples, Weight, are_ground, is_ground, leg_length }
 import ./terrain { Height, Terrain, centimeter, full_weight }
 import ./track { Track }
 
 // Each lane's lowest empty row after each step.
-pub type History = [i16; stretch * lanes]
+pub type History = [i16; leg_length * lanes]
 
 // Floats are only fine enough until the Earth has dropped this far, which takes some 550 km.
 const max_drop = 1 << 45
@@ -25,12 +25,12 @@ pub spec fn is_history(
   start: Int,
   first: Int,
 ) -> Bool {
-  every j in 0..stretch {
+  every j in 0..leg_length {
     track.is_top(start, history[j * lanes + k], first, first + j + 1)
   }
 }
 
-// Returns each lane's lowest empty row after the stretch. Only those of the chosen lanes rise.
+// Returns each lane's lowest empty row after the leg. Only those of the chosen lanes rise.
 pub inline fn find_tops(
   edit history: History,
   samples: Samples,
@@ -42,8 +42,9 @@ pub inline fn find_tops(
   terrain: ProofOnly<Terrain>,
   fan: Fan,
 ) -> [Top; lanes] {
-  proved require camera.bend * ((first + stretch) * (first + stretch)) <= max_drop and first >= 1
-  proved require samples.size == stretch
+  proved require camera.bend * ((first + leg_length) * (first + leg_length)) <= max_drop
+    and first >= 1
+  proved require samples.size == leg_length
   proved require every k in 0..lanes {
     if has_bit(chosen, k) {
       are_ground(samples, k, fan.track(terrain, camera, k), floors[k], first)
@@ -53,7 +54,7 @@ pub inline fn find_tops(
   claim every k in 0..lanes {
     if has_bit(chosen, k) {
       is_history(history, k, fan.track(terrain, camera, k), start[k], first)
-        and result[k] == history[(stretch - 1) * lanes + k]
+        and result[k] == history[(leg_length - 1) * lanes + k]
     } else {
       result[k] == start[k]
     }
@@ -177,10 +178,10 @@ inline fn rise(northern: i32, southward: i32, weight: Weight, base: F64, level: 
 
 // Counts the steps that each lane takes before it fills a row. They're compared two at a time.
 pub inline fn steps_below(history: History, row: i16) -> [u16; lanes] {
-  claim every k in 0..lanes { result[k] == count_below(history, k, row, stretch) }
+  claim every k in 0..lanes { result[k] == count_below(history, k, row, leg_length) }
 
   var pairs = [u16(0); 2 * lanes], counts = [u16(0); lanes]
-  for pair in 0..stretch / 2 {
+  for pair in 0..leg_length / 2 {
     invariant every k in 0..lanes {
       pairs[k] + pairs[lanes + k] == count_below(history, k, row, 2 * pair)
     }
@@ -195,11 +196,11 @@ pub inline fn steps_below(history: History, row: i16) -> [u16; lanes] {
 pub spec fn count_below(history: History, k: masks.Lane16, row: Int, steps: Int) -> Int {
   claim 0 <= result <= max(steps, 0)
 
-  if not (0 < steps <= stretch) { return 0 }
+  if not (0 < steps <= leg_length) { return 0 }
   count_below(history, k, row, steps - 1) + Int(history[(steps - 1) * lanes + k] <= row)
 }
 
-// So to fill the rows from start up to top by those counts is to climb the stretch.
+// So to fill the rows from start up to top by those counts is to climb the leg.
 pub proof fn counts_climb(
   history: History,
   samples: Samples,
@@ -212,24 +213,24 @@ pub proof fn counts_climb(
   top: Int,
   first: Int,
 ) {
-  require is_history(history, k, track, start, first), top == history[(stretch - 1) * lanes + k]
-  require are_ground(samples, k, track, floor, first), first + stretch <= max_steps
+  require is_history(history, k, track, start, first), top == history[(leg_length - 1) * lanes + k]
+  require are_ground(samples, k, track, floor, first), first + leg_length <= max_steps
   require before.size == track.camera.rows(), after.size == before.size
   require every row, step in after {
     step
       == if start <= row < top {
-        first + count_below(history, k, row, stretch)
+        first + count_below(history, k, row, leg_length)
       } else {
         before[row]
       }
   }
 
-  claim track.has_climbed(before, after, start, top, first, first + stretch)
+  claim track.has_climbed(before, after, start, top, first, first + leg_length)
 
   prove every row, step in after {
-    if start <= row < top { step < first + stretch and track.stops(row, first, step) }
+    if start <= row < top { step < first + leg_length and track.stops(row, first, step) }
   } by {
-    count_finds_stop(history, k, track, start, first, row, stretch)
+    count_finds_stop(history, k, track, start, first, row, leg_length)
     prove is_ground(track, step, samples[step - first].ground(k, floor))
   }
 }

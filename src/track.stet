@@ -1,7 +1,7 @@
 // Terms for the proofs about sweep.stet. They say what march.stet's do, but name a line of sight by
 // its row in the picture.
 import ./camera { Camera }
-import ./march { Column, is_true_column, meets, passes }
+import ./march { Column, is_true_column, meets, passes_step }
 import ./ray { Ray, Sight, max_steps }
 import ./terrain { Terrain, cell_bits }
 import ./tiles { tile_of }
@@ -97,7 +97,7 @@ pub proof fn Track.higher_rows_clear(self, row: Int, first: Int, end: Int) {
   claim every higher in row..@camera.rows() { @clears_all(higher, first, end) }
 }
 
-// A stretch that the top row's line clears can be skipped, as it would fill nothing.
+// Steps that the top row's line clears can be skipped, as they would fill nothing.
 pub proof fn Track.skips(self, column: [Int], top: Int, first: Int, end: Int) {
   require first >= 1, top >= @camera.rows() or @clears_all(top, first, end)
   claim @has_climbed(column, column, top, top, first, end)
@@ -134,7 +134,7 @@ pub proof fn Track.march_ends(self, column: [Int], top: Int, end: Int, step: Int
 pub proof fn Track.clears_is_passes(self, row: Int) {
   require 0 <= row < @camera.rows()
   claim every step in 1..max_steps {
-    @clears(row, step) == passes(@terrain, @ray, @camera.sight(row), step)
+    @clears(row, step) == passes_step(@terrain, @ray, @camera.sight(row), step)
   }
 }
 

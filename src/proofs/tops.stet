@@ -119,7 +119,7 @@ proof fn count_finds_stop(
 ) {
   require is_history(history, k, track, start, first),
     start <= row < track.camera.rows(),
-    0 <= steps <= stretch
+    0 <= steps <= leg_length
   claim track.clears_all(row, first, first + count_below(history, k, row, steps))
   claim count_below(history, k, row, steps) == steps
     or not track.clears(row, first + count_below(history, k, row, steps))
