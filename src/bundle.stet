@@ -13,7 +13,7 @@ import ./camera { Camera, max_rows_each_way }
 import ./march { first_stop_step }
 import ./peaks { Level, Peaks, level_count }
 import ./ray { Ray, Step, max_steps }
-import ./samples { Sample, Samples, is_smooth, measure, leg_length }
+import ./samples { Sample, Samples, can_sample, measure, leg_length }
 import ./terrain { Terrain, block_side, hole, span }
 import ./tile_list { TileList, climb_is_listed, lists_all, lists_column }
 import ./track { Track }
@@ -320,7 +320,7 @@ inline fn Bundle.take_leg(
 
   // The rest are at the map's edge, near a hole or a cliff, or very far away.
   floors = area.floors(peaks.terrain)
-  smooth = both(
+  sampled = both(
     both(if is_near_enough(camera, first + leg_length) { open } else { 0 }, area.inside),
     both(
       masks.bitmask_x16(k => i32(first + leg_length) <= @ends[k]),
@@ -329,21 +329,21 @@ inline fn Bundle.take_leg(
   )
 
   tops_before = @tops
-  if smooth != 0 {
-    @climb(peaks.terrain, camera, smooth, floors, first, edit findings)
+  if sampled != 0 {
+    @climb(peaks.terrain, camera, sampled, floors, first, edit findings)
   }
 
-  if open != smooth {
+  if open != sampled {
     for k in 0..lanes {
       invariant every lane in 0..lanes {
-        if has_bit(smooth, lane) or lane < k and has_bit(open, lane) {
+        if has_bit(sampled, lane) or lane < k and has_bit(open, lane) {
           @has_climbed(was, before, findings.steps, peaks.terrain, camera, lane, first)
         } else {
           @has_waited(was, before, findings.steps, camera, lane)
         }
       }
 
-      if has(open, k) and not has(smooth, k) {
+      if has(open, k) and not has(sampled, k) {
         @climb_alone(peaks, camera, k, first, edit findings.steps)
       }
     }
@@ -466,7 +466,7 @@ inline fn Bundle.climb(
   proved require every k in 0..lanes {
     if has_bit(chosen, k) {
       first + leg_length <= @ends[k] and every step in first..first + leg_length {
-        is_smooth(@fan.track(terrain, camera, k), floors[k], step)
+        can_sample(@fan.track(terrain, camera, k), floors[k], step)
       }
     }
   }

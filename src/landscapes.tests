@@ -1,7 +1,7 @@
 // Terrain for the tests to look at.
 import random
 import ./packing { Packed }
-import ./panorama { Frame, Sightings }
+import ./panorama { Frame, PixelColumn }
 import ./placement { Placement, Position }
 import ./terrain { Height, Point, Terrain, hole, one_cell }
 import ./view { View }
@@ -67,9 +67,9 @@ pub fn frame_of(view: View) -> Frame {
 }
 
 // Reads a column of a view as locate does.
-pub fn column_of(view: View, x: Size) -> Sightings {
+pub fn column_of(view: View, x: Size) -> PixelColumn {
   steps = read_column(view.wedges[x / wedge_width].runs(), x % wedge_width) else panic("it's valid")
-  Sightings { ray: view.rays[x], steps }
+  PixelColumn { ray: view.rays[x], steps }
 }
 
 // Puts the grid's south-west corner at (1000, 2000).

@@ -15,7 +15,7 @@ import ./png
 import ./ppm { Raster }
 import ./ray { Bearing }
 import ./saving
-import ./smoke { Angle, AngleError, Reading, Search }
+import ./smoke { Angle, AngleError, Sighting, Search }
 import ./source { Source }
 
 // Draws the view from a fire lookout, and finds the ground that a pixel shows or a smoke rises
@@ -266,8 +266,8 @@ fn find_fire(heights_file: cli.File, options: Smoke) {
     fail refuse_lookout(e, grid.placement)
   }
 
-  reading = Reading { bearing: options.bearing, angle: options.angle, error: options.error }
-  search = Search(Peaks(take grid.terrain), grid.placement, station, reading)
+  sighting = Sighting { bearing: options.bearing, angle: options.angle, error: options.error }
+  search = Search(Peaks(take grid.terrain), grid.placement, station, sighting)
   var report = search.describe(marks)
   if options.cross is some((east, north, bearing)) {
     ours = Heading { from: position, bearing: options.bearing }

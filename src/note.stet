@@ -6,7 +6,7 @@
 import bytes { Bytes }
 import ./camera { Width }
 import ./first_layout
-import ./panorama { Frame, Sightings }
+import ./panorama { Frame, PixelColumn }
 import ./placement { Placement }
 import ./png { Note, Unreadable }
 import ./ray { Ray }
@@ -59,7 +59,7 @@ pub fn opening(view: View, top: Size) -> List<u8> {
 }
 
 // Returns the view's frame, and what column x shows if the view has one.
-pub fn look_up(note: Note, x: Int) -> (Frame, Sightings?) {
+pub fn look_up(note: Note, x: Int) -> (Frame, PixelColumn?) {
   if note.size < tag.size or note.read(0, tag.size) != tag {
     return look_up_in_first_layout(note, x)
   }
@@ -83,7 +83,7 @@ pub fn look_up(note: Note, x: Int) -> (Frame, Sightings?) {
 }
 
 // Returns what column x shows, given the runs of its wedge. It's none if they aren't valid.
-fn Head.column(self, runs: [u8], x: Size) -> Sightings? {
+fn Head.column(self, runs: [u8], x: Size) -> PixelColumn? {
   require x < @width
 
   // What was saved of a view gives back that view's column, with the ray that was marched.
@@ -107,7 +107,7 @@ fn Head.column(self, runs: [u8], x: Size) -> Sightings? {
   ray = Ray.of_column(@origin, x, @width)
   exit = ray.exit(@placement.columns, @placement.rows)
   if steps.size > @height or steps.any(step => step >= exit) { return none }
-  Sightings { ray, steps }
+  PixelColumn { ray, steps }
 }
 
 proof fn reads_as_surveyed(view: View, x: Int) {
@@ -115,7 +115,7 @@ proof fn reads_as_surveyed(view: View, x: Int) {
 
   (wedge, ray) = (view.wedges[x / wedge_width], view.rays[x])
   claim read_column(wedge.runs(), x % wedge_width) is some(steps)
-    and view.has_column(x, Sightings { ray, steps })
+    and view.has_column(x, PixelColumn { ray, steps })
     and every step in steps { step < ray.exit(view.placement.columns, view.placement.rows) }
 
   if read_column(wedge.runs(), x % wedge_width) is some(steps) {
@@ -125,7 +125,7 @@ proof fn reads_as_surveyed(view: View, x: Int) {
   }
 }
 
-fn look_up_in_first_layout(note: Note, x: Int) -> (Frame, Sightings?) {
+fn look_up_in_first_layout(note: Note, x: Int) -> (Frame, PixelColumn?) {
   drawn = first_layout.decode(note.read(0, note.size)) else fail Unreadable.damaged
   view = drawn.view
   frame = Frame {
@@ -136,5 +136,5 @@ fn look_up_in_first_layout(note: Note, x: Int) -> (Frame, Sightings?) {
     rows_up: none,
   }
 
-  (frame, view.columns.get(x).map(column => Sightings { ray: column.ray, steps: column.steps }))
+  (frame, view.columns.get(x).map(column => PixelColumn { ray: column.ray, steps: column.steps }))
 }

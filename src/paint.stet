@@ -2,7 +2,7 @@
 import masks
 import cpu/simd512
 import ./area { lanes }
-import ./panorama { Frame, Sightings }
+import ./panorama { Frame, PixelColumn }
 import ./picture { Color, Picture, Strip }
 import ./ray { Ray, Stride32, max_steps }
 import ./scenery { Group, Passes, Scenery, group_count }
@@ -54,7 +54,7 @@ pub proof fn Painter.paints_what_is_located(
   self,
   color: Color,
   frame: Frame,
-  column: Sightings,
+  column: PixelColumn,
   x: Size,
   y: Size,
 ) {

@@ -96,7 +96,7 @@ test "every pixel has the color that shading it alone gives" (seed: u64) {
 test "recoloring a cell changes just the shaded pixels that name it" (seed: u64) {
   var rng = random.new(seed)
 
-  // The middle tiles are smooth, and so are shaded 16 pixels at a time.
+  // The middle tiles are gentle, and so are shaded 16 pixels at a time.
   terrain = terrain_of(50, 50, (column, row) => 3 * column * row + rng.below(200))
   view = view_of(terrain)
   frame = frame_of(view)
@@ -110,9 +110,9 @@ test "recoloring a cell changes just the shaded pixels that name it" (seed: u64)
     (x, y) => [if (x, y) == (seen.column, seen.row) { u8(255) } else { 0 }; 3],
   )
   for x in 85..185 {
-    sightings = column_of(view, x)
+    pixels = column_of(view, x)
     for y in 0..view.height {
-      is_named = frame.spot(sightings, y).map(spot => spot.point.cell()) == seen
+      is_named = frame.spot(pixels, y).map(spot => spot.point.cell()) == seen
       expect (after.get(x, y) != before.get(x, y)) == is_named
     }
   }

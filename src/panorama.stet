@@ -12,7 +12,7 @@ pub const default_error = 0.2
 pub data Frame { placement: Placement, width: Size, height: Size, top: u32, rows_up: u32? }
 
 // What one column shows. steps has the step of each ground pixel, from the bottom up.
-pub data Sightings { ray: Ray, steps: List<u32> }
+pub data PixelColumn { ray: Ray, steps: List<u32> }
 
 // A piece of ground, and how many meters it is from the lookout on the map.
 pub data Spot { point: Point, distance: F64 }
@@ -28,7 +28,7 @@ pub fn distance_at(cell_size: CellSize, step: Step) -> F64 {
 }
 
 // Returns the ground that a pixel shows, or none for sky. y counts down from the top of the view.
-pub fn Frame.spot(self, column: Sightings, y: Size) -> Spot? {
+pub fn Frame.spot(self, column: PixelColumn, y: Size) -> Spot? {
   require y < @height
   claim (result is none) == (y < @height - column.steps.size)
   claim if result is some(spot) {
@@ -39,7 +39,7 @@ pub fn Frame.spot(self, column: Sightings, y: Size) -> Spot? {
 }
 
 // Returns the top ground pixel of a column, or none if it's all sky.
-pub fn Frame.skyline(self, column: Sightings) -> Size? {
+pub fn Frame.skyline(self, column: PixelColumn) -> Size? {
   if column.steps.is_empty() { none } else { @height - column.steps.size }
 }
 
@@ -63,7 +63,7 @@ pub fn Frame.extent(self) -> Text {
 
 // Says what a pixel of column x shows, in lines of a name and a value. Returns none if it's above
 // or below the view.
-pub fn Frame.describe(self, column: Sightings, x: Size, y: Int) -> Text? {
+pub fn Frame.describe(self, column: PixelColumn, x: Size, y: Int) -> Text? {
   if not (@top <= y < @top + @height) { return none }
   bearing = "bearing   {(360.0 * F64(x) / F64(@width)).to_fixed(2)} degrees\n"
   angle = @angle(y - @top).map(degrees => @describe_angle(degrees)) else ""

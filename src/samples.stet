@@ -34,7 +34,7 @@ pub spec fn Sample.ground(self, k: masks.Lane16, floor: Int) -> Int {
 pub type Samples = List<Sample>
 
 // Whether a step is between the centers of four cells that the low 16 bits tell apart.
-pub spec fn is_smooth(track: Track, floor: Int, step: Int) -> Bool {
+pub spec fn can_sample(track: Track, floor: Int, step: Int) -> Bool {
   opaque
   (east, south) = (next_center(track.x(step)), next_center(track.y(step)))
   1 <= east < track.terrain.columns
@@ -78,7 +78,7 @@ pub inline fn measure(
   proved require every k in 0..lanes {
     if has_bit(chosen, k) {
       every step in first..first + leg_length {
-        is_smooth(fan.track(terrain, camera, k), floors[k], step)
+        can_sample(fan.track(terrain, camera, k), floors[k], step)
       }
     }
   }

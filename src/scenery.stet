@@ -15,30 +15,30 @@ import ./picture { Color, Strip }
 import ./placement { CellSize }
 import ./ray { Ray, Step, Step32, max_steps }
 import ./shading { shade_of, shaded }
-import ./slopes { Fine, Neighbors, fine_bits, inclines_are_rises, is_gentle_tile, is_smooth }
+import ./slopes { Fine, Neighbors, fine_bits, inclines_are_rises, is_gentle_tile, is_known_gentle }
 import ./terrain { Point, Terrain, weight_bits }
-import ./tiles { Colors, Place, tile_bits, tile_side }
+import ./tiles { Colors, TileOffset, tile_bits, tile_side }
 import ./wedge { wedge_width }
 
 const rough = u32(1)
 
-// places has the start of each tile's colors, plus rough if it isn't smooth.
+// tile_offsets has the start of each tile's colors, plus rough unless it's known to be gentle.
 pub type Scenery {
   pub readonly terrain: read Terrain,
   pub readonly colors: Colors,
   pub readonly origin: Point,
   pub readonly cell_size: CellSize,
   pub readonly is_flat: Bool,
-  places: List<Place>,
+  tile_offsets: List<TileOffset>,
 }
-  claim @places.size == @colors.starts.size
-  claim every tile, place in @places { is_place(place, @terrain, @colors, tile) }
+  claim @tile_offsets.size == @colors.starts.size
+  claim every tile, offset in @tile_offsets { is_tile_offset(offset, @terrain, @colors, tile) }
 
-spec fn is_place(place: Int, terrain: Terrain, colors: Colors, tile: Int) -> Bool {
+spec fn is_tile_offset(offset: Int, terrain: Terrain, colors: Colors, tile: Int) -> Bool {
   opaque
   start = colors.starts.get(tile) else return false
-  place == start + rough
-    or place == start and is_gentle_tile(terrain, tile % colors.across, tile / colors.across)
+  offset == start + rough
+    or offset == start and is_gentle_tile(terrain, tile % colors.across, tile / colors.across)
 }
 
 // Flat painting gives each ground pixel exactly its cell's color.
@@ -52,14 +52,15 @@ pub fn Scenery.new(
   claim result.terrain == terrain and result.colors == colors and result.origin == origin
   claim identical(result.cell_size, cell_size) and result.is_flat == is_flat
 
-  var places = List<Place>.filled(colors.starts.size, 0)
-  places.parallel_each((tile, edit place) => {
+  var tile_offsets = List<TileOffset>.filled(colors.starts.size, 0)
+  tile_offsets.parallel_each((tile, edit offset) => {
     start = colors.starts[tile]
-    is_rough = start == 0 or not is_smooth(terrain, tile % colors.across, tile / colors.across)
-    place = if is_rough { start + rough } else { start }
+    is_rough =
+      start == 0 or not is_known_gentle(terrain, tile % colors.across, tile / colors.across)
+    offset = if is_rough { start + rough } else { start }
   })
 
-  Scenery { terrain, colors, origin, cell_size, is_flat, places }
+  Scenery { terrain, colors, origin, cell_size, is_flat, tile_offsets }
 }
 
 // Whether a ground pixel has this color: that of the cell that its step is in, shaded or not.
@@ -185,7 +186,7 @@ inline fn Scenery.shade(self, groups: [Group], edit passes: Passes) {
     and every g in 0..group_count { passes.spots[g].are_of(groups[g], self) }
   claim every g in 0..group_count { passes.paints[g].are_right(groups[g], self) }
 
-  // A smaller map has no smooth tiles.
+  // A smaller map has no gentle tiles.
   if min(@terrain.columns, @terrain.rows) > tile_side {
     for g in 0..groups.size {
       invariant every done in 0..g {
@@ -280,7 +281,7 @@ type Floats = [F32; lanes]
 data Spots {
   x: [Fine; lanes] = [0; lanes],
   y: [Fine; lanes] = [0; lanes],
-  place: [Place; lanes] = [0; lanes],
+  tile_offset: [TileOffset; lanes] = [0; lanes],
 }
 
 spec fn Spots.are_of(self, group: Group, scenery: Scenery) -> Bool {
@@ -292,8 +293,9 @@ spec fn Spots.is_of(self, k: masks.Lane16, group: Group, scenery: Scenery) -> Bo
   ray = group.fan.ray(scenery.origin, k)
   @x[k] == ray.x_at(group.steps[k]) >> fine_bits
     and @y[k] == ray.y_at(group.steps[k]) >> fine_bits
-    and scenery.places.get((@y[k] >> tile_shift) * scenery.colors.across + (@x[k] >> tile_shift))
-      == @place[k]
+    and scenery.tile_offsets.get(
+      (@y[k] >> tile_shift) * scenery.colors.across + (@x[k] >> tile_shift)
+    ) == @tile_offset[k]
 }
 
 const tile_shift = weight_bits + tile_bits
@@ -308,26 +310,26 @@ inline fn Spots.locate(edit self, group: Group, scenery: Scenery) {
 
   for k in 0..lanes {
     (column, row) = (@x[k] >> tile_shift, @y[k] >> tile_shift)
-    @place[k] = scenery.places[row * i32(scenery.colors.across) + column]
+    @tile_offset[k] = scenery.tile_offsets[row * i32(scenery.colors.across) + column]
   }
 }
 
 // Where a spot's cell is among the colors.
-inline fn offset_of(x: Fine, y: Fine, place: Place) -> u32 {
+inline fn offset_of(x: Fine, y: Fine, offset: TileOffset) -> u32 {
   claim result
-    == place - place % 2 + 3 * (
+    == offset - offset % 2 + 3 * (
       (y >> weight_bits).floor_mod(tile_side) * tile_side + (x >> weight_bits).floor_mod(tile_side)
     )
 
   column = u32((x >> weight_bits) & (tile_side - 1))
   row = u32((y >> weight_bits) & (tile_side - 1))
-  (place & ~rough) + 3 * (row * tile_side + column)
+  (offset & ~rough) + 3 * (row * tile_side + column)
 }
 
 spec fn are_read(cells: Words, spots: Spots, colors: Colors) -> Bool {
   opaque
   every k in 0..lanes {
-    colors.rgb.le32(offset_of(spots.x[k], spots.y[k], spots.place[k])) == cells[k]
+    colors.rgb.le32(offset_of(spots.x[k], spots.y[k], spots.tile_offset[k])) == cells[k]
   }
 }
 
@@ -336,7 +338,7 @@ inline fn read_colors(edit cells: Words, spots: Spots, colors: Colors) {
 
   var offsets: Words = [0; lanes]
   for k in 0..lanes {
-    offsets[k] = offset_of(spots.x[k], spots.y[k], spots.place[k])
+    offsets[k] = offset_of(spots.x[k], spots.y[k], spots.tile_offset[k])
   }
 
   for k in 0..lanes { cells[k] = colors.rgb.load_le32(offsets[k]) }
@@ -448,7 +450,7 @@ spec fn Paints.is_shaded(
   @rgb[k] == found.rgb
     and has_bit(@doubts, k)
       == (group.steps[k] != 0
-        and (spots.place[k] % 2 == rough
+        and (spots.tile_offset[k] % 2 == rough
           or behind == 0
           or found.lit_doubt > slopes.trust[k]
           or found.hazy_doubt > haze_trust))
@@ -469,7 +471,7 @@ inline fn Paints.shade(edit self, group: Group, spots: Spots, slopes: Slopes, li
     masks.bitmask_x16(k => group.steps[k] != 0),
     either(
       either(
-        masks.bitmask_x16(k => spots.place[k] & rough != 0),
+        masks.bitmask_x16(k => spots.tile_offset[k] & rough != 0),
         masks.bitmask_x16(k => behind[k] == 0),
       ),
       either(

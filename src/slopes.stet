@@ -54,7 +54,8 @@ pub spec fn is_gentle_tile(terrain: Terrain, across: Int, down: Int) -> Bool {
   )
 }
 
-pub fn is_smooth(terrain: Terrain, across: Size, down: Size) -> Bool {
+// Looks at the tile's blocks, and at its cells only if those leave it in doubt.
+pub fn is_known_gentle(terrain: Terrain, across: Size, down: Size) -> Bool {
   claim if result { is_gentle_tile(terrain, across, down) }
 
   (west, north) = (across * tile_side - 1, down * tile_side - 1)

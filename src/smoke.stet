@@ -14,24 +14,24 @@ pub type Angle = F64 where -45.0 <= it <= 45.0, "has to be from -45 to 45 degree
 pub type AngleError = F64 where 0.0 <= it <= 5.0, "has to be from 0 to 5 degrees"
 
 // angle is that of the lowest smoke in sight, and error is how far that may be out.
-pub data Reading { bearing: Bearing, angle: Angle, error: AngleError }
+pub data Sighting { bearing: Bearing, angle: Angle, error: AngleError }
 
-// The ground along a reading's bearing that the fire can be on.
+// The ground along a sighting's bearing that the fire can be on.
 pub data Search { placement: Placement, ray: Ray, stretch: Stretch, ridges: List<Ridge> }
 
 pub fn Search.new(
   peaks: Peaks,
   placement: Placement,
   station: Station,
-  reading: Reading,
+  sighting: Sighting,
 ) -> Search {
   // The fire is never left out.
   claim every tick: Int {
     if shows_between(
       peaks.terrain,
       result.ray,
-      station.sight(reading.angle - reading.error),
-      station.sight(reading.angle + reading.error),
+      station.sight(sighting.angle - sighting.error),
+      station.sight(sighting.angle + sighting.error),
       tick,
     ) {
       result.stretch.has(tick)
@@ -59,9 +59,9 @@ pub fn Search.new(
     }
   }
 
-  ray = Ray.toward(station.origin, reading.bearing.to_radians())
-  low = station.sight(reading.angle - reading.error)
-  high = station.sight(reading.angle + reading.error)
+  ray = Ray.toward(station.origin, sighting.bearing.to_radians())
+  low = station.sight(sighting.angle - sighting.error)
+  high = station.sight(sighting.angle + sighting.error)
   stretch = Stretch(peaks, ray, low, high)
 
   // The farthest step is in view or the last that's known, so no ridge before it hides past it.

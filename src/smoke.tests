@@ -3,7 +3,7 @@ import ./camera { Camera, Setup }
 import ./landscapes {
   ModelLine, column_of, model_drop, model_ground, placement_of, random_terrain, terrain_of,
 }
-import ./panorama { Frame, Sightings }
+import ./panorama { Frame, PixelColumn }
 import ./terrain { Point, Terrain, max_height }
 
 // A lookout somewhere on generated terrain. Its eye is in meters above the ground.
@@ -20,8 +20,8 @@ fn random_scene(edit rng: random.Rng) -> Scene? {
   Scene { peaks: Peaks(terrain), placement, position: Position { east, north }, eye }
 }
 
-fn Scene.search(self, reading: Reading) -> Search {
-  Search(@peaks, @placement, Station(@peaks.terrain, @placement, @position, @eye), reading)
+fn Scene.search(self, sighting: Sighting) -> Search {
+  Search(@peaks, @placement, Station(@peaks.terrain, @placement, @position, @eye), sighting)
 }
 
 fn Scene.footing(self) -> F64 {
@@ -45,14 +45,14 @@ fn Scene.model_angles(self, bearing: F64, lift: F64) -> List<F64> {
   }
 }
 
-// The passage of a reading's low line from one step to another, over all of the ground between.
-fn Scene.model_passage(self, reading: Reading, first: Int, last: Int) -> (F64, F64) {
+// The passage of a sighting's low line from one step to another, over all of the ground between.
+fn Scene.model_passage(self, sighting: Sighting, first: Int, last: Int) -> (F64, F64) {
   line = ModelLine {
     from: @position,
-    east: reading.bearing.to_radians().sin(),
-    north: reading.bearing.to_radians().cos(),
+    east: sighting.bearing.to_radians().sin(),
+    north: sighting.bearing.to_radians().cos(),
     eye: @footing() + @eye,
-    rise: (reading.angle - reading.error).to_radians().tan(),
+    rise: (sighting.angle - sighting.error).to_radians().tan(),
   }
 
   step_meters = @placement.cell_size / 4.0
@@ -68,11 +68,11 @@ test "the stretch agrees with geometry that's done in floats" (seed: u64) {
   scene = random_scene(edit rng) else return
   for _ in 0..20 {
     angle = (2.0 * rng.float() - 1.0) * [1.0, 10.0, 45.0][rng.below(3)]
-    reading = Reading { bearing: 360.0 * rng.float(), angle, error: 5.0 * rng.float().powi(3) }
-    Stretch { nearest, farthest } = scene.search(reading).stretch
-    sunk = scene.model_angles(reading.bearing, -slack)
-    raised = scene.model_angles(reading.bearing, slack)
-    high = angle + reading.error
+    sighting = Sighting { bearing: 360.0 * rng.float(), angle, error: 5.0 * rng.float().powi(3) }
+    Stretch { nearest, farthest } = scene.search(sighting).stretch
+    sunk = scene.model_angles(sighting.bearing, -slack)
+    raised = scene.model_angles(sighting.bearing, slack)
+    high = angle + sighting.error
     if farthest.beyond is none {
       expect raised[farthest.step - 1] >= high
         and sunk[..farthest.step - 1].all(seen => seen < high)
@@ -81,10 +81,10 @@ test "the stretch agrees with geometry that's done in floats" (seed: u64) {
     }
 
     // Nothing stops the low line as far as nearest, and something does by the next known step.
-    (worst, unknown) = scene.model_passage(reading, 0, nearest.step)
+    (worst, unknown) = scene.model_passage(sighting, 0, nearest.step)
     expect worst < slack and unknown < 2.0 * scene.placement.cell_size / 4096.0
     if nearest.beyond is none {
-      (next_worst, next_unknown) = scene.model_passage(reading, nearest.step, nearest.step + 1)
+      (next_worst, next_unknown) = scene.model_passage(sighting, nearest.step, nearest.step + 1)
       expect nearest.step < sunk.size and (next_worst > -slack or next_unknown > 0.0)
     } else {
       expect nearest.step == sunk.size
@@ -96,14 +96,14 @@ fn as_printed(degrees: F64) -> F64 {
   to_decimal(degrees, 2).to_float() else panic("it's a number")
 }
 
-// The reading that locate prints for a pixel, with the default error.
-fn reading_at(frame: Frame, x: Size, y: Size) -> Reading {
+// The sighting that locate prints for a pixel, with the default error.
+fn sighting_at(frame: Frame, x: Size, y: Size) -> Sighting {
   angle = frame.angle(y) else panic("a new picture has angles")
-  Reading { bearing: as_printed(360.0 * F64(x) / 3600.0), angle: as_printed(angle), error: 0.2 }
+  Sighting { bearing: as_printed(360.0 * F64(x) / 3600.0), angle: as_printed(angle), error: 0.2 }
 }
 
-// With the claim of Stretch.new, this puts each pixel's ground in the stretch for its reading.
-test "at the default width, a pixel's reading has its ray, and a line on each side of its own" {
+// With the claim of Stretch.new, this puts each pixel's ground in the stretch for its sighting.
+test "at the default width, a pixel's sighting has its ray, and a line on each side of its own" {
   terrain = terrain_of(1, 1, (_, _) => 0)
   placement = placement_of(terrain, each(0.1, 0.37, 30.0, 1000.0))
   position = Position { east: 1000.05, north: 2000.05 }
@@ -120,12 +120,12 @@ test "at the default width, a pixel's reading has its ray, and a line on each si
   }
 
   for x in 0..3600 {
-    expect scene.search(reading_at(frame, x, 0)).ray == Ray.of_column(camera.origin, x, 3600)
+    expect scene.search(sighting_at(frame, x, 0)).ray == Ray.of_column(camera.origin, x, 3600)
   }
 
   for y in 0..camera.rows() {
-    (pixel, reading) = (camera.sight(camera.rows() - 1 - y), reading_at(frame, 0, y))
-    (low, high) = (station.sight(reading.angle - 0.2), station.sight(reading.angle + 0.2))
+    (pixel, sighting) = (camera.sight(camera.rows() - 1 - y), sighting_at(frame, 0, y))
+    (low, high) = (station.sight(sighting.angle - 0.2), station.sight(sighting.angle + 0.2))
     expect low.slope < pixel.slope < high.slope
     expect (low.eye, low.bend) == (pixel.eye, pixel.bend)
   }
@@ -152,7 +152,7 @@ test "at any width, what locate prints gives a line below all of a pixel, and on
 
   // The lower half of the column is ground, and the rest is sky.
   ray = Ray.of_column(camera.origin, 0, width)
-  column = Sightings { ray, steps: List.filled(camera.rows_down, u32(1)) }
+  column = PixelColumn { ray, steps: List.filled(camera.rows_down, u32(1)) }
   for y in 0..camera.rows() by 1 + width / 3600 {
     answer = frame.describe(column, 0, y) else panic("the pixel is in the view")
     angle = degrees_in(answer, "angle") else panic("a new picture has angles")
@@ -168,9 +168,9 @@ test "the longest bearings, at the limits of height, cell size and angle" {
   placement = placement_of(terrain, each(0.1, 1000.0))
   position = Position { east: 1000.0, north: 2000.05 }
   scene = Scene { peaks: Peaks(terrain), placement, position, eye: each(0.0, 12_000.0) }
-  expect scene.search(Reading { bearing: 90.0, angle: 45.0, error: 5.0 }).stretch.farthest
+  expect scene.search(Sighting { bearing: 90.0, angle: 45.0, error: 5.0 }).stretch.farthest
     == Bound { step: 4 * 32_768 - 1, beyond: :map }
 
-  steep = scene.search(Reading { bearing: 90.0, angle: -45.0, error: 5.0 }).stretch
+  steep = scene.search(Sighting { bearing: 90.0, angle: -45.0, error: 5.0 }).stretch
   expect steep.farthest.step > 0 and (steep.nearest.step > 0) == (scene.eye > 0.0)
 }

@@ -9,7 +9,8 @@ pub const tile_bits = 4
 pub const tile_side = 1 << tile_bits
 pub const tile_size = 3 * tile_side * tile_side
 
-pub type Place = u32 where it <= 3 * max_side * max_side + 2 * tile_size
+// Where a tile begins among the colors' bytes.
+pub type TileOffset = u32 where it <= 3 * max_side * max_side + 2 * tile_size
 
 // Tiles are numbered row by row from the north.
 pub fn tiles_across(columns: Side) -> Side { columns.ceil_div(tile_side) }
@@ -24,7 +25,7 @@ pub spec fn tile_of(column: Int, row: Int, columns: Side) -> Int {
 // followed by a spare byte, so that any color can be read as a word.
 pub data Colors { across: Side, starts: List<Start>, rgb: List<u8> }
 
-// It's even, which leaves a Place a bit to spare.
+// It's even, which leaves a TileOffset a bit to spare.
 type Start = u32 where it <= 3 * max_side * max_side + tile_size and it % 2 == 0
 
 pub spec fn Colors.tile(self, cell: Cell) -> Int {

@@ -1,7 +1,7 @@
 // The whole circle, as a record of which ground each pixel shows.
 import parallel
 import ./camera { Camera, Width }
-import ./panorama { Sightings }
+import ./panorama { PixelColumn }
 import ./peaks { Peaks }
 import ./placement { Placement }
 import ./ray { Ray, max_steps }
@@ -58,9 +58,9 @@ pub spec fn is_sky_on_top(column: [Int]) -> Bool {
 }
 
 // Whether that's column x of this view: its ray, and the step of each of its ground pixels.
-pub spec fn View.has_column(self, x: Int, sightings: Sightings) -> Bool {
-  @rays.get(x) == sightings.ray and sightings.steps.size <= @height and every row in 0..@height {
-    @step(x, row) == (sightings.steps.get(row) else 0) and sightings.steps.get(row) != 0
+pub spec fn View.has_column(self, x: Int, pixels: PixelColumn) -> Bool {
+  @rays.get(x) == pixels.ray and pixels.steps.size <= @height and every row in 0..@height {
+    @step(x, row) == (pixels.steps.get(row) else 0) and pixels.steps.get(row) != 0
   }
 }
 

@@ -61,7 +61,7 @@ proof fn pairs_blend_to_ground(
   north: Int,
   south: Int,
 ) {
-  require course.is_on(k, track, step), is_smooth(track, floor, step)
+  require course.is_on(k, track, step), can_sample(track, floor, step)
   require is_blend(north, track.terrain.lows, course.at[k], floor, weight(course.x[k]))
   require is_blend(
     south,

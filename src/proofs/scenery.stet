@@ -9,7 +9,7 @@ proof fn Scenery.reads_cell(self, group: Group, spots: Spots, cells: Words, k: m
 
   claim @terrain.covers(ray.x_at(step), ray.y_at(step))
   claim color_of(cells[k]) == @colors.at(ray.point(step).cell())
-  claim spots.place[k] % 2 == rough
+  claim spots.tile_offset[k] % 2 == rough
     or is_gentle_tile(
       @terrain,
       ray.point(step).cell().column / tile_side,
