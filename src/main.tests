@@ -3,37 +3,13 @@ import server/scenarios {
   CommandResult, check_all_or_nothing, check_concurrent, read_file, read_file_bytes, run_command,
   write_file,
 }
+import ./commands/inputs {
+  Inputs, crest, draw_hill, draw_range, grid, hill, range, smoke_crest, smoke_range, wide_plain,
+}
 import ./compass { ink, paper }
 import ./decoding { decode_png }
 import ./font
 import ./picture { Color, Picture }
-
-// A plain of 100 m cells, with a 60 m hill to the east of its middle.
-const heights = """
-  ncols 7
-  nrows 3
-  xllcorner 5000
-  yllcorner 8000
-  cellsize 100
-  0 0 0 0 0 0 0
-  0 0 0 0 60 0 0
-  0 0 0 0 0 0 0
-  """
-
-// Each cell's red is its column, and its green is its row.
-const colors: List<u8> =
-  concat(["P6 7 3 255\n", List.filled_by(63, at => u8([at / 3 % 7, at / 21, 99][at % 3]))])
-
-const marks = """
-  name,east,north,height
-  Barn,5650,8150,8
-  Knob,5450,8150,
-  Town,9000,8150,
-
-  """
-
-// The picture has 10 rows above level and 21 below.
-const draw_command = "draw h.asc c.ppm --at 5150 8150 --eye 10 --width 360 -o v.png"
 
 // Gives a command these options, in place of any that it has with the same names.
 fn changed(command: Str, options: Str) -> Text {
@@ -46,13 +22,17 @@ fn changed(command: Str, options: Str) -> Text {
   kept.join(" ") + " " + options
 }
 
-fn with_tool(scene: fn()) {
+fn with_inputs(inputs: Inputs, scene: fn()) {
   scenarios.run(
     main,
     autostart: false,
-    files: [("h.asc", heights), ("c.ppm", colors), ("l.csv", marks)],
+    files: [("h.asc", inputs.heights), ("c.ppm", inputs.colors), ("l.csv", inputs.marks)],
     scene,
   )
+}
+
+fn printed(lines: [Str]) -> CommandResult {
+  CommandResult { stdout: lines.map(line => "{line}\n").join("") }
 }
 
 fn refused(message: Str) -> CommandResult {
@@ -64,8 +44,8 @@ fn drawn_picture() -> Picture {
 }
 
 test "draw --flat paints each cell's color" with scenarios {
-  with_tool(() => {
-    expect run_command("{draw_command} --flat") == CommandResult {}
+  with_inputs(hill, () => {
+    expect run_command("{draw_hill} --flat") == printed([])
     picture = drawn_picture()
     expect picture.width == 360 and picture.height == 31 + 29  // The compass is below the view.
     expect picture.get(90, 0) == Color { red: 4, green: 1, blue: 99 }
@@ -75,95 +55,108 @@ test "draw --flat paints each cell's color" with scenarios {
 }
 
 test "draw says when holes cut the view short" with scenarios {
-  with_tool(() => {
+  with_inputs(hill, () => {
     // A ray's 17th step is the first that's near enough, and only within 13.6 degrees of east.
-    write_file("h.asc", heights.replace("60 0 0", "0 0 -9999"))
-    expect run_command(draw_command) == CommandResult {
+    write_file("h.asc", hill.heights.replace("60 0 0", "0 0 -9999"))
+    expect run_command(draw_hill) == CommandResult {
       stderr: "lookout: in 27 of 360 columns, the view ends at cells with no height\n",
     }
 
-    expect run_command(changed(draw_command, "--at 5650 8150"))
+    expect run_command(changed(draw_hill, "--at 5650 8150"))
       == refused("--at is in or beside a cell with no height")
   })
 }
 
 test "draw never overwrites an input" with scenarios {
-  with_tool(() => {
+  with_inputs(hill, () => {
     input = each("h.asc", "c.ppm", "l.csv")
     before = read_file_bytes(input)
-    expect run_command(changed(draw_command, "--landmarks l.csv -o ./{input}"))
+    expect run_command(changed(draw_hill, "--landmarks l.csv -o ./{input}"))
       == refused("{input}: it's an input, so it can't be the output too")
     expect read_file_bytes(input) == before
   })
 }
 
 test "draw refuses bad input, and writes nothing" with scenarios {
-  with_tool(() => {
-    expect run_command(changed(draw_command, "--at 4999 8150")) == refused(
+  with_inputs(hill, () => {
+    expect run_command(changed(draw_hill, "--at 4999 8150")) == refused(
       "--at is off the map, which covers 5000.0 to 5700.0 east, and 8000.0 to 8300.0 north"
     )
-    expect run_command(draw_command.replace("c.ppm", "x")) == refused("x: no such file or folder")
-    expect run_command(changed(draw_command, "--width 359")).exit_code == 2
-    expect run_command("{draw_command} --up 46").exit_code == 2
+    expect run_command(draw_hill.replace("c.ppm", "x")) == refused("x: no such file or folder")
+    expect run_command(changed(draw_hill, "--width 359")).exit_code == 2
+    expect run_command("{draw_hill} --up 46").exit_code == 2
 
     write_file("l.csv", "name,east,north\nKnob,5450,up\n")
-    expect run_command("{draw_command} --landmarks l.csv")
+    expect run_command("{draw_hill} --landmarks l.csv")
       == refused("l.csv: north: must be a number, on line 2")
     write_file("c.ppm", "P6 1 1 255 abc")
-    expect run_command(draw_command) == refused("c.ppm: it's 1 by 1, but the grid is 7 by 3")
+    expect run_command(draw_hill) == refused("c.ppm: it's 1 by 1, but the grid is 7 by 3")
     write_file("c.ppm", "GIF89a")
-    expect run_command(draw_command) == refused("c.ppm: it isn't a binary PPM (P6)")
-    write_file("h.asc", "{heights} 0")
-    expect run_command(draw_command) == refused("h.asc: it should have 21 heights, but has 22")
+    expect run_command(draw_hill) == refused("c.ppm: it isn't a binary PPM (P6)")
+    write_file("h.asc", "{hill.heights} 0")
+    expect run_command(draw_hill) == refused("h.asc: it should have 21 heights, but has 22")
     expect read_file("v.png") is none
   })
 }
 
 test "locate names the ground at a pixel, with only the picture to go on" with scenarios {
-  with_tool(() => {
-    _ = run_command(draw_command)
+  with_inputs(hill, () => {
+    _ = run_command(draw_hill)
     write_file("h.asc", "")
-    expect run_command("locate v.png 90 0") == CommandResult {
-      stdout: "cell      column 4, row 1\nbearing   90.00 degrees\nangle     9.41 degrees\n"
-        + "error     1.00 degrees\ndistance  300.0 m\nposition  5450.0 east, 8150.0 north\n",
-    }
+    expect run_command("locate v.png 90 0") == printed([
+      "cell      column 4, row 1",
+      "bearing   90.00 degrees",
+      "angle     9.41 degrees",
+      "error     1.00 degrees",
+      "distance  300.0 m",
+      "position  5450.0 east, 8150.0 north",
+    ])
 
-    expect run_command("locate v.png 180 15") == CommandResult {
-      stdout: "cell      column 1, row 2\nbearing   180.00 degrees\nangle     -5.48 degrees\n"
-        + "error     1.00 degrees\ndistance  125.0 m\nposition  5150.0 east, 8025.0 north\n",
-    }
+    expect run_command("locate v.png 180 15") == printed([
+      "cell      column 1, row 2",
+      "bearing   180.00 degrees",
+      "angle     -5.48 degrees",
+      "error     1.00 degrees",
+      "distance  125.0 m",
+      "position  5150.0 east, 8025.0 north",
+    ])
   })
 }
 
 test "locate names no cell for sky, and points to the skyline" with scenarios {
-  with_tool(() => {
-    _ = run_command(draw_command)
-    expect run_command("locate v.png 270 13") == CommandResult {
-      stdout: "cell      none (sky)\nbearing   270.00 degrees\nangle     -3.50 degrees\n"
-        + "error     1.00 degrees\nskyline   pixel 270 14\n",
-    }
+  with_inputs(hill, () => {
+    _ = run_command(draw_hill)
+    expect run_command("locate v.png 270 13") == printed([
+      "cell      none (sky)",
+      "bearing   270.00 degrees",
+      "angle     -3.50 degrees",
+      "error     1.00 degrees",
+      "skyline   pixel 270 14",
+    ])
 
     // From the map's west edge, there's no ground at all to the west.
-    _ = run_command(changed(draw_command, "--at 5000 8150"))
-    expect run_command("locate v.png 270 30") == CommandResult {
-      stdout: "cell      none (sky)\nbearing   270.00 degrees\nangle     -19.69 degrees\n"
-        + "error     1.00 degrees\n",
-    }
+    _ = run_command(changed(draw_hill, "--at 5000 8150"))
+    expect run_command("locate v.png 270 30") == printed([
+      "cell      none (sky)",
+      "bearing   270.00 degrees",
+      "angle     -19.69 degrees",
+      "error     1.00 degrees",
+    ])
   })
 }
 
 test "an angle that rounds to zero has no sign" with scenarios {
-  with_tool(() => {
+  with_inputs(hill, () => {
     // Level is between rows 99 and 100, whose middles are just under 0.005 degrees from it.
-    _ = run_command(changed(draw_command, "--flat --width 36000 --up 1 --down 1"))
+    _ = run_command(changed(draw_hill, "--flat --width 36000 --up 1 --down 1"))
     expect run_command("locate v.png 0 100").stdout.contains("\nangle     0.00 degrees\n")
     expect run_command("locate v.png 0 101").stdout.contains("\nangle     -0.01 degrees\n")
   })
 }
 
 test "locate refuses a pixel outside the view, or another file" with scenarios {
-  with_tool(() => {
-    _ = run_command(draw_command)
+  with_inputs(hill, () => {
+    _ = run_command(draw_hill)
     pixel = each("360 0", "-1 0", "0 31", "0 -1")
     expect run_command("locate v.png {pixel}")
       == refused("v.png: pixel {pixel} isn't in the view, where x is 0 to 359 and y is 0 to 30")
@@ -172,10 +165,12 @@ test "locate refuses a pixel outside the view, or another file" with scenarios {
 }
 
 test "only the landmark that's seen is labeled, and locate allows for the labels" with scenarios {
-  with_tool(() => {
-    expect run_command("{draw_command} --flat --up 15 --landmarks l.csv") == CommandResult {
-      stdout: "Barn: hidden by nearer ground\nKnob: labeled at pixel 90 27\nTown: off the map\n",
-    }
+  with_inputs(hill, () => {
+    expect run_command("{draw_hill} --flat --up 15 --landmarks l.csv") == printed([
+      "Barn: hidden by nearer ground",
+      "Knob: labeled at pixel 90 27",
+      "Town: off the map",
+    ])
 
     picture = drawn_picture()
     expect picture.get(90, 26) == Color { red: 200, green: 30, blue: 30 }
@@ -187,14 +182,14 @@ test "only the landmark that's seen is labeled, and locate allows for the labels
       == refused("v.png: pixel 90 21 isn't in the view, where x is 0 to 359 and y is 22 to 57")
 
     write_file("l.csv", "name,east,north\nKnob,5450,8150")
-    _ = run_command("{draw_command} --flat --up 15 --landmarks l.csv")
+    _ = run_command("{draw_hill} --flat --up 15 --landmarks l.csv")
     expect drawn_picture() == picture
   })
 }
 
 test "a label gives its landmark's name and distance, beside its pole" with scenarios {
-  with_tool(() => {
-    _ = run_command("{draw_command} --flat --up 15 --landmarks l.csv")
+  with_inputs(hill, () => {
+    _ = run_command("{draw_hill} --flat --up 15 --landmarks l.csv")
     var band = Picture(360, 0, 22)
     band.fill(0, 0, 360, 22, paper)
     band.fill(90, 4, 1, 18, Color { red: 200, green: 30, blue: 30 })
@@ -207,16 +202,16 @@ test "a label gives its landmark's name and distance, beside its pole" with scen
 }
 
 test "whatever fails while it's redrawn, the picture is the old one or the new one" with scenarios {
-  with_tool(() => {
-    _ = run_command("{draw_command} --flat --up 1 --down 1")
-    check_all_or_nothing("{draw_command} --flat --up 2 --down 1", reads: ["locate v.png 90 2"])
+  with_inputs(hill, () => {
+    _ = run_command("{draw_hill} --flat --up 1 --down 1")
+    check_all_or_nothing("{draw_hill} --flat --up 2 --down 1", reads: ["locate v.png 90 2"])
   })
 }
 
 test "a picture can be located while it's being redrawn" with scenarios {
-  with_tool(() => {
-    _ = run_command("{draw_command} --flat --up 1 --down 1")
-    check_concurrent("{draw_command} --flat --up 2 --down 1", "locate v.png 90 2")
+  with_inputs(hill, () => {
+    _ = run_command("{draw_hill} --flat --up 1 --down 1")
+    check_concurrent("{draw_hill} --flat --up 2 --down 1", "locate v.png 90 2")
   })
 }
 
@@ -227,9 +222,9 @@ const picture_without_angles: [u8] = embed "without_angles.png"
 
 test "a picture from an earlier version is located as a new one is, but with no angle or error"
     with scenarios {
-  with_tool(() => {
+  with_inputs(hill, () => {
     write_file("old.png", each(first_layout_picture, picture_without_angles))
-    _ = run_command("{draw_command} --flat --up 1 --down 2")
+    _ = run_command("{draw_hill} --flat --up 1 --down 2")
     for pixel in ["90 0", "90 2", "270 1", "100 2", "360 0", "0 3"] {
       (before, now) = (run_command("locate old.png {pixel}"), run_command("locate v.png {pixel}"))
       kept = now.stdout.lines()
@@ -242,43 +237,16 @@ test "a picture from an earlier version is located as a new one is, but with no 
   })
 }
 
-// Three rows alike, of 100 m cells. From the west end, there are crests 500, 1,200 and 1,700 m
-// away.
-const range_row =
-  "500 450 420 420 450 480 440 400 380 380 400 420 438 400 380 400 450 500 480 470\n"
-
-const range_marks = """
-  name,east,north,height
-  Elk Knob,1320,4930,10
-  Bald Peak,2750,5150,10
-  Ranger Station,2150,5120,10
-
-  """
-
-fn write_range(row: Str) {
-  write_file(
-    "h.asc",
-    "ncols 20\nnrows 3\nxllcorner 1000\nyllcorner 5000\ncellsize 100\n" + row.repeat(3),
-  )
-}
-
-const smoke_command = "smoke h.asc --at 1050 5150 --bearing 90"
-
-fn printed(lines: [Str]) -> CommandResult {
-  CommandResult { stdout: lines.map(line => "{line}\n").join("") }
-}
-
 test "smoke gives the ground at the angle minus and plus the error, and the ridges between"
     with scenarios {
-  with_tool(() => {
-    write_range(range_row)
-    expect run_command("{smoke_command} --angle -4") == printed([
+  with_inputs(range, () => {
+    expect run_command("{smoke_range} --angle -4") == printed([
       "nearest   475.0 m at 1525.0 east, 5150.0 north",
       "farthest  1200.0 m at 2250.0 east, 5150.0 north",
       "ridge     500.0 m at 1550.0 east, 5150.0 north, hides to 1150.0 m",
     ])
 
-    expect run_command("{smoke_command} --angle -4 --error 0") == printed([
+    expect run_command("{smoke_range} --angle -4 --error 0") == printed([
       "nearest   1150.0 m at 2200.0 east, 5150.0 north",
       "farthest  1175.0 m at 2225.0 east, 5150.0 north",
     ])
@@ -286,9 +254,8 @@ test "smoke gives the ground at the angle minus and plus the error, and the ridg
 }
 
 test "smoke says what a line that meets no ground goes beyond" with scenarios {
-  with_tool(() => {
-    write_range(range_row)
-    expect run_command("{smoke_command} --angle -0.5 --cross 4000 9000 180") == printed([
+  with_inputs(range, () => {
+    expect run_command("{smoke_range} --angle -0.5 --cross 4000 9000 180") == printed([
       "nearest   1675.0 m at 2725.0 east, 5150.0 north",
       "farthest  1925.0 m at 2975.0 east, 5150.0 north, or beyond the map",
       "ridge     1700.0 m at 2750.0 east, 5150.0 north, hides to 1925.0 m",
@@ -300,10 +267,9 @@ test "smoke says what a line that meets no ground goes beyond" with scenarios {
       "farthest  0.0 m at 1000.0 east, 5150.0 north, or beyond the map",
     ])
 
-    write_range(range_row.replace("380 400 450", "380 -9999 450"))
-    write_file("l.csv", range_marks)
+    write_file("h.asc", range.heights.replace("380 400 450", "380 -9999 450"))
     uncrossed = "--cross 2000 6000 20 --landmarks l.csv"
-    expect run_command(changed(smoke_command, "--at 1060 5150 --angle -2 {uncrossed}")) == printed([
+    expect run_command(changed(smoke_range, "--at 1060 5150 --angle -2 {uncrossed}")) == printed([
       "nearest   1375.0 m at 2435.0 east, 5150.0 north, or beyond cells with no height",
       "farthest  1375.0 m at 2435.0 east, 5150.0 north, or beyond cells with no height",
       "crossing  none",
@@ -316,21 +282,9 @@ test "smoke says what a line that meets no ground goes beyond" with scenarios {
   })
 }
 
-// Writes a grid whose south-west corner is at 0 0, and its colors.
-fn write_grid(cell_size: Int, rows: [Str]) {
-  columns = rows[0].words().count()
-  heading = "ncols {columns}\nnrows {rows.size}\nxllcorner 0\nyllcorner 0\ncellsize {cell_size}\n"
-  write_file("h.asc", heading + rows.join("\n"))
-  write_file("c.ppm", "P6 {columns} {rows.size} 255\n" + "5z5".repeat(columns * rows.size))
-}
-
-const sharp_crest = "0 0 30 0 0 0 0 0"
-const over_crest = "smoke h.asc --at 62 50 --bearing 90 --angle 4.56"
-
 test "a fire isn't left out behind a crest that's between two steps" with scenarios {
-  with_tool(() => {
-    write_grid(100, [sharp_crest])
-    expect run_command("{over_crest} --cross 500 -400 0") == printed([
+  with_inputs(crest, () => {
+    expect run_command("{smoke_crest} --cross 500 -400 0") == printed([
       "nearest   175.0 m at 237.0 east, 50.0 north",
       "farthest  725.0 m at 787.0 east, 50.0 north, or beyond the map",
       "ridge     175.0 m at 237.0 east, 50.0 north, hides to 725.0 m",
@@ -340,8 +294,7 @@ test "a fire isn't left out behind a crest that's between two steps" with scenar
 }
 
 test "nor is one in plain view that's between two steps" with scenarios {
-  with_tool(() => {
-    write_grid(1000, ["0 0 0"])
+  with_inputs(wide_plain, () => {
     sighting = "--at 500 500 --eye 100 --bearing 90 --angle -10.49"
     expect run_command("smoke h.asc {sighting} --cross 1040 0 0") == printed([
       "nearest   500.0 m at 1000.0 east, 500.0 north",
@@ -353,15 +306,14 @@ test "nor is one in plain view that's between two steps" with scenarios {
 
 test "nearest is short of a line that meets the ground at a step, and may be the lookout"
     with scenarios {
-  with_tool(() => {
-    // The crest only touches the level line, and these cells are too small for any curve.
-    write_file("h.asc", "ncols 4 nrows 1 xllcorner 0 yllcorner 0 cellsize 0.125\n0 0 15 0")
+  // The crest only touches the level line, and these cells are too small for any curve.
+  with_inputs(grid(["0 0 15 0"], cell_size: 0.125), () => {
     expect run_command("smoke h.asc --at 0.0625 0.1 --bearing 90 --angle 0 --error 0") == printed([
       "nearest   0.2 m at 0.3 east, 0.1 north",
       "farthest  0.3 m at 0.3 east, 0.1 north",
     ])
 
-    write_grid(1000, ["0 0 0"])
+    write_file("h.asc", wide_plain.heights)
     expect run_command("smoke h.asc --at 500 500 --bearing 90 --angle -10") == printed([
       "nearest   0.0 m at 500.0 east, 500.0 north",
       "farthest  250.0 m at 750.0 east, 500.0 north",
@@ -371,8 +323,7 @@ test "nearest is short of a line that meets the ground at a step, and may be the
 
 test "an eye on the ground is stopped by a crest at its feet, but not by its footing"
     with scenarios {
-  with_tool(() => {
-    write_grid(100, [sharp_crest])
+  with_inputs(crest, () => {
     looking = "--eye 0 --bearing 90 --angle 10"
     expect run_command("smoke h.asc --at 249 50 {looking}").stdout.starts_with("nearest   0.0 m")
     expect run_command("smoke h.asc --at 251 50 {looking}").stdout.starts_with("nearest   525.0 m")
@@ -380,10 +331,9 @@ test "an eye on the ground is stopped by a crest at its feet, but not by its foo
 }
 
 test "unknown ground between two known steps counts as met" with scenarios {
-  with_tool(() => {
-    // The ground is unknown to the south-east of (250, 250). The line cuts 3 m across that corner.
-    level = "0 0 0 0 0"
-    write_grid(100, [level, level, level, "0 0 0 -9999 0", level])
+  // The ground is unknown to the south-east of (250, 250). The line cuts 3 m across that corner.
+  level = "0 0 0 0 0"
+  with_inputs(grid([level, level, level, "0 0 0 -9999 0", level]), () => {
     expect run_command("smoke h.asc --at 52 50 --bearing 45 --angle 1") == printed([
       "nearest   275.0 m at 246.5 east, 244.5 north",
       "farthest  625.0 m at 493.9 east, 491.9 north, or beyond the map",
@@ -392,9 +342,8 @@ test "unknown ground between two known steps counts as met" with scenarios {
 }
 
 test "ground that's met past the last known step is only beyond it" with scenarios {
-  with_tool(() => {
+  with_inputs(wide_plain, () => {
     // The line lands 2,400 m away, and the map ends 100 m after that.
-    write_grid(1000, ["0 0 0"])
     sighting = "--at 500 500 --eye 100 --bearing 90 --angle -2.4 --error 0"
     expect run_command("smoke h.asc {sighting}") == printed([
       "nearest   2250.0 m at 2750.0 east, 500.0 north, or beyond the map",
@@ -404,8 +353,8 @@ test "ground that's met past the last known step is only beyond it" with scenari
 }
 
 test "what a ridge hides ends at a hole" with scenarios {
-  with_tool(() => {
-    write_range(range_row.replace("380 380", "380 -9999"))
+  with_inputs(range, () => {
+    write_file("h.asc", range.heights.replace("380 380", "380 -9999"))
     expect run_command("smoke h.asc --at 1050 5150 --bearing 90 --angle -4") == printed([
       "nearest   475.0 m at 1525.0 east, 5150.0 north",
       "farthest  775.0 m at 1825.0 east, 5150.0 north, or beyond cells with no height",
@@ -416,14 +365,13 @@ test "what a ridge hides ends at a hole" with scenarios {
 
 // Returns what's said of the crossing, from the range's west end.
 fn crossing_for(options: Str) -> Text {
-  lines = run_command("{smoke_command} {options}").stdout.lines().map(line => "{line}")
+  lines = run_command("{smoke_range} {options}").stdout.lines().map(line => "{line}")
   expect lines.last() is some(last) and last.starts_with("crossing  ")
   lines[lines.size - 1].trim_prefix("crossing  ")
 }
 
 test "a crossing fits unless it's a whole meter outside the stretch" with scenarios {
-  with_tool(() => {
-    write_range(range_row)
+  with_inputs(range, () => {
     for (options, expected) in [
       ("-4 --cross 1515 9000 180", "465.0 m at 1515.0 east, 5150.0 north, 10 m too near"),
       ("-4 --cross 1524.5 9000 180", "474.5 m at 1524.5 east, 5150.0 north, 1 m too near"),
@@ -446,9 +394,8 @@ test "a crossing fits unless it's a whole meter outside the stretch" with scenar
 }
 
 test "smoke looks along any bearing, from any eye" with scenarios {
-  with_tool(() => {
-    slope = List.filled_by(64, at => "{475 - 5 * (at % 8) - 20 * (at / 8)}").join(" ")
-    write_file("h.asc", "ncols 8\nnrows 8\nxllcorner 1000\nyllcorner 5000\ncellsize 100\n{slope}")
+  slope = List.filled_by(8, row => List.filled_by(8, k => "{475 - 5 * k - 20 * row}").join(" "))
+  with_inputs(grid(slope.map(row => row[..]), west: 1000, south: 5000), () => {
     sighting = "--at 1650 5150 --bearing 330 --angle 4 --error 1 --eye 30"
     expect run_command("smoke h.asc {sighting} --cross 1000 5700 90") == printed([
       "nearest   200.0 m at 1550.0 east, 5323.2 north",
@@ -459,16 +406,14 @@ test "smoke looks along any bearing, from any eye" with scenarios {
 }
 
 test "ridges and crossings are given from the closest landmark" with scenarios {
-  with_tool(() => {
-    write_range(range_row)
-    write_file("l.csv", range_marks)
-    expect run_command("{smoke_command} --angle -4 --landmarks l.csv") == printed([
+  with_inputs(range, () => {
+    expect run_command("{smoke_range} --angle -4 --landmarks l.csv") == printed([
       "nearest   475.0 m at 1525.0 east, 5150.0 north",
       "farthest  1200.0 m at 2250.0 east, 5150.0 north",
       "ridge     500.0 m at 1550.0 east, 5150.0 north, hides to 1150.0 m, 318 m NE of Elk Knob",
     ])
 
-    crossed = "{smoke_command} --angle -3.9 --error 0.4 --cross 900 4150 45"
+    crossed = "{smoke_range} --angle -3.9 --error 0.4 --cross 900 4150 45"
     expect run_command("{crossed} --landmarks l.csv") == printed([
       "nearest   475.0 m at 1525.0 east, 5150.0 north",
       "farthest  1550.0 m at 2600.0 east, 5150.0 north",
@@ -483,27 +428,24 @@ test "ridges and crossings are given from the closest landmark" with scenarios {
 }
 
 test "a lookout's rounding doesn't settle a tie between landmarks" with scenarios {
-  with_tool(() => {
+  with_inputs(range, () => {
     // 1060 east isn't exact in the march's fixed point.
-    write_range(range_row)
     (rows, ending) = each(
       ("West,1460,5150\nEast,1660,5150", ", 100 m E of West\n"),
       ("East,1660,5150\nWest,1460,5150", ", 100 m W of East\n"),
     )
 
     write_file("l.csv", "name,east,north\n{rows}")
-    answer = run_command(
-      changed(smoke_command, "--at 1060 5150 --angle -4.2 --error 0.4 --landmarks l.csv")
-    )
+    answer =
+      run_command(changed(smoke_range, "--at 1060 5150 --angle -4.2 --error 0.4 --landmarks l.csv"))
     expect answer.stdout.contains(ending)
   })
 }
 
 test "smoke takes its options up to their limits, and no further" with scenarios {
-  with_tool(() => {
-    write_range(range_row)
+  with_inputs(range, () => {
     for good in ["--angle -45 --error 5", "--angle 45 --error 5", "--bearing 0", "--bearing 360"] {
-      expect run_command(changed("{smoke_command} --angle 0", good)).exit_code == 0
+      expect run_command(changed("{smoke_range} --angle 0", good)).exit_code == 0
     }
 
     for (option, values) in [
@@ -514,36 +456,33 @@ test "smoke takes its options up to their limits, and no further" with scenarios
       ("--eye", ["-0.01", "12001", "nan"]),
     ] {
       for value in values {
-        answer = run_command(changed("{smoke_command} --angle -4", "{option} {value}"))
+        answer = run_command(changed("{smoke_range} --angle -4", "{option} {value}"))
         expect answer.exit_code == 2 and answer.stdout == "" and answer.stderr.contains(option)
       }
     }
 
-    expect run_command(smoke_command).exit_code == 2
+    expect run_command(smoke_range).exit_code == 2
   })
 }
 
 test "smoke refuses the inputs that draw does" with scenarios {
-  with_tool(() => {
-    (grid, options) = each(
-      (heights, "--at 4999 8150"),
-      (heights.replace("60", "-9999"), "--at 5450 8150"),
-      ("{heights} 0", "--at 5150 8150"),
-      (heights, "--at 5150 8150 --landmarks missing.csv"),
-      ("{heights} 0", "--at 5150 8150 --landmarks h.asc"),
+  with_inputs(hill, () => {
+    (heights, options) = each(
+      (hill.heights, "--at 4999 8150"),
+      (hill.heights.replace("60", "-9999"), "--at 5450 8150"),
+      ("{hill.heights} 0", "--at 5150 8150"),
+      (hill.heights, "--at 5150 8150 --landmarks missing.csv"),
+      ("{hill.heights} 0", "--at 5150 8150 --landmarks h.asc"),
     )
 
-    write_file("h.asc", grid)
+    write_file("h.asc", heights)
     answer = run_command("smoke h.asc --bearing 90 --angle 0 {options}")
-    expect answer.exit_code == 1 and answer == run_command(changed(draw_command, options))
+    expect answer.exit_code == 1 and answer == run_command(changed(draw_hill, options))
   })
 }
 
 test "a pixel can serve as a sighting" with scenarios {
-  with_tool(() => {
-    write_range(range_row)
-    write_file("c.ppm", "P6 20 3 255\n" + "0d2".repeat(60))
-    write_file("l.csv", range_marks)
+  with_inputs(range, () => {
     expect run_command("draw h.asc c.ppm --at 1050 5150 --landmarks l.csv -o v.png") == printed([
       "Elk Knob: off the map",
       "Bald Peak: labeled at pixel 900 124",
@@ -558,14 +497,13 @@ test "a pixel can serve as a sighting" with scenarios {
       "position  1550.0 east, 5150.0 north",
     ])
 
-    expect run_command("{smoke_command} --angle -4.04").stdout.starts_with("nearest   475.0 m")
+    expect run_command("{smoke_range} --angle -4.04").stdout.starts_with("nearest   475.0 m")
   })
 }
 
 test "a narrow picture gives the error that its pixels need, for ground or sky" with scenarios {
-  with_tool(() => {
-    write_grid(100, [sharp_crest])
-    expect run_command("draw h.asc c.ppm --at 50 50 --width 720 -o v.png") == CommandResult {}
+  with_inputs(crest, () => {
+    expect run_command("draw h.asc c.ppm --at 50 50 --width 720 -o v.png") == printed([])
     expect run_command("locate v.png 180 12") == printed([
       "cell      column 2, row 0",
       "bearing   90.00 degrees",
@@ -586,8 +524,7 @@ test "a narrow picture gives the error that its pixels need, for ground or sky" 
 }
 
 test "the error is rounded up to a hundredth, and only given under 1,800 wide" with scenarios {
-  with_tool(() => {
-    write_grid(100, [sharp_crest])
+  with_inputs(crest, () => {
     (width, expected) =
       each((361, "1.00"), (719, "0.51"), (1200, "0.30"), (1799, "0.21"), (1800, ""))
     _ = run_command("draw h.asc c.ppm --at 50 50 --width {width} --up 1 --down 1 -o v.png")
@@ -598,8 +535,7 @@ test "the error is rounded up to a hundredth, and only given under 1,800 wide" w
 }
 
 test "a landmark that's a small part of a cell away is labeled, and on the card" with scenarios {
-  with_tool(() => {
-    write_grid(1000, ["0 0 0"])
+  with_inputs(wide_plain, () => {
     write_file(
       "l.csv",
       "name,east,north,height\nMast,620,500,10\nWell,500,480,0\nTower,500,500,15\n",
@@ -617,8 +553,7 @@ test "a landmark that's a small part of a cell away is labeled, and on the card"
 }
 
 test "a lookout and landmarks can be on the map's south and east edges" with scenarios {
-  with_tool(() => {
-    write_grid(100, ["0 0 0", "0 0 0", "0 0 0"])
+  with_inputs(grid(["0 0 0"; 3]), () => {
     write_file(
       "l.csv",
       "name,east,north,height\nGate,300,0,10\nCairn,300,300,10\nMill,300.1,150,10\n",
@@ -643,15 +578,18 @@ test "a lookout and landmarks can be on the map's south and east edges" with sce
   })
 }
 
-const card_marks = """
-  name,east,north,height
-  Bald Peak,2750,5130,10
-  Ranger Station,2150,5120,
-  "Cañon ""Old"" Mast, West",1550,5190,12.5
-  County Seat,9000,5000,
-  North Cairn,1049.995,5280,
+const card_range = Inputs {
+  ..range,
+  marks: """
+    name,east,north,height
+    Bald Peak,2750,5130,10
+    Ranger Station,2150,5120,
+    "Cañon ""Old"" Mast, West",1550,5190,12.5
+    County Seat,9000,5000,
+    North Cairn,1049.995,5280,
 
-  """
+    """,
+}
 
 const range_card = """
   name,east,north,height,bearing,angle,distance
@@ -661,21 +599,11 @@ const range_card = """
 
   """
 
-const draw_range = "draw h.asc c.ppm --at 1050 5150"
 const card_command = "{draw_range} --landmarks l.csv -o view.png --card card.csv"
-const smoke_from_card = "{smoke_command} --angle -4 --cross 2140 4150 0 --landmarks card.csv"
-
-fn with_range(scene: fn()) {
-  with_tool(() => {
-    write_range(range_row)
-    write_file("c.ppm", "P6 20 3 255\n" + "5z5".repeat(60))
-    write_file("l.csv", card_marks)
-    scene()
-  })
-}
+const smoke_from_card = "{smoke_range} --angle -4 --cross 2140 4150 0 --landmarks card.csv"
 
 test "the card has the labeled landmarks, and serves as a list for either command" with scenarios {
-  with_range(() => {
+  with_inputs(card_range, () => {
     expect run_command(card_command) == printed([
       "Bald Peak: labeled at pixel 907 146",
       "Ranger Station: hidden by nearer ground",
@@ -701,7 +629,7 @@ test "the card has the labeled landmarks, and serves as a list for either comman
 }
 
 test "a card replaces the last, and is only a heading if nothing is labeled" with scenarios {
-  with_range(() => {
+  with_inputs(card_range, () => {
     write_file("card.csv", range_card)
     write_file("l.csv", "name,east,north\nRanger Station,2150,5120\nCounty Seat,9000,5000\n")
     expect run_command(card_command)
@@ -717,7 +645,7 @@ test "a card replaces the last, and is only a heading if nothing is labeled" wit
 }
 
 test "a card changes neither the picture nor the lines, and follows the labels" with scenarios {
-  with_range(() => {
+  with_inputs(card_range, () => {
     // The narrower views leave out the cairn, and then the mast.
     (down, labeled) = each((20, 3), (5, 2), (1, 1))
     command = "{draw_range} --width 360 --down {down} --landmarks l.csv"
@@ -732,7 +660,7 @@ test "a card changes neither the picture nor the lines, and follows the labels" 
 }
 
 test "--card is a wrong option without --landmarks" with scenarios {
-  with_range(() => {
+  with_inputs(card_range, () => {
     answer = run_command("{draw_range} -o view.png --card card.csv")
     expect answer.exit_code == 2 and answer.stdout == "" and answer.stderr.contains("--landmarks")
     expect read_file_bytes("view.png") is none and read_file("card.csv") is none
@@ -740,7 +668,7 @@ test "--card is a wrong option without --landmarks" with scenarios {
 }
 
 test "draw fails for a card that can't be saved as it does for a picture" with scenarios {
-  with_range(() => {
+  with_inputs(card_range, () => {
     expected = refused("missing/card.csv: no such file or folder")
     expect run_command(changed(card_command, "-o missing/card.csv")) == expected
     expect read_file("card.csv") is none
@@ -749,7 +677,7 @@ test "draw fails for a card that can't be saved as it does for a picture" with s
 }
 
 test "a card never overwrites an input" with scenarios {
-  with_range(() => {
+  with_inputs(card_range, () => {
     input = each("h.asc", "c.ppm", "l.csv")
     before = read_file_bytes(input)
     expect run_command(changed(card_command, "--card ./{input}"))
@@ -759,7 +687,7 @@ test "a card never overwrites an input" with scenarios {
 }
 
 test "a card never takes the picture's place, whether or not there is one yet" with scenarios {
-  with_range(() => {
+  with_inputs(card_range, () => {
     if each(false, true) { write_file("view.png", "an old picture") }
     before = read_file_bytes("view.png")
     name = each("view.png", "./view.png")
@@ -772,14 +700,14 @@ test "a card never takes the picture's place, whether or not there is one yet" w
 const small_card_command = "{card_command} --flat --width 360 --up 1 --down 3"
 
 test "whatever fails while it's made again, the card is the old one or the new one" with scenarios {
-  with_range(() => {
+  with_inputs(card_range, () => {
     write_file("card.csv", "name,east,north\nOld Mast,1,2\n")
     check_all_or_nothing(small_card_command, reads: [smoke_from_card])
   })
 }
 
 test "a card can be read while it's being made again" with scenarios {
-  with_range(() => {
+  with_inputs(card_range, () => {
     write_file("card.csv", "name,east,north\nOld Mast,1,2\n")
     check_concurrent(small_card_command, smoke_from_card)
   })
@@ -792,16 +720,14 @@ fn is_refused_as_repeated(answer: CommandResult, option: Str) -> Bool {
 }
 
 test "a second report doesn't silently replace the first" with scenarios {
-  with_tool(() => {
-    write_grid(100, [sharp_crest])
-    answer = run_command("{over_crest} --cross 100 -400 0 --cross 500 -400 0")
+  with_inputs(crest, () => {
+    answer = run_command("{smoke_crest} --cross 100 -400 0 --cross 500 -400 0")
     expect is_refused_as_repeated(answer, "--cross")
   })
 }
 
 test "a second list doesn't let the card replace the first" with scenarios {
-  with_tool(() => {
-    write_grid(100, [sharp_crest])
+  with_inputs(crest, () => {
     first = "name,east,north,height\nBarn,600,50,5\n"
     write_file("a.csv", first)
     write_file("b.csv", "name,east,north,height\nKnob,250,50,5\n")
@@ -813,10 +739,10 @@ test "a second list doesn't let the card replace the first" with scenarios {
 }
 
 test "any option is refused if it's given twice, however it's spelled" with scenarios {
-  with_range(() => {
+  with_inputs(card_range, () => {
     for command in [
       "{small_card_command} --eye 9",
-      "{smoke_command} --angle -4 --error 1 --eye 9 --cross 900 4150 45 --landmarks l.csv",
+      "{smoke_range} --angle -4 --error 1 --eye 9 --cross 900 4150 45 --landmarks l.csv",
     ] {
       for option in command.replace(" -o ", " --out ").split_text(" --").list()[1..] {
         (name, value) = option.cut(' ')
@@ -833,9 +759,9 @@ test "any option is refused if it's given twice, however it's spelled" with scen
 }
 
 test "a file that's named like an option doesn't repeat it" with scenarios {
-  with_tool(() => {
-    write_file("--flat", heights)
+  with_inputs(hill, () => {
+    write_file("--flat", hill.heights)
     expect run_command("draw --flat --at 5150 8150 --width 360 -o v.png -- --flat c.ppm")
-      == CommandResult {}
+      == printed([])
   })
 }
