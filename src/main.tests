@@ -1,7 +1,9 @@
 // Helpers that run the real main on a simulated machine, and the tests of the command line as a
 // whole. Each command's own tests are in commands/.
 import server/scenarios { CommandResult, read_file, read_file_bytes, run_command, write_file }
-import ./commands/inputs { Inputs, crest, draw_range, hill, range, smoke_crest, smoke_range }
+import ./commands/inputs {
+  Inputs, crest, draw_lakeside, draw_range, hill, lakeside, range, smoke_crest, smoke_range,
+}
 
 pub fn with_inputs(inputs: Inputs, scene: fn()) {
   scenarios.run(
@@ -53,6 +55,12 @@ test "a second list doesn't let the card replace the first" with scenarios {
     answer = run_command("draw h.asc c.ppm --at 50 50 {lists} -o v.png")
     expect is_refused_as_repeated(answer, "--landmarks")
     expect read_file("a.csv") == first and read_file_bytes("v.png") is none
+  })
+}
+
+test "a flag is refused if it's given twice" with scenarios {
+  with_inputs(lakeside, () => {
+    expect is_refused_as_repeated(run_command("{draw_lakeside} --flat --flat"), "--flat")
   })
 }
 

@@ -3,7 +3,7 @@ import server/scenarios {
   check_all_or_nothing, check_concurrent, read_file, read_file_bytes, run_command, write_file,
 }
 import ../main { changed, printed, refused, with_inputs }
-import ./inputs { Inputs, draw_range, range, smoke_range, wide_plain }
+import ./inputs { Inputs, draw_lakeside, draw_range, lakeside, range, smoke_range, wide_plain }
 
 const card_range = Inputs {
   ..range,
@@ -129,6 +129,15 @@ test "a card never overwrites an input" with scenarios {
     expect run_command(changed(card_command, "--card ./{input}"))
       == refused("{input}: it's an input, so it can't be the card too")
     expect read_file_bytes(input) == before and read_file_bytes("view.png") is none
+  })
+}
+
+test "a card doesn't overwrite its list when the picture is redrawn" with scenarios {
+  with_inputs(lakeside, () => {
+    _ = run_command(draw_lakeside)
+    expect run_command("{draw_lakeside} --card ./l.csv")
+      == refused("l.csv: it's an input, so it can't be the card too")
+    expect read_file("l.csv") == lakeside.marks
   })
 }
 

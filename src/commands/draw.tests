@@ -8,7 +8,7 @@ import ../decoding { decode_png }
 import ../font
 import ../main { changed, printed, refused, with_inputs }
 import ../picture { Color, Picture }
-import ./inputs { draw_hill, grid, hill }
+import ./inputs { draw_hill, draw_lakeside, grid, hill, lakeside }
 
 fn drawn_picture() -> Picture {
   decode_png(read_file_bytes("v.png") else panic("it was drawn"))
@@ -58,6 +58,20 @@ test "only the landmark that's seen is labeled, and locate allows for the labels
     write_file("l.csv", "name,east,north\nKnob,5450,8150")
     _ = run_command("{draw_hill} --flat --up 15 --landmarks l.csv")
     expect drawn_picture() == picture
+  })
+}
+
+test "draw says why each landmark isn't labeled" with scenarios {
+  with_inputs(lakeside, () => {
+    answer = run_command(draw_lakeside)
+    expect answer.stderr.contains(" of 1200 columns, the view ends at cells with no height\n")
+    expect CommandResult { ..answer, stderr: "" } == printed([
+      "Knob: labeled at pixel 286 38",
+      "Barn: hidden by nearer ground",
+      "Jetty: in or beside a cell with no height",
+      "Mast: behind cells with no height",
+      "Shed: above or below the picture",
+    ])
   })
 }
 
@@ -120,6 +134,25 @@ test "draw refuses bad input, and writes nothing" with scenarios {
     write_file("h.asc", "{hill.heights} 0")
     expect run_command(draw_hill) == refused("h.asc: it should have 21 heights, but has 22")
     expect read_file("v.png") is none
+  })
+}
+
+test "of several faults, draw gives the first" with scenarios {
+  with_inputs(hill, () => {
+    write_file("bad", "x")
+    for (operands, options, start) in [
+      ("h.asc c.ppm", "-o c.ppm --card h.asc", "h.asc: it's an input, so it can't be the card"),
+      ("h.asc c.ppm", "-o l.csv --card c.ppm", "c.ppm: it's an input, so it can't be the card"),
+      ("h.asc c.ppm", "--landmarks bad -o bad", "bad: it's an input"),
+      ("h.asc c.ppm", "--landmarks bad --card v.png", "bad: "),
+      ("bad c.ppm", "--card v.png", "v.png: it's the picture"),
+      ("bad missing", "--at 0 0", "bad: "),
+      ("h.asc missing", "--at 0 0", "--at is off the map"),
+    ] {
+      command = draw_hill.replace("h.asc c.ppm", operands) + " --landmarks l.csv"
+      answer = run_command(changed(command, options))
+      expect answer.exit_code == 1 and answer.stderr.starts_with("lookout: {start}")
+    }
   })
 }
 

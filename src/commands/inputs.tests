@@ -54,3 +54,25 @@ pub const smoke_crest = "smoke h.asc --at 62 50 --bearing 90 --angle 4.56"
 
 // Its cells are so large that a step is 250 m.
 pub const wide_plain = grid(["0 0 0"], cell_size: 1000.0)
+
+// An exporter's grid, which is placed by a cell's center and has a marker of its own for holes.
+// Each landmark gets a different verdict.
+pub const lakeside = Inputs {
+  ..grid([lakeside_row; 3]),
+  heights: "ncols 9\r\nnrows 3\r\nxllcenter 1050\r\nyllcenter 5050\r\ncellsize 100\r\n"
+    + "NODATA_value -1\r\n"
+    + "{lakeside_row}\r\n".repeat(3),
+  marks: """
+    name,east,north,height
+    Knob,1340,5160,5
+    Barn,1500,5150,5
+    Jetty,1640,5150,
+    Mast,1850,5150,40
+    Shed,1060,5150,0
+
+    """,
+}
+
+const lakeside_row = "100 100 100 140 100 100 -1 100 160"
+
+pub const draw_lakeside = "draw h.asc c.ppm --at 1060 5140 --width 1200 --landmarks l.csv -o v.png"

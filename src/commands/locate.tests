@@ -1,7 +1,7 @@
 // Tests of locate.
 import server/scenarios { run_command, write_file }
 import ../main { changed, printed, refused, with_inputs }
-import ./inputs { crest, draw_hill, hill, range, smoke_range }
+import ./inputs { crest, draw_hill, draw_lakeside, hill, lakeside, range, smoke_range }
 
 test "locate names the ground at a pixel, with only the picture to go on" with scenarios {
   with_inputs(hill, () => {
@@ -46,6 +46,23 @@ test "locate names no cell for sky, and points to the skyline" with scenarios {
       "angle     -19.69 degrees",
       "error     1.00 degrees",
     ])
+  })
+}
+
+test "locate counts rows from the top of the labels, but refuses a pixel among them"
+    with scenarios {
+  with_inputs(lakeside, () => {
+    _ = run_command(draw_lakeside)
+    expect run_command("locate v.png 300 32") == printed([
+      "cell      none (sky)",
+      "bearing   90.00 degrees",
+      "angle     7.01 degrees",
+      "error     0.30 degrees",
+      "skyline   pixel 300 43",
+    ])
+
+    expect run_command("locate v.png 300 21")
+      == refused("v.png: pixel 300 21 isn't in the view, where x is 0 to 1199 and y is 22 to 125")
   })
 }
 

@@ -1,7 +1,9 @@
 // Tests of smoke.
 import server/scenarios { run_command, write_file }
-import ../main { changed, printed, with_inputs }
-import ./inputs { crest, draw_hill, grid, hill, range, smoke_crest, smoke_range, wide_plain }
+import ../main { changed, printed, refused, with_inputs }
+import ./inputs {
+  crest, draw_hill, grid, hill, lakeside, range, smoke_crest, smoke_range, wide_plain,
+}
 
 test "smoke gives the ground at the angle minus and plus the error, and the ridges between"
     with scenarios {
@@ -56,6 +58,15 @@ test "smoke says what a line that meets no ground goes beyond" with scenarios {
     expect run_command("smoke h.asc --at 2440 5150 --bearing 90 --angle -2") == printed([
       "nearest   0.0 m at 2440.0 east, 5150.0 north, or beyond cells with no height",
       "farthest  0.0 m at 2440.0 east, 5150.0 north, or beyond cells with no height",
+    ])
+  })
+}
+
+test "from the south edge, a step that's exactly on the north edge doesn't count" with scenarios {
+  with_inputs(grid(["0 0 0"; 3]), () => {
+    expect run_command("smoke h.asc --at 0 0 --bearing 0 --angle 1") == printed([
+      "nearest   275.0 m at 0.0 east, 275.0 north, or beyond the map",
+      "farthest  275.0 m at 0.0 east, 275.0 north, or beyond the map",
     ])
   })
 }
@@ -193,6 +204,18 @@ test "ridges and crossings are given from the closest landmark" with scenarios {
   })
 }
 
+test "a crossing can be too near though the stretch runs on past a hole" with scenarios {
+  with_inputs(lakeside, () => {
+    sighting = "--at 1060 5140 --bearing 90 --angle 4 --error 0.3"
+    expect run_command("smoke h.asc {sighting} --cross 1200 4000 0 --landmarks l.csv") == printed([
+      "nearest   250.0 m at 1310.0 east, 5140.0 north",
+      "farthest  475.0 m at 1535.0 east, 5140.0 north, or beyond cells with no height",
+      "ridge     300.0 m at 1360.0 east, 5140.0 north, hides to 475.0 m, 28 m SE of Knob",
+      "crossing  140.0 m at 1200.0 east, 5140.0 north, 110 m too near, 140 m E of Shed",
+    ])
+  })
+}
+
 test "a lookout's rounding doesn't settle a tie between landmarks" with scenarios {
   with_inputs(range, () => {
     // 1060 east isn't exact in the march's fixed point.
@@ -228,6 +251,13 @@ test "smoke takes its options up to their limits, and no further" with scenarios
     }
 
     expect run_command(smoke_range).exit_code == 2
+  })
+}
+
+test "smoke refuses a lookout that's beside a hole" with scenarios {
+  with_inputs(lakeside, () => {
+    expect run_command("smoke h.asc --at 1600 5140 --bearing 270 --angle 0")
+      == refused("--at is in or beside a cell with no height")
   })
 }
 
