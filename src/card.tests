@@ -1,6 +1,5 @@
-import ./camera { Camera, Setup }
 import ./landmarks { Landmark, judge }
-import ./landscapes { placement_of, terrain_of }
+import ./landscapes { camera_of, mark, placement_of, terrain_of }
 import ./peaks { Peaks }
 import ./placement { Placement, Position }
 
@@ -8,17 +7,12 @@ import ./placement { Placement, Position }
 fn card_of(marks: [Landmark]) -> Text {
   plain = terrain_of(21, 21, (_, _) => 0)
   placement = Placement { ..placement_of(plain, 100.0), west: -1030.0, south: -1030.0 }
-  position = Position { east: 0.0, north: 0.0 }
-  camera = Camera(plain, placement, Setup { position, eye: 10.0, width: 360, up: 20.0, down: 20.0 })
+  camera = camera_of(plain, placement, Position { east: 0.0, north: 0.0 })
   peaks = Peaks(plain)
-  text(marks.map(mark => {
-    :seen(aim) = judge(peaks, placement, camera, mark) else panic("nothing is in the way")
-    Seen { mark, aim }
+  text(marks.map(listed => {
+    :seen(aim) = judge(peaks, placement, camera, listed) else panic("nothing is in the way")
+    Seen { mark: listed, aim }
   }))
-}
-
-fn mark(name: Str, east: F64, north: F64) -> Landmark {
-  Landmark { name, east, north, height: none }
 }
 
 fn line_of(landmark: Landmark) -> Text { card_of([landmark]).trim_prefix(heading) }

@@ -1,6 +1,4 @@
-fn mark(name: Str, east: F64, north: F64) -> Landmark {
-  Landmark { name, east, north, height: none }
-}
+import ./landscapes { mark }
 
 fn from_knob(east: F64, north: F64) -> Text? {
   describe([mark("Knob", 1000.0, 2000.0)], Position { east: 1000.0 + east, north: 2000.0 + north })

@@ -1,15 +1,14 @@
 import math { tau }
 import random
-import ./camera { Setup }
 import ./landscapes {
-  ModelLine, model_drop, model_ground, placement_of, random_terrain, terrain_of,
+  Look, ModelLine, blend_slack, camera_of, model_drop, model_ground, placement_of, random_terrain,
+  terrain_of,
 }
 import ./terrain { hole }
 
 fn judge_from(terrain: Terrain, cell_size: F64, position: Position, landmark: Landmark) -> Verdict {
   placement = placement_of(terrain, cell_size)
-  setup = Setup { position, eye: 10.0, width: 360, up: 20.0, down: 20.0 }
-  judge(Peaks(terrain), placement, Camera(terrain, placement, setup), landmark)
+  judge(Peaks(terrain), placement, camera_of(terrain, placement, position), landmark)
 }
 
 // Looks east along a row of 100 m cells, from 10 m above the center of the first. Returns why a
@@ -60,11 +59,11 @@ test "so does the corner of a hole" {
 test "an eye that's on the ground isn't hidden by its own footing" {
   terrain = terrain_of(3, 3, (column, row) => if column == 1 and row == 1 { 2000 } else { 0 })
   placement = placement_of(terrain, 100.0)
-  position = Position { east: 1150.0, north: 2150.0 }
-  setup = Setup { position, eye: 0.0, width: 360, up: 20.0, down: 20.0 }
+  camera =
+    camera_of(terrain, placement, Position { east: 1150.0, north: 2150.0 }, Look { eye: 0.0 })
   (east, north) = (each(1010.0, 1150.0, 1290.0), each(2010.0, 2290.0))
   barn = Landmark { name: "barn", east, north, height: 0.0 }
-  expect judge(Peaks(terrain), placement, Camera(terrain, placement, setup), barn) is :seen(_)
+  expect judge(Peaks(terrain), placement, camera, barn) is :seen(_)
 }
 
 test "the Earth's curve hides a low landmark on a plain" {
@@ -100,25 +99,26 @@ test "a landmark is seen just when it clears the nearer ground, in floats" (seed
     line = ModelLine { from, east: to_east / distance, north: to_north / distance, eye, rise }
     (worst, unknown) = line.passage(terrain, placement, 30.0 / 64.0, distance - 30.0 / 8.0)
 
-    // The slack is for the blend's rounding, as in the view's tests.
     match judge_from(terrain, 30.0, from, Landmark { name: "mast", east, north, height }) {
       :seen(aim) => {
-        expect worst < 0.26 and unknown < 2.0 * 30.0 / 4096.0
+        expect worst < blend_slack and unknown < 2.0 * 30.0 / 4096.0
         expect (aim.distance - distance).abs() < 0.001
         bearing = F64(aim.x).to_radians()
         expect (bearing.sin() * to_east + bearing.cos() * to_north) / distance
           >= (0.501).to_radians().cos()
-        expect ((20.5 - F64(aim.y)) * tau / 360.0 - rise).abs() <= tau / 720.0 + 0.26 / distance
+        expect ((20.5 - F64(aim.y)) * tau / 360.0 - rise).abs()
+          <= tau / 720.0 + blend_slack / distance
 
         heading = aim.bearing().to_radians()
         expect 0.0 <= aim.bearing() < 360.0
         expect (distance * heading.sin() - to_east).hypot(distance * heading.cos() - to_north)
           < 0.001
-        expect (aim.angle().to_radians().tan() - rise).abs() <= 0.26 / distance
+        expect (aim.angle().to_radians().tan() - rise).abs() <= blend_slack / distance
       }
-      :unseen(:hidden) => expect worst > -0.26
+      :unseen(:hidden) => expect worst > -blend_slack
       :unseen(:behind_hole) => expect unknown > 0.0
-      :unseen(reason) => expect reason == :out_of_frame and rise.abs() > 0.36 - 0.26 / distance
+      :unseen(reason) =>
+        expect reason == :out_of_frame and rise.abs() > 0.36 - blend_slack / distance
     }
   }
 }

@@ -1,7 +1,10 @@
-// Terrain for the tests to look at.
+// Terrain for the tests to look at, ways to look at it, and its geometry in floats.
 import random
+import ./camera { Camera, Setup }
+import ./landmarks { Landmark }
 import ./packing { Packed }
 import ./panorama { Frame, PixelColumn }
+import ./peaks { Peaks }
 import ./placement { Placement, Position }
 import ./terrain { Height, Point, Terrain, hole, one_cell }
 import ./view { View }
@@ -56,6 +59,34 @@ pub fn ppm_of(columns: Int, rows: Int, color_at: fn(Int, Int) -> [u8; 3]) -> Lis
   file
 }
 
+// Puts the grid's south-west corner at (1000, 2000).
+pub fn placement_of(terrain: Terrain, cell_size: F64) -> Placement {
+  Placement { columns: terrain.columns, rows: terrain.rows, west: 1000.0, south: 2000.0, cell_size }
+}
+
+// A landmark that has no height.
+pub fn mark(name: Str, east: F64, north: F64) -> Landmark {
+  Landmark { name, east, north, height: none }
+}
+
+// How a test's lookout sees. A pixel is a degree, unless it says otherwise.
+pub data Look { eye: F64 = 10.0, width: Int = 360, up: F64 = 20.0, down: F64 = 20.0 }
+
+pub fn camera_of(
+  terrain: Terrain,
+  placement: Placement,
+  position: Position,
+  look: Look = Look {},
+) -> Camera {
+  Look { eye, width, up, down } = look
+  Camera(terrain, placement, Setup { position, eye, width, up, down })
+}
+
+pub fn view_of(terrain: Terrain, cell_size: F64, position: Position, look: Look) -> View {
+  placement = placement_of(terrain, cell_size)
+  View.survey(Peaks(terrain), placement, camera_of(terrain, placement, position, look))
+}
+
 pub fn frame_of(view: View) -> Frame {
   Frame {
     placement: view.placement,
@@ -72,10 +103,10 @@ pub fn column_of(view: View, x: Size) -> PixelColumn {
   PixelColumn { ray: view.rays[x], steps }
 }
 
-// Puts the grid's south-west corner at (1000, 2000).
-pub fn placement_of(terrain: Terrain, cell_size: F64) -> Placement {
-  Placement { columns: terrain.columns, rows: terrain.rows, west: 1000.0, south: 2000.0, cell_size }
-}
+// The meters by which the program may differ from the floats below, on random_terrain. Blending
+// rounds a position to 1/4096 of a cell each way, and cells differ by up to 260 m. That can move
+// the ground, and the eye, by 0.13 m each.
+pub const blend_slack = 0.26
 
 // The ground in meters, worked out in floats and in the map's own terms. It's none off the map, or
 // beside a hole.

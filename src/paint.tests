@@ -1,7 +1,5 @@
 import random
-import ./camera { Camera, Setup }
-import ./landscapes { column_of, frame_of, placement_of, ppm_of, random_terrain, terrain_of }
-import ./peaks { Peaks }
+import ./landscapes { Look, column_of, frame_of, ppm_of, random_terrain, terrain_of, view_of }
 import ./placement { Position }
 import ./ppm { Raster }
 import ./shading { shaded }
@@ -9,11 +7,9 @@ import ./source { Source }
 import ./terrain { hole }
 
 // Looks from 30 m above the north-west cell. Cells are 20 m wide.
-fn view_of(terrain: Terrain) -> View {
-  placement = placement_of(terrain, 20.0)
+fn corner_view(terrain: Terrain) -> View {
   position = Position { east: 1010.0, north: 1990.0 + 20.0 * F64(terrain.rows) }
-  setup = Setup { position, eye: 30.0, width: 360, up: 10.0, down: 20.0 }
-  View.survey(Peaks(terrain), placement, Camera(terrain, placement, setup))
+  view_of(terrain, 20.0, position, Look { eye: 30.0, up: 10.0 })
 }
 
 fn painted(
@@ -32,7 +28,7 @@ fn painted(
 test "each ground pixel has the color of the cell that it names" (seed: u64) {
   var rng = random.new(seed)
   terrain = random_terrain(edit rng, 30)
-  view = view_of(terrain)
+  view = corner_view(terrain)
   flat = painted(view, terrain, true, (x, y) => [u8(x), u8(y), 0])
   for x in 85..185 {
     column = column_of(view, x)
@@ -49,7 +45,7 @@ test "each ground pixel has the color of the cell that it names" (seed: u64) {
 
 test "shading keeps ground and sky apart, and darkens a crest" {
   terrain = terrain_of(20, 1, (_, _) => 0)
-  view = view_of(terrain)
+  view = corner_view(terrain)
   shaded = painted(view, terrain, false, (_, _) => [200, 0, 0])
   top = frame_of(view).skyline(column_of(view, 90)) else panic("there's ground to the east")
   expect shaded.get(90, top - 1).blue > 220 and shaded.get(90, top).blue < 10
@@ -69,11 +65,9 @@ test "every pixel has the color that shading it alone gives" (seed: u64) {
     rng.below(bumps)
   })
 
-  placement = placement_of(terrain, cell_size)
   position = Position { east: 1000.0 + 24.3 * cell_size, north: 2000.0 + 24.6 * cell_size }
   eye = F64(bumps) / 100.0 + 4.0 * cell_size
-  setup = Setup { position, eye, width: 360, up: 1.0, down: 45.0 }
-  view = View.survey(Peaks(terrain), placement, Camera(terrain, placement, setup))
+  view = view_of(terrain, cell_size, position, Look { eye, up: 1.0, down: 45.0 })
   source = Source.of(ppm_of(66, 50, (_, _) => [u8(rng.below(256)), u8(rng.below(256)), 250]))
   colors = Colors.read(Raster.open(source), view.tiles_in_view)
 
@@ -98,7 +92,7 @@ test "recoloring a cell changes just the shaded pixels that name it" (seed: u64)
 
   // The middle tiles are gentle, and so are shaded 16 pixels at a time.
   terrain = terrain_of(50, 50, (column, row) => 3 * column * row + rng.below(200))
-  view = view_of(terrain)
+  view = corner_view(terrain)
   frame = frame_of(view)
   column = column_of(view, 125 + rng.below(20))
   seen = column.ray.point(column.steps[column.steps.size - 1 - rng.below(5)]).cell()

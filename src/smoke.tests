@@ -1,10 +1,10 @@
 import random
-import ./camera { Camera, Setup }
 import ./landscapes {
-  ModelLine, column_of, model_drop, model_ground, placement_of, random_terrain, terrain_of,
+  Look, ModelLine, blend_slack, camera_of, model_drop, model_ground, placement_of, random_terrain,
+  terrain_of,
 }
 import ./panorama { Frame, PixelColumn }
-import ./terrain { Point, Terrain, max_height }
+import ./terrain { max_height }
 
 // A lookout somewhere on generated terrain. Its eye is in meters above the ground.
 data Scene { peaks: Peaks, placement: Placement, position: Position, eye: F64 }
@@ -59,10 +59,6 @@ fn Scene.model_passage(self, sighting: Sighting, first: Int, last: Int) -> (F64,
   line.passage(@peaks.terrain, @placement, F64(first) * step_meters, F64(last) * step_meters)
 }
 
-// Blending rounds a position to 1/4096 of a cell each way, and cells differ by up to 260 m. That
-// can move the ground, and the eye, by 0.13 m each.
-const slack = 0.26
-
 test "the stretch agrees with geometry that's done in floats" (seed: u64) {
   var rng = random.new(seed)
   scene = random_scene(edit rng) else return
@@ -70,8 +66,8 @@ test "the stretch agrees with geometry that's done in floats" (seed: u64) {
     angle = (2.0 * rng.float() - 1.0) * [1.0, 10.0, 45.0][rng.below(3)]
     sighting = Sighting { bearing: 360.0 * rng.float(), angle, error: 5.0 * rng.float().powi(3) }
     Stretch { nearest, farthest } = scene.search(sighting).stretch
-    sunk = scene.model_angles(sighting.bearing, -slack)
-    raised = scene.model_angles(sighting.bearing, slack)
+    sunk = scene.model_angles(sighting.bearing, -blend_slack)
+    raised = scene.model_angles(sighting.bearing, blend_slack)
     high = angle + sighting.error
     if farthest.beyond is none {
       expect raised[farthest.step - 1] >= high
@@ -82,10 +78,10 @@ test "the stretch agrees with geometry that's done in floats" (seed: u64) {
 
     // Nothing stops the low line as far as nearest, and something does by the next known step.
     (worst, unknown) = scene.model_passage(sighting, 0, nearest.step)
-    expect worst < slack and unknown < 2.0 * scene.placement.cell_size / 4096.0
+    expect worst < blend_slack and unknown < 2.0 * scene.placement.cell_size / 4096.0
     if nearest.beyond is none {
       (next_worst, next_unknown) = scene.model_passage(sighting, nearest.step, nearest.step + 1)
-      expect nearest.step < sunk.size and (next_worst > -slack or next_unknown > 0.0)
+      expect nearest.step < sunk.size and (next_worst > -blend_slack or next_unknown > 0.0)
     } else {
       expect nearest.step == sunk.size
     }
@@ -107,8 +103,8 @@ test "at the default width, a pixel's sighting has its ray, and a line on each s
   terrain = terrain_of(1, 1, (_, _) => 0)
   placement = placement_of(terrain, each(0.1, 0.37, 30.0, 1000.0))
   position = Position { east: 1000.05, north: 2000.05 }
-  camera =
-    Camera(terrain, placement, Setup { position, eye: 15.0, width: 3600, up: 45.0, down: 45.0 })
+  look = Look { eye: 15.0, width: 3600, up: 45.0, down: 45.0 }
+  camera = camera_of(terrain, placement, position, look)
   scene = Scene { peaks: Peaks(terrain), placement, position, eye: 15.0 }
   station = Station(terrain, placement, position, 15.0)
   frame = Frame {
@@ -146,7 +142,7 @@ test "at any width, what locate prints gives a line below all of a pixel, and on
   terrain = terrain_of(1, 1, (_, _) => 0)
   placement = placement_of(terrain, [0.1, 0.37, 30.0, 1000.0][rng.below(4)])
   position = Position { east: 1000.05, north: 2000.05 }
-  camera = Camera(terrain, placement, Setup { position, eye: 15.0, width, up: 45.0, down: 45.0 })
+  camera = camera_of(terrain, placement, position, Look { eye: 15.0, width, up: 45.0, down: 45.0 })
   station = Station(terrain, placement, position, 15.0)
   frame = Frame { placement, width, height: camera.rows(), top: 0, rows_up: u32(camera.rows_up) }
 

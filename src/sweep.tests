@@ -1,6 +1,5 @@
 import random
-import ./camera { Setup }
-import ./landscapes { placement_of, random_point, random_terrain, terrain_of }
+import ./landscapes { Look, camera_of, placement_of, random_point, random_terrain, terrain_of }
 import ./march { march }
 import ./terrain { Point, centimeter, hole, max_height, one_cell, span }
 import ./tiles { tile_bits, tiles_across }
@@ -16,8 +15,8 @@ fn camera_at(
   tilt: F64,
 ) -> Camera? {
   placement = placement_of(terrain, cell_size)
-  setup = Setup { position: placement.position(point), eye, width, up: tilt, down: tilt }
-  Camera(terrain, placement, setup) catch _ { return none }
+  look = Look { eye, width, up: tilt, down: tilt }
+  camera_of(terrain, placement, placement.position(point), look) catch _ { return none }
 }
 
 fn expect_plain_answers(

@@ -1,29 +1,23 @@
 import math { tau }
 import random
-import ./camera { Setup }
 import ./landscapes {
-  column_of, frame_of, model_drop, model_ground, placement_of, random_terrain, terrain_of,
+  Look, blend_slack, column_of, frame_of, model_drop, model_ground, placement_of, random_terrain,
+  terrain_of, view_of,
 }
 import ./panorama { Spot }
 import ./placement { Position }
-import ./terrain { Cell, Terrain, hole, max_height }
+import ./terrain { Cell, hole, max_height }
 
 fn View.spot(self, x: Size, y: Size) -> Spot? { frame_of(self).spot(column_of(self, x), y) }
 fn View.skyline(self, x: Size) -> Size? { frame_of(self).skyline(column_of(self, x)) }
 
-fn setup_at(east: F64, north: F64) -> Setup {
-  Setup { position: Position { east, north }, eye: 10.0, width: 360, up: 10.0, down: 20.0 }
-}
-
-fn view_of(terrain: Terrain, cell_size: F64, setup: Setup) -> View {
-  placement = placement_of(terrain, cell_size)
-  View.survey(Peaks(terrain), placement, Camera(terrain, placement, setup))
-}
+// The picture has 10 rows above level and 21 below.
+const usual_look = Look { up: 10.0 }
 
 test "a hill shows at its bearing, and its top names its cell" {
   // The hill is 300 m east and 400 m north, at 36.9 degrees.
   terrain = terrain_of(11, 11, (column, row) => if column == 8 and row == 1 { 6000 } else { 0 })
-  view = view_of(terrain, 100.0, setup_at(1550.0, 2550.0))
+  view = view_of(terrain, 100.0, Position { east: 1550.0, north: 2550.0 }, usual_look)
   expect view.height == 31
 
   // It's 50 m above the eye, which is 5.7 pixels above level. Level is between rows 9 and 10.
@@ -39,23 +33,24 @@ test "a hill shows at its bearing, and its top names its cell" {
 test "the Earth's curve hides a far plain" {
   // From 100 m up, the horizon is 38.3 km away, and 0.3 degrees below level.
   terrain = terrain_of(1, 200, (_, _) => 0)
-  setup = Setup { ..setup_at(1500.0, 2001.0), eye: 100.0, width: 36_000, up: 1.0, down: 1.0 }
-  view = view_of(terrain, 1000.0, setup)
+  look = Look { eye: 100.0, width: 36_000, up: 1.0, down: 1.0 }
+  view = view_of(terrain, 1000.0, Position { east: 1500.0, north: 2001.0 }, look)
   expect view.skyline(0) == 130
   expect view.spot(0, 130) is some(spot) and spot.distance == 31_750.0
 }
 
 test "a lookout has to stand on known ground" {
   terrain = terrain_of(3, 1, (column, _) => if column == 2 { hole } else { 0 })
-  expect view_of(terrain, 10.0, setup_at(999.0, 2005.0)) fails :off_map
-  expect view_of(terrain, 10.0, setup_at(1025.0, 2005.0)) fails :on_hole
+  expect view_of(terrain, 10.0, Position { east: 999.0, north: 2005.0 }, usual_look) fails :off_map
+  expect view_of(terrain, 10.0, Position { east: 1025.0, north: 2005.0 }, usual_look) fails :on_hole
 }
 
 test "the longest rays, at the limits of height and cell size" {
   (floor, cell_size) = (each(-max_height, max_height), each(0.1, 1000.0))
   terrain = terrain_of(32_768, 1, (_, _) => floor)
-  setup = Setup { ..setup_at(1000.0, 2000.05), eye: each(0.0, 12_000.0), up: 45.0, down: 45.0 }
-  expect view_of(terrain, cell_size, setup).spot(90, 0) is none
+  position = Position { east: 1000.0, north: 2000.05 }
+  look = Look { eye: each(0.0, 12_000.0), up: 45.0, down: 45.0 }
+  expect view_of(terrain, cell_size, position, look).spot(90, 0) is none
 }
 
 test "each pixel agrees with geometry that's done in floats" (seed: u64) {
@@ -66,11 +61,8 @@ test "each pixel agrees with geometry that's done in floats" (seed: u64) {
   east = 1000.0 + rng.float() * F64(terrain.columns) * cell_size
   north = 2000.0 + rng.float() * F64(terrain.rows) * cell_size
   eye = 10.0 + (model_ground(terrain, placement, east, north) else return)
-  view = view_of(terrain, cell_size, setup_at(east, north))
+  view = view_of(terrain, cell_size, Position { east, north }, usual_look)
 
-  // Blending rounds a position to 1/4096 of a cell each way, and cells differ by up to 260 m. That
-  // can move the ground, and the eye, by 0.13 m each.
-  slack = 0.26
   for _ in 0..40 {
     (x, y) = (rng.below(360), rng.below(31))
     (sin, cos) = (F64(x).to_radians().sin(), F64(x).to_radians().cos())
@@ -89,11 +81,11 @@ test "each pixel agrees with geometry that's done in floats" (seed: u64) {
       if spot is some(seen) and seen.distance == distance {
         position = placement.position(seen.point)
         expect (position.east - there_east).abs() + (position.north - there_north).abs() < 0.001
-        expect above_sight > -slack
+        expect above_sight > -blend_slack
         break
       }
 
-      expect above_sight < slack
+      expect above_sight < blend_slack
     }
   }
 }
