@@ -43,7 +43,7 @@ pub inline fn Fan.ray(self, origin: Point, k: masks.Lane16) -> Ray {
 }
 
 pub spec fn Fan.track(self, terrain: Terrain, camera: Camera, k: masks.Lane16) -> Track {
-  Track { terrain, camera, ray: @ray(camera.origin, k) }
+  Track { terrain, camera, ray: @ray(camera.station.origin, k) }
 }
 
 // The cells that each lane's ground is blended from. inside has the lanes whose ground is all
@@ -96,8 +96,9 @@ pub inline fn Area.new(
   }
 
   last: Step = first + skip_length(level) - 1
-  (west, east, across) = extent(camera.origin.x, fan.east, ends, terrain.columns, first, last)
-  (north, south, down) = extent(camera.origin.y, fan.south, ends, terrain.rows, first, last)
+  (west, east, across) =
+    extent(camera.station.origin.x, fan.east, ends, terrain.columns, first, last)
+  (north, south, down) = extent(camera.station.origin.y, fan.south, ends, terrain.rows, first, last)
   Area { west, east, north, south, inside: both(across, down) }
 }
 
@@ -271,7 +272,7 @@ pub spec fn stays_above(camera: Camera, row: Int, height: Int, first: Int, last:
 inline fn may_reach(camera: Camera, row: Top, ceiling: Height, first: Step, last: Step) -> Bool {
   claim result or stays_above(camera, row, ceiling, first, last)
 
-  base = camera.eye + camera.bend * (first * first)
+  base = camera.station.eye + camera.station.bend * (first * first)
   level = F64(base - centimeter) / F64(centimeter)
   pitch = F64(camera.half_pitch) / F64(centimeter)
   (near, far) = (pitch * F64(first), pitch * F64(last))

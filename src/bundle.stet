@@ -136,11 +136,11 @@ spec fn Bundle.has_waited(
 }
 
 pub fn Bundle.new(terrain: Terrain, camera: Camera, rays: [Ray], left: Size) -> Bundle {
-  require terrain.has(camera.origin)
-  proved require every ray in rays { ray.origin == camera.origin }
+  require terrain.has(camera.station.origin)
+  proved require every ray in rays { ray.origin == camera.station.origin }
   claim result.left == left and result.count == min(lanes, rays.size - left)
   claim every k in 0..result.count {
-    result.fan.ray(camera.origin, k) == rays[left + k]
+    result.fan.ray(camera.station.origin, k) == rays[left + k]
       and result.tops[k] == 0
       and result.fan.track(terrain, camera, k).ends_at(result.ends[k])
   }
@@ -414,7 +414,7 @@ fn Bundle.climb_alone(
   }
 
   spec track = @fan.track(peaks.terrain, camera, k)
-  ray = @fan.ray(camera.origin, k)
+  ray = @fan.ray(camera.station.origin, k)
   var top = Int(@tops[k]), step = first, end = min(first + leg_length, @ends[k])
   while top < camera.rows() {
     invariant first <= step

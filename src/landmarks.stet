@@ -1,9 +1,10 @@
 // Reads a list of landmarks, and decides which of them the lookout can see.
 import csv
 import printf
-import ./camera { Aim, Camera, Clearance, to_altitude }
+import ./camera { Aim, Camera }
 import ./peaks { Peaks }
 import ./placement { Meters, Placement, Position }
+import ./station { Clearance, to_altitude }
 import ./terrain { Terrain }
 import ./ticks { first_stop_tick, passes_tick, point_at, ticks_per_cell }
 

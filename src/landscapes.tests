@@ -1,11 +1,12 @@
 // Terrain for the tests to look at, ways to look at it, and its geometry in floats.
 import random
-import ./camera { Camera, Setup }
+import ./camera { Camera }
 import ./landmarks { Landmark }
 import ./packing { Packed }
 import ./panorama { Frame, PixelColumn }
 import ./peaks { Peaks }
 import ./placement { Placement, Position }
+import ./station { Station }
 import ./terrain { Height, Point, Terrain, hole, one_cell }
 import ./view { View }
 import ./wedge { read_column, wedge_width }
@@ -78,8 +79,7 @@ pub fn camera_of(
   position: Position,
   look: Look = Look {},
 ) -> Camera {
-  Look { eye, width, up, down } = look
-  Camera(terrain, placement, Setup { position, eye, width, up, down })
+  Camera(Station(terrain, placement, position, look.eye), look.width, look.up, look.down)
 }
 
 pub fn view_of(terrain: Terrain, cell_size: F64, position: Position, look: Look) -> View {

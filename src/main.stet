@@ -3,7 +3,7 @@ import cli
 import io
 import system
 import ./ascii_grid
-import ./camera { Camera, Clearance, Misplaced, Setup, Station, Tilt, Width }
+import ./camera { Camera, Tilt, Width }
 import ./crossing { Anywhere, Heading }
 import ./drawing { Drawing }
 import ./landmarks { Landmark }
@@ -17,6 +17,7 @@ import ./ray { Bearing }
 import ./saving
 import ./smoke { Angle, AngleError, Sighting, Search }
 import ./source { Source }
+import ./station { Clearance, Station }
 
 // Draws the view from a fire lookout, and finds the ground that a pixel shows or a smoke rises
 // from.
@@ -146,7 +147,8 @@ fn draw(heights_file: cli.File, colors_file: cli.File, options: Draw) {
   if options.card is some(card) { refuse_to_share(card, options.out) }
 
   grid = read_grid(heights_file)
-  camera = set_up_camera(grid, options)
+  station = place_lookout(grid, options.at, options.eye)
+  camera = Camera(station, options.width, options.up, options.down)
   colors_source = Source.open(colors_file.path())
   colors = open_colors(colors_file, colors_source, grid.placement)
 
@@ -211,25 +213,14 @@ fn read_landmarks(file: cli.File) -> List<Landmark> {
   landmarks.parse(text) catch e { fail refuse(file, "{e}") }
 }
 
-fn set_up_camera(grid: ascii_grid.Grid, options: Draw) -> Camera {
-  position = Position { east: options.at.0, north: options.at.1 }
-  setup = Setup {
-    position,
-    eye: options.eye,
-    width: options.width,
-    up: options.up,
-    down: options.down,
-  }
-
-  Camera(grid.terrain, grid.placement, setup) catch e { fail refuse_lookout(e, grid.placement) }
-}
-
-fn refuse_lookout(reason: Misplaced, placement: Placement) -> Refusal {
-  Refusal {
-    message: match reason {
-      :off_map => "--at is off the map, which covers {placement.extent()}"
-      :on_hole => "--at is in or beside a cell with no height"
-    },
+fn place_lookout(grid: ascii_grid.Grid, at: (F64, F64), eye: Clearance) -> Station {
+  Station(grid.terrain, grid.placement, Position { east: at.0, north: at.1 }, eye) catch e {
+    fail Refusal {
+      message: match e {
+        :off_map => "--at is off the map, which covers {grid.placement.extent()}"
+        :on_hole => "--at is in or beside a cell with no height"
+      },
+    }
   }
 }
 
@@ -262,10 +253,7 @@ fn find_fire(heights_file: cli.File, options: Smoke) {
   marks = if options.landmarks is some(file) { read_landmarks(file) } else { List<Landmark>() }
   grid = read_grid(heights_file)
   position = Position { east: options.at.0, north: options.at.1 }
-  station = Station(grid.terrain, grid.placement, position, options.eye) catch e {
-    fail refuse_lookout(e, grid.placement)
-  }
-
+  station = place_lookout(grid, options.at, options.eye)
   sighting = Sighting { bearing: options.bearing, angle: options.angle, error: options.error }
   search = Search(Peaks(take grid.terrain), grid.placement, station, sighting)
   var report = search.describe(marks)

@@ -1,7 +1,7 @@
 // Finds the ridges along a bearing, and the ground that each one hides.
-import ./camera { Station }
 import ./march { meets }
 import ./ray { Ray, Sight, Step }
+import ./station { Station }
 import ./stretch { is_known }
 import ./terrain { Terrain }
 

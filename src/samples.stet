@@ -176,8 +176,8 @@ inline fn Course.at_step(
 
   var course = Course {}
   for k in 0..lanes {
-    x = camera.origin.x - one_cell / 2 + Int(fan.east[k]) * step
-    y = camera.origin.y - one_cell / 2 + Int(fan.south[k]) * step
+    x = camera.station.origin.x - one_cell / 2 + Int(fan.east[k]) * step
+    y = camera.station.origin.y - one_cell / 2 + Int(fan.south[k]) * step
     course.put(k, x, y, terrain.columns)
   }
 

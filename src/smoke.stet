@@ -1,5 +1,4 @@
 // Says where the fire under a smoke can be, from what a fire finder reads.
-import ./camera { Station }
 import ./crossing { Heading }
 import ./directions
 import ./landmarks { Landmark }
@@ -8,6 +7,7 @@ import ./peaks { Peaks }
 import ./placement { Placement, Position, whole_meters }
 import ./ray { Bearing, Ray, Step }
 import ./ridges { Ridge, hides, is_hidden, met_step_is_in_view }
+import ./station { Station }
 import ./stretch { Bound, Stretch, is_known, shows_between }
 
 pub type Angle = F64 where -45.0 <= it <= 45.0, "has to be from -45 to 45 degrees"

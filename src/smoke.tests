@@ -106,7 +106,7 @@ test "at the default width, a pixel's sighting has its ray, and a line on each s
   look = Look { eye: 15.0, width: 3600, up: 45.0, down: 45.0 }
   camera = camera_of(terrain, placement, position, look)
   scene = Scene { peaks: Peaks(terrain), placement, position, eye: 15.0 }
-  station = Station(terrain, placement, position, 15.0)
+  station = camera.station
   frame = Frame {
     placement,
     width: 3600,
@@ -116,7 +116,8 @@ test "at the default width, a pixel's sighting has its ray, and a line on each s
   }
 
   for x in 0..3600 {
-    expect scene.search(sighting_at(frame, x, 0)).ray == Ray.of_column(camera.origin, x, 3600)
+    expect scene.search(sighting_at(frame, x, 0)).ray
+      == Ray.of_column(camera.station.origin, x, 3600)
   }
 
   for y in 0..camera.rows() {
@@ -143,11 +144,11 @@ test "at any width, what locate prints gives a line below all of a pixel, and on
   placement = placement_of(terrain, [0.1, 0.37, 30.0, 1000.0][rng.below(4)])
   position = Position { east: 1000.05, north: 2000.05 }
   camera = camera_of(terrain, placement, position, Look { eye: 15.0, width, up: 45.0, down: 45.0 })
-  station = Station(terrain, placement, position, 15.0)
+  station = camera.station
   frame = Frame { placement, width, height: camera.rows(), top: 0, rows_up: u32(camera.rows_up) }
 
   // The lower half of the column is ground, and the rest is sky.
-  ray = Ray.of_column(camera.origin, 0, width)
+  ray = Ray.of_column(camera.station.origin, 0, width)
   column = PixelColumn { ray, steps: List.filled(camera.rows_down, u32(1)) }
   for y in 0..camera.rows() by 1 + width / 3600 {
     answer = frame.describe(column, 0, y) else panic("the pixel is in the view")

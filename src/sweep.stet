@@ -17,8 +17,8 @@ pub data Swept { wedge: Wedge, cut_short: Size, tiles: List<i32> }
 
 // Surveys the wedge whose columns have these rays.
 pub simd fn sweep(peaks: Peaks, camera: Camera, rays: [Ray]) -> Swept {
-  require peaks.terrain.has(camera.origin), rays.size <= wedge_width
-  proved require every ray in rays { ray.origin == camera.origin }
+  require peaks.terrain.has(camera.station.origin), rays.size <= wedge_width
+  proved require every ray in rays { ray.origin == camera.station.origin }
 
   // Each pixel has the nearest ground on its line of sight, however much was skipped.
   claim result.wedge.rows() <= camera.rows()

@@ -27,7 +27,7 @@ fn expect_plain_answers(
 ) -> Swept {
   rays = List.filled_by(
     min(count, camera.width - left),
-    k => Ray.of_column(camera.origin, left + k, camera.width),
+    k => Ray.of_column(camera.station.origin, left + k, camera.width),
   )
   swept = sweep(peaks, camera, rays)
   sights = camera.sights()
@@ -82,7 +82,7 @@ test "ground that exactly touches a line of sight stops it" {
   eye = 3 * 20 * pitch + each(-1, 0, 1)
   camera = camera_at(terrain, middle, 0.1, F64(eye) / F64(100 * centimeter), 360, 5.0)
     else panic("it's on the map")
-  expect camera.eye == eye and camera.bend == 0
+  expect camera.station.eye == eye and camera.station.bend == 0
   _ = expect_plain_answers(Peaks(terrain), camera, 0)
 }
 

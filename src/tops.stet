@@ -16,7 +16,9 @@ pub type History = [i16; leg_length * lanes]
 // Floats are only fine enough until the Earth has dropped this far, which takes some 550 km.
 const max_drop = 1 << 45
 
-pub fn is_near_enough(camera: Camera, end: Step) -> Bool { camera.bend * (end * end) <= max_drop }
+pub fn is_near_enough(camera: Camera, end: Step) -> Bool {
+  camera.station.bend * (end * end) <= max_drop
+}
 
 pub spec fn is_history(
   history: History,
@@ -42,7 +44,7 @@ pub inline fn find_tops(
   terrain: ProofOnly<Terrain>,
   fan: Fan,
 ) -> [Top; lanes] {
-  proved require camera.bend * ((first + leg_length) * (first + leg_length)) <= max_drop
+  proved require camera.station.bend * ((first + leg_length) * (first + leg_length)) <= max_drop
     and first >= 1
   proved require samples.size == leg_length
   proved require every k in 0..lanes {
@@ -146,7 +148,7 @@ inline fn base_of(floor: Height) -> F64 { F64(floor) * F64(centimeter) }
 // Altitudes are whole numbers, so the extra half keeps any ground too far from a tie with a line of
 // sight for rounding to matter.
 inline fn level_at(camera: Camera, step: i32) -> F64 {
-  F64(camera.eye) + F64(camera.bend) * F64(step) * F64(step) - 0.5
+  F64(camera.station.eye) + F64(camera.station.bend) * F64(step) * F64(step) - 0.5
 }
 
 inline fn scale_at(camera: Camera, step: i32) -> F64 { 1.0 / (F64(camera.half_pitch) * F64(step)) }

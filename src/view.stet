@@ -80,17 +80,18 @@ pub spec fn is_flagged(flags: [Bool], placement: Placement, ray: Ray, step: Int)
 
 pub fn View.survey(peaks: Peaks, placement: Placement, camera: Camera) -> View {
   require placement.columns == peaks.terrain.columns, placement.rows == peaks.terrain.rows
-  require peaks.terrain.has(camera.origin)
+  require peaks.terrain.has(camera.station.origin)
   claim result.width == camera.width and result.height == camera.rows()
   claim result.rows_up == camera.rows_up
-  claim result.origin == camera.origin and identical(result.placement, placement)
+  claim result.origin == camera.station.origin and identical(result.placement, placement)
 
   // Every pixel has the nearest ground on its line of sight, or is sky because there's none.
   claim every x, ray in result.rays {
     Track { terrain: peaks.terrain, camera, ray }.is_shown_by(result.column(x))
   }
 
-  rays = parallel.filled_by(camera.width, x => Ray.of_column(camera.origin, x, camera.width))
+  rays =
+    parallel.filled_by(camera.width, x => Ray.of_column(camera.station.origin, x, camera.width))
   all_swept = parallel.filled_by(
     camera.width.ceil_div(wedge_width),
     k => sweep(peaks, camera, wedge_rays(rays, k)),
@@ -144,7 +145,7 @@ pub fn View.survey(peaks: Peaks, placement: Placement, camera: Camera) -> View {
 
   View {
     placement,
-    origin: camera.origin,
+    origin: camera.station.origin,
     width: camera.width,
     height: camera.rows(),
     rows_up: camera.rows_up,

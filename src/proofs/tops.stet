@@ -16,7 +16,7 @@ proof fn rows_are_exact(
   weight: Weight,
   reach: Reach,
 ) {
-  require 1 <= step <= 1 << 19, camera.bend * (step * step) <= max_drop
+  require 1 <= step <= 1 << 19, camera.station.bend * (step * step) <= max_drop
   require reach == rows_above_level(
     northern,
     southward,
@@ -32,8 +32,8 @@ proof fn rows_are_exact(
     reach,
   )
 
-  line: Int = camera.eye + camera.bend * step * step
-  level_is_close(camera, step, camera.bend * step * step)
+  line: Int = camera.station.eye + camera.station.bend * step * step
+  level_is_close(camera, step, camera.station.bend * step * step)
   rise_is_close(floor, northern, southward, weight, level_at(camera, step), line)
   quotient_is_exact(
     floor * centimeter + northern * full_weight + southward * weight - line,
@@ -45,8 +45,8 @@ proof fn rows_are_exact(
 }
 
 proof fn level_is_close(camera: Camera, step: i32, drop: Int) {
-  require 1 <= step <= 1 << 19, drop == camera.bend * step * step, 0 <= drop <= max_drop
-  claim (level_at(camera, step) - F64(camera.eye + drop) + 0.5).abs() <= 0.1
+  require 1 <= step <= 1 << 19, drop == camera.station.bend * step * step, 0 <= drop <= max_drop
+  claim (level_at(camera, step) - F64(camera.station.eye + drop) + 0.5).abs() <= 0.1
 }
 
 proof fn rise_is_close(
