@@ -104,7 +104,7 @@ The rules are:
 - **Ridges.** `smoke` finds every ridge from `nearest` up to `farthest`, and no other. Each is in view, all that it's said to hide is hidden, and the step after that is in view or unknown.
 - **Inputs and outputs.** `draw` saves only the picture and the card, and first checks that neither is one of its inputs. It also checks that the card is neither the picture nor standard output. That doesn't protect a file that's piped in, or cover a link that's changed after the check. `smoke` writes no file.
 
-`stet prove` lists `Ray.of_column`, `Camera.aim`, `Station.sight`, `to_altitude` and the card's `line` as assumed to return. The code makes those calls itself, so that only leaves out runs that panic.
+`stet prove` lists `Ray.of_column`, `Aim.toward`, `Station.sight`, `to_altitude` and the card's `line` as assumed to return. The code makes those calls itself, so that only leaves out runs that panic.
 
 ## What's only tested
 - Turning meters and degrees into lines of sight, and points back into the positions, distances and bearings that `locate` prints, is compared with geometry in floats on generated terrain. So is each landmark's verdict, with the exact top of all the ground that its line crosses.

@@ -1,6 +1,7 @@
 // Puts the picture together: the labels, the view and the compass.
 import parallel
-import ./camera { Aim, Camera }
+import ./aim { Aim }
+import ./camera { Camera }
 import ./compass { compass_height, draw_compass }
 import ./labels { Flags, Label }
 import ./landmarks { Landmark, Seen, Verdict, is_in_sight, judge }

@@ -1,6 +1,6 @@
 // Names the landmarks that are seen. Each name is a flag in a band above the view, on a pole that
 // stands on its landmark, so no name covers any ground.
-import ./camera { Aim }
+import ./aim { Aim }
 import ./compass { ink, paper }
 import ./font { text_height, text_width }
 import ./picture { Color, Picture }

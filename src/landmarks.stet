@@ -1,7 +1,8 @@
 // Reads a list of landmarks, and decides which of them the lookout can see.
 import csv
 import printf
-import ./camera { Aim, Camera }
+import ./aim { Aim }
+import ./camera { Camera }
 import ./peaks { Peaks }
 import ./placement { Meters, Placement, Position }
 import ./station { Clearance, to_altitude }
@@ -69,14 +70,14 @@ pub fn judge(peaks: Peaks, placement: Placement, camera: Camera, landmark: Landm
   // And one that's on known ground and in the picture is only left out if something is in the way.
   claim if placement.point(landmark.position()) is some(point)
       and peaks.terrain.surface(point.x, point.y) is some(ground)
-      and camera.aim(point, ground + to_altitude(landmark.height else 0.0)) is some(aim) {
+      and Aim.toward(camera, point, ground + to_altitude(landmark.height else 0.0)) is some(aim) {
     (result is :seen(_)) == is_clear(peaks.terrain, aim)
   }
 
   point = placement.point(landmark.position()) else return :unseen(:off_map)
   ground = peaks.terrain.ground(point) else return :unseen(:on_hole)
   top = ground + to_altitude(landmark.height else 0.0)
-  aim = camera.aim(point, top) else return :unseen(:out_of_frame)
+  aim = Aim.toward(camera, point, top) else return :unseen(:out_of_frame)
 
   last = aim.ticks - landmark_footing
   stop = first_stop_tick(peaks, aim.ray, aim.sight, lookout_footing, last) else return :seen(aim)
