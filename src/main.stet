@@ -1,4 +1,5 @@
-// The command line and the files. The other modules only compute.
+// Reads the command line, runs each command, and words its refusals. Only this module, saving.stet
+// and source.stet use files.
 import cli
 import io
 import system
@@ -18,6 +19,9 @@ import ./saving
 import ./smoke { Angle, AngleError, Sighting, Search }
 import ./source { Source }
 import ./station { Clearance, Station }
+import ./view { View }
+
+const default_eye = 15.0
 
 // Draws the view from a fire lookout, and finds the ground that a pixel shows or a smoke rises
 // from.
@@ -27,15 +31,15 @@ type Command =
   | smoke(heights: cli.File, Smoke)  // say where the fire under a smoke can be
 
 data Draw {
-  at: (F64, F64),         // where the lookout is, in the grid's meters
-  out: cli.File,          // the PNG to write
-  landmarks: cli.File?,   // a CSV with name, east, north and, if you like, height
-  card: cli.File?,        // a CSV to write, of the labeled landmarks and their bearings
-  eye: Clearance = 15.0,  // the eye's height above the ground
-  width: Width = 3600,    // pixels in the full circle
-  up: Tilt = 10.0,        // how far above level the picture reaches
-  down: Tilt = 20.0,      // how far below level it reaches
-  flat: Bool,             // paint exactly the cells' colors, with no light or haze
+  at: (F64, F64),                // where the lookout is, in the grid's meters
+  out: cli.File,                 // the PNG to write
+  landmarks: cli.File?,          // a CSV with name, east, north and, if you like, height
+  card: cli.File?,               // a CSV to write, of the labeled landmarks and their bearings
+  eye: Clearance = default_eye,  // the eye's height above the ground
+  width: Width = 3600,           // pixels in the full circle
+  up: Tilt = 10.0,               // how far above level the picture reaches
+  down: Tilt = 20.0,             // how far below level it reaches
+  flat: Bool,                    // paint exactly the cells' colors, with no light or haze
 } where card is none or landmarks is not none, "--card needs --landmarks"
 
 data Smoke {
@@ -43,7 +47,7 @@ data Smoke {
   bearing: Bearing,  // toward the smoke, clockwise from the grid's north
   angle: Angle,  // of the lowest smoke in sight, negative below level
   error: AngleError = default_error,  // how far the angle may be out
-  eye: Clearance = 15.0,  // the eye's height above the ground
+  eye: Clearance = default_eye,  // the eye's height above the ground
   cross: (Anywhere, Anywhere, Bearing)?,  // a second lookout, and its bearing to the smoke
   landmarks: cli.File?,  // a CSV as for draw, to give places from the closest landmark
 }
@@ -136,15 +140,9 @@ fn draw(heights_file: cli.File, colors_file: cli.File, options: Draw) {
 
   claim if succeeds and options.card is some(card) { saving.save_card(card.path(), _) returned _ }
 
-  refuse_to_overwrite(heights_file, options)
-  refuse_to_overwrite(colors_file, options)
-  var marks = List<Landmark>()
-  if options.landmarks is some(file) {
-    refuse_to_overwrite(file, options)
-    marks = read_landmarks(file)
-  }
-
-  if options.card is some(card) { refuse_to_share(card, options.out) }
+  refuse_to_overwrite_inputs(heights_file, colors_file, options)
+  marks = read_landmarks(options.landmarks)
+  refuse_misplaced_card(options)
 
   grid = read_grid(heights_file)
   station = place_lookout(grid, options.at, options.eye)
@@ -154,21 +152,58 @@ fn draw(heights_file: cli.File, colors_file: cli.File, options: Draw) {
 
   peaks = Peaks(take grid.terrain)
   drawing = Drawing(peaks, grid.placement, colors, camera, marks, options.flat)
-  saving.save(options.out.path(), drawing)
-  if options.card is some(card) {
-    // Some names, such as a link to the picture, only lead to it now that it's there.
-    refuse_to_share(card, options.out)
-    saving.save_card(card.path(), drawing)
-  }
-
+  save_outputs(drawing, options)
   io.write_stdout(drawing.report)
+  warn_of_holes(drawing.view())
+}
 
-  cut_short = drawing.view().cut_short
-  if cut_short > 0 {
-    Log.line(
-      "lookout: in {cut_short} of {options.width} columns, the view ends at cells with no height"
-    )
+fn locate(file: cli.File, x: Int, y: Int) {
+  source = Source.open(file.path())
+  (frame, column) = note.look_up(png.Note.open(source), x) catch png.Unreadable(e) {
+    fail refuse(file, "{e}")
   }
+
+  source.fail_if_changed()
+  answer = if column is some(seen) { frame.describe(seen, x, y) } else { none }
+  io.write_stdout(answer else fail refuse(file, "pixel {x} {y} isn't in {frame.extent()}"))
+}
+
+fn find_fire(heights_file: cli.File, options: Smoke) {
+  claim never uses files except [files.read]
+
+  marks = read_landmarks(options.landmarks)
+  grid = read_grid(heights_file)
+  station = place_lookout(grid, options.at, options.eye)
+  sighting = Sighting { bearing: options.bearing, angle: options.angle, error: options.error }
+  search = Search(Peaks(take grid.terrain), grid.placement, station, sighting)
+  second = options.cross.map(((east, north, bearing)) => Heading {
+    from: Position { east, north },
+    bearing,
+  })
+
+  io.write_stdout(search.describe(second, marks))
+}
+
+fn save_outputs(drawing: Drawing, options: Draw) {
+  saving.save(options.out.path(), drawing)
+  card = options.card else return
+
+  // Some names, such as a link to the picture, only lead to it now that it's there.
+  refuse_misplaced_card(options)
+  saving.save_card(card.path(), drawing)
+}
+
+fn warn_of_holes(view: View) {
+  if view.cut_short == 0 { return }
+  Log.line(
+    "lookout: in {view.cut_short} of {view.width} columns, the view ends at cells with no height"
+  )
+}
+
+fn refuse_to_overwrite_inputs(heights_file: cli.File, colors_file: cli.File, options: Draw) {
+  refuse_to_overwrite(heights_file, options)
+  refuse_to_overwrite(colors_file, options)
+  if options.landmarks is some(file) { refuse_to_overwrite(file, options) }
 }
 
 fn refuse_to_overwrite(input: cli.File, options: Draw) {
@@ -182,7 +217,9 @@ fn refuse_to_overwrite(input: cli.File, options: Draw) {
 }
 
 // A card that went where the picture or the printed lines go would change them.
-fn refuse_to_share(card: cli.File, picture: cli.File) {
+fn refuse_misplaced_card(options: Draw) {
+  card = options.card else return
+  picture = options.out
   if io.is_same_file(picture.path(), card.path()) or is_same_new_file(picture.path(), card.path()) {
     fail refuse(card, "it's the picture, so it can't be the card too")
   }
@@ -208,7 +245,8 @@ fn read_grid(file: cli.File) -> ascii_grid.Grid {
   }
 }
 
-fn read_landmarks(file: cli.File) -> List<Landmark> {
+fn read_landmarks(list: cli.File?) -> List<Landmark> {
+  file = list else return []
   text = io.read_text(file.path())
   landmarks.parse(text) catch e { fail refuse(file, "{e}") }
 }
@@ -234,36 +272,6 @@ fn open_colors(file: cli.File, source: Source, placement: Placement) -> Raster {
   }
 
   colors
-}
-
-fn locate(file: cli.File, x: Int, y: Int) {
-  source = Source.open(file.path())
-  (frame, column) = note.look_up(png.Note.open(source), x) catch png.Unreadable(e) {
-    fail refuse(file, "{e}")
-  }
-
-  source.fail_if_changed()
-  answer = if column is some(seen) { frame.describe(seen, x, y) } else { none }
-  io.write_stdout(answer else fail refuse(file, "pixel {x} {y} isn't in {frame.extent()}"))
-}
-
-fn find_fire(heights_file: cli.File, options: Smoke) {
-  claim never uses files except [files.read]
-
-  marks = if options.landmarks is some(file) { read_landmarks(file) } else { List<Landmark>() }
-  grid = read_grid(heights_file)
-  position = Position { east: options.at.0, north: options.at.1 }
-  station = place_lookout(grid, options.at, options.eye)
-  sighting = Sighting { bearing: options.bearing, angle: options.angle, error: options.error }
-  search = Search(Peaks(take grid.terrain), grid.placement, station, sighting)
-  var report = search.describe(marks)
-  if options.cross is some((east, north, bearing)) {
-    ours = Heading { from: position, bearing: options.bearing }
-    theirs = Heading { from: Position { east, north }, bearing }
-    report.add(search.describe_crossing(ours, theirs, marks))
-  }
-
-  io.write_stdout(report)
 }
 
 fn refuse(file: cli.File, reason: Str) -> Refusal { Refusal { message: "{file.text()}: {reason}" } }

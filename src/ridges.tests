@@ -1,14 +1,20 @@
 import math { pi }
 import random
 import ./landscapes { random_point, random_terrain, terrain_of }
+import ./placement { Position }
 import ./terrain { Point, centimeter, one_cell }
+
+// Ridges are found on the grid, so nothing that's in meters matters.
+fn station_at(origin: Point, eye: Int, bend: Int) -> Station {
+  Station { position: Position { east: 0.0, north: 0.0 }, origin, step_meters: 1.0, eye, bend }
+}
 
 // Looks east along one row of cells, from the center of the first, with no curve. Cell k is at step
 // 4k. Returns each ridge's crest and the last step that it hides.
 fn ridges_of(centimeters: [Int], eye: Int, first: Step) -> List<(Int, Int)> {
   terrain = terrain_of(centimeters.size, 1, (column, _) => centimeters[column])
   origin = Point { x: one_cell / 2, y: one_cell / 2 }
-  station = Station { origin, step_meters: 1.0, eye: eye * centimeter, bend: 0 }
+  station = station_at(origin, eye * centimeter, 0)
   find(terrain, station, Ray.toward(origin, pi / 2.0), first, 4 * (centimeters.size - 1))
     .map(ridge => (Int(ridge.crest), Int(ridge.hides_to)))
 }
@@ -33,7 +39,7 @@ test ridges_of {
 test "three hidden steps aren't a ridge" {
   terrain = terrain_of(3, 1, (column, _) => min(column, 1) * 100)
   origin = Point { x: one_cell / 2, y: one_cell / 2 }
-  station = Station { origin, step_meters: 1.0, eye: 100 * centimeter, bend: 0 }
+  station = station_at(origin, 100 * centimeter, 0)
   expect find(terrain, station, Ray.toward(origin, pi / 2.0), 1, 7) == []
 }
 
@@ -65,7 +71,7 @@ test "the ridges are those that trying every pair of steps gives" (seed: u64) {
       rises.push(ground - eye - bend * step * step)
     }
 
-    station = Station { origin: ray.origin, step_meters: 1.0, eye, bend }
+    station = station_at(ray.origin, eye, bend)
     first = 1 + rng.below(2) * rng.below(rises.size)
     expect find(terrain, station, ray, first, rises.size - 1) == model_ridges(rises, first)
   }

@@ -16,8 +16,15 @@ pub type AngleError = F64 where 0.0 <= it <= 5.0, "has to be from 0 to 5 degrees
 // angle is that of the lowest smoke in sight, and error is how far that may be out.
 pub data Sighting { bearing: Bearing, angle: Angle, error: AngleError }
 
-// The ground along a sighting's bearing that the fire can be on.
-pub data Search { placement: Placement, ray: Ray, stretch: Stretch, ridges: List<Ridge> }
+// The ground along a sighting's bearing that the fire can be on. heading is that bearing on the
+// map, and ray is the same on the grid.
+pub data Search {
+  placement: Placement,
+  heading: Heading,
+  ray: Ray,
+  stretch: Stretch,
+  ridges: List<Ridge>,
+}
 
 pub fn Search.new(
   peaks: Peaks,
@@ -67,11 +74,12 @@ pub fn Search.new(
   // The farthest step is in view or the last that's known, so no ridge before it hides past it.
   proof met_step_is_in_view(peaks.terrain, station, ray, high, stretch.farthest.step)
   found = ridges.find(peaks.terrain, station, ray, stretch.nearest.step, stretch.farthest.step)
-  Search { placement, ray, stretch, ridges: found }
+  heading = Heading { from: station.position, bearing: sighting.bearing }
+  Search { placement, heading, ray, stretch, ridges: found }
 }
 
-// Returns lines of a name and a value.
-pub fn Search.describe(self, marks: [Landmark]) -> Text {
+// Returns lines of a name and a value. second is another lookout's bearing to the smoke.
+pub fn Search.describe(self, second: Heading?, marks: [Landmark]) -> Text {
   var lines = "nearest   {@describe_bound(@stretch.nearest)}\n"
   lines.add("farthest  {@describe_bound(@stretch.farthest)}\n")
   for ridge in @ridges {
@@ -80,6 +88,7 @@ pub fn Search.describe(self, marks: [Landmark]) -> Text {
     lines.add("ridge     {place.describe()}, hides to {end} m{place.directions(marks)}\n")
   }
 
+  if second is some(theirs) { lines.add("crossing  {@describe_crossing(theirs, marks)}\n") }
   lines
 }
 
@@ -87,11 +96,10 @@ fn Search.describe_bound(self, bound: Bound) -> Text {
   @place(bound.step).describe() + (bound.beyond.map(edge => ", or beyond {edge.text}") else "")
 }
 
-// Returns the line for where a second lookout's bearing crosses ours.
-pub fn Search.describe_crossing(self, ours: Heading, theirs: Heading, marks: [Landmark]) -> Text {
-  distance = ours.crossing(theirs) else return "crossing  none\n"
-  place = Place { distance, position: ours.position_at(distance) }
-  "crossing  {place.describe()}, {@describe_fit(distance)}{place.directions(marks)}\n"
+fn Search.describe_crossing(self, theirs: Heading, marks: [Landmark]) -> Text {
+  distance = @heading.crossing(theirs) else return "none"
+  place = Place { distance, position: @heading.position_at(distance) }
+  "{place.describe()}, {@describe_fit(distance)}{place.directions(marks)}"
 }
 
 fn Search.describe_fit(self, distance: F64) -> Text {

@@ -21,9 +21,15 @@ type StepMeters = F64 where 0.0 < it <= 250.0
 
 pub type Misplaced = off_map | on_hole
 
-// origin is the grid's point for the lookout's position. eye is its altitude, and bend is the
-// Earth's curve.
-pub data Station { origin: Point, step_meters: StepMeters, eye: Eye, bend: Bend }
+// position is as it was given, and origin is the grid's point for it. eye is an altitude, and bend
+// is the Earth's curve.
+pub data Station {
+  position: Position,
+  origin: Point,
+  step_meters: StepMeters,
+  eye: Eye,
+  bend: Bend,
+}
 
 pub fn Station.new(
   terrain: Terrain,
@@ -41,6 +47,7 @@ pub fn Station.new(
   ground = terrain.ground(origin) else fail :on_hole
   step_meters = placement.cell_size / F64(steps_per_cell)
   Station {
+    position,
     origin,
     step_meters,
     eye: ground + to_altitude(eye),
