@@ -1,7 +1,7 @@
 // The card that a fire finder is checked against: a CSV of the landmarks in view, by bearing.
 import ./landmarks { Seen }
-import ./panorama { to_decimal }
 import ./placement { micrometer }
+import ./rounding { to_decimal }
 
 const heading = "name,east,north,height,bearing,angle,distance\n"
 

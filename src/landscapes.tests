@@ -2,13 +2,13 @@
 import random
 import ./camera { Camera }
 import ./landmarks { Landmark }
+import ./locating { Frame }
 import ./packing { Packed }
-import ./panorama { Frame, PixelColumn }
 import ./peaks { Peaks }
 import ./placement { Placement, Position }
 import ./station { Station }
 import ./terrain { Height, Point, Terrain, hole, one_cell }
-import ./view { View }
+import ./view { PixelColumn, View }
 import ./wedge { read_column, wedge_width }
 
 pub fn terrain_of(columns: Int, rows: Int, centimeters: fn(Int, Int) -> Int) -> Terrain {

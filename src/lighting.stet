@@ -2,10 +2,9 @@
 // Wherever there's no doubt, the color is proved to be exactly what shading.stet gives.
 part proofs/lighting
 
-import ./panorama { distance_at }
 import ./picture { Color }
 import ./placement { CellSize }
-import ./ray { Step32, steps_per_cell }
+import ./ray { Step32, distance_at, steps_per_cell }
 import ./shading {
   ambient_light, crest_light, direct_light, haze, haze_distance, max_haze, sun_south, sun_up,
   sun_west,

@@ -9,14 +9,13 @@ import ./crossing { Anywhere, Heading }
 import ./drawing { Drawing }
 import ./landmarks { Landmark }
 import ./note
-import ./panorama { default_error }
 import ./peaks { Peaks }
 import ./placement { Placement, Position }
 import ./png
 import ./ppm { Raster }
 import ./ray { Bearing }
 import ./saving
-import ./smoke { Angle, AngleError, Sighting, Search }
+import ./smoke { Angle, AngleError, Search, Sighting, default_error }
 import ./source { Source }
 import ./station { Clearance, Station }
 import ./view { View }

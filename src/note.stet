@@ -6,12 +6,12 @@
 import bytes { Bytes }
 import ./camera { Width }
 import ./first_layout
-import ./panorama { Frame, PixelColumn }
+import ./locating { Frame }
 import ./placement { Placement }
 import ./png { Note, Unreadable }
 import ./ray { Ray }
 import ./terrain { Point, one_cell }
-import ./view { View, is_sky_on_top }
+import ./view { PixelColumn, View, is_sky_on_top }
 import ./wedge { read_column, wedge_width }
 
 const tag = "wedges\n"

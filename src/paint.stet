@@ -2,14 +2,14 @@
 import masks
 import cpu/simd512
 import ./area { lanes }
-import ./panorama { Frame, PixelColumn }
+import ./locating { Frame }
 import ./picture { Color, Picture, Strip }
 import ./ray { Ray, Stride32, max_steps }
 import ./scenery { Group, Passes, Scenery, group_count }
 import ./shading { low_sky, sky }
 import ./terrain { Terrain }
 import ./tiles { Colors, tiles_across }
-import ./view { View }
+import ./view { PixelColumn, View }
 import ./wedge { Row, empty_row, step_in, wedge_width }
 
 // east and south have the strides of each column's ray.

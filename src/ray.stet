@@ -1,6 +1,7 @@
 // The two halves of a line of sight: a Ray is its track across the grid, and a Sight its altitude.
 // Both are measured in steps from the lookout.
 import math { tau }
+import ./placement { CellSize }
 import ./terrain { Point, Side, centimeter, max_height, one_cell }
 
 pub const steps_per_cell = 4
@@ -13,6 +14,11 @@ pub type Step = Int where 0 <= it <= max_steps
 pub type Step32 = i32 where 0 <= it <= max_steps
 type Stride = Int where -step_length <= it <= step_length
 pub type Stride32 = i32 where -step_length <= it <= step_length
+
+// Returns how many meters a step is from the lookout, across the map.
+pub fn distance_at(cell_size: CellSize, step: Step) -> F64 {
+  F64(step) * cell_size / F64(steps_per_cell)
+}
 
 // This is clockwise from north.
 pub type Bearing = F64 where 0.0 <= it <= 360.0, "has to be from 0 to 360 degrees"

@@ -1,9 +1,8 @@
 // The color of one pixel. scenery.stet gives the same colors faster, and comes here when it's in
 // doubt.
-import ./panorama { distance_at }
 import ./picture { Color }
 import ./placement { CellSize }
-import ./ray { Ray, Step }
+import ./ray { Ray, Step, distance_at }
 import ./terrain { Coordinate, Point, Terrain, centimeter, one_cell }
 import ./tiles { Colors }
 

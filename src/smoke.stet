@@ -2,16 +2,19 @@
 import ./crossing { Heading }
 import ./directions
 import ./landmarks { Landmark }
-import ./panorama { Spot, distance_at, to_decimal }
 import ./peaks { Peaks }
 import ./placement { Placement, Position, whole_meters }
-import ./ray { Bearing, Ray, Step }
+import ./ray { Bearing, Ray, Step, distance_at }
 import ./ridges { Ridge, hides, is_hidden, met_step_is_in_view }
+import ./rounding { to_decimal }
 import ./station { Station }
 import ./stretch { Bound, Stretch, is_known, shows_between }
 
 pub type Angle = F64 where -45.0 <= it <= 45.0, "has to be from -45 to 45 degrees"
 pub type AngleError = F64 where 0.0 <= it <= 5.0, "has to be from 0 to 5 degrees"
+
+// The degrees that an angle is taken to be out by, unless --error is given.
+pub const default_error = 0.2
 
 // angle is that of the lowest smoke in sight, and error is how far that may be out.
 pub data Sighting { bearing: Bearing, angle: Angle, error: AngleError }
@@ -114,8 +117,8 @@ fn Search.describe_fit(self, distance: F64) -> Text {
 data Place { distance: F64, position: Position }
 
 fn Search.place(self, step: Step) -> Place {
-  spot = Spot(@placement, @ray, step)
-  Place { distance: spot.distance, position: @placement.position(spot.point) }
+  position = @placement.position(@ray.point(step))
+  Place { distance: distance_at(@placement.cell_size, step), position }
 }
 
 fn Place.describe(self) -> Text {

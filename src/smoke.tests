@@ -3,8 +3,9 @@ import ./landscapes {
   Look, ModelLine, blend_slack, camera_of, model_drop, model_ground, placement_of, random_terrain,
   terrain_of,
 }
-import ./panorama { Frame, PixelColumn }
+import ./locating { Frame }
 import ./terrain { max_height }
+import ./view { PixelColumn }
 
 // A lookout somewhere on generated terrain. Its eye is in meters above the ground.
 data Scene { peaks: Peaks, placement: Placement, position: Position, eye: F64 }

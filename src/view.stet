@@ -1,7 +1,6 @@
 // The whole circle, as a record of which ground each pixel shows.
 import parallel
 import ./camera { Camera, Width }
-import ./panorama { PixelColumn }
 import ./peaks { Peaks }
 import ./placement { Placement }
 import ./ray { Ray, max_steps }
@@ -11,6 +10,9 @@ import ./tile_list { lists_column }
 import ./tiles { tile_of, tile_side, tiles_across }
 import ./track { Track }
 import ./wedge { Wedge, column_in, step_in, wedge_width }
+
+// What one column shows. steps has the step of each ground pixel, from the bottom up.
+pub data PixelColumn { ray: Ray, steps: List<u32> }
 
 // rows_up counts the rows above level, and cut_short the columns in which the view ends at a hole.
 // tiles_in_view has a flag for each tile of colors, which is set for all that any pixel shows, and

@@ -4,7 +4,7 @@ import ./landscapes {
   Look, blend_slack, column_of, frame_of, model_drop, model_ground, placement_of, random_terrain,
   terrain_of, view_of,
 }
-import ./panorama { Spot }
+import ./locating { Spot }
 import ./placement { Position }
 import ./terrain { Cell, hole, max_height }
 

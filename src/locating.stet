@@ -1,18 +1,15 @@
-// Says which ground a pixel of the picture shows.
+// Gives locate's answer: which ground a pixel of the picture shows.
 import math { tau }
-import ./placement { CellSize, Placement }
-import ./ray { Ray, Step, steps_per_cell }
+import ./placement { Placement }
+import ./ray { Ray, Step, distance_at }
+import ./rounding { to_decimal }
+import ./smoke { default_error }
 import ./terrain { Point }
-
-// The degrees that smoke takes an angle to be out by, unless it's told.
-pub const default_error = 0.2
+import ./view { PixelColumn }
 
 // The view's size in pixels. top is the picture's row at which it begins, below the labels.
 // rows_up is how many of its rows are above level, which older pictures don't say.
 pub data Frame { placement: Placement, width: Size, height: Size, top: u32, rows_up: u32? }
-
-// What one column shows. steps has the step of each ground pixel, from the bottom up.
-pub data PixelColumn { ray: Ray, steps: List<u32> }
 
 // A piece of ground, and how many meters it is from the lookout on the map.
 pub data Spot { point: Point, distance: F64 }
@@ -21,10 +18,6 @@ pub fn Spot.new(placement: Placement, ray: Ray, step: Step) -> Spot {
   claim result.point == ray.point(step)
 
   Spot { point: ray.point(step), distance: distance_at(placement.cell_size, step) }
-}
-
-pub fn distance_at(cell_size: CellSize, step: Step) -> F64 {
-  F64(step) * cell_size / F64(steps_per_cell)
 }
 
 // Returns the ground that a pixel shows, or none for sky. y counts down from the top of the view.
@@ -85,10 +78,4 @@ pub fn Frame.describe(self, column: PixelColumn, x: Size, y: Int) -> Text? {
 fn Frame.describe_angle(self, degrees: F64) -> Text {
   "angle     {to_decimal(degrees, 2)} degrees\n"
     + (@error().map(error => "error     {error.to_fixed(2)} degrees\n") else "")
-}
-
-// This is to_fixed, but a number that rounds to zero has no sign.
-pub fn to_decimal(number: F64, places: Size) -> Text {
-  digits = number.abs().to_fixed(places)
-  if number < 0.0 and digits != 0.0.to_fixed(places) { "-{digits}" } else { digits }
 }
