@@ -2,49 +2,19 @@
 // ground there can be.
 import masks
 import ./camera { Camera, max_rows_each_way }
+import ./lanes { Fan, both, either, lanes }
 import ./peaks { Level, Peaks, block_size, size_bits }
-import ./ray { Ray, Step, Stride32, max_steps, steps_per_cell }
+import ./ray { Step, Stride32, max_steps, steps_per_cell }
 import ./terrain {
-  Blocks, Coordinate, Height, Index32, Point, Side, Terrain, block_bits, block_side, cell_bits,
-  centimeter, hole, one_cell,
+  Blocks, Coordinate, Height, Index32, Side, Terrain, block_bits, block_side, cell_bits, centimeter,
+  hole, one_cell,
 }
 import ./track { Track }
-
-pub const lanes = 16
 
 pub type Top = i32 where 0 <= it <= 2 * max_rows_each_way
 pub type End = i32 where 1 <= it <= max_steps
 pub type Heights = [Height; lanes]
 type Indexes = [Index32; lanes]
-
-pub inline fn has(mask: u16, lane: masks.Lane16) -> Bool {
-  claim result == has_bit(mask, lane)
-
-  mask & (u16(1) << lane) != 0
-}
-
-pub inline fn both(a: u16, b: u16) -> u16 {
-  claim every k in 0..lanes { has_bit(result, k) == (has_bit(a, k) and has_bit(b, k)) }
-
-  a & b
-}
-
-pub inline fn either(a: u16, b: u16) -> u16 {
-  claim every k in 0..lanes { has_bit(result, k) == (has_bit(a, k) or has_bit(b, k)) }
-
-  a | b
-}
-
-// The strides of each lane's ray.
-pub data Fan { east: [Stride32; lanes] = [0; lanes], south: [Stride32; lanes] = [0; lanes] }
-
-pub inline fn Fan.ray(self, origin: Point, k: masks.Lane16) -> Ray {
-  Ray { origin, x: @east[k], y: @south[k] }
-}
-
-pub spec fn Fan.track(self, terrain: Terrain, camera: Camera, k: masks.Lane16) -> Track {
-  Track { terrain, camera, ray: @ray(camera.station.origin, k) }
-}
 
 // The cells that each lane's ground is blended from. inside has the lanes whose ground is all
 // between cells' centers, and not in the level strip along the map's edge.

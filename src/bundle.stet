@@ -5,19 +5,17 @@
 import masks
 import cpu/simd
 import cpu/simd512
-import ./area {
-  Area, End, Fan, Heights, Top, both, has, lanes, low_ground_is_cleared, may_meet, stays_above,
-  skip_length,
-}
+import ./area { Area, End, Heights, Top, low_ground_is_cleared, may_meet, skip_length, stays_above }
 import ./camera { Camera, max_rows_each_way }
+import ./lanes { Fan, both, has, lanes }
 import ./march { first_stop_step }
 import ./peaks { Level, Peaks, level_count }
 import ./ray { Ray, Step, max_steps }
-import ./samples { Sample, Samples, can_sample, measure, leg_length }
+import ./samples { Sample, Samples, can_sample, leg_length, measure }
 import ./terrain { Terrain, block_side, hole, span }
 import ./tile_list { TileList, climb_is_listed, lists_all, lists_column }
-import ./track { Track }
 import ./tops { History, count_below, counts_climb, find_tops, is_near_enough, steps_below }
+import ./track { Track }
 import ./wedge { Step24, column_in, step_in, wedge_width }
 
 // What a wedge's bundles have found so far. steps has its pixels, row by row from the bottom.

@@ -1,7 +1,7 @@
 // Turns a view into colors, a row of a wedge at a time.
 import masks
 import cpu/simd512
-import ./area { lanes }
+import ./lanes { lanes }
 import ./locating { Frame }
 import ./picture { Color, Picture, Strip }
 import ./ray { Ray, Stride32, max_steps }

@@ -2,8 +2,9 @@
 part proofs/samples
 
 import masks
-import ./area { Fan, Heights, has, lanes, next_center }
+import ./area { Heights, next_center }
 import ./camera { Camera }
+import ./lanes { Fan, Words, has, lanes }
 import ./ray { Step, steps_per_cell }
 import ./terrain {
   Height, Side, Terrain, blended, block_side, cell_bits, centimeter, full_weight, hole, one_cell,
@@ -149,8 +150,6 @@ pub inline fn measure(
 //
 // A stride has the same form. One that's negative is a whole cell back and a fraction forward.
 data Course { x: Words = [0; lanes], y: Words = [0; lanes], at: Words = [0; lanes] }
-
-type Words = [u32; lanes]
 
 spec fn Course.is_at(self, k: masks.Lane16, x: Int, y: Int, columns: Int) -> Bool {
   @x[k] == x.floor_mod(one_cell)

@@ -7,7 +7,7 @@ part proofs/scenery
 import masks
 import cpu/simd
 import cpu/simd512
-import ./area { Fan, both, either, lanes }
+import ./lanes { Fan, Words, both, either, lanes }
 import ./lighting {
   Scale, behind_by, color_of, estimate, estimate_is_exact, facing_of, haze_of, haze_trust, trust_of,
 }
@@ -274,7 +274,6 @@ fn Scenery.repaint(self, group: Group, doubts: u16, g: Size, edit strip: Strip) 
   }
 }
 
-type Words = [u32; lanes]
 type Floats = [F32; lanes]
 
 // Where each pixel's ground is. A sky pixel is carried along as if it showed that at the lookout.

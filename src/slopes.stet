@@ -7,7 +7,7 @@
 part proofs/slopes
 
 import masks
-import ./area { lanes }
+import ./lanes { Words, lanes }
 import ./lighting { Incline }
 import ./shading { rise_at }
 import ./terrain {
@@ -183,8 +183,6 @@ pub data Neighbors {
   beside_southern: Words = [0; lanes],
   beyond: Words = [0; lanes],
 }
-
-type Words = [u32; lanes]
 
 pub inline fn Neighbors.pairs(self, k: masks.Lane16) -> Pairs {
   Pairs {

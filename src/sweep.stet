@@ -1,8 +1,8 @@
 // Surveys one wedge of the view, a bundle of 16 columns at a time.
 import cpu/simd512
-import ./area { lanes }
 import ./bundle { Bundle, Findings, has_whole_rows, is_sky }
 import ./camera { Camera }
+import ./lanes { lanes }
 import ./march { march }
 import ./peaks { Peaks }
 import ./ray { Ray }

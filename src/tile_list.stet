@@ -1,6 +1,7 @@
 // Collects the tiles of colors that a wedge shows.
 import masks
-import ./area { Area, both, lanes }
+import ./area { Area }
+import ./lanes { both, lanes }
 import ./terrain { Terrain, cell_bits }
 import ./tiles { tile_bits, tile_of, tile_side, tiles_across }
 import ./track { Track }

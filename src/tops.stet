@@ -3,8 +3,9 @@
 part proofs/tops
 
 import masks
-import ./area { Fan, Heights, Top, has, lanes }
+import ./area { Heights, Top }
 import ./camera { Camera, max_rows_each_way }
+import ./lanes { Fan, has, lanes }
 import ./ray { Step, max_steps }
 import ./samples { Samples, Weight, are_ground, is_ground, leg_length }
 import ./terrain { Height, Terrain, centimeter, full_weight }
