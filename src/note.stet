@@ -60,9 +60,7 @@ pub fn opening(view: View, top: Size) -> List<u8> {
 
 // Returns the view's frame, and what column x shows if the view has one.
 pub fn look_up(note: Note, x: Int) -> (Frame, PixelColumn?) {
-  if note.size < tag.size or note.read(0, tag.size) != tag {
-    return look_up_in_first_layout(note, x)
-  }
+  if note.size < tag.size or note.read(0, tag.size) != tag { return first_layout.look_up(note, x) }
 
   head_size = note.read(tag.size, 4).load_be32(0)
   head = bytes.try_decode<Head>(note.read(tag.size + 4, head_size)) else fail Unreadable.damaged
@@ -123,18 +121,4 @@ proof fn reads_as_surveyed(view: View, x: Int) {
     prove every row in 0..view.height { view.column(x)[row] == view.step(x, row) }
     prove every row, step in steps { view.step(x, row) == step and view.flags_ground(ray, step) }
   }
-}
-
-fn look_up_in_first_layout(note: Note, x: Int) -> (Frame, PixelColumn?) {
-  drawn = first_layout.decode(note.read(0, note.size)) else fail Unreadable.damaged
-  view = drawn.view
-  frame = Frame {
-    placement: view.placement,
-    width: view.columns.size,
-    height: view.height,
-    top: drawn.top,
-    rows_up: none,
-  }
-
-  (frame, view.columns.get(x).map(column => PixelColumn { ray: column.ray, steps: column.steps }))
 }

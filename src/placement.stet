@@ -12,7 +12,7 @@ pub const micrometer = 1e-6
 // A half rounds up.
 pub fn whole_meters(meters: F64) -> F64 { (meters + 0.5 + micrometer).floor() }
 
-// west and south are the grid's outer edges.
+// west and south are the grid's outer edges. It's saved in pictures.
 pub data Placement { columns: Side, rows: Side, west: Meters, south: Meters, cell_size: CellSize }
 
 // Returns none for a position that's off the grid. Its edges are on it.

@@ -23,7 +23,7 @@ pub fn distance_at(cell_size: CellSize, step: Step) -> F64 {
 // This is clockwise from north.
 pub type Bearing = F64 where 0.0 <= it <= 360.0, "has to be from 0 to 360 degrees"
 
-// Each step moves the ray by x and y.
+// Each step moves the ray by x and y. The oldest pictures have this saved (first_layout.stet).
 pub data Ray { origin: Point, x: Stride, y: Stride }
 
 // The bearing is in radians, clockwise from north.

@@ -32,7 +32,7 @@ pub type Altitude = Int where -max_height * centimeter <= it <= max_height * cen
 // Both count from 0, at the north-west corner.
 pub data Cell { column: Index, row: Index }
 
-// How far east and south of the grid's north-west corner a point is.
+// How far east and south of the grid's north-west corner a point is. It's saved in pictures.
 pub data Point { x: Coordinate, y: Coordinate }
 
 pub fn Point.cell(self) -> Cell { Cell { column: @x / one_cell, row: @y / one_cell } }
