@@ -22,6 +22,10 @@ fn written_bearing(seen: Seen) -> Int {
 fn line(seen: Seen) -> Text {
   Seen { mark, aim } = seen
   bearing = written_bearing(seen)
+
+  // The distance comes from the grid's fixed point, so an exact half can be a hair short. This
+  // makes it round up.
+  distance = aim.distance + micrometer
   cells = [
     quoted(mark.name),
     to_decimal(mark.east, 1),
@@ -29,7 +33,7 @@ fn line(seen: Seen) -> Text {
     to_decimal(mark.height else 0.0, 1),
     "{bearing / 100}.{(bearing % 100).zero_pad(2)}",
     to_decimal(aim.angle(), 2),
-    to_decimal(aim.distance + micrometer, 1),
+    to_decimal(distance, 1),
   ]
 
   cells.join(",") + "\n"

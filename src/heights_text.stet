@@ -43,6 +43,10 @@ const room = block_size / 2 + 64
 type Tails = [u8; tail_size * room]
 type Heights = [Height; room]
 
+// This stands for a no_data that's out of any height's range. The two quick ways read no minus
+// sign, so they never give it or the number after it.
+const no_suspect = -2
+
 // Adds a height for each word of the text, which has both margins.
 pub simd fn Parsed.add_words(edit self, text: [u8], no_data: F64) {
   require text.size >= margin_before + margin_after, is_space(text[margin_before - 1])
@@ -50,7 +54,7 @@ pub simd fn Parsed.add_words(edit self, text: [u8], no_data: F64) {
   simd512.enable()
 
   // These centimeters and the next are the ones that could be no_data.
-  suspect = u32.wrap((100.0 * no_data).floor().to_int(-max_height, max_height) else -2)
+  suspect = u32.wrap((100.0 * no_data).floor().to_int(-max_height, max_height) else no_suspect)
   var tails: Tails = [0; tail_size * room], heights: Heights = [0; room]
   var at: Size = margin_before
   while at <= text.size - margin_after {
@@ -115,7 +119,7 @@ inline fn read_run<size>(
       meters = (group.load_le32(size * k) ^ zeros) & (u32.max_value() <<% (8 * (tail_size - size)))
       endings[k] = group.load_le32(size * k + 4) ^ point_zeros
       found[k] = to_centimeters(meters <<% 8, (meters >> 24) | (endings[k] <<% 8))
-      flaws[k] = not_digits(meters) | ((endings[k] | (endings[k] +% 0x06_060f)) & 0xf0_f0f0)
+      flaws[k] = not_digits(meters) | not_decimals(endings[k])
     }
 
     flawed = masks.bitmask_x16(k => flaws[k] != 0)
@@ -205,8 +209,12 @@ inline fn read_tail(early: u32, late: u32) -> (Height, u32) {
 // result is some height that means nothing.
 inline fn to_centimeters(front: u32, back: u32) -> Height {
   tens_of_meters = 100 * byte(front, 1) + 10 * byte(front, 2) + byte(front, 3)
-  (1000 * tens_of_meters + 100 * byte(back, 0) + 10 * byte(back, 2) + byte(back, 3)) & 0xf_ffff
+  (1000 * tens_of_meters + 100 * byte(back, 0) + 10 * byte(back, 2) + byte(back, 3)) & six_digits
 }
+
+// This mask keeps any number of six digits, and is less than max_height. So even what isn't digits
+// gives a Height, and the loops need no guard.
+const six_digits = 0xf_ffff
 
 inline fn byte(bytes: u32, k: Int) -> i32 { i32(u8.wrap(bytes >> (8 * k))) }
 
@@ -215,6 +223,10 @@ const point_zeros = u32(".00".bytes.load_le64_padded())
 
 // Has a bit in each byte that's above 9, and perhaps in the byte above one of those.
 inline fn not_digits(bytes: u32) -> u32 { (bytes | (bytes +% 0x0606_0606)) & 0xf0f0_f0f0 }
+
+// The same for a point and two decimals, with point_zeros taken out. The point's byte has to be 0,
+// so it gets 0x0f where a digit's gets 6. The top byte is the space, which is tested apart.
+inline fn not_decimals(bytes: u32) -> u32 { (bytes | (bytes +% 0x06_060f)) & 0xf0_f0f0 }
 
 inline fn is_suspect(centimeters: Height, suspect: u32) -> Bool {
   u32.wrap(centimeters) -% suspect <= 1

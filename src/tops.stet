@@ -14,6 +14,9 @@ import ./track { Track }
 // Each lane's lowest empty row after each step.
 pub type History = [i16; leg_length * lanes]
 
+// A leg, rounded up to whole vectors, so that a loop over its steps has none left over.
+const padded_leg_length = (leg_length + lanes - 1) / lanes * lanes
+
 // Floats are only fine enough until the Earth has dropped this far, which takes some 550 km.
 const max_drop = 1 << 45
 
@@ -74,8 +77,8 @@ pub inline fn find_tops(
     bases[k] = base_of(floors[k])
   }
 
-  var levels = [0.0; 32], scales = [0.0; 32]
-  for j in 0..32 {
+  var levels = [0.0; padded_leg_length], scales = [0.0; padded_leg_length]
+  for j in 0..padded_leg_length {
     (levels[j], scales[j]) =
       (level_at(camera, i32(first) + i32(j)), scale_at(camera, i32(first) + i32(j)))
   }
@@ -172,6 +175,10 @@ inline fn rows_above_level(
       2 * max_rows_each_way,
     )
   )
+
+  // halves was rounded toward zero, and halves >> 31 is -1 if it's negative, which rounds it down
+  // with no branch. From -1 to 0 that's missed, but gives the same row. Adding 1 and halving then
+  // counts the odd numbers up to it.
   (halves + 1 + (halves >> 31)) >> 1
 }
 

@@ -1,5 +1,5 @@
-// Terms for the proofs about sweep.stet. They say what march.stet's do, but name a line of sight by
-// its row in the picture.
+// Terms for the claims about what a column shows, from the march of 16 at once up to the whole
+// drawing. They say what march.stet's do, but name a line of sight by its row in the picture.
 import ./camera { Camera }
 import ./march { Column, is_true_column, meets, passes_step }
 import ./ray { Ray, Sight, max_steps }
