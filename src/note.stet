@@ -11,7 +11,7 @@ import ./placement { Placement }
 import ./png { Note, Unreadable }
 import ./ray { Ray }
 import ./terrain { Point, one_cell }
-import ./view { PixelColumn, View, is_sky_on_top }
+import ./view { PixelColumn, View }
 import ./wedge { read_column, wedge_width }
 
 const tag = "wedges\n"

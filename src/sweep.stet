@@ -1,6 +1,6 @@
 // Surveys one wedge of the view, a bundle of 16 columns at a time.
 import cpu/simd512
-import ./bundle { Bundle, Findings, has_whole_rows, is_sky }
+import ./bundle { Bundle, Findings, is_sky }
 import ./camera { Camera }
 import ./lanes { lanes }
 import ./march { march }
@@ -9,7 +9,7 @@ import ./ray { Ray }
 import ./terrain { Terrain }
 import ./tile_list { lists_column }
 import ./track { Track }
-import ./wedge { Step24, Wedge, column_in, read_column, step_in, wedge_width }
+import ./wedge { Step24, Wedge, column_in, read_column, wedge_width }
 
 // cut_short counts the columns in which the view ends at a hole. tiles has each tile that
 // the wedge shows, perhaps more than once, and some beside those.

@@ -143,11 +143,6 @@ pub spec fn Terrain.at(self, column: Int, row: Int) -> Int {
   @ceilings.at(column >> block_bits, row >> block_bits) - @depth(column, row)
 }
 
-pub proof fn Terrain.keeps_low_bits(self, column: Int, row: Int) {
-  require 0 <= column < @columns, 0 <= row < @rows
-  claim @lows.load_le16(2 * (row * @columns + column)) == @at(column, row).floor_mod(span)
-}
-
 pub inline fn Terrain.height(self, column: Index, row: Index) -> Height {
   require column < @columns, row < @rows
   claim result == @at(column, row)

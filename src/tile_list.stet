@@ -2,7 +2,7 @@
 import masks
 import ./area { Area }
 import ./lanes { both, lanes }
-import ./terrain { Terrain, cell_bits }
+import ./terrain { Terrain }
 import ./tiles { tile_bits, tile_of, tile_side, tiles_across }
 import ./track { Track }
 
