@@ -61,7 +61,7 @@ To check a fire finder against known bearings, add `--card card.csv` to a `draw`
 - **A sharp crest can be drawn too low.** Pixels, ridges and `farthest` look at the ground only at *steps*, a quarter of a cell apart. That costs under a tenth of a pixel on the sample, but 8 pixels for a 30 m crest that's two 100 m cells away. Labels and `nearest` look between the steps too, at every 1/4096 of a cell, so a landmark can be called hidden where the picture shows its ground.
 - **The Earth's curve is rounded,** and is lost on cells of about 0.25 m or less. On any cells, a landmark's top can be misjudged by about 0.3 m at 8,000 cells away, and 10 m across the largest grid. So one that's nearly hidden can be wrongly labeled or left out.
 - **With `--eye 0` on a slope,** rounding can make `nearest` the lookout when the line really clears the ground.
-- **Keep the original picture.** It holds all that `locate` needs, but a copy that an editor has saved can't be located. If it gives no angle, it's from an earlier version, so draw it again. An earlier version can't read a new picture.
+- **Keep the original picture.** It holds all that `locate` needs, but a copy that an editor has saved can't be located. If it gives no angle, draw it again, since it's from an old version. Those versions can't read a new picture.
 - **The picture and the card replace their files without asking.** `draw` refuses to write over an input, or to put the card where the picture or standard output goes. That doesn't protect a file that's piped in, or cover a link that's changed while it runs.
 - **Time and memory grow with the grid.** On four cores with AVX-512, a grid of 8,000 by 8,000 takes about 0.1 s and 180 MB to draw, or 0.6 s and 260 MB at the greatest width. The largest grid and picture take about 5 s and 5.5 GB with most of the map in view. `smoke` takes about 1 s and 2.3 GB on that grid, and can take 19 s for a line that skims a slope all the way. An input that's piped in is held in memory whole.
 
